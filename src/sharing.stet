@@ -1,0 +1,76 @@
+// How downloads share the line. Each gets the same speed, except that one whose source can't supply
+// that much takes only what it can, and leaves the rest to the others.
+//
+// `limits` has the most that each source can supply. A download that's paused has a limit of 0.
+import ./units { Speed }
+
+// What the downloads take together if none may go faster than `level`.
+spec fn demand(limits: [Speed], level: Int) -> Int { limits.sum(limit => min(limit, level)) }
+
+// Returns the speed of a download that only the line holds back.
+pub fn fair_share(capacity: Speed, limits: [Speed]) -> Speed {
+  claim result <= capacity and demand(limits, result) <= capacity
+
+  // The line isn't wasted: one more byte a second for each wouldn't fit.
+  claim result == capacity or demand(limits, result + 1) > capacity
+
+  var low: Speed = 0, high = capacity
+  while low < high {
+    invariant low <= high <= capacity and demand(limits, low) <= capacity
+    invariant high == capacity or demand(limits, high + 1) > capacity
+
+    middle = (low + high + 1) / 2
+    if limits.sum(limit => min(limit, middle)) <= capacity {
+      low = middle
+    } else {
+      high = middle - 1
+    }
+  }
+
+  low
+}
+
+pub fn speeds(capacity: Speed, limits: [Speed]) -> List<Speed> {
+  claim result.size == limits.size
+  claim result.sum() <= capacity
+  claim every i in 0..limits.size { result[i] == min(limits[i], fair_share(capacity, limits)) }
+
+  share = fair_share(capacity, limits)
+  limits.map(limit => min(limit, share))
+}
+
+// Whichever other downloads are paused, one that was at its source's limit keeps the same speed,
+// and no download that's still running slows down.
+pub proof fn pauses_never_speed_up_a_limited_download(
+  capacity: Speed,
+  limits: [Speed],
+  with_pauses: [Speed],
+  running: Size,
+) {
+  require with_pauses.size == limits.size and running < limits.size
+  require every i in 0..limits.size { with_pauses[i] == limits[i] or with_pauses[i] == 0 }
+  require with_pauses[running] == limits[running]
+
+  claim speeds(capacity, with_pauses)[running] >= speeds(capacity, limits)[running]
+  claim if speeds(capacity, limits)[running] == limits[running] {
+    speeds(capacity, with_pauses)[running] == limits[running]
+  }
+
+  demand_grows(
+    with_pauses,
+    fair_share(capacity, with_pauses) + 1,
+    limits,
+    fair_share(capacity, limits),
+  )
+}
+
+proof fn demand_grows(fewer: [Speed], low: Int, more: [Speed], high: Int) {
+  require fewer.size == more.size
+  require every i in 0..more.size { fewer[i] <= more[i] }
+
+  claim if low <= high { demand(fewer, low) <= demand(more, high) }
+
+  if more.size > 0 {
+    demand_grows(fewer[..more.size - 1], low, more[..more.size - 1], high)
+  }
+}
