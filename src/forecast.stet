@@ -1,0 +1,199 @@
+// Plays the remaining transfers forward. It jumps from one change to the next: a download finishes,
+// a pause ends, the free hours start or end, or the allowance runs out or renews.
+import ./sharing
+import ./units { Amount, Speed }
+
+// A time in the forecast, in seconds from now.
+pub type Time = Size
+
+// A part of the calendar in which data costs the same. It starts where the one before it ends, and
+// `renews` says that a new month's allowance begins then.
+pub data Period { end: Time, is_free: Bool = false, renews: Bool = false }
+
+pub data Allowance { left: Amount, monthly: Amount }
+
+// The forecast goes no further than the last period.
+pub data Line { capacity: Speed, allowance: Allowance?, periods: List<Period> }
+
+pub data Transfer {
+  remaining: Amount,
+  // The most that its source supplies, which is 0 if it isn't running.
+  limit: Speed,
+  // It's paused until the transfer at this position has finished.
+  waits_for: Size? = none,
+  // Until this time, it runs only in the free hours.
+  saves_data_until: Time = 0,
+}
+
+// A time in which no speed changes. There's a speed for each transfer.
+pub data Stretch { start: Time, end: Time, is_free: Bool, speeds: List<Speed> }
+
+pub data Forecast {
+  // Times when nothing moves are left out.
+  stretches: List<Stretch>,
+  // When each transfer finishes, or none if it doesn't within the periods.
+  finishes: List<Time?>,
+  // The first time that the downloads use the allowance up, or are held up for lack of it.
+  runs_out: Time?,
+}
+
+pub fn play(line: Line, transfers: [Transfer]) -> Forecast {
+  claim result.finishes.size == transfers.size
+  claim every stretch in result.stretches { is_possible(stretch.speeds, line.capacity, transfers) }
+
+  // Whatever is paused, nobody is promised a file sooner than its source could send it.
+  claim every i in 0..transfers.size {
+    if result.finishes[i] is some(at) { transfers[i].remaining <= transfers[i].limit * at }
+  }
+
+  var remaining: List<Amount> = transfers.map(transfer => transfer.remaining)
+  var finishes: List<Time?> = remaining.map(bytes => if bytes == 0 { some(0) } else { none })
+  var stretches = List<Stretch>(), runs_out: Time? = none, now: Time = 0
+  var allowance_left = line.allowance?.left
+  for period in line.periods {
+    invariant every stretch in stretches { is_possible(stretch.speeds, line.capacity, transfers) }
+    invariant is_within_limits(transfers, remaining, finishes, now)
+
+    if not has_work(transfers, remaining) { break }
+    if period.renews { allowance_left = line.allowance?.monthly }
+
+    while now < period.end {
+      invariant every stretch in stretches { is_possible(stretch.speeds, line.capacity, transfers) }
+      invariant is_within_limits(transfers, remaining, finishes, now)
+
+      speeds = speeds_at(now, period, line.capacity, transfers, remaining)
+      total: Speed = speeds.sum()
+      var end = next_change(now, period, transfers, remaining, speeds)
+      if total == 0 {
+        now = end
+        continue
+      }
+
+      if not period.is_free and allowance_left is some(left) {
+        // Less than a second's worth counts as none.
+        if left < total {
+          allowance_left = 0
+          runs_out = runs_out else now
+          now = period.end
+          continue
+        }
+
+        end = min(end, now + seconds_of_allowance(left, total))
+        allowance_left = left - (end - now) * total
+        if allowance_left == 0 { runs_out = runs_out else end }
+      }
+
+      stretch = Stretch { start: now, end, is_free: period.is_free, speeds }
+      deliver(stretch, transfers, edit remaining, edit finishes)
+      stretches.push(stretch)
+      now = end
+    }
+  }
+
+  Forecast { stretches, finishes, runs_out }
+}
+
+// The speeds fit in the line together, and none is more than its source supplies.
+spec fn is_possible(speeds: [Speed], capacity: Int, transfers: [Transfer]) -> Bool {
+  speeds.size == transfers.size
+    and speeds.sum() <= capacity
+    and every i in 0..speeds.size { speeds[i] <= transfers[i].limit }
+}
+
+spec fn is_within_limits(
+  transfers: [Transfer],
+  remaining: [Amount],
+  finishes: [Time?],
+  now: Int,
+) -> Bool {
+  remaining.size == transfers.size
+    and finishes.size == transfers.size
+    and every i in 0..transfers.size {
+      is_within_limit(transfers[i], remaining[i], finishes[i], now)
+    }
+}
+
+// No more has arrived, by now or by its finish, than the source could have sent.
+spec fn is_within_limit(transfer: Transfer, remaining: Int, finish: Time?, now: Int) -> Bool {
+  transfer.remaining - remaining <= transfer.limit * now
+    and if finish is some(at) { transfer.remaining <= transfer.limit * at }
+}
+
+// Takes what arrives during the stretch off `remaining`.
+fn deliver(
+  stretch: Stretch,
+  transfers: [Transfer],
+  edit remaining: List<Amount>,
+  edit finishes: List<Time?>,
+) {
+  proved require stretch.start <= stretch.end and stretch.speeds.size == transfers.size
+  proved require every i in 0..transfers.size { stretch.speeds[i] <= transfers[i].limit }
+  proved require is_within_limits(transfers, remaining, finishes, stretch.start)
+
+  claim is_within_limits(transfers, remaining, finishes, stretch.end)
+
+  for i, speed in stretch.speeds {
+    invariant remaining.size == transfers.size and finishes.size == transfers.size
+    invariant every j in 0..transfers.size {
+      is_within_limit(
+        transfers[j],
+        remaining[j],
+        finishes[j],
+        if j < i { stretch.end } else { stretch.start },
+      )
+    }
+
+    remaining[i] -= min(remaining[i], speed * (stretch.end - stretch.start))
+    if speed > 0 and remaining[i] == 0 { finishes[i] = stretch.end }
+  }
+}
+
+fn seconds_of_allowance(left: Amount, speed: Speed) -> Time { left / speed }
+
+fn has_work(transfers: [Transfer], remaining: [Amount]) -> Bool {
+  for i, transfer in transfers {
+    if transfer.limit > 0 and remaining[i] > 0 { return true }
+  }
+
+  false
+}
+
+fn speeds_at(
+  now: Time,
+  period: Period,
+  capacity: Speed,
+  transfers: [Transfer],
+  remaining: [Amount],
+) -> List<Speed> {
+  claim is_possible(result, capacity, transfers)
+
+  limits: List<Speed> = List.filled_by(transfers.size, i => {
+    transfer = transfers[i]
+    is_waiting = transfer.waits_for is some(other) and remaining[other] > 0
+    is_saving_data = not period.is_free and now < transfer.saves_data_until
+    if remaining[i] == 0 or is_waiting or is_saving_data { 0 } else { transfer.limit }
+  })
+
+  sharing.speeds(capacity, limits)
+}
+
+// Returns the next time at which a transfer finishes, a pause ends or the period does.
+fn next_change(
+  now: Time,
+  period: Period,
+  transfers: [Transfer],
+  remaining: [Amount],
+  speeds: [Speed],
+) -> Time {
+  require now < period.end
+
+  claim result >= now
+
+  var next = period.end
+  for i, transfer in transfers {
+    if speeds[i] > 0 { next = min(next, now + remaining[i].ceil_div(speeds[i])) }
+    if transfer.saves_data_until > now { next = min(next, transfer.saves_data_until) }
+  }
+
+  next
+}
