@@ -8,3 +8,6 @@ pub type Amount = Int where 0 <= it <= largest
 
 // Bytes per second.
 pub type Speed = Int where 0 <= it <= largest
+
+// The speed of a line or a source that works.
+pub type Capacity = Int where 1 <= it <= largest

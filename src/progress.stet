@@ -1,0 +1,74 @@
+// Works out how many bytes were fetched from how a file changes between two looks.
+import ./units { Amount, Capacity }
+
+// Downloaders write in bursts, so a look can find more than the line carried since the last one.
+const burst = 10s
+
+// `is_partial` means that the file still has a temporary name, such as film.mkv.part.
+pub data Sighting { size: Amount, inode: Int, is_partial: Bool = false }
+
+pub data Progress {
+  looked_at: Moment,
+  // This is kept while the file is missing, and is none if it has never been there.
+  last_seen: Sighting?,
+  is_missing: Bool,
+  // The downloader gave the file its final name, so it's complete whatever size was expected.
+  is_renamed: Bool = false,
+  // Bytes that had arrived, and were thrown away by restarts.
+  discarded: Size = 0,
+}
+
+// What's there at the first look was fetched before the board knew of it, and isn't counted.
+pub fn Progress.new(found: Sighting?, now: Moment) -> Progress {
+  Progress { looked_at: now, last_seen: found, is_missing: found is none }
+}
+
+pub fn Progress.size(self) -> Amount { @last_seen?.size else 0 }
+
+// Returns the number of bytes that were fetched since the last look.
+pub fn Progress.update(edit self, found: Sighting?, now: Moment, capacity: Capacity) -> Amount {
+  claim @size() == (found?.size else (old self).size())
+
+  // Every byte that's counted is either in the file or was thrown away, and a restart refunds none.
+  claim @size() + @discarded == (old self).size() + old @discarded + result
+  claim @discarded >= old @discarded
+
+  // A file that has started again counts in full.
+  claim if found is some(file) and old @last_seen is some(before) {
+    if (file.size < before.size or file.inode != before.inode or old @is_missing)
+        and could_be_fetched(file.size, now - old @looked_at, capacity) {
+      result == file.size
+    }
+  }
+
+  // A file that has only grown counts once.
+  claim if found is some(file) and old @last_seen is some(before) {
+    if file.size >= before.size and file.inode == before.inode and not old @is_missing {
+      result == file.size - before.size
+    }
+  }
+
+  elapsed = now - replace(edit @looked_at, now)
+  was_missing = replace(edit @is_missing, found is none)
+  file = found else return 0
+  before = replace(edit @last_seen, file) else return file.size
+
+  is_continued = not was_missing and file.inode == before.inode and file.size >= before.size
+
+  // If the line can't have carried the whole file, then its beginning was kept, as when a
+  // downloader drops a damaged tail and resumes, or a drive is plugged in again.
+  is_restarted = not is_continued and could_be_fetched(file.size, elapsed, capacity)
+  kept = if is_restarted { 0 } else { min(before.size, file.size) }
+  @discarded += before.size - kept
+
+  if file.size != before.size or file.is_partial { @is_renamed = false }
+  if is_continued and before.is_partial and not file.is_partial { @is_renamed = true }
+  file.size - kept
+}
+
+// `elapsed` is negative if the computer's clock has been set back.
+fn could_be_fetched(bytes: Amount, elapsed: Duration, capacity: Capacity) -> Bool {
+  claim if bytes <= 10 * capacity or bytes <= elapsed.seconds() * capacity { result }
+
+  bytes.ceil_div(capacity) <= max(elapsed.seconds(), 0) + burst.seconds()
+}
