@@ -1,0 +1,91 @@
+// All that the board remembers: the parent's settings and list, and what's been used this month.
+import time
+import zone { Zone }
+import ./calendar { Calendar, FreeHours, MovieNight }
+import ./progress { Progress, Sighting }
+import ./units { Amount, Capacity }
+
+pub data Settings {
+  capacity: Capacity,
+  // This is none if the line has no monthly limit.
+  allowance: Amount? = none,
+  renewal_day: time.Day = 1,
+  free_hours: FreeHours? = none,
+  movie_night: MovieNight,
+}
+
+pub fn Settings.calendar(self, local: Zone) -> Calendar {
+  Calendar { zone: local, free_hours: @free_hours, renewal_day: @renewal_day }
+}
+
+// What the parent says about a download. `file` is a path inside the downloads folder.
+pub data Listing { owner: Text, file: Text, expected: Amount, limit: Capacity? = none }
+
+pub data Download { listing: Listing, progress: Progress }
+
+pub data Board {
+  settings: Settings,
+  downloads: List<Download> = [],
+  // What has counted against the allowance in the month that `used_at` is in.
+  used: Size = 0,
+  used_at: Moment,
+}
+
+pub fn Board.allowance_left(self) -> Amount? {
+  @settings.allowance.map(monthly => max(monthly - @used, 0))
+}
+
+// Starts the count again if the allowance has renewed. Call this before `observe`.
+pub fn Board.advance(edit self, local: Zone, now: Moment) {
+  if @used_at < @settings.calendar(local).last_renewal(now) { @used = 0 }
+  @used_at = now
+}
+
+// Takes in a look at a download's file, which was last written at `modified`. Returns the bytes
+// that were fetched since the look before.
+pub fn Board.observe(
+  edit self,
+  index: Size,
+  found: Sighting?,
+  modified: Moment,
+  local: Zone,
+  now: Moment,
+) -> Amount {
+  since = min(@downloads[index].progress.looked_at, now)
+
+  // Some downloaders give a file the server's date, which says nothing about when it arrived.
+  until = if since <= modified <= now { modified } else { now }
+  @count(index, found, now, span_of(@settings.calendar(local), since, until, now))
+}
+
+// The seconds in which some bytes arrived, and how many of them count against this month.
+data Span { seconds: Size, metered: Size } where seconds >= 1 and metered <= seconds
+
+fn span_of(days: Calendar, since: Moment, until: Moment, now: Moment) -> Span {
+  end = Moment.from_seconds(until.seconds() + 1)
+  var metered = 0, start = 0
+  for period in days.periods(max(since, days.last_renewal(now)), end) {
+    if not period.is_free { metered += period.end - start }
+    start = period.end
+  }
+
+  Span { seconds: end.seconds() - since.seconds(), metered }
+}
+
+// Nobody saw when the bytes arrived within the span, so they're spread evenly over it.
+fn Board.count(edit self, index: Size, found: Sighting?, now: Moment, span: Span) -> Amount {
+  require index < @downloads.size
+
+  claim @downloads.size == old @downloads.size
+  claim result == received(@downloads[index].progress) - received((old @downloads)[index].progress)
+  claim old @used <= @used <= old @used + result
+  claim if span.metered == span.seconds { @used == old @used + result }
+  claim if span.metered == 0 { @used == old @used }
+
+  fetched = @downloads[index].progress.update(found, now, @settings.capacity)
+  @used += fetched.mul_div(span.metered, span.seconds, :ceiling) else never
+  fetched
+}
+
+// All that has arrived for a file, including what its restarts threw away.
+spec fn received(file: Progress) -> Int { file.size() + file.discarded }

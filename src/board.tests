@@ -1,0 +1,76 @@
+import ./helpers { at, clock }
+
+// Has one empty file, free hours from midnight until 06:00, and 1,000 bytes used.
+fn board_at(start: Str) -> Board {
+  settings = Settings {
+    capacity: 1_000,
+    allowance: 5_000,
+    free_hours: FreeHours { from: clock(0), until: clock(6) },
+    movie_night: MovieNight { at: clock(19, 30) },
+  }
+
+  download = Download {
+    listing: Listing { owner: "Ann", file: "film.mkv", expected: 9_000 },
+    progress: Progress.new(Sighting { size: 0, inode: 1 }, at(start)),
+  }
+
+  Board { settings, downloads: [download], used: 1_000, used_at: at(start) }
+}
+
+fn Board.see(edit self, size: Amount, now: Str, modified: Str? = none) {
+  @advance(Zone.new_utc(), at(now))
+  _ = @observe(0, Sighting { size, inode: 1 }, at(modified else now), Zone.new_utc(), at(now))
+}
+
+test "bytes that are fetched again count against the allowance again" {
+  var board = board_at("2027-01-09 12:00")
+  board.see(800, "2027-01-09 12:01")
+  board.see(100, "2027-01-09 12:02")
+  board.see(800, "2027-01-09 12:03")
+  expect board.used == 1_000 + 800 + 800 and board.allowance_left() == 2_400
+}
+
+test "the free hours cost nothing, even for a restart" {
+  var board = board_at("2027-01-09 01:00")
+  board.see(800, "2027-01-09 01:01")
+  board.see(100, "2027-01-09 01:02")
+  expect board.used == 1_000
+}
+
+test "what arrived while the board was closed is spread over that time" {
+  var board = board_at("2027-01-09 22:00")
+  board.see(990, "2027-01-10 08:00")
+  expect board.used == 1_000 + 397  // Four hours and a second, out of ten hours and a second.
+}
+
+test "a file that stopped growing before the free hours gets none of them" {
+  var board = board_at("2027-01-09 22:00")
+  board.see(990, "2027-01-10 08:00", modified: "2027-01-09 23:30")
+  expect board.used == 1_990
+}
+
+test "a file's date is ignored if it's in the past or the future" {
+  var board = board_at("2027-01-09 12:00")
+  board.see(500, "2027-01-09 12:01", modified: each("2020-01-01 03:00", "2099-01-01 03:00"))
+  expect board.used == 1_500
+}
+
+test "the count starts again at the renewal, without last month's bytes" {
+  var board = board_at("2027-01-31 12:00")
+  board.see(500, "2027-02-01 12:00", modified: "2027-01-31 13:00")
+  expect board.used == 0
+  board.see(700, "2027-02-01 12:01")
+  expect board.used == 200
+}
+
+test "setting the clock back loses no usage" {
+  var board = board_at("2027-02-01 12:00")
+  board.see(500, "2027-01-31 12:00")
+  expect board.used == 1_500
+}
+
+test "going over the allowance leaves none, and not less than none" {
+  var board = board_at("2027-01-09 12:00")
+  board.see(9_000, "2027-01-09 12:01")
+  expect board.used == 10_000 and board.allowance_left() == 0
+}
