@@ -56,12 +56,16 @@ pub proof fn pauses_never_speed_up_a_limited_download(
     speeds(capacity, with_pauses)[running] == limits[running]
   }
 
-  demand_grows(
-    with_pauses,
-    fair_share(capacity, with_pauses) + 1,
-    limits,
-    fair_share(capacity, limits),
-  )
+  lower_limits_never_lower_the_share(capacity, with_pauses, limits)
+}
+
+pub proof fn lower_limits_never_lower_the_share(capacity: Speed, lower: [Speed], limits: [Speed]) {
+  require lower.size == limits.size
+  require every i in 0..limits.size { lower[i] <= limits[i] }
+
+  claim fair_share(capacity, lower) >= fair_share(capacity, limits)
+
+  demand_grows(lower, fair_share(capacity, lower) + 1, limits, fair_share(capacity, limits))
 }
 
 proof fn demand_grows(fewer: [Speed], low: Int, more: [Speed], high: Int) {

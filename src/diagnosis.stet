@@ -1,0 +1,110 @@
+// Says what holds each download back, and so how fast it could go if it had the line to itself.
+import ./sharing
+import ./units { Amount, Capacity, Speed }
+
+// A line or a listed limit counts as reached from here, since some of it goes on overhead.
+const reached_percent = 90
+
+// Downloads that only the line holds back get about the same speed. So on a full line, one that
+// gets less than this much of the fastest one's is held back by its source.
+const even_share_percent = 75
+
+pub data Reading {
+  // This is 0 for a file that's complete.
+  remaining: Amount,
+  // It's larger than expected, and its downloader hasn't said that it's complete.
+  is_past_size: Bool = false,
+  is_missing: Bool = false,
+  // This is none until it has been measured.
+  speed: Size?,
+  listed_limit: Capacity? = none,
+}
+
+pub table Status | label: Str     | is_running: Bool | is_source_bound: Bool {
+  finished       | "done"         | false            | false
+  past_size      | "over size"    | false            | false
+  missing        | "no file"      | false            | false
+  stopped        | "stopped"      | false            | false
+  measuring      | "measuring"    | true             | false
+  out_of_data    | "no allowance" | true             | false
+  at_limit       | "at its limit" | true             | true
+  slow_source    | "slow source"  | true             | true
+  full_line      | "full line"    | true             | false
+}
+
+// The measured speeds, taken together.
+pub data Traffic { total: Int, fastest: Size, is_full: Bool }
+
+pub data Diagnosis {
+  traffic: Traffic,
+  // What the forecast may share out. A full line has shown what it really carries.
+  capacity: Speed,
+  statuses: List<Status>,
+  // The most that each download's source is believed to supply, or 0 if it isn't running.
+  limits: List<Speed>,
+}
+
+// `is_cut_off` means that the allowance is used up and these aren't free hours.
+pub fn diagnose(capacity: Capacity, readings: [Reading], is_cut_off: Bool) -> Diagnosis {
+  claim result.capacity <= capacity
+  claim result.statuses.size == readings.size and result.limits.size == readings.size
+
+  // A download that's shown as held back by its source gets its whole limit with nothing paused, so
+  // the forecast has nothing more to give it.
+  claim every i in 0..readings.size {
+    if result.statuses[i].is_source_bound {
+      sharing.speeds(result.capacity, result.limits)[i] == result.limits[i]
+    }
+  }
+
+  traffic = traffic_of(capacity, readings)
+  usable: Speed = if traffic.is_full { min(traffic.total, capacity) } else { capacity }
+  statuses = readings.map(reading => status_of(reading, traffic, is_cut_off))
+  supplied = List.filled_by(readings.size, i => supply_of(readings[i], statuses[i], capacity))
+
+  // Real shares are a little uneven, so a source's measured speed can be above the even share that
+  // the forecast gives it. A pause would then seem to win the difference back.
+  share = sharing.fair_share(usable, supplied)
+  limits: List<Speed> = List.filled_by(readings.size, i => {
+    if statuses[i].is_source_bound { min(supplied[i], share) } else { supplied[i] }
+  })
+
+  proof sharing.lower_limits_never_lower_the_share(usable, limits, supplied)
+  Diagnosis { traffic, capacity: usable, statuses, limits }
+}
+
+fn traffic_of(capacity: Capacity, readings: [Reading]) -> Traffic {
+  speeds = readings.filter_map(reading => reading.speed)
+  total = speeds.sum()
+  Traffic {
+    total,
+    fastest: speeds.max() else 0,
+    is_full: reaches(total, reached_percent, capacity),
+  }
+}
+
+fn status_of(reading: Reading, traffic: Traffic, is_cut_off: Bool) -> Status {
+  if reading.is_past_size and reading.speed is some(1..) { return :past_size }
+  if reading.remaining == 0 { return :finished }
+  if reading.is_missing { return :missing }
+  if is_cut_off { return :out_of_data }
+
+  speed = reading.speed else return :measuring
+  if speed == 0 { return :stopped }
+  if reading.listed_limit is some(limit) and reaches(speed, reached_percent, limit) {
+    return :at_limit
+  }
+
+  if traffic.is_full and reaches(speed, even_share_percent, traffic.fastest) { return :full_line }
+  :slow_source
+}
+
+fn supply_of(reading: Reading, status: Status, capacity: Capacity) -> Speed {
+  most = reading.listed_limit else capacity
+  if not status.is_running { return 0 }
+  if status.is_source_bound and reading.speed is some(speed) { min(speed, most) } else { most }
+}
+
+fn reaches(speed: Int, percent: Int, whole: Int) -> Bool {
+  i128(speed) * 100 >= i128(whole) * percent
+}
