@@ -1,0 +1,146 @@
+// Finds pauses that get one download ready for movie night without using up the allowance.
+import ./forecast { Line, Time, Transfer }
+import ./sharing
+
+// The allowance has to last until `month_end`, which is the first renewal after the deadline.
+pub data Goal { chosen: Size, deadline: Time, month_end: Time }
+
+pub data Pause {
+  // It's paused until the chosen download is ready.
+  makes_way: Bool = false,
+  // Until this time, it runs only in the free hours.
+  saves_data_until: Time = 0,
+}
+
+pub type Advice =
+  | ready(List<Pause>)  // There's a Pause for each transfer, and most of them are empty.
+  | too_slow            // It would be late even with the line to itself and no allowance to mind.
+  | short_of_data
+
+pub fn advise(line: Line, transfers: [Transfer], goal: Goal) -> Advice {
+  require goal.chosen < transfers.size
+
+  claim if result is :ready(pauses) {
+    pauses.size == transfers.size and works(line, transfers, goal, pauses)
+  }
+
+  // Nobody is asked to make way for a download that's already at its source's limit.
+  claim if result is :ready(pauses) and is_at_limit(line, transfers, goal.chosen) {
+    every pause in pauses { not pause.makes_way }
+  }
+
+  var pauses = List.filled(transfers.size, Pause {})
+  if works(line, transfers, goal, pauses) { return :ready(pauses) }
+
+  // Start from pausing all the others as much as could help, and then lift what isn't needed.
+  pauses = List.filled(transfers.size, Pause {
+    makes_way: not is_at_limit(line, transfers, goal.chosen),
+    saves_data_until: goal.month_end,
+  })
+
+  pauses[goal.chosen] = Pause {}
+  if not is_in_time(line, transfers, goal, pauses) { return :too_slow }
+
+  for until in own_pauses(line, transfers, goal, pauses) {
+    pauses[goal.chosen].saves_data_until = until
+    if works(line, transfers, goal, pauses) {
+      lift_needless(line, transfers, goal, edit pauses)
+      return :ready(pauses)
+    }
+  }
+
+  :short_of_data
+}
+
+pub fn with_pauses(transfers: [Transfer], pauses: [Pause], chosen: Size) -> List<Transfer> {
+  List.filled_by(transfers.size, i => Transfer {
+    ..transfers[i],
+    waits_for: if pauses[i].makes_way { some(chosen) } else { none },
+    saves_data_until: pauses[i].saves_data_until,
+  })
+}
+
+// The chosen download is ready by the deadline, and the allowance lasts until the month's end.
+fn works(line: Line, transfers: [Transfer], goal: Goal, pauses: [Pause]) -> Bool {
+  month = Line { ..line, periods: line.periods.filter(period => period.end <= goal.month_end) }
+  played = forecast.play(month, with_pauses(transfers, pauses, goal.chosen))
+  played.runs_out is none and played.finishes[goal.chosen] is some(at) and at <= goal.deadline
+}
+
+// Would it be ready if data cost nothing?
+fn is_in_time(line: Line, transfers: [Transfer], goal: Goal, pauses: [Pause]) -> Bool {
+  works(Line { ..line, allowance: none }, transfers, goal, pauses)
+}
+
+// Does it get all that its source supplies, even with every other download running?
+pub fn is_at_limit(line: Line, transfers: [Transfer], chosen: Size) -> Bool {
+  limits = transfers.map(transfer => transfer.limit)
+  sharing.speeds(line.capacity, limits)[chosen] == limits[chosen]
+}
+
+// Returns how long the chosen download might itself keep to the free hours, the simplest first: not
+// at all, until a renewal, all the way, or until the last minute that still gets it there.
+fn own_pauses(line: Line, transfers: [Transfer], goal: Goal, pauses: [Pause]) -> List<Time> {
+  var times: List<Time> = [0]
+  if line.periods.find_where(period => period.renews) is some(at) and at > 0 {
+    renewal = line.periods[at - 1].end
+    if renewal < goal.deadline { times.push(renewal) }
+  }
+
+  times + [goal.deadline, latest_start(line, transfers, goal, pauses)]
+}
+
+// It's a whole number of minutes before the deadline, so that the screen shows it exactly.
+fn latest_start(line: Line, transfers: [Transfer], goal: Goal, pauses: [Pause]) -> Time {
+  var trial = copy pauses, fewest = 0, most = goal.deadline.ceil_div(60)
+  while fewest < most {
+    minutes = (fewest + most) / 2
+    trial[goal.chosen].saves_data_until = goal.deadline - minutes * 60
+    if is_in_time(line, transfers, goal, trial) { most = minutes } else { fewest = minutes + 1 }
+  }
+
+  max(goal.deadline - most * 60, 0)
+}
+
+// Pauses that save data can last for weeks, so they're lifted first. The downloads that are nearest
+// to their end come first too. Lifting one pause can make another needless, so this repeats.
+fn lift_needless(line: Line, transfers: [Transfer], goal: Goal, edit pauses: List<Pause>) {
+  proved require works(line, transfers, goal, pauses)
+
+  claim works(line, transfers, goal, pauses)
+  claim only_lifts(old pauses, pauses)
+
+  order = List.filled_by(transfers.size, i => i).sorted_by(i => transfers[i].remaining)
+  loop {
+    invariant works(line, transfers, goal, pauses) and only_lifts(old pauses, pauses)
+
+    before = copy pauses
+    for kind in PauseKind.all {
+      invariant works(line, transfers, goal, pauses) and only_lifts(old pauses, pauses)
+
+      for i in order {
+        invariant works(line, transfers, goal, pauses) and only_lifts(old pauses, pauses)
+
+        var trial = copy pauses
+        trial[i] = pauses[i].without(kind)
+        if trial[i] != pauses[i] and works(line, transfers, goal, trial) { pauses = trial }
+      }
+    }
+
+    if pauses == before { return }
+  }
+}
+
+type PauseKind = saving_data | making_way
+
+fn Pause.without(self, kind: PauseKind) -> Pause {
+  match kind {
+    :saving_data => Pause { ..self, saves_data_until: 0 }
+    :making_way => Pause { ..self, makes_way: false }
+  }
+}
+
+spec fn only_lifts(before: [Pause], after: [Pause]) -> Bool {
+  after.size == before.size
+    and every i in 0..after.size { before[i].makes_way or not after[i].makes_way }
+}
