@@ -1,0 +1,36 @@
+import ./household { World, gb, mb }
+
+test "finishing times come from the measured speeds" {
+  var world = World.new(), app = world.open()
+  world.fetch(edit app, [4, 4, 1])
+  expect app.outlook.diagnosis.statuses == [:full_line, :full_line, :at_limit]
+
+  // Ann and Cat finish together, and Ben then has the whole line for his last 12 GB.
+  expect app.outlook.forecast.finishes == [some(11_995), some(11_995 + 1_334), some(11_995)]
+  expect app.board.used == 100 * gb + 45 * mb
+}
+
+test "a restart costs allowance, and doesn't upset the measured speed" {
+  var world = World.new(), app = world.open()
+  world.fetch(edit app, [4, 4, 1])
+  world.sizes["film.mkv"] = 0
+  world.fetch(edit app, [4, 4, 1])
+  expect app.board.used == 100 * gb + 90 * mb and app.watches[0].meter.speed() == 4 * mb
+  expect app.outlook.transfers[0].remaining == 48 * gb - 20 * mb
+}
+
+test "a file that can't be looked at for a while isn't counted again" {
+  var world = World.new(), app = world.open()
+  world.fetch(edit app, [4, 4, 1])
+  app.measure(world.now, _ => :unreadable("the disk is busy"))
+  expect app.watches[0].problem == "the disk is busy" and app.outlook.forecast.finishes[0] is none
+  world.fetch(edit app, [4, 4, 1])
+  expect app.board.used == 100 * gb + 90 * mb and app.watches[0].problem is none
+}
+
+test "with the allowance used up, the forecast waits for the free hours" {
+  var world = World.new(), app = world.open(used: 300 * gb)
+  world.fetch(edit app, [0, 0, 0])
+  expect app.outlook.diagnosis.statuses.all(status => status is :out_of_data)
+  expect app.outlook.forecast.finishes[0] == 7 * 3_600 - 5 + 12_000
+}

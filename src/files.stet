@@ -1,0 +1,43 @@
+// Looks at the files in the downloads folder. It never opens or changes them.
+import io
+import ./progress { Sighting }
+import ./units
+
+// Browsers add one of these to a file's name until it's complete.
+const partial_endings = [".part", ".crdownload", ".partial"]
+
+// No file can have a longer name, and asking about one is an error.
+const longest_name = 255
+
+pub type Finding = found(Sighting, modified: Moment) | missing | unreadable(Text)
+
+// Returns the name that the file will have when it's complete.
+pub fn final_name(file: Str) -> Str {
+  for ending in partial_endings {
+    if file.strip_suffix(ending) is some(name) { return name }
+  }
+
+  file
+}
+
+// The temporary names come first, since Firefox keeps an empty file at the final one. That order
+// also finds a file that's renamed in the middle of the look.
+pub fn look(folder: Path, file: Str) -> Finding {
+  name = file.cut_last('/').1 else file
+  for ending in partial_endings {
+    if name.size + ending.size > longest_name { continue }
+    finding = look_at(folder, "{file}{ending}", is_partial: true)
+    if finding is not :missing { return finding }
+  }
+
+  look_at(folder, file, is_partial: false)
+}
+
+fn look_at(folder: Path, name: Str, is_partial: Bool) -> Finding {
+  path = folder.inside(name) else return :unreadable("it isn't a path inside the downloads folder")
+  found = io.stat(path) catch e { return :unreadable("{e}") }
+  stat = found else return :missing
+  if stat.kind is not :file { return :unreadable("it isn't an ordinary file") }
+  size = units.Amount.of(stat.size) else return :unreadable("it's larger than 1,000 TB")
+  :found(Sighting { size, inode: stat.inode, is_partial }, stat.modified.moment())
+}

@@ -1,0 +1,56 @@
+// A family for the tests: three children on a line of 9 MB/s, on a Saturday at 17:00.
+import zone { Zone }
+import ./app { App }
+import ./board { Board, Download, Listing, Settings }
+import ./calendar { FreeHours, MovieNight }
+import ./files { Finding }
+import ./helpers { at, clock }
+import ./progress { Progress, Sighting }
+
+pub const mb = 1_000_000
+pub const gb = 1_000_000_000
+
+pub fn settings() -> Settings {
+  Settings {
+    capacity: 9 * mb,
+    allowance: 300 * gb,
+    free_hours: FreeHours { from: clock(0), until: clock(6) },
+    movie_night: MovieNight { at: clock(19, 30) },
+  }
+}
+
+pub fn listings() -> List<Listing> {
+  [
+    Listing { owner: "Ann", file: "film.mkv", expected: 48 * gb },
+    Listing { owner: "Ben", file: "game.iso", expected: 60 * gb },
+    Listing { owner: "Cat", file: "songs.zip", expected: 12 * gb, limit: 1 * mb },
+  ]
+}
+
+// The clock, and the size of each file on the disk.
+pub data World { now: Moment, sizes: Map<Text, Int> }
+
+pub fn World.new() -> World {
+  World { now: at("2027-01-09 17:00"), sizes: Map.of(listings(), listing => (listing.file, 0)) }
+}
+
+pub fn World.look(self, file: Str) -> Finding {
+  size = @sizes.get(file) else return :missing
+  :found(Sighting { size, inode: 1 }, @now)
+}
+
+pub fn World.open(self, used: Size = 100 * gb) -> App {
+  progress = Progress.new(Sighting { size: 0, inode: 1 }, @now)
+  downloads = listings().map(listing => Download { listing, progress })
+  state = Board { settings: settings(), downloads, used, used_at: @now }
+  App.new(state, Zone.new_utc(), @now, file => @look(file))
+}
+
+// Grows the three files by these numbers of MB each second, while the board watches.
+pub fn World.fetch(edit self, edit watching: App, speeds: [Int; 3], seconds: Int = 5) {
+  for _ in 0..seconds {
+    @now += 1s
+    for i, listing in listings() { @sizes.get_or_insert(listing.file, 0) += speeds[i] * mb }
+    watching.measure(@now, file => @look(file))
+  }
+}

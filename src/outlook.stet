@@ -1,0 +1,78 @@
+// Puts the measurements and the calendar together, and plays them forward.
+import zone { Zone }
+import ./board { Board, Download }
+import ./diagnosis { Diagnosis, Reading }
+import ./forecast { Allowance, Forecast, Line, Time, Transfer }
+import ./meter { Meter }
+
+// How far ahead the forecast looks.
+const horizon = 24h * 365
+
+// What's known about a download only while the board is open.
+pub data Watch {
+  meter: Meter = Meter.new(),
+  // Why its file can't be looked at.
+  problem: Text? = none,
+}
+
+// Every time in here counts from `now`.
+pub data Outlook {
+  now: Moment,
+  is_free_now: Bool,
+  renewal: Time,
+  movie_night: Time,
+  diagnosis: Diagnosis,
+  line: Line,
+  transfers: List<Transfer>,
+  forecast: Forecast,
+}
+
+// There's a Watch for each download.
+pub fn Outlook.new(state: Board, watches: [Watch], local: Zone, now: Moment) -> Outlook {
+  claim every stretch in result.forecast.stretches {
+    stretch.speeds.sum() <= state.settings.capacity
+  }
+
+  days = state.settings.calendar(local)
+  is_free_now = days.is_free(now)
+  readings = List.filled_by(watches.size, i => reading_of(state.downloads[i], watches[i]))
+  is_cut_off = state.allowance_left() == 0 and not is_free_now
+  found = diagnosis.diagnose(state.settings.capacity, readings, is_cut_off)
+
+  line = Line {
+    capacity: found.capacity,
+    allowance: allowance_of(state),
+    periods: days.periods(now, now + horizon),
+  }
+
+  transfers = List.filled_by(readings.size, i => {
+    Transfer { remaining: readings[i].remaining, limit: found.limits[i] }
+  })
+
+  Outlook {
+    now,
+    is_free_now,
+    renewal: days.next_renewal(now).seconds() - now.seconds(),
+    movie_night: state.settings.movie_night.next(local, now).seconds() - now.seconds(),
+    diagnosis: found,
+    forecast: forecast.play(line, transfers),
+    line,
+    transfers,
+  }
+}
+
+fn allowance_of(state: Board) -> Allowance? {
+  Allowance { left: try state.allowance_left(), monthly: try state.settings.allowance }
+}
+
+fn reading_of(download: Download, watch: Watch) -> Reading {
+  file = download.progress
+  expected = download.listing.expected
+  Reading {
+    remaining: if file.is_renamed { 0 } else { max(expected - file.size(), 0) },
+    is_past_size: not file.is_renamed and file.size() > expected,
+    is_missing: file.is_missing or watch.problem is not none,
+    speed: watch.meter.speed(),
+    listed_limit: download.listing.limit,
+  }
+}
