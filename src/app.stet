@@ -1,10 +1,11 @@
 // The open board, and what people can do to it. There are no ports here, so the caller says what
 // time it is and how to look at a file.
 import zone { Zone }
-import ./board { Board }
+import ./board { Board, Settings }
 import ./files { Finding }
 import ./meter { Meter }
 import ./outlook { Outlook, Watch }
+import ./time_text
 
 pub type App {
   pub readonly zone: Zone,
@@ -47,5 +48,18 @@ pub fn App.measure(edit self, now: Moment, look: fn(Str) -> Finding) {
     @watches[index].problem = none
   }
 
-  @outlook = Outlook.new(@board, @watches, @zone, now)
+  @predict(now)
 }
+
+// `used` replaces the board's own count, which misses whatever else the family does online.
+pub fn App.change_settings(edit self, settings: Settings, used: Size?, now: Moment) {
+  @board.advance(@zone, now)
+  @board.settings = settings
+  if used is some(bytes) { @board.used = bytes }
+  @predict(now)
+}
+
+// Puts a time from the forecast into words.
+pub fn App.when(self, seconds: Int) -> Text { time_text.when(@zone, @outlook.now, seconds) }
+
+fn App.predict(edit self, now: Moment) { @outlook = Outlook.new(@board, @watches, @zone, now) }

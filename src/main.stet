@@ -1,23 +1,32 @@
-// download-board
+// download-board DOWNLOADS
 //
 // Shows the family's downloads on the terminal until someone quits.
 import cli
 import io
 import screen_io { ScreenIo }
+import system
 import terminal
+import zone
 import extra/term_ui as ui
-import ./view
+import ./files
+import ./view { Screen }
 
 // Predicts when each download will finish.
-data Options is cli.Cli {}
+data Options {
+  downloads: cli.File,  // the folder that the downloads arrive in
+}
+
+Options is cli.Cli { downloads as "DOWNLOADS" }
 
 // How long the program has to finish after a signal such as SIGTERM.
 const time_to_stop = 5s
 
 // Takes over the terminal, runs the view until it ends, and then puts the terminal back.
-fn run_on_screen() -> ui.Ending {
+fn run_on_screen(edit state: Screen, downloads: Path) -> ui.Ending {
   (ending, received) = terminal.full_screen(time_to_stop, screen => with ScreenIo = screen.io() {
-    ui.run_without_undo(view: (edit provider) => with ui.View = edit provider { view.show() })
+    ui.run(edit state, (edit draft, edit provider) => with ui.View = edit provider {
+      view.show(edit draft, Clock.now(), file => files.look(downloads, file))
+    })
   })
 
   // If a signal stopped the program, it exits by that signal once main has returned.
@@ -26,8 +35,10 @@ fn run_on_screen() -> ui.Ending {
 }
 
 fn main() -> u8 {
-  _ = cli.read<Options>("download-board") catch e { return cli.report(e) }
-  ending = run_on_screen() catch e {
+  options = cli.read<Options>("download-board") catch e { return cli.report(e) }
+  local = zone.local(system.time_zone()) catch e { return io.report(1, "download-board: {e}") }
+  var state = Screen.new(local, none)
+  ending = run_on_screen(edit state, options.downloads.path()) catch e {
     return io.report(1, "download-board: can't use the terminal: {e}")
   }
 

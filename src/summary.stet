@@ -1,0 +1,58 @@
+// The two gauges at the top of the screen: how busy the line is, and how much allowance is left.
+import extra/term_ui as ui
+import extra/tui { Color, Style }
+import ./app { App }
+import ./units { amount_text, speed_text }
+
+pub fn show(state: App) {
+  line_gauge(state)
+  allowance_gauge(state)
+}
+
+fn line_gauge(state: App) {
+  traffic = state.outlook.diagnosis.traffic
+  capacity = state.board.settings.capacity
+  verdict = if traffic.total > capacity + capacity / 4 {
+    "so is its speed set too low?"
+  } else if traffic.is_full {
+    "full"
+  } else {
+    "room to spare"
+  }
+
+  text = "{speed_text(traffic.total)} of {speed_text(capacity)}, {verdict}"
+  gauge(
+    "Line",
+    min(traffic.total, capacity),
+    capacity,
+    if traffic.is_full { :yellow } else { :green },
+    text,
+  )
+}
+
+fn allowance_gauge(state: App) {
+  used = state.board.used
+  monthly = state.board.settings.allowance
+    else return gauge("Allowance", 0, 1, :green, "no limit, {amount_text(used)} used this month")
+
+  ahead = state.outlook
+  (color, verdict) = if used >= monthly {
+    (Color.red, "none left until {state.when(ahead.renewal)}")
+  } else if ahead.forecast.runs_out is some(at) and at < ahead.renewal {
+    (Color.red, "runs out {state.when(at)}")
+  } else {
+    (Color.green, "renews {state.when(ahead.renewal)}")
+  }
+
+  free = if ahead.is_free_now { ", free now" } else { "" }
+  text = "{amount_text(used)} of {amount_text(monthly)}, {verdict}{free}"
+  gauge("Allowance", min(used, monthly), monthly, color, text)
+}
+
+fn gauge(title: Str, done: Size, total: Size, color: Color, text: Str) {
+  ui.row(gap: 1, () => {
+    ui.label(title, width: :fixed(9))
+    ui.progress_bar(done, total, style: Style { color }, width: :percent(15))
+    ui.label(text, width: :fill)
+  })
+}

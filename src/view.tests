@@ -1,0 +1,69 @@
+// A Session runs the view with no terminal.
+import ./household { World, gb, mb }
+
+const escape = "\x1b"
+const clear = "\x15"  // Ctrl-U empties a field.
+
+type Family { world: World, screen: Screen, session: ui.Session }
+
+fn first_run() -> Family {
+  Family {
+    world: World.new(),
+    screen: Screen.new(Zone.new_utc(), none),
+    session: ui.Session.new((80, 24)),
+  }
+}
+
+// The household's three downloads have been running at these speeds, in MB/s.
+fn downloading(speeds: [Int; 3], used: Size = 100 * gb) -> Family {
+  var world = World.new(), opened = world.open(used)
+  world.fetch(edit opened, speeds)
+  Family { world, screen: Screen.new(Zone.new_utc(), opened), session: ui.Session.new((80, 24)) }
+}
+
+// Returns the text on the screen after these keys.
+fn Family.press(edit self, keys: Str = "") -> Text {
+  @session.send_keys(keys)
+  frame = @session.render((edit provider) => with ui.View = edit provider {
+    show(edit @screen, @world.now, file => @world.look(file))
+  })
+
+  frame.text()
+}
+
+fn Family.board(self) -> Board { (@screen.app else panic("the board is set up")).board }
+
+test "the first run asks about the connection" {
+  var family = first_run()
+  expect family.press().contains("describe your connection")
+  shown = family.press("72 Mbit/s\t300 GB\t120 GB\t\t0:00-6:00\r")
+  expect shown.contains("0 B/s of 9 MB/s")
+    and shown.contains("120 GB of 300 GB, renews 1 Feb 00:00")
+  expect family.board().settings == household.settings()
+}
+
+test "canceling the first form quits" {
+  var family = first_run()
+  _ = family.press(escape)
+  expect family.session.has_quit() and family.screen.app is none
+}
+
+test "a mistake keeps the form open, with the cursor in that field" {
+  var family = first_run()
+  expect family.press("9 MB/s\t300\t\t\r").contains("Write an amount")
+  expect family.press(" GB\r").contains("0 B of 300 GB")
+}
+
+test "the settings keep the month's count, unless a new one is typed" {
+  var family = downloading([4, 4, 1])
+  _ = family.press("s{clear}20 MB/s\r")
+  expect family.board().settings.capacity == 20 * mb and family.board().used == 100 * gb + 45 * mb
+  _ = family.press("s\t\t7 GB\r")
+  expect family.board().used == 7 * gb
+}
+
+test "the gauges say when the line is full and when the allowance runs out" {
+  var busy = downloading([4, 4, 1], used: 291 * gb), quiet = downloading([1, 1, 1])
+  expect busy.press().contains("9 MB/s of 9 MB/s, full") and busy.press().contains("runs out 17:17")
+  expect quiet.press().contains("3 MB/s of 9 MB/s, room to spare")
+}
