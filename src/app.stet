@@ -1,10 +1,11 @@
 // The open board, and what people can do to it. There are no ports here, so the caller says what
 // time it is and how to look at a file.
 import zone { Zone }
-import ./board { Board, Settings }
+import ./board { Board, Download, Listing, Settings }
 import ./files { Finding }
 import ./meter { Meter }
 import ./outlook { Outlook, Watch }
+import ./progress { Progress }
 import ./time_text
 
 pub type App {
@@ -13,7 +14,11 @@ pub type App {
   // There's one for each download.
   pub readonly watches: List<Watch>,
   pub readonly outlook: Outlook,
+  // This is 0 if nothing is listed.
+  pub readonly selected: Size = 0,
 }
+
+pub data Unlistable { reason: Text }
 
 pub fn App.new(take state: Board, take local: Zone, now: Moment, look: fn(Str) -> Finding) -> App {
   watches = List.filled(state.downloads.size, Watch {})
@@ -57,6 +62,59 @@ pub fn App.change_settings(edit self, settings: Settings, used: Size?, now: Mome
   @board.settings = settings
   if used is some(bytes) { @board.used = bytes }
   @predict(now)
+}
+
+pub fn App.select(edit self, index: Size) {
+  require index < @watches.size or index == 0
+
+  @selected = index
+}
+
+pub fn App.add(edit self, listing: Listing, now: Moment, look: fn(Str) -> Finding) {
+  @board.downloads.push(Download { listing, progress: @first_look(listing.file, now, look) })
+  @watches.push(Watch {})
+  @selected = @watches.size - 1
+  @predict(now)
+}
+
+// The download keeps its progress unless it's given another file.
+pub fn App.change_selected(edit self, listing: Listing, now: Moment, look: fn(Str) -> Finding) {
+  if listing.file != @board.downloads[@selected].listing.file {
+    @board.downloads[@selected].progress = @first_look(listing.file, now, look)
+    @watches[@selected] = Watch {}
+  }
+
+  @board.downloads[@selected].listing = listing
+  @predict(now)
+}
+
+// What it has fetched still counts against the allowance.
+pub fn App.remove_selected(edit self, now: Moment) {
+  claim @board.used == old @board.used
+
+  @board.downloads.remove(@selected)
+  @watches.remove(@selected)
+  if @selected > 0 and @selected == @watches.size { @selected -= 1 }
+  @predict(now)
+}
+
+// A file that was listed twice would be counted twice.
+fn App.first_look(self, file: Str, now: Moment, look: fn(Str) -> Finding) -> Progress {
+  if @board.downloads.first_where(download => download.listing.file == file) is some(other) {
+    fail Unlistable { reason: "it's already there as {other.listing.owner}'s" }
+  }
+
+  match look(file) {
+    :found(sighting, _) => Progress.new(sighting, now)
+    :missing => Progress.new(none, now)
+    :unreadable(reason) => fail Unlistable { reason }
+  }
+}
+
+// Names a download, as in "Ann's film.mkv".
+pub fn App.title(self, index: Size) -> Text {
+  listing = @board.downloads[index].listing
+  "{listing.owner}'s {listing.file_name()}"
 }
 
 // Puts a time from the forecast into words.

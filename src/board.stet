@@ -18,8 +18,12 @@ pub fn Settings.calendar(self, local: Zone) -> Calendar {
   Calendar { zone: local, free_hours: @free_hours, renewal_day: @renewal_day }
 }
 
+pub type FileSize = Amount where it >= 1
+
 // What the parent says about a download. `file` is a path inside the downloads folder.
-pub data Listing { owner: Text, file: Text, expected: Amount, limit: Capacity? = none }
+pub data Listing { owner: Text, file: Text, expected: FileSize, limit: Capacity? = none }
+
+pub fn Listing.file_name(self) -> Str { @file.cut_last('/').1 else @file }
 
 pub data Download { listing: Listing, progress: Progress }
 

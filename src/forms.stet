@@ -1,6 +1,8 @@
 // What a parent types, and how it's checked.
 import time
-import ./board { Settings }
+import unicode
+import ./board { FileSize, Listing, Settings }
+import ./files
 import ./time_text
 import ./units
 
@@ -66,4 +68,46 @@ pub fn read_settings(form: Form) -> (Settings, units.Amount?) {
   movie_night =
     form.required(5, "Write a time such as 19:30 or Fri 19:30.", time_text.parse_movie_night)
   (Settings { capacity, allowance, renewal_day, free_hours, movie_night }, used)
+}
+
+const file_field = 1
+
+pub fn for_listing(current: Listing?) -> Form {
+  Form {
+    fields: [
+      Field { label: "Whose", hint: "Ann", value: current?.owner else "" },
+      Field {
+        label: "File",
+        hint: "film.mkv, in the downloads folder",
+        value: current?.file else "",
+      },
+      Field {
+        label: "Expected size",
+        hint: "4.7 GB",
+        value: current.map(now => units.exact_amount_text(now.expected)) else "",
+      },
+      Field {
+        label: "Speed limit",
+        hint: "2 MB/s, or blank if there's none",
+        value: (current?.limit).map(limit => "{units.exact_amount_text(limit)}/s") else "",
+      },
+    ],
+  }
+}
+
+pub fn read_listing(form: Form) -> Listing {
+  Listing {
+    owner: form.required(0, "Say whose download it is.", parse_name),
+    file: form.required(file_field, "Name the file.", text => parse_name(files.final_name(text))),
+    expected: form.required(2, amount_advice, text => FileSize.of(try units.parse_amount(text))),
+    limit: form.optional(3, speed_advice, units.parse_speed),
+  }
+}
+
+pub fn file_mistake(reason: Str) -> Mistake {
+  Mistake { field: file_field, message: "That file can't be listed: {reason}." }
+}
+
+fn parse_name(text: Str) -> Text? {
+  if unicode.trim(text).is_empty() { none } else { text }
 }

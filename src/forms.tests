@@ -33,3 +33,22 @@ test "a mistake names its field" {
 
   expect false
 }
+
+test "a download is listed under its final name" {
+  expect read_listing(filled(for_listing(none), [" Ann ", "film.mkv.part", "48 GB"]))
+    == household.listings()[0]
+}
+
+test "accepting a download as it's shown changes nothing" {
+  listing = Listing { ..household.listings()[2], expected: 1 << 30 }
+  expect read_listing(for_listing(listing)) == listing
+}
+
+test "a download needs an owner, a file and a size" {
+  expect read_listing(for_listing(none)) fails Mistake { field: 0, .. }
+  expect read_listing(filled(for_listing(none), ["Ann", " "])) fails Mistake { field: 1, .. }
+  expect read_listing(filled(for_listing(none), ["Ann", "a", "0 GB"])) fails Mistake {
+    field: 2,
+    ..,
+  }
+}

@@ -4,6 +4,7 @@ import extra/term_ui as ui
 import extra/tui { Style }
 import ./app { App }
 import ./board { Board }
+import ./download_table
 import ./files { Finding }
 import ./form_view
 import ./forms { Form }
@@ -11,7 +12,7 @@ import ./summary
 
 const look_interval = 1s
 
-type Dialog = closed | settings(Form)
+type Dialog = closed | settings(Form) | adding(Form) | editing(Form) | removing
 
 pub type Screen {
   zone: Zone,
@@ -36,7 +37,7 @@ pub fn show(edit screen: Screen, now: Moment, look: fn(Str) -> Finding) {
   if edit screen.app is some(current) {
     if is_time_to_look { current.measure(now, look) }
     show_board(edit current, edit screen.dialog)
-    board_dialog(edit current, edit screen.dialog, now)
+    board_dialog(edit current, edit screen.dialog, now, look)
   } else {
     first_settings(edit screen, now, look)
   }
@@ -57,7 +58,22 @@ fn first_settings(edit screen: Screen, now: Moment, look: fn(Str) -> Finding) {
 
 fn show_board(edit state: App, edit dialog: Dialog) {
   summary.show(state)
-  ui.column(height: :fill, padding: (0, 1), () => ui.text("Nothing is listed yet."))
+  ui.label("")
+  if state.watches.is_empty() {
+    ui.text("Nothing is listed yet. Press a to add a download.")
+    ui.spacer()
+  } else {
+    download_table.show(edit state)
+  }
+
+  if ui.is_pressed(:char('a'), help: "add") { dialog = :adding(forms.for_listing(none)) }
+  if state.board.downloads.get(state.selected) is some(download) {
+    if ui.is_pressed(:char('e'), help: "edit") {
+      dialog = :editing(forms.for_listing(download.listing))
+    }
+
+    if ui.is_pressed(:char('d'), help: "drop") { dialog = :removing }
+  }
 
   if ui.is_pressed(:char('s'), help: "settings") {
     dialog = :settings(forms.for_settings(state.board.settings))
@@ -67,7 +83,7 @@ fn show_board(edit state: App, edit dialog: Dialog) {
   ui.key_help()
 }
 
-fn board_dialog(edit state: App, edit dialog: Dialog, now: Moment) {
+fn board_dialog(edit state: App, edit dialog: Dialog, now: Moment, look: fn(Str) -> Finding) {
   is_finished = match edit dialog {
     :closed => false
     :settings(form) => form_view.show("Settings", edit form, typed => {
@@ -75,7 +91,32 @@ fn board_dialog(edit state: App, edit dialog: Dialog, now: Moment) {
       state.change_settings(settings, used, now)
       none
     })
+    :adding(form) => form_view.show("Add a download", edit form, typed => {
+      listing = forms.read_listing(typed) catch mistake { return mistake }
+      state.add(listing, now, look) catch e { return forms.file_mistake(e.reason) }
+      none
+    })
+    :editing(form) => form_view.show("Edit the download", edit form, typed => {
+      listing = forms.read_listing(typed) catch mistake { return mistake }
+      state.change_selected(listing, now, look) catch e { return forms.file_mistake(e.reason) }
+      none
+    })
+    :removing => removal_dialog(edit state, now)
   }
 
   if is_finished { dialog = :closed }
+}
+
+// Returns true once it's answered.
+fn removal_dialog(edit state: App, now: Moment) -> Bool {
+  var is_confirmed = false, is_canceled = false
+  ui.dialog("remove", "Drop it from the board?", () => {
+    ui.text("{state.title(state.selected)} stays on the disk, but is no longer measured.")
+    is_confirmed = ui.is_pressed(:char('y'), help: "drop it")
+    is_canceled = ui.is_pressed(:escape, help: "keep it")
+    ui.key_help()
+  })
+
+  if is_confirmed { state.remove_selected(now) }
+  is_confirmed or is_canceled
 }

@@ -2,6 +2,7 @@
 import ./household { World, gb, mb }
 
 const escape = "\x1b"
+const down = "\x1b[B"
 const clear = "\x15"  // Ctrl-U empties a field.
 
 type Family { world: World, screen: Screen, session: ui.Session }
@@ -66,4 +67,55 @@ test "the gauges say when the line is full and when the allowance runs out" {
   var busy = downloading([4, 4, 1], used: 291 * gb), quiet = downloading([1, 1, 1])
   expect busy.press().contains("9 MB/s of 9 MB/s, full") and busy.press().contains("runs out 17:17")
   expect quiet.press().contains("3 MB/s of 9 MB/s, room to spare")
+}
+
+// Returns the first line that starts with `start`, with single spaces between its words.
+fn row(shown: Str, start: Str) -> Text {
+  line = shown.lines().first_where(each => each.trim().starts_with(start)) else return ""
+  line.words().list().join(" ")
+}
+
+test "each download shows its speed, what holds it back and when it finishes" {
+  var family = downloading([4, 4, 1])
+  expect row(family.press(), "Ann") == "Ann film.mkv 0% 4 MB/s full line 20:20"
+  expect row(family.press(), "Ben") == "Ben game.iso 0% 4 MB/s full line 20:43"
+  expect row(family.press(), "Cat") == "Cat songs.zip 0% 1 MB/s at its limit 20:20"
+}
+
+test "a download that isn't moving has no finishing time" {
+  var family = downloading([2, 0, 1])
+  expect row(family.press(), "Ann") == "Ann film.mkv 0% 2 MB/s slow source 23:40"
+  expect row(family.press(), "Ben") == "Ben game.iso 0% 0 B/s stopped"
+}
+
+test "what a file already holds when it's added isn't counted" {
+  var family = downloading([0, 0, 0])
+  family.world.sizes["dad/maps.bin"] = 1 * gb
+  shown = family.press("aDad\tdad/maps.bin\t4 GB\r")
+  expect row(shown, "Dad").starts_with("Dad maps.bin 25% measuring")
+  family.session.advance(1s)
+  _ = family.press()
+  expect family.board().used == 100 * gb
+}
+
+test "a file can't be listed twice, even by its temporary name" {
+  var family = downloading([4, 4, 1])
+  expect family.press("aDad\tgame.iso{each("", ".part")}\t4 GB\r")
+    .contains("already there as Ben's")
+  expect family.board().downloads.size == 3
+}
+
+test "editing a download keeps its measurements, unless its file changes" {
+  var family = downloading([4, 4, 1])
+  expect row(family.press("e\t\t{clear}40 MB\r"), "Ann").starts_with("Ann film.mkv 50% 4 MB/s")
+  expect row(family.press("e\t{clear}other.mkv\r"), "Ann") == "Ann other.mkv 0% no file"
+}
+
+test "a download is dropped only after y, and what it used still counts" {
+  var family = downloading([4, 4, 1])
+  expect family.press("{down}d").contains("Ben's game.iso stays on the disk")
+  expect row(family.press(escape), "Ben") != ""
+  expect row(family.press("dy"), "Ben") == ""
+  expect family.press("dydy").contains("Nothing is listed")
+  expect family.board().used == 100 * gb + 45 * mb
 }

@@ -1,0 +1,70 @@
+// The list of downloads, with when each one finishes.
+import extra/term_ui as ui
+import extra/tui { Color, Style }
+import ./app { App }
+import ./diagnosis { Status }
+import ./units
+
+const columns = [
+  ui.TableColumn { title: "Who", width: :percent(9) },
+  ui.TableColumn { title: "File" },
+  ui.TableColumn { title: "Done", width: :fixed(4), align: :right },
+  ui.TableColumn { title: "Speed", width: :fixed(9), align: :right },
+  ui.TableColumn { title: "Status", width: :fixed(12) },
+  ui.TableColumn { title: "Finishes", width: :fixed(12) },
+]
+
+pub fn show(edit state: App) {
+  selected = ui.table_list(
+    "downloads",
+    columns,
+    state.watches.size,
+    state.selected,
+    (row, column) => {
+      (text, color) = cell(state, row, column)
+      ui.label(text, style: Style { color }, align: columns[column].align)
+    },
+  )
+
+  if selected != state.selected { state.select(selected) }
+}
+
+fn cell(state: App, row: Size, column: Size) -> (Text, Color) {
+  download = state.board.downloads[row]
+  status = state.outlook.diagnosis.statuses[row]
+  match column {
+    0 => (download.listing.owner, :usual)
+    1 => (download.listing.file_name(), :usual)
+    2 => {
+      expected = download.listing.expected
+      ("{(expected - state.outlook.transfers[row].remaining) * 100 / expected}%", :usual)
+    }
+    3 => {
+      speed = state.watches[row].meter.speed() else return ("", :usual)
+      (if status is :finished | :missing { "" } else { units.speed_text(speed) }, :usual)
+    }
+    4 => {
+      if state.watches[row].problem is not none { return ("can't look", :red) }
+      (status.label, color_of(status))
+    }
+    else => if status.is_running {
+      finish(state, state.outlook.forecast.finishes[row])
+    } else {
+      ("", :usual)
+    }
+  }
+}
+
+// It's green if it's in time for movie night.
+fn finish(state: App, time: Size?) -> (Text, Color) {
+  at = time else return ("over a year", :red)
+  (state.when(at), if at <= state.outlook.movie_night { :green } else { :usual })
+}
+
+table color_of(status: Status) -> Color {
+  :finished                            => :green
+  :measuring or :past_size             => :usual
+  :at_limit or :slow_source            => :cyan
+  :full_line                           => :yellow
+  :missing or :stopped or :out_of_data => :red
+}
