@@ -16,6 +16,8 @@ pub type App {
   pub readonly outlook: Outlook,
   // This is 0 if nothing is listed.
   pub readonly selected: Size = 0,
+  // How often the list or the settings have been changed.
+  pub readonly edits: Size = 0,
 }
 
 pub data Unlistable { reason: Text }
@@ -61,7 +63,7 @@ pub fn App.change_settings(edit self, settings: Settings, used: Size?, now: Mome
   @board.advance(@zone, now)
   @board.settings = settings
   if used is some(bytes) { @board.used = bytes }
-  @predict(now)
+  @after_edit(now)
 }
 
 pub fn App.select(edit self, index: Size) {
@@ -74,7 +76,7 @@ pub fn App.add(edit self, listing: Listing, now: Moment, look: fn(Str) -> Findin
   @board.downloads.push(Download { listing, progress: @first_look(listing.file, now, look) })
   @watches.push(Watch {})
   @selected = @watches.size - 1
-  @predict(now)
+  @after_edit(now)
 }
 
 // The download keeps its progress unless it's given another file.
@@ -85,7 +87,7 @@ pub fn App.change_selected(edit self, listing: Listing, now: Moment, look: fn(St
   }
 
   @board.downloads[@selected].listing = listing
-  @predict(now)
+  @after_edit(now)
 }
 
 // What it has fetched still counts against the allowance.
@@ -95,7 +97,7 @@ pub fn App.remove_selected(edit self, now: Moment) {
   @board.downloads.remove(@selected)
   @watches.remove(@selected)
   if @selected > 0 and @selected == @watches.size { @selected -= 1 }
-  @predict(now)
+  @after_edit(now)
 }
 
 // A file that was listed twice would be counted twice.
@@ -119,5 +121,10 @@ pub fn App.title(self, index: Size) -> Text {
 
 // Puts a time from the forecast into words.
 pub fn App.when(self, seconds: Int) -> Text { time_text.when(@zone, @outlook.now, seconds) }
+
+fn App.after_edit(edit self, now: Moment) {
+  @edits += 1
+  @predict(now)
+}
 
 fn App.predict(edit self, now: Moment) { @outlook = Outlook.new(@board, @watches, @zone, now) }

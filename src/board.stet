@@ -1,4 +1,5 @@
 // All that the board remembers: the parent's settings and list, and what's been used this month.
+import json { Json }
 import time
 import zone { Zone }
 import ./calendar { Calendar, FreeHours, MovieNight }
@@ -34,6 +35,8 @@ pub data Board {
   used: Size = 0,
   used_at: Moment,
 }
+
+pub Board is Json { is_saved = true }
 
 pub fn Board.allowance_left(self) -> Amount? {
   @settings.allowance.map(monthly => max(monthly - @used, 0))

@@ -1,4 +1,4 @@
-// download-board DOWNLOADS
+// download-board DOWNLOADS BOARD
 //
 // Shows the family's downloads on the terminal until someone quits.
 import cli
@@ -8,24 +8,49 @@ import system
 import terminal
 import zone
 import extra/term_ui as ui
+import ./app { App }
 import ./files
+import ./store { Store }
 import ./view { Screen }
 
 // Predicts when each download will finish.
 data Options {
   downloads: cli.File,  // the folder that the downloads arrive in
+  board: cli.File,      // a folder for the board's list and settings, made if it's missing
 }
 
-Options is cli.Cli { downloads as "DOWNLOADS" }
+Options is cli.Cli { downloads as "DOWNLOADS", board as "BOARD" }
 
 // How long the program has to finish after a signal such as SIGTERM.
 const time_to_stop = 5s
 
-// Takes over the terminal, runs the view until it ends, and then puts the terminal back.
-fn run_on_screen(edit state: Screen, downloads: Path) -> ui.Ending {
+// How often progress is saved. What a parent types is saved at once.
+const save_interval = 10s
+
+type Failure { message: LogLine }
+
+type State { screen: Screen, store: Store }
+
+// The board carries on after a failure, and the save is tried again.
+fn autosave(edit state: State) {
+  is_due = ui.every("save", save_interval)
+  is_edited = ui.has_changed("edits", state.screen.app.map(open => "{open.edits}") else "")
+  current = state.screen.app else return
+  if (is_due or is_edited) and state.store.is_behind(current.board) {
+    state.store.save(current.board) catch e {
+      state.screen.warning = "Not saved: {e}"
+      return
+    }
+
+    state.screen.warning = none
+  }
+}
+
+fn run_on_screen(edit state: State, downloads: Path) -> ui.Ending {
   (ending, received) = terminal.full_screen(time_to_stop, screen => with ScreenIo = screen.io() {
     ui.run(edit state, (edit draft, edit provider) => with ui.View = edit provider {
-      view.show(edit draft, Clock.now(), file => files.look(downloads, file))
+      view.show(edit draft.screen, Clock.now(), file => files.look(downloads, file))
+      autosave(edit draft)
     })
   })
 
@@ -34,12 +59,40 @@ fn run_on_screen(edit state: Screen, downloads: Path) -> ui.Ending {
   ending
 }
 
+fn run(downloads: Path, folder: Path) -> ui.Ending {
+  local = zone.local(system.time_zone()) catch e { fail Failure { message: "{e}" } }
+  found = io.stat(downloads) catch e { fail Failure { message: "{e}" } }
+  if found?.kind != :folder {
+    fail Failure { message: "DOWNLOADS has to be a folder that exists" }
+  }
+
+  // Two boards on one folder would save over each other's edits.
+  _lock = {
+    io.make_folders(folder)
+    io.lock("{folder}/", 0s)
+  } catch e {
+    fail Failure { message: if e.reason is :busy { "that board is already open" } else { "{e}" } }
+  }
+
+  kept = Store.open(folder) catch e { fail Failure { message: "can't read board.json: {e}" } }
+  opened =
+    kept.saved.map(saved => App.new(saved, local, Clock.now(), file => files.look(downloads, file)))
+  var state = State { screen: Screen.new(local, opened), store: kept }
+  ending = run_on_screen(edit state, downloads) catch e {
+    fail Failure { message: "can't use the terminal: {e}" }
+  }
+
+  if state.screen.app is some(last) {
+    state.store.save(last.board) catch e { fail Failure { message: "can't save the board: {e}" } }
+  }
+
+  ending
+}
+
 fn main() -> u8 {
   options = cli.read<Options>("download-board") catch e { return cli.report(e) }
-  local = zone.local(system.time_zone()) catch e { return io.report(1, "download-board: {e}") }
-  var state = Screen.new(local, none)
-  ending = run_on_screen(edit state, options.downloads.path()) catch e {
-    return io.report(1, "download-board: can't use the terminal: {e}")
+  ending = run(options.downloads.path(), options.board.path()) catch failure {
+    return io.report(1, "download-board: {failure.message}")
   }
 
   match ending {

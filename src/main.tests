@@ -4,8 +4,14 @@ import system { FakeDisk, FakeEnv, FakeLog, FakeStdin, FakeStdout }
 import unix { FakeTerminal }
 import extra/tui
 
-with Env = FakeEnv { vars: Map(), arguments: ["in"] },
-  Fs, Disk, FileInfo, FileControl = FakeDisk.new(),
+fn disk_with_downloads() -> FakeDisk {
+  var disk = FakeDisk.new()
+  disk.files["in/film.mkv"] = []
+  disk
+}
+
+with Env = FakeEnv { vars: Map(), arguments: ["in", "board"] },
+  Fs, Disk, FileInfo, FileControl = disk_with_downloads(),
   Log = FakeLog.new(),
   Signals = FakeSignals.new(),
   Stdin = FakeStdin { input: [], stays_open: true },
@@ -44,4 +50,9 @@ test "the terminal is put back after SIGTERM" {
 test "it says so if there's no terminal" {
   Terminal.attached = false
   expect main() == 1 and Log.lines.any(line => line.contains("can't use the terminal"))
+}
+
+test "it says so if the downloads folder isn't there" {
+  Env.arguments = [each("typo", "in/film.mkv"), "board"]
+  expect main() == 1 and Log.lines.any(line => line.contains("has to be a folder"))
 }

@@ -18,6 +18,7 @@ pub type Screen {
   zone: Zone,
   // This is none until a parent has described the line.
   pub app: App?,
+  pub warning: Text? = none,
   dialog: Dialog,
 }
 
@@ -32,6 +33,8 @@ pub fn show(edit screen: Screen, now: Moment, look: fn(Str) -> Finding) {
     ui.label("Whose download finishes when", style: Style { bold: true }, width: :fill)
     ui.label(screen.zone.format("%a %-d %b %H:%M", now))
   })
+
+  if screen.warning is some(warning) { ui.label(warning, style: Style { color: :red, bold: true }) }
 
   is_time_to_look = ui.every("look", look_interval)
   if edit screen.app is some(current) {

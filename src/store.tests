@@ -1,0 +1,114 @@
+// These tests run the real main on a simulated machine, with its own disk and terminal.
+import extra/tui
+import server/scenarios { HostProcess, becomes_true, start_command, wait, write_file }
+import ./main
+
+fn screen(process: HostProcess) -> Text {
+  var pane = tui.Pane.new(80, 24, 0)
+  _ = pane.push(process.terminal_output().bytes)
+  pane.frame(0).text()
+}
+
+fn shows(process: HostProcess, text: Str) -> Bool {
+  becomes_true(3s, () => screen(process).contains(text))
+}
+
+fn open_board() -> HostProcess { start_command("in board", has_terminal: true) }
+
+fn film_has(kilobytes: Int) {
+  write_file("in/film.mkv", List.filled(kilobytes * 1_000, u8(0)))
+}
+
+// Describes the line and lists an empty file, with 100 kB of the allowance used.
+fn set_up() -> HostProcess {
+  film_has(0)
+  process = open_board()
+  process.type_text("10 kB/s\t900 kB\t100 kB\raAnn\tfilm.mkv\t90 kB\r")
+  expect shows(process, "measuring")
+  process
+}
+
+test "however the board stops, it loses nothing and counts nothing twice" with scenarios {
+  scenarios.run(main.main, autostart: false, () => {
+    first = set_up()
+    film_has(20)
+    expect shows(first, "120 kB of 900 kB")
+    wait(each(0s, 15s))
+    match each("quit", "hangup", "kill") {
+      "quit" => first.type_text("q")
+      "hangup" => first.signal(:hup)
+      else => first.signal(:kill)
+    }
+
+    expect first.wait_for_exit(5s) is not none
+    film_has(30)
+    expect shows(open_board(), "130 kB of 900 kB")
+  })
+}
+
+test "a restart while the board is closed counts again" with scenarios {
+  scenarios.run(main.main, autostart: false, () => {
+    first = set_up()
+    film_has(20)
+    expect shows(first, "120 kB of 900 kB")
+    first.type_text("q")
+    expect first.wait_for_exit(5s) == 0
+    film_has(15)
+    expect shows(open_board(), "135 kB of 900 kB")
+  })
+}
+
+test "the list and the usage survive a power cut" with scenarios {
+  scenarios.run(main.main, autostart: false, () => {
+    _ = set_up()
+    film_has(20)
+    wait(each(2s, 15s))
+    scenarios.power_loss()
+    film_has(30)
+    second = open_board()
+    expect shows(second, "130 kB of 900 kB") and shows(second, "film.mkv")
+  })
+}
+
+test "only one of two copies that start together gets the board" with scenarios {
+  scenarios.run(main.main, autostart: false, () => {
+    film_has(0)
+    copies = [open_board(), open_board()]
+    wait(2s)
+    expect copies.count(process => process.exit_code() is none) == 1
+    expect copies.count(process => screen(process).contains("already open")) == 1
+  })
+}
+
+test "a full disk is reported, and the save is tried again" with scenarios {
+  scenarios.run(main.main, autostart: false, () => {
+    process = set_up()
+    scenarios.set_disk_fault(:full)
+    process.type_text("s\t\t7 kB\r")
+    expect shows(process, "Not saved")
+    scenarios.set_disk_fault(:ok)
+    wait(11s)
+    expect not screen(process).contains("Not saved")
+    process.signal(:kill)
+    expect process.wait_for_exit(5s) is not none
+    expect shows(open_board(), "7 kB of 900 kB")
+  })
+}
+
+test "a damaged board is reported and left alone" with scenarios {
+  scenarios.run(main.main, autostart: false, () => {
+    film_has(0)
+    write_file("board/board.json", "shopping list")
+    process = open_board()
+    expect process.wait_for_exit(5s) == 1 and screen(process).contains("can't read board.json")
+    expect scenarios.read_file("board/board.json") == "shopping list"
+  })
+}
+
+test "the first settings are saved at once" with scenarios {
+  scenarios.run(main.main, autostart: false, () => {
+    film_has(0)
+    open_board().type_text("10 kB/s\r")
+    expect becomes_true(1s, () => scenarios.read_file("board/board.json") is not none)
+  })
+}
