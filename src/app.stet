@@ -5,6 +5,7 @@ import ./board { Board, Download, Listing, Settings }
 import ./files { Finding }
 import ./meter { Meter }
 import ./outlook { Outlook, Watch }
+import ./preview { Preview }
 import ./progress { Progress }
 import ./time_text
 
@@ -16,6 +17,7 @@ pub type App {
   pub readonly outlook: Outlook,
   // This is 0 if nothing is listed.
   pub readonly selected: Size = 0,
+  pub readonly preview: Preview = :nothing,
   // How often the list or the settings have been changed.
   pub readonly edits: Size = 0,
 }
@@ -70,6 +72,7 @@ pub fn App.select(edit self, index: Size) {
   require index < @watches.size or index == 0
 
   @selected = index
+  @update_preview()
 }
 
 pub fn App.add(edit self, listing: Listing, now: Moment, look: fn(Str) -> Finding) {
@@ -127,4 +130,15 @@ fn App.after_edit(edit self, now: Moment) {
   @predict(now)
 }
 
-fn App.predict(edit self, now: Moment) { @outlook = Outlook.new(@board, @watches, @zone, now) }
+fn App.predict(edit self, now: Moment) {
+  @outlook = Outlook.new(@board, @watches, @zone, now)
+  @update_preview()
+}
+
+fn App.update_preview(edit self) {
+  @preview = if @board.downloads.get(@selected) is some(chosen) {
+    preview.for_movie_night(@outlook, @selected, chosen.listing.limit else @board.settings.capacity)
+  } else {
+    :nothing
+  }
+}

@@ -12,6 +12,7 @@ const columns = [
   ui.TableColumn { title: "Speed", width: :fixed(9), align: :right },
   ui.TableColumn { title: "Status", width: :fixed(12) },
   ui.TableColumn { title: "Finishes", width: :fixed(12) },
+  ui.TableColumn { title: "  Preview", width: :fixed(14) },
 ]
 
 pub fn show(edit state: App) {
@@ -47,12 +48,23 @@ fn cell(state: App, row: Size, column: Size) -> (Text, Color) {
       if state.watches[row].problem is not none { return ("can't look", :red) }
       (status.label, color_of(status))
     }
-    else => if status.is_running {
+    5 => if status.is_running {
       finish(state, state.outlook.forecast.finishes[row])
     } else {
       ("", :usual)
     }
+    else => preview_cell(state, row)
   }
+}
+
+// A download that the preview pauses has a mark.
+fn preview_cell(state: App, row: Size) -> (Text, Color) {
+  played = state.preview.forecast() else return ("", :usual)
+  is_running = state.outlook.diagnosis.statuses[row].is_running
+  if not is_running and row != state.selected { return ("", :usual) }
+
+  (text, color) = finish(state, played.finishes[row])
+  if state.preview.is_paused(row) { ("‖ {text}", :magenta) } else { ("  {text}", color) }
 }
 
 // It's green if it's in time for movie night.

@@ -21,6 +21,7 @@ pub data Outlook {
   is_free_now: Bool,
   renewal: Time,
   movie_night: Time,
+  renewal_after_movie_night: Time,
   diagnosis: Diagnosis,
   line: Line,
   transfers: List<Transfer>,
@@ -49,11 +50,13 @@ pub fn Outlook.new(state: Board, watches: [Watch], local: Zone, now: Moment) -> 
     Transfer { remaining: readings[i].remaining, limit: found.limits[i] }
   })
 
+  movie_night = state.settings.movie_night.next(local, now)
   Outlook {
     now,
     is_free_now,
     renewal: days.next_renewal(now).seconds() - now.seconds(),
-    movie_night: state.settings.movie_night.next(local, now).seconds() - now.seconds(),
+    movie_night: movie_night.seconds() - now.seconds(),
+    renewal_after_movie_night: days.next_renewal(movie_night).seconds() - now.seconds(),
     diagnosis: found,
     forecast: forecast.play(line, transfers),
     line,

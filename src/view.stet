@@ -2,6 +2,7 @@
 import zone { Zone }
 import extra/term_ui as ui
 import extra/tui { Style }
+import ./advice
 import ./app { App }
 import ./board { Board }
 import ./download_table
@@ -67,6 +68,7 @@ fn show_board(edit state: App, edit dialog: Dialog) {
     ui.spacer()
   } else {
     download_table.show(edit state)
+    advice_panel(state)
   }
 
   if ui.is_pressed(:char('a'), help: "add") { dialog = :adding(forms.for_listing(none)) }
@@ -84,6 +86,14 @@ fn show_board(edit state: App, edit dialog: Dialog) {
 
   if ui.is_pressed(:char('q'), help: "quit") { ui.quit() }
   ui.key_help()
+}
+
+fn advice_panel(state: App) {
+  title =
+    "{state.title(state.selected)}, for movie night at {state.when(state.outlook.movie_night)}"
+  ui.panel(title, height: :fit, () => {
+    for sentence in advice.sentences(state) { ui.text(sentence.text, style: sentence.style) }
+  })
 }
 
 fn board_dialog(edit state: App, edit dialog: Dialog, now: Moment, look: fn(Str) -> Finding) {

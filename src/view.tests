@@ -77,9 +77,9 @@ fn row(shown: Str, start: Str) -> Text {
 
 test "each download shows its speed, what holds it back and when it finishes" {
   var family = downloading([4, 4, 1])
-  expect row(family.press(), "Ann") == "Ann film.mkv 0% 4 MB/s full line 20:20"
-  expect row(family.press(), "Ben") == "Ben game.iso 0% 4 MB/s full line 20:43"
-  expect row(family.press(), "Cat") == "Cat songs.zip 0% 1 MB/s at its limit 20:20"
+  expect row(family.press(), "Ann") == "Ann film.mkv 0% 4 MB/s full line 20:20 18:41"
+  expect row(family.press(), "Ben") == "Ben game.iso 0% 4 MB/s full line 20:43 ‖ 20:43"
+  expect row(family.press(), "Cat") == "Cat songs.zip 0% 1 MB/s at its limit 20:20 20:20"
 }
 
 test "a download that isn't moving has no finishing time" {
@@ -108,7 +108,7 @@ test "a file can't be listed twice, even by its temporary name" {
 test "editing a download keeps its measurements, unless its file changes" {
   var family = downloading([4, 4, 1])
   expect row(family.press("e\t\t{clear}40 MB\r"), "Ann").starts_with("Ann film.mkv 50% 4 MB/s")
-  expect row(family.press("e\t{clear}other.mkv\r"), "Ann") == "Ann other.mkv 0% no file"
+  expect row(family.press("e\t{clear}other.mkv\r"), "Ann") == "Ann other.mkv 0% no file 17:01"
 }
 
 test "a download is dropped only after y, and what it used still counts" {
@@ -118,4 +118,54 @@ test "a download is dropped only after y, and what it used still counts" {
   expect row(family.press("dy"), "Ben") == ""
   expect family.press("dydy").contains("Nothing is listed")
   expect family.board().used == 100 * gb + 45 * mb
+}
+
+// Returns what the panel says, as one line.
+fn panel(shown: Str) -> Text {
+  inside = shown.lines().filter_map(line => line.strip_prefix("│")).join(" ")
+  inside.replace("│", "").words().list().join(" ")
+}
+
+test "the preview names the pauses that get the selected download ready" {
+  var family = downloading([4, 4, 1])
+  expect panel(family.press())
+    == "20 MB of 48 GB. It's held back by the full line. "
+      + "Ready by 18:41, within the allowance, if you: • pause Ben's game.iso until it's ready"
+  expect panel(family.press(down)).ends_with("• pause Ann's film.mkv until it's ready")
+}
+
+test "no pause is offered for a download that's at its limit or has a slow source" {
+  var limited = downloading([4, 4, 1]), slow = downloading([2, 6, 1])
+  expect panel(limited.press(down + down))
+    == "5 MB of 12 GB. It's at its limit, so no pause speeds it up. "
+      + "No pause gets it there in time. With the line to itself it would take until 20:20."
+  expect panel(slow.press()).ends_with("With the line to itself it would take until 23:40.")
+}
+
+test "with little allowance, the others are kept to the free hours" {
+  var family = downloading([4, 4, 1], used: 250 * gb)
+  expect panel(family.press()).ends_with(
+    "• run Ben's game.iso and Cat's songs.zip only in the free hours until 1 Feb 00:00, to save data"
+  )
+}
+
+test "with too little allowance, the download isn't promised until a night has come between" {
+  var family = downloading([4, 4, 1], used: 260 * gb)
+  expect panel(family.press()).contains("no pauses were found")
+  expect panel(family.press("s\t\t\t\t\t{clear}Sun 19:30\r"))
+    .contains("• run Ann's film.mkv only in the free hours until Sun 19:30, to save data")
+}
+
+test "a download that has stopped is previewed as if it started now" {
+  var family = downloading([0, 0, 1])
+  expect panel(family.press())
+    .ends_with("Ready by 18:41, within the allowance, if you: • start it now")
+}
+
+test "a finished download needs no advice, and a restart is mentioned" {
+  var family = downloading([4, 4, 1])
+  expect panel(family.press("e\t\t{clear}20 MB\r")) == "20 MB of 20 MB. It's done."
+  family.world.sizes["film.mkv"] = 0
+  family.session.advance(1s)
+  expect panel(family.press()).contains("Restarts threw away 20 MB.")
 }

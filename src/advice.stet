@@ -1,0 +1,103 @@
+// Puts the selected download's state, and the preview, into sentences.
+import extra/tui { Run, Style }
+import ./app { App }
+import ./diagnosis { Status }
+import ./forecast { Time }
+import ./plan { Pause }
+import ./units { amount_text }
+
+pub fn sentences(state: App) -> List<Run> {
+  [Run { text: state_text(state) }] + preview_lines(state)
+}
+
+table explain(status: Status) -> Str {
+  :finished    => "It's done."
+  :past_size   => "It's still growing, so its size needs editing."
+  :missing     => "Its file isn't there."
+  :stopped     => "Its file isn't growing."
+  :measuring   => "Its speed is being measured."
+  :out_of_data => "The allowance is used up."
+  :at_limit    => "It's at its limit, so no pause speeds it up."
+  :slow_source => "Its source is slow, so no pause speeds it up."
+  :full_line   => "It's held back by the full line."
+}
+
+fn state_text(state: App) -> Text {
+  if state.watches[state.selected].problem is some(problem) {
+    return "Can't look at it: {problem}."
+  }
+
+  download = state.board.downloads[state.selected]
+  status = state.outlook.diagnosis.statuses[state.selected]
+  var text = "{amount_text(download.progress.size())} of {amount_text(download.listing.expected)}. "
+  text.add(explain(status))
+  if download.progress.discarded > 0 {
+    text.add(" Restarts threw away {amount_text(download.progress.discarded)}.")
+  }
+
+  text
+}
+
+fn preview_lines(state: App) -> List<Run> {
+  match state.preview {
+    :nothing => []
+    :planned(played, pauses) => {
+      ready = played.finishes[state.selected] else panic("a plan gets its download ready")
+      plan_lines(state, ready, pauses)
+    }
+    :too_slow(soonest) => {
+      at = soonest.map(time => "until {state.when(time)}") else "over a year"
+      [bad_news("No pause gets it there in time. With the line to itself it would take {at}.")]
+    }
+    :short_of_data => [
+      bad_news(
+        "The line could get it there in time, but no pauses were found that do it without using up the allowance."
+      ),
+    ]
+  }
+}
+
+fn plan_lines(state: App, ready: Time, pauses: [Pause]) -> List<Run> {
+  var steps = List<Text>()
+  if not state.outlook.diagnosis.statuses[state.selected].is_running
+      and pauses[state.selected] == Pause {} {
+    steps.push("start it now")
+  }
+
+  if titles(state, i => pauses[i].makes_way) is some(names) {
+    steps.push("pause {names} until it's ready")
+  }
+
+  var ends = pauses.map(pause => pause.saves_data_until).filter(until => until > 0).sorted()
+  ends.dedup()
+  for until in ends {
+    names = titles(state, i => pauses[i].saves_data_until == until) else panic("one ends then")
+    action = if state.board.settings.free_hours is none {
+      "pause {names}"
+    } else {
+      "run {names} only in the free hours"
+    }
+
+    steps.push("{action} until {state.when(until)}, to save data")
+  }
+
+  allowance = if state.board.settings.allowance is none { "" } else { ", within the allowance" }
+  promise = "Ready by {state.when(ready)}{allowance}"
+  if steps.is_empty() { return [good_news("{promise}, with no pauses.")] }
+  [good_news("{promise}, if you:")] + steps.map(step => Run { text: "• {step}" })
+}
+
+// Lists the downloads that match, or returns none if there aren't any.
+fn titles(state: App, matches: fn(Size) -> Bool) -> Text? {
+  var names = List<Text>()
+  for i in 0..state.watches.size {
+    if matches(i) { names.push(state.title(i)) }
+  }
+
+  last = try names.pop()
+  if names.is_empty() { last } else { "{names.join(", ")} and {last}" }
+}
+
+fn good_news(text: Str) -> Run { Run { text, style: Style { color: :green, bold: true } } }
+
+fn bad_news(text: Str) -> Run { Run { text, style: Style { color: :red, bold: true } } }

@@ -1,0 +1,41 @@
+// What would happen with some pauses. Nothing is really paused.
+import ./forecast { Forecast, Line, Time, Transfer }
+import ./outlook { Outlook }
+import ./plan { Goal, Pause }
+import ./units { Speed }
+
+pub type Preview =
+  | nothing
+  | planned(Forecast, List<Pause>)
+  // It has when the download would finish with the line to itself and no allowance to mind.
+  | too_slow(Time?)
+  | short_of_data
+
+pub fn Preview.forecast(self) -> read Forecast? {
+  match self {
+    :planned(played, _) => played
+    :nothing | :too_slow(_) | :short_of_data => none
+  }
+}
+
+pub fn Preview.is_paused(self, index: Size) -> Bool {
+  self is :planned(_, pauses) and pauses[index] != Pause {}
+}
+
+// A chosen download that isn't moving is taken to start now, with a source that supplies
+// `if_started`.
+pub fn for_movie_night(ahead: Outlook, chosen: Size, if_started: Speed) -> Preview {
+  var transfers = copy ahead.transfers
+  if transfers[chosen].remaining == 0 { return :nothing }
+  if not ahead.diagnosis.statuses[chosen].is_running { transfers[chosen].limit = if_started }
+
+  goal = Goal { chosen, deadline: ahead.movie_night, month_end: ahead.renewal_after_movie_night }
+  match plan.advise(ahead.line, transfers, goal) {
+    :ready(pauses) =>
+      :planned(forecast.play(ahead.line, plan.with_pauses(transfers, pauses, chosen)), pauses)
+    :too_slow => :too_slow(
+      forecast.play(Line { ..ahead.line, allowance: none }, [transfers[chosen]]).finishes[0]
+    )
+    :short_of_data => :short_of_data
+  }
+}
