@@ -34,3 +34,11 @@ test "with the allowance used up, the forecast waits for the free hours" {
   expect app.outlook.diagnosis.statuses.all(status => status is :out_of_data)
   expect app.outlook.forecast.finishes[0] == 7 * 3_600 - 5 + 12_000
 }
+
+test "a deleted file has to be fetched from the start, unless it was complete" {
+  var world = World.new(), app = world.open()
+  world.sizes["songs.zip"] = 12 * gb
+  world.fetch(edit app, [4, 4, 0])
+  app.measure(world.now, _ => :missing)
+  expect app.outlook.transfers.map(transfer => transfer.remaining) == [48 * gb, 60 * gb, 0]
+}

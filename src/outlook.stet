@@ -71,8 +71,15 @@ fn allowance_of(state: Board) -> Allowance? {
 fn reading_of(download: Download, watch: Watch) -> Reading {
   file = download.progress
   expected = download.listing.expected
+  is_complete = file.is_renamed or file.size() >= expected
   Reading {
-    remaining: if file.is_renamed { 0 } else { max(expected - file.size(), 0) },
+    remaining: if is_complete {
+      0
+    } else if file.is_missing {
+      expected
+    } else {
+      expected - file.size()
+    },
     is_past_size: not file.is_renamed and file.size() > expected,
     is_missing: file.is_missing or watch.problem is not none,
     speed: watch.meter.speed(),
