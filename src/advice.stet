@@ -2,8 +2,9 @@
 import extra/tui { Run, Style }
 import ./app { App }
 import ./diagnosis { Status }
-import ./forecast { Time }
+import ./forecast { Forecast, Time }
 import ./plan { Pause }
+import ./time_text
 import ./units { amount_text }
 
 pub fn sentences(state: App) -> List<Run> {
@@ -41,6 +42,7 @@ fn state_text(state: App) -> Text {
 fn preview_lines(state: App) -> List<Run> {
   match state.preview {
     :nothing => []
+    :tried(played, _) => tried_lines(state, played)
     :planned(played, pauses) => {
       ready = played.finishes[state.selected] else panic("a plan gets its download ready")
       plan_lines(state, ready, pauses)
@@ -85,6 +87,43 @@ fn plan_lines(state: App, ready: Time, pauses: [Pause]) -> List<Run> {
   promise = "Ready by {state.when(ready)}{allowance}"
   if steps.is_empty() { return [good_news("{promise}, with no pauses.")] }
   [good_news("{promise}, if you:")] + steps.map(step => Run { text: "• {step}" })
+}
+
+fn tried_lines(state: App, played: Forecast) -> List<Run> {
+  names = titles(state, i => state.watches[i].is_tried_paused) else panic("a pause is being tried")
+  var lines: List<Run> = [Run { text: "Trying a pause of {names}." }]
+  if state.outlook.diagnosis.statuses[state.selected].is_running
+      and not state.preview.is_paused(state.selected) {
+    lines.push(tried_finish(state, played))
+  }
+
+  if played.runs_out is some(at) and at < state.outlook.renewal_after_movie_night {
+    lines.push(bad_news("The allowance would run out by {state.when(at)}."))
+  } else if state.board.settings.allowance is not none {
+    lines.push(good_news("The allowance would last."))
+  }
+
+  lines
+}
+
+fn tried_finish(state: App, played: Forecast) -> Run {
+  ready = played.finishes[state.selected] else return bad_news("It would take over a year.")
+
+  // A download at its limit can still be held up less by the allowance, which isn't more speed.
+  is_source_bound = state.outlook.diagnosis.statuses[state.selected].is_source_bound
+  cause = if is_source_bound { " (more allowance is left for it)" } else { "" }
+  gain = match state.outlook.forecast.finishes[state.selected] {
+    some(before) if before <= ready => ", which is no sooner"
+    some(before) => ", {time_text.length_text(before - ready)} sooner{cause}"
+    none => cause
+  }
+
+  text = "Ready by {state.when(ready)}{gain}."
+  if ready <= state.outlook.movie_night {
+    good_news("{text} That's in time.")
+  } else {
+    bad_news("{text} That's too late.")
+  }
 }
 
 // Lists the downloads that match, or returns none if there aren't any.

@@ -75,6 +75,18 @@ pub fn App.select(edit self, index: Size) {
   @update_preview()
 }
 
+pub fn App.is_trying_pauses(self) -> Bool { @watches.any(watch => watch.is_tried_paused) }
+
+pub fn App.toggle_pause(edit self) {
+  @watches[@selected].is_tried_paused = not @watches[@selected].is_tried_paused
+  @update_preview()
+}
+
+pub fn App.clear_pauses(edit self) {
+  for edit watch in @watches { watch.is_tried_paused = false }
+  @update_preview()
+}
+
 pub fn App.add(edit self, listing: Listing, now: Moment, look: fn(Str) -> Finding) {
   @board.downloads.push(Download { listing, progress: @first_look(listing.file, now, look) })
   @watches.push(Watch {})
@@ -136,7 +148,9 @@ fn App.predict(edit self, now: Moment) {
 }
 
 fn App.update_preview(edit self) {
-  @preview = if @board.downloads.get(@selected) is some(chosen) {
+  @preview = if @is_trying_pauses() {
+    preview.with_paused(@outlook, @watches.map(watch => watch.is_tried_paused))
+  } else if @board.downloads.get(@selected) is some(chosen) {
     preview.for_movie_night(@outlook, @selected, chosen.listing.limit else @board.settings.capacity)
   } else {
     :nothing

@@ -42,3 +42,29 @@ test "a deleted file has to be fetched from the start, unless it was complete" {
   app.measure(world.now, _ => :missing)
   expect app.outlook.transfers.map(transfer => transfer.remaining) == [48 * gb, 60 * gb, 0]
 }
+
+type Rate = Int where 0 <= it <= 12
+
+test "whatever is measured, no pause speeds up a download that's shown as held back by its source" (
+  speeds: [Rate; 3],
+  tried: [Bool; 3],
+  chosen: Bool,
+) {
+  var world = World.new(), app = world.open(used: 0)
+  world.fetch(edit app, [speeds[0], speeds[1], speeds[2]], seconds: 3)
+  for i, is_paused in tried {
+    app.select(i)
+    if is_paused { app.toggle_pause() }
+  }
+
+  app.select(if chosen { 0 } else { 2 })
+  played = app.preview.forecast() else return
+  expect played.stretches.all(stretch => stretch.speeds.sum() <= 9 * mb)
+  for i, status in app.outlook.diagnosis.statuses {
+    if not status.is_source_bound { continue }
+    before = app.outlook.forecast.stretches[0].speeds[i]
+    expect before <= speeds[i] * mb
+    expect played.stretches.all(stretch => stretch.speeds[i] <= before)
+    expect (played.finishes[i] else Size.largest()) >= (app.outlook.forecast.finishes[i] else 0)
+  }
+}

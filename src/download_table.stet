@@ -61,7 +61,8 @@ fn cell(state: App, row: Size, column: Size) -> (Text, Color) {
 fn preview_cell(state: App, row: Size) -> (Text, Color) {
   played = state.preview.forecast() else return ("", :usual)
   is_running = state.outlook.diagnosis.statuses[row].is_running
-  if not is_running and row != state.selected { return ("", :usual) }
+  if state.watches[row].is_tried_paused { return ("‖ paused", :magenta) }
+  if not is_running and (row != state.selected or state.is_trying_pauses()) { return ("", :usual) }
 
   (text, color) = finish(state, played.finishes[row])
   if state.preview.is_paused(row) { ("‖ {text}", :magenta) } else { ("  {text}", color) }

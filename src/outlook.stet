@@ -13,6 +13,8 @@ pub data Watch {
   meter: Meter = Meter.new(),
   // Why its file can't be looked at.
   problem: Text? = none,
+  // Someone is trying what pausing it would do.
+  is_tried_paused: Bool = false,
 }
 
 // Every time in here counts from `now`.

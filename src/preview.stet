@@ -10,16 +10,30 @@ pub type Preview =
   // It has when the download would finish with the line to itself and no allowance to mind.
   | too_slow(Time?)
   | short_of_data
+  // Someone chose the pauses, which are true for each download that stops for good.
+  | tried(Forecast, List<Bool>)
 
 pub fn Preview.forecast(self) -> read Forecast? {
   match self {
-    :planned(played, _) => played
+    :planned(played, _) | :tried(played, _) => played
     :nothing | :too_slow(_) | :short_of_data => none
   }
 }
 
 pub fn Preview.is_paused(self, index: Size) -> Bool {
-  self is :planned(_, pauses) and pauses[index] != Pause {}
+  match self {
+    :planned(_, pauses) => pauses[index] != Pause {}
+    :tried(_, paused) => paused[index]
+    :nothing | :too_slow(_) | :short_of_data => false
+  }
+}
+
+pub fn with_paused(ahead: Outlook, take paused: List<Bool>) -> Preview {
+  transfers = List.filled_by(paused.size, i => {
+    if paused[i] { Transfer { ..ahead.transfers[i], limit: 0 } } else { ahead.transfers[i] }
+  })
+
+  :tried(forecast.play(ahead.line, transfers), paused)
 }
 
 // A chosen download that isn't moving is taken to start now, with a source that supplies

@@ -78,7 +78,10 @@ fn show_board(edit state: App, edit dialog: Dialog) {
     }
 
     if ui.is_pressed(:char('d'), help: "drop") { dialog = :removing }
+    if ui.is_pressed(:char(' '), help: "try a pause") { state.toggle_pause() }
   }
+
+  if state.is_trying_pauses() and ui.is_pressed(:escape, help: "undo") { state.clear_pauses() }
 
   if ui.is_pressed(:char('s'), help: "settings") {
     dialog = :settings(forms.for_settings(state.board.settings))

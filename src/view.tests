@@ -169,3 +169,26 @@ test "a finished download needs no advice, and a restart is mentioned" {
   family.session.advance(1s)
   expect panel(family.press()).contains("Restarts threw away 20 MB.")
 }
+
+test "Space tries a pause, and Esc goes back to the board's own plan" {
+  var family = downloading([4, 4, 1])
+  shown = family.press(" {down}")
+  expect row(shown, "Ann").ends_with("20:20 ‖ paused")
+    and row(shown, "Ben").ends_with("20:43 19:06")
+  expect panel(shown)
+    .ends_with("Ready by 19:06, 1 h 37 min sooner. That's in time. The allowance would last.")
+  expect panel(family.press(escape)).contains("if you:")
+}
+
+test "a pause that's tried gains nothing for a download at its limit" {
+  var family = downloading([4, 4, 1])
+  expect panel(family.press(" {down} {down}"))
+    .contains("Ready by 20:20, which is no sooner. That's too late.")
+}
+
+test "if a pause only saves allowance for a download at its limit, it says so" {
+  var family = downloading([4, 4, 1], used: 280 * gb)
+  expect panel(family.press(" {down} {down}")).contains("sooner (more allowance is left for it).")
+  expect panel(family.press(escape) + family.press(" "))
+    .contains("The allowance would run out by 17:38.")
+}
