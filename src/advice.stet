@@ -5,10 +5,10 @@ import ./diagnosis { Status }
 import ./forecast { Forecast, Time }
 import ./plan { Pause }
 import ./time_text
-import ./units { amount_text }
+import ./units { amount_text, speed_text }
 
 pub fn sentences(state: App) -> List<Run> {
-  [Run { text: state_text(state) }] + preview_lines(state)
+  [Run { text: state_text(state) }] + speed_lines(state) + preview_lines(state)
 }
 
 table explain(status: Status) -> Str {
@@ -37,6 +37,19 @@ fn state_text(state: App) -> Text {
   }
 
   text
+}
+
+// Says how the selected download's speed will change if nothing is paused.
+fn speed_lines(state: App) -> List<Run> {
+  phases = state.outlook.forecast.phases(state.selected)
+  if phases.is_empty() { return [] }
+
+  parts = phases.first_items(3).map(phase => {
+    speed = if phase.speed == 0 { "waits" } else { speed_text(phase.speed) }
+    "{speed} until {state.when(phase.end)}"
+  })
+
+  [Run { text: "With no pauses: {parts.join(", then ")}{if phases.size > 3 { "…" } else { "." }}" }]
 }
 
 fn preview_lines(state: App) -> List<Run> {

@@ -18,6 +18,7 @@ pub type App {
   // This is 0 if nothing is listed.
   pub readonly selected: Size = 0,
   pub readonly preview: Preview = :nothing,
+  pub charts_preview: Bool = false,
   // How often the list or the settings have been changed.
   pub readonly edits: Size = 0,
 }

@@ -15,6 +15,9 @@ const columns = [
   ui.TableColumn { title: "  Preview", width: :fixed(14) },
 ]
 
+// The rows that it takes to show every download.
+pub fn height(state: App) -> Size { state.watches.size + 1 }
+
 pub fn show(edit state: App) {
   selected = ui.table_list(
     "downloads",

@@ -37,6 +37,26 @@ pub data Forecast {
   runs_out: Time?,
 }
 
+// A time in which one transfer's speed stays the same. It starts where the one before it ends.
+pub data Phase { end: Time, speed: Speed }
+
+// Returns one transfer's speeds, up to the last time that it moves.
+pub fn Forecast.phases(self, index: Size) -> List<Phase> {
+  var phases = List<Phase>()
+  for stretch in @stretches {
+    speed = stretch.speeds[index]
+    if speed == 0 { continue }
+    if (phases.last()?.end else 0) < stretch.start {
+      phases.push(Phase { end: stretch.start, speed: 0 })
+    }
+
+    if phases.last()?.speed == speed { _ = phases.pop() }
+    phases.push(Phase { end: stretch.end, speed })
+  }
+
+  phases
+}
+
 pub fn play(line: Line, transfers: [Transfer]) -> Forecast {
   claim result.finishes.size == transfers.size
   claim every stretch in result.stretches { is_possible(stretch.speeds, line.capacity, transfers) }

@@ -64,6 +64,11 @@ test "a download that keeps to the free hours needs no allowance" {
   expect forecast.runs_out is none and forecast.finishes == [some(180)]
 }
 
+test "a download's phases join equal speeds, and show its waits" {
+  expect play(metered(1_000), [fetching(2_500)]).phases(0)
+    == [Phase { end: 200, speed: 10 }, Phase { end: 500, speed: 0 }, Phase { end: 550, speed: 10 }]
+}
+
 type Few = Int where 0 <= it <= 12
 type Several = Int where 0 <= it <= 200
 data SmallTransfer { remaining: Several, limit: Few, waits_for_first: Bool, saves_data_until: Few }

@@ -10,6 +10,7 @@ import ./files { Finding }
 import ./form_view
 import ./forms { Form }
 import ./summary
+import ./timeline
 
 const look_interval = 1s
 
@@ -67,7 +68,20 @@ fn show_board(edit state: App, edit dialog: Dialog) {
     ui.text("Nothing is listed yet. Press a to add a download.")
     ui.spacer()
   } else {
-    download_table.show(edit state)
+    ui.with_size((_, rows) => {
+      table_rows = download_table.height(state)
+      spare = rows - table_rows - timeline.height(state)
+      ui.column(height: :fixed(if spare < 0 { rows } else { table_rows + min(spare, 1) }), () => {
+        download_table.show(edit state)
+      })
+
+      if spare < 0 { return }
+      timeline.show(state)
+      if ui.is_pressed(:char('p'), help: "chart preview") {
+        state.charts_preview = not state.charts_preview
+      }
+    })
+
     advice_panel(state)
   }
 
@@ -78,7 +92,7 @@ fn show_board(edit state: App, edit dialog: Dialog) {
     }
 
     if ui.is_pressed(:char('d'), help: "drop") { dialog = :removing }
-    if ui.is_pressed(:char(' '), help: "try a pause") { state.toggle_pause() }
+    if ui.is_pressed(:char(' '), help: "try pause") { state.toggle_pause() }
   }
 
   if state.is_trying_pauses() and ui.is_pressed(:escape, help: "undo") { state.clear_pauses() }

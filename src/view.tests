@@ -130,6 +130,7 @@ test "the preview names the pauses that get the selected download ready" {
   var family = downloading([4, 4, 1])
   expect panel(family.press())
     == "20 MB of 48 GB. It's held back by the full line. "
+      + "With no pauses: 4 MB/s until 20:20. "
       + "Ready by 18:41, within the allowance, if you: • pause Ben's game.iso until it's ready"
   expect panel(family.press(down)).ends_with("• pause Ann's film.mkv until it's ready")
 }
@@ -138,6 +139,7 @@ test "no pause is offered for a download that's at its limit or has a slow sourc
   var limited = downloading([4, 4, 1]), slow = downloading([2, 6, 1])
   expect panel(limited.press(down + down))
     == "5 MB of 12 GB. It's at its limit, so no pause speeds it up. "
+      + "With no pauses: 1 MB/s until 20:20. "
       + "No pause gets it there in time. With the line to itself it would take until 20:20."
   expect panel(slow.press()).ends_with("With the line to itself it would take until 23:40.")
 }
@@ -191,4 +193,39 @@ test "if a pause only saves allowance for a download at its limit, it says so" {
   expect panel(family.press(" {down} {down}")).contains("sooner (more allowance is left for it).")
   expect panel(family.press(escape) + family.press(" "))
     .contains("The allowance would run out by 17:38.")
+}
+
+// Returns a download's row of the chart, with each run of one bar shortened to a single one.
+fn chart(shown: Str, owner: Str) -> Text {
+  line = shown.lines().last_where(each => each.starts_with(owner)) else return ""
+  var shape = line[owner.size..].trim().char_list()
+  shape.dedup()
+  shape.map(bar => "{bar}").join("")
+}
+
+test "the chart shows one download speeding up after another, with or without the pauses" {
+  var family = downloading([4, 4, 1])
+  expect chart(family.press(), "Ann") == "▄" and chart(family.press(), "Ben") == "▄█"
+  expect family.press().contains("▲ movie night")
+  expect chart(family.press("p"), "Ann") == "█" and chart(family.press(), "Cat") == "▁"
+  expect panel(family.press(down)).contains("4 MB/s until 20:20, then 9 MB/s until 20:43.")
+}
+
+test "a screen of any size can be drawn" (columns: u8, rows: u8, has_dialog: Bool) {
+  var family = downloading([4, 4, 1], used: 250 * gb)
+  family.session.resize((Int(columns), Int(rows) / 4))
+  _ = family.press(if has_dialog { "s" } else { "p" })
+}
+
+test "no keys move the selection off the list" (choices: List<u8>) {
+  var family = downloading([4, 4, 1])
+  _ = family.press()
+  for choice in choices.first_items(30) {
+    events = family.session.active_events()
+    family.session.send_event(events[choice % events.size])
+    _ = family.press()
+    state = family.screen.app else panic("the board stays set up")
+    expect state.watches.size == state.board.downloads.size
+    expect state.selected < max(state.watches.size, 1)
+  }
 }
