@@ -7,6 +7,13 @@ import ./plan { Pause }
 import ./time_text
 import ./units { amount_text, speed_text }
 
+// These stand beside a plan's steps, and in the list beside the downloads that each step is for.
+pub const making_way_mark = "‖"
+pub const saving_data_mark = "$"
+
+// Any more would push the list off the screen.
+const most_names = 4
+
 pub fn sentences(state: App) -> List<Run> {
   [Run { text: state_text(state) }] + speed_lines(state) + preview_lines(state)
 }
@@ -76,11 +83,11 @@ fn plan_lines(state: App, ready: Time, pauses: [Pause]) -> List<Run> {
   var steps = List<Text>()
   if not state.outlook.diagnosis.statuses[state.selected].is_running
       and pauses[state.selected] == Pause {} {
-    steps.push("start it now")
+    steps.push("• start it now")
   }
 
   if titles(state, i => pauses[i].makes_way) is some(names) {
-    steps.push("pause {names} until it's ready")
+    steps.push("{making_way_mark} pause {names} until it's ready")
   }
 
   var ends = pauses.map(pause => pause.saves_data_until).filter(until => until > 0).sorted()
@@ -93,20 +100,20 @@ fn plan_lines(state: App, ready: Time, pauses: [Pause]) -> List<Run> {
       "run {names} only in the free hours"
     }
 
-    steps.push("{action} until {state.when(until)}, to save data")
+    steps.push("{saving_data_mark} {action} until {state.when(until)}, to save data")
   }
 
   allowance = if state.board.settings.allowance is none { "" } else { ", within the allowance" }
   promise = "Ready by {state.when(ready)}{allowance}"
   if steps.is_empty() { return [good_news("{promise}, with no pauses.")] }
-  [good_news("{promise}, if you:")] + steps.map(step => Run { text: "• {step}" })
+  [good_news("{promise}, if you:")] + steps.map(step => Run { text: step })
 }
 
 fn tried_lines(state: App, played: Forecast) -> List<Run> {
   names = titles(state, i => state.watches[i].is_tried_paused) else panic("a pause is being tried")
-  var lines: List<Run> = [Run { text: "Trying a pause of {names}." }]
+  var lines: List<Run> = [Run { text: "{making_way_mark} Trying a pause of {names}." }]
   if state.outlook.diagnosis.statuses[state.selected].is_running
-      and not state.preview.is_paused(state.selected) {
+      and not state.watches[state.selected].is_tried_paused {
     lines.push(tried_finish(state, played))
   }
 
@@ -144,6 +151,10 @@ fn titles(state: App, matches: fn(Size) -> Bool) -> Text? {
   var names = List<Text>()
   for i in 0..state.watches.size {
     if matches(i) { names.push(state.title(i)) }
+  }
+
+  if names.size > most_names {
+    return "{names[..most_names - 1].join(", ")} and {names.size - most_names + 1} more with this mark"
   }
 
   last = try names.pop()

@@ -1,6 +1,7 @@
 // The list of downloads, with when each one finishes.
 import extra/term_ui as ui
 import extra/tui { Color, Style }
+import ./advice { making_way_mark, saving_data_mark }
 import ./app { App }
 import ./diagnosis { Status }
 import ./units
@@ -64,11 +65,20 @@ fn cell(state: App, row: Size, column: Size) -> (Text, Color) {
 fn preview_cell(state: App, row: Size) -> (Text, Color) {
   played = state.preview.forecast() else return ("", :usual)
   is_running = state.outlook.diagnosis.statuses[row].is_running
-  if state.watches[row].is_tried_paused { return ("‖ paused", :magenta) }
+  if state.watches[row].is_tried_paused { return ("{making_way_mark} paused", :magenta) }
   if not is_running and (row != state.selected or state.is_trying_pauses()) { return ("", :usual) }
 
   (text, color) = finish(state, played.finishes[row])
-  if state.preview.is_paused(row) { ("‖ {text}", :magenta) } else { ("  {text}", color) }
+  var marks = ""
+  if state.preview is :planned(_, pauses) {
+    if pauses[row].makes_way { marks.add(making_way_mark) }
+    if pauses[row].saves_data_until > 0 { marks.add(saving_data_mark) }
+  }
+
+  (
+    "{marks}{" ".repeat(2 - marks.char_count())}{text}",
+    if marks.is_empty() { color } else { :magenta },
+  )
 }
 
 // It's green if it's in time for movie night.

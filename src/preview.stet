@@ -20,14 +20,6 @@ pub fn Preview.forecast(self) -> read Forecast? {
   }
 }
 
-pub fn Preview.is_paused(self, index: Size) -> Bool {
-  match self {
-    :planned(_, pauses) => pauses[index] != Pause {}
-    :tried(_, paused) => paused[index]
-    :nothing | :too_slow(_) | :short_of_data => false
-  }
-}
-
 pub fn with_paused(ahead: Outlook, take paused: List<Bool>) -> Preview {
   transfers = List.filled_by(paused.size, i => {
     if paused[i] { Transfer { ..ahead.transfers[i], limit: 0 } } else { ahead.transfers[i] }

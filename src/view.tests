@@ -3,6 +3,7 @@ import ./household { World, gb, mb }
 
 const escape = "\x1b"
 const down = "\x1b[B"
+const home = "\x1b[H"
 const clear = "\x15"  // Ctrl-U empties a field.
 
 type Family { world: World, screen: Screen, session: ui.Session }
@@ -131,8 +132,8 @@ test "the preview names the pauses that get the selected download ready" {
   expect panel(family.press())
     == "20 MB of 48 GB. It's held back by the full line. "
       + "With no pauses: 4 MB/s until 20:20. "
-      + "Ready by 18:41, within the allowance, if you: • pause Ben's game.iso until it's ready"
-  expect panel(family.press(down)).ends_with("• pause Ann's film.mkv until it's ready")
+      + "Ready by 18:41, within the allowance, if you: ‖ pause Ben's game.iso until it's ready"
+  expect panel(family.press(down)).ends_with("‖ pause Ann's film.mkv until it's ready")
 }
 
 test "no pause is offered for a download that's at its limit or has a slow source" {
@@ -147,7 +148,7 @@ test "no pause is offered for a download that's at its limit or has a slow sourc
 test "with little allowance, the others are kept to the free hours" {
   var family = downloading([4, 4, 1], used: 250 * gb)
   expect panel(family.press()).ends_with(
-    "• run Ben's game.iso and Cat's songs.zip only in the free hours until 1 Feb 00:00, to save data"
+    "$ run Ben's game.iso and Cat's songs.zip only in the free hours until 1 Feb 00:00, to save data"
   )
 }
 
@@ -155,7 +156,7 @@ test "with too little allowance, the download isn't promised until a night has c
   var family = downloading([4, 4, 1], used: 260 * gb)
   expect panel(family.press()).contains("no pauses were found")
   expect panel(family.press("s\t\t\t\t\t{clear}Sun 19:30\r"))
-    .contains("• run Ann's film.mkv only in the free hours until Sun 19:30, to save data")
+    .contains("$ run Ann's film.mkv only in the free hours until Sun 19:30, to save data")
 }
 
 test "a download that has stopped is previewed as if it started now" {
@@ -228,4 +229,17 @@ test "no keys move the selection off the list" (choices: List<u8>) {
     expect state.watches.size == state.board.downloads.size
     expect state.selected < max(state.watches.size, 1)
   }
+}
+
+test "a step for many downloads names a few, and marks the rest in the list" {
+  var family = downloading([4, 4, 1])
+  for number in 1..=6 {
+    family.world.sizes["{number}.iso"] = 0
+    _ = family.press("aDad\t{number}.iso\t900 GB\r")
+  }
+
+  shown = family.press(home)
+  expect panel(shown)
+    .contains("$ run Dad's 1.iso, Dad's 2.iso, Dad's 3.iso and 3 more with this mark only")
+  expect shown.lines().count(line => line.starts_with("Dad") and line.contains(" $ ")) == 6
 }
