@@ -24,7 +24,8 @@ Options is cli.Cli { downloads as "DOWNLOADS", board as "BOARD" }
 // How long the program has to finish after a signal such as SIGTERM.
 const time_to_stop = 5s
 
-// How often progress is saved. What a parent types is saved at once.
+// How often progress is saved. What a parent types is saved at once, and so is a restart, since the
+// file would no longer show what it had fetched.
 const save_interval = 10s
 
 type Failure { message: LogLine }
@@ -34,9 +35,9 @@ type State { screen: Screen, store: Store }
 // The board carries on after a failure, and the save is tried again.
 fn autosave(edit state: State) {
   is_due = ui.every("save", save_interval)
-  is_edited = ui.has_changed("edits", state.screen.app.map(open => "{open.edits}") else "")
+  is_urgent = ui.has_changed("urgent", state.screen.app.map(urgent_changes) else "")
   current = state.screen.app else return
-  if (is_due or is_edited) and state.store.is_behind(current.board) {
+  if (is_due or is_urgent) and state.store.is_behind(current.board) {
     state.store.save(current.board) catch e {
       state.screen.warning = "Not saved: {e}"
       return
@@ -44,6 +45,10 @@ fn autosave(edit state: State) {
 
     state.screen.warning = none
   }
+}
+
+fn urgent_changes(current: App) -> Text {
+  "{current.edits} {current.board.downloads.map(download => download.progress.discarded)}"
 }
 
 fn run_on_screen(edit state: State, downloads: Path) -> ui.Ending {

@@ -112,3 +112,17 @@ test "the first settings are saved at once" with scenarios {
     expect becomes_true(1s, () => scenarios.read_file("board/board.json") is not none)
   })
 }
+
+test "a crash just after a restart doesn't forget what was thrown away" with scenarios {
+  scenarios.run(main.main, autostart: false, () => {
+    first = set_up()
+    film_has(20)
+    expect shows(first, "120 kB of 900 kB")
+    film_has(5)
+    expect shows(first, "125 kB of 900 kB")
+    wait(100ms)
+    first.signal(:kill)
+    expect first.wait_for_exit(5s) is not none
+    expect shows(open_board(), "125 kB of 900 kB")
+  })
+}
