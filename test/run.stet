@@ -1,21 +1,34 @@
-// Types into the built program, PROGRAM, on a terminal of its own, and checks what it draws.
+// Types into the built program, PROGRAM, on a terminal of its own, while real files grow.
 //
-// Keep this to starting, a key or two and quitting. Test whole screens with a ui.Session.
+// Whole screens are tested in src/view.tests.
 import exec
+import io
 import net
 import settings
 import tasks
 import extra/tui
 
-// Plays the program's output on `screen`, which is a terminal emulator, until that shows `text`.
-fn wait_for(terminal: net.Conn, edit screen: tui.Pane, text: Str) {
-  while not screen.frame(0).text().contains(text) {
-    output = tasks.limit_waits(10s, () => terminal.next()) catch _ { none }
-    _ = screen.push(output else panic("it didn't show {text}, but {screen.frame(0).text()}"))
+// `screen` is a terminal emulator, on which the program's output is played.
+type Board { terminal: net.ConnId, screen: tui.Pane }
+
+fn Board.wait_for(edit self, text: Str) {
+  deadline = Clock.monotonic() + 60s
+  while not @screen.frame(0).text().contains(text) {
+    output = tasks.limit_waits(deadline - Clock.monotonic(), () => @terminal.next()) catch _ {
+      none
+    }
+
+    _ = @screen.push(output else panic("it didn't show {text}, but {@screen.frame(0).text()}"))
   }
 }
 
-fn main() {
+fn Board.press(edit self, keys: Str, expected: Str) {
+  @terminal.add(keys.bytes)
+  @wait_for(expected)
+}
+
+// Opens the board, does the steps and quits.
+fn with_board<E>(steps: fn(edit Board) fails E) {
   program = settings.program("PROGRAM") else panic("PROGRAM isn't set")
   options = exec.Start {
     input: :terminal,
@@ -25,15 +38,41 @@ fn main() {
     input_permit: exec.any_input(),
   }
 
-  :started(child) = exec.start("{program} . board", options) else panic("it didn't start")
+  :started(child) = exec.start("{program} in board", options) else panic("it didn't start")
   terminal = Exec.stream(child, :input) else panic("it has no terminal")
-  var screen = tui.Pane.new(80, 24, 0)
-  wait_for(terminal, edit screen, "Line speed")
-  terminal.add("9 MB/s\r".bytes)
-  wait_for(terminal, edit screen, "Nothing is listed")
-  terminal.add("q".bytes)
+  var board = Board { terminal, screen: tui.Pane.new(80, 24, 0) }
+  board.wait_for("Whose download")
+  steps(edit board)
+  board.terminal.add("q".bytes)
 
   // Read to the end, since it can't end while the terminal's buffer is full.
-  while tasks.limit_waits(10s, () => terminal.next()) is not none {}
+  while tasks.limit_waits(60s, () => board.terminal.next()) is not none {}
   if not exec.wait_for_end(child) is :exited(0) { panic("it didn't end cleanly") }
+}
+
+fn main() {
+  io.make_folders("in")
+  film = io.open_to_write("in/film.mkv.part")
+  with_board((edit board) => {
+    board.press("1 MB/s\t9 GB\t\r", "Nothing is listed")
+    board.press("aAnn\tfilm.mkv\t5 MB\r", "Ann's film.mkv")
+    film.resize(3_000_000)
+    board.wait_for("3 MB of 9 GB")
+
+    // The download starts again, and turns out a little smaller than expected.
+    film.resize(1_000_000)
+    board.wait_for("4 MB of 9 GB")
+    film.resize(4_900_000)
+    io.rename("in/film.mkv.part", "in/film.mkv")
+    board.wait_for("It's done. Restarts threw away 3 MB.")
+  })
+
+  // It remembers, and still answers with far more downloads than a family has.
+  with_board((edit board) => {
+    board.wait_for("7.9 MB of 9 GB")
+    for number in 1..=100 {
+      io.save("in/{number}.iso", "", durable: false)
+      board.press("aBen\t{number}.iso\t{number}0 MB\r", "Ben's {number}.iso, for movie night")
+    }
+  })
 }
