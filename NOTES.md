@@ -12,3 +12,31 @@
 4. If the board says that some pauses get my download ready for movie night, then in its forecast it's ready in time and the allowance doesn't run out.
 5. Nobody is asked to pause for nothing.
 6. Closing the board, or a crash, doesn't lose the list or the month's usage, and doesn't count anything twice.
+
+## Other rules that a user would notice
+**Measuring**
+- A speed is the average of the last 15 seconds, and takes 3 seconds to appear.
+- The line is full from 90% of its speed, and the forecast then shares out what it's measured to carry.
+- A download is at its limit from 90% of the listed one. It has a slow source if the line isn't full, or if it gets under three quarters of the fastest download's speed. A slow source that happens to match an even share can't be seen, so list its limit.
+- Such a download is forecast at its measured speed, but at no more than its listed limit or its share with nothing paused.
+- A download that's stopped or has no file gets no finishing time and takes none of the line. Selecting it previews starting it now.
+- A file is also found under its name with .part, .crdownload or .partial added. It's done when it loses that ending or reaches its expected size, and stays done if it's moved away.
+- One that keeps growing past its expected size is "over size", and is left out of the forecast until its size is edited.
+
+**Counting**
+- What a file holds when it's listed isn't counted. Dropping a download refunds nothing.
+- A file has restarted if it shrinks, is replaced, or comes back after going missing, and the line could have carried its new size in the time since the last look plus 10 seconds. If it couldn't have, the beginning was kept, and only what grows from there counts.
+- What arrived while the board was closed is spread evenly from the last look to the file's last write, to split it between free and metered hours. A restart in that time is missed if the same file has grown past its old size.
+- The allowance renews at local midnight, on the month's last day if it's too short for the renewal day.
+- A GB is 1,000 MB. "mb/s" is refused, since it could mean bits or bytes. Sizes stop at 1,000 TB.
+
+**Forecasts and plans**
+- Downloads share the line evenly, apart from what their sources can't use. The forecast looks a year ahead, and times are rounded up to a minute.
+- Using the allowance's last byte, or leaving less than the next second needs, counts as running out.
+- A plan pauses the chosen download itself only if pausing all the others isn't enough. Among the others, those nearest their end are spared first.
+- A pause can still make a download at its limit finish sooner by leaving it allowance. The board says that this is the reason.
+- Once movie night begins, the board plans for the next one.
+- Pauses that are tried with Space last for good in the preview, and aren't saved.
+
+**Saving**
+- Edits and restarts are saved at once, and progress every 10 seconds and on leaving. Only one board can be open on a folder, and a damaged board.json is reported and left alone.
