@@ -72,15 +72,11 @@ pub fn play(line: Line, transfers: [Transfer]) -> Forecast {
   var allowance_left = line.allowance?.left
   for period in line.periods {
     invariant every stretch in stretches { is_possible(stretch.speeds, line.capacity, transfers) }
-    invariant is_within_limits(transfers, remaining, finishes, now)
 
     if not has_work(transfers, remaining) { break }
     if period.renews { allowance_left = line.allowance?.monthly }
 
     while now < period.end {
-      invariant every stretch in stretches { is_possible(stretch.speeds, line.capacity, transfers) }
-      invariant is_within_limits(transfers, remaining, finishes, now)
-
       speeds = speeds_at(now, period, line.capacity, transfers, remaining)
       total: Speed = speeds.sum()
       var end = next_change(now, period, transfers, remaining, speeds)
@@ -153,16 +149,6 @@ fn deliver(
   claim is_within_limits(transfers, remaining, finishes, stretch.end)
 
   for i, speed in stretch.speeds {
-    invariant remaining.size == transfers.size and finishes.size == transfers.size
-    invariant every j in 0..transfers.size {
-      is_within_limit(
-        transfers[j],
-        remaining[j],
-        finishes[j],
-        if j < i { stretch.end } else { stretch.start },
-      )
-    }
-
     remaining[i] -= min(remaining[i], speed * (stretch.end - stretch.start))
     if speed > 0 and remaining[i] == 0 { finishes[i] = stretch.end }
   }

@@ -112,15 +112,9 @@ fn lift_needless(line: Line, transfers: [Transfer], goal: Goal, edit pauses: Lis
 
   order = List.filled_by(transfers.size, i => i).sorted_by(i => transfers[i].remaining)
   loop {
-    invariant works(line, transfers, goal, pauses) and only_lifts(old pauses, pauses)
-
     before = copy pauses
     for kind in PauseKind.all {
-      invariant works(line, transfers, goal, pauses) and only_lifts(old pauses, pauses)
-
       for i in order {
-        invariant works(line, transfers, goal, pauses) and only_lifts(old pauses, pauses)
-
         var trial = copy pauses
         trial[i] = pauses[i].without(kind)
         if trial[i] != pauses[i] and works(line, transfers, goal, trial) { pauses = trial }

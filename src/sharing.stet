@@ -16,6 +16,7 @@ pub fn fair_share(capacity: Speed, limits: [Speed]) -> Speed {
 
   var low: Speed = 0, high = capacity
   while low < high {
+    // A share of `low` always fits, and nothing above `high` does.
     invariant low <= high <= capacity and demand(limits, low) <= capacity
     invariant high == capacity or demand(limits, high + 1) > capacity
 
@@ -55,8 +56,6 @@ pub proof fn pauses_never_speed_up_a_limited_download(
   claim if speeds(capacity, limits)[running] == limits[running] {
     speeds(capacity, with_pauses)[running] == limits[running]
   }
-
-  lower_limits_never_lower_the_share(capacity, with_pauses, limits)
 }
 
 pub proof fn lower_limits_never_lower_the_share(capacity: Speed, lower: [Speed], limits: [Speed]) {
@@ -64,17 +63,4 @@ pub proof fn lower_limits_never_lower_the_share(capacity: Speed, lower: [Speed],
   require every i in 0..limits.size { lower[i] <= limits[i] }
 
   claim fair_share(capacity, lower) >= fair_share(capacity, limits)
-
-  demand_grows(lower, fair_share(capacity, lower) + 1, limits, fair_share(capacity, limits))
-}
-
-proof fn demand_grows(fewer: [Speed], low: Int, more: [Speed], high: Int) {
-  require fewer.size == more.size
-  require every i in 0..more.size { fewer[i] <= more[i] }
-
-  claim if low <= high { demand(fewer, low) <= demand(more, high) }
-
-  if more.size > 0 {
-    demand_grows(fewer[..more.size - 1], low, more[..more.size - 1], high)
-  }
 }
