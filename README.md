@@ -38,10 +38,11 @@ A green time is before movie night. In the preview, `‖` marks a pause that fre
 The board sees only the listed files' sizes. Streaming looks like a slow source and isn't counted, so correct the usage from your provider's meter now and then. A downloader that makes its file full size at the start can't be measured.
 
 ## What's proved
-- The speeds in every forecast add up to no more than the line's capacity.
-- A download that's shown as "at its limit" or "slow source" gets all that the board believes its source can supply when nothing is paused. No pause gives it more speed, and no forecast finishes it sooner than that speed allows.
+- The speeds in the forecast and in every preview add up to no more than the line's capacity.
+- A download that's shown as "at its limit" or "slow source" gets all that the board believes its source can supply when nothing is paused. No preview gives it more speed than that.
+- No forecast finishes a download sooner than the speed that it assumes for its source allows.
 - A plan never has others pause to free the line for a download that already gets its source's limit.
-- When a file is taken to have restarted (NOTES.md says when), all of its bytes are counted again, and a restart never lowers the count. Counted bytes are charged in full if the time since the last look was all metered, and not at all if it was all free.
+- When a file is taken to have restarted (NOTES.md says when), all of its bytes are counted again, and a restart never lowers the count. Counted bytes are charged in full if the time since the last look was all metered, and not at all if it was all free. Working out which it was is only tested.
 
 ## What's checked on every call
 A plan is offered only after its own forecast has the download ready in time, without the allowance running out.

@@ -30,10 +30,29 @@ pub data Outlook {
   forecast: Forecast,
 }
 
+// The speeds fit in the line together, and no running download outruns its source.
+pub spec fn Outlook.keeps_to_limits(self, played: Forecast) -> Bool {
+  every stretch in played.stretches {
+    stretch.speeds.sum() <= @line.capacity
+      and stretch.speeds.size == @transfers.size
+      and every i in 0..@transfers.size {
+        if @diagnosis.statuses.get(i) is some(status) and status.is_running {
+          stretch.speeds[i] <= @transfers[i].limit
+        }
+      }
+  }
+}
+
 // There's a Watch for each download.
 pub fn Outlook.new(state: Board, watches: [Watch], local: Zone, now: Moment) -> Outlook {
-  claim every stretch in result.forecast.stretches {
-    stretch.speeds.sum() <= state.settings.capacity
+  claim result.line.capacity <= state.settings.capacity
+  claim result.keeps_to_limits(result.forecast)
+
+  // What `diagnose` claims about downloads that their sources hold back is true of these transfers.
+  claim result.line.capacity == result.diagnosis.capacity
+  claim result.transfers.size == result.diagnosis.limits.size
+  claim every i in 0..result.transfers.size {
+    result.transfers[i].limit == result.diagnosis.limits[i]
   }
 
   days = state.settings.calendar(local)

@@ -74,6 +74,10 @@ fn is_in_time(line: Line, transfers: [Transfer], goal: Goal, pauses: [Pause]) ->
 
 // Does it get all that its source supplies, even with every other download running?
 pub fn is_at_limit(line: Line, transfers: [Transfer], chosen: Size) -> Bool {
+  claim result
+    == (transfers[chosen].limit
+      <= sharing.fair_share(line.capacity, transfers.map(transfer => transfer.limit)))
+
   limits = transfers.map(transfer => transfer.limit)
   sharing.speeds(line.capacity, limits)[chosen] == limits[chosen]
 }

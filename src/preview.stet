@@ -21,6 +21,10 @@ pub fn Preview.forecast(self) -> read Forecast? {
 }
 
 pub fn with_paused(ahead: Outlook, take paused: List<Bool>) -> Preview {
+  require paused.size == ahead.transfers.size
+
+  claim result is :tried(played, _) and ahead.keeps_to_limits(played)
+
   transfers = List.filled_by(paused.size, i => {
     if paused[i] { Transfer { ..ahead.transfers[i], limit: 0 } } else { ahead.transfers[i] }
   })
@@ -31,6 +35,8 @@ pub fn with_paused(ahead: Outlook, take paused: List<Bool>) -> Preview {
 // A chosen download that isn't moving is taken to start now, with a source that supplies
 // `if_started`.
 pub fn for_movie_night(ahead: Outlook, chosen: Size, if_started: Speed) -> Preview {
+  claim if result is :planned(played, _) { ahead.keeps_to_limits(played) }
+
   var transfers = copy ahead.transfers
   if transfers[chosen].remaining == 0 { return :nothing }
   if not ahead.diagnosis.statuses[chosen].is_running { transfers[chosen].limit = if_started }
