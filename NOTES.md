@@ -28,6 +28,7 @@
 - A file has restarted if it shrinks, is replaced, or comes back after going missing, and the line could have carried its new size in the time since the last look plus 10 seconds. If it couldn't have, the beginning was kept, and only what grows from there counts.
 - What arrived while the board was closed is spread evenly from the last look to the file's last write, to split it between free and metered hours. A restart in that time is missed if the same file has grown past its old size.
 - The allowance renews at local midnight, on the month's last day if it's too short for the renewal day.
+- It renews once for each month, so setting the clock back and putting it right loses no usage. If the clock was ahead by mistake, the count starts again early, and doesn't renew until that date has passed or the usage is typed in.
 - A GB is 1,000 MB. "mb/s" is refused, since it could mean bits or bytes. Sizes stop at 1,000 TB.
 
 **Forecasts and plans**

@@ -65,7 +65,11 @@ pub fn App.measure(edit self, now: Moment, look: fn(Str) -> Finding) {
 pub fn App.change_settings(edit self, settings: Settings, used: Size?, now: Moment) {
   @board.advance(@zone, now)
   @board.settings = settings
-  if used is some(bytes) { @board.used = bytes }
+  if used is some(bytes) {
+    @board.used = bytes
+    @board.used_at = now
+  }
+
   @after_edit(now)
 }
 

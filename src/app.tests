@@ -68,3 +68,13 @@ test "whatever is measured, no pause speeds up a download that's shown as held b
     expect (played.finishes[i] else Size.largest()) >= (app.outlook.forecast.finishes[i] else 0)
   }
 }
+
+test "after the clock was far ahead, typing the usage gets the renewals going again" {
+  var world = World.new(), app = world.open()
+  app.measure(world.now + 24h * 900, file => world.look(file))
+  app.change_settings(household.settings(), 7 * gb, world.now)
+  app.measure(world.now + 1s, file => world.look(file))
+  expect app.board.used == 7 * gb
+  app.measure(world.now + 24h * 31, file => world.look(file))
+  expect app.board.used == 0
+}

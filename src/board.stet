@@ -45,7 +45,9 @@ pub fn Board.allowance_left(self) -> Amount? {
 // Starts the count again if the allowance has renewed. Call this before `observe`.
 pub fn Board.advance(edit self, local: Zone, now: Moment) {
   if @used_at < @settings.calendar(local).last_renewal(now) { @used = 0 }
-  @used_at = now
+
+  // If this followed a clock that's set back, putting the clock right would look like a renewal.
+  @used_at = max(@used_at, now)
 }
 
 // Takes in a look at a download's file, which was last written at `modified`. Returns the bytes

@@ -69,6 +69,15 @@ test "setting the clock back loses no usage" {
   expect board.used == 1_500
 }
 
+test "a clock that's set back past the renewal and then put right doesn't renew again" {
+  var board = board_at("2027-02-10 12:00")
+  board.see(0, each("2027-01-31 12:00", "1970-01-02 00:00"))
+  board.see(0, "2027-02-10 12:05")
+  expect board.used == 1_000
+  board.see(0, "2027-03-01 00:00")
+  expect board.used == 0
+}
+
 test "going over the allowance leaves none, and not less than none" {
   var board = board_at("2027-01-09 12:00")
   board.see(9_000, "2027-01-09 12:01")
