@@ -120,13 +120,17 @@ pub fn App.remove_selected(edit self, now: Moment) {
   @after_edit(now)
 }
 
-// A file that was listed twice would be counted twice.
+// A file that was listed twice would be counted twice. It can have a second name through a link, or
+// on a disk that ignores case. Inodes are reused, so the other files are looked at afresh.
 fn App.first_look(self, file: Str, now: Moment, look: fn(Str) -> Finding) -> Progress {
-  if @board.downloads.first_where(download => download.listing.file == file) is some(other) {
-    fail Unlistable { reason: "it's already there as {other.listing.owner}'s" }
+  finding = look(file)
+  for other in @board.downloads {
+    if other.listing.file == file or files.is_same_file(finding, look(other.listing.file)) {
+      fail Unlistable { reason: "it's already there as {other.listing.owner}'s" }
+    }
   }
 
-  match look(file) {
+  match finding {
     :found(sighting, _) => Progress.new(sighting, now)
     :missing => Progress.new(none, now)
     :unreadable(reason) => fail Unlistable { reason }

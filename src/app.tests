@@ -78,3 +78,20 @@ test "after the clock was far ahead, typing the usage gets the renewals going ag
   app.measure(world.now + 24h * 31, file => world.look(file))
   expect app.board.used == 0
 }
+
+test "a file can't be listed again by a link, or by another spelling that the disk accepts" {
+  var world = World.new(), app = world.open()
+  again = Listing { owner: "Dad", file: "GAME.iso", expected: 60 * gb }
+  expect app.add(again, world.now, file => world.look(file.lower_ascii())) fails Unlistable {
+    reason: "it's already there as Ben's",
+  }
+
+  expect app.board.downloads.size == 3
+}
+
+test "a new file can be listed though it has the inode of one that was deleted" {
+  var world = World.new(), app = world.open()
+  new = Listing { owner: "Dad", file: "maps.bin", expected: 1 * gb }
+  app.add(new, world.now, file => if file == new.file { world.look("game.iso") } else { :missing })
+  expect app.board.downloads.size == 4
+}

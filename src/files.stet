@@ -11,6 +11,11 @@ const longest_name = 255
 
 pub type Finding = found(Sighting, modified: Moment) | missing | unreadable(Text)
 
+// The sizes may differ, since the file can grow between the two looks.
+pub fn is_same_file(first: Finding, second: Finding) -> Bool {
+  first is :found(one, _) and second is :found(other, _) and one.inode == other.inode
+}
+
 // Returns the name that the file will have when it's complete.
 pub fn final_name(file: Str) -> Str {
   for ending in partial_endings {

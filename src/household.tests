@@ -36,12 +36,18 @@ pub fn World.new() -> World {
 
 pub fn World.look(self, file: Str) -> Finding {
   size = @sizes.get(file) else return :missing
-  :found(Sighting { size, inode: 1 }, @now)
+  inode = @sizes.keys().find_where(name => name == file) else panic("it has a size")
+  :found(Sighting { size, inode }, @now)
 }
 
 pub fn World.open(self, used: Size = 100 * gb) -> App {
-  progress = Progress.new(Sighting { size: 0, inode: 1 }, @now)
-  downloads = listings().map(listing => Download { listing, progress })
+  downloads = List.filled_by(listings().size, inode => {
+    Download {
+      listing: listings()[inode],
+      progress: Progress.new(Sighting { size: 0, inode }, @now),
+    }
+  })
+
   state = Board { settings: settings(), downloads, used, used_at: @now }
   App.new(state, Zone.new_utc(), @now, file => @look(file))
 }
