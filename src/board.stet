@@ -42,8 +42,19 @@ pub fn Board.allowance_left(self) -> Amount? {
   @settings.allowance.map(monthly => max(monthly - @used, 0))
 }
 
+// The count, unless it was for a month that has ended.
+pub spec fn Board.used_this_month(self, local: Zone, now: Moment) -> Int {
+  if @used_at >= @settings.calendar(local).last_renewal(now) { @used } else { 0 }
+}
+
 // Starts the count again if the allowance has renewed. Call this before `observe`.
 pub fn Board.advance(edit self, local: Zone, now: Moment) {
+  claim @used == (old self).used_this_month(local, now)
+  claim @settings == old @settings and @downloads == old @downloads
+
+  // Whatever the clock does, a renewal that has been seen never clears the count again.
+  claim @used_at >= now and @used_at >= old @used_at
+
   if @used_at < @settings.calendar(local).last_renewal(now) { @used = 0 }
 
   // If this followed a clock that's set back, putting the clock right would look like a renewal.
@@ -60,6 +71,26 @@ pub fn Board.observe(
   local: Zone,
   now: Moment,
 ) -> Amount {
+  require index < @downloads.size
+
+  spec before = (old @downloads)[index]
+  spec days = (old @settings).calendar(local)
+  claim result == before.progress.newly_fetched(found, now, @settings.capacity)
+  claim @downloads[index].progress.follows(before.progress, found, now, @settings.capacity)
+  claim old @used <= @used <= old @used + result
+  claim if arrived_metered(days, before.progress.looked_at, modified, now) {
+    @used == old @used + result
+  }
+
+  claim if arrived_free(days, before.progress.looked_at, modified, now) { @used == old @used }
+
+  // Nothing else changes.
+  claim @settings == old @settings and @used_at == old @used_at
+  claim @downloads == (old @downloads).with_item_at(index, Download {
+    ..before,
+    progress: @downloads[index].progress,
+  })
+
   since = min(@downloads[index].progress.looked_at, now)
 
   // Some downloaders give a file the server's date, which says nothing about when it arrived.
@@ -67,18 +98,38 @@ pub fn Board.observe(
   @count(index, found, now, span_of(@settings.calendar(local), since, until, now))
 }
 
+// Bytes arrive between the last look and the end of the second in which the file was last written.
+spec fn arrival(looked_at: Moment, modified: Moment, now: Moment) -> (Moment, Moment) {
+  last = if looked_at <= modified <= now { modified } else { now }
+  (min(looked_at, now), Moment.from_seconds(last.seconds() + 1))
+}
+
+// All of that time was in this month, and outside the free hours.
+pub spec fn arrived_metered(
+  days: Calendar,
+  looked_at: Moment,
+  modified: Moment,
+  now: Moment,
+) -> Bool {
+  (start, end) = arrival(looked_at, modified, now)
+  start >= days.last_renewal(now) and days.is_never_free(start, end)
+}
+
+// As much of that time as was in this month was free.
+pub spec fn arrived_free(days: Calendar, looked_at: Moment, modified: Moment, now: Moment) -> Bool {
+  (start, end) = arrival(looked_at, modified, now)
+  days.is_always_free(max(start, days.last_renewal(now)), end)
+}
+
 // The seconds in which some bytes arrived, and how many of them count against this month.
 data Span { seconds: Size, metered: Size } where seconds >= 1 and metered <= seconds
 
 fn span_of(days: Calendar, since: Moment, until: Moment, now: Moment) -> Span {
   end = Moment.from_seconds(until.seconds() + 1)
-  var metered = 0, start = 0
-  for period in days.periods(max(since, days.last_renewal(now)), end) {
-    if not period.is_free { metered += period.end - start }
-    start = period.end
+  Span {
+    seconds: end.seconds() - since.seconds(),
+    metered: days.metered_seconds(max(since, days.last_renewal(now)), end),
   }
-
-  Span { seconds: end.seconds() - since.seconds(), metered }
 }
 
 // Nobody saw when the bytes arrived within the span, so they're spread evenly over it.
@@ -86,7 +137,8 @@ fn Board.count(edit self, index: Size, found: Sighting?, now: Moment, span: Span
   require index < @downloads.size
 
   claim @downloads.size == old @downloads.size
-  claim result == received(@downloads[index].progress) - received((old @downloads)[index].progress)
+  claim result
+    == @downloads[index].progress.received() - (old @downloads)[index].progress.received()
   claim old @used <= @used <= old @used + result
   claim if span.metered == span.seconds { @used == old @used + result }
   claim if span.metered == 0 { @used == old @used }
@@ -95,6 +147,3 @@ fn Board.count(edit self, index: Size, found: Sighting?, now: Moment, span: Span
   @used += fetched.mul_div(span.metered, span.seconds, :ceiling) else never
   fetched
 }
-
-// All that has arrived for a file, including what its restarts threw away.
-spec fn received(file: Progress) -> Int { file.size() + file.discarded }

@@ -24,8 +24,12 @@ pub fn Calendar.last_renewal(self, now: Moment) -> Moment {
 
 // Returns the first renewal that's later than `now`.
 pub fn Calendar.next_renewal(self, now: Moment) -> Moment {
+  claim result > now
+
   this_month = @renewal_in(now, 0)
-  if this_month > now { this_month } else { @renewal_in(now, 1) }
+  next = if this_month > now { this_month } else { @renewal_in(now, 1) }
+  if next <= now { panic("next month hasn't begun") }
+  next
 }
 
 pub fn Calendar.is_free(self, now: Moment) -> Bool {
@@ -35,12 +39,40 @@ pub fn Calendar.is_free(self, now: Moment) -> Bool {
 // Cuts the time from `start` to `end` wherever the free hours begin or end or the allowance renews.
 // The periods count whole seconds, from the one that `start` is in.
 pub fn Calendar.periods(self, start: Moment, end: Moment) -> List<Period> {
+  claim if start < end { result.last()?.end == end.seconds() - start.seconds() }
+  claim if @is_never_free(start, end) {
+    every period in result { not period.is_free }
+  }
+
+  claim if @is_always_free(start, end) {
+    every period in result { period.is_free }
+  }
+
   free_spans = @free_spans(start, end)
   var periods = List<Period>(), now = start, renewal = @next_renewal(start), next_span = 0
   while now < end {
+    invariant start <= now <= renewal and next_span <= free_spans.size
+    invariant if @is_always_free(start, end) {
+      every i in 0..next_span { free_spans[i].1 <= start }
+    }
+
+    invariant if @is_never_free(start, end) {
+      every period in periods { not period.is_free }
+    }
+
+    invariant if @is_always_free(start, end) {
+      every period in periods { period.is_free }
+    }
+
     renews = now == renewal
     if renews { renewal = @next_renewal(now) }
-    while free_spans[next_span].1 <= now { next_span += 1 }
+    while free_spans[next_span].1 <= now {
+      invariant if @is_always_free(start, end) {
+        every i in 0..next_span { free_spans[i].1 <= start }
+      }
+
+      next_span += 1
+    }
 
     (free_from, free_until) = free_spans[next_span]
     is_free = free_from <= now
@@ -49,6 +81,32 @@ pub fn Calendar.periods(self, start: Moment, end: Moment) -> List<Period> {
   }
 
   periods
+}
+
+// Returns how many of the seconds from `start` to `end` are outside the free hours.
+pub fn Calendar.metered_seconds(self, start: Moment, end: Moment) -> Int {
+  claim if start < end and @is_never_free(start, end) { result == end.seconds() - start.seconds() }
+  claim if @is_always_free(start, end) { result == 0 }
+
+  var metered = 0, counted = 0
+  for period in @periods(start, end) {
+    if not period.is_free { metered += period.end - counted }
+    counted = period.end
+  }
+
+  metered
+}
+
+// No night's free hours fall between the two times.
+pub spec fn Calendar.is_never_free(self, start: Moment, end: Moment) -> Bool {
+  @free_hours is none or every span in @free_spans(start, end) { span.1 <= start or end <= span.0 }
+}
+
+// Both times are within one night's free hours.
+pub spec fn Calendar.is_always_free(self, start: Moment, end: Moment) -> Bool {
+  @free_spans(start, end).first_where(span => span.1 > start) is some((from, until))
+    and from <= start
+    and end <= until
 }
 
 // Returns the first movie night that's later than `now`.

@@ -25,8 +25,42 @@ pub fn Progress.new(found: Sighting?, now: Moment) -> Progress {
 
 pub fn Progress.size(self) -> Amount { @last_seen?.size else 0 }
 
+// All that has arrived for the file, including what its restarts threw away.
+pub spec fn Progress.received(self) -> Int { @size() + @discarded }
+
+// The bytes that a look at the file has to count, as NOTES.md says under "Counting".
+pub spec fn Progress.newly_fetched(self, found: Sighting?, now: Moment, capacity: Int) -> Int {
+  file = found else return 0
+  before = @last_seen else return file.size
+  is_changed = file.size < before.size or file.inode != before.inode or @is_missing
+  could_have_carried = capacity * (max((now - @looked_at).seconds(), 0) + 10)
+
+  // A file that has started again counts in full, and any other only for what it has grown.
+  if is_changed and file.size <= could_have_carried {
+    file.size
+  } else {
+    max(file.size - before.size, 0)
+  }
+}
+
+// This is what `earlier` becomes after a look, so the next one starts from what this one found.
+pub spec fn Progress.follows(
+  self,
+  earlier: Progress,
+  found: Sighting?,
+  now: Moment,
+  capacity: Int,
+) -> Bool {
+  @looked_at == now
+    and @is_missing == (found is none)
+    and @last_seen == (found else earlier.last_seen)
+    and @received() == earlier.received() + earlier.newly_fetched(found, now, capacity)
+}
+
 // Returns the number of bytes that were fetched since the last look.
 pub fn Progress.update(edit self, found: Sighting?, now: Moment, capacity: Capacity) -> Amount {
+  claim result == (old self).newly_fetched(found, now, capacity)
+  claim @follows(old self, found, now, capacity)
   claim @size() == (found?.size else (old self).size())
 
   // Every byte that's counted is either in the file or was thrown away, and a restart refunds none.
@@ -68,7 +102,7 @@ pub fn Progress.update(edit self, found: Sighting?, now: Moment, capacity: Capac
 
 // `elapsed` is negative if the computer's clock has been set back.
 fn could_be_fetched(bytes: Amount, elapsed: Duration, capacity: Capacity) -> Bool {
-  claim if bytes <= 10 * capacity or bytes <= elapsed.seconds() * capacity { result }
+  claim result == (bytes <= capacity * (max(elapsed.seconds(), 0) + 10))
 
   bytes.ceil_div(capacity) <= max(elapsed.seconds(), 0) + burst.seconds()
 }
