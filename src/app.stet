@@ -9,6 +9,8 @@ import ./preview { Preview }
 import ./progress { Progress }
 import ./time_text
 
+part charges
+
 pub type App {
   pub readonly zone: Zone,
   pub readonly board: Board,
@@ -22,10 +24,19 @@ pub type App {
   // How often the list or the settings have been changed.
   pub readonly edits: Size = 0,
 }
+  // Listing, editing or dropping a download, or trying a pause, leaves the month's usage alone.
+  claim every method except [measure, count, change_settings] {
+    @board.used == old @board.used and @board.used_at == old @board.used_at
+  }
 
 pub data Unlistable { reason: Text }
 
 pub fn App.new(take state: Board, take local: Zone, now: Moment, look: fn(Str) -> Finding) -> App {
+  // Opening a saved board counts what arrived while it was closed, like any other look.
+  claim any findings: List<Finding> {
+    has_counted(old state, result.board, findings, result.zone, now)
+  }
+
   watches = List.filled(state.downloads.size, Watch {})
   var app = App {
     outlook: Outlook.new(state, watches, local, now),
@@ -40,9 +51,26 @@ pub fn App.new(take state: Board, take local: Zone, now: Moment, look: fn(Str) -
 
 // Looks at every file, and makes a new forecast.
 pub fn App.measure(edit self, now: Moment, look: fn(Str) -> Finding) {
+  claim any findings: List<Finding> { has_counted(old @board, @board, findings, @zone, now) }
+
+  findings = @board.downloads.map(download => look(download.listing.file))
+  @count(findings, now)
+  @predict(now)
+}
+
+// There's a Finding for each download.
+fn App.count(edit self, findings: [Finding], now: Moment) {
+  require findings.size == @board.downloads.size
+
+  claim has_counted(old @board, @board, findings, @zone, now)
+
   @board.advance(@zone, now)
-  for index in 0..@watches.size {
-    finding = look(@board.downloads[index].listing.file)
+  for index, finding in findings {
+    invariant has_counted_first(index, old @board, @board, findings, @zone, now)
+
+    spec used = @board.used
+    spec file_before = (old @board).downloads[index].progress
+    prove @board.downloads[index].progress == file_before
     fetched = match finding {
       :found(file, modified) => @board.observe(index, file, modified, @zone, now)
       :missing => @board.observe(index, none, now, @zone, now)
@@ -54,15 +82,22 @@ pub fn App.measure(edit self, now: Moment, look: fn(Str) -> Finding) {
       }
     }
 
+    prove @board.used - used
+      >= least_charge(file_before, finding, (old @board).settings, @zone, now)
+    prove @board.used - used <= most_charge(file_before, finding, (old @board).settings, @zone, now)
     @watches[index].meter.record(now, fetched)
     @watches[index].problem = none
   }
-
-  @predict(now)
 }
 
 // `used` replaces the board's own count, which misses whatever else the family does online.
 pub fn App.change_settings(edit self, settings: Settings, used: Size?, now: Moment) {
+  claim @board.used == (used else (old @board).used_this_month(@zone, now))
+  claim @board.settings == settings and @board.downloads == old @board.downloads
+
+  // A new renewal day that has already passed this month doesn't clear the count at the next look.
+  claim @board.used_at >= now
+
   @board.advance(@zone, now)
   @board.settings = settings
   if used is some(bytes) {
@@ -93,6 +128,8 @@ pub fn App.clear_pauses(edit self) {
 }
 
 pub fn App.add(edit self, listing: Listing, now: Moment, look: fn(Str) -> Finding) {
+  claim (old @board.downloads).is_prefix_of(@board.downloads)
+
   @board.downloads.push(Download { listing, progress: @first_look(listing.file, now, look) })
   @watches.push(Watch {})
   @selected = @watches.size - 1
@@ -101,6 +138,13 @@ pub fn App.add(edit self, listing: Listing, now: Moment, look: fn(Str) -> Findin
 
 // The download keeps its progress unless it's given another file.
 pub fn App.change_selected(edit self, listing: Listing, now: Moment, look: fn(Str) -> Finding) {
+  claim @board.downloads.size == old @board.downloads.size
+  claim every i, before in old @board.downloads {
+    if i != @selected or before.listing.file == listing.file {
+      @board.downloads[i].progress == before.progress
+    }
+  }
+
   if listing.file != @board.downloads[@selected].listing.file {
     @board.downloads[@selected].progress = @first_look(listing.file, now, look)
     @watches[@selected] = Watch {}
@@ -113,6 +157,7 @@ pub fn App.change_selected(edit self, listing: Listing, now: Moment, look: fn(St
 // What it has fetched still counts against the allowance.
 pub fn App.remove_selected(edit self, now: Moment) {
   claim @board.used == old @board.used
+  claim @board.downloads == (old @board.downloads).without(old @selected)
 
   @board.downloads.remove(@selected)
   @watches.remove(@selected)

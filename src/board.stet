@@ -53,7 +53,7 @@ pub fn Board.advance(edit self, local: Zone, now: Moment) {
   claim @settings == old @settings and @downloads == old @downloads
 
   // Whatever the clock does, a renewal that has been seen never clears the count again.
-  claim @used_at >= now and @used_at >= old @used_at
+  claim @used_at == max(old @used_at, now)
 
   if @used_at < @settings.calendar(local).last_renewal(now) { @used = 0 }
 
@@ -101,7 +101,7 @@ pub fn Board.observe(
 // Bytes arrive between the last look and the end of the second in which the file was last written.
 spec fn arrival(looked_at: Moment, modified: Moment, now: Moment) -> (Moment, Moment) {
   last = if looked_at <= modified <= now { modified } else { now }
-  (min(looked_at, now), Moment.from_seconds(last.seconds() + 1))
+  (min(looked_at, now), Moment.checked_from_seconds(last.seconds() + 1) else last)
 }
 
 // All of that time was in this month, and outside the free hours.
