@@ -66,47 +66,83 @@ pub fn play(line: Line, transfers: [Transfer]) -> Forecast {
     if result.finishes[i] is some(at) { transfers[i].remaining <= transfers[i].limit * at }
   }
 
-  var remaining: List<Amount> = transfers.map(transfer => transfer.remaining)
-  var finishes: List<Time?> = remaining.map(bytes => if bytes == 0 { some(0) } else { none })
-  var stretches = List<Stretch>(), runs_out: Time? = none, now: Time = 0
-  var allowance_left = line.allowance?.left
-  for period in line.periods {
-    invariant every stretch in stretches { is_possible(stretch.speeds, line.capacity, transfers) }
+  var playback = Playback.new(line, transfers)
+  for period in line.periods { playback.play_period(period, line, transfers) }
+  take playback.forecast
+}
 
-    if not has_work(transfers, remaining) { break }
-    if period.renews { allowance_left = line.allowance?.monthly }
+// A forecast that has been played as far as `now`.
+type Playback { forecast: Forecast, now: Time, remaining: List<Amount>, allowance_left: Amount? }
 
-    while now < period.end {
-      speeds = speeds_at(now, period, line.capacity, transfers, remaining)
-      total: Speed = speeds.sum()
-      var end = next_change(now, period, transfers, remaining, speeds)
-      if total == 0 {
-        now = end
-        continue
-      }
+fn Playback.new(line: Line, transfers: [Transfer]) -> Playback {
+  claim result.is_sound(line.capacity, transfers)
 
-      if not period.is_free and allowance_left is some(left) {
-        // Less than a second's worth counts as none.
-        if left < total {
-          allowance_left = 0
-          runs_out = runs_out else now
-          now = period.end
-          continue
-        }
+  remaining: List<Amount> = transfers.map(transfer => transfer.remaining)
+  finishes: List<Time?> = remaining.map(bytes => if bytes == 0 { some(0) } else { none })
+  Playback {
+    forecast: Forecast { stretches: [], finishes, runs_out: none },
+    now: 0,
+    remaining,
+    allowance_left: line.allowance?.left,
+  }
+}
 
-        end = min(end, now + seconds_of_allowance(left, total))
-        allowance_left = left - (end - now) * total
-        if allowance_left == 0 { runs_out = runs_out else end }
-      }
+fn Playback.play_period(edit self, period: Period, line: Line, transfers: [Transfer]) {
+  proved require @is_sound(line.capacity, transfers)
 
-      stretch = Stretch { start: now, end, is_free: period.is_free, speeds }
-      deliver(stretch, transfers, edit remaining, edit finishes)
-      stretches.push(stretch)
-      now = end
-    }
+  claim @is_sound(line.capacity, transfers)
+
+  if period.renews { @allowance_left = line.allowance?.monthly }
+  while @now < period.end {
+    invariant @is_sound(line.capacity, transfers)
+
+    @step(period, line.capacity, transfers)
+  }
+}
+
+// Goes on to the next change.
+fn Playback.step(edit self, period: Period, capacity: Speed, transfers: [Transfer]) {
+  require @now < period.end
+  proved require @is_sound(capacity, transfers)
+
+  claim @is_sound(capacity, transfers)
+
+  if not has_work(transfers, @remaining) {
+    @now = period.end
+    return
   }
 
-  Forecast { stretches, finishes, runs_out }
+  speeds = speeds_at(@now, period, capacity, transfers, @remaining)
+  total: Speed = speeds.sum()
+  var end = next_change(@now, period, transfers, @remaining, speeds)
+  if total == 0 {
+    @now = end
+    return
+  }
+
+  if not period.is_free and @allowance_left is some(left) {
+    // Less than a second's worth counts as none.
+    if left < total {
+      @allowance_left = 0
+      @forecast.runs_out = @forecast.runs_out else @now
+      @now = period.end
+      return
+    }
+
+    end = min(end, @now + seconds_of_allowance(left, total))
+    @allowance_left = left - (end - @now) * total
+    if @allowance_left == 0 { @forecast.runs_out = @forecast.runs_out else end }
+  }
+
+  stretch = Stretch { start: @now, end, is_free: period.is_free, speeds }
+  deliver(stretch, transfers, edit @remaining, edit @forecast.finishes)
+  @forecast.stretches.push(stretch)
+  @now = end
+}
+
+spec fn Playback.is_sound(self, capacity: Int, transfers: [Transfer]) -> Bool {
+  is_within_limits(transfers, @remaining, @forecast.finishes, @now)
+    and every stretch in @forecast.stretches { is_possible(stretch.speeds, capacity, transfers) }
 }
 
 // The speeds fit in the line together, and none is more than its source supplies.
