@@ -3,6 +3,8 @@
 import ./sharing
 import ./units { Amount, Speed }
 
+part forecast_rules, forecast_invariants
+
 // A time in the forecast, in seconds from now.
 pub type Time = Size
 
@@ -59,6 +61,7 @@ pub fn Forecast.phases(self, index: Size) -> List<Phase> {
 
 pub fn play(line: Line, transfers: [Transfer]) -> Forecast {
   claim result.finishes.size == transfers.size
+  claim result.is_in_order() and result.finishes_on_arrival(transfers)
   claim every stretch in result.stretches { is_possible(stretch.speeds, line.capacity, transfers) }
 
   // Whatever is paused, nobody is promised a file sooner than its source could send it.
@@ -67,7 +70,12 @@ pub fn play(line: Line, transfers: [Transfer]) -> Forecast {
   }
 
   var playback = Playback.new(line, transfers)
-  for period in line.periods { playback.play_period(period, line, transfers) }
+  for period in line.periods {
+    invariant playback.is_sound(line.capacity, transfers)
+
+    playback.play_period(period, line, transfers)
+  }
+
   take playback.forecast
 }
 
@@ -107,26 +115,19 @@ fn Playback.step(edit self, period: Period, capacity: Speed, transfers: [Transfe
 
   claim @is_sound(capacity, transfers)
 
-  if not has_work(transfers, @remaining) {
-    @now = period.end
-    return
-  }
+  if not has_work(transfers, @remaining) { return @wait(period.end) }
 
   speeds = speeds_at(@now, period, capacity, transfers, @remaining)
   total: Speed = speeds.sum()
   var end = next_change(@now, period, transfers, @remaining, speeds)
-  if total == 0 {
-    @now = end
-    return
-  }
+  if total == 0 { return @wait(end) }
 
   if not period.is_free and @allowance_left is some(left) {
     // Less than a second's worth counts as none.
     if left < total {
       @allowance_left = 0
       @forecast.runs_out = @forecast.runs_out else @now
-      @now = period.end
-      return
+      return @wait(period.end)
     }
 
     end = min(end, @now + seconds_of_allowance(left, total))
@@ -136,39 +137,42 @@ fn Playback.step(edit self, period: Period, capacity: Speed, transfers: [Transfe
 
   stretch = Stretch { start: @now, end, is_free: period.is_free, speeds }
   deliver(stretch, transfers, edit @remaining, edit @forecast.finishes)
+  prove every i in 0..transfers.size {
+    is_tally(
+      old @forecast.stretches + [stretch],
+      i,
+      transfers[i].remaining,
+      @remaining[i],
+      @forecast.finishes[i],
+      end,
+    )
+  } by {
+    a_stretch_keeps_the_tally(
+      old @forecast.stretches,
+      stretch,
+      i,
+      transfers[i].remaining,
+      (old @remaining)[i],
+      (old @forecast.finishes)[i],
+    )
+  }
+
   @forecast.stretches.push(stretch)
   @now = end
 }
 
-spec fn Playback.is_sound(self, capacity: Int, transfers: [Transfer]) -> Bool {
-  is_within_limits(transfers, @remaining, @forecast.finishes, @now)
-    and every stretch in @forecast.stretches { is_possible(stretch.speeds, capacity, transfers) }
-}
+// Lets time pass while nothing moves.
+fn Playback.wait(edit self, until: Time) {
+  proved require @now <= until and every stretch in @forecast.stretches { stretch.end <= @now }
 
-// The speeds fit in the line together, and none is more than its source supplies.
-spec fn is_possible(speeds: [Speed], capacity: Int, transfers: [Transfer]) -> Bool {
-  speeds.size == transfers.size
-    and speeds.sum() <= capacity
-    and every i in 0..speeds.size { speeds[i] <= transfers[i].limit }
-}
+  claim self == Playback { ..old self, now: until }
+  claim every i in 0..@remaining.size {
+    received_by(@forecast.stretches, i, until) == received_by(@forecast.stretches, i, old @now)
+  } by {
+    nothing_arrives_after_the_end(@forecast.stretches, i, old @now, until)
+  }
 
-spec fn is_within_limits(
-  transfers: [Transfer],
-  remaining: [Amount],
-  finishes: [Time?],
-  now: Int,
-) -> Bool {
-  remaining.size == transfers.size
-    and finishes.size == transfers.size
-    and every i in 0..transfers.size {
-      is_within_limit(transfers[i], remaining[i], finishes[i], now)
-    }
-}
-
-// No more has arrived, by now or by its finish, than the source could have sent.
-spec fn is_within_limit(transfer: Transfer, remaining: Int, finish: Time?, now: Int) -> Bool {
-  transfer.remaining - remaining <= transfer.limit * now
-    and if finish is some(at) { transfer.remaining <= transfer.limit * at }
+  @now = until
 }
 
 // Takes what arrives during the stretch off `remaining`.
@@ -183,6 +187,11 @@ fn deliver(
   proved require is_within_limits(transfers, remaining, finishes, stretch.start)
 
   claim is_within_limits(transfers, remaining, finishes, stretch.end)
+  claim every i, speed in stretch.speeds {
+    remaining[i] == max((old remaining)[i] - speed * (stretch.end - stretch.start), 0)
+      and finishes[i]
+        == if speed > 0 and remaining[i] == 0 { some(stretch.end) } else { (old finishes)[i] }
+  }
 
   for i, speed in stretch.speeds {
     remaining[i] -= min(remaining[i], speed * (stretch.end - stretch.start))
@@ -208,6 +217,7 @@ fn speeds_at(
   remaining: [Amount],
 ) -> List<Speed> {
   claim is_possible(result, capacity, transfers)
+  claim every i, speed in result { speed == 0 or remaining[i] > 0 }
 
   limits: List<Speed> = List.filled_by(transfers.size, i => {
     transfer = transfers[i]
@@ -228,8 +238,13 @@ fn next_change(
   speeds: [Speed],
 ) -> Time {
   require now < period.end
+  proved require speeds.size == transfers.size == remaining.size
+  proved require every i, speed in speeds { speed == 0 or remaining[i] > 0 }
 
-  claim result >= now
+  claim now < result <= period.end
+
+  // Nothing finishes before the last second.
+  claim every i, speed in speeds { speed == 0 or speed * (result - 1 - now) < remaining[i] }
 
   var next = period.end
   for i, transfer in transfers {
