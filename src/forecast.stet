@@ -69,8 +69,12 @@ pub fn play(line: Line, transfers: [Transfer]) -> Forecast {
     if result.finishes[i] is some(at) { transfers[i].remaining <= transfers[i].limit * at }
   }
 
+  // Nor is it promised later than its share of the line allows.
+  claim result.keeps_pace(line.capacity, transfers, end_of(line.periods, line.periods.size))
+
   var playback = Playback.new(line, transfers)
-  for period in line.periods {
+  for count, period in line.periods {
+    invariant playback.now == end_of(line.periods, count)
     invariant playback.is_sound(line.capacity, transfers)
 
     playback.play_period(period, line, transfers)
@@ -99,10 +103,12 @@ fn Playback.play_period(edit self, period: Period, line: Line, transfers: [Trans
   proved require @is_sound(line.capacity, transfers)
 
   claim @is_sound(line.capacity, transfers)
+  claim @now == max(old @now, period.end)
 
   if period.renews { @allowance_left = line.allowance?.monthly }
   while @now < period.end {
     invariant @is_sound(line.capacity, transfers)
+    invariant old @now <= @now <= max(old @now, period.end)
 
     @step(period, line.capacity, transfers)
   }
@@ -114,20 +120,32 @@ fn Playback.step(edit self, period: Period, capacity: Speed, transfers: [Transfe
   proved require @is_sound(capacity, transfers)
 
   claim @is_sound(capacity, transfers)
+  claim old @now < @now <= period.end
 
-  if not has_work(transfers, @remaining) { return @wait(period.end) }
+  spec idle: [Speed] = transfers.map(_ => 0)
+  if not has_work(transfers, @remaining) {
+    @wait(period.end)
+    proof a_step_keeps_the_pace(old self, self, capacity, transfers, idle)
+    return
+  }
 
   speeds = speeds_at(@now, period, capacity, transfers, @remaining)
   total: Speed = speeds.sum()
   var end = next_change(@now, period, transfers, @remaining, speeds)
-  if total == 0 { return @wait(end) }
+  if total == 0 {
+    @wait(end)
+    proof a_step_keeps_the_pace(old self, self, capacity, transfers, speeds)
+    return
+  }
 
   if not period.is_free and @allowance_left is some(left) {
     // Less than a second's worth counts as none.
     if left < total {
       @allowance_left = 0
       @forecast.runs_out = @forecast.runs_out else @now
-      return @wait(period.end)
+      @wait(period.end)
+      proof a_step_keeps_the_pace(old self, self, capacity, transfers, idle)
+      return
     }
 
     end = min(end, @now + seconds_of_allowance(left, total))
@@ -135,6 +153,7 @@ fn Playback.step(edit self, period: Period, capacity: Speed, transfers: [Transfe
     if @allowance_left == 0 { @forecast.runs_out = @forecast.runs_out else end }
   }
 
+  spec rates = speeds
   stretch = Stretch { start: @now, end, is_free: period.is_free, speeds }
   deliver(stretch, transfers, edit @remaining, edit @forecast.finishes)
   prove every i in 0..transfers.size {
@@ -159,6 +178,7 @@ fn Playback.step(edit self, period: Period, capacity: Speed, transfers: [Transfe
 
   @forecast.stretches.push(stretch)
   @now = end
+  proof a_step_keeps_the_pace(old self, self, capacity, transfers, rates)
 }
 
 // Lets time pass while nothing moves.
@@ -202,6 +222,8 @@ fn deliver(
 fn seconds_of_allowance(left: Amount, speed: Speed) -> Time { left / speed }
 
 fn has_work(transfers: [Transfer], remaining: [Amount]) -> Bool {
+  claim result or every i, transfer in transfers { transfer.limit == 0 or remaining[i] == 0 }
+
   for i, transfer in transfers {
     if transfer.limit > 0 and remaining[i] > 0 { return true }
   }
@@ -218,6 +240,7 @@ fn speeds_at(
 ) -> List<Speed> {
   claim is_possible(result, capacity, transfers)
   claim every i, speed in result { speed == 0 or remaining[i] > 0 }
+  claim is_generous(result, capacity, transfers, remaining, now)
 
   limits: List<Speed> = List.filled_by(transfers.size, i => {
     transfer = transfers[i]
@@ -225,6 +248,15 @@ fn speeds_at(
     is_saving_data = not period.is_free and now < transfer.saves_data_until
     if remaining[i] == 0 or is_waiting or is_saving_data { 0 } else { transfer.limit }
   })
+
+  prove every i in 0..transfers.size {
+    every speed: Speed {
+      if is_free_to_run(transfers[i], i, remaining, now)
+          and has_room_for(capacity, transfers, i, speed) {
+        speed <= limits[i] and sharing.demand(limits, speed) <= capacity
+      }
+    }
+  }
 
   sharing.speeds(capacity, limits)
 }
@@ -242,6 +274,7 @@ fn next_change(
   proved require every i, speed in speeds { speed == 0 or remaining[i] > 0 }
 
   claim now < result <= period.end
+  claim every transfer in transfers { not (now < transfer.saves_data_until < result) }
 
   // Nothing finishes before the last second.
   claim every i, speed in speeds { speed == 0 or speed * (result - 1 - now) < remaining[i] }

@@ -2,15 +2,22 @@
 part of forecast
 
 spec fn Playback.is_sound(self, capacity: Int, transfers: [Transfer]) -> Bool {
-  is_within_limits(transfers, @remaining, @forecast.finishes, @now)
+  @is_consistent()
+    and is_within_limits(transfers, @remaining, @forecast.finishes, @now)
     and (every stretch in @forecast.stretches { is_possible(stretch.speeds, capacity, transfers) })
-    and (every stretch in @forecast.stretches { stretch.start < stretch.end <= @now })
+    and @forecast.is_in_order()
+    and @is_tallied(transfers)
+    and @is_on_pace(capacity, transfers)
+}
+
+// Just the transfers with nothing left have finished, and nothing has happened after `now`.
+spec fn Playback.is_consistent(self) -> Bool {
+  @forecast.finishes.size == @remaining.size
     and (every i, finish in @forecast.finishes {
       (finish is none) == (@remaining[i] > 0) and (finish else 0) <= @now
     })
+    and (every stretch in @forecast.stretches { stretch.start < stretch.end <= @now })
     and (@forecast.runs_out else 0) <= @now
-    and @forecast.is_in_order()
-    and @is_tallied(transfers)
 }
 
 spec fn is_within_limits(
@@ -87,4 +94,131 @@ proof fn a_stretch_keeps_the_tally(
 
   nothing_arrives_after_the_end(stretches, index, next.start, next.end)
   nothing_arrives_after_the_end(stretches, index, next.start, next.end - 1)
+}
+
+// No transfer has fallen behind a speed that there's room for.
+spec fn Playback.is_on_pace(self, capacity: Int, transfers: [Transfer]) -> Bool {
+  @forecast.finishes.size == transfers.size
+    and @remaining.size == transfers.size
+    and every i in 0..transfers.size {
+      every speed: Speed {
+        if has_room_for(capacity, transfers, i, speed) { @has_kept_up(speed, transfers[i], i) }
+      }
+    }
+}
+
+spec fn Playback.has_kept_up(self, speed: Int, transfer: Transfer, index: Int) -> Bool {
+  require 0 <= index < @remaining.size and index < @forecast.finishes.size
+
+  if @forecast.finishes[index] is some(at) {
+    return @forecast.is_as_fast_as(speed, transfer, at, @now)
+  }
+
+  start = resumes_at(transfer, @forecast.finishes) else @now
+  seconds = min(@now, @forecast.runs_out else @now) - start
+  @remaining[index] <= transfer.remaining - speed * max(seconds, 0)
+}
+
+// The transfer is unfinished, and no pause holds it.
+spec fn is_free_to_run(transfer: Transfer, index: Int, remaining: [Amount], now: Int) -> Bool {
+  (remaining.get(index) else 0) > 0
+    and now >= transfer.saves_data_until
+    and if transfer.waits_for is some(other) { remaining.get(other) == 0 }
+}
+
+// From `before` to `self`, the transfer moved at `rate`.
+spec fn Playback.has_moved(self, before: Playback, index: Int, rate: Int) -> Bool {
+  require 0 <= index < @remaining.size == before.remaining.size
+
+  @remaining[index] == max(before.remaining[index] - rate * (@now - before.now), 0)
+    and (rate == 0 or rate * (@now - 1 - before.now) < before.remaining[index])
+}
+
+// Whatever had finished or run out by `before.now` stays so, and the rest happens no sooner.
+spec fn Playback.continues(self, before: Playback) -> Bool {
+  before.now <= @now
+    and @forecast.finishes.size == before.forecast.finishes.size
+    and (every i, finish in before.forecast.finishes {
+      @forecast.finishes[i] == finish or (finish is none and @forecast.finishes[i] == @now)
+    })
+    and if before.forecast.runs_out is none {
+      (@forecast.runs_out else @now) >= before.now
+    } else {
+      @forecast.runs_out == before.forecast.runs_out
+    }
+}
+
+proof fn a_step_keeps_up(
+  before: Playback,
+  after: Playback,
+  transfer: Transfer,
+  index: Int,
+  speed: Speed,
+  rate: Speed,
+) {
+  require before.is_consistent()
+    and after.is_consistent()
+    and after.continues(before)
+    and before.now < after.now
+  require 0 <= index < after.remaining.size and after.has_moved(before, index, rate)
+  require not (before.now < transfer.saves_data_until < after.now)
+    or (after.forecast.runs_out else after.now) <= before.now
+    or speed == 0
+    or before.remaining[index] == 0
+  require rate >= speed
+    or not is_free_to_run(transfer, index, before.remaining, before.now)
+    or (after.forecast.runs_out else after.now) <= before.now
+  require before.has_kept_up(speed, transfer, index)
+
+  claim after.has_kept_up(speed, transfer, index)
+}
+
+proof fn a_step_keeps_the_pace(
+  before: Playback,
+  after: Playback,
+  capacity: Int,
+  transfers: [Transfer],
+  speeds: [Speed],
+) {
+  require before.is_consistent()
+    and after.is_consistent()
+    and after.continues(before)
+    and before.now < after.now
+  require before.is_on_pace(capacity, transfers) and speeds.size == transfers.size
+  require every i, speed in speeds { after.has_moved(before, i, speed) }
+  require (after.forecast.runs_out else after.now) <= before.now
+    or (is_generous(speeds, capacity, transfers, before.remaining, before.now)
+      and every i, transfer in transfers {
+        transfer.limit == 0
+          or before.remaining[i] == 0
+          or not (before.now < transfer.saves_data_until < after.now)
+      })
+
+  claim after.is_on_pace(capacity, transfers)
+
+  prove every i in 0..transfers.size {
+    every speed: Speed {
+      if has_room_for(capacity, transfers, i, speed) { after.has_kept_up(speed, transfers[i], i) }
+    }
+  } by {
+    a_step_keeps_up(before, after, transfers[i], i, speed, speeds[i])
+  }
+}
+
+// Each transfer that's free to run gets at least any speed that there's room for.
+spec fn is_generous(
+  speeds: [Speed],
+  capacity: Int,
+  transfers: [Transfer],
+  remaining: [Amount],
+  now: Int,
+) -> Bool {
+  speeds.size == transfers.size and every i in 0..transfers.size {
+    every speed: Speed {
+      if is_free_to_run(transfers[i], i, remaining, now)
+          and has_room_for(capacity, transfers, i, speed) {
+        speeds[i] >= speed
+      }
+    }
+  }
 }

@@ -44,3 +44,56 @@ spec fn arrives_at(stretches: [Stretch], index: Int, bytes: Int, at: Int) -> Boo
   received_by(stretches, index, at) >= bytes
     and (at == 0 or received_by(stretches, index, at - 1) < bytes)
 }
+
+// When the first `count` periods are over.
+pub spec fn end_of(periods: [Period], count: Int) -> Int {
+  require 0 <= count <= periods.size
+
+  claim result >= 0
+
+  if count == 0 { 0 } else { max(end_of(periods, count - 1), periods[count - 1].end) }
+}
+
+// The transfer's source supplies this speed, and the line could give as much to every transfer that
+// wants it and can run at the same time.
+pub spec fn has_room_for(capacity: Int, transfers: [Transfer], index: Int, speed: Int) -> Bool {
+  require 0 <= index < transfers.size
+
+  speed <= transfers[index].limit
+    and transfers.sum(other => if other.waits_for == index { 0 } else { min(other.limit, speed) })
+      <= capacity
+}
+
+// When a transfer's pauses are over, or none if they never are.
+pub spec fn resumes_at(transfer: Transfer, finishes: [Time?]) -> Int? {
+  other = transfer.waits_for else return transfer.saves_data_until
+  if other >= finishes.size { return none }
+  finish = finishes[other] else return none
+  max(finish, transfer.saves_data_until)
+}
+
+// Once its pauses are over, and until the allowance runs out, a transfer gets at least any speed
+// that there's room for. So it's never still unfinished when that speed would have brought all of
+// it.
+pub spec fn Forecast.keeps_pace(self, capacity: Int, transfers: [Transfer], horizon: Int) -> Bool {
+  @finishes.size == transfers.size and every i in 0..transfers.size {
+    every speed: Speed {
+      if has_room_for(capacity, transfers, i, speed) {
+        @is_as_fast_as(speed, transfers[i], @finishes[i], horizon)
+      }
+    }
+  }
+}
+
+pub spec fn Forecast.is_as_fast_as(
+  self,
+  speed: Int,
+  transfer: Transfer,
+  finish: Time?,
+  horizon: Int,
+) -> Bool {
+  start = resumes_at(transfer, @finishes) else return true
+  still_unfinished = if finish is some(at) { at - 1 } else { horizon }
+  seconds = min(still_unfinished, @runs_out else still_unfinished) - start
+  seconds < 0 or speed * seconds < transfer.remaining
+}

@@ -5,7 +5,7 @@
 import ./units { Speed }
 
 // What the downloads take together if none may go faster than `level`.
-spec fn demand(limits: [Speed], level: Int) -> Int { limits.sum(limit => min(limit, level)) }
+pub spec fn demand(limits: [Speed], level: Int) -> Int { limits.sum(limit => min(limit, level)) }
 
 // Returns the speed of a download that only the line holds back.
 pub fn fair_share(capacity: Speed, limits: [Speed]) -> Speed {
@@ -35,6 +35,13 @@ pub fn speeds(capacity: Speed, limits: [Speed]) -> List<Speed> {
   claim result.size == limits.size
   claim result.sum() <= capacity
   claim every i in 0..limits.size { result[i] == min(limits[i], fair_share(capacity, limits)) }
+
+  // A download gets any speed that its source supplies and that the line could give to all.
+  claim every i in 0..limits.size {
+    every speed: Speed {
+      if speed <= limits[i] and demand(limits, speed) <= capacity { result[i] >= speed }
+    }
+  }
 
   share = fair_share(capacity, limits)
   limits.map(limit => min(limit, share))
