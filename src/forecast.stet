@@ -72,12 +72,20 @@ pub fn play(line: Line, transfers: [Transfer]) -> Forecast {
   // Nor is it promised later than its share of the line allows.
   claim result.keeps_pace(line.capacity, transfers, end_of(line.periods, line.periods.size))
 
+  claim result.minds_allowance(line, line.periods.size)
+  claim result.raises_no_false_alarm(line, line.periods.size)
+
+  // Nothing moves outside the periods, where the allowance's claims couldn't see it.
+  claim every stretch in result.stretches { stretch.end <= end_of(line.periods, line.periods.size) }
+
   var playback = Playback.new(line, transfers)
   for count, period in line.periods {
-    invariant playback.now == end_of(line.periods, count)
+    invariant playback.now == end_of(line.periods, count) and playback.is_in_balance(line, count)
     invariant playback.is_sound(line.capacity, transfers)
 
+    spec before = playback
     playback.play_period(period, line, transfers)
+    proof a_period_keeps_the_balance(before, playback, line, count)
   }
 
   take playback.forecast
@@ -104,11 +112,15 @@ fn Playback.play_period(edit self, period: Period, line: Line, transfers: [Trans
 
   claim @is_sound(line.capacity, transfers)
   claim @now == max(old @now, period.end)
+  claim @forecast.extends(old @forecast, old @now)
+  claim @has_paid_since((old self).entering(period, line), period, line.capacity)
 
   if period.renews { @allowance_left = line.allowance?.monthly }
   while @now < period.end {
     invariant @is_sound(line.capacity, transfers)
     invariant old @now <= @now <= max(old @now, period.end)
+    invariant @forecast.extends(old @forecast, old @now)
+    invariant @has_paid_since((old self).entering(period, line), period, line.capacity)
 
     @step(period, line.capacity, transfers)
   }
@@ -121,6 +133,8 @@ fn Playback.step(edit self, period: Period, capacity: Speed, transfers: [Transfe
 
   claim @is_sound(capacity, transfers)
   claim old @now < @now <= period.end
+  claim @forecast.extends(old @forecast, old @now)
+  claim @has_paid_since(old self, period, capacity)
 
   spec idle: [Speed] = transfers.map(_ => 0)
   if not has_work(transfers, @remaining) {
@@ -176,7 +190,10 @@ fn Playback.step(edit self, period: Period, capacity: Speed, transfers: [Transfe
     )
   }
 
+  proof nothing_is_fetched_after_the_end(@forecast.stretches, @now, end)
   @forecast.stretches.push(stretch)
+  prove fetched_by(@forecast.stretches, end)
+    == fetched_by(old @forecast.stretches, @now) + total * (end - @now)
   @now = end
   proof a_step_keeps_the_pace(old self, self, capacity, transfers, rates)
 }
@@ -186,6 +203,10 @@ fn Playback.wait(edit self, until: Time) {
   proved require @now <= until and every stretch in @forecast.stretches { stretch.end <= @now }
 
   claim self == Playback { ..old self, now: until }
+  claim fetched_by(@forecast.stretches, until) == fetched_by(@forecast.stretches, old @now) by {
+    nothing_is_fetched_after_the_end(@forecast.stretches, old @now, until)
+  }
+
   claim every i in 0..@remaining.size {
     received_by(@forecast.stretches, i, until) == received_by(@forecast.stretches, i, old @now)
   } by {

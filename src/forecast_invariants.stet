@@ -222,3 +222,112 @@ spec fn is_generous(
     }
   }
 }
+
+// Since `start`, which is in the same period, the allowance has paid for just what was fetched.
+spec fn Playback.has_paid_since(self, start: Playback, period: Period, capacity: Int) -> Bool {
+  if period.is_free or start.allowance_left is none {
+    return @allowance_left == start.allowance_left and @forecast.runs_out == start.forecast.runs_out
+  }
+
+  left = @allowance_left else return false
+  spent = fetched_by(@forecast.stretches, @now) - fetched_by(start.forecast.stretches, start.now)
+  unspent = (start.allowance_left else 0) - spent
+  spent >= 0
+    and left <= unspent
+    and (if @forecast.runs_out is none { left == unspent and (left > 0 or spent == 0) })
+    and (if @forecast.runs_out != start.forecast.runs_out { unspent < capacity })
+}
+
+// `allowance_left` is what the stretches leave after `count` periods, or less once it has run out.
+spec fn Playback.is_in_balance(self, line: Line, count: Int) -> Bool {
+  require 0 <= count <= line.periods.size
+
+  allowance = line.allowance else return @allowance_left is none and @forecast.runs_out is none
+  left = @allowance_left else return false
+  unspent = left_after(allowance, line.periods, @forecast.stretches, count)
+  left <= unspent
+    and (left == unspent or @forecast.runs_out is not none)
+    and @forecast.minds_allowance(line, count)
+    and @forecast.raises_no_false_alarm(line, count)
+}
+
+proof fn nothing_is_fetched_after_the_end(stretches: [Stretch], now: Int, later: Int) {
+  require now <= later and every stretch in stretches { stretch.end <= now }
+
+  claim fetched_by(stretches, later) == fetched_by(stretches, now)
+}
+
+proof fn extending_keeps_what_was_fetched(
+  earlier: Forecast,
+  later: Forecast,
+  time: Int,
+  until: Int,
+) {
+  require later.extends(earlier, time) and until <= time
+  require every stretch in later.stretches { stretch.start < stretch.end }
+
+  claim fetched_by(later.stretches, until) == fetched_by(earlier.stretches, until)
+
+  spec added = later.stretches[earlier.stretches.size..]
+  prove later.stretches == earlier.stretches + added
+  prove every stretch in added { stretch.carries(stretch.speeds.sum(), until) == 0 }
+  prove fetched_by(added, until) == 0
+}
+
+proof fn extending_keeps_the_balances(
+  earlier: Forecast,
+  later: Forecast,
+  allowance: Allowance,
+  periods: [Period],
+  count: Int,
+  time: Int,
+) {
+  require 0 <= count <= periods.size
+    and end_of(periods, count) <= time
+    and later.extends(earlier, time)
+  require every stretch in later.stretches { stretch.start < stretch.end }
+  decreases count
+
+  claim every i in 0..count {
+    spent_in(periods, later.stretches, i) == spent_in(periods, earlier.stretches, i)
+      and left_after(allowance, periods, later.stretches, i + 1)
+        == left_after(allowance, periods, earlier.stretches, i + 1)
+      and end_of(periods, i + 1) <= time
+  }
+
+  claim left_after(allowance, periods, later.stretches, count)
+    == left_after(allowance, periods, earlier.stretches, count)
+
+  if count > 0 {
+    extending_keeps_the_balances(earlier, later, allowance, periods, count - 1, time)
+    extending_keeps_what_was_fetched(earlier, later, time, end_of(periods, count - 1))
+    extending_keeps_what_was_fetched(earlier, later, time, end_of(periods, count))
+  }
+}
+
+// This is `self` once the period has begun.
+spec fn Playback.entering(self, period: Period, line: Line) -> Playback {
+  if period.renews { Playback { ..self, allowance_left: line.allowance?.monthly } } else { self }
+}
+
+proof fn a_period_keeps_the_balance(before: Playback, after: Playback, line: Line, index: Int) {
+  require 0 <= index < line.periods.size and before.is_consistent() and after.is_consistent()
+  require before.now == end_of(line.periods, index) and after.now == end_of(line.periods, index + 1)
+  require before.is_in_balance(line, index) and after.forecast.extends(before.forecast, before.now)
+  require after.has_paid_since(
+    before.entering(line.periods[index], line),
+    line.periods[index],
+    line.capacity,
+  )
+
+  claim after.is_in_balance(line, index + 1)
+
+  if line.allowance is some(allowance) {
+    extending_keeps_the_balances(
+      before.forecast, after.forecast, allowance, line.periods, index, before.now,
+    )
+    extending_keeps_what_was_fetched(before.forecast, after.forecast, before.now, before.now)
+    prove after.forecast.minds_allowance(line, index + 1)
+    prove after.forecast.raises_no_false_alarm(line, index + 1)
+  }
+}

@@ -97,3 +97,90 @@ pub spec fn Forecast.is_as_fast_as(
   seconds = min(still_unfinished, @runs_out else still_unfinished) - start
   seconds < 0 or speed * seconds < transfer.remaining
 }
+
+// What the predicted speeds take from the line before `time`.
+pub spec fn fetched_by(stretches: [Stretch], time: Int) -> Int {
+  stretches.sum(stretch => stretch.carries(stretch.speeds.sum(), time))
+}
+
+// What they take from the allowance in one period.
+pub spec fn spent_in(periods: [Period], stretches: [Stretch], index: Int) -> Int {
+  require 0 <= index < periods.size
+
+  if periods[index].is_free { return 0 }
+  fetched_by(stretches, end_of(periods, index + 1)) - fetched_by(stretches, end_of(periods, index))
+}
+
+// What's left of the allowance when the first `count` periods are over.
+pub spec fn left_after(
+  allowance: Allowance,
+  periods: [Period],
+  stretches: [Stretch],
+  count: Int,
+) -> Int {
+  require 0 <= count <= periods.size
+
+  if count == 0 { return allowance.left }
+  had = if periods[count - 1].renews {
+    allowance.monthly
+  } else {
+    left_after(allowance, periods, stretches, count - 1)
+  }
+
+  had - spent_in(periods, stretches, count - 1)
+}
+
+// The period leaves some of the allowance, or else takes none of it.
+pub spec fn lasts_through(
+  allowance: Allowance,
+  periods: [Period],
+  stretches: [Stretch],
+  index: Int,
+) -> Bool {
+  require 0 <= index < periods.size
+
+  left_after(allowance, periods, stretches, index + 1) > 0
+    or spent_in(periods, stretches, index) == 0
+}
+
+// In the first `count` periods, the speeds never fetch more than the allowance has left, and they
+// don't use it up before `runs_out`.
+pub spec fn Forecast.minds_allowance(self, line: Line, count: Int) -> Bool {
+  require 0 <= count <= line.periods.size
+
+  allowance = line.allowance else return true
+  every i in 0..count {
+    left_after(allowance, line.periods, @stretches, i + 1) >= 0
+      and if @runs_out is none or (@runs_out else 0) > end_of(line.periods, i + 1) {
+        lasts_through(allowance, line.periods, @stretches, i)
+      }
+  }
+}
+
+// `runs_out` is in a metered period that leaves less than the line carries in a second.
+pub spec fn Forecast.raises_no_false_alarm(self, line: Line, count: Int) -> Bool {
+  require 0 <= count <= line.periods.size
+
+  at = @runs_out else return true
+  allowance = line.allowance else return false
+  any i in 0..count {
+    not line.periods[i].is_free
+      and end_of(line.periods, i) <= at <= end_of(line.periods, i + 1)
+      and left_after(allowance, line.periods, @stretches, i + 1) < line.capacity
+  }
+}
+
+// It only adds to `earlier`, and only from `time` on.
+pub spec fn Forecast.extends(self, earlier: Forecast, time: Int) -> Bool {
+  earlier.stretches.is_prefix_of(@stretches)
+    and (every i in earlier.stretches.size..@stretches.size { @stretches[i].start >= time })
+    and @finishes.size == earlier.finishes.size
+    and (every i, finish in earlier.finishes {
+      if finish is not none { @finishes[i] == finish }
+    })
+    and if earlier.runs_out is none {
+      @runs_out is none or (@runs_out else 0) >= time
+    } else {
+      @runs_out == earlier.runs_out
+    }
+}
