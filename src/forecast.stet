@@ -60,34 +60,34 @@ pub fn Forecast.phases(self, index: Size) -> List<Phase> {
 }
 
 pub fn play(line: Line, transfers: [Transfer]) -> Forecast {
-  claim result.finishes.size == transfers.size
-  claim result.is_in_order() and result.finishes_on_arrival(transfers)
-  claim every stretch in result.stretches { is_possible(stretch.speeds, line.capacity, transfers) }
+  claim result.is_right_for(line, transfers, line.periods.size)
 
-  // Whatever is paused, nobody is promised a file sooner than its source could send it.
-  claim every i in 0..transfers.size {
-    if result.finishes[i] is some(at) { transfers[i].remaining <= transfers[i].limit * at }
-  }
+  play_first(line, transfers, line.periods.size)
+}
 
-  // Nor is it promised later than its share of the line allows.
-  claim result.keeps_pace(line.capacity, transfers, end_of(line.periods, line.periods.size))
+// Plays only the first `count` periods, which is quicker.
+pub fn play_first(line: Line, transfers: [Transfer], count: Size) -> Forecast {
+  require count <= line.periods.size
 
-  claim result.minds_allowance(line, line.periods.size)
-  claim result.raises_no_false_alarm(line, line.periods.size)
-
-  // Nothing moves outside the periods, where the allowance's claims couldn't see it.
-  claim every stretch in result.stretches { stretch.end <= end_of(line.periods, line.periods.size) }
+  claim result.is_right_for(line, transfers, count)
 
   var playback = Playback.new(line, transfers)
-  for count, period in line.periods {
-    invariant playback.now == end_of(line.periods, count) and playback.is_in_balance(line, count)
-    invariant playback.is_sound(line.capacity, transfers)
+  playback.play_periods(0, count, line, transfers)
+  take playback.forecast
+}
 
-    spec before = playback
-    playback.play_period(period, line, transfers)
-    proof a_period_keeps_the_balance(before, playback, line, count)
-  }
+// Plays all the periods, as `play` does. It carries on from where `play_first` stops, so what was
+// checked of that forecast is known of this one.
+pub fn play_past(line: Line, transfers: [Transfer], count: Size) -> Forecast {
+  require count <= line.periods.size
 
+  claim result.is_right_for(line, transfers, line.periods.size)
+  claim result.extends(play_first(line, transfers, count), end_of(line.periods, count))
+  claim if count == line.periods.size { result == play_first(line, transfers, count) }
+
+  var playback = Playback.new(line, transfers)
+  playback.play_periods(0, count, line, transfers)
+  playback.play_periods(count, line.periods.size, line, transfers)
   take playback.forecast
 }
 
@@ -95,7 +95,7 @@ pub fn play(line: Line, transfers: [Transfer]) -> Forecast {
 type Playback { forecast: Forecast, now: Time, remaining: List<Amount>, allowance_left: Amount? }
 
 fn Playback.new(line: Line, transfers: [Transfer]) -> Playback {
-  claim result.is_sound(line.capacity, transfers)
+  claim result.has_played(0, line, transfers)
 
   remaining: List<Amount> = transfers.map(transfer => transfer.remaining)
   finishes: List<Time?> = remaining.map(bytes => if bytes == 0 { some(0) } else { none })
@@ -104,6 +104,24 @@ fn Playback.new(line: Line, transfers: [Transfer]) -> Playback {
     now: 0,
     remaining,
     allowance_left: line.allowance?.left,
+  }
+}
+
+fn Playback.play_periods(edit self, from: Size, to: Size, line: Line, transfers: [Transfer]) {
+  require from <= to <= line.periods.size
+  proved require @has_played(from, line, transfers)
+
+  claim @has_played(to, line, transfers)
+  claim if from == to { self == old self }
+  claim @forecast.extends(old @forecast, old @now)
+
+  for index in from..to {
+    invariant @has_played(index, line, transfers)
+    invariant old @now <= @now and @forecast.extends(old @forecast, old @now)
+
+    spec before = self
+    @play_period(line.periods[index], line, transfers)
+    proof a_period_keeps_the_balance(before, self, line, index)
   }
 }
 
@@ -307,4 +325,13 @@ fn next_change(
   }
 
   next
+}
+
+// Returns how many periods it takes to reach `time`, or all of them if they don't.
+pub fn Line.periods_until(self, time: Time) -> Size {
+  claim result <= @periods.size
+  claim result == @periods.size or end_of(@periods, result) >= time
+
+  last = @periods.find_where(period => period.end >= time) else return @periods.size
+  last + 1
 }

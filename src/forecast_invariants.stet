@@ -1,6 +1,13 @@
 // What's true of a Playback between its steps, and why each step keeps it true.
 part of forecast
 
+spec fn Playback.has_played(self, count: Int, line: Line, transfers: [Transfer]) -> Bool {
+  0 <= count <= line.periods.size
+    and @now == end_of(line.periods, count)
+    and @is_sound(line.capacity, transfers)
+    and @is_in_balance(line, count)
+}
+
 spec fn Playback.is_sound(self, capacity: Int, transfers: [Transfer]) -> Bool {
   @is_consistent()
     and is_within_limits(transfers, @remaining, @forecast.finishes, @now)
@@ -329,5 +336,42 @@ proof fn a_period_keeps_the_balance(before: Playback, after: Playback, line: Lin
     extending_keeps_what_was_fetched(before.forecast, after.forecast, before.now, before.now)
     prove after.forecast.minds_allowance(line, index + 1)
     prove after.forecast.raises_no_false_alarm(line, index + 1)
+  }
+}
+
+proof fn periods_end_in_order(periods: [Period], first: Int, second: Int) {
+  require 0 <= first <= second <= periods.size
+
+  claim end_of(periods, first) <= end_of(periods, second)
+}
+
+// If the allowance lasted in the first periods, then playing the rest doesn't change that.
+pub proof fn later_periods_spend_nothing_earlier(
+  first: Forecast,
+  whole: Forecast,
+  line: Line,
+  count: Size,
+  time: Time,
+) {
+  require count == line.periods.size
+    or (count < line.periods.size and end_of(line.periods, count) >= time)
+  require first.runs_out is none and first.minds_allowance(line, count)
+  require whole.is_in_order() and whole.extends(first, end_of(line.periods, count))
+  require count < line.periods.size or whole.runs_out is none
+
+  claim whole.lasts_until(line, time)
+
+  if line.allowance is some(allowance) {
+    extending_keeps_the_balances(
+      first,
+      whole,
+      allowance,
+      line.periods,
+      count,
+      end_of(line.periods, count),
+    )
+    prove every i in count..line.periods.size { end_of(line.periods, i) >= time } by {
+      periods_end_in_order(line.periods, count, i)
+    }
   }
 }

@@ -2,6 +2,29 @@
 // nothing with the code that makes one.
 part of forecast
 
+// All that's proved of a forecast of the first `count` periods.
+pub spec fn Forecast.is_right_for(self, line: Line, transfers: [Transfer], count: Int) -> Bool {
+  require 0 <= count <= line.periods.size
+
+  horizon = end_of(line.periods, count)
+  @finishes_on_arrival(transfers)
+    and @is_in_order()
+    and (every stretch in @stretches { is_possible(stretch.speeds, line.capacity, transfers) })
+    and (every stretch in @stretches { stretch.end <= horizon })
+    and (every finish in @finishes { (finish else 0) <= horizon })
+    and @never_outruns_a_source(transfers)
+    and @keeps_pace(line.capacity, transfers, horizon)
+    and @minds_allowance(line, count)
+    and @raises_no_false_alarm(line, count)
+}
+
+// Whatever is paused, nobody is promised a file sooner than its source could send it.
+pub spec fn Forecast.never_outruns_a_source(self, transfers: [Transfer]) -> Bool {
+  @finishes.size == transfers.size and every i, finish in @finishes {
+    if finish is some(at) { transfers[i].remaining <= transfers[i].limit * at }
+  }
+}
+
 // The speeds fit in the line together, and none is more than its source supplies.
 spec fn is_possible(speeds: [Speed], capacity: Int, transfers: [Transfer]) -> Bool {
   speeds.size == transfers.size
@@ -182,5 +205,15 @@ pub spec fn Forecast.extends(self, earlier: Forecast, time: Int) -> Bool {
       @runs_out is none or (@runs_out else 0) >= time
     } else {
       @runs_out == earlier.runs_out
+    }
+}
+
+// No period that starts before `time` uses the allowance up, by `runs_out` or by the bytes.
+pub spec fn Forecast.lasts_until(self, line: Line, time: Int) -> Bool {
+  (@runs_out is none or (@runs_out else 0) >= time)
+    and if line.allowance is some(allowance) {
+      every i in 0..line.periods.size {
+        if end_of(line.periods, i) < time { lasts_through(allowance, line.periods, @stretches, i) }
+      }
     }
 }

@@ -1,5 +1,5 @@
 // Finds pauses that get one download ready for movie night without using up the allowance.
-import ./forecast { Line, Time, Transfer }
+import ./forecast { Forecast, Line, Time, Transfer }
 import ./sharing
 
 // The allowance has to last until `month_end`, which is the first renewal after the deadline.
@@ -60,10 +60,39 @@ pub fn with_pauses(transfers: [Transfer], pauses: [Pause], chosen: Size) -> List
   })
 }
 
+// The speeds bring all of the chosen download by the deadline, and leave some of the allowance in
+// each period until the month's end. This shares nothing with `works`, which guides the search.
+pub spec fn meets_goal(played: Forecast, line: Line, transfers: [Transfer], goal: Goal) -> Bool {
+  goal.chosen < transfers.size
+    and played.finishes.size == transfers.size
+    and played.finishes[goal.chosen] is some(at)
+    and at <= goal.deadline
+    and forecast.received_by(played.stretches, goal.chosen, at) >= transfers[goal.chosen].remaining
+    and played.lasts_until(line, goal.month_end)
+}
+
+// Returns the whole forecast for a plan, as the screen shows it.
+pub fn play(line: Line, transfers: [Transfer], goal: Goal, pauses: [Pause]) -> Forecast {
+  require goal.chosen < transfers.size and pauses.size == transfers.size
+
+  claim result.is_right_for(line, with_pauses(transfers, pauses, goal.chosen), line.periods.size)
+  claim if works(line, transfers, goal, pauses) { meets_goal(result, line, transfers, goal) }
+
+  paused = with_pauses(transfers, pauses, goal.chosen)
+  count = line.periods_until(goal.month_end)
+  played = forecast.play_past(line, paused, count)
+  spec first = forecast.play_first(line, paused, count)
+  prove if first.runs_out is none { played.lasts_until(line, goal.month_end) } by {
+    forecast.later_periods_spend_nothing_earlier(first, played, line, count, goal.month_end)
+  }
+
+  played
+}
+
 // The chosen download is ready by the deadline, and the allowance lasts until the month's end.
-fn works(line: Line, transfers: [Transfer], goal: Goal, pauses: [Pause]) -> Bool {
-  month = Line { ..line, periods: line.periods.filter(period => period.end <= goal.month_end) }
-  played = forecast.play(month, with_pauses(transfers, pauses, goal.chosen))
+pub fn works(line: Line, transfers: [Transfer], goal: Goal, pauses: [Pause]) -> Bool {
+  paused = with_pauses(transfers, pauses, goal.chosen)
+  played = forecast.play_first(line, paused, line.periods_until(goal.month_end))
   played.runs_out is none and played.finishes[goal.chosen] is some(at) and at <= goal.deadline
 }
 

@@ -37,17 +37,28 @@ pub fn with_paused(ahead: Outlook, take paused: List<Bool>) -> Preview {
 pub fn for_movie_night(ahead: Outlook, chosen: Size, if_started: Speed) -> Preview {
   claim if result is :planned(played, _) { ahead.keeps_to_limits(played) }
 
+  // The forecast that's shown has it ready in time, within the allowance.
+  claim if result is :planned(played, _) {
+    plan.meets_goal(played, ahead.line, ahead.transfers, goal_of(ahead, chosen))
+  }
+
   var transfers = copy ahead.transfers
   if transfers[chosen].remaining == 0 { return :nothing }
   if not ahead.diagnosis.statuses[chosen].is_running { transfers[chosen].limit = if_started }
 
-  goal = Goal { chosen, deadline: ahead.movie_night, month_end: ahead.renewal_after_movie_night }
+  goal = goal_of(ahead, chosen)
   match plan.advise(ahead.line, transfers, goal) {
-    :ready(pauses) =>
-      :planned(forecast.play(ahead.line, plan.with_pauses(transfers, pauses, chosen)), pauses)
+    :ready(pauses) => :planned(plan.play(ahead.line, transfers, goal, pauses), pauses)
     :too_slow => :too_slow(
       forecast.play(Line { ..ahead.line, allowance: none }, [transfers[chosen]]).finishes[0]
     )
     :short_of_data => :short_of_data
   }
+}
+
+fn goal_of(ahead: Outlook, chosen: Size) -> Goal {
+  claim result.chosen == chosen and result.deadline == ahead.movie_night
+  claim result.month_end == ahead.renewal_after_movie_night
+
+  Goal { chosen, deadline: ahead.movie_night, month_end: ahead.renewal_after_movie_night }
 }
