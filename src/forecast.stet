@@ -331,6 +331,7 @@ fn next_change(
 pub fn Line.periods_until(self, time: Time) -> Size {
   claim result <= @periods.size
   claim result == @periods.size or end_of(@periods, result) >= time
+  claim every i in 0..result - 1 { @periods[i].end < time }
 
   last = @periods.find_where(period => period.end >= time) else return @periods.size
   last + 1

@@ -1,6 +1,7 @@
 // Finds pauses that get one download ready for movie night without using up the allowance.
 import ./forecast { Forecast, Line, Time, Transfer }
 import ./sharing
+import ./units { Speed }
 
 // The allowance has to last until `month_end`, which is the first renewal after the deadline.
 pub data Goal { chosen: Size, deadline: Time, month_end: Time }
@@ -29,6 +30,20 @@ pub fn advise(line: Line, transfers: [Transfer], goal: Goal) -> Advice {
     every pause in pauses { not pause.makes_way }
   }
 
+  // Nobody is asked to pause for nothing.
+  claim if result is :ready(pauses) {
+    every i in 0..pauses.size {
+      every kind: PauseKind { is_needed(line, transfers, goal, pauses, i, kind) }
+    }
+  }
+
+  // "No pause gets it there in time" is said only if its source or the whole line couldn't.
+  claim if result is :too_slow
+      and goal.deadline <= min(goal.month_end, forecast.end_of(line.periods, line.periods.size)) {
+    transfers[goal.chosen].remaining
+      > min(transfers[goal.chosen].limit, line.capacity) * goal.deadline
+  }
+
   var pauses = List.filled(transfers.size, Pause {})
   if works(line, transfers, goal, pauses) { return :ready(pauses) }
 
@@ -39,6 +54,12 @@ pub fn advise(line: Line, transfers: [Transfer], goal: Goal) -> Advice {
   })
 
   pauses[goal.chosen] = Pause {}
+  proof pausing_the_others_makes_room(
+    line.capacity,
+    transfers,
+    with_pauses(transfers, pauses, goal.chosen),
+    goal.chosen,
+  )
   if not is_in_time(line, transfers, goal, pauses) { return :too_slow }
 
   for until in own_pauses(line, transfers, goal, pauses) {
@@ -53,6 +74,8 @@ pub fn advise(line: Line, transfers: [Transfer], goal: Goal) -> Advice {
 }
 
 pub fn with_pauses(transfers: [Transfer], pauses: [Pause], chosen: Size) -> List<Transfer> {
+  require pauses.size == transfers.size
+
   List.filled_by(transfers.size, i => Transfer {
     ..transfers[i],
     waits_for: if pauses[i].makes_way { some(chosen) } else { none },
@@ -138,27 +161,91 @@ fn latest_start(line: Line, transfers: [Transfer], goal: Goal, pauses: [Pause]) 
 // Pauses that save data can last for weeks, so they're lifted first. The downloads that are nearest
 // to their end come first too. Lifting one pause can make another needless, so this repeats.
 fn lift_needless(line: Line, transfers: [Transfer], goal: Goal, edit pauses: List<Pause>) {
+  proved require pauses.size == transfers.size and works(line, transfers, goal, pauses)
+
+  claim works(line, transfers, goal, pauses)
+  claim only_lifts(old pauses, pauses)
+  claim every i in 0..pauses.size {
+    every kind: PauseKind { is_needed(line, transfers, goal, pauses, i, kind) }
+  }
+
+  order = List.filled_by(transfers.size, i => i).sorted_by(i => transfers[i].remaining)
+  prove every i in 0..transfers.size { order.has(i) }
+  loop {
+    lifted_saving = lift_each(:saving_data, order, line, transfers, goal, edit pauses)
+    lifted_way = lift_each(:making_way, order, line, transfers, goal, edit pauses)
+    if not lifted_saving and not lifted_way { return }
+  }
+}
+
+// Returns false if every pause of this kind is needed.
+fn lift_each(
+  kind: PauseKind,
+  order: [Int],
+  line: Line,
+  transfers: [Transfer],
+  goal: Goal,
+  edit pauses: List<Pause>,
+) -> Bool {
   proved require works(line, transfers, goal, pauses)
 
   claim works(line, transfers, goal, pauses)
   claim only_lifts(old pauses, pauses)
+  claim result
+    or (pauses == old pauses
+      and every i in order { is_needed(line, transfers, goal, pauses, i, kind) })
 
-  order = List.filled_by(transfers.size, i => i).sorted_by(i => transfers[i].remaining)
-  loop {
-    before = copy pauses
-    for kind in PauseKind.all {
-      for i in order {
-        var trial = copy pauses
-        trial[i] = pauses[i].without(kind)
-        if trial[i] != pauses[i] and works(line, transfers, goal, trial) { pauses = trial }
-      }
+  var has_lifted = false
+  for done, i in order {
+    invariant has_lifted
+      or (pauses == old pauses
+        and every tried in order[..done] { is_needed(line, transfers, goal, pauses, tried, kind) })
+
+    var trial = copy pauses
+    trial[i] = pauses[i].without(kind)
+    if trial[i] != pauses[i] and works(line, transfers, goal, trial) {
+      pauses = trial
+      has_lifted = true
     }
-
-    if pauses == before { return }
   }
+
+  has_lifted
 }
 
-type PauseKind = saving_data | making_way
+// Either the download has no such pause, or the plan wouldn't work without it.
+spec fn is_needed(
+  line: Line,
+  transfers: [Transfer],
+  goal: Goal,
+  pauses: [Pause],
+  index: Int,
+  kind: PauseKind,
+) -> Bool {
+  pause = pauses.get(index) else return true
+  lifted = match kind {
+    :saving_data => Pause { makes_way: pause.makes_way }
+    :making_way => Pause { saves_data_until: pause.saves_data_until }
+  }
+
+  lifted == pause or not works(line, transfers, goal, pauses.with_item_at(index, lifted))
+}
+
+proof fn pausing_the_others_makes_room(
+  capacity: Speed,
+  transfers: [Transfer],
+  paused: [Transfer],
+  chosen: Size,
+) {
+  require chosen < transfers.size == paused.size
+  require every i in 0..paused.size { paused[i].limit == transfers[i].limit }
+  require (every i in 0..paused.size { i == chosen or paused[i].waits_for == chosen })
+    or sharing.demand(transfers.map(transfer => transfer.limit), transfers[chosen].limit)
+      <= capacity
+
+  claim forecast.has_room_for(capacity, paused, chosen, min(transfers[chosen].limit, capacity))
+}
+
+pub type PauseKind = saving_data | making_way
 
 fn Pause.without(self, kind: PauseKind) -> Pause {
   match kind {
