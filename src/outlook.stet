@@ -4,6 +4,7 @@ import ./board { Board, Download }
 import ./diagnosis { Diagnosis, Reading }
 import ./forecast { Allowance, Forecast, Line, Time, Transfer }
 import ./meter { Meter }
+import ./sharing
 
 // How far ahead the forecast looks.
 const horizon = 24h * 365
@@ -18,21 +19,70 @@ pub data Watch {
 }
 
 // Every time in here counts from `now`.
-pub data Outlook {
-  now: Moment,
-  is_free_now: Bool,
-  renewal: Time,
-  movie_night: Time,
-  renewal_after_movie_night: Time,
-  diagnosis: Diagnosis,
-  line: Line,
-  transfers: List<Transfer>,
-  forecast: Forecast,
+pub type Outlook {
+  pub readonly now: Moment,
+  pub readonly is_free_now: Bool,
+  pub readonly renewal: Time,
+  pub readonly movie_night: Time,
+  pub readonly renewal_after_movie_night: Time,
+  pub readonly diagnosis: Diagnosis,
+  pub readonly line: Line,
+  pub readonly transfers: List<Transfer>,
+  pub readonly forecast: Forecast,
+}
+  claim @diagnosis.statuses.size == @transfers.size
+  claim every transfer in @transfers {
+    transfer.waits_for is none and transfer.saves_data_until == 0
+  }
+  claim @forecast.is_right_for(@line, @transfers, @line.periods.size)
+  claim @keeps_to_limits(@forecast)
+
+  // With everything running, the line has room for all that a source which holds its download back
+  // supplies. So by `keeps_pace`, the forecast gives it that until the allowance runs out.
+  claim every i, status in @diagnosis.statuses {
+    if status.is_source_bound {
+      forecast.has_room_for(@line.capacity, @transfers, i, @transfers[i].limit)
+    }
+  }
+
+// A download that its source holds back finishes no sooner in `played` than with nothing paused,
+// unless it would have been held up by the allowance running out.
+pub spec fn Outlook.credits_no_pause(self, played: Forecast) -> Bool {
+  played.finishes.size == @transfers.size and every i, status in @diagnosis.statuses {
+    if status.is_source_bound and played.finishes[i] is some(at) {
+      (@forecast.finishes[i] is some(before) and before <= at)
+        or (@forecast.runs_out is some(out) and out < at)
+    }
+  }
+}
+
+pub proof fn no_forecast_beats_a_source(ahead: Outlook, transfers: [Transfer], played: Forecast) {
+  require transfers.size == ahead.transfers.size
+    and played.is_right_for(ahead.line, transfers, ahead.line.periods.size)
+  require every i, status in ahead.diagnosis.statuses {
+    if status.is_source_bound {
+      transfers[i].remaining == ahead.transfers[i].remaining
+        and transfers[i].limit <= ahead.transfers[i].limit
+    }
+  }
+
+  claim ahead.credits_no_pause(played)
+
+  prove every i, status in ahead.diagnosis.statuses {
+    if status.is_source_bound {
+      ahead.forecast.is_as_fast_as(
+        ahead.transfers[i].limit,
+        ahead.transfers[i],
+        ahead.forecast.finishes[i],
+        forecast.end_of(ahead.line.periods, ahead.line.periods.size),
+      )
+    }
+  }
 }
 
 // The speeds fit in the line together, and no running download outruns its source.
 pub spec fn Outlook.keeps_to_limits(self, played: Forecast) -> Bool {
-  every stretch in played.stretches {
+  played.is_in_order() and every stretch in played.stretches {
     stretch.speeds.sum() <= @line.capacity
       and stretch.speeds.size == @transfers.size
       and every i in 0..@transfers.size {
@@ -46,7 +96,6 @@ pub spec fn Outlook.keeps_to_limits(self, played: Forecast) -> Bool {
 // There's a Watch for each download.
 pub fn Outlook.new(state: Board, watches: [Watch], local: Zone, now: Moment) -> Outlook {
   claim result.line.capacity <= state.settings.capacity
-  claim result.keeps_to_limits(result.forecast)
 
   // What `diagnose` claims about downloads that their sources hold back is true of these transfers.
   claim result.line.capacity == result.diagnosis.capacity
@@ -72,6 +121,14 @@ pub fn Outlook.new(state: Board, watches: [Watch], local: Zone, now: Moment) -> 
   })
 
   movie_night = state.settings.movie_night.next(local, now)
+  prove every i, status in found.statuses {
+    if status.is_source_bound {
+      forecast.has_room_for(line.capacity, transfers, i, transfers[i].limit)
+    }
+  } by {
+    prove sharing.demand(found.limits, found.limits[i]) <= found.capacity
+  }
+
   Outlook {
     now,
     is_free_now,

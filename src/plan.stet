@@ -126,11 +126,23 @@ fn is_in_time(line: Line, transfers: [Transfer], goal: Goal, pauses: [Pause]) ->
 
 // Does it get all that its source supplies, even with every other download running?
 pub fn is_at_limit(line: Line, transfers: [Transfer], chosen: Size) -> Bool {
+  require chosen < transfers.size
+
   claim result
     == (transfers[chosen].limit
       <= sharing.fair_share(line.capacity, transfers.map(transfer => transfer.limit)))
 
+  claim if (every transfer in transfers { transfer.waits_for is none })
+      and forecast.has_room_for(line.capacity, transfers, chosen, transfers[chosen].limit) {
+    result
+  }
+
   limits = transfers.map(transfer => transfer.limit)
+  prove if (every transfer in transfers { transfer.waits_for is none })
+      and forecast.has_room_for(line.capacity, transfers, chosen, limits[chosen]) {
+    sharing.demand(limits, limits[chosen]) <= line.capacity
+  }
+
   sharing.speeds(line.capacity, limits)[chosen] == limits[chosen]
 }
 

@@ -24,18 +24,26 @@ pub fn with_paused(ahead: Outlook, take paused: List<Bool>) -> Preview {
   require paused.size == ahead.transfers.size
 
   claim result is :tried(played, _) and ahead.keeps_to_limits(played)
+  claim result is :tried(played, _) and ahead.credits_no_pause(played)
+  claim result is :tried(played, _) and played.minds_allowance(ahead.line, ahead.line.periods.size)
 
   transfers = List.filled_by(paused.size, i => {
     if paused[i] { Transfer { ..ahead.transfers[i], limit: 0 } } else { ahead.transfers[i] }
   })
 
-  :tried(forecast.play(ahead.line, transfers), paused)
+  played = forecast.play(ahead.line, transfers)
+  proof outlook.no_forecast_beats_a_source(ahead, transfers, played)
+  :tried(played, paused)
 }
 
 // A chosen download that isn't moving is taken to start now, with a source that supplies
 // `if_started`.
 pub fn for_movie_night(ahead: Outlook, chosen: Size, if_started: Speed) -> Preview {
   claim if result is :planned(played, _) { ahead.keeps_to_limits(played) }
+  claim if result is :planned(played, _) { ahead.credits_no_pause(played) }
+  claim if result is :planned(_, pauses) and ahead.diagnosis.statuses[chosen].is_source_bound {
+    every pause in pauses { not pause.makes_way }
+  }
 
   // The forecast that's shown has it ready in time, within the allowance.
   claim if result is :planned(played, _) {
@@ -48,7 +56,15 @@ pub fn for_movie_night(ahead: Outlook, chosen: Size, if_started: Speed) -> Previ
 
   goal = goal_of(ahead, chosen)
   match plan.advise(ahead.line, transfers, goal) {
-    :ready(pauses) => :planned(plan.play(ahead.line, transfers, goal, pauses), pauses)
+    :ready(pauses) => {
+      played = plan.play(ahead.line, transfers, goal, pauses)
+      proof outlook.no_forecast_beats_a_source(
+        ahead,
+        plan.with_pauses(transfers, pauses, chosen),
+        played,
+      )
+      :planned(played, pauses)
+    }
     :too_slow => :too_slow(
       forecast.play(Line { ..ahead.line, allowance: none }, [transfers[chosen]]).finishes[0]
     )
