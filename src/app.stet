@@ -20,7 +20,7 @@ pub type App {
   // This is 0 if nothing is listed.
   pub readonly selected: Size = 0,
   pub readonly preview: Preview = :nothing,
-  pub charts_preview: Bool = false,
+  pub readonly charts_preview: Bool = false,
   // How often the list or the settings have been changed.
   pub readonly edits: Size = 0,
 }
@@ -29,9 +29,23 @@ pub type App {
     @board.used == old @board.used and @board.used_at == old @board.used_at
   }
 
+  // The screen never shows a forecast or a preview that was made for an earlier list or selection.
+  claim every pub method {
+    if (old self).is_up_to_date() { @is_up_to_date() }
+  }
+
+spec fn App.is_up_to_date(self) -> Bool {
+  @watches.size == @board.downloads.size
+    and @selected < max(@watches.size, 1)
+    and @outlook.describes(@board)
+    and @preview.is_honest(@outlook, @selected)
+}
+
 pub data Unlistable { reason: Text }
 
 pub fn App.new(take state: Board, take local: Zone, now: Moment, look: fn(Str) -> Finding) -> App {
+  claim result.is_up_to_date()
+
   // Opening a saved board counts what arrived while it was closed, like any other look.
   claim any findings: List<Finding> {
     has_counted(old state, result.board, findings, result.zone, now)
@@ -63,6 +77,7 @@ fn App.count(edit self, findings: [Finding], now: Moment) {
   require findings.size == @board.downloads.size
 
   claim has_counted(old @board, @board, findings, @zone, now)
+  claim @watches.size == old @watches.size and @selected == old @selected
 
   @board.advance(@zone, now)
   for index, finding in findings {
@@ -114,6 +129,8 @@ pub fn App.select(edit self, index: Size) {
   @selected = index
   @update_preview()
 }
+
+pub fn App.toggle_chart(edit self) { @charts_preview = not @charts_preview }
 
 pub fn App.is_trying_pauses(self) -> Bool { @watches.any(watch => watch.is_tried_paused) }
 

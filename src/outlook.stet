@@ -93,9 +93,38 @@ pub spec fn Outlook.keeps_to_limits(self, played: Forecast) -> Bool {
   }
 }
 
+// It starts from the board's own line, allowance and sizes.
+pub spec fn Outlook.describes(self, state: Board) -> Bool {
+  @line.capacity <= state.settings.capacity
+    and match state.settings.allowance {
+      some(monthly) => @line.allowance is some(allowance)
+        and allowance.monthly == monthly
+        and allowance.left == max(monthly - state.used, 0)
+      none => @line.allowance is none
+    }
+    and @transfers.size == state.downloads.size
+    and every i, download in state.downloads { @transfers[i].remaining == still_to_fetch(download) }
+}
+
+// A file that's deleted before it's complete has to be fetched from its start.
+spec fn still_to_fetch(download: Download) -> Int {
+  file = download.progress
+  lacks = download.listing.expected - file.size()
+  if file.is_renamed or lacks <= 0 {
+    0
+  } else if file.is_missing {
+    download.listing.expected
+  } else {
+    lacks
+  }
+}
+
 // There's a Watch for each download.
 pub fn Outlook.new(state: Board, watches: [Watch], local: Zone, now: Moment) -> Outlook {
+  require watches.size == state.downloads.size
+
   claim result.line.capacity <= state.settings.capacity
+  claim result.describes(state)
 
   // What `diagnose` claims about downloads that their sources hold back is true of these transfers.
   claim result.line.capacity == result.diagnosis.capacity

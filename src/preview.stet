@@ -20,12 +20,30 @@ pub fn Preview.forecast(self) -> read Forecast? {
   }
 }
 
+// What the screen relies on when it shows this beside `ahead`, with `chosen` selected.
+pub spec fn Preview.is_honest(self, ahead: Outlook, chosen: Size) -> Bool {
+  match self {
+    :planned(played, pauses) => ahead.keeps_to_limits(played)
+      and ahead.credits_no_pause(played)
+      and plan.meets_goal(played, ahead.line, ahead.transfers, Goal {
+        chosen,
+        deadline: ahead.movie_night,
+        month_end: ahead.renewal_after_movie_night,
+      })
+      and if ahead.diagnosis.statuses[chosen].is_source_bound {
+        every pause in pauses { not pause.makes_way }
+      }
+    :tried(played, _) => ahead.keeps_to_limits(played)
+      and ahead.credits_no_pause(played)
+      and played.minds_allowance(ahead.line, ahead.line.periods.size)
+    :nothing | :too_slow(_) | :short_of_data => true
+  }
+}
+
 pub fn with_paused(ahead: Outlook, take paused: List<Bool>) -> Preview {
   require paused.size == ahead.transfers.size
 
-  claim result is :tried(played, _) and ahead.keeps_to_limits(played)
-  claim result is :tried(played, _) and ahead.credits_no_pause(played)
-  claim result is :tried(played, _) and played.minds_allowance(ahead.line, ahead.line.periods.size)
+  claim result is :tried(_, _) and every chosen: Size { result.is_honest(ahead, chosen) }
 
   transfers = List.filled_by(paused.size, i => {
     if paused[i] { Transfer { ..ahead.transfers[i], limit: 0 } } else { ahead.transfers[i] }
@@ -39,22 +57,13 @@ pub fn with_paused(ahead: Outlook, take paused: List<Bool>) -> Preview {
 // A chosen download that isn't moving is taken to start now, with a source that supplies
 // `if_started`.
 pub fn for_movie_night(ahead: Outlook, chosen: Size, if_started: Speed) -> Preview {
-  claim if result is :planned(played, _) { ahead.keeps_to_limits(played) }
-  claim if result is :planned(played, _) { ahead.credits_no_pause(played) }
-  claim if result is :planned(_, pauses) and ahead.diagnosis.statuses[chosen].is_source_bound {
-    every pause in pauses { not pause.makes_way }
-  }
-
-  // The forecast that's shown has it ready in time, within the allowance.
-  claim if result is :planned(played, _) {
-    plan.meets_goal(played, ahead.line, ahead.transfers, goal_of(ahead, chosen))
-  }
+  claim result.is_honest(ahead, chosen)
 
   var transfers = copy ahead.transfers
   if transfers[chosen].remaining == 0 { return :nothing }
   if not ahead.diagnosis.statuses[chosen].is_running { transfers[chosen].limit = if_started }
 
-  goal = goal_of(ahead, chosen)
+  goal = Goal { chosen, deadline: ahead.movie_night, month_end: ahead.renewal_after_movie_night }
   match plan.advise(ahead.line, transfers, goal) {
     :ready(pauses) => {
       played = plan.play(ahead.line, transfers, goal, pauses)
@@ -70,11 +79,4 @@ pub fn for_movie_night(ahead: Outlook, chosen: Size, if_started: Speed) -> Previ
     )
     :short_of_data => :short_of_data
   }
-}
-
-fn goal_of(ahead: Outlook, chosen: Size) -> Goal {
-  claim result.chosen == chosen and result.deadline == ahead.movie_night
-  claim result.month_end == ahead.renewal_after_movie_night
-
-  Goal { chosen, deadline: ahead.movie_night, month_end: ahead.renewal_after_movie_night }
 }

@@ -77,9 +77,7 @@ fn show_board(edit state: App, edit dialog: Dialog) {
 
       if spare < 0 { return }
       timeline.show(state)
-      if ui.is_pressed(:char('p'), help: "chart preview") {
-        state.charts_preview = not state.charts_preview
-      }
+      if ui.is_pressed(:char('p'), help: "chart preview") { state.toggle_chart() }
     })
 
     advice_panel(state)
