@@ -40,4 +40,4 @@
 - Pauses that are tried with Space last for good in the preview, and aren't saved.
 
 **Saving**
-- Edits and restarts are saved at once, and progress every 10 seconds and on leaving. Only one board can be open on a folder, and a damaged board.json is reported and left alone.
+- Edits, restarts and missing files are saved at once, and progress every 10 seconds and on leaving. An idle board saves every quarter of an hour. Only one board can be open on a folder, and a damaged board.json is reported and left alone.

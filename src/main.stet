@@ -24,19 +24,22 @@ Options is cli.Cli { downloads as "DOWNLOADS", board as "BOARD" }
 // How long the program has to finish after a signal such as SIGTERM.
 const time_to_stop = 5s
 
-// How often progress is saved. What a parent types is saved at once, and so is a restart, since the
-// file would no longer show what it had fetched.
+// How often progress is saved. What a parent types is saved at once, and so is a restart or a
+// missing file, since the disk would no longer show what it had fetched.
 const save_interval = 10s
 
 type Failure { message: LogLine }
 
-type State { screen: Screen, store: Store }
+// `urgent` is what `urgent_changes` last gave. It starts empty, so that what was found on opening
+// is saved at once too.
+type State { screen: Screen, store: Store, urgent: Text = "" }
 
 // The board carries on after a failure, and the save is tried again.
 fn autosave(edit state: State) {
   is_due = ui.every("save", save_interval)
-  is_urgent = ui.has_changed("urgent", state.screen.app.map(urgent_changes) else "")
   current = state.screen.app else return
+  urgent = urgent_changes(current)
+  is_urgent = replace(edit state.urgent, urgent) != urgent
   if (is_due or is_urgent) and state.store.is_behind(current.board) {
     state.store.save(current.board) catch e {
       state.screen.warning = "Not saved: {e}"
@@ -48,7 +51,8 @@ fn autosave(edit state: State) {
 }
 
 fn urgent_changes(current: App) -> Text {
-  "{current.edits} {current.board.downloads.map(download => download.progress.discarded)}"
+  losses = current.board.downloads.map(each => (each.progress.discarded, each.progress.is_missing))
+  "{current.edits} {losses}"
 }
 
 fn run_on_screen(edit state: State, downloads: Path) -> ui.Ending {

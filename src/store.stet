@@ -5,6 +5,10 @@ import json
 import ./board { Board, Download }
 import ./progress { Progress }
 
+// After a crash, new bytes are spread from the last look that was saved. If that were hours old,
+// they could be put in free hours in which the board saw nothing arrive.
+const idle_interval = 15m
+
 pub type Store {
   folder: Path,
   // What the file holds.
@@ -25,16 +29,33 @@ pub fn Store.save(edit self, current: Board) {
   @saved = current
 }
 
-// Ignores when the files were last looked at, so that an idle board leaves the disk alone.
+// Mostly ignores when the files were last looked at, so that an idle board seldom uses the disk.
 pub fn Store.is_behind(self, current: Board) -> Bool {
-  @saved.map(without_times) != without_times(current)
+  // Nothing that a parent typed or that was counted is ever taken to be saved when it isn't.
+  claim result or (@saved is some(saved) and has_same_counts(saved, current))
+
+  @saved.map(with_rough_times) != with_rough_times(current)
 }
 
-fn without_times(state: Board) -> Board {
+spec fn has_same_counts(saved: Board, current: Board) -> Bool {
+  saved.settings == current.settings
+    and saved.used == current.used
+    and saved.downloads.size == current.downloads.size
+    and every i, download in current.downloads {
+      saved.downloads[i].listing == download.listing
+        and download.progress
+          == Progress { ..saved.downloads[i].progress, looked_at: download.progress.looked_at }
+    }
+}
+
+fn with_rough_times(state: Board) -> Board {
   downloads = state.downloads.map(download => Download {
     ..download,
-    progress: Progress { ..download.progress, looked_at: Moment.epoch() },
+    progress: Progress {
+      ..download.progress,
+      looked_at: download.progress.looked_at.round_down(idle_interval),
+    },
   })
 
-  Board { ..state, downloads, used_at: Moment.epoch() }
+  Board { ..state, downloads, used_at: state.used_at.round_down(idle_interval) }
 }

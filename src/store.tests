@@ -126,3 +126,49 @@ test "a crash just after a restart doesn't forget what was thrown away" with sce
     expect shows(open_board(), "125 kB of 900 kB")
   })
 }
+
+test "a crash just after a file is deleted doesn't forget what it had fetched" with scenarios {
+  scenarios.run(main.main, autostart: false, () => {
+    first = set_up()
+    film_has(20)
+    expect shows(first, "120 kB of 900 kB")
+    scenarios.main_host().edit_disk((edit disk) => { _ = disk.files.swap_remove("in/film.mkv") })
+    expect shows(first, "no file")
+    wait(100ms)
+    first.signal(:kill)
+    expect first.wait_for_exit(5s) is not none
+    expect shows(open_board(), "120 kB of 900 kB")
+  })
+}
+
+test "a restart that's found on opening is saved at once" with scenarios {
+  scenarios.run(main.main, autostart: false, () => {
+    first = set_up()
+    film_has(20)
+    expect shows(first, "120 kB of 900 kB")
+    first.type_text("q")
+    expect first.wait_for_exit(5s) == 0
+    film_has(5)
+    second = open_board()
+    expect shows(second, "125 kB of 900 kB")
+    wait(100ms)
+    second.signal(:kill)
+    expect second.wait_for_exit(5s) is not none
+    film_has(30)
+    expect shows(open_board(), "150 kB of 900 kB")
+  })
+}
+
+// The simulated machine starts at 09:00.
+test "a crash after an idle night doesn't move later bytes into the free hours" with scenarios {
+  scenarios.run(main.main, autostart: false, () => {
+    first = set_up()
+    first.type_text("s\t\t\t\t10:00-16:00\r")
+    wait(1s)
+    scenarios.move_clock(8h)
+    wait(15s)
+    scenarios.power_loss()
+    film_has(30)
+    expect shows(open_board(), "130 kB of 900 kB")
+  })
+}
