@@ -1,3 +1,7 @@
+import json
+import time
+import ./calendar { MovieNight }
+import ./helpers { at, clock }
 import ./household { World, gb, mb }
 
 test "finishing times come from the measured speeds" {
@@ -94,4 +98,119 @@ test "a new file can be listed though it has the inode of one that was deleted" 
   new = Listing { owner: "Dad", file: "maps.bin", expected: 1 * gb }
   app.add(new, world.now, file => if file == new.file { world.look("game.iso") } else { :missing })
   expect app.board.downloads.size == 4
+}
+
+type Child = Int where 0 <= it <= 2
+type Hours = Int where 1 <= it <= 30
+
+type Event =
+  | fetch([Rate; 3])
+  | restart(Child)
+  | edit_size(Child)
+  | try_pause(Child)
+  | change_speed
+  | type_usage(Rate)
+  | sit_idle(Hours)
+  | reopen
+
+type Events = List<Event> where it.size <= 20
+
+// The household's free hours are from midnight until 06:00.
+fn is_metered(moment: Moment) -> Bool { time.time_of_day(moment).hour >= 6 }
+
+test "the month's usage matches the provider's meter, whatever the family does" (events: Events) {
+  var world = World { ..World.new(), now: at("2027-01-30 22:30") }, app = world.open()
+  var meter = 100 * gb
+  for event in events {
+    match event {
+      :fetch(speeds) => {
+        world.fetch(edit app, [speeds[0], speeds[1], speeds[2]], seconds: 1)
+        if is_metered(world.now) { meter += speeds.sum() * mb }
+      }
+      :restart(child) => {
+        world.sizes[household.listings()[child].file] = 0
+        app.measure(world.now, file => world.look(file))
+      }
+      :edit_size(child) => {
+        app.select(child)
+        listing = Listing { ..household.listings()[child], expected: 5 * mb }
+        app.change_selected(listing, world.now, file => world.look(file))
+      }
+      :try_pause(child) => {
+        app.select(child)
+        app.toggle_pause()
+      }
+      :change_speed =>
+        app.change_settings(Settings { ..household.settings(), capacity: 20 * mb }, none, world.now)
+      :type_usage(gigabytes) => {
+        meter = gigabytes * gb
+        app.change_settings(household.settings(), meter, world.now)
+      }
+      :sit_idle(hours) => {
+        if time.date(world.now + 1h * hours).month != time.date(world.now).month { meter = 0 }
+        world.now += 1h * hours
+        app.measure(world.now, file => world.look(file))
+      }
+      :reopen => {
+        saved = json.decode_saved<Board>(json.encode(app.board))
+        expect saved == app.board
+        app = App.new(saved, Zone.new_utc(), world.now, file => world.look(file))
+      }
+    }
+
+    expect app.board.used == meter
+  }
+}
+
+// Follows the plan on the screen by the clock on the wall, which the proofs know nothing of. It's
+// Saturday 30 January, so from Monday on, movie night is in the next month's allowance.
+fn expect_kept_promise(app: App, weekday: Int) {
+  :planned(played, _) = app.preview else return
+  movie_night = at("2027-01-30 19:30") + 24h * (weekday - 6).floor_mod(7)
+  var arrived = 0, january = app.board.used, february = 0
+  for stretch in played.stretches {
+    var moment = app.outlook.now + 1s * stretch.start
+    while moment < app.outlook.now + 1s * stretch.end {
+      next = min(moment.round_down(30m) + 30m, app.outlook.now + 1s * stretch.end)
+      seconds = (next - moment).seconds()
+      if moment < movie_night { arrived += stretch.speeds[app.selected] * seconds }
+      charged = if is_metered(moment) { stretch.speeds.sum() * seconds } else { 0 }
+      if moment < at("2027-02-01 00:00") {
+        january += charged
+      } else if moment < at("2027-03-01 00:00") {
+        february += charged
+      }
+
+      moment = next
+    }
+  }
+
+  download = app.board.downloads[app.selected]
+  monthly = app.board.settings.allowance else panic("the household has one")
+  expect download.progress.size() + arrived >= download.listing.expected
+  expect january < monthly or january == app.board.used
+  expect february < monthly or movie_night < at("2027-02-01 00:00")
+}
+
+test "a plan's promise holds by the calendar, on either side of the renewal" {
+  var world = World { ..World.new(), now: at("2027-01-30 17:00") }, app = world.open()
+  world.fetch(edit app, [4, 4, 1])
+
+  weekday = each(1..=7)
+  settings = Settings {
+    ..household.settings(),
+    allowance: each(50, 100, 300) * gb,
+    movie_night: MovieNight { weekday, at: clock(19, 30) },
+  }
+
+  app.change_settings(settings, each(0, 45) * gb, world.now)
+
+  // Ben's game would use up either month's allowance if nothing held it back.
+  app.select(1)
+  larger = Listing { ..household.listings()[1], expected: 900 * gb }
+  app.change_selected(larger, world.now, file => world.look(file))
+  app.select(0)
+  is_short = weekday == 6 and (settings.allowance else 0) - app.board.used < 48 * gb
+  expect (app.preview is :planned(_, _)) == not is_short
+  expect_kept_promise(app, weekday)
 }

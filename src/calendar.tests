@@ -78,3 +78,28 @@ test "the periods agree with the clock on the wall" (
     expect period.is_free == ((shown - from).floor_mod(24) < (until - from).floor_mod(24))
   }
 }
+
+test "a year's periods renew and turn free by the local clock, through both of its changes" {
+  renewal_day = each(1, 15, 29, 31)
+  calendar = Calendar { ..nights(23, 6, renewal_day), zone: berlin() }
+  start = at("2027-01-09 12:00")
+  var from = start, renewals = 0
+  for period in calendar.periods(start, start + 24h * 365) {
+    until = start + 1s * period.end
+    for moment in [from, until - 1s] {
+      shown = berlin().to_local(moment).time.hour
+      expect period.is_free == (shown >= 23 or shown < 6)
+        and calendar.is_free(moment) == period.is_free
+    }
+
+    local = berlin().to_local(from)
+    is_last_day = days_after(local.date, 1).day == 1
+    is_renewal_day = local.date.day == renewal_day or (is_last_day and local.date.day < renewal_day)
+    expect period.renews == (is_renewal_day and local.time == clock(0))
+    expect (calendar.last_renewal(until - 1s) == from) == period.renews
+    if period.renews { renewals += 1 }
+    from = until
+  }
+
+  expect renewals == 12
+}
