@@ -172,3 +172,23 @@ test "a crash after an idle night doesn't move later bytes into the free hours" 
     expect shows(open_board(), "130 kB of 900 kB")
   })
 }
+
+test "a failure in the middle of a save loses nothing and counts nothing twice" with scenarios {
+  scenarios.run(main.main, autostart: false, () => {
+    first = set_up()
+    film_has(20)
+    expect shows(first, "120 kB of 900 kB")
+
+    // This has a regular save, and the one on leaving.
+    simulate(() => {
+      wait(11s)
+      first.type_text("q")
+      _ = first.wait_for_exit(5s)
+    })
+
+    expect first.wait_for_exit(1m) is not none
+    film_has(30)
+    second = open_board()
+    expect shows(second, "130 kB of 900 kB") and shows(second, "film.mkv")
+  })
+}
