@@ -188,8 +188,11 @@ fn expect_kept_promise(app: App, weekday: Int) {
   download = app.board.downloads[app.selected]
   monthly = app.board.settings.allowance else panic("the household has one")
   expect download.progress.size() + arrived >= download.listing.expected
-  expect january < monthly or january == app.board.used
-  expect february < monthly or movie_night < at("2027-02-01 00:00")
+
+  // A line that's cut off leaves less than a second's worth.
+  most = monthly - app.board.settings.capacity
+  expect january <= most
+  expect february <= most or movie_night < at("2027-02-01 00:00")
 }
 
 test "a plan's promise holds by the calendar, on either side of the renewal" {

@@ -243,3 +243,21 @@ test "a step for many downloads names a few, and marks the rest in the list" {
     .contains("$ run Dad's 1.iso, Dad's 2.iso, Dad's 3.iso and 3 more with this mark only")
   expect shown.lines().count(line => line.starts_with("Dad") and line.contains(" $ ")) == 6
 }
+
+test "a pause that's tried is in time up to the minute of movie night, and no later" {
+  var family = downloading([4, 4, 1])
+  _ = family.press(" {down}")
+  expect panel(family.press("s\t\t\t\t\t{clear}19:06\r")).contains("That's in time.")
+  expect panel(family.press("s\t\t\t\t\t{clear}19:05\r")).contains("That's too late.")
+}
+
+test "a pause that's tried is judged by the allowance of movie night's month, and the gauge by this one" {
+  var family = downloading([4, 4, 1])
+
+  // The allowance renews tonight, and Ben's game uses up the next one.
+  _ = family.press("{down}e\t\t{clear}900 GB\r{home} ")
+  shown = family.press("s\t{clear}400 GB\t\t{clear}10\r")
+  expect panel(shown).contains("The allowance would last.") and shown.contains("renews Sun 00:00")
+  expect panel(family.press("s\t\t\t\t\t{clear}Fri 19:30\r"))
+    .contains("The allowance would run out by Sun")
+}
