@@ -52,17 +52,6 @@ pub fn Calendar.periods(self, start: Moment, end: Moment) -> List<Period> {
   var periods = List<Period>(), now = start, renewal = @next_renewal(start), next_span = 0
   while now < end {
     invariant start <= now <= renewal and next_span <= free_spans.size
-    invariant if @is_always_free(start, end) {
-      every i in 0..next_span { free_spans[i].1 <= start }
-    }
-
-    invariant if @is_never_free(start, end) {
-      every period in periods { not period.is_free }
-    }
-
-    invariant if @is_always_free(start, end) {
-      every period in periods { period.is_free }
-    }
 
     renews = now == renewal
     if renews { renewal = @next_renewal(now) }

@@ -116,7 +116,6 @@ fn Playback.play_periods(edit self, from: Size, to: Size, line: Line, transfers:
   claim @forecast.extends(old @forecast, old @now)
 
   for index in from..to {
-    invariant @has_played(index, line, transfers)
     invariant old @now <= @now and @forecast.extends(old @forecast, old @now)
 
     spec before = self
@@ -134,14 +133,7 @@ fn Playback.play_period(edit self, period: Period, line: Line, transfers: [Trans
   claim @has_paid_since((old self).entering(period, line), period, line.capacity)
 
   if period.renews { @allowance_left = line.allowance?.monthly }
-  while @now < period.end {
-    invariant @is_sound(line.capacity, transfers)
-    invariant old @now <= @now <= max(old @now, period.end)
-    invariant @forecast.extends(old @forecast, old @now)
-    invariant @has_paid_since((old self).entering(period, line), period, line.capacity)
-
-    @step(period, line.capacity, transfers)
-  }
+  while @now < period.end { @step(period, line.capacity, transfers) }
 }
 
 // Goes on to the next change.
@@ -154,10 +146,8 @@ fn Playback.step(edit self, period: Period, capacity: Speed, transfers: [Transfe
   claim @forecast.extends(old @forecast, old @now)
   claim @has_paid_since(old self, period, capacity)
 
-  spec idle: [Speed] = transfers.map(_ => 0)
   if not has_work(transfers, @remaining) {
     @wait(period.end)
-    proof a_step_keeps_the_pace(old self, self, capacity, transfers, idle)
     return
   }
 
@@ -176,7 +166,6 @@ fn Playback.step(edit self, period: Period, capacity: Speed, transfers: [Transfe
       @allowance_left = 0
       @forecast.runs_out = @forecast.runs_out else @now
       @wait(period.end)
-      proof a_step_keeps_the_pace(old self, self, capacity, transfers, idle)
       return
     }
 
@@ -210,8 +199,6 @@ fn Playback.step(edit self, period: Period, capacity: Speed, transfers: [Transfe
 
   proof nothing_is_fetched_after_the_end(@forecast.stretches, @now, end)
   @forecast.stretches.push(stretch)
-  prove fetched_by(@forecast.stretches, end)
-    == fetched_by(old @forecast.stretches, @now) + total * (end - @now)
   @now = end
   proof a_step_keeps_the_pace(old self, self, capacity, transfers, rates)
 }
@@ -221,14 +208,10 @@ fn Playback.wait(edit self, until: Time) {
   proved require @now <= until and every stretch in @forecast.stretches { stretch.end <= @now }
 
   claim self == Playback { ..old self, now: until }
-  claim fetched_by(@forecast.stretches, until) == fetched_by(@forecast.stretches, old @now) by {
-    nothing_is_fetched_after_the_end(@forecast.stretches, old @now, until)
-  }
+  claim fetched_by(@forecast.stretches, until) == fetched_by(@forecast.stretches, old @now)
 
   claim every i in 0..@remaining.size {
     received_by(@forecast.stretches, i, until) == received_by(@forecast.stretches, i, old @now)
-  } by {
-    nothing_arrives_after_the_end(@forecast.stretches, i, old @now, until)
   }
 
   @now = until
@@ -287,15 +270,6 @@ fn speeds_at(
     is_saving_data = not period.is_free and now < transfer.saves_data_until
     if remaining[i] == 0 or is_waiting or is_saving_data { 0 } else { transfer.limit }
   })
-
-  prove every i in 0..transfers.size {
-    every speed: Speed {
-      if is_free_to_run(transfers[i], i, remaining, now)
-          and has_room_for(capacity, transfers, i, speed) {
-        speed <= limits[i] and sharing.demand(limits, speed) <= capacity
-      }
-    }
-  }
 
   sharing.speeds(capacity, limits)
 }

@@ -100,7 +100,6 @@ proof fn a_stretch_keeps_the_tally(
   )
 
   nothing_arrives_after_the_end(stretches, index, next.start, next.end)
-  nothing_arrives_after_the_end(stretches, index, next.start, next.end - 1)
 }
 
 // No transfer has fallen behind a speed that there's room for.
@@ -274,11 +273,6 @@ proof fn extending_keeps_what_was_fetched(
   require every stretch in later.stretches { stretch.start < stretch.end }
 
   claim fetched_by(later.stretches, until) == fetched_by(earlier.stretches, until)
-
-  spec added = later.stretches[earlier.stretches.size..]
-  prove later.stretches == earlier.stretches + added
-  prove every stretch in added { stretch.carries(stretch.speeds.sum(), until) == 0 }
-  prove fetched_by(added, until) == 0
 }
 
 proof fn extending_keeps_the_balances(
@@ -308,7 +302,6 @@ proof fn extending_keeps_the_balances(
   if count > 0 {
     extending_keeps_the_balances(earlier, later, allowance, periods, count - 1, time)
     extending_keeps_what_was_fetched(earlier, later, time, end_of(periods, count - 1))
-    extending_keeps_what_was_fetched(earlier, later, time, end_of(periods, count))
   }
 }
 
@@ -334,15 +327,7 @@ proof fn a_period_keeps_the_balance(before: Playback, after: Playback, line: Lin
       before.forecast, after.forecast, allowance, line.periods, index, before.now,
     )
     extending_keeps_what_was_fetched(before.forecast, after.forecast, before.now, before.now)
-    prove after.forecast.minds_allowance(line, index + 1)
-    prove after.forecast.raises_no_false_alarm(line, index + 1)
   }
-}
-
-proof fn periods_end_in_order(periods: [Period], first: Int, second: Int) {
-  require 0 <= first <= second <= periods.size
-
-  claim end_of(periods, first) <= end_of(periods, second)
 }
 
 // If the allowance lasted in the first periods, then playing the rest doesn't change that.
@@ -370,8 +355,6 @@ pub proof fn later_periods_spend_nothing_earlier(
       count,
       end_of(line.periods, count),
     )
-    prove every i in count..line.periods.size { end_of(line.periods, i) >= time } by {
-      periods_end_in_order(line.periods, count, i)
-    }
+    prove every i in count..line.periods.size { end_of(line.periods, i) >= time }
   }
 }

@@ -68,6 +68,7 @@ pub proof fn no_forecast_beats_a_source(ahead: Outlook, transfers: [Transfer], p
 
   claim ahead.credits_no_pause(played)
 
+  // With nothing paused it keeps up with its source, and no other forecast outruns that.
   prove every i, status in ahead.diagnosis.statuses {
     if status.is_source_bound {
       ahead.forecast.is_as_fast_as(

@@ -138,11 +138,6 @@ pub fn is_at_limit(line: Line, transfers: [Transfer], chosen: Size) -> Bool {
   }
 
   limits = transfers.map(transfer => transfer.limit)
-  prove if (every transfer in transfers { transfer.waits_for is none })
-      and forecast.has_room_for(line.capacity, transfers, chosen, limits[chosen]) {
-    sharing.demand(limits, limits[chosen]) <= line.capacity
-  }
-
   sharing.speeds(line.capacity, limits)[chosen] == limits[chosen]
 }
 
@@ -182,7 +177,6 @@ fn lift_needless(line: Line, transfers: [Transfer], goal: Goal, edit pauses: Lis
   }
 
   order = List.filled_by(transfers.size, i => i).sorted_by(i => transfers[i].remaining)
-  prove every i in 0..transfers.size { order.has(i) }
   loop {
     lifted_saving = lift_each(:saving_data, order, line, transfers, goal, edit pauses)
     lifted_way = lift_each(:making_way, order, line, transfers, goal, edit pauses)
@@ -208,11 +202,7 @@ fn lift_each(
       and every i in order { is_needed(line, transfers, goal, pauses, i, kind) })
 
   var has_lifted = false
-  for done, i in order {
-    invariant has_lifted
-      or (pauses == old pauses
-        and every tried in order[..done] { is_needed(line, transfers, goal, pauses, tried, kind) })
-
+  for i in order {
     var trial = copy pauses
     trial[i] = pauses[i].without(kind)
     if trial[i] != pauses[i] and works(line, transfers, goal, trial) {

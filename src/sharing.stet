@@ -16,8 +16,10 @@ pub fn fair_share(capacity: Speed, limits: [Speed]) -> Speed {
 
   var low: Speed = 0, high = capacity
   while low < high {
-    // A share of `low` always fits, and nothing above `high` does.
+    // A share of `low` always fits.
     invariant low <= high <= capacity and demand(limits, low) <= capacity
+
+    // Nothing above `high` does.
     invariant high == capacity or demand(limits, high + 1) > capacity
 
     middle = (low + high + 1) / 2
