@@ -59,11 +59,27 @@ pub fn with_paused(ahead: Outlook, take paused: List<Bool>) -> Preview {
 pub fn for_movie_night(ahead: Outlook, chosen: Size, if_started: Speed) -> Preview {
   claim result.is_honest(ahead, chosen)
 
-  var transfers = copy ahead.transfers
-  if transfers[chosen].remaining == 0 { return :nothing }
-  if not ahead.diagnosis.statuses[chosen].is_running { transfers[chosen].limit = if_started }
+  // The pauses that are shown are the search's, and the forecast beside them is theirs.
+  claim if result is :planned(played, pauses) {
+    plan.advise(ahead.line, starting(ahead, chosen, if_started), goal_of(ahead, chosen))
+        == :ready(pauses)
+      and played == plan.play(
+        ahead.line,
+        starting(ahead, chosen, if_started),
+        goal_of(ahead, chosen),
+        pauses,
+      )
+  }
 
-  goal = Goal { chosen, deadline: ahead.movie_night, month_end: ahead.renewal_after_movie_night }
+  claim if result is :too_slow(_) {
+    plan.advise(ahead.line, starting(ahead, chosen, if_started), goal_of(ahead, chosen))
+      is :too_slow
+  }
+
+  if ahead.transfers[chosen].remaining == 0 { return :nothing }
+
+  transfers = starting(ahead, chosen, if_started)
+  goal = goal_of(ahead, chosen)
   match plan.advise(ahead.line, transfers, goal) {
     :ready(pauses) => {
       played = plan.play(ahead.line, transfers, goal, pauses)
@@ -79,4 +95,14 @@ pub fn for_movie_night(ahead: Outlook, chosen: Size, if_started: Speed) -> Previ
     )
     :short_of_data => :short_of_data
   }
+}
+
+fn starting(ahead: Outlook, chosen: Size, if_started: Speed) -> List<Transfer> {
+  var transfers = copy ahead.transfers
+  if not ahead.diagnosis.statuses[chosen].is_running { transfers[chosen].limit = if_started }
+  transfers
+}
+
+fn goal_of(ahead: Outlook, chosen: Size) -> Goal {
+  Goal { chosen, deadline: ahead.movie_night, month_end: ahead.renewal_after_movie_night }
 }
