@@ -24,6 +24,7 @@
 - One that keeps growing past its expected size is "over size", and is left out of the forecast until its size is edited.
 
 **Counting**
+- A file can be listed only once, even under another name. A second name is noticed only if the file is there when it's listed.
 - What a file holds when it's listed isn't counted. Dropping a download refunds nothing.
 - A file has restarted if it shrinks, is replaced, or comes back after going missing, and the line could have carried its new size in the time since the last look plus 10 seconds. If it couldn't have, the beginning was kept, and only what grows from there counts.
 - What arrived while the board was closed is spread evenly from the last look to the file's last write, to split it between free and metered hours. A restart in that time is missed if the same file has grown past its old size.
