@@ -38,7 +38,7 @@ A green time is before movie night. In the preview, `‖` marks a pause that fre
 The board sees only the listed files' sizes. Streaming looks like a slow source and isn't counted, so correct the usage from your provider's meter now and then. A downloader that makes its file full size at the start can't be measured.
 
 ## What's proved
-The proofs are about the board's forecast, given what it believes each source can supply, and the dates of the free hours, the renewals and movie night. They cover the calls that return, and end at the values that the screen is drawn from.
+The proofs are about the board's forecast, given what it believes each source can supply, and the dates of the free hours, the renewals and movie night. They cover the year ahead and the calls that return, and end at the values that the screen is drawn from.
 
 **Speeds and times**
 - At no moment do the speeds in the forecast, or in any preview, add up to more than the line's capacity.

@@ -30,6 +30,10 @@ pub fn advise(line: Line, transfers: [Transfer], goal: Goal) -> Advice {
     every pause in pauses { not pause.makes_way }
   }
 
+  claim if result is :ready(pauses) and has_room_for_source(line, transfers, goal.chosen) {
+    every pause in pauses { not pause.makes_way }
+  }
+
   // Nobody is asked to pause for nothing.
   claim if result is :ready(pauses) {
     every i in 0..pauses.size {
@@ -132,13 +136,17 @@ pub fn is_at_limit(line: Line, transfers: [Transfer], chosen: Size) -> Bool {
     == (transfers[chosen].limit
       <= sharing.fair_share(line.capacity, transfers.map(transfer => transfer.limit)))
 
-  claim if (every transfer in transfers { transfer.waits_for is none })
-      and forecast.has_room_for(line.capacity, transfers, chosen, transfers[chosen].limit) {
-    result
-  }
+  claim if has_room_for_source(line, transfers, chosen) { result }
 
   limits = transfers.map(transfer => transfer.limit)
   sharing.speeds(line.capacity, limits)[chosen] == limits[chosen]
+}
+
+// With nothing paused, the line has room for all that the chosen download's source supplies.
+pub spec fn has_room_for_source(line: Line, transfers: [Transfer], chosen: Size) -> Bool {
+  chosen < transfers.size
+    and (every transfer in transfers { transfer.waits_for is none })
+    and forecast.has_room_for(line.capacity, transfers, chosen, transfers[chosen].limit)
 }
 
 // Returns how long the chosen download might itself keep to the free hours, the simplest first: not

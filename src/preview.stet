@@ -88,6 +88,14 @@ pub fn for_movie_night(ahead: Outlook, chosen: Size, if_started: Speed) -> Previ
         plan.with_pauses(transfers, pauses, chosen),
         played,
       )
+
+      // One part at a time, which keeps the proof quick.
+      prove ahead.keeps_to_limits(played)
+      prove plan.meets_goal(played, ahead.line, ahead.transfers, goal)
+      prove if ahead.diagnosis.statuses[chosen].is_source_bound {
+        transfers == ahead.transfers and plan.has_room_for_source(ahead.line, transfers, chosen)
+      }
+
       :planned(played, pauses)
     }
     :too_slow => :too_slow(
