@@ -159,6 +159,14 @@ test "with too little allowance, the download isn't promised until a night has c
     .contains("$ run Ann's film.mkv only in the free hours until Sun 19:30, to save data")
 }
 
+test "a pause that only saves this month's data ends at the renewal" {
+  var family = downloading([4, 4, 1], used: 250 * gb)
+
+  // The allowance renews on Monday, there are no free hours, and movie night is on Friday.
+  expect panel(family.press("s\t\t\t{clear}11\t{clear}\t{clear}Fri 19:30\r"))
+    .ends_with("$ pause Ben's game.iso and Cat's songs.zip until Mon 00:00, to save data")
+}
+
 test "a download that has stopped is previewed as if it started now" {
   var family = downloading([0, 0, 1])
   expect panel(family.press())
