@@ -4,7 +4,8 @@ import ./sharing
 import ./units { Speed }
 
 // The allowance has to last until `month_end`, which is the first renewal after the deadline.
-pub data Goal { chosen: Size, deadline: Time, month_end: Time }
+// `renewal` is the first one from now, so it's either the same or a month earlier.
+pub data Goal { chosen: Size, deadline: Time, renewal: Time, month_end: Time }
 
 pub data Pause {
   // It's paused until the chosen download is ready.
@@ -38,6 +39,17 @@ pub fn advise(line: Line, transfers: [Transfer], goal: Goal) -> Advice {
   claim if result is :ready(pauses) {
     every i in 0..pauses.size {
       every kind: PauseKind { is_needed(line, transfers, goal, pauses, i, kind) }
+    }
+  }
+
+  // Nobody is kept waiting past the renewal if the new month's allowance has room for them.
+  claim if result is :ready(pauses) {
+    every i, pause in pauses {
+      pause.saves_data_until <= goal.renewal
+        or not works(line, transfers, goal, pauses.with_item_at(i, Pause {
+          ..pause,
+          saves_data_until: goal.renewal,
+        }))
     }
   }
 
@@ -153,11 +165,7 @@ pub spec fn has_room_for_source(line: Line, transfers: [Transfer], chosen: Size)
 // at all, until a renewal, all the way, or until the last minute that still gets it there.
 fn own_pauses(line: Line, transfers: [Transfer], goal: Goal, pauses: [Pause]) -> List<Time> {
   var times: List<Time> = [0]
-  if line.periods.find_where(period => period.renews) is some(at) and at > 0 {
-    renewal = line.periods[at - 1].end
-    if renewal < goal.deadline { times.push(renewal) }
-  }
-
+  if goal.renewal < goal.deadline { times.push(goal.renewal) }
   times + [goal.deadline, latest_start(line, transfers, goal, pauses)]
 }
 

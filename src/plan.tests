@@ -24,7 +24,7 @@ fn line_with(left: Amount?) -> Line {
 
 fn fetching(remaining: Amount, limit: Speed = fast) -> Transfer { Transfer { remaining, limit } }
 
-fn first_by(deadline: Time) -> Goal { Goal { chosen: 0, deadline, month_end } }
+fn first_by(deadline: Time) -> Goal { Goal { chosen: 0, deadline, renewal: month_end, month_end } }
 
 test "nobody pauses for a download that's on time, even to the second" {
   expect advise(line_with(none), [fetching(500), fetching(900)], first_by(100))
@@ -64,6 +64,7 @@ test "it can wait for a renewal that comes before movie night" {
   expect advise(line_with(100), [fetching(9_000)], Goal {
     chosen: 0,
     deadline: 9_000,
+    renewal: 6_000,
     month_end: 12_000,
   }) == :ready([Pause { saves_data_until: 6_000 }])
 }

@@ -28,6 +28,7 @@ pub spec fn Preview.is_honest(self, ahead: Outlook, chosen: Size) -> Bool {
       and plan.meets_goal(played, ahead.line, ahead.transfers, Goal {
         chosen,
         deadline: ahead.movie_night,
+        renewal: ahead.renewal,
         month_end: ahead.renewal_after_movie_night,
       })
       and if ahead.diagnosis.statuses[chosen].is_source_bound {
@@ -112,5 +113,10 @@ fn starting(ahead: Outlook, chosen: Size, if_started: Speed) -> List<Transfer> {
 }
 
 fn goal_of(ahead: Outlook, chosen: Size) -> Goal {
-  Goal { chosen, deadline: ahead.movie_night, month_end: ahead.renewal_after_movie_night }
+  Goal {
+    chosen,
+    deadline: ahead.movie_night,
+    renewal: ahead.renewal,
+    month_end: ahead.renewal_after_movie_night,
+  }
 }
