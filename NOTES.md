@@ -36,6 +36,7 @@
 - Downloads share the line evenly, apart from what their sources can't use. The forecast looks a year ahead, and times are rounded up to a minute.
 - Using the allowance's last byte, or leaving less than the next second needs, counts as running out.
 - A plan pauses the chosen download itself only if pausing all the others isn't enough. Among the others, those nearest their end are spared first.
+- If the allowance renews before movie night, a pause that saves data ends then, unless the new month needs it too.
 - A pause can still make a download at its limit finish sooner by leaving it allowance. The board says that this is the reason.
 - Once movie night begins, the board plans for the next one.
 - Pauses that are tried with Space last for good in the preview, and aren't saved.

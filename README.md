@@ -52,7 +52,7 @@ The proofs are about the board's forecast, given what it believes each source ca
 
 **Plans**
 - The search tries each plan on a forecast of the time up to the first renewal after movie night, and offers only one that passed. It's proved that in the year's forecast that's then shown, the speeds bring the whole download by movie night, and don't use the allowance up before that renewal.
-- With any one of a plan's pauses lifted, it would fail that trial.
+- With any one of a plan's pauses lifted, or ended at an earlier renewal, it would fail that trial.
 - "No pause gets it there in time" is said only if its source, or the whole line, couldn't carry it by then.
 - After every key and every look, these hold for the current list and selection.
 

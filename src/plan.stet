@@ -35,21 +35,10 @@ pub fn advise(line: Line, transfers: [Transfer], goal: Goal) -> Advice {
     every pause in pauses { not pause.makes_way }
   }
 
-  // Nobody is asked to pause for nothing.
+  // Nobody is asked to pause for nothing, or to wait past the renewal for nothing.
   claim if result is :ready(pauses) {
     every i in 0..pauses.size {
       every kind: PauseKind { is_needed(line, transfers, goal, pauses, i, kind) }
-    }
-  }
-
-  // Nobody is kept waiting past the renewal if the new month's allowance has room for them.
-  claim if result is :ready(pauses) {
-    every i, pause in pauses {
-      pause.saves_data_until <= goal.renewal
-        or not works(line, transfers, goal, pauses.with_item_at(i, Pause {
-          ..pause,
-          saves_data_until: goal.renewal,
-        }))
     }
   }
 
@@ -195,8 +184,9 @@ fn lift_needless(line: Line, transfers: [Transfer], goal: Goal, edit pauses: Lis
   order = List.filled_by(transfers.size, i => i).sorted_by(i => transfers[i].remaining)
   loop {
     lifted_saving = lift_each(:saving_data, order, line, transfers, goal, edit pauses)
+    shortened = lift_each(:saving_past_renewal, order, line, transfers, goal, edit pauses)
     lifted_way = lift_each(:making_way, order, line, transfers, goal, edit pauses)
-    if not lifted_saving and not lifted_way { return }
+    if not lifted_saving and not shortened and not lifted_way { return }
   }
 }
 
@@ -220,7 +210,7 @@ fn lift_each(
   var has_lifted = false
   for i in order {
     var trial = copy pauses
-    trial[i] = pauses[i].without(kind)
+    trial[i] = pauses[i].without(kind, goal)
     if trial[i] != pauses[i] and works(line, transfers, goal, trial) {
       pauses = trial
       has_lifted = true
@@ -242,6 +232,8 @@ spec fn is_needed(
   pause = pauses.get(index) else return true
   lifted = match kind {
     :saving_data => Pause { makes_way: pause.makes_way }
+    :saving_past_renewal if pause.saves_data_until <= goal.renewal => pause
+    :saving_past_renewal => Pause { makes_way: pause.makes_way, saves_data_until: goal.renewal }
     :making_way => Pause { saves_data_until: pause.saves_data_until }
   }
 
@@ -263,11 +255,12 @@ proof fn pausing_the_others_makes_room(
   claim forecast.has_room_for(capacity, paused, chosen, min(transfers[chosen].limit, capacity))
 }
 
-pub type PauseKind = saving_data | making_way
+pub type PauseKind = saving_data | saving_past_renewal | making_way
 
-fn Pause.without(self, kind: PauseKind) -> Pause {
+fn Pause.without(self, kind: PauseKind, goal: Goal) -> Pause {
   match kind {
     :saving_data => Pause { ..self, saves_data_until: 0 }
+    :saving_past_renewal => Pause { ..self, saves_data_until: min(@saves_data_until, goal.renewal) }
     :making_way => Pause { ..self, makes_way: false }
   }
 }

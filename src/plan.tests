@@ -101,7 +101,7 @@ test "a plan keeps its promise, needs each of its pauses, and is found whenever 
     for i, pause in pauses {
       for kind in PauseKind.all {
         var fewer = copy pauses
-        fewer[i] = pause.without(kind)
+        fewer[i] = pause.without(kind, goal)
         expect fewer == pauses or not keeps_promise(line, transfers, goal, fewer)
       }
     }
