@@ -69,6 +69,12 @@ test "it can wait for a renewal that comes before movie night" {
   }) == :ready([Pause { saves_data_until: 6_000 }])
 }
 
+test "a download that's larger than a month's allowance can take some from each side of the renewal" {
+  line = Line { ..line_with(none), allowance: Allowance { left: 1_000, monthly: 4_000 } }
+  goal = Goal { chosen: 0, deadline: 9_000, renewal: 6_000, month_end: 12_000 }
+  expect advise(line, [fetching(10_500)], goal) == :ready([Pause { saves_data_until: 5_940 }])
+}
+
 type Hundreds = Int where 1 <= it <= 60
 type Limit = Int where 0 <= it <= 12
 
