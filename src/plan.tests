@@ -124,3 +124,24 @@ test "a plan keeps its promise, needs each of its pauses, and is found whenever 
     }
   }
 }
+
+type Minutes = Int where 1 <= it <= 199
+
+test "a plan is found if one download can start at any minute, whenever the allowance renews" (
+  drawn: [(Hundreds, Limit); 2],
+  left: Hundreds,
+  spent: Hundreds,
+  minutes: Minutes,
+) {
+  allowance = Allowance { left: left * 100, monthly: (left + spent) * 100 }
+  line = Line { ..line_with(none), allowance }
+  transfers = drawn.map(((hundreds, limit)) => fetching(hundreds * 300, limit))
+  deadline = minutes * 60
+  goal = Goal { ..first_by(deadline), month_end: if deadline < 6_000 { 6_000 } else { 12_000 } }
+  if advise(line, transfers, goal) is :ready(_) { return }
+
+  other = Pause { makes_way: true, saves_data_until: goal.month_end }
+  for start in 0..=deadline by 60 {
+    expect not works(line, transfers, goal, [Pause { saves_data_until: start }, other])
+  }
+}
