@@ -151,23 +151,46 @@ pub spec fn has_room_for_source(line: Line, transfers: [Transfer], chosen: Size)
 }
 
 // Returns how long the chosen download might itself keep to the free hours, the simplest first: not
-// at all, until a renewal, all the way, or until the last minute that still gets it there.
+// at all, until a renewal, all the way, until the last minute that still gets it there, or just
+// long enough for this month's allowance to last until the next.
 fn own_pauses(line: Line, transfers: [Transfer], goal: Goal, pauses: [Pause]) -> List<Time> {
-  var times: List<Time> = [0]
-  if goal.renewal < goal.deadline { times.push(goal.renewal) }
-  times + [goal.deadline, latest_start(line, transfers, goal, pauses)]
+  latest = latest_start(line, transfers, goal, pauses)
+  if goal.renewal >= goal.deadline { return [0, goal.deadline, latest] }
+  [0, goal.renewal, goal.deadline, latest, earliest_start(line, transfers, goal, pauses)]
 }
 
 // It's a whole number of minutes before the deadline, so that the screen shows it exactly.
 fn latest_start(line: Line, transfers: [Transfer], goal: Goal, pauses: [Pause]) -> Time {
-  var trial = copy pauses, fewest = 0, most = goal.deadline.ceil_div(60)
+  var trial = copy pauses
+  early = fewest_minutes(goal.deadline.ceil_div(60), minutes => {
+    trial[goal.chosen].saves_data_until = goal.deadline - minutes * 60
+    is_in_time(line, transfers, goal, trial)
+  })
+
+  max(goal.deadline - early * 60, 0)
+}
+
+// It's a whole number of minutes before the renewal, and one more would use the allowance up.
+fn earliest_start(line: Line, transfers: [Transfer], goal: Goal, pauses: [Pause]) -> Time {
+  var trial = copy pauses
+  early = fewest_minutes(goal.renewal / 60, minutes => {
+    trial[goal.chosen].saves_data_until = goal.renewal - (minutes + 1) * 60
+    paused = with_pauses(transfers, trial, goal.chosen)
+    forecast.play_first(line, paused, line.periods_until(goal.renewal)).runs_out is not none
+  })
+
+  goal.renewal - early * 60
+}
+
+// Returns `limit` if nothing below it is enough. Whatever is more than enough has to be enough too.
+fn fewest_minutes(limit: Size, is_enough: fn(Size) -> Bool) -> Size {
+  var fewest = 0, most = limit
   while fewest < most {
     minutes = (fewest + most) / 2
-    trial[goal.chosen].saves_data_until = goal.deadline - minutes * 60
-    if is_in_time(line, transfers, goal, trial) { most = minutes } else { fewest = minutes + 1 }
+    if is_enough(minutes) { most = minutes } else { fewest = minutes + 1 }
   }
 
-  max(goal.deadline - most * 60, 0)
+  most
 }
 
 // Pauses that save data can last for weeks, so they're lifted first. The downloads that are nearest
