@@ -13,6 +13,10 @@ test "movie night may have a weekday" {
   expect parse_movie_night(each("", "Friday", "T 19:30", "Fry 19:30", "19:60")) is none
 }
 
+test "24:00 is the midnight at the end of the day" {
+  expect parse_movie_night("Fri 24:00") == MovieNight { weekday: 6, at: clock(0) }
+}
+
 test "what a form shows reads back the same" (weekday: calendar.Weekday?, hour: time.Hour) {
   night = MovieNight { weekday, at: clock(hour, 5) }
   hours = FreeHours { from: clock(hour, 5), until: clock(6) }
