@@ -17,6 +17,19 @@ test "24:00 is the midnight at the end of the day" {
   expect parse_movie_night("Fri 24:00") == MovieNight { weekday: 6, at: clock(0) }
 }
 
+test "movie night is as far into the week as was typed" {
+  day = each(1..=7)
+  hour = each(0..=24)
+  minute = each(0, 1, 59)
+  typed = "{weekdays[day - 1]} {hour}:{minute.zero_pad(2)}"
+  expect (parse_movie_night(typed) is none) == (hour == 24 and minute > 0)
+  night = parse_movie_night(typed) else return
+
+  start = at("2027-01-11 00:00") + 24h * (day - 1)
+  meant = start + 1h * hour + 1m * minute
+  expect night.next(Zone.new_utc(), start - 1s) == meant
+}
+
 test "what a form shows reads back the same" (weekday: calendar.Weekday?, hour: time.Hour) {
   night = MovieNight { weekday, at: clock(hour, 5) }
   hours = FreeHours { from: clock(hour, 5), until: clock(6) }
