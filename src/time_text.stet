@@ -22,7 +22,8 @@ pub fn parse_movie_night(text: Str) -> MovieNight? {
   (day, some(rest)) = text.trim().cut(' ') else return MovieNight { at: try parse_clock(text) }
   if day.size < 3 { return none }
   index = try weekdays.find_where(name => name.lower_ascii().starts_with(day.lower_ascii()))
-  MovieNight { weekday: index + 1, at: try parse_clock(rest) }
+  day_index = if is_end_of_day(rest) { (index + 1) % 7 } else { index }
+  MovieNight { weekday: day_index + 1, at: try parse_clock(rest) }
 }
 
 pub fn movie_night_text(night: MovieNight) -> Text {
@@ -33,9 +34,12 @@ pub fn movie_night_text(night: MovieNight) -> Text {
 fn parse_clock(text: Str) -> TimeOfDay? {
   (hours, some(minutes)) = text.trim().cut(':') else return none
   if minutes.size != 2 { return none }
-  if hours == "24" and minutes == "00" { return TimeOfDay.of(0, 0, 0) }
+  if is_end_of_day(text) { return TimeOfDay.of(0, 0, 0) }
   TimeOfDay.of(try hours.to_int(), try minutes.to_int(), 0)
 }
+
+// It's the same as 00:00 on the next day.
+fn is_end_of_day(text: Str) -> Bool { text.trim() == "24:00" }
 
 fn clock_text(at: TimeOfDay) -> Text { "{at.hour.zero_pad(2)}:{at.minute.zero_pad(2)}" }
 
