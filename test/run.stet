@@ -67,9 +67,20 @@ fn main() {
     board.wait_for("It's done. Restarts threw away 3 MB.")
   })
 
-  // It remembers, and still answers with far more downloads than a family has.
+  // It remembers, and a file that was only away for a while costs nothing.
+  io.save("in/maps.bin", List.filled(2_000_000, u8(0)))
   with_board((edit board) => {
     board.wait_for("7.9 MB of 9 GB")
+    board.press("aDad\tmaps.bin\t9 MB\r", "2 MB of 9 MB")
+    io.rename("in/maps.bin", "maps.bin")
+    board.wait_for("no file")
+    io.rename("maps.bin", "in/maps.bin")
+    board.wait_for("stopped")
+    board.wait_for("7.9 MB of 9 GB")
+  })
+
+  // It still answers with far more downloads than a family has.
+  with_board((edit board) => {
     for number in 1..=100 {
       io.save("in/{number}.iso", "", durable: false)
       board.press("aBen\t{number}.iso\t{number}0 MB\r", "Ben's {number}.iso, for movie night")
