@@ -4,8 +4,14 @@ import ./units { Amount, Capacity }
 // Downloaders write in bursts, so a look can find more than the line carried since the last one.
 const burst = 10s
 
-// `is_partial` means that the file still has a temporary name, such as film.mkv.part.
-pub data Sighting { size: Amount, inode: Int, is_partial: Bool = false }
+pub data Sighting {
+  size: Amount,
+  inode: Int,
+  // The file still has a temporary name, such as film.mkv.part.
+  is_partial: Bool = false,
+  // This is none if the disk doesn't say.
+  created: Moment? = none,
+}
 
 pub data Progress {
   looked_at: Moment,

@@ -81,3 +81,30 @@ test "the count matches what a downloader really fetched" (steps: List<Step>) {
 
   expect count == fetched
 }
+
+type Change = grows(Burst) | is_away | starts_again(Burst, keeps_inode: Bool)
+
+test "on a disk that dates its files, the count is exact however long the board is closed" (
+  changes: List<(Change, Bool)>,
+) {
+  var on_disk = Sighting { size: 0, inode: 0, created: start }, now = start
+  var progress = Progress.new(on_disk, now), fetched = 0, count = 0
+  for (change, was_closed) in changes {
+    now += if was_closed { 1h } else { 1s }
+    match change {
+      :grows(bytes) => {
+        on_disk.size += bytes
+        fetched += bytes
+      }
+      :is_away => {}
+      :starts_again(bytes, keeps_inode) => {
+        inode = on_disk.inode + if keeps_inode { 0 } else { 1 }
+        on_disk = Sighting { size: bytes, inode, created: now }
+        fetched += bytes
+      }
+    }
+
+    count += progress.update(if change is :is_away { none } else { on_disk }, now, 100)
+    expect count == fetched
+  }
+}
