@@ -1,5 +1,7 @@
-// Looks at the files in the downloads folder. It never opens or changes them.
+// Looks at the files in the downloads folder. It never reads or changes them.
 import io
+import system { FileTime }
+import unix { FileInfo }
 import ./progress { Sighting }
 import ./units
 
@@ -44,5 +46,16 @@ fn look_at(folder: Path, name: Str, is_partial: Bool) -> Finding {
   stat = found else return :missing
   if stat.kind is not :file { return :unreadable("it isn't an ordinary file") }
   size = units.Amount.of(stat.size) else return :unreadable("it's larger than 1,000 TB")
-  :found(Sighting { size, inode: stat.inode, is_partial }, stat.modified.moment())
+  sighting = Sighting { size, inode: stat.inode, is_partial, created: creation_time(path, stat) }
+  :found(sighting, stat.modified.moment())
+}
+
+// Only an open file has one. A file that can't be opened can still be measured, as on a disk that
+// keeps no such dates.
+fn creation_time(path: Path, seen: io.Stat) -> Moment? {
+  file = io.open(path) catch _ { return none }
+  opened = file.stat() catch _ { return none }
+  if not opened.is_same_file(seen) { return none }
+  :ok(identity) = FileInfo.id_of(file.handle) else return none
+  FileTime.from_nanos(try identity.created).moment()
 }

@@ -38,7 +38,7 @@ pub spec fn Progress.received(self) -> Int { @size() + @discarded }
 pub spec fn Progress.newly_fetched(self, found: Sighting?, now: Moment, capacity: Int) -> Int {
   file = found else return 0
   before = @last_seen else return file.size
-  is_changed = file.size < before.size or file.inode != before.inode or @is_missing
+  is_changed = file.size < before.size or @is_replaced_by(file)
   could_have_carried = capacity * (max((now - @looked_at).seconds(), 0) + 10)
 
   // A file that has started again counts in full, and any other only for what it has grown.
@@ -46,6 +46,17 @@ pub spec fn Progress.newly_fetched(self, found: Sighting?, now: Moment, capacity
     file.size
   } else {
     max(file.size - before.size, 0)
+  }
+}
+
+// It isn't the file that was last seen. Without dates, one that went missing is taken not to be.
+spec fn Progress.is_replaced_by(self, file: Sighting) -> Bool {
+  before = @last_seen else return false
+  if file.inode != before.inode { return true }
+  if file.created is some(made) and before.created is some(first) {
+    made > first
+  } else {
+    @is_missing
   }
 }
 
@@ -75,7 +86,7 @@ pub fn Progress.update(edit self, found: Sighting?, now: Moment, capacity: Capac
 
   // A file that has started again counts in full.
   claim if found is some(file) and old @last_seen is some(before) {
-    if (file.size < before.size or file.inode != before.inode or old @is_missing)
+    if (file.size < before.size or (old self).is_replaced_by(file))
         and could_be_fetched(file.size, now - old @looked_at, capacity) {
       result == file.size
     }
@@ -83,7 +94,7 @@ pub fn Progress.update(edit self, found: Sighting?, now: Moment, capacity: Capac
 
   // A file that has only grown counts once.
   claim if found is some(file) and old @last_seen is some(before) {
-    if file.size >= before.size and file.inode == before.inode and not old @is_missing {
+    if file.size >= before.size and not (old self).is_replaced_by(file) {
       result == file.size - before.size
     }
   }
@@ -93,7 +104,7 @@ pub fn Progress.update(edit self, found: Sighting?, now: Moment, capacity: Capac
   file = found else return 0
   before = replace(edit @last_seen, file) else return file.size
 
-  is_continued = not was_missing and file.inode == before.inode and file.size >= before.size
+  is_continued = file.is_still(before, was_missing) and file.size >= before.size
 
   // If the line can't have carried the whole file, then its beginning was kept, as when a
   // downloader drops a damaged tail and resumes, or a drive is plugged in again.
@@ -104,6 +115,15 @@ pub fn Progress.update(edit self, found: Sighting?, now: Moment, capacity: Capac
   if file.size != before.size or file.is_partial { @is_renamed = false }
   if is_continued and before.is_partial and not file.is_partial { @is_renamed = true }
   file.size - kept
+}
+
+// A new file often gets a deleted one's inode, and only its date tells them apart. Some systems
+// move that date back when a downloader gives the file the server's, so only a later one counts.
+fn Sighting.is_still(self, before: Sighting, was_missing: Bool) -> Bool {
+  @inode == before.inode and match (@created, before.created) {
+    (some(latest), some(first)) => latest <= first
+    else => not was_missing
+  }
 }
 
 // `elapsed` is negative if the computer's clock has been set back.

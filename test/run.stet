@@ -67,7 +67,7 @@ fn main() {
     board.wait_for("It's done. Restarts threw away 3 MB.")
   })
 
-  // It remembers, and a file that was only away for a while costs nothing.
+  // It remembers, and a file that was only away costs nothing. That needs a disk that dates files.
   io.save("in/maps.bin", List.filled(2_000_000, u8(0)))
   with_board((edit board) => {
     board.wait_for("7.9 MB of 9 GB")
