@@ -49,6 +49,14 @@ test "a file that stopped growing before the free hours gets none of them" {
   expect board.used == 1_990
 }
 
+test "a file that was begun after the free hours gets none of them" {
+  var board = board_at("2027-01-09 22:00")
+  file = Sighting { size: 990, inode: 2, created: at("2027-01-10 07:00") }
+  now = at("2027-01-10 08:00")
+  _ = board.observe(0, file, now, Zone.new_utc(), now)
+  expect board.used == 1_990
+}
+
 test "a file's date is ignored if it's in the past or the future" {
   var board = board_at("2027-01-09 12:00")
   board.see(500, "2027-01-09 12:01", modified: each("2020-01-01 03:00", "2099-01-01 03:00"))
