@@ -78,11 +78,13 @@ pub fn Board.observe(
   claim result == before.progress.newly_fetched(found, now, @settings.capacity)
   claim @downloads[index].progress.follows(before.progress, found, now, @settings.capacity)
   claim old @used <= @used <= old @used + result
-  claim if arrived_metered(days, before.progress.looked_at, modified, now) {
+  claim if arrived_metered(days, before.progress.looked_at, found?.created, modified, now) {
     @used == old @used + result
   }
 
-  claim if arrived_free(days, before.progress.looked_at, modified, now) { @used == old @used }
+  claim if arrived_free(days, before.progress.looked_at, found?.created, modified, now) {
+    @used == old @used
+  }
 
   // Nothing else changes.
   claim @settings == old @settings and @used_at == old @used_at
@@ -98,26 +100,45 @@ pub fn Board.observe(
   @count(index, found, now, span_of(@settings.calendar(local), since, until, now))
 }
 
-// Bytes arrive between the last look and the end of the second in which the file was last written.
-spec fn arrival(looked_at: Moment, modified: Moment, now: Moment) -> (Moment, Moment) {
+// Bytes arrive between the last look and the end of the second in which the file was last written,
+// and not before the file was created.
+spec fn arrival(
+  looked_at: Moment,
+  created: Moment?,
+  modified: Moment,
+  now: Moment,
+) -> (Moment, Moment) {
   last = if looked_at <= modified <= now { modified } else { now }
-  (min(looked_at, now), Moment.checked_from_seconds(last.seconds() + 1) else last)
+  first = if created is some(made) and looked_at <= made <= last {
+    made
+  } else {
+    min(looked_at, now)
+  }
+
+  (first, Moment.checked_from_seconds(last.seconds() + 1) else last)
 }
 
 // All of that time was in this month, and outside the free hours.
 pub spec fn arrived_metered(
   days: Calendar,
   looked_at: Moment,
+  created: Moment?,
   modified: Moment,
   now: Moment,
 ) -> Bool {
-  (start, end) = arrival(looked_at, modified, now)
+  (start, end) = arrival(looked_at, created, modified, now)
   start >= days.last_renewal(now) and days.is_never_free(start, end)
 }
 
 // As much of that time as was in this month was free.
-pub spec fn arrived_free(days: Calendar, looked_at: Moment, modified: Moment, now: Moment) -> Bool {
-  (start, end) = arrival(looked_at, modified, now)
+pub spec fn arrived_free(
+  days: Calendar,
+  looked_at: Moment,
+  created: Moment?,
+  modified: Moment,
+  now: Moment,
+) -> Bool {
+  (start, end) = arrival(looked_at, created, modified, now)
   days.is_always_free(max(start, days.last_renewal(now)), end)
 }
 

@@ -61,7 +61,16 @@ spec fn least_charge(
   now: Moment,
 ) -> Int {
   :found(sighting, modified) = finding else return 0
-  if not board.arrived_metered(settings.calendar(local), file.looked_at, modified, now) { return 0 }
+  if not board.arrived_metered(
+    settings.calendar(local),
+    file.looked_at,
+    sighting.created,
+    modified,
+    now,
+  ) {
+    return 0
+  }
+
   file.newly_fetched(sighting, now, settings.capacity)
 }
 
@@ -74,6 +83,9 @@ spec fn most_charge(
   now: Moment,
 ) -> Int {
   :found(sighting, modified) = finding else return 0
-  if board.arrived_free(settings.calendar(local), file.looked_at, modified, now) { return 0 }
+  if board.arrived_free(settings.calendar(local), file.looked_at, sighting.created, modified, now) {
+    return 0
+  }
+
   file.newly_fetched(sighting, now, settings.capacity)
 }
