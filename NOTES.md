@@ -28,7 +28,7 @@
 - What a file holds when it's listed isn't counted. Dropping a download refunds nothing.
 - A file has restarted if it shrinks or is replaced, and the line could have carried its new size in the time since the last look plus 10 seconds. If it couldn't have, the beginning was kept, and only what grows from there counts.
 - A file that was only away, as on an unplugged drive, isn't replaced. Telling that takes the date on which it was created. Where the disk keeps none, or the board may not open the file, one that comes back is taken to be new.
-- What arrived while the board was closed is spread evenly from the last look to the file's last write, to split it between free and metered hours. A restart in that time is missed if the same file was emptied and has grown back to its old size, or if it was replaced and there's no date to show it.
+- What arrived while the board was closed is spread evenly from the last look to the file's last write, to split it between free and metered hours. A file that was created in that time starts then, unless it filled faster than the line, as a copy does. A restart in that time is missed if the same file was emptied and has grown back to its old size, or if it was replaced and there's no date to show it.
 - The allowance renews at local midnight, on the month's last day if it's too short for the renewal day.
 - It renews once for each month, so setting the clock back and putting it right loses no usage. If the clock was ahead by mistake, the count starts again early, and doesn't renew until that date has passed or the usage is typed in.
 - A GB is 1,000 MB. "mb/s" is refused, since it could mean bits or bytes. Sizes stop at 1,000 TB.

@@ -75,16 +75,12 @@ pub fn Board.observe(
 
   spec before = (old @downloads)[index]
   spec days = (old @settings).calendar(local)
+  spec arrived = arrival(before.progress, found, modified, now, old @settings.capacity)
   claim result == before.progress.newly_fetched(found, now, @settings.capacity)
   claim @downloads[index].progress.follows(before.progress, found, now, @settings.capacity)
   claim old @used <= @used <= old @used + result
-  claim if arrived_metered(days, before.progress.looked_at, found?.created, modified, now) {
-    @used == old @used + result
-  }
-
-  claim if arrived_free(days, before.progress.looked_at, found?.created, modified, now) {
-    @used == old @used
-  }
+  claim if arrived_metered(days, arrived, now) { @used == old @used + result }
+  claim if arrived_free(days, arrived, now) { @used == old @used }
 
   // Nothing else changes.
   claim @settings == old @settings and @used_at == old @used_at
@@ -93,52 +89,41 @@ pub fn Board.observe(
     progress: @downloads[index].progress,
   })
 
-  since = min(@downloads[index].progress.looked_at, now)
+  looked_at = min(@downloads[index].progress.looked_at, now)
 
   // Some downloaders give a file the server's date, which says nothing about when it arrived.
-  until = if since <= modified <= now { modified } else { now }
-  @count(index, found, now, span_of(@settings.calendar(local), since, until, now))
+  until = if looked_at <= modified <= now { modified } else { now }
+  begun = found.map(file => file.begun_between(looked_at, until, @settings.capacity)) else looked_at
+  @count(index, found, now, span_of(@settings.calendar(local), begun, until, now))
 }
 
-// Bytes arrive between the last look and the end of the second in which the file was last written,
-// and not before the file was created.
-spec fn arrival(
-  looked_at: Moment,
-  created: Moment?,
+// Bytes arrive between the last look and the end of the second in which the file was last written.
+// They don't arrive before it was created, unless it filled faster than the line, as a copy does.
+pub spec fn arrival(
+  before: Progress,
+  found: Sighting?,
   modified: Moment,
   now: Moment,
+  capacity: Int,
 ) -> (Moment, Moment) {
-  last = if looked_at <= modified <= now { modified } else { now }
-  first = if created is some(made) and looked_at <= made <= last {
-    made
-  } else {
-    min(looked_at, now)
+  last = if before.looked_at <= modified <= now { modified } else { now }
+  end = Moment.checked_from_seconds(last.seconds() + 1) else last
+  if found is some(file) and file.created is some(made) and before.looked_at <= made <= last {
+    if file.size <= capacity * ((last - made).seconds() + 10) { return (made, end) }
   }
 
-  (first, Moment.checked_from_seconds(last.seconds() + 1) else last)
+  (min(before.looked_at, now), end)
 }
 
 // All of that time was in this month, and outside the free hours.
-pub spec fn arrived_metered(
-  days: Calendar,
-  looked_at: Moment,
-  created: Moment?,
-  modified: Moment,
-  now: Moment,
-) -> Bool {
-  (start, end) = arrival(looked_at, created, modified, now)
+pub spec fn arrived_metered(days: Calendar, arrived: (Moment, Moment), now: Moment) -> Bool {
+  (start, end) = arrived
   start >= days.last_renewal(now) and days.is_never_free(start, end)
 }
 
 // As much of that time as was in this month was free.
-pub spec fn arrived_free(
-  days: Calendar,
-  looked_at: Moment,
-  created: Moment?,
-  modified: Moment,
-  now: Moment,
-) -> Bool {
-  (start, end) = arrival(looked_at, created, modified, now)
+pub spec fn arrived_free(days: Calendar, arrived: (Moment, Moment), now: Moment) -> Bool {
+  (start, end) = arrived
   days.is_always_free(max(start, days.last_renewal(now)), end)
 }
 

@@ -57,6 +57,14 @@ test "a file that was begun after the free hours gets none of them" {
   expect board.used == 1_990
 }
 
+test "a file that was copied into place in the free hours didn't all arrive then" {
+  var board = board_at("2027-01-09 22:00")
+  copied = at("2027-01-10 02:00")
+  file = Sighting { size: 90_000, inode: 2, created: copied }
+  _ = board.observe(0, file, copied, Zone.new_utc(), at("2027-01-10 08:00"))
+  expect board.used == 1_000 + 44_997  // Two hours, out of four hours and a second.
+}
+
 test "a file's date is ignored if it's in the past or the future" {
   var board = board_at("2027-01-09 12:00")
   board.see(500, "2027-01-09 12:01", modified: each("2020-01-01 03:00", "2099-01-01 03:00"))

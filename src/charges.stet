@@ -61,16 +61,8 @@ spec fn least_charge(
   now: Moment,
 ) -> Int {
   :found(sighting, modified) = finding else return 0
-  if not board.arrived_metered(
-    settings.calendar(local),
-    file.looked_at,
-    sighting.created,
-    modified,
-    now,
-  ) {
-    return 0
-  }
-
+  arrived = board.arrival(file, sighting, modified, now, settings.capacity)
+  if not board.arrived_metered(settings.calendar(local), arrived, now) { return 0 }
   file.newly_fetched(sighting, now, settings.capacity)
 }
 
@@ -83,9 +75,7 @@ spec fn most_charge(
   now: Moment,
 ) -> Int {
   :found(sighting, modified) = finding else return 0
-  if board.arrived_free(settings.calendar(local), file.looked_at, sighting.created, modified, now) {
-    return 0
-  }
-
+  arrived = board.arrival(file, sighting, modified, now, settings.capacity)
+  if board.arrived_free(settings.calendar(local), arrived, now) { return 0 }
   file.newly_fetched(sighting, now, settings.capacity)
 }

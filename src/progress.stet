@@ -126,6 +126,17 @@ fn Sighting.is_still(self, before: Sighting, was_missing: Bool) -> Bool {
   }
 }
 
+// Returns when the bytes that arrived between the two times began to. A file that filled faster
+// than the line is a copy of what had arrived before, so its date says nothing about that.
+pub fn Sighting.begun_between(self, since: Moment, until: Moment, capacity: Capacity) -> Moment {
+  made = @created else return since
+  if since <= made <= until and could_be_fetched(@size, until - made, capacity) {
+    made
+  } else {
+    since
+  }
+}
+
 // `elapsed` is negative if the computer's clock has been set back.
 fn could_be_fetched(bytes: Amount, elapsed: Duration, capacity: Capacity) -> Bool {
   claim result == (bytes <= capacity * (max(elapsed.seconds(), 0) + 10))
