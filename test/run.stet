@@ -79,6 +79,16 @@ fn main() {
     board.wait_for("7.9 MB of 9 GB")
   })
 
+  // A browser leaves its file behind, and another downloader starts again under the final name.
+  io.save("in/atlas.bin.part", List.filled(1_000_000, u8(0)))
+  if tasks.sleep(11s) is not :woke { panic("it was stopped") }
+  with_board((edit board) => {
+    board.press("aDad\tatlas.bin\t8 MB\r", "1 MB of 8 MB")
+    io.save("in/atlas.bin", List.filled(3_000_000, u8(0)))
+    board.wait_for("3 MB of 8 MB")
+    board.wait_for("10.9 MB of 9 GB")
+  })
+
   // It still answers with far more downloads than a family has.
   with_board((edit board) => {
     for number in 1..=100 {
