@@ -31,13 +31,19 @@ pub fn final_name(file: Str) -> Str {
 // also finds a file that's renamed in the middle of the look.
 pub fn look(folder: Path, file: Str) -> Finding {
   name = file.cut_last('/').1 else file
+  var findings = List<Finding>()
   for ending in partial_endings {
     if name.size + ending.size > longest_name { continue }
-    finding = look_at(folder, "{file}{ending}", is_partial: true)
-    if finding is not :missing { return finding }
+    findings.push(look_at(folder, "{file}{ending}", is_partial: true))
   }
 
-  look_at(folder, file, is_partial: false)
+  findings.push(look_at(folder, file, is_partial: false))
+  choose(findings)
+}
+
+// Picks the download from what's under each of its names.
+fn choose(findings: [Finding]) -> Finding {
+  findings.first_where(finding => finding is not :missing) else :missing
 }
 
 fn look_at(folder: Path, name: Str, is_partial: Bool) -> Finding {

@@ -31,3 +31,22 @@ test "a file with the longest name is found, though a temporary name would be to
 test "a temporary name is listed as the final one" {
   expect final_name("film.mkv.part") == "film.mkv" and final_name("film.mkv") == "film.mkv"
 }
+
+// Each attempt uses one of the four names, and leaves its file behind.
+type Name = Int where 0 <= it <= 3
+data Attempt { name: Name, has_server_date: Bool, keeps_empty_final: Bool }
+
+test "whatever earlier attempts left behind, the latest is the download" (attempts: List<Attempt>) {
+  var findings = List.filled(4, Finding.missing), now = Moment.epoch() + 1h
+  for number, attempt in attempts {
+    now += 1h
+    file = Sighting { size: 5, inode: number, is_partial: attempt.name < 3, created: now }
+    latest = Finding.found(file, if attempt.has_server_date { Moment.epoch() } else { now + 5m })
+    if attempt.keeps_empty_final {
+      findings[3] = :found(Sighting { size: 0, inode: -1, created: now + 1m }, now + 1m)
+    }
+
+    findings[attempt.name] = latest
+    expect choose(findings) == latest
+  }
+}
