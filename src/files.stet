@@ -11,6 +11,9 @@ const partial_endings = [".part", ".crdownload", ".partial"]
 // No file can have a longer name, and asking about one is an error.
 const longest_name = 255
 
+// A file that appears sooner than this after another's last write is a copy of it, not a new start.
+const abandoned_after = 10s
+
 pub type Finding = found(Sighting, modified: Moment) | missing | unreadable(Text)
 
 // The sizes may differ, since the file can grow between the two looks.
@@ -43,7 +46,17 @@ pub fn look(folder: Path, file: Str) -> Finding {
 
 // Picks the download from what's under each of its names.
 fn choose(findings: [Finding]) -> Finding {
-  findings.first_where(finding => finding is not :missing) else :missing
+  findings.first_where(finding => {
+    finding is not :missing and not findings.any(other => has_taken_over(other, finding))
+  }) else :missing
+}
+
+// One file was begun after the other had stopped. Going by the last write alone would swap back and
+// forth between two that are both growing, and each swap would count as a restart.
+fn has_taken_over(later: Finding, earlier: Finding) -> Bool {
+  :found(Sighting { size, created: some(begun), .. }, _) = later else return false
+  :found(Sighting { created: some(made), .. }, modified) = earlier else return false
+  size > 0 and begun > max(made, modified) + abandoned_after
 }
 
 fn look_at(folder: Path, name: Str, is_partial: Bool) -> Finding {

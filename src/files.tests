@@ -50,3 +50,11 @@ test "whatever earlier attempts left behind, the latest is the download" (attemp
     expect choose(findings) == latest
   }
 }
+
+test "a temporary file isn't given up while it grows, or while it's copied to its final name" {
+  start = Moment.epoch()
+  file = Sighting { size: 5, inode: 1, is_partial: true, created: start }
+  partial = Finding.found(file, start + each(59s, 70s))
+  final = Finding.found(Sighting { size: 9, inode: 2, created: start + 60s }, start + 90s)
+  expect choose([partial, final]) == partial
+}
