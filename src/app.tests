@@ -93,6 +93,25 @@ test "a file can't be listed again by a link, or by another spelling that the di
   expect app.board.downloads.size == 3
 }
 
+test "a file that was listed under two names before it appeared is counted once" {
+  var world = World.new(), app = world.open()
+  for name in ["maps.bin", "MAPS.bin"] {
+    app.add(Listing { owner: "Dad", file: name, expected: 1 * gb }, world.now, _ => :missing)
+  }
+
+  world.sizes["maps.bin"] = 5 * mb
+  app.measure(world.now + 1s, file => world.look(file.lower_ascii()))
+  expect app.board.used == 100 * gb + 5 * mb
+  expect app.watches[4].problem == "it's already there as Dad's"
+
+  // Either of them can be dropped, and the other carries on from there.
+  app.select(each(3, 4))
+  app.remove_selected(world.now + 1s)
+  world.sizes["maps.bin"] = 7 * mb
+  app.measure(world.now + 2s, file => world.look(file.lower_ascii()))
+  expect app.board.used == 100 * gb + 7 * mb and app.watches[3].problem is none
+}
+
 test "a new file can be listed though it has the inode of one that was deleted" {
   var world = World.new(), app = world.open()
   new = Listing { owner: "Dad", file: "maps.bin", expected: 1 * gb }
