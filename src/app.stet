@@ -75,6 +75,7 @@ pub fn App.measure(edit self, now: Moment, look: fn(Str) -> Finding) {
 // There's a Finding for each download.
 fn App.count(edit self, findings: [Finding], now: Moment) {
   require findings.size == @board.downloads.size
+  proved require are_different_files(findings)
 
   claim has_counted(old @board, @board, findings, @zone, now)
   claim @watches.size == old @watches.size and @selected == old @selected

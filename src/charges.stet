@@ -9,7 +9,15 @@ spec fn has_counted(
   now: Moment,
 ) -> Bool {
   findings.size == before.downloads.size
+    and are_different_files(findings)
     and has_counted_first(findings.size, before, after, findings, local, now)
+}
+
+// No file is charged for under two names.
+spec fn are_different_files(findings: [Finding]) -> Bool {
+  every later in 0..findings.size {
+    every earlier in 0..later { not files.is_same_file(findings[earlier], findings[later]) }
+  }
 }
 
 // The first `count` downloads have each been counted once, and the rest haven't been touched.
