@@ -25,7 +25,7 @@
 - One that keeps growing past its expected size is "over size", and is left out of the forecast until its size is edited.
 
 **Counting**
-- A file can be listed only once, even under another name. A second name is noticed only if the file is there when it's listed.
+- A file can be listed only once, even under another name. If two names that were listed turn out to be one file, only the first is measured and counted, and the other says so.
 - What a file holds when it's listed isn't counted. Dropping a download refunds nothing.
 - A file has restarted if it shrinks or is replaced, and the line could have carried its new size in the time since the last look plus 10 seconds. If it couldn't have, the beginning was kept, and only what grows from there counts.
 - A file that was only away, as on an unplugged drive, isn't replaced. Telling that takes the date on which it was created. Where the disk keeps none, or the board may not open the file, one that comes back is taken to be new.

@@ -67,7 +67,7 @@ pub fn App.new(take state: Board, take local: Zone, now: Moment, look: fn(Str) -
 pub fn App.measure(edit self, now: Moment, look: fn(Str) -> Finding) {
   claim any findings: List<Finding> { has_counted(old @board, @board, findings, @zone, now) }
 
-  findings = @board.downloads.map(download => look(download.listing.file))
+  findings = files.look_at_all(@board.downloads.size, i => look(@board.downloads[i].listing.file))
   @count(findings, now)
   @predict(now)
 }
@@ -75,7 +75,7 @@ pub fn App.measure(edit self, now: Moment, look: fn(Str) -> Finding) {
 // There's a Finding for each download.
 fn App.count(edit self, findings: [Finding], now: Moment) {
   require findings.size == @board.downloads.size
-  proved require are_different_files(findings)
+  proved require files.are_different_files(findings)
 
   claim has_counted(old @board, @board, findings, @zone, now)
   claim @watches.size == old @watches.size and @selected == old @selected
@@ -94,6 +94,13 @@ fn App.count(edit self, findings: [Finding], now: Moment) {
         // The file may well be unchanged, so this mustn't look like a restart.
         @watches[index].meter = Meter.new()
         @watches[index].problem = reason
+        continue
+      }
+      :repeated(file, first) => {
+        // It keeps up with the file, so that nothing is counted again if the other is dropped.
+        @board.downloads[index].progress = Progress.new(file, now)
+        @watches[index].meter = Meter.new()
+        @watches[index].problem = @already_listed(first)
         continue
       }
     }
@@ -187,17 +194,21 @@ pub fn App.remove_selected(edit self, now: Moment) {
 // on a disk that ignores case. Inodes are reused, so the other files are looked at afresh.
 fn App.first_look(self, file: Str, now: Moment, look: fn(Str) -> Finding) -> Progress {
   finding = look(file)
-  for other in @board.downloads {
+  for index, other in @board.downloads {
     if other.listing.file == file or files.is_same_file(finding, look(other.listing.file)) {
-      fail Unlistable { reason: "it's already there as {other.listing.owner}'s" }
+      fail Unlistable { reason: @already_listed(index) }
     }
   }
 
   match finding {
-    :found(sighting, _) => Progress.new(sighting, now)
+    :found(sighting, _) | :repeated(sighting, _) => Progress.new(sighting, now)
     :missing => Progress.new(none, now)
     :unreadable(reason) => fail Unlistable { reason }
   }
+}
+
+fn App.already_listed(self, index: Size) -> Text {
+  "it's already there as {@board.downloads[index].listing.owner}'s"
 }
 
 // Names a download, as in "Ann's film.mkv".

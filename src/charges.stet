@@ -9,15 +9,8 @@ spec fn has_counted(
   now: Moment,
 ) -> Bool {
   findings.size == before.downloads.size
-    and are_different_files(findings)
+    and files.are_different_files(findings)
     and has_counted_first(findings.size, before, after, findings, local, now)
-}
-
-// No file is charged for under two names.
-spec fn are_different_files(findings: [Finding]) -> Bool {
-  every later in 0..findings.size {
-    every earlier in 0..later { not files.is_same_file(findings[earlier], findings[later]) }
-  }
 }
 
 // The first `count` downloads have each been counted once, and the rest haven't been touched.
@@ -57,6 +50,7 @@ spec fn has_seen(
     :found(file, _) => after.progress.follows(before.progress, file, now, settings.capacity)
     :missing => after.progress.follows(before.progress, none, now, settings.capacity)
     :unreadable(_) => after.progress == before.progress
+    :repeated(file, _) => after.progress == Progress.new(file, now)
   }
 }
 

@@ -14,11 +14,41 @@ const longest_name = 255
 // A file that appears sooner than this after another's last write is a copy of it, not a new start.
 const abandoned_after = 10s
 
-pub type Finding = found(Sighting, modified: Moment) | missing | unreadable(Text)
+pub type Finding =
+  | found(Sighting, modified: Moment)
+  | missing
+  | unreadable(Text)
+  // An earlier download in the list, at `first`, is the same file under another name.
+  | repeated(Sighting, first: Size)
 
 // The sizes may differ, since the file can grow between the two looks.
 pub fn is_same_file(first: Finding, second: Finding) -> Bool {
   first is :found(one, _) and second is :found(other, _) and one.inode == other.inode
+}
+
+// Looks at each download in turn.
+pub fn look_at_all(count: Size, look_at_one: fn(Size) -> Finding) -> List<Finding> {
+  claim result.size == count and are_different_files(result)
+
+  var findings = List<Finding>()
+  for index in 0..count {
+    finding = look_at_one(index)
+    if finding is :found(file, _)
+        and findings.find_where(earlier => is_same_file(earlier, finding)) is some(first) {
+      findings.push(:repeated(file, first))
+    } else {
+      findings.push(finding)
+    }
+  }
+
+  findings
+}
+
+// No file is found under two names.
+pub spec fn are_different_files(findings: [Finding]) -> Bool {
+  every later in 0..findings.size {
+    every earlier in 0..later { not is_same_file(findings[earlier], findings[later]) }
+  }
 }
 
 // Returns the name that the file will have when it's complete.
