@@ -3,6 +3,7 @@ import time
 import ./calendar { MovieNight }
 import ./helpers { at, clock }
 import ./household { World, gb, mb }
+import ./progress { Sighting }
 
 test "finishing times come from the measured speeds" {
   var world = World.new(), app = world.open()
@@ -116,6 +117,17 @@ test "a new file can be listed though it has the inode of one that was deleted" 
   var world = World.new(), app = world.open()
   new = Listing { owner: "Dad", file: "maps.bin", expected: 1 * gb }
   app.add(new, world.now, file => if file == new.file { world.look("game.iso") } else { :missing })
+  expect app.board.downloads.size == 4
+}
+
+test "files on two drives aren't taken for one because they have the same inode" {
+  var world = World.new(), app = world.open()
+  new = Listing { owner: "Dad", file: "drive/maps.bin", expected: 1 * gb }
+  app.add(new, world.now, file => {
+    created = world.now - if file == new.file { 1h } else { 2h }
+    :found(Sighting { size: 0, inode: 12, created }, world.now)
+  })
+
   expect app.board.downloads.size == 4
 }
 
