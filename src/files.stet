@@ -21,9 +21,13 @@ pub type Finding =
   // An earlier download in the list, at `first`, is the same file under another name.
   | repeated(Sighting, first: Size)
 
-// The sizes may differ, since the file can grow between the two looks.
+// The sizes may differ, since the file can grow between the two looks. The inode alone won't do,
+// since each drive numbers its own.
 pub fn is_same_file(first: Finding, second: Finding) -> Bool {
-  first is :found(one, _) and second is :found(other, _) and one.inode == other.inode
+  first is :found(one, _)
+    and second is :found(other, _)
+    and one.inode == other.inode
+    and one.created == other.created
 }
 
 // Looks at each download in turn.
