@@ -173,6 +173,13 @@ test "a download that has stopped is previewed as if it started now" {
     .ends_with("Ready by 18:41, within the allowance, if you: • start it now")
 }
 
+test "once a plan's pause has been made, the promise says that it depends on it" {
+  var family = downloading([8, 0, 1])
+  expect panel(family.press()).ends_with(
+    "Ready by 18:40, within the allowance, with no pauses. That's if no more of Ben's game.iso is fetched."
+  )
+}
+
 test "a finished download needs no advice, and a restart is mentioned" {
   var family = downloading([4, 4, 1])
   expect panel(family.press("e\t\t{clear}20 MB\r")) == "20 MB of 20 MB. It's done."
