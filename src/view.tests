@@ -180,6 +180,24 @@ test "once a plan's pause has been made, the promise says that it depends on it"
   )
 }
 
+test "a promise either allows for an unfinished download or names it" {
+  state = each("running", "stopped", "no file", "over size", "done")
+  var family = downloading(if state is "running" | "over size" { [4, 4, 1] } else { [8, 0, 1] })
+  if state == "no file" {
+    _ = family.press("{down}e\t{clear}later/game.iso\r{home}")
+  } else if state == "over size" {
+    _ = family.press("{down}e\t\t{clear}1 MB\r{home}")
+  } else if state == "done" {
+    family.world.sizes["other.iso"] = 60 * gb
+    _ = family.press("{down}e\t{clear}other.iso\r{home}")
+  }
+
+  shown = family.press(each("", "{down}{down} {home}"))
+  expect row(shown, "Ben").contains(if state == "running" { "full line" } else { state })
+  expect panel(shown).contains("Ready by")
+  expect panel(shown).contains("no more of Ben's") == (state is not "running" | "done")
+}
+
 test "a finished download needs no advice, and a restart is mentioned" {
   var family = downloading([4, 4, 1])
   expect panel(family.press("e\t\t{clear}20 MB\r")) == "20 MB of 20 MB. It's done."
