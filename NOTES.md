@@ -19,7 +19,7 @@
 - The line is full from 90% of its speed, and the forecast then shares out what it's measured to carry.
 - A download is at its limit from 90% of the listed one. It has a slow source if the line isn't full, or if it gets under three quarters of the fastest download's speed. A slow source that happens to match an even share can't be seen, so list its limit.
 - Such a download is forecast at its measured speed, but at no more than its listed limit or its share with nothing paused.
-- A download that's stopped or has no file gets no finishing time and takes none of the line. Selecting it previews starting it now.
+- A download that's stopped or has no file gets no finishing time and takes none of the line. Selecting it previews starting it now. A preview names each unfinished download that it leaves out.
 - A file is also found under its name with .part, .crdownload or .partial added. It's done when it loses that ending or reaches its expected size, and stays done if it's moved away.
 - If it's there under two of those names, the temporary one counts, unless the other has bytes and was created over 10 seconds after it was last written. An old one that's left behind is found again if the new one is moved away, and counts as a restart.
 - One that keeps growing past its expected size is "over size", and is left out of the forecast until its size is edited.

@@ -62,10 +62,11 @@ fn speed_lines(state: App) -> List<Run> {
 fn preview_lines(state: App) -> List<Run> {
   match state.preview {
     :nothing => []
-    :tried(played, _) => tried_lines(state, played)
+    :tried(played, _) =>
+      tried_lines(state, played) + left_out(state, i => state.watches[i].is_tried_paused)
     :planned(played, pauses) => {
       ready = played.finishes[state.selected] else panic("a plan gets its download ready")
-      plan_lines(state, ready, pauses)
+      plan_lines(state, ready, pauses) + left_out(state, i => i == state.selected)
     }
     :too_slow(soonest) => {
       at = soonest.map(time => "until {state.when(time)}") else "over a year"
@@ -146,15 +147,26 @@ fn tried_finish(state: App, played: Forecast) -> Run {
   }
 }
 
+// The forecast gives nothing to a download that's stopped, missing or over its size, so a promise
+// depends on that. It may have been stopped only because a plan asked for it.
+fn left_out(state: App, is_mentioned: fn(Size) -> Bool) -> List<Run> {
+  statuses = state.outlook.diagnosis.statuses
+  names = titles(state, rest: "others", i => {
+    not statuses[i].is_running and statuses[i] is not :finished and not is_mentioned(i)
+  }) else return []
+
+  [Run { text: "That's if no more of {names} is fetched." }]
+}
+
 // Lists the downloads that match, or returns none if there aren't any.
-fn titles(state: App, matches: fn(Size) -> Bool) -> Text? {
+fn titles(state: App, rest: Str = "more with this mark", matches: fn(Size) -> Bool) -> Text? {
   var names = List<Text>()
   for i in 0..state.watches.size {
     if matches(i) { names.push(state.title(i)) }
   }
 
   if names.size > most_names {
-    return "{names[..most_names - 1].join(", ")} and {names.size - most_names + 1} more with this mark"
+    return "{names[..most_names - 1].join(", ")} and {names.size - most_names + 1} {rest}"
   }
 
   last = try names.pop()

@@ -169,8 +169,10 @@ test "a pause that only saves this month's data ends at the renewal" {
 
 test "a download that has stopped is previewed as if it started now" {
   var family = downloading([0, 0, 1])
-  expect panel(family.press())
-    .ends_with("Ready by 18:41, within the allowance, if you: • start it now")
+  expect panel(family.press()).ends_with(
+    "Ready by 18:41, within the allowance, if you: • start it now "
+      + "That's if no more of Ben's game.iso is fetched."
+  )
 }
 
 test "once a plan's pause has been made, the promise says that it depends on it" {
