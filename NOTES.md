@@ -1,9 +1,14 @@
 # Notes
 
 ## Open questions
-- **What happens when the allowance runs out?** The spec doesn't say. The board assumes that the line stops until the next free hours or the renewal. A provider that slows the line or charges extra would finish sooner than predicted.
-- **How long must a plan keep "without exhausting the data allowance"?** The board takes the safer reading: until the first renewal after movie night, and counting what the other downloads fetch once they resume.
+- **What happens when the allowance runs out?** The spec doesn't say. The board assumes that the line stops until the next free hours or the renewal. A provider that slows the line or charges extra would finish sooner than predicted. While it's used up, measured speeds are ignored too, so a download that's still moving at 1 MB/s is forecast at the whole line's speed for the free hours. That's right if the provider is slowing it, and far too hopeful if its source is.
+- **How long must a plan keep "without exhausting the data allowance"?** The board takes the safer reading: until the first renewal after movie night, and counting what the other downloads fetch once they resume. But once someone really pauses one, it's "stopped", and the preview only says that it leaves it out. Should it take stopped downloads to resume?
 - **Does the board pause anything itself?** No. The spec says "previews", so it only looks at the files, and people pause their own downloads.
+- **Should a download at its limit keep a speed that's above an even share?** Today it doesn't, so that no pause seems to speed it up. One that's measured at its limit of 5 MB/s, beside another at 4, is forecast at 4.5 to the end, and can be told that nothing gets it there in time when it would make it. The alternative is to give it its measured speed, and share out the rest.
+- **Is a large file that suddenly replaces a download a new fetch?** Today it isn't, since it may be a copy. So a restart that's fetched under another name and then moved into place is counted only for what it has beyond the old size. The alternative would also charge for copies and conversions.
+- **Should a file that's full size from the start be "done"?** Today it is, though a torrent may have only begun. The alternative is to measure the disk space that it takes, which works for some downloaders and disks.
+- **Is 15 seconds long enough to measure a speed?** A downloader that writes 16 MB every 20 seconds swings between "stopped" and five times its real speed. A longer average would be slower to notice a pause.
+- **Should the board ask before it believes a clock that jumps ahead?** Today a jump past the renewal clears the month's usage, which then has to be typed in.
 
 ## Rules that must always hold
 1. The predicted speeds never add up to more than our connection can carry.

@@ -35,10 +35,12 @@ The first folder is where the downloads arrive, and the second is where the boar
 
 A green time is before movie night. In the preview, `‖` marks a pause that frees the line, and `$` one that saves data.
 
-The board sees only the listed files' sizes. Streaming looks like a slow source and isn't counted, so correct the usage from your provider's meter now and then. A downloader that makes its file full size at the start can't be measured.
+The board sees only the listed files' sizes. Streaming looks like a slow source and isn't counted, so correct the usage from your provider's meter now and then. A downloader that makes its file full size at the start can't be measured, and is shown as done.
 
 ## What's proved
 The proofs are about the board's forecast, given what it believes each source can supply, and the dates of the free hours, the renewals and movie night. They cover the year ahead and the calls that return, and end at the values that the screen is drawn from.
+
+That belief can be wrong. A download that's "at its limit" or has a "slow source" is believed to manage no more than an even share of the line, even if it's measured above that. One that's stopped or over its size is believed to fetch nothing.
 
 **Speeds and times**
 - At no moment do the speeds in the forecast, or in any preview, add up to more than the line's capacity.
@@ -46,20 +48,21 @@ The proofs are about the board's forecast, given what it believes each source ca
 - So a download that's shown as "at its limit" or "slow source" is forecast to finish just when its source can have sent it, unless the allowance runs out first. No preview gives it more speed than its source's, and none finishes it sooner unless the allowance would have run out first. No plan has others pause to free the line for it.
 
 **The allowance**
-- A look at a file counts exactly the bytes that NOTES.md says, so all of them again after a restart. Those of all the files are charged in full if they arrived in this month's metered hours, not at all if they arrived in the free hours, and never more than once. That holds on opening a saved board too.
+- A look at a file counts exactly the bytes that NOTES.md says, so all of them again after a restart that the board can see. Those of all the files are charged in full if they arrived in this month's metered hours, not at all if they arrived in the free hours, and never more than once. That holds on opening a saved board too.
 - Only a renewal or a typed figure lowers the month's usage. Adding, editing or dropping a download, trying pauses and changing the settings otherwise leave it alone.
 - The forecast starts from the board's own usage and sizes, and never fetches more in metered hours than a month allows. It leaves some of the allowance in every metered period that ends before the time it gives for running out. If it gives one, that period does leave less than the line carries in a second.
 
 **Plans**
 - The search tries each plan on a forecast of the time up to the first renewal after movie night, and offers only one that passed. It's proved that in the year's forecast that's then shown, the speeds bring the whole download by movie night, and don't use the allowance up before that renewal.
-- With any one of a plan's pauses lifted, or ended at an earlier renewal, it would fail that trial.
+- With any one of a plan's pauses lifted, or cut short at the next renewal, it would fail that trial.
 - "No pause gets it there in time" is said only if its source, or the whole line, couldn't carry it by then.
-- After every key and every look, these hold for the current list and selection.
+- After every key and every look, a plan that's shown keeps its promise for the current list and selection.
 
 ## What's only tested
 - That a paused download stands still, the exact finishing times of downloads that speed up after one another, and the exact second at which the allowance runs out. A model that goes a second at a time checks those.
-- That a plan is found when a simple one exists, so "no pauses were found" can be wrong.
+- That a plan is found when a simple one exists, so "no pauses were found" can be wrong. The search gives each download at most one pause of each kind, starting now.
+- That the screen's plan has no needless pause, and its "no pause gets it there" is still true, after later keys and looks.
 - The dates of the free hours, the renewals and movie night, against the clock on the wall. So is the split of bytes that arrived partly in the free hours or partly last month.
-- Finding the files and their sizes, measuring speeds, and judging what holds a download back.
+- Finding the files, their sizes and their dates, choosing between a file's names, measuring speeds, and judging what holds a download back.
 - The forms, and the screen's words and chart.
 - Saving, on a simulated machine with kills, power cuts and disk faults, also in the middle of a save, and with two copies at once. All that's proved there is that a changed list, setting or count is never taken to be saved already.
