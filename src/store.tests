@@ -179,9 +179,12 @@ test "a failure in the middle of a save loses nothing and counts nothing twice" 
     film_has(20)
     expect shows(first, "120 kB of 900 kB")
 
+    wait(6s)
+    expect not (scenarios.read_file("board/board.json") else "").contains("120000")
+
     // This has a regular save, and the one on leaving.
     simulate(() => {
-      wait(11s)
+      wait(5s)
       first.type_text("q")
       _ = first.wait_for_exit(5s)
     })
