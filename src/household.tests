@@ -27,11 +27,24 @@ pub fn listings() -> List<Listing> {
   ]
 }
 
-// The clock, and the size of each file on the disk.
-pub data World { now: Moment, sizes: Map<Text, Int> }
+// A line of 10 MB/s with no free hours.
+pub fn plain_settings() -> Settings {
+  Settings { ..settings(), capacity: 10 * mb, free_hours: none }
+}
 
-pub fn World.new() -> World {
-  World { now: at("2027-01-09 17:00"), sizes: Map.of(listings(), listing => (listing.file, 0)) }
+// The clock, what's listed, and the size of each file on the disk.
+pub data World { now: Moment, settings: Settings, listings: List<Listing>, sizes: Map<Text, Int> }
+
+pub fn World.new() -> World { World.of(at("2027-01-09 17:00"), settings(), listings()) }
+
+// Each file starts empty.
+pub fn World.of(now: Moment, line: Settings, take listed: List<Listing>) -> World {
+  World {
+    now,
+    settings: line,
+    sizes: Map.of(listed, listing => (listing.file, 0)),
+    listings: listed,
+  }
 }
 
 pub fn World.look(self, file: Str) -> Finding {
@@ -41,22 +54,22 @@ pub fn World.look(self, file: Str) -> Finding {
 }
 
 pub fn World.open(self, used: Size = 100 * gb) -> App {
-  downloads = List.filled_by(listings().size, inode => {
+  downloads = List.filled_by(@listings.size, inode => {
     Download {
-      listing: listings()[inode],
+      listing: @listings[inode],
       progress: Progress.new(Sighting { size: 0, inode }, @now),
     }
   })
 
-  state = Board { settings: settings(), downloads, used, used_at: @now }
+  state = Board { settings: @settings, downloads, used, used_at: @now }
   App.new(state, Zone.new_utc(), @now, file => @look(file))
 }
 
-// Grows the three files by these numbers of MB each second, while the board watches.
-pub fn World.fetch(edit self, edit watching: App, speeds: [Int; 3], seconds: Int = 5) {
+// Grows the files by these numbers of MB each second, while the board watches.
+pub fn World.fetch(edit self, edit watching: App, speeds: [Int], seconds: Int = 5) {
   for _ in 0..seconds {
     @now += 1s
-    for i, listing in listings() { @sizes.get_or_insert(listing.file, 0) += speeds[i] * mb }
+    for i, listing in @listings { @sizes.get_or_insert(listing.file, 0) += speeds[i] * mb }
     watching.measure(@now, file => @look(file))
   }
 }

@@ -1,5 +1,7 @@
 // A Session runs the view with no terminal.
-import ./household { World, gb, mb }
+import ./board { Listing, Settings }
+import ./helpers { at }
+import ./household { World, gb, mb, plain_settings }
 
 const escape = "\x1b"
 const down = "\x1b[B"
@@ -295,4 +297,51 @@ test "a pause that's tried is judged by the allowance of movie night's month, an
   expect panel(shown).contains("The allowance would last.") and shown.contains("renews Sun 00:00")
   expect panel(family.press("s\t\t\t\t\t{clear}Fri 19:30\r"))
     .contains("The allowance would run out by Sun")
+}
+
+// It has `left` GB to fetch, and its speed and its listed limit are in MB/s.
+data Running { left: Int, speed: Int, limit: Int? = none }
+
+// At this time on Saturday, the board has been watching Ann's download, and any of Ben's and Cat's.
+fn watched_until(
+  time: Str,
+  downloads: [Running],
+  line: Settings = plain_settings(),
+  used: Size = 0,
+) -> Family {
+  seconds = 20
+  listings = List.filled_by(downloads.size, i => Listing {
+    ..household.listings()[i],
+    expected: downloads[i].left * gb + downloads[i].speed * mb * seconds,
+    limit: downloads[i].limit.map(limit => limit * mb),
+  })
+
+  var world = World.of(at("2027-01-09 {time}") - 1s * seconds, line, listings)
+  var opened = world.open(used)
+  world.fetch(edit opened, downloads.map(download => download.speed), seconds)
+  Family { world, screen: Screen.new(Zone.new_utc(), opened), session: ui.Session.new((80, 24)) }
+}
+
+const above_an_even_share = [
+  Running { left: 36, speed: 5, limit: 5 },
+  Running { left: 60, speed: 4 },
+]
+
+fn slower_line() -> Settings { Settings { ..plain_settings(), capacity: 9 * mb } }
+
+test "a download at its limit keeps a speed that's above an even share" {
+  var family = watched_until("17:25", above_an_even_share, slower_line())
+  expect row(family.press(), "Ann") == "Ann film.mkv 0% 5 MB/s at its limit 19:25 19:25"
+  expect row(family.press(), "Ben") == "Ben game.iso 0% 4 MB/s full line 20:23 20:23"
+  expect panel(family.press()).ends_with("Ready by 19:25, within the allowance, with no pauses.")
+  expect panel(family.press("{down} {home}")).contains("Ready by 19:25, which is no sooner.")
+}
+
+test "a download at its limit can make way for another, and then has its speed back" {
+  var family = watched_until("17:25", above_an_even_share, slower_line())
+  shown = family.press(down)
+  expect panel(shown).ends_with(
+    "Ready by 19:17, within the allowance, if you: ‖ pause Ann's film.mkv until it's ready"
+  )
+  expect row(shown, "Ann").ends_with("19:25 ‖ 21:17")
 }
