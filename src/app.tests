@@ -74,6 +74,41 @@ test "whatever is measured, no pause speeds up a download that's shown as held b
   }
 }
 
+type Share = Int where 0 <= it <= 6
+
+test "a download that its source holds back has its measured speed whenever it runs" (
+  drawn: [(Share, Bool); 3],
+  tried: [Bool; 3],
+  chosen: Child,
+) {
+  speeds: List<Int> = drawn.map(((speed, _)) => speed)
+  listings = List.filled_by(3, i => Listing {
+    ..household.listings()[i],
+    limit: if drawn[i].1 and speeds[i] > 0 { some(speeds[i] * mb) } else { none },
+  })
+
+  line = Settings { ..household.settings(), capacity: max(speeds.sum(), 1) * mb + each(0, 3) * mb }
+  var world = World.of(at("2027-01-09 17:00"), line, listings), app = world.open()
+  world.fetch(edit app, speeds, seconds: 3)
+  for i, is_paused in tried {
+    app.select(i)
+    if is_paused { app.toggle_pause() }
+  }
+
+  // The preview of starting a download has even shares.
+  app.select(chosen)
+  var stretches = copy app.outlook.forecast.stretches
+  if app.preview.forecast() is some(played) and (speeds[chosen] > 0 or app.is_trying_pauses()) {
+    stretches.extend(played.stretches)
+  }
+
+  for i, status in app.outlook.diagnosis.statuses {
+    if not status.is_source_bound { continue }
+    expect stretches[0].speeds[i] == speeds[i] * mb
+    expect stretches.all(stretch => stretch.speeds[i] == 0 or stretch.speeds[i] == speeds[i] * mb)
+  }
+}
+
 test "after the clock was far ahead, typing the usage gets the renewals going again" {
   var world = World.new(), app = world.open()
   app.measure(world.now + 24h * 900, file => world.look(file))

@@ -57,6 +57,16 @@ pub fn diagnose(capacity: Capacity, readings: [Reading], is_cut_off: Bool) -> Di
     }
   }
 
+  // That limit is its measured speed, up to the listed one, unless the measurements are in doubt.
+  claim if not result.statuses.has(:measuring) and result.traffic.total <= capacity {
+    every i, reading in readings {
+      if result.statuses[i].is_source_bound {
+        reading.speed is some(speed)
+          and result.limits[i] == min(speed, reading.listed_limit else speed)
+      }
+    }
+  }
+
   traffic = traffic_of(capacity, readings)
   usable: Speed = if traffic.is_full { min(traffic.total, capacity) } else { capacity }
   statuses = readings.map(reading => status_of(reading, traffic, is_cut_off))
