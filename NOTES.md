@@ -4,7 +4,6 @@
 - **What happens when the allowance runs out?** The spec doesn't say. The board assumes that the line stops until the next free hours or the renewal. A provider that slows the line or charges extra would finish sooner than predicted. While it's used up, measured speeds are ignored too, so a download that's still moving at 1 MB/s is forecast at the whole line's speed for the free hours. That's right if the provider is slowing it, and far too hopeful if its source is.
 - **How long must a plan keep "without exhausting the data allowance"?** The board takes the safer reading: until the first renewal after movie night, and counting what the other downloads fetch once they resume. But once someone really pauses one, it's "stopped", and the preview only says that it leaves it out. Should it take stopped downloads to resume?
 - **Does the board pause anything itself?** No. The spec says "previews", so it only looks at the files, and people pause their own downloads.
-- **Should a download at its limit keep a speed that's above an even share?** Today it doesn't, so that no pause seems to speed it up. One that's measured at its limit of 5 MB/s, beside another at 4, is forecast at 4.5 to the end, and can be told that nothing gets it there in time when it would make it. The alternative is to give it its measured speed, and share out the rest.
 - **Is a large file that suddenly replaces a download a new fetch?** Today it isn't, since it may be a copy. So a restart that's fetched under another name and then moved into place is counted only for what it has beyond the old size. The alternative would also charge for copies and conversions.
 - **Should a file that's full size from the start be "done"?** Today it is, though a torrent may have only begun. The alternative is to measure the disk space that it takes, which works for some downloaders and disks.
 - **Is 15 seconds long enough to measure a speed?** A downloader that writes 16 MB every 20 seconds swings between "stopped" and five times its real speed. A longer average would be slower to notice a pause.
@@ -23,7 +22,7 @@
 - A speed is the average of the last 15 seconds, and takes 3 seconds to appear.
 - The line is full from 90% of its speed, and the forecast then shares out what it's measured to carry.
 - A download is at its limit from 90% of the listed one. It has a slow source if the line isn't full, or if it gets under three quarters of the fastest download's speed. A slow source that happens to match an even share can't be seen, so list its limit.
-- Such a download is forecast at its measured speed, but at no more than its listed limit or its share with nothing paused.
+- Such a download keeps its measured speed, up to its listed limit, whenever it runs. But while any download is being measured or previewed as starting, or the line is measured above its listed speed, it gets no more than an even share with nothing paused.
 - A download that's stopped or has no file gets no finishing time and takes none of the line. Selecting it previews starting it now. A preview names each unfinished download that it leaves out.
 - A file is also found under its name with .part, .crdownload or .partial added. It's done when it loses that ending or reaches its expected size, and stays done if it's moved away.
 - If it's there under two of those names, the temporary one counts, unless the other has bytes and was created over 10 seconds after it was last written. An old one that's left behind is found again if the new one is moved away, and counts as a restart.
@@ -40,7 +39,7 @@
 - A GB is 1,000 MB. "mb/s" is refused, since it could mean bits or bytes. Sizes stop at 1,000 TB.
 
 **Forecasts and plans**
-- Downloads share the line evenly, apart from what their sources can't use. The forecast looks a year ahead, and times are rounded up to a minute.
+- The downloads that don't keep their measured speed share the rest of the line evenly, apart from what their limits can't use. The forecast looks a year ahead, and times are rounded up to a minute.
 - Using the allowance's last byte, or leaving less than the next second needs, counts as running out.
 - A plan pauses the chosen download itself only if pausing all the others isn't enough. Among the others, those nearest their end are spared first.
 - If the allowance renews before movie night, a pause that saves data ends then, unless the new month needs it too.

@@ -40,11 +40,11 @@ The board sees only the listed files' sizes. Streaming looks like a slow source 
 ## What's proved
 The proofs are about the board's forecast, given what it believes each source can supply, and the dates of the free hours, the renewals and movie night. They cover the year ahead and the calls that return, and end at the values that the screen is drawn from.
 
-That belief can be wrong. A download that's "at its limit" or has a "slow source" is believed to manage no more than an even share of the line, even if it's measured above that. One that's stopped or over its size is believed to fetch nothing.
+That belief can be wrong. A download that's "at its limit" or has a "slow source" is believed to keep its measured speed, up to its listed limit. That's proved while no download is being measured and the line isn't measured above its listed speed. Otherwise, and in the preview of starting a download, it gets no more than an even share, which is only tested. One that's stopped or over its size is believed to fetch nothing.
 
 **Speeds and times**
 - At no moment do the speeds in the forecast, or in any preview, add up to more than the line's capacity.
-- A finishing time is the second in which the predicted speeds have brought the last byte. It's never sooner than the download's source allows. Unless the allowance runs out first, it's never later than an even share of the line allows, counting from the end of any pause.
+- A finishing time is the second in which the predicted speeds have brought the last byte. It's never sooner than the download's source allows. Unless the allowance runs out first, it's never later than an even share allows, of what the downloads that keep their speed leave of the line, counting from the end of any pause.
 - So a download that's shown as "at its limit" or "slow source" is forecast to finish just when its source can have sent it, unless the allowance runs out first. No preview gives it more speed than its source's, and none finishes it sooner unless the allowance would have run out first. No plan has others pause to free the line for it.
 
 **The allowance**

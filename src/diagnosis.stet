@@ -42,20 +42,22 @@ pub data Diagnosis {
   statuses: List<Status>,
   // The most that each download's source is believed to supply, or 0 if it isn't running.
   limits: List<Speed>,
+  // The same, but none that its source holds back has more than an even share.
+  even_limits: List<Speed>,
 }
 
 // `is_cut_off` means that the allowance is used up and these aren't free hours.
 pub fn diagnose(capacity: Capacity, readings: [Reading], is_cut_off: Bool) -> Diagnosis {
   claim result.capacity <= capacity
   claim result.statuses.size == readings.size and result.limits.size == readings.size
+  claim result.even_limits.size == readings.size
+  claim every i in 0..readings.size { result.even_limits[i] <= result.limits[i] }
 
-  // A download that's shown as held back by its source gets its whole limit with nothing paused, so
-  // the forecast has nothing more to give it.
-  claim every i in 0..readings.size {
-    if result.statuses[i].is_source_bound {
-      sharing.speeds(result.capacity, result.limits)[i] == result.limits[i]
-    }
-  }
+  // The line has room for the whole limit of every download that's shown as held back by its
+  // source, so the forecast has nothing more to give one.
+  claim range_list(0, readings.size)
+      .sum(i => if result.statuses[i].is_source_bound { result.limits[i] } else { 0 })
+    <= result.capacity
 
   // That limit is its measured speed, up to the listed one, unless the measurements are in doubt.
   claim if not result.statuses.has(:measuring) and result.traffic.total <= capacity {
@@ -72,19 +74,25 @@ pub fn diagnose(capacity: Capacity, readings: [Reading], is_cut_off: Bool) -> Di
   statuses = readings.map(reading => status_of(reading, traffic, is_cut_off))
   supplied = List.filled_by(readings.size, i => supply_of(readings[i], statuses[i], capacity))
 
-  // Real shares are a little uneven, so a source's measured speed can be above the even share that
-  // the forecast gives it. A pause would then seem to win the difference back.
   share = sharing.fair_share(usable, supplied)
-  limits: List<Speed> = List.filled_by(readings.size, i => {
+  even_limits: List<Speed> = List.filled_by(readings.size, i => {
     if statuses[i].is_source_bound { min(supplied[i], share) } else { supplied[i] }
   })
 
-  proof sharing.lower_limits_never_lower_the_share(usable, limits, supplied)
-  Diagnosis { traffic, capacity: usable, statuses, limits }
+  // A download that's being measured may yet slow the others, and speeds that add up to more than
+  // the line can't all be kept.
+  is_in_doubt = statuses.has(:measuring) or traffic.total > capacity
+  prove range_list(0, readings.size)
+      .sum(i => if statuses[i].is_source_bound { supplied[i] } else { 0 })
+    <= readings.sum(reading => reading.speed else 0)
+  limits = if is_in_doubt { even_limits } else { supplied }
+  Diagnosis { traffic, capacity: usable, statuses, limits, even_limits }
 }
 
 fn traffic_of(capacity: Capacity, readings: [Reading]) -> Traffic {
-  speeds = readings.filter_map(reading => reading.speed)
+  claim result.total == readings.sum(reading => reading.speed else 0)
+
+  speeds: List<Size> = readings.map(reading => reading.speed else 0)
   total = speeds.sum()
   Traffic {
     total,

@@ -26,9 +26,15 @@ test "a listed limit holds a download back only once it's reached" {
   expect found.statuses == [:at_limit, :full_line, :full_line] and found.limits == [19, 60, 100]
 }
 
-test "a download that's at its limit with more than an even share has nothing to gain" {
+test "a download that's at its limit keeps more than an even share" {
   found = on_line([moving(55, 55), moving(45)])
-  expect found.statuses == [:at_limit, :full_line] and found.limits == [50, 100]
+  expect found.statuses == [:at_limit, :full_line] and found.limits == [55, 100]
+}
+
+test "shares are even while a download is being measured, or the line is above its speed" {
+  expect on_line([moving(55, 55), moving(46)]).limits == [50, 100]
+  expect on_line([moving(55, 55), moving(45), Reading { ..moving(0), speed: none }]).limits
+    == [33, 100, 100]
 }
 
 test "a full line is believed for less than its capacity, but never for more" {

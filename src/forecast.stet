@@ -1,6 +1,6 @@
 // Plays the remaining transfers forward. It jumps from one change to the next: a download finishes,
 // a pause ends, the free hours start or end, or the allowance runs out or renews.
-import ./sharing
+import ./sharing { Source }
 import ./units { Amount, Speed }
 
 part forecast_rules, forecast_invariants
@@ -21,11 +21,15 @@ pub data Transfer {
   remaining: Amount,
   // The most that its source supplies, which is 0 if it isn't running.
   limit: Speed,
+  // It gets its limit before the others share the line.
+  keeps_speed: Bool = false,
   // It's paused until the transfer at this position has finished.
   waits_for: Size? = none,
   // Until this time, it runs only in the free hours.
   saves_data_until: Time = 0,
 }
+
+pub fn Transfer.source(self) -> Source { Source { limit: @limit, keeps_speed: @keeps_speed } }
 
 // A time in which no speed changes. There's a speed for each transfer.
 pub data Stretch { start: Time, end: Time, is_free: Bool, speeds: List<Speed> }
@@ -264,14 +268,15 @@ fn speeds_at(
   claim every i, speed in result { speed == 0 or remaining[i] > 0 }
   claim is_generous(result, capacity, transfers, remaining, now)
 
-  limits: List<Speed> = List.filled_by(transfers.size, i => {
+  sources = List.filled_by(transfers.size, i => {
     transfer = transfers[i]
     is_waiting = transfer.waits_for is some(other) and remaining[other] > 0
     is_saving_data = not period.is_free and now < transfer.saves_data_until
-    if remaining[i] == 0 or is_waiting or is_saving_data { 0 } else { transfer.limit }
+    is_idle = remaining[i] == 0 or is_waiting or is_saving_data
+    if is_idle { Source { limit: 0 } } else { transfer.source() }
   })
 
-  sharing.speeds(capacity, limits)
+  sharing.speeds(capacity, sources)
 }
 
 // Returns the next time at which a transfer finishes, a pause ends or the period does.

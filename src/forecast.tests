@@ -71,7 +71,15 @@ test "a download's phases join equal speeds, and show its waits" {
 
 type Few = Int where 0 <= it <= 12
 type Several = Int where 0 <= it <= 200
-data SmallTransfer { remaining: Several, limit: Few, waits_for_first: Bool, saves_data_until: Few }
+
+data SmallTransfer {
+  remaining: Several,
+  limit: Few,
+  keeps_speed: Bool,
+  waits_for_first: Bool,
+  saves_data_until: Few,
+}
+
 data SmallPeriod { seconds: Few, is_free: Bool, renews: Bool }
 
 // Hands out one byte to each download that wants more, for as long as there's one for each.
@@ -82,6 +90,14 @@ fn deal(capacity: Int, limits: [Int]) -> List<Int> {
     if next == speeds or next.sum() > capacity { return speeds }
     speeds = next
   }
+}
+
+// The downloads that keep their speed have it, and the others share the rest evenly.
+fn deal_in_turn(capacity: Int, limits: [Int], transfers: [Transfer]) -> List<Int> {
+  kept = List.filled_by(limits.size, i => if transfers[i].keeps_speed { limits[i] } else { 0 })
+  if kept.sum() > capacity { return deal(capacity, kept) }
+  rest = deal(capacity - kept.sum(), List.filled_by(limits.size, i => limits[i] - kept[i]))
+  List.filled_by(limits.size, i => kept[i] + rest[i])
 }
 
 // A slow model that goes one second at a time. Returns the finishes and when the allowance runs
@@ -100,7 +116,7 @@ fn second_by_second(line: Line, transfers: [Transfer]) -> (List<Time?>, Time?) {
         transfers[i].limit
       })
 
-      speeds = deal(line.capacity, limits)
+      speeds = deal_in_turn(line.capacity, limits, transfers)
       second += 1
       if line.allowance is not none and not period.is_free and speeds.sum() > 0 {
         if speeds.sum() > left {
@@ -144,6 +160,7 @@ test "jumping between changes matches going a second at a time" (
   transfers = drawn.first_items(5).map(transfer => Transfer {
     remaining: transfer.remaining,
     limit: transfer.limit,
+    keeps_speed: transfer.keeps_speed,
     waits_for: if transfer.waits_for_first { some(0) } else { none },
     saves_data_until: transfer.saves_data_until * 5,
   })

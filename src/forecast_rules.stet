@@ -78,13 +78,20 @@ pub spec fn end_of(periods: [Period], count: Int) -> Int {
 }
 
 // The transfer's source supplies this speed, and the line could give as much to every transfer that
-// wants it and can run at the same time.
+// wants it and can run at the same time. Those that keep their speed come before the others.
 pub spec fn has_room_for(capacity: Int, transfers: [Transfer], index: Int, speed: Int) -> Bool {
   require 0 <= index < transfers.size
 
-  speed <= transfers[index].limit
-    and transfers.sum(other => if other.waits_for == index { 0 } else { min(other.limit, speed) })
-      <= capacity
+  own = transfers[index]
+  speed <= own.limit
+    and (speed == 0
+      or transfers.sum(other => {
+        if other.waits_for == index {
+          0
+        } else {
+          sharing.taken_before(own.source(), speed, other.source())
+        }
+      }) <= capacity)
 }
 
 // When a transfer's pauses are over, or none if they never are.

@@ -4,7 +4,6 @@ import ./board { Board, Download }
 import ./diagnosis { Diagnosis, Reading }
 import ./forecast { Allowance, Forecast, Line, Time, Transfer }
 import ./meter { Meter }
-import ./sharing
 
 // How far ahead the forecast looks.
 const horizon = 24h * 365
@@ -30,7 +29,8 @@ pub type Outlook {
   pub readonly transfers: List<Transfer>,
   pub readonly forecast: Forecast,
 }
-  claim @diagnosis.statuses.size == @transfers.size
+  claim @diagnosis.statuses.size == @transfers.size == @diagnosis.even_limits.size
+  claim every i, transfer in @transfers { @diagnosis.even_limits[i] <= transfer.limit }
   claim every transfer in @transfers {
     transfer.waits_for is none and transfer.saves_data_until == 0
   }
@@ -147,7 +147,11 @@ pub fn Outlook.new(state: Board, watches: [Watch], local: Zone, now: Moment) -> 
   }
 
   transfers = List.filled_by(readings.size, i => {
-    Transfer { remaining: readings[i].remaining, limit: found.limits[i] }
+    Transfer {
+      remaining: readings[i].remaining,
+      limit: found.limits[i],
+      keeps_speed: found.statuses[i].is_source_bound,
+    }
   })
 
   movie_night = state.settings.movie_night.next(local, now)
@@ -155,8 +159,6 @@ pub fn Outlook.new(state: Board, watches: [Watch], local: Zone, now: Moment) -> 
     if status.is_source_bound {
       forecast.has_room_for(line.capacity, transfers, i, transfers[i].limit)
     }
-  } by {
-    prove sharing.demand(found.limits, found.limits[i]) <= found.capacity
   }
 
   Outlook {

@@ -133,14 +133,19 @@ fn is_in_time(line: Line, transfers: [Transfer], goal: Goal, pauses: [Pause]) ->
 pub fn is_at_limit(line: Line, transfers: [Transfer], chosen: Size) -> Bool {
   require chosen < transfers.size
 
-  claim result
-    == (transfers[chosen].limit
-      <= sharing.fair_share(line.capacity, transfers.map(transfer => transfer.limit)))
-
+  claim result == fits_beside_all(line.capacity, transfers, chosen)
   claim if has_room_for_source(line, transfers, chosen) { result }
 
-  limits = transfers.map(transfer => transfer.limit)
-  sharing.speeds(line.capacity, limits)[chosen] == limits[chosen]
+  sources = transfers.map(transfer => transfer.source())
+  sharing.speeds(line.capacity, sources)[chosen] == transfers[chosen].limit
+}
+
+spec fn fits_beside_all(capacity: Int, transfers: [Transfer], chosen: Size) -> Bool {
+  require chosen < transfers.size
+
+  own = transfers[chosen].source()
+  own.limit == 0
+    or transfers.sum(other => sharing.taken_before(own, own.limit, other.source())) <= capacity
 }
 
 // With nothing paused, the line has room for all that the chosen download's source supplies.
@@ -270,10 +275,9 @@ proof fn pausing_the_others_makes_room(
   chosen: Size,
 ) {
   require chosen < transfers.size == paused.size
-  require every i in 0..paused.size { paused[i].limit == transfers[i].limit }
+  require every i in 0..paused.size { paused[i].source() == transfers[i].source() }
   require (every i in 0..paused.size { i == chosen or paused[i].waits_for == chosen })
-    or sharing.demand(transfers.map(transfer => transfer.limit), transfers[chosen].limit)
-      <= capacity
+    or fits_beside_all(capacity, transfers, chosen)
 
   claim forecast.has_room_for(capacity, paused, chosen, min(transfers[chosen].limit, capacity))
 }

@@ -96,11 +96,13 @@ fn keeps_promise(line: Line, transfers: [Transfer], goal: Goal, pauses: [Pause])
 
 test "a plan keeps its promise, needs each of its pauses, and is found whenever there is one" (
   drawn: [(Hundreds, Limit); 3],
+  keeps_speed: [Bool; 3],
   left: Hundreds?,
   deadline: Hundreds,
 ) {
   line = line_with(left.map(hundreds => hundreds * 100))
-  transfers = drawn.map(((hundreds, limit)) => fetching(hundreds * 100, limit))
+  var transfers = drawn.map(((hundreds, limit)) => fetching(hundreds * 100, limit))
+  for i, edit transfer in transfers { transfer.keeps_speed = keeps_speed[i] }
   goal = first_by(deadline * 60)
   if advise(line, transfers, goal) is :ready(pauses) {
     expect keeps_promise(line, transfers, goal, pauses)

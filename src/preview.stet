@@ -106,10 +106,13 @@ pub fn for_movie_night(ahead: Outlook, chosen: Size, if_started: Speed) -> Previ
   }
 }
 
+// Nobody has seen how the line is shared once that download runs, so the shares are then even.
 fn starting(ahead: Outlook, chosen: Size, if_started: Speed) -> List<Transfer> {
-  var transfers = copy ahead.transfers
-  if not ahead.diagnosis.statuses[chosen].is_running { transfers[chosen].limit = if_started }
-  transfers
+  if ahead.diagnosis.statuses[chosen].is_running { return ahead.transfers }
+  List.filled_by(ahead.transfers.size, i => Transfer {
+    remaining: ahead.transfers[i].remaining,
+    limit: if i == chosen { if_started } else { ahead.diagnosis.even_limits[i] },
+  })
 }
 
 fn goal_of(ahead: Outlook, chosen: Size) -> Goal {

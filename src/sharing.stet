@@ -1,11 +1,27 @@
-// How downloads share the line. Each gets the same speed, except that one whose source can't supply
-// that much takes only what it can, and leaves the rest to the others.
-//
-// `limits` has the most that each source can supply. A download that's paused has a limit of 0.
+// How downloads share the line. Those that keep their speed are served first. The others get the
+// same speed as each other, except that one whose source can't supply that much takes only what it
+// can, and leaves the rest.
 import ./units { Speed }
+
+pub data Source {
+  // The most that it can supply. A download that's paused has a limit of 0.
+  limit: Speed,
+  keeps_speed: Bool = false,
+}
 
 // What the downloads take together if none may go faster than `level`.
 pub spec fn demand(limits: [Speed], level: Int) -> Int { limits.sum(limit => min(limit, level)) }
+
+// What `other` takes from the line before `own` can have `speed`.
+pub spec fn taken_before(own: Source, speed: Int, other: Source) -> Int {
+  if other.keeps_speed == own.keeps_speed {
+    min(other.limit, speed)
+  } else if other.keeps_speed {
+    other.limit
+  } else {
+    0
+  }
+}
 
 // Returns the speed of a download that only the line holds back.
 pub fn fair_share(capacity: Speed, limits: [Speed]) -> Speed {
@@ -33,43 +49,62 @@ pub fn fair_share(capacity: Speed, limits: [Speed]) -> Speed {
   low
 }
 
-pub fn speeds(capacity: Speed, limits: [Speed]) -> List<Speed> {
-  claim result.size == limits.size
+pub fn speeds(capacity: Speed, sources: [Source]) -> List<Speed> {
+  claim result.size == sources.size
   claim result.sum() <= capacity
-  claim every i in 0..limits.size { result[i] == min(limits[i], fair_share(capacity, limits)) }
+  claim every i in 0..sources.size { result[i] <= sources[i].limit }
 
-  // A download gets any speed that its source supplies and that the line could give to all.
-  claim every i in 0..limits.size {
+  // A download gets just the speeds that its source supplies and that the line has room for.
+  claim every i in 0..sources.size {
     every speed: Speed {
-      if speed <= limits[i] and demand(limits, speed) <= capacity { result[i] >= speed }
+      if 0 < speed <= sources[i].limit {
+        (result[i] >= speed)
+          == (sources.sum(other => taken_before(sources[i], speed, other)) <= capacity)
+      }
     }
   }
 
-  share = fair_share(capacity, limits)
-  limits.map(limit => min(limit, share))
+  kept: List<Speed> = sources.map(source => if source.keeps_speed { source.limit } else { 0 })
+  others: List<Speed> = sources.map(source => if source.keeps_speed { 0 } else { source.limit })
+  kept_share = fair_share(capacity, kept)
+  share = fair_share(max(capacity - kept.sum(), 0), others)
+  prove every own in sources {
+    every speed: Speed {
+      sources.sum(other => taken_before(own, speed, other))
+        == if own.keeps_speed { demand(kept, speed) } else { kept.sum() + demand(others, speed) }
+    }
+  }
+
+  prove every speed: Speed {
+    (if kept_share < speed { demand(kept, kept_share + 1) <= demand(kept, speed) })
+      and (if speed <= kept_share { demand(kept, speed) <= demand(kept, kept_share) })
+      and (if share < speed { demand(others, share + 1) <= demand(others, speed) })
+      and (if speed <= share { demand(others, speed) <= demand(others, share) })
+  }
+
+  prove every i in 0..sources.size {
+    every speed: Speed {
+      demand(kept, speed) >= min(kept[i], speed) and demand(others, speed) >= min(others[i], speed)
+    }
+  }
+
+  sources.map(source => min(source.limit, if source.keeps_speed { kept_share } else { share }))
 }
 
 // Whichever other downloads are paused, one that was at its source's limit keeps the same speed,
 // and no download that's still running slows down.
 pub proof fn pauses_never_speed_up_a_limited_download(
   capacity: Speed,
-  limits: [Speed],
-  with_pauses: [Speed],
+  sources: [Source],
+  with_pauses: [Source],
   running: Size,
 ) {
-  require with_pauses.size == limits.size and running < limits.size
-  require every i in 0..limits.size { with_pauses[i] == limits[i] or with_pauses[i] == 0 }
-  require with_pauses[running] == limits[running]
+  require with_pauses.size == sources.size and running < sources.size
+  require every i in 0..sources.size { with_pauses[i] == sources[i] or with_pauses[i].limit == 0 }
+  require with_pauses[running] == sources[running]
 
-  claim speeds(capacity, with_pauses)[running] >= speeds(capacity, limits)[running]
-  claim if speeds(capacity, limits)[running] == limits[running] {
-    speeds(capacity, with_pauses)[running] == limits[running]
+  claim speeds(capacity, with_pauses)[running] >= speeds(capacity, sources)[running]
+  claim if speeds(capacity, sources)[running] == sources[running].limit {
+    speeds(capacity, with_pauses)[running] == sources[running].limit
   }
-}
-
-pub proof fn lower_limits_never_lower_the_share(capacity: Speed, lower: [Speed], limits: [Speed]) {
-  require lower.size == limits.size
-  require every i in 0..limits.size { lower[i] <= limits[i] }
-
-  claim fair_share(capacity, lower) >= fair_share(capacity, limits)
 }

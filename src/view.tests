@@ -345,3 +345,12 @@ test "a download at its limit can make way for another, and then has its speed b
   )
   expect row(shown, "Ann").ends_with("19:25 ‖ 21:17")
 }
+
+test "the preview of starting a download has even shares" {
+  stopped = Running { left: 9, speed: 0 }
+  var family = watched_until("17:25", above_an_even_share + [stopped], slower_line())
+  shown = family.press(down + down)
+
+  // Each has 3 MB/s until Cat's is done, and then Ann's last 27 GB come at 4.5.
+  expect row(shown, "Cat").ends_with("stopped 18:15") and row(shown, "Ann").ends_with("19:25 19:55")
+}
