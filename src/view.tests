@@ -354,3 +354,27 @@ test "the preview of starting a download has even shares" {
   // Each has 3 MB/s until Cat's is done, and then Ann's last 27 GB come at 4.5.
   expect row(shown, "Cat").ends_with("stopped 18:15") and row(shown, "Ann").ends_with("19:25 19:55")
 }
+
+fn with_free_hours() -> Settings { Settings { ..household.settings(), capacity: 10 * mb } }
+
+test "downloads that still move with the allowance used up finish by their measured speeds" {
+  downloads = [Running { left: 36, speed: 5 }, Running { left: 54, speed: 5 }]
+  var family = watched_until("12:00", downloads, used: 300 * gb)
+  shown = family.press(each("", down))
+  expect row(shown, "Ann") == "Ann film.mkv 0% 5 MB/s full line 14:00"
+  expect row(shown, "Ben") == "Ben game.iso 0% 5 MB/s full line 14:30"
+  expect shown.contains("fetching beyond the allowance")
+    and not shown.contains("within the allowance")
+}
+
+test "a slow source is still slow with the allowance used up" {
+  var family = watched_until("12:00", [Running { left: 36, speed: 1 }], with_free_hours(), 300 * gb)
+  expect row(family.press(), "Ann") == "Ann film.mkv 0% 1 MB/s slow source 22:00"
+  expect panel(family.press()).contains("No pause gets it there in time.")
+}
+
+test "with the allowance used up and no file growing, the line is taken to have stopped" {
+  var family = watched_until("12:00", [Running { left: 36, speed: 0 }], with_free_hours(), 300 * gb)
+  expect row(family.press(), "Ann") == "Ann film.mkv 0% 0 B/s no allowance Sun 01:00"
+  expect not family.press().contains("beyond the allowance")
+}
