@@ -1,6 +1,7 @@
 // A Session runs the view with no terminal.
 import ./board { Listing, Settings }
-import ./helpers { at }
+import ./calendar { MovieNight }
+import ./helpers { at, clock }
 import ./household { World, gb, mb, plain_settings }
 
 const escape = "\x1b"
@@ -35,7 +36,9 @@ fn Family.press(edit self, keys: Str = "") -> Text {
   frame.text()
 }
 
-fn Family.board(self) -> Board { (@screen.app else panic("the board is set up")).board }
+fn Family.state(self) -> App { @screen.app else panic("the board is set up") }
+
+fn Family.board(self) -> Board { @state().board }
 
 test "the first run asks about the connection" {
   var family = first_run()
@@ -377,4 +380,39 @@ test "with the allowance used up and no file growing, the line is taken to have 
   var family = watched_until("12:00", [Running { left: 36, speed: 0 }], with_free_hours(), 300 * gb)
   expect row(family.press(), "Ann") == "Ann film.mkv 0% 0 B/s no allowance Sun 01:00"
   expect not family.press().contains("beyond the allowance")
+}
+
+type Gigabytes = Int where 1 <= it <= 90
+type Rate = Int where 0 <= it <= 6
+
+test "while a file grows beyond the allowance, the times are those of a line with no allowance" (
+  drawn: [(Gigabytes, Rate); 3],
+  tried: [Bool; 3],
+  has_free_hours: Bool,
+) {
+  downloads = drawn.map(((left, speed)) => Running { left, speed })
+  if downloads.all(download => download.speed == 0) { return }
+  line = Settings {
+    ..if has_free_hours { with_free_hours() } else { plain_settings() },
+    movie_night: MovieNight { weekday: 7, at: clock(19, 30) },
+  }
+
+  var beyond = watched_until("12:00", downloads, line, 300 * gb)
+  var unlimited = watched_until("12:00", downloads, Settings { ..line, allowance: none })
+  keys = tried.map(is_paused => if is_paused { " {down}" } else { down }).join("")
+  shown = beyond.press(keys)
+  _ = unlimited.press(keys)
+  (state, usual) = (beyond.state(), unlimited.state())
+  expect state.outlook.diagnosis == usual.outlook.diagnosis
+  expect state.outlook.forecast.finishes == usual.outlook.forecast.finishes
+  if state.preview is :tried(played, _) {
+    expect played.finishes == usual.preview.forecast()?.finishes
+  }
+
+  // None is left, so only the free hours are within it.
+  expect shown.contains("fetching beyond the allowance")
+  if panel(shown).contains("within the allowance") or panel(shown).contains("would last") {
+    played = state.preview.forecast() else panic("a promise has a forecast")
+    expect played.stretches.all(each => each.is_free or each.start >= state.outlook.renewal)
+  }
 }
