@@ -1,7 +1,6 @@
 # Notes
 
 ## Open questions
-- **What happens when the allowance runs out?** The spec doesn't say. The board assumes that the line stops until the next free hours or the renewal. A provider that slows the line or charges extra would finish sooner than predicted. While it's used up, measured speeds are ignored too, so a download that's still moving at 1 MB/s is forecast at the whole line's speed for the free hours. That's right if the provider is slowing it, and far too hopeful if its source is.
 - **How long must a plan keep "without exhausting the data allowance"?** The board takes the safer reading: until the first renewal after movie night, and counting what the other downloads fetch once they resume. But once someone really pauses one, it's "stopped", and the preview only says that it leaves it out. Should it take stopped downloads to resume?
 - **Does the board pause anything itself?** No. The spec says "previews", so it only looks at the files, and people pause their own downloads.
 - **Is a large file that suddenly replaces a download a new fetch?** Today it isn't, since it may be a copy. So a restart that's fetched under another name and then moved into place is counted only for what it has beyond the old size. The alternative would also charge for copies and conversions.
@@ -16,6 +15,7 @@
 4. If the board says that some pauses get my download ready for movie night, then in its forecast it's ready in time and the allowance doesn't run out.
 5. Nobody is asked to pause for nothing.
 6. Closing the board, or a crash, doesn't lose the list or the month's usage, and doesn't count anything twice.
+7. Nothing is promised "within the allowance" unless its forecast keeps within it.
 
 ## Other rules that a user would notice
 **Measuring**
@@ -40,6 +40,9 @@
 
 **Forecasts and plans**
 - The downloads that don't keep their measured speed share the rest of the line evenly, apart from what their limits can't use. The forecast looks a year ahead, and times are rounded up to a minute.
+- When the allowance runs out, the line is taken to stop until the next free hours or the renewal.
+- But while it's used up and a listed file is still growing in metered hours, the screen says that we're fetching beyond it, and every download is judged by its measured speed. The forecast and tried pauses then don't stop the line before the renewal. A plan uses the same speeds, and still fetches nothing in this month's metered hours.
+- For that, a file is growing until it would be "stopped", is done or is gone, unless its latest bytes came in the free hours.
 - Using the allowance's last byte, or leaving less than the next second needs, counts as running out.
 - A plan pauses the chosen download itself only if pausing all the others isn't enough. Among the others, those nearest their end are spared first.
 - If the allowance renews before movie night, a pause that saves data ends then, unless the new month needs it too.

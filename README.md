@@ -51,6 +51,7 @@ That belief can be wrong. A download that's "at its limit" or has a "slow source
 - A look at a file counts exactly the bytes that NOTES.md says, so all of them again after a restart that the board can see. Those of all the files are charged in full if they arrived in this month's metered hours, not at all if they arrived in the free hours, and never more than once. That holds on opening a saved board too.
 - Only a renewal or a typed figure lowers the month's usage. Adding, editing or dropping a download, trying pauses and changing the settings otherwise leave it alone.
 - The forecast starts from the board's own usage and sizes, and never fetches more in metered hours than a month allows. It leaves some of the allowance in every metered period that ends before the time it gives for running out. If it gives one, that period does leave less than the line carries in a second.
+- The one exception is while the board says that we're fetching beyond the allowance, which it says only if none is left. The rest of this month is then left out of that count, for the forecast and tried pauses, but never for a plan.
 
 **Plans**
 - The search tries each plan on a forecast of the time up to the first renewal after movie night, and offers only one that passed. It's proved that in the year's forecast that's then shown, the speeds bring the whole download by movie night, and don't use the allowance up before that renewal.
@@ -63,6 +64,6 @@ That belief can be wrong. A download that's "at its limit" or has a "slow source
 - That a plan is found when a simple one exists, so "no pauses were found" can be wrong. The search gives each download at most one pause of each kind, starting now.
 - That the screen's plan has no needless pause, and its "no pause gets it there" is still true, after later keys and looks.
 - The dates of the free hours, the renewals and movie night, against the clock on the wall. So is the split of bytes that arrived partly in the free hours or partly last month.
-- Finding the files, their sizes and their dates, choosing between a file's names, measuring speeds, and judging what holds a download back.
+- Finding the files, their sizes and their dates, choosing between a file's names, measuring speeds, judging what holds a download back, and telling whether a file is still growing beyond the allowance.
 - The forms, and the screen's words and chart.
 - Saving, on a simulated machine with kills, power cuts and disk faults, also in the middle of a save, and with two copies at once. All that's proved there is that a changed list, setting or count is never taken to be saved already.

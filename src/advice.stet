@@ -120,6 +120,8 @@ fn tried_lines(state: App, played: Forecast) -> List<Run> {
 
   if played.runs_out is some(at) and at < state.outlook.renewal_after_movie_night {
     lines.push(bad_news("The allowance would run out by {state.when(at)}."))
+  } else if state.outlook.is_beyond_allowance {
+    lines.push(bad_news("The allowance is already used up."))
   } else if state.board.settings.allowance is not none {
     lines.push(good_news("The allowance would last."))
   }

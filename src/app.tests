@@ -40,6 +40,36 @@ test "with the allowance used up, the forecast waits for the free hours" {
   expect app.outlook.forecast.finishes[0] == 7 * 3_600 - 5 + 12_000
 }
 
+test "the line is taken to work beyond the allowance only while a file grows in metered hours" {
+  var world = World { ..World.new(), now: at("2027-01-09 05:59") }, app = world.open(used: 300 * gb)
+  world.fetch(edit app, [4, 4, 1], seconds: 60)
+  world.fetch(edit app, [0, 0, 0], seconds: 1)
+  expect not app.outlook.is_beyond_allowance
+  world.fetch(edit app, [0, 0, 0], seconds: 20)
+  world.fetch(edit app, [4, 0, 0], seconds: 1)
+  expect app.outlook.diagnosis.statuses == [:measuring, :stopped, :stopped]
+  match each("stops", "finishes", "is deleted") {
+    "stops" => world.fetch(edit app, [0, 0, 0], seconds: 15)
+    "finishes" => {
+      world.sizes["film.mkv"] = 48 * gb
+      world.fetch(edit app, [0, 0, 0], seconds: 1)
+    }
+    else =>
+      app.measure(world.now, file => if file == "film.mkv" { :missing } else { world.look(file) })
+  }
+
+  expect not app.outlook.is_beyond_allowance and app.outlook.diagnosis.statuses[1] is :out_of_data
+}
+
+test "going beyond this month's allowance doesn't stop next month's from running out" {
+  listing = Listing { owner: "Ann", file: "film.mkv", expected: 900 * gb }
+  var world = World.of(at("2027-01-31 23:00"), household.plain_settings(), [listing])
+  var app = world.open(used: 300 * gb)
+  world.fetch(edit app, [10])
+  expect app.outlook.forecast.phases(0)[0].end == 3_595 + 30_000
+  expect app.outlook.forecast.runs_out == 3_595 + 30_000
+}
+
 test "a deleted file has to be fetched from the start, unless it was complete" {
   var world = World.new(), app = world.open()
   world.sizes["songs.zip"] = 12 * gb

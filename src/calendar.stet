@@ -40,6 +40,7 @@ pub fn Calendar.is_free(self, now: Moment) -> Bool {
 // The periods count whole seconds, from the one that `start` is in.
 pub fn Calendar.periods(self, start: Moment, end: Moment) -> List<Period> {
   claim if start < end { result.last()?.end == end.seconds() - start.seconds() }
+  claim every period in result { not period.is_overrun }
   claim if @is_never_free(start, end) {
     every period in result { not period.is_free }
   }

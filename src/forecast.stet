@@ -10,7 +10,13 @@ pub type Time = Size
 
 // A part of the calendar in which data costs the same. It starts where the one before it ends, and
 // `renews` says that a new month's allowance begins then.
-pub data Period { end: Time, is_free: Bool = false, renews: Bool = false }
+pub data Period {
+  end: Time,
+  is_free: Bool = false,
+  renews: Bool = false,
+  // The allowance is used up, but that doesn't stop the line.
+  is_overrun: Bool = false,
+}
 
 pub data Allowance { left: Amount, monthly: Amount }
 
@@ -164,7 +170,7 @@ fn Playback.step(edit self, period: Period, capacity: Speed, transfers: [Transfe
     return
   }
 
-  if not period.is_free and @allowance_left is some(left) {
+  if not period.is_free and not period.is_overrun and @allowance_left is some(left) {
     // Less than a second's worth counts as none.
     if left < total {
       @allowance_left = 0
@@ -314,4 +320,12 @@ pub fn Line.periods_until(self, time: Time) -> Size {
 
   last = @periods.find_where(period => period.end >= time) else return @periods.size
   last + 1
+}
+
+// Returns a line that the allowance doesn't stop in the periods that end by `time`.
+pub fn Line.overrun_until(self, time: Time) -> Line {
+  Line {
+    ..self,
+    periods: @periods.map(period => Period { ..period, is_overrun: period.end <= time }),
+  }
 }

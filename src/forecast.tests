@@ -80,7 +80,7 @@ data SmallTransfer {
   saves_data_until: Few,
 }
 
-data SmallPeriod { seconds: Few, is_free: Bool, renews: Bool }
+data SmallPeriod { seconds: Few, is_free: Bool, renews: Bool, is_overrun: Bool }
 
 // Hands out one byte to each download that wants more, for as long as there's one for each.
 fn deal(capacity: Int, limits: [Int]) -> List<Int> {
@@ -118,7 +118,8 @@ fn second_by_second(line: Line, transfers: [Transfer]) -> (List<Time?>, Time?) {
 
       speeds = deal_in_turn(line.capacity, limits, transfers)
       second += 1
-      if line.allowance is not none and not period.is_free and speeds.sum() > 0 {
+      can_stop = line.allowance is not none and not period.is_free and not period.is_overrun
+      if can_stop and speeds.sum() > 0 {
         if speeds.sum() > left {
           left = 0
           runs_out = runs_out else (second - 1)
@@ -148,7 +149,12 @@ test "jumping between changes matches going a second at a time" (
   var periods = List<Period>()
   for period in drawn_periods {
     end = (periods.last()?.end else 0) + period.seconds * 3
-    periods.push(Period { end, is_free: period.is_free, renews: period.renews })
+    periods.push(Period {
+      end,
+      is_free: period.is_free,
+      renews: period.renews,
+      is_overrun: period.is_overrun,
+    })
   }
 
   line = Line {

@@ -231,7 +231,7 @@ spec fn is_generous(
 
 // Since `start`, which is in the same period, the allowance has paid for just what was fetched.
 spec fn Playback.has_paid_since(self, start: Playback, period: Period, capacity: Int) -> Bool {
-  if period.is_free or start.allowance_left is none {
+  if period.is_free or period.is_overrun or start.allowance_left is none {
     return @allowance_left == start.allowance_left and @forecast.runs_out == start.forecast.runs_out
   }
 
@@ -357,4 +357,13 @@ pub proof fn later_periods_spend_nothing_earlier(
     )
     prove every i in count..line.periods.size { end_of(line.periods, i) >= time }
   }
+}
+
+pub proof fn like_lines_end_together(line: Line, other: Line, count: Int) {
+  require line.is_like(other) and 0 <= count <= line.periods.size
+  decreases count
+
+  claim end_of(line.periods, count) == end_of(other.periods, count)
+
+  if count > 0 { like_lines_end_together(line, other, count - 1) }
 }

@@ -137,7 +137,7 @@ pub spec fn fetched_by(stretches: [Stretch], time: Int) -> Int {
 pub spec fn spent_in(periods: [Period], stretches: [Stretch], index: Int) -> Int {
   require 0 <= index < periods.size
 
-  if periods[index].is_free { return 0 }
+  if periods[index].is_free or periods[index].is_overrun { return 0 }
   fetched_by(stretches, end_of(periods, index + 1)) - fetched_by(stretches, end_of(periods, index))
 }
 
@@ -222,5 +222,15 @@ pub spec fn Forecast.lasts_until(self, line: Line, time: Int) -> Bool {
       every i in 0..line.periods.size {
         if end_of(line.periods, i) < time { lasts_through(allowance, line.periods, @stretches, i) }
       }
+    }
+}
+
+// The lines differ at most in which periods are overrun.
+pub spec fn Line.is_like(self, other: Line) -> Bool {
+  @capacity == other.capacity
+    and @allowance == other.allowance
+    and @periods.size == other.periods.size
+    and every i, period in other.periods {
+      @periods[i] == Period { ..period, is_overrun: @periods[i].is_overrun }
     }
 }

@@ -1,6 +1,7 @@
 // Puts the measurements and the calendar together, and plays them forward.
 import zone { Zone }
 import ./board { Board, Download }
+import ./calendar { Calendar }
 import ./diagnosis { Diagnosis, Reading }
 import ./forecast { Allowance, Forecast, Line, Time, Transfer }
 import ./meter { Meter }
@@ -21,21 +22,34 @@ pub data Watch {
 pub type Outlook {
   pub readonly now: Moment,
   pub readonly is_free_now: Bool,
+  // The allowance is used up, and a file is still growing in metered hours.
+  pub readonly is_beyond_allowance: Bool,
   pub readonly renewal: Time,
   pub readonly movie_night: Time,
   pub readonly renewal_after_movie_night: Time,
   pub readonly diagnosis: Diagnosis,
+  // The line that a plan has to keep to, which stops when the allowance is used up.
   pub readonly line: Line,
+  // The line that the forecast and tried pauses are played on.
+  pub readonly forecast_line: Line,
   pub readonly transfers: List<Transfer>,
   pub readonly forecast: Forecast,
 }
+  claim @forecast_line.is_like(@line)
   claim @diagnosis.statuses.size == @transfers.size == @diagnosis.even_limits.size
   claim every i, transfer in @transfers { @diagnosis.even_limits[i] <= transfer.limit }
   claim every transfer in @transfers {
     transfer.waits_for is none and transfer.saves_data_until == 0
   }
-  claim @forecast.is_right_for(@line, @transfers, @line.periods.size)
+  claim @forecast.is_right_for(@forecast_line, @transfers, @line.periods.size)
   claim @keeps_to_limits(@forecast)
+
+  // A plan never goes beyond the allowance, and the forecast only until the renewal.
+  claim every period in @line.periods { not period.is_overrun }
+  claim if @is_beyond_allowance { @line.allowance?.left == 0 and not @is_free_now }
+  claim every period in @forecast_line.periods {
+    period.is_overrun == (@is_beyond_allowance and period.end <= @renewal)
+  }
 
   // With everything running, the line has room for all that a source which holds its download back
   // supplies. So by `keeps_pace`, the forecast gives it that until the allowance runs out.
@@ -58,7 +72,11 @@ pub spec fn Outlook.credits_no_pause(self, played: Forecast) -> Bool {
 
 pub proof fn no_forecast_beats_a_source(ahead: Outlook, transfers: [Transfer], played: Forecast) {
   require transfers.size == ahead.transfers.size
-    and played.is_right_for(ahead.line, transfers, ahead.line.periods.size)
+    and played.never_outruns_a_source(transfers)
+    and every finish in played.finishes {
+      (finish else 0) <= forecast.end_of(ahead.forecast_line.periods, ahead.line.periods.size)
+    }
+
   require every i, status in ahead.diagnosis.statuses {
     if status.is_source_bound {
       transfers[i].remaining == ahead.transfers[i].remaining
@@ -75,7 +93,7 @@ pub proof fn no_forecast_beats_a_source(ahead: Outlook, transfers: [Transfer], p
         ahead.transfers[i].limit,
         ahead.transfers[i],
         ahead.forecast.finishes[i],
-        forecast.end_of(ahead.line.periods, ahead.line.periods.size),
+        forecast.end_of(ahead.forecast_line.periods, ahead.line.periods.size),
       )
     }
   }
@@ -137,7 +155,9 @@ pub fn Outlook.new(state: Board, watches: [Watch], local: Zone, now: Moment) -> 
   days = state.settings.calendar(local)
   is_free_now = days.is_free(now)
   readings = List.filled_by(watches.size, i => reading_of(state.downloads[i], watches[i]))
-  is_cut_off = state.allowance_left() == 0 and not is_free_now
+  is_used_up = state.allowance_left() == 0 and not is_free_now
+  is_beyond_allowance = is_used_up and has_metered_growth(readings, watches, days)
+  is_cut_off = is_used_up and not is_beyond_allowance
   found = diagnosis.diagnose(state.settings.capacity, readings, is_cut_off)
 
   line = Line {
@@ -146,6 +166,8 @@ pub fn Outlook.new(state: Board, watches: [Watch], local: Zone, now: Moment) -> 
     periods: days.periods(now, now + horizon),
   }
 
+  renewal = days.next_renewal(now).seconds() - now.seconds()
+  forecast_line = if is_beyond_allowance { line.overrun_until(renewal) } else { line }
   transfers = List.filled_by(readings.size, i => {
     Transfer {
       remaining: readings[i].remaining,
@@ -164,14 +186,27 @@ pub fn Outlook.new(state: Board, watches: [Watch], local: Zone, now: Moment) -> 
   Outlook {
     now,
     is_free_now,
-    renewal: days.next_renewal(now).seconds() - now.seconds(),
+    is_beyond_allowance,
+    renewal,
     movie_night: movie_night.seconds() - now.seconds(),
     renewal_after_movie_night: days.next_renewal(movie_night).seconds() - now.seconds(),
     diagnosis: found,
-    forecast: forecast.play(line, transfers),
+    forecast: forecast.play(forecast_line, transfers),
     line,
+    forecast_line,
     transfers,
   }
+}
+
+// A speed lingers after its file is done or gone, and after the free hours have ended. None of
+// those shows that the line still works.
+fn has_metered_growth(readings: [Reading], watches: [Watch], days: Calendar) -> Bool {
+  for i, reading in readings {
+    if reading.is_missing or (reading.remaining == 0 and not reading.is_past_size) { continue }
+    if watches[i].meter.latest_growth() is some(since) and not days.is_free(since) { return true }
+  }
+
+  false
 }
 
 fn allowance_of(state: Board) -> Allowance? {

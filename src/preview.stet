@@ -36,7 +36,7 @@ pub spec fn Preview.is_honest(self, ahead: Outlook, chosen: Size) -> Bool {
       }
     :tried(played, _) => ahead.keeps_to_limits(played)
       and ahead.credits_no_pause(played)
-      and played.minds_allowance(ahead.line, ahead.line.periods.size)
+      and played.minds_allowance(ahead.forecast_line, ahead.line.periods.size)
     :nothing | :too_slow(_) | :short_of_data => true
   }
 }
@@ -50,7 +50,7 @@ pub fn with_paused(ahead: Outlook, take paused: List<Bool>) -> Preview {
     if paused[i] { Transfer { ..ahead.transfers[i], limit: 0 } } else { ahead.transfers[i] }
   })
 
-  played = forecast.play(ahead.line, transfers)
+  played = forecast.play(ahead.forecast_line, transfers)
   proof outlook.no_forecast_beats_a_source(ahead, transfers, played)
   :tried(played, paused)
 }
@@ -84,6 +84,9 @@ pub fn for_movie_night(ahead: Outlook, chosen: Size, if_started: Speed) -> Previ
   match plan.advise(ahead.line, transfers, goal) {
     :ready(pauses) => {
       played = plan.play(ahead.line, transfers, goal, pauses)
+      proof forecast.like_lines_end_together(
+        ahead.forecast_line, ahead.line, ahead.line.periods.size,
+      )
       proof outlook.no_forecast_beats_a_source(
         ahead,
         plan.with_pauses(transfers, pauses, chosen),

@@ -7,6 +7,15 @@ import ./units { amount_text, speed_text }
 pub fn show(state: App) {
   line_gauge(state)
   allowance_gauge(state)
+
+  // This has the row below them to itself, so that it fits on a narrow screen.
+  warning = if state.outlook.is_beyond_allowance {
+    "We're fetching beyond the allowance."
+  } else {
+    ""
+  }
+
+  ui.label(warning, style: Style { color: :red, bold: true })
 }
 
 fn line_gauge(state: App) {

@@ -63,7 +63,6 @@ fn first_settings(edit screen: Screen, now: Moment, look: fn(Str) -> Finding) {
 
 fn show_board(edit state: App, edit dialog: Dialog) {
   summary.show(state)
-  ui.label("")
   if state.watches.is_empty() {
     ui.text("Nothing is listed yet. Press a to add a download.")
     ui.spacer()

@@ -382,6 +382,13 @@ test "with the allowance used up and no file growing, the line is taken to have 
   expect not family.press().contains("beyond the allowance")
 }
 
+test "beyond the allowance, a plan waits for the free hours, and has the source's speed there" {
+  line = Settings { ..with_free_hours(), movie_night: MovieNight { weekday: 7, at: clock(19, 30) } }
+  var family = watched_until("12:00", [Running { left: 18, speed: 1 }], line, 300 * gb)
+  expect row(family.press(), "Ann").ends_with("slow source 17:00 $ Sun 05:00")
+  expect panel(family.press()).contains("Ready by Sun 05:00, within the allowance, if you: $ run")
+}
+
 type Gigabytes = Int where 1 <= it <= 90
 type Rate = Int where 0 <= it <= 6
 
