@@ -423,3 +423,21 @@ test "while a file grows beyond the allowance, the times are those of a line wit
     expect played.stretches.all(each => each.is_free or each.start >= state.outlook.renewal)
   }
 }
+
+// Ann's file gains these MB in the next second. Returns her row.
+fn Family.write(edit self, megabytes: Int) -> Text {
+  edit state = @screen.app else panic("the board is set up")
+  @world.fetch(edit state, [megabytes], seconds: 1)
+  row(@press(), "Ann")
+}
+
+test "a download that writes in bursts has a steady speed, until they cease" {
+  var family = watched_until("12:00", [Running { left: 3, speed: 0 }])
+  for second in 0..=100 {
+    shown = family.write(if second % 20 == 0 { 16 } else { 0 })
+    if second >= 40 { expect shown.contains("800 kB/s slow source 13:03") }
+  }
+
+  for _ in 1..45 { _ = family.write(0) }
+  expect family.write(0).contains("0 B/s stopped")
+}
