@@ -1,6 +1,7 @@
 import json
 import time
 import ./calendar { MovieNight }
+import ./diagnosis { Status }
 import ./helpers { at, clock }
 import ./household { World, gb, mb }
 import ./progress { Sighting }
@@ -136,6 +137,44 @@ test "a download that its source holds back has its measured speed whenever it r
     if not status.is_source_bound { continue }
     expect stretches[0].speeds[i] == speeds[i] * mb
     expect stretches.all(stretch => stretch.speeds[i] == 0 or stretch.speeds[i] == speeds[i] * mb)
+  }
+}
+
+// These are in tenths of a second, so that the writes needn't fall on the looks.
+type Gap = Int where 20 <= it <= 600
+type Delay = Int where 1 <= it <= 300
+type Writes = Int where 3 <= it <= 5
+
+test "whatever it did before, a file that's written at steady gaps shows its speed until it stops" (
+  before: [Share; 8],
+  delay: Delay,
+  gap: Gap,
+  writes: Writes,
+) {
+  listing = Listing { owner: "Ann", file: "film.mkv", expected: 48 * gb }
+  var world = World.of(at("2027-01-09 12:00"), household.plain_settings(), [listing])
+  var app = world.open()
+  for speed in before { world.fetch(edit app, [speed], seconds: 1) }
+  world.fetch(edit app, [0], seconds: 1)
+
+  // It fetches 800 kB/s.
+  first = world.now + 100ms * delay
+  last = first + 100ms * gap * (writes - 1)
+  stop = last + max(100ms * gap * 2, 15s)
+  var now = world.now, size = world.sizes[listing.file], modified = world.now - 1s, written = 0
+  while now < stop + 2s {
+    now += 1s
+    if written < writes and first + 100ms * gap * written <= now {
+      modified = first + 100ms * gap * written
+      size += 80_000 * gap
+      written += 1
+    }
+
+    app.measure(now, _ => :found(Sighting { size, inode: 0 }, modified))
+    if written < 3 { continue }
+    expect app.outlook.diagnosis.statuses[0]
+      == if now < stop { Status.slow_source } else { :stopped }
+    if now < stop { expect 640_000 <= app.outlook.transfers[0].limit <= 960_000 }
   }
 }
 
