@@ -5,7 +5,6 @@
 - **Does the board pause anything itself?** No. The spec says "previews", so it only looks at the files, and people pause their own downloads.
 - **Is a large file that suddenly replaces a download a new fetch?** Today it isn't, since it may be a copy. So a restart that's fetched under another name and then moved into place is counted only for what it has beyond the old size. The alternative would also charge for copies and conversions.
 - **Should a file that's full size from the start be "done"?** Today it is, though a torrent may have only begun. The alternative is to measure the disk space that it takes, which works for some downloaders and disks.
-- **Is 15 seconds long enough to measure a speed?** A downloader that writes 16 MB every 20 seconds swings between "stopped" and five times its real speed. A longer average would be slower to notice a pause.
 - **Should the board ask before it believes a clock that jumps ahead?** Today a jump past the renewal clears the month's usage, which then has to be typed in.
 
 ## Rules that must always hold
@@ -20,6 +19,8 @@
 ## Other rules that a user would notice
 **Measuring**
 - A speed is the average of the last 15 seconds, and takes 3 seconds to appear.
+- A download that writes in bursts, at steady gaps of up to a minute, is measured over its last two gaps from its third write on. It's "stopped" after two gaps with no write, or 15 seconds if that's longer.
+- Gaps are steady if the longer is less than twice the shorter. The board looks once a second, and growth at up to three looks in a row is one write, so writes that are under 2 seconds apart may not be told apart.
 - The line is full from 90% of its speed, and the forecast then shares out what it's measured to carry.
 - A download is at its limit from 90% of the listed one. It has a slow source if the line isn't full, or if it gets under three quarters of the fastest download's speed. A slow source that happens to match an even share can't be seen, so list its limit.
 - Such a download keeps its measured speed, up to its listed limit, whenever it runs. But while any download is being measured or previewed as starting, or the line is measured above its listed speed, it gets no more than an even share with nothing paused.

@@ -87,9 +87,9 @@ fn App.count(edit self, findings: [Finding], now: Moment) {
     spec used = @board.used
     spec file_before = (old @board).downloads[index].progress
     prove @board.downloads[index].progress == file_before
-    fetched = match finding {
-      :found(file, modified) => @board.observe(index, file, modified, @zone, now)
-      :missing => @board.observe(index, none, now, @zone, now)
+    (fetched, written) = match finding {
+      :found(file, modified) => (@board.observe(index, file, modified, @zone, now), modified)
+      :missing => (@board.observe(index, none, now, @zone, now), now)
       :unreadable(reason) => {
         // The file may well be unchanged, so this mustn't look like a restart.
         @watches[index].meter = Meter.new()
@@ -108,7 +108,7 @@ fn App.count(edit self, findings: [Finding], now: Moment) {
     prove @board.used - used
       >= least_charge(file_before, finding, (old @board).settings, @zone, now)
     prove @board.used - used <= most_charge(file_before, finding, (old @board).settings, @zone, now)
-    @watches[index].meter.record(now, fetched)
+    @watches[index].meter.record(now, fetched, written)
     @watches[index].problem = none
   }
 }

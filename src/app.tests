@@ -62,6 +62,14 @@ test "the line is taken to work beyond the allowance only while a file grows in 
   expect not app.outlook.is_beyond_allowance and app.outlook.diagnosis.statuses[1] is :out_of_data
 }
 
+test "a file that's written in bursts is still growing beyond the allowance between them" {
+  var world = World.new(), app = world.open(used: 300 * gb)
+  for second in 1..=120 {
+    world.fetch(edit app, [if second % 30 == 1 { 16 } else { 0 }, 0, 0], seconds: 1)
+    if second > 60 { expect app.outlook.is_beyond_allowance }
+  }
+}
+
 test "going beyond this month's allowance doesn't stop next month's from running out" {
   listing = Listing { owner: "Ann", file: "film.mkv", expected: 900 * gb }
   var world = World.of(at("2027-01-31 23:00"), household.plain_settings(), [listing])

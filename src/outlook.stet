@@ -217,6 +217,8 @@ fn reading_of(download: Download, watch: Watch) -> Reading {
   file = download.progress
   expected = download.listing.expected
   is_complete = file.is_renamed or file.size() >= expected
+  is_past_size = not file.is_renamed and file.size() > expected
+  has_ended = file.is_missing or (is_complete and not is_past_size)
   Reading {
     remaining: if is_complete {
       0
@@ -225,9 +227,9 @@ fn reading_of(download: Download, watch: Watch) -> Reading {
     } else {
       expected - file.size()
     },
-    is_past_size: not file.is_renamed and file.size() > expected,
+    is_past_size,
     is_missing: file.is_missing or watch.problem is not none,
-    speed: watch.meter.speed(),
+    speed: if has_ended { watch.meter.final_speed() } else { watch.meter.speed() },
     listed_limit: download.listing.limit,
   }
 }
