@@ -33,7 +33,14 @@ pub fn plain_settings() -> Settings {
 }
 
 // The clock, what's listed, and the size of each file on the disk.
-pub data World { now: Moment, settings: Settings, listings: List<Listing>, sizes: Map<Text, Int> }
+pub data World {
+  now: Moment,
+  settings: Settings,
+  listings: List<Listing>,
+  sizes: Map<Text, Int>,
+  // When each was last written, unless that was long ago.
+  modified: Map<Text, Moment> = Map(),
+}
 
 pub fn World.new() -> World { World.of(at("2027-01-09 17:00"), settings(), listings()) }
 
@@ -50,7 +57,13 @@ pub fn World.of(now: Moment, line: Settings, take listed: List<Listing>) -> Worl
 pub fn World.look(self, file: Str) -> Finding {
   size = @sizes.get(file) else return :missing
   inode = @sizes.keys().find_where(name => name == file) else panic("it has a size")
-  :found(Sighting { size, inode }, @now)
+  :found(Sighting { size, inode }, @modified.get(file) else Moment.epoch())
+}
+
+// A write of no bytes fills in a part of the file that's already there.
+pub fn World.write(edit self, file: Str, bytes: Int) {
+  @sizes.get_or_insert(file, 0) += bytes
+  @modified[file] = @now
 }
 
 pub fn World.open(self, used: Size = 100 * gb) -> App {
@@ -69,7 +82,10 @@ pub fn World.open(self, used: Size = 100 * gb) -> App {
 pub fn World.fetch(edit self, edit watching: App, speeds: [Int], seconds: Int = 5) {
   for _ in 0..seconds {
     @now += 1s
-    for i, listing in @listings { @sizes.get_or_insert(listing.file, 0) += speeds[i] * mb }
+    for i, listing in copy @listings {
+      if speeds[i] > 0 { @write(listing.file, speeds[i] * mb) }
+    }
+
     watching.measure(@now, file => @look(file))
   }
 }

@@ -441,3 +441,46 @@ test "a download that writes in bursts has a steady speed, until they cease" {
   for _ in 1..45 { _ = family.write(0) }
   expect family.write(0).contains("0 B/s stopped")
 }
+
+// In the next second, Ben's file grows by 5 MB, and any write to Ann's adds these bytes.
+fn Family.write_beside_ben(edit self, bytes: Int?) -> Text {
+  edit state = @screen.app else panic("the board is set up")
+  @world.now += 1s
+  @world.write("game.iso", 5 * mb)
+  if bytes is some(added) { @world.write("film.mkv", added) }
+  state.measure(@world.now, file => @world.look(file))
+  @press()
+}
+
+const ann_about_to_start = [Running { left: 48, speed: 0 }, Running { left: 9, speed: 5 }]
+
+test "a file that's made full size and then filled in can't be measured, until the writes cease" {
+  var family = watched_until("12:00", ann_about_to_start)
+  used = family.board().used
+  _ = family.write_beside_ben(48 * gb)
+  for _ in 0..70 {
+    shown = family.write_beside_ben(0)
+    expect row(shown, "Ann") == "Ann film.mkv can't measure"
+    expect shown.contains("5 MB/s of 10 MB/s")
+    expect not panel(shown).contains("done") and not panel(shown).contains("Ready by")
+  }
+
+  expect panel(family.press(down)).ends_with("That's if no more of Ann's film.mkv is fetched.")
+  for _ in 1..60 {
+    expect row(family.write_beside_ben(none), "Ann").ends_with("can't measure")
+  }
+
+  expect row(family.write_beside_ben(none), "Ann") == "Ann film.mkv 100% done"
+  expect family.board().used == used + 48 * gb + 131 * 5 * mb
+}
+
+test "a file that grows to its size, and isn't written again, is done at once" {
+  var family = watched_until("12:00", ann_about_to_start)
+  _ = family.write_beside_ben(48 * gb - 1)
+  _ = family.write_beside_ben(0)
+  expect row(family.write_beside_ben(1), "Ann") == "Ann film.mkv 100% done"
+
+  // Some downloaders then give it the server's date.
+  family.world.modified["film.mkv"] = at("2020-01-01 00:00")
+  expect row(family.write_beside_ben(none), "Ann") == "Ann film.mkv 100% done"
+}
