@@ -484,3 +484,33 @@ test "a file that grows to its size, and isn't written again, is done at once" {
   family.world.modified["film.mkv"] = at("2020-01-01 00:00")
   expect row(family.write_beside_ben(none), "Ann") == "Ann film.mkv 100% done"
 }
+
+type PreviewKind = in_time | too_slow | short_of_data | tried
+type Seconds = Int where 1 <= it <= 70
+
+test "a full-size file is done just when it hasn't been written for a minute" (
+  pauses: [Seconds; 3],
+  extra_gb: Rate,
+  preview: PreviewKind,
+) {
+  var family = watched_until("12:00", ann_about_to_start)
+
+  _ = family.press(
+    down + match preview {
+      :in_time => ""
+      :too_slow => "e\t\t{clear}900 GB\r"
+      :short_of_data => "s\t{clear}50 GB\r"
+      :tried => " "
+    }
+  )
+
+  _ = family.write_beside_ben((48 + extra_gb) * gb)
+  for pause in pauses {
+    for second in 0..pause {
+      shown = family.write_beside_ben(if second == 0 { some(0) } else { none })
+      expect row(shown, "Ann")
+        == if second < 60 { "Ann film.mkv can't measure" } else { "Ann film.mkv 100% done" }
+      expect panel(shown).contains("no more of Ann's film.mkv") == (second < 60)
+    }
+  }
+}
