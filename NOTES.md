@@ -4,7 +4,6 @@
 - **How long must a plan keep "without exhausting the data allowance"?** The board takes the safer reading: until the first renewal after movie night, and counting what the other downloads fetch once they resume. But once someone really pauses one, it's "stopped", and the preview only says that it leaves it out. Should it take stopped downloads to resume?
 - **Does the board pause anything itself?** No. The spec says "previews", so it only looks at the files, and people pause their own downloads.
 - **Is a large file that suddenly replaces a download a new fetch?** Today it isn't, since it may be a copy. So a restart that's fetched under another name and then moved into place is counted only for what it has beyond the old size. The alternative would also charge for copies and conversions.
-- **Should a file that's full size from the start be "done"?** Today it is, though a torrent may have only begun. The alternative is to measure the disk space that it takes, which works for some downloaders and disks.
 - **Should the board ask before it believes a clock that jumps ahead?** Today a jump past the renewal clears the month's usage, which then has to be typed in.
 
 ## Rules that must always hold
@@ -27,6 +26,8 @@
 - A download that's stopped or has no file gets no finishing time and takes none of the line. Selecting it previews starting it now. A preview names each unfinished download that it leaves out.
 - A file is also found under its name with .part, .crdownload or .partial added. It's done when it loses that ending or reaches its expected size, and stays done if it's moved away.
 - If it's there under two of those names, the temporary one counts, unless the other has bytes and was created over 10 seconds after it was last written. An old one that's left behind is found again if the new one is moved away, and counts as a restart.
+- One that has at least its expected size, and is written again without growing, shows "can't measure" until a minute passes with no write, or its size changes. Meanwhile it has no percentage, speed, finishing time or promise, and other previews name it as left out. Its size is charged once, when it appears.
+- A write is a later date on the file. The board doesn't remember those from before it was closed, so on opening, such a file looks done unless it has been written since.
 - One that keeps growing past its expected size is "over size", and is left out of the forecast until its size is edited.
 
 **Counting**

@@ -35,12 +35,12 @@ The first folder is where the downloads arrive, and the second is where the boar
 
 A green time is before movie night. In the preview, `‖` marks a pause that frees the line, and `$` one that saves data.
 
-The board sees only the listed files' sizes. Streaming looks like a slow source and isn't counted, so correct the usage from your provider's meter now and then. A downloader that makes its file full size at the start can't be measured, and is shown as done.
+The board sees only the listed files' sizes. Streaming looks like a slow source and isn't counted, so correct the usage from your provider's meter now and then. A downloader that makes its file full size at the start shows "can't measure" while it's writing. Such a download looks done when it's paused, once a minute has passed with no write.
 
 ## What's proved
 The proofs are about the board's forecast, given what it believes each source can supply, and the dates of the free hours, the renewals and movie night. They cover the year ahead and the calls that return, and end at the values that the screen is drawn from.
 
-That belief can be wrong. A download that's "at its limit" or has a "slow source" is believed to keep its measured speed, up to its listed limit. That's proved while no download is being measured and the line isn't measured above its listed speed. Otherwise, and in the preview of starting a download, it gets no more than an even share, which is only tested. One that's stopped or over its size is believed to fetch nothing.
+That belief can be wrong. A download that's "at its limit" or has a "slow source" is believed to keep its measured speed, up to its listed limit. That's proved while no download is being measured and the line isn't measured above its listed speed. Otherwise, and in the preview of starting a download, it gets no more than an even share, which is only tested. One that's stopped, is over its size or can't be measured is believed to fetch nothing.
 
 **Speeds and times**
 - At no moment do the speeds in the forecast, or in any preview, add up to more than the line's capacity.
@@ -64,6 +64,6 @@ That belief can be wrong. A download that's "at its limit" or has a "slow source
 - That a plan is found when a simple one exists, so "no pauses were found" can be wrong. The search gives each download at most one pause of each kind, starting now.
 - That the screen's plan has no needless pause, and its "no pause gets it there" is still true, after later keys and looks.
 - The dates of the free hours, the renewals and movie night, against the clock on the wall. So is the split of bytes that arrived partly in the free hours or partly last month.
-- Finding the files, their sizes and their dates, choosing between a file's names, measuring speeds, judging what holds a download back, and telling whether a file is still growing beyond the allowance.
+- Finding the files, their sizes and their dates, choosing between a file's names, measuring speeds, noticing that a full-size file is still being written, judging what holds a download back, and telling whether a file is still growing beyond the allowance.
 - The forms, and the screen's words and chart.
 - Saving, on a simulated machine with kills, power cuts and disk faults, also in the middle of a save, and with two copies at once. All that's proved there is that a changed list, setting or count is never taken to be saved already.

@@ -19,15 +19,16 @@ pub fn sentences(state: App) -> List<Run> {
 }
 
 table explain(status: Status) -> Str {
-  :finished    => "It's done."
-  :past_size   => "It's still growing, so its size needs editing."
-  :missing     => "Its file isn't there."
-  :stopped     => "Its file isn't growing."
-  :measuring   => "Its speed is being measured."
-  :out_of_data => "The allowance is used up."
-  :at_limit    => "It's at its limit, so no pause speeds it up."
-  :slow_source => "Its source is slow, so no pause speeds it up."
-  :full_line   => "It's held back by the full line."
+  :finished     => "It's done."
+  :being_filled => "It was made full size and is still being written, so it can't be measured."
+  :past_size    => "It's still growing, so its size needs editing."
+  :missing      => "Its file isn't there."
+  :stopped      => "Its file isn't growing."
+  :measuring    => "Its speed is being measured."
+  :out_of_data  => "The allowance is used up."
+  :at_limit     => "It's at its limit, so no pause speeds it up."
+  :slow_source  => "Its source is slow, so no pause speeds it up."
+  :full_line    => "It's held back by the full line."
 }
 
 fn state_text(state: App) -> Text {
@@ -37,6 +38,8 @@ fn state_text(state: App) -> Text {
 
   download = state.board.downloads[state.selected]
   status = state.outlook.diagnosis.statuses[state.selected]
+  if status is :being_filled { return explain(status) }
+
   var text = "{amount_text(download.progress.size())} of {amount_text(download.listing.expected)}. "
   text.add(explain(status))
   if download.progress.discarded > 0 {
@@ -71,12 +74,13 @@ fn preview_lines(state: App) -> List<Run> {
     :too_slow(soonest) => {
       at = soonest.map(time => "until {state.when(time)}") else "over a year"
       [bad_news("No pause gets it there in time. With the line to itself it would take {at}.")]
+        + unmeasured(state)
     }
     :short_of_data => [
       bad_news(
         "The line could get it there in time, but no pauses were found that do it without using up the allowance."
       ),
-    ]
+    ] + unmeasured(state)
   }
 }
 
@@ -149,15 +153,21 @@ fn tried_finish(state: App, played: Forecast) -> Run {
   }
 }
 
-// The forecast gives nothing to a download that's stopped, missing or over its size, so a promise
-// depends on that. It may have been stopped only because a plan asked for it.
-fn left_out(state: App, is_mentioned: fn(Size) -> Bool) -> List<Run> {
+// The forecast gives nothing to a download that's stopped, missing, over its size or can't be
+// measured, so a promise depends on that. It may have been stopped only because a plan asked for
+// it.
+fn left_out(state: App, is_exempt: fn(Size) -> Bool) -> List<Run> {
   statuses = state.outlook.diagnosis.statuses
   names = titles(state, rest: "others", i => {
-    not statuses[i].is_running and statuses[i] is not :finished and not is_mentioned(i)
+    not statuses[i].is_running and statuses[i] is not :finished and not is_exempt(i)
   }) else return []
 
   [Run { text: "That's if no more of {names} is fetched." }]
+}
+
+// A download that can't be measured is still using the line, so even bad news may be its doing.
+fn unmeasured(state: App) -> List<Run> {
+  left_out(state, i => state.outlook.diagnosis.statuses[i] is not :being_filled)
 }
 
 // Lists the downloads that match, or returns none if there aren't any.

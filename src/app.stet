@@ -7,6 +7,7 @@ import ./meter { Meter }
 import ./outlook { Outlook, Watch }
 import ./preview { Preview }
 import ./progress { Progress }
+import ./rewrites { Rewrites }
 import ./time_text
 
 part charges
@@ -88,7 +89,10 @@ fn App.count(edit self, findings: [Finding], now: Moment) {
     spec file_before = (old @board).downloads[index].progress
     prove @board.downloads[index].progress == file_before
     (fetched, written) = match finding {
-      :found(file, modified) => (@board.observe(index, file, modified, @zone, now), modified)
+      :found(file, modified) => {
+        @watches[index].rewrites.record(@board.downloads[index].progress, file, modified, now)
+        (@board.observe(index, file, modified, @zone, now), modified)
+      }
       :missing => (@board.observe(index, none, now, @zone, now), now)
       :unreadable(reason) => {
         // The file may well be unchanged, so this mustn't look like a restart.
@@ -100,6 +104,7 @@ fn App.count(edit self, findings: [Finding], now: Moment) {
         // It keeps up with the file, so that nothing is counted again if the other is dropped.
         @board.downloads[index].progress = Progress.new(file, now)
         @watches[index].meter = Meter.new()
+        @watches[index].rewrites = Rewrites.new()
         @watches[index].problem = @already_listed(first)
         continue
       }

@@ -79,6 +79,36 @@ test "going beyond this month's allowance doesn't stop next month's from running
   expect app.outlook.forecast.runs_out == 3_595 + 30_000
 }
 
+test "a file that was filled in while the board was closed can't be measured for the rest of that minute" {
+  var world = World.new(), app = world.open()
+  world.sizes["film.mkv"] = 48 * gb
+  world.fetch(edit app, [0, 0, 0])
+  world.now += 1h
+  world.write("film.mkv", 0)
+  seconds = each(0, 59, 60)
+  reopened = App.new(app.board, Zone.new_utc(), world.now + 1s * seconds, file => world.look(file))
+  expect reopened.outlook.diagnosis.statuses[0]
+    == if seconds < 60 { Status.being_filled } else { :finished }
+  expect reopened.board.used == 148 * gb
+}
+
+test "a complete file that's copied to its final name is done" {
+  var world = World.new(), app = world.open()
+  for inode in [7, 7, 8] {
+    world.now += 1s
+    modified = at("2027-01-09 17:00") + if inode == 7 { 1s } else { 3s }
+    app.measure(world.now, file => {
+      if file == "film.mkv" {
+        :found(Sighting { size: 48 * gb, inode }, modified)
+      } else {
+        :missing
+      }
+    })
+
+    expect app.outlook.diagnosis.statuses[0] is :finished
+  }
+}
+
 test "a deleted file has to be fetched from the start, unless it was complete" {
   var world = World.new(), app = world.open()
   world.sizes["songs.zip"] = 12 * gb

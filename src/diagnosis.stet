@@ -10,8 +10,10 @@ const reached_percent = 90
 const even_share_percent = 75
 
 pub data Reading {
-  // This is 0 for a file that's complete.
+  // This is 0 for a file that has its full size.
   remaining: Amount,
+  // It has its full size, but is still being written.
+  is_being_filled: Bool = false,
   // It's larger than expected, and its downloader hasn't said that it's complete.
   is_past_size: Bool = false,
   is_missing: Bool = false,
@@ -20,16 +22,17 @@ pub data Reading {
   listed_limit: Capacity? = none,
 }
 
-pub table Status | label: Str     | is_running: Bool | is_source_bound: Bool {
-  finished       | "done"         | false            | false
-  past_size      | "over size"    | false            | false
-  missing        | "no file"      | false            | false
-  stopped        | "stopped"      | false            | false
-  measuring      | "measuring"    | true             | false
-  out_of_data    | "no allowance" | true             | false
-  at_limit       | "at its limit" | true             | true
-  slow_source    | "slow source"  | true             | true
-  full_line      | "full line"    | true             | false
+pub table Status | label: Str      | is_running: Bool | is_source_bound: Bool {
+  finished       | "done"          | false            | false
+  being_filled   | "can't measure" | false            | false
+  past_size      | "over size"     | false            | false
+  missing        | "no file"       | false            | false
+  stopped        | "stopped"       | false            | false
+  measuring      | "measuring"     | true             | false
+  out_of_data    | "no allowance"  | true             | false
+  at_limit       | "at its limit"  | true             | true
+  slow_source    | "slow source"   | true             | true
+  full_line      | "full line"     | true             | false
 }
 
 // The measured speeds, taken together.
@@ -102,6 +105,7 @@ fn traffic_of(capacity: Capacity, readings: [Reading]) -> Traffic {
 }
 
 fn status_of(reading: Reading, traffic: Traffic, is_cut_off: Bool) -> Status {
+  if reading.is_being_filled { return :being_filled }
   if reading.is_past_size and reading.speed is some(1..) { return :past_size }
   if reading.remaining == 0 { return :finished }
   if reading.is_missing { return :missing }

@@ -6,20 +6,24 @@ import ./app { App }
 import ./diagnosis { Status }
 import ./units
 
-const columns = [
-  ui.TableColumn { title: "Who", width: :percent(9) },
-  ui.TableColumn { title: "File" },
-  ui.TableColumn { title: "Done", width: :fixed(4), align: :right },
-  ui.TableColumn { title: "Speed", width: :fixed(9), align: :right },
-  ui.TableColumn { title: "Status", width: :fixed(12) },
-  ui.TableColumn { title: "Finishes", width: :fixed(12) },
-  ui.TableColumn { title: "  Preview", width: :fixed(14) },
-]
+fn columns_for(state: App) -> List<ui.TableColumn> {
+  longest_status = state.outlook.diagnosis.statuses.map(status => status.label.size).max() else 0
+  [
+    ui.TableColumn { title: "Who", width: :percent(9) },
+    ui.TableColumn { title: "File" },
+    ui.TableColumn { title: "Done", width: :fixed(4), align: :right },
+    ui.TableColumn { title: "Speed", width: :fixed(9), align: :right },
+    ui.TableColumn { title: "Status", width: :fixed(max(longest_status, 12)) },
+    ui.TableColumn { title: "Finishes", width: :fixed(12) },
+    ui.TableColumn { title: "  Preview", width: :fixed(14) },
+  ]
+}
 
 // The rows that it takes to show every download.
 pub fn height(state: App) -> Size { state.watches.size + 1 }
 
 pub fn show(edit state: App) {
+  columns = columns_for(state)
   selected = ui.table_list(
     "downloads",
     columns,
@@ -40,6 +44,7 @@ fn cell(state: App, row: Size, column: Size) -> (Text, Color) {
   match column {
     0 => (download.listing.owner, :usual)
     1 => (download.listing.file_name(), :usual)
+    2 | 3 if status is :being_filled => ("", :usual)
     2 => {
       expected = download.listing.expected
       ("{(expected - state.outlook.transfers[row].remaining) * 100 / expected}%", :usual)
@@ -88,9 +93,9 @@ fn finish(state: App, time: Size?) -> (Text, Color) {
 }
 
 table color_of(status: Status) -> Color {
-  :finished                            => :green
-  :measuring or :past_size             => :usual
-  :at_limit or :slow_source            => :cyan
-  :full_line                           => :yellow
-  :missing or :stopped or :out_of_data => :red
+  :finished                                 => :green
+  :measuring or :past_size or :being_filled => :usual
+  :at_limit or :slow_source                 => :cyan
+  :full_line                                => :yellow
+  :missing or :stopped or :out_of_data      => :red
 }

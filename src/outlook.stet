@@ -5,6 +5,7 @@ import ./calendar { Calendar }
 import ./diagnosis { Diagnosis, Reading }
 import ./forecast { Allowance, Forecast, Line, Time, Transfer }
 import ./meter { Meter }
+import ./rewrites { Rewrites }
 
 // How far ahead the forecast looks.
 const horizon = 24h * 365
@@ -12,6 +13,7 @@ const horizon = 24h * 365
 // What's known about a download only while the board is open.
 pub data Watch {
   meter: Meter = Meter.new(),
+  rewrites: Rewrites = Rewrites.new(),
   // Why its file can't be looked at.
   problem: Text? = none,
   // Someone is trying what pausing it would do.
@@ -154,7 +156,7 @@ pub fn Outlook.new(state: Board, watches: [Watch], local: Zone, now: Moment) -> 
 
   days = state.settings.calendar(local)
   is_free_now = days.is_free(now)
-  readings = List.filled_by(watches.size, i => reading_of(state.downloads[i], watches[i]))
+  readings = List.filled_by(watches.size, i => reading_of(state.downloads[i], watches[i], now))
   is_used_up = state.allowance_left() == 0 and not is_free_now
   is_beyond_allowance = is_used_up and has_metered_growth(readings, watches, days)
   is_cut_off = is_used_up and not is_beyond_allowance
@@ -213,11 +215,12 @@ fn allowance_of(state: Board) -> Allowance? {
   Allowance { left: try state.allowance_left(), monthly: try state.settings.allowance }
 }
 
-fn reading_of(download: Download, watch: Watch) -> Reading {
+fn reading_of(download: Download, watch: Watch, now: Moment) -> Reading {
   file = download.progress
   expected = download.listing.expected
   is_complete = file.is_renamed or file.size() >= expected
-  is_past_size = not file.is_renamed and file.size() > expected
+  is_being_filled = file.size() >= expected and watch.rewrites.is_recent(now)
+  is_past_size = not file.is_renamed and not is_being_filled and file.size() > expected
   has_ended = file.is_missing or (is_complete and not is_past_size)
   Reading {
     remaining: if is_complete {
@@ -227,9 +230,16 @@ fn reading_of(download: Download, watch: Watch) -> Reading {
     } else {
       expected - file.size()
     },
+    is_being_filled,
     is_past_size,
     is_missing: file.is_missing or watch.problem is not none,
-    speed: if has_ended { watch.meter.final_speed() } else { watch.meter.speed() },
+    speed: if is_being_filled {
+      none
+    } else if has_ended {
+      watch.meter.final_speed()
+    } else {
+      watch.meter.speed()
+    },
     listed_limit: download.listing.limit,
   }
 }

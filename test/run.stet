@@ -89,6 +89,18 @@ fn main() {
     board.wait_for("10.9 MB of 9 GB")
   })
 
+  // A downloader makes its file full size, and then fills it in.
+  torrent = io.open_to_write("in/torrent.iso")
+  with_board((edit board) => {
+    board.press("aCat\ttorrent.iso\t2 MB\r", "0 B of 2 MB")
+    torrent.resize(2_000_000)
+    board.wait_for("2 MB of 2 MB. It's done.")
+    if tasks.sleep(2s) is not :woke { panic("it was stopped") }
+    torrent.write_at(0, "first".bytes)
+    board.wait_for("can't measure")
+    board.wait_for("12.9 MB of 9 GB")
+  })
+
   // It still answers with far more downloads than a family has.
   with_board((edit board) => {
     for number in 1..=100 {
