@@ -514,3 +514,11 @@ test "a full-size file is done just when it hasn't been written for a minute" (
     }
   }
 }
+
+test "a narrow screen shows whose download finishes when" {
+  var family =
+    watched_until("12:00", [Running { left: 48, speed: 5 }, Running { left: 60, speed: 5 }])
+  family.session.resize((each(40, 60), 24))
+  shown = family.press()
+  expect row(shown, "Ann").ends_with("14:40 14:40") and row(shown, "Ben").ends_with("15:00 15:00")
+}
