@@ -522,3 +522,33 @@ test "a narrow screen shows whose download finishes when" {
   shown = family.press()
   expect row(shown, "Ann").ends_with("14:40 14:40") and row(shown, "Ben").ends_with("15:00 15:00")
 }
+
+// Returns the table's rows for the first three downloads, with single spaces between their words.
+fn table_rows(shown: Str) -> List<Text> {
+  heading = shown.lines().find_where(line => line.contains("Finishes")) else return []
+  shown.lines()[heading + 1..heading + 4].map(line => line.words().list().join(" "))
+}
+
+test "from 40 columns up, each row has its owner and the same times as on a wide screen" {
+  var family = downloading([4, 4, 1], used: 250 * gb)
+  _ = family.press("s\t\t\t{clear}28\t{clear}\r")
+  (owner, start) =
+    each(("Robert", "Robert"), ("Charlotte", "Charlo"), ("山田太郎次郎", "山田太郎次郎"))
+
+  _ = family.press("e{clear}{owner}\r")
+  family.session.resize((200, 24))
+  times = table_rows(family.press()).map(line => {
+    copy (line.cut_text("full line ").1 else line.cut_text("at its limit ").1 else panic("{line}"))
+  })
+
+  // That's as long as the times get.
+  expect times[1] == "28 Jan 02:10 $ 28 Jan 02:05"
+  for columns in 40..80 {
+    family.session.resize((columns, 24))
+    rows = table_rows(family.press())
+    expect rows.size == 3
+    for i, name in [start, "Ben", "Cat"] {
+      expect rows[i].starts_with(name) and rows[i].ends_with(times[i])
+    }
+  }
+}
