@@ -52,5 +52,8 @@
 - Once movie night begins, the board plans for the next one.
 - Pauses that are tried with Space last for good in the preview, and aren't saved.
 
+**The screen**
+- From 40 columns up, each row shows its owner, up to six characters, and its Finishes and Preview. Below 80, Speed, then Done, then Status are dropped as needed to leave 8 columns for the file, which then gets what is left. At exactly 40, six double-width characters and two full dates are a column too many, and the name gives way.
+
 **Saving**
 - Edits, restarts and missing files are saved at once, and progress every 10 seconds and on leaving. An idle board saves every quarter of an hour. Only one board can be open on a folder, and a damaged board.json is reported and left alone.

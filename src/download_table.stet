@@ -1,4 +1,5 @@
 // The list of downloads, with when each one finishes.
+import unicode
 import extra/term_ui as ui
 import extra/tui { Color, Style }
 import ./advice { making_way_mark, saving_data_mark }
@@ -6,63 +7,119 @@ import ./app { App }
 import ./diagnosis { Status }
 import ./units
 
-fn columns_for(state: App) -> List<ui.TableColumn> {
-  longest_status = state.outlook.diagnosis.statuses.map(status => status.label.size).max() else 0
-  [
-    ui.TableColumn { title: "Who", width: :percent(9) },
-    ui.TableColumn { title: "File" },
-    ui.TableColumn { title: "Done", width: :fixed(4), align: :right },
-    ui.TableColumn { title: "Speed", width: :fixed(9), align: :right },
-    ui.TableColumn { title: "Status", width: :fixed(max(longest_status, 12)) },
-    ui.TableColumn { title: "Finishes", width: :fixed(12) },
-    ui.TableColumn { title: "  Preview", width: :fixed(14) },
-  ]
+table Column | title: Str  | align: ui.Align {
+  who        | "Who"       | :left
+  file       | "File"      | :left
+  done       | "Done"      | :right
+  speed      | "Speed"     | :right
+  status     | "Status"    | :left
+  finishes   | "Finishes"  | :left
+  preview    | "  Preview" | :left
 }
+
+// From this width up, the screen has every column.
+const wide_screen = 80
+
+// A narrower one has room for this many of an owner's characters, and adds no more columns than
+// leave this many for the file.
+const owner_characters = 6
+const file_characters = 8
 
 // The rows that it takes to show every download.
 pub fn height(state: App) -> Size { state.watches.size + 1 }
 
-pub fn show(edit state: App) {
-  columns = columns_for(state)
+pub fn show(edit state: App, screen_width: Size) {
+  shown = columns_for(state, screen_width)
   selected = ui.table_list(
     "downloads",
-    columns,
+    shown.map(column => ui.TableColumn {
+      title: column.title,
+      width: width_of(state, column, screen_width, shown.has(:file)),
+      align: column.align,
+    }),
     state.watches.size,
     state.selected,
-    (row, column) => {
-      (text, color) = cell(state, row, column)
-      ui.label(text, style: Style { color }, align: columns[column].align)
+    (row, at) => {
+      (text, color) = cell(state, row, shown[at])
+      ui.label(text, style: Style { color }, align: shown[at].align)
     },
   )
 
   if selected != state.selected { state.select(selected) }
 }
 
-fn cell(state: App, row: Size, column: Size) -> (Text, Color) {
+// A narrow screen drops columns, the least useful first.
+fn columns_for(state: App, screen_width: Size) -> List<Column> {
+  var shown = copy Column.all[..]
+  for spare in [Column.speed, :done, :status, :file] {
+    // Each has a gap after it, and the last one's is for the scroll bar.
+    needed = shown.sum(column => least_width(state, column) + 1)
+
+    // With nothing else to drop, the file makes do with any room at all.
+    slack = if spare is :file { file_characters - 1 } else { 0 }
+    if screen_width < min(needed - slack, wide_screen) { shown.retain(column => column != spare) }
+  }
+
+  shown
+}
+
+fn width_of(state: App, column: Column, screen_width: Size, has_file: Bool) -> ui.Length {
+  // Only double-width names crowd out the file, and they need whatever the times can spare.
+  if not has_file {
+    return if column is :who { :fill } else { :fit }
+  }
+
+  match column {
+    :who if screen_width >= wide_screen => :percent(9)
+    :file => :fill
+    else => :fixed(least_width(state, column))
+  }
+}
+
+fn least_width(state: App, column: Column) -> Size {
+  match column {
+    :who => state.board.downloads.map(each => owner_width(each.listing.owner)).max() else 0
+    :file => file_characters
+    :done => 4
+    :speed => 9
+    :status =>
+      max(state.outlook.diagnosis.statuses.map(status => status.label.size).max() else 0, 12)
+    :finishes => 12
+    :preview => 14
+  }
+}
+
+// A longer name needs one more for its "…".
+fn owner_width(owner: Str) -> Size {
+  start = unicode.first_graphemes(owner, owner_characters)
+  max(tui.display_width(start), Column.who.title.size) + if start == owner { 0 } else { 1 }
+}
+
+fn cell(state: App, row: Size, column: Column) -> (Text, Color) {
   download = state.board.downloads[row]
   status = state.outlook.diagnosis.statuses[row]
   match column {
-    0 => (download.listing.owner, :usual)
-    1 => (download.listing.file_name(), :usual)
-    2 | 3 if status is :being_filled => ("", :usual)
-    2 => {
+    :who => (download.listing.owner, :usual)
+    :file => (download.listing.file_name(), :usual)
+    :done | :speed if status is :being_filled => ("", :usual)
+    :done => {
       expected = download.listing.expected
       ("{(expected - state.outlook.transfers[row].remaining) * 100 / expected}%", :usual)
     }
-    3 => {
+    :speed => {
       speed = state.watches[row].meter.speed() else return ("", :usual)
       (if status is :finished | :missing { "" } else { units.speed_text(speed) }, :usual)
     }
-    4 => {
+    :status => {
       if state.watches[row].problem is not none { return ("can't look", :red) }
       (status.label, color_of(status))
     }
-    5 => if status.is_running {
+    :finishes => if status.is_running {
       finish(state, state.outlook.forecast.finishes[row])
     } else {
       ("", :usual)
     }
-    else => preview_cell(state, row)
+    :preview => preview_cell(state, row)
   }
 }
 

@@ -67,11 +67,11 @@ fn show_board(edit state: App, edit dialog: Dialog) {
     ui.text("Nothing is listed yet. Press a to add a download.")
     ui.spacer()
   } else {
-    ui.with_size((_, rows) => {
+    ui.with_size((columns, rows) => {
       table_rows = download_table.height(state)
       spare = rows - table_rows - timeline.height(state)
       ui.column(height: :fixed(if spare < 0 { rows } else { table_rows + min(spare, 1) }), () => {
-        download_table.show(edit state)
+        download_table.show(edit state, columns)
       })
 
       if spare < 0 { return }

@@ -521,6 +521,7 @@ test "a narrow screen shows whose download finishes when" {
   family.session.resize((each(40, 60), 24))
   shown = family.press()
   expect row(shown, "Ann").ends_with("14:40 14:40") and row(shown, "Ben").ends_with("15:00 15:00")
+  expect row(family.press("e{clear}山田太郎次郎\r"), "山田太郎次郎").ends_with("14:40 14:40")
 }
 
 // Returns the table's rows for the first three downloads, with single spaces between their words.
@@ -547,7 +548,10 @@ test "from 40 columns up, each row has its owner and the same times as on a wide
     family.session.resize((columns, 24))
     rows = table_rows(family.press())
     expect rows.size == 3
-    for i, name in [start, "Ben", "Cat"] {
+
+    // Twelve columns of name, these times, their gaps and the scroll bar's column take 41.
+    first = if columns == 40 and start == "山田太郎次郎" { "山田太郎次…" } else { start }
+    for i, name in [first, "Ben", "Cat"] {
       expect rows[i].starts_with(name) and rows[i].ends_with(times[i])
     }
   }
