@@ -556,3 +556,20 @@ test "from 40 columns up, each row has its owner and the same times as on a wide
     }
   }
 }
+
+test "a download that can't be looked at gets the reason, and no promise" {
+  var family = downloading([4, 4, 1])
+  edit state = family.screen.app else panic("the board is set up")
+  state.measure(family.world.now, file => {
+    if file == "film.mkv" {
+      :unreadable("it isn't an ordinary file")
+    } else {
+      family.world.look(file)
+    }
+  })
+
+  expect row(family.press(), "Ann") == "Ann film.mkv 0% can't look"
+  expect panel(family.press()) == "Can't look at it: it isn't an ordinary file."
+  expect row(family.press("{down} {home}"), "Ann") == "Ann film.mkv 0% can't look"
+  expect not panel(family.press()).contains("Ready by")
+}
