@@ -40,6 +40,18 @@ spec fn App.is_up_to_date(self) -> Bool {
     and @selected < max(@watches.size, 1)
     and @outlook.describes(@board)
     and @preview.is_honest(@outlook, @selected)
+    and @predicts_only_what_it_sees()
+}
+
+// A download that the board can't look at or can't measure isn't taken to be running, and
+// selecting it brings no plan or verdict.
+spec fn App.predicts_only_what_it_sees(self) -> Bool {
+  @outlook.diagnosis.statuses.size == @watches.size and every i, watch in @watches {
+    if watch.problem is not none or @outlook.diagnosis.statuses[i] is :being_filled {
+      not @outlook.diagnosis.statuses[i].is_running
+        and (i != @selected or @preview is :nothing | :tried(_, _))
+    }
+  }
 }
 
 pub data Unlistable { reason: Text }
