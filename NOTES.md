@@ -24,6 +24,7 @@
 - A download is at its limit from 90% of the listed one. It has a slow source if the line isn't full, or if it gets under three quarters of the fastest download's speed. A slow source that happens to match an even share can't be seen, so list its limit.
 - Such a download keeps its measured speed, up to its listed limit, whenever it runs. But while any download is being measured or previewed as starting, or the line is measured above its listed speed, it gets no more than an even share with nothing paused.
 - A download that's stopped or has no file gets no finishing time and takes none of the line. Selecting it previews starting it now. A preview names each unfinished download that it leaves out.
+- One that says "can't look" gets the reason, and no promise or preview time.
 - A file is also found under its name with .part, .crdownload or .partial added. It's done when it loses that ending or reaches its expected size, and stays done if it's moved away.
 - If it's there under two of those names, the temporary one counts, unless the other has bytes and was created over 10 seconds after it was last written. An old one that's left behind is found again if the new one is moved away, and counts as a restart.
 - One that has at least its expected size, and is written again without growing, shows "can't measure" until a minute passes with no write, or its size changes. Meanwhile it has no percentage, speed, finishing time or promise, and other previews name it as left out. Its size is charged once, when it appears.

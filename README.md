@@ -58,6 +58,7 @@ That belief can be wrong. A download that's "at its limit" or has a "slow source
 - With any one of a plan's pauses lifted, or cut short at the next renewal, it would fail that trial.
 - "No pause gets it there in time" is said only if its source, or the whole line, couldn't carry it by then.
 - After every key and every look, a plan that's shown keeps its promise for the current list and selection.
+- A download that says "can't look" or "can't measure" is never taken to be running, and selecting it brings no plan.
 
 ## What's only tested
 - That a paused download stands still, the exact finishing times of downloads that speed up after one another, and the exact second at which the allowance runs out. A model that goes a second at a time checks those.

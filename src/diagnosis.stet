@@ -56,6 +56,11 @@ pub fn diagnose(capacity: Capacity, readings: [Reading], is_cut_off: Bool) -> Di
   claim result.even_limits.size == readings.size
   claim every i in 0..readings.size { result.even_limits[i] <= result.limits[i] }
 
+  claim every i, reading in readings {
+    (result.statuses[i] is :being_filled) == reading.is_being_filled
+      and if reading.is_missing { not result.statuses[i].is_running }
+  }
+
   // The line has room for the whole limit of every download that's shown as held back by its
   // source, so the forecast has nothing more to give one.
   claim range_list(0, readings.size)

@@ -43,6 +43,9 @@ pub type Outlook {
   claim every transfer in @transfers {
     transfer.waits_for is none and transfer.saves_data_until == 0
   }
+  claim every i, status in @diagnosis.statuses {
+    if status is :being_filled { @transfers[i].remaining == 0 }
+  }
   claim @forecast.is_right_for(@forecast_line, @transfers, @line.periods.size)
   claim @keeps_to_limits(@forecast)
 
@@ -146,6 +149,9 @@ pub fn Outlook.new(state: Board, watches: [Watch], local: Zone, now: Moment) -> 
 
   claim result.line.capacity <= state.settings.capacity
   claim result.describes(state)
+  claim every i, watch in watches {
+    if watch.problem is not none { not result.diagnosis.statuses[i].is_running }
+  }
 
   // What `diagnose` claims about downloads that their sources hold back is true of these transfers.
   claim result.line.capacity == result.diagnosis.capacity

@@ -59,6 +59,7 @@ pub fn with_paused(ahead: Outlook, take paused: List<Bool>) -> Preview {
 // `if_started`.
 pub fn for_movie_night(ahead: Outlook, chosen: Size, if_started: Speed) -> Preview {
   claim result.is_honest(ahead, chosen)
+  claim if ahead.transfers[chosen].remaining == 0 { result is :nothing }
 
   // The pauses that are shown are the search's, and the forecast beside them is theirs.
   claim if result is :planned(played, pauses) {
