@@ -1,10 +1,7 @@
 # Notes
 
 ## Open questions
-- **How long must a plan keep "without exhausting the data allowance"?** The board takes the safer reading: until the first renewal after movie night, and counting what the other downloads fetch once they resume. But once someone really pauses one, it's "stopped", and the preview only says that it leaves it out. Should it take stopped downloads to resume?
-- **Does the board pause anything itself?** No. The spec says "previews", so it only looks at the files, and people pause their own downloads.
-- **Is a large file that suddenly replaces a download a new fetch?** Today it isn't, since it may be a copy. So a restart that's fetched under another name and then moved into place is counted only for what it has beyond the old size. The alternative would also charge for copies and conversions.
-- **Should the board ask before it believes a clock that jumps ahead?** Today a jump past the renewal clears the month's usage, which then has to be typed in.
+None.
 
 ## Rules that must always hold
 1. The predicted speeds never add up to more than our connection can carry.
@@ -34,11 +31,11 @@
 **Counting**
 - A file can be listed only once, even under another name. If two names that were listed turn out to be one file, only the first is measured and counted, and the other says so.
 - What a file holds when it's listed isn't counted. Dropping a download refunds nothing.
-- A file has restarted if it shrinks or is replaced, and the line could have carried its new size in the time since the last look plus 10 seconds. If it couldn't have, the beginning was kept, and only what grows from there counts.
+- A file has restarted if it shrinks or is replaced, and the line could have carried its new size in the time since the last look plus 10 seconds. If it couldn't have, the beginning was kept, and only what grows from there counts. So a large file that suddenly replaces a download, which may be a copy, counts only beyond the old size.
 - A file that was only away, as on an unplugged drive, isn't replaced. Telling that takes the date on which it was created. Where the disk keeps none, or the board may not open the file, one that comes back is taken to be new.
 - What arrived while the board was closed is spread evenly from the last look to the file's last write, to split it between free and metered hours. A file that was created in that time starts then, unless it filled faster than the line, as a copy does. A restart in that time is missed if the same file was emptied and has grown back to its old size, or if it was replaced and there's no date to show it.
 - The allowance renews at local midnight, on the month's last day if it's too short for the renewal day.
-- It renews once for each month, so setting the clock back and putting it right loses no usage. If the clock was ahead by mistake, the count starts again early, and doesn't renew until that date has passed or the usage is typed in.
+- It renews once for each month, so setting the clock back and putting it right loses no usage. A clock that jumps ahead is believed without asking. If that takes it past the renewal by mistake, the count starts again early, and doesn't renew until that date has passed or the usage is typed in.
 - A GB is 1,000 MB. "mb/s" is refused, since it could mean bits or bytes. Sizes stop at 1,000 TB.
 
 **Forecasts and plans**
@@ -47,6 +44,8 @@
 - But while it's used up and a listed file is still growing in metered hours, the screen says that we're fetching beyond it, and every download is judged by its measured speed. The forecast and tried pauses then don't stop the line before the renewal. A plan uses the same speeds, and still fetches nothing in this month's metered hours.
 - For that, a file is growing until it would be "stopped", is done or is gone, unless its latest bytes came in the free hours.
 - Using the allowance's last byte, or leaving less than the next second needs, counts as running out.
+- The board pauses nothing itself. It only looks at the files, and people pause their own downloads.
+- A plan has to keep within the allowance until the first renewal after movie night, counting what the other downloads fetch once its pauses end. One that someone has really paused is "stopped", and isn't taken to resume.
 - A plan pauses the chosen download itself only if pausing all the others isn't enough. Among the others, those nearest their end are spared first.
 - If the allowance renews before movie night, a pause that saves data ends then, unless the new month needs it too.
 - A pause can still make a download at its limit finish sooner by leaving it allowance. The board says that this is the reason.
