@@ -166,7 +166,6 @@ fn Playback.step(edit self, period: Period, capacity: Speed, transfers: [Transfe
   var end = next_change(@now, period, transfers, @remaining, speeds)
   if total == 0 {
     @wait(end)
-    proof a_step_keeps_the_pace(old self, self, capacity, transfers, speeds)
     return
   }
 

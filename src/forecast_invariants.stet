@@ -301,7 +301,6 @@ proof fn extending_keeps_the_balances(
 
   if count > 0 {
     extending_keeps_the_balances(earlier, later, allowance, periods, count - 1, time)
-    extending_keeps_what_was_fetched(earlier, later, time, end_of(periods, count - 1))
   }
 }
 

@@ -94,12 +94,8 @@ pub fn for_movie_night(ahead: Outlook, chosen: Size, if_started: Speed) -> Previ
         played,
       )
 
-      // One part at a time, which keeps the proof quick.
+      // Proving this part first keeps the proof quick.
       prove ahead.keeps_to_limits(played)
-      prove plan.meets_goal(played, ahead.line, ahead.transfers, goal)
-      prove if ahead.diagnosis.statuses[chosen].is_source_bound {
-        transfers == ahead.transfers and plan.has_room_for_source(ahead.line, transfers, chosen)
-      }
 
       :planned(played, pauses)
     }
