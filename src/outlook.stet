@@ -44,7 +44,8 @@ pub type Outlook {
     transfer.waits_for is none and transfer.saves_data_until == 0
   }
   claim every i, status in @diagnosis.statuses {
-    if status is :being_filled { @transfers[i].remaining == 0 }
+    @transfers[i].keeps_speed == status.is_source_bound
+      and if status is :being_filled { @transfers[i].remaining == 0 }
   }
   claim @forecast.is_right_for(@forecast_line, @transfers, @line.periods.size)
   claim @keeps_to_limits(@forecast)
