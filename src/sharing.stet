@@ -30,6 +30,8 @@ pub fn fair_share(capacity: Speed, limits: [Speed]) -> Speed {
   // The line isn't wasted: one more byte a second for each wouldn't fit.
   claim result == capacity or demand(limits, result + 1) > capacity
 
+  if limits.sum() <= capacity { return capacity }
+
   var low: Speed = 0, high = capacity
   while low < high {
     // A share of `low` always fits.
