@@ -35,7 +35,7 @@ The first folder is where the downloads arrive, and the second is where the boar
 
 A green time is before movie night. In the preview, `‖` marks a pause that frees the line, and `$` one that saves data.
 
-The board sees only the listed files' sizes. Streaming looks like a slow source and isn't counted, so correct the usage from your provider's meter now and then. A large restart that's fetched under another name and moved into place counts only beyond its old size.
+The board sees only the listed files' sizes and dates. Streaming looks like a slow source and isn't counted, so correct the usage from your provider's meter now and then. A large restart that's fetched under another name and moved into place counts only beyond its old size.
 
 A downloader that makes its file full size at the start shows "can't measure" while it's writing. Such a download looks done when it's paused, once a minute has passed with no write.
 
