@@ -70,11 +70,18 @@ pub fn speeds(capacity: Speed, sources: [Source]) -> List<Speed> {
   others: List<Speed> = sources.map(source => if source.keeps_speed { 0 } else { source.limit })
   kept_share = fair_share(capacity, kept)
   share = fair_share(max(capacity - kept.sum(), 0), others)
+  prove demand(kept, kept_share) <= kept.sum()
+  prove sources.sum(
+    source => min(source.limit, if source.keeps_speed { kept_share } else { share })
+  ) == demand(kept, kept_share) + demand(others, share)
+
   prove every own in sources {
     every speed: Speed {
       sources.sum(other => taken_before(own, speed, other))
         == if own.keeps_speed { demand(kept, speed) } else { kept.sum() + demand(others, speed) }
     }
+  } by {
+    room_is_a_demand(sources, kept, others, own, speed)
   }
 
   prove every speed: Speed {
@@ -91,6 +98,28 @@ pub fn speeds(capacity: Speed, sources: [Source]) -> List<Speed> {
   }
 
   sources.map(source => min(source.limit, if source.keeps_speed { kept_share } else { share }))
+}
+
+proof fn room_is_a_demand(
+  sources: [Source],
+  kept: [Speed],
+  others: [Speed],
+  own: Source,
+  speed: Speed,
+) {
+  require kept.size == sources.size and others.size == sources.size
+  require every i, source in sources {
+    kept[i] == (if source.keeps_speed { source.limit } else { 0 })
+      and others[i] == source.limit - kept[i]
+  }
+
+  claim if own.keeps_speed {
+    sources.sum(other => taken_before(own, speed, other)) == demand(kept, speed)
+  }
+
+  claim if not own.keeps_speed {
+    sources.sum(other => taken_before(own, speed, other)) == kept.sum() + demand(others, speed)
+  }
 }
 
 // Whichever other downloads are paused, one that was at its source's limit keeps the same speed,
