@@ -1,16 +1,17 @@
 # Notes
 
 ## Open questions
-None.
+- What time should a download have while it's paused for one that has none ("can't look", "can't measure" or "over size")? The ticket says both that it stands still until that one is really done, and that it has a finishing time. For now it stands still, and its time is "not known".
 
 ## Rules that must always hold
 1. The predicted speeds never add up to more than our connection can carry.
 2. I'm never told that pausing the others will speed up a download that's already at its source's limit.
 3. Bytes that are fetched again after a restart count against the allowance again, and a restart gives nothing back.
 4. If the board says that some pauses get my download ready for movie night, then in its forecast it's ready in time and the allowance doesn't run out.
-5. Nobody is asked to pause for nothing.
-6. Closing the board, or a crash, doesn't lose the list or the month's usage, and doesn't count anything twice.
+5. No plan is offered that asks anybody to pause for nothing. Once it's kept, its pauses stand as agreed.
+6. Closing the board, or a crash, doesn't lose the list, the month's usage, the kept plan or who's waiting to resume, and doesn't count anything twice.
 7. Nothing is promised "within the allowance" unless its forecast keeps within it.
+8. A kept plan is never "On track" unless, from the current sizes and usage, and with the paused downloads resuming as planned, its download is in time and the allowance lasts.
 
 ## Other rules that a user would notice
 **Measuring**
@@ -20,7 +21,7 @@ None.
 - The line is full from 90% of its speed, and the forecast then shares out what it's measured to carry.
 - A download is at its limit from 90% of the listed one. It has a slow source if the line isn't full, or if it gets under three quarters of the fastest download's speed. A slow source that happens to match an even share can't be seen, so list its limit.
 - Such a download keeps its measured speed, up to its listed limit, whenever it runs. But while any download is being measured or previewed as starting, or the line is measured above its listed speed, it gets no more than an even share with nothing paused.
-- A download that's stopped or has no file gets no finishing time and takes none of the line. Selecting it previews starting it now. A preview names each unfinished download that it leaves out.
+- Unless the kept plan has it paused or waiting, a download that's stopped or has no file gets no finishing time and takes none of the line. Selecting it previews starting it now. A preview names each unfinished download that it leaves out.
 - One that says "can't look" gets the reason, and no promise or preview time.
 - A file is also found under its name with .part, .crdownload or .partial added. It's done when it loses that ending or reaches its expected size, and stays done if it's moved away.
 - If it's there under two of those names, the temporary one counts, unless the other has bytes and was created over 10 seconds after it was last written. An old one that's left behind is found again if the new one is moved away, and counts as a restart.
@@ -45,15 +46,32 @@ None.
 - For that, a file is growing until it would be "stopped", is done or is gone, unless its latest bytes came in the free hours.
 - Using the allowance's last byte, or leaving less than the next second needs, counts as running out.
 - The board pauses nothing itself. It only looks at the files, and people pause their own downloads.
-- A plan has to keep within the allowance until the first renewal after movie night, counting what the other downloads fetch once its pauses end. One that someone has really paused is "stopped", and isn't taken to resume.
+- A plan has to keep within the allowance until the first renewal after movie night, counting what the other downloads fetch once its pauses end. One that someone has paused outside a kept plan is "stopped", and isn't taken to resume.
 - A plan pauses the chosen download itself only if pausing all the others isn't enough. Among the others, those nearest their end are spared first.
 - If the allowance renews before movie night, a pause that saves data ends then, unless the new month needs it too.
 - A pause can still make a download at its limit finish sooner by leaving it allowance. The board says that this is the reason.
 - Once movie night begins, the board plans for the next one.
-- Pauses that are tried with Space last for good in the preview, and aren't saved.
+- Pauses that are tried with Space last for good in the preview, are added to the kept ones, and aren't saved.
+
+**A kept plan**
+- `k` keeps the plan on show in place of any kept one. With no plan on show, or while pauses are being tried, it changes nothing, and says why until the next key. `x` forgets the plan, and who's waiting.
+- Its download, its movie night and its pauses stand, whatever is later selected, measured or set. A `‖` pause lasts until that download is really done. A `$` pause covers the hours that the settings now call metered, until its stated time.
+- If that download turns out not to be done after all, the `‖` pauses are back for those who are still waiting.
+- When a pause ends, also at the start of the free hours, while the board is closed or because another plan is kept, its download is waiting to resume. So is the plan's own, once it's stopped or has no file. The wait lasts until it's done, or the board has seen it write over 15 seconds without being "stopped".
+- Finishes, the chart, the panel's speeds and "runs out" follow the plan. In them a download stands still during its pause, even if it's growing, and one that's waiting resumes at once. Previews start afresh, and count both as running.
+- Through its pause and its wait, a source is believed to supply what it did when the plan was kept, up to its listed limit. A new plan takes that belief over. One that says "can't look", "can't measure" or "over size" is still left out.
+- Meanwhile it shows "paused" if it isn't growing during its pause, and "running" where its measured speed would say that its source holds it back and the belief doesn't.
+- Downloads that are measured to be held back by their sources keep their speed first, so a preview never asks for a pause to give one more of the line. Those that are only believed to be keep theirs if the line has room for them all, and otherwise share the rest.
+- While a source is believed, a full line's measured speed counts only if the line holds back a download that's judged by its own measurements. A download that wasn't running when its plan was kept counts as "previewed as starting" through its pause and its wait.
+- The reminders are "Pause … now" while a download grows during its pause, and "Resume … now" while it's waiting and isn't growing. With none due, the next step is shown, if there is one. A download that says "measuring", "can't look" or "can't measure" is in none of them.
+- The plan is "On track" if its download is ready by the plan's movie night, or was done by then, and the allowance lasts until the first renewal after that night. While a reminder is due, it says that it depends on that. "Off track" gives each reason. Both name the downloads that are left out.
+- A download that finished while the board was closed was done at its file's last write, or on opening if the file's date isn't from that time.
+- An allowance that's used up hasn't lasted, unless it already was when the plan was kept.
+- A newly listed download has no pause. Dropping one, or giving it another file, takes it out of the plan. For the plan's own, that ends the pauses and the verdict.
+- The plan ends once its download is done or out of it, no unfinished download has a pause left, and nobody is waiting.
 
 **The screen**
 - From 40 columns up, each row shows its owner, up to six characters, and its Finishes and Preview. Below 80, Speed, then Done, then Status are dropped as needed to leave 8 columns for the file, which then gets what is left. At exactly 40, six double-width characters and two full dates are a column too many, and the name gives way.
 
 **Saving**
-- Edits, restarts and missing files are saved at once, and progress every 10 seconds and on leaving. An idle board saves every quarter of an hour. Only one board can be open on a folder, and a damaged board.json is reported and left alone.
+- Edits, restarts, missing files and every change to the kept plan are saved at once, and progress every 10 seconds and on leaving. An idle board saves every quarter of an hour. Only one board can be open on a folder, and a damaged board.json is reported and left alone.
