@@ -3,14 +3,16 @@
 import zone { Zone }
 import ./board { Board, Download, Listing, Settings }
 import ./files { Finding }
+import ./kept_plan { Aim, KeptPlan, Role }
 import ./meter { Meter }
 import ./outlook { Outlook, Watch }
+import ./plan { Pause }
 import ./preview { Preview }
 import ./progress { Progress }
 import ./rewrites { Rewrites }
 import ./time_text
 
-part charges
+part charges, keeping
 
 pub type App {
   pub readonly zone: Zone,
@@ -22,7 +24,7 @@ pub type App {
   pub readonly selected: Size = 0,
   pub readonly preview: Preview = :nothing,
   pub readonly charts_preview: Bool = false,
-  // How often the list or the settings have been changed.
+  // How often the list, the settings or the kept plan have changed.
   pub readonly edits: Size = 0,
 }
   // Listing, editing or dropping a download, or trying a pause, leaves the month's usage alone.

@@ -1,8 +1,10 @@
-// All that the board remembers: the parent's settings and list, and what's been used this month.
+// All that the board remembers: the parent's settings and list, what's been used this month, and
+// any plan that's being kept.
 import json { Json }
 import time
 import zone { Zone }
 import ./calendar { Calendar, FreeHours, MovieNight }
+import ./kept_plan { KeptPlan }
 import ./progress { Progress, Sighting }
 import ./units { Amount, Capacity }
 
@@ -34,6 +36,7 @@ pub data Board {
   // What has counted against the allowance in the month that `used_at` is in.
   used: Size = 0,
   used_at: Moment,
+  kept: KeptPlan? = none,
 }
 
 pub Board is Json { is_saved = true }

@@ -207,6 +207,11 @@ pub fn Outlook.new(state: Board, watches: [Watch], local: Zone, now: Moment) -> 
   }
 }
 
+pub fn Outlook.moment_of(self, time: Time) -> Moment { Moment.from_seconds(@now.seconds() + time) }
+
+// This is negative for a moment that has passed.
+pub fn Outlook.seconds_until(self, moment: Moment) -> Int { moment.seconds() - @now.seconds() }
+
 // A speed lingers after its file is done or gone, and after the free hours have ended. None of
 // those shows that the line still works.
 fn has_metered_growth(readings: [Reading], watches: [Watch], days: Calendar) -> Bool {

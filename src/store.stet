@@ -40,6 +40,7 @@ pub fn Store.is_behind(self, current: Board) -> Bool {
 spec fn has_same_counts(saved: Board, current: Board) -> Bool {
   saved.settings == current.settings
     and saved.used == current.used
+    and saved.kept == current.kept
     and saved.downloads.size == current.downloads.size
     and every i, download in current.downloads {
       saved.downloads[i].listing == download.listing

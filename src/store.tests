@@ -195,3 +195,37 @@ test "a failure in the middle of a save loses nothing and counts nothing twice" 
     expect shows(second, "130 kB of 900 kB") and shows(second, "film.mkv")
   })
 }
+
+test "keeping and forgetting a plan are saved at once" with scenarios {
+  scenarios.run(main.main, autostart: false, () => {
+    var process = set_up()
+    for (key, is_kept) in [("k", true), ("x", false)] {
+      process.type_text(key)
+      wait(100ms)
+      process.signal(:kill)
+      expect process.wait_for_exit(5s) is not none
+      process = open_board()
+      expect shows(process, "film.mkv") and screen(process).contains("kept plan") == is_kept
+    }
+  })
+}
+
+const saved_without_a_plan = """
+  \{"settings": \{"capacity": 10000, "allowance": 900000, "renewal_day": 1,
+    "movie_night": \{"at": "19:30:00"}},
+  "downloads": [\{"listing": \{"owner": "Ann", "file": "film.mkv", "expected": 90000},
+    "progress": \{"looked_at": "2027-03-01T08:59:00Z", "is_missing": false,
+      "last_seen": \{"size": 0, "inode": 9977884, "is_partial": false},
+      "is_renamed": false, "discarded": 0}}],
+  "used": 100000, "used_at": "2027-03-01T08:59:00Z"}
+  """
+
+test "a board that was saved before plans could be kept still opens" with scenarios {
+  scenarios.run(main.main, autostart: false, () => {
+    film_has(20)
+    write_file("board/board.json", saved_without_a_plan)
+    process = open_board()
+    expect shows(process, "20 kB of 90 kB") and shows(process, "120 kB of 900 kB")
+    expect not screen(process).contains("kept plan")
+  })
+}

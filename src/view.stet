@@ -9,6 +9,7 @@ import ./download_table
 import ./files { Finding }
 import ./form_view
 import ./forms { Form }
+import ./plan_notice
 import ./summary
 import ./timeline
 
@@ -22,6 +23,8 @@ pub type Screen {
   pub app: App?,
   pub warning: Text? = none,
   dialog: Dialog,
+  // The last key was k, and there was no plan to keep.
+  is_refused: Bool = false,
 }
 
 pub fn Screen.new(take local: Zone, take opened: App?) -> Screen {
@@ -41,7 +44,7 @@ pub fn show(edit screen: Screen, now: Moment, look: fn(Str) -> Finding) {
   is_time_to_look = ui.every("look", look_interval)
   if edit screen.app is some(current) {
     if is_time_to_look { current.measure(now, look) }
-    show_board(edit current, edit screen.dialog)
+    show_board(edit current, edit screen.dialog, edit screen.is_refused, now)
     board_dialog(edit current, edit screen.dialog, now, look)
   } else {
     first_settings(edit screen, now, look)
@@ -61,8 +64,9 @@ fn first_settings(edit screen: Screen, now: Moment, look: fn(Str) -> Finding) {
   if is_finished and screen.app is none { ui.quit() }
 }
 
-fn show_board(edit state: App, edit dialog: Dialog) {
+fn show_board(edit state: App, edit dialog: Dialog, edit is_refused: Bool, now: Moment) {
   summary.show(state)
+  for sentence in plan_notice.sentences(state) { ui.text(sentence.text, style: sentence.style) }
   if state.watches.is_empty() {
     ui.text("Nothing is listed yet. Press a to add a download.")
     ui.spacer()
@@ -76,12 +80,13 @@ fn show_board(edit state: App, edit dialog: Dialog) {
 
       if spare < 0 { return }
       timeline.show(state)
-      if ui.is_pressed(:char('p'), help: "chart preview") { state.toggle_chart() }
+      if ui.is_pressed(:char('p'), help: "chart") { state.toggle_chart() }
     })
 
     advice_panel(state)
   }
 
+  plan_keys(edit state, edit is_refused, now)
   if ui.is_pressed(:char('a'), help: "add") { dialog = :adding(forms.for_listing(none)) }
   if state.board.downloads.get(state.selected) is some(download) {
     if ui.is_pressed(:char('e'), help: "edit") {
@@ -100,6 +105,26 @@ fn show_board(edit state: App, edit dialog: Dialog) {
 
   if ui.is_pressed(:char('q'), help: "quit") { ui.quit() }
   ui.key_help()
+}
+
+fn plan_keys(edit state: App, edit is_refused: Bool, now: Moment) {
+  ui.intercept_keys(_ => {
+    is_refused = false
+    false
+  })
+
+  if ui.is_pressed(:char('k'), help: "keep plan") {
+    is_refused = state.refusal_to_keep() is not none
+    state.keep_plan(now)
+  }
+
+  if state.board.kept is not none and ui.is_pressed(:char('x'), help: "forget") {
+    state.forget_plan(now)
+  }
+
+  if is_refused and state.refusal_to_keep() is some(refusal) {
+    ui.text(refusal.text, style: Style { color: :red, bold: true })
+  }
 }
 
 fn advice_panel(state: App) {

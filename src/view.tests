@@ -573,3 +573,52 @@ test "a download that can't be looked at gets the reason, and no promise" {
   expect row(family.press("{down} {home}"), "Ann") == "Ann film.mkv 0% can't look"
   expect not panel(family.press()).contains("Ready by")
 }
+
+const ann_and_ben = [Running { left: 54, speed: 5 }, Running { left: 72, speed: 5 }]
+
+// The plan for Ann's download is kept at 17:30.
+fn keeping(
+  downloads: [Running] = ann_and_ben,
+  line: Settings = plain_settings(),
+  used: Size = 0,
+) -> Family {
+  var family = watched_until("17:30", downloads, line, 0)
+  _ = family.press("s\t\t{used} B\rk")
+  expect family.board().kept is not none
+  family
+}
+
+// Does the screen have these words, on one line or wrapped?
+fn says(shown: Str, words: Str) -> Bool { shown.words().list().join(" ").contains(words) }
+
+test "k keeps the plan on show, in place of any other, and x forgets it" {
+  var family = keeping()
+  first = family.board().kept
+  expect first?.aim.file == "film.mkv" and first?.roles.get("game.iso")?.makes_way == true
+
+  // It stands whatever is selected or set.
+  shown = family.press("{down}s\t\t\t\t\t{clear}22:00\r")
+  expect family.board().kept == first and says(shown, "movie night at 19:30.")
+
+  // Ben's needs no pauses now.
+  expect says(family.press("k"), "movie night at 22:00.")
+  expect family.board().kept?.aim.file == "game.iso"
+  expect not says(family.press("x"), "kept plan") and family.board().kept is none
+}
+
+test "with no plan on show, k changes nothing, and says why until the next key" {
+  (keys, reason) = each(
+    (" ", "Tried pauses can't be kept."),
+    ("e\t\t{clear}900 GB\r", "since no pause gets it there in time."),
+    ("s\t\t299 GB\r", "since none was found within the allowance."),
+    ("e\t\t{clear}100 MB\r", "since this download is done."),
+    ("e\t\t{clear}1 MB\r", "since the board can't tell when this download finishes."),
+    ("dydy", "since nothing is listed."),
+  )
+
+  var family = keeping()
+  _ = family.press(keys)
+  before = family.board()
+  expect says(family.press("k"), reason) and family.board() == before
+  expect not says(family.press("p"), reason)
+}
