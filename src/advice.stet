@@ -49,7 +49,7 @@ fn state_text(state: App) -> Text {
   text
 }
 
-// Says how the selected download's speed will change if nothing is paused.
+// Says how the selected download's speed will change in the forecast.
 fn speed_lines(state: App) -> List<Run> {
   phases = state.outlook.forecast.phases(state.selected)
   if phases.is_empty() { return [] }
@@ -59,7 +59,8 @@ fn speed_lines(state: App) -> List<Run> {
     "{speed} until {state.when(phase.end)}"
   })
 
-  [Run { text: "With no pauses: {parts.join(", then ")}{if phases.size > 3 { "…" } else { "." }}" }]
+  basis = if state.board.kept is none { "no pauses" } else { "the kept plan" }
+  [Run { text: "With {basis}: {parts.join(", then ")}{if phases.size > 3 { "…" } else { "." }}" }]
 }
 
 fn preview_lines(state: App) -> List<Run> {
@@ -116,7 +117,8 @@ fn plan_lines(state: App, ready: Time, pauses: [Pause]) -> List<Run> {
 
 fn tried_lines(state: App, played: Forecast) -> List<Run> {
   names = titles(state, i => state.watches[i].is_tried_paused) else panic("a pause is being tried")
-  var lines: List<Run> = [Run { text: "{making_way_mark} Trying a pause of {names}." }]
+  basis = if state.board.kept is none { "" } else { ", on top of the kept plan" }
+  var lines: List<Run> = [Run { text: "{making_way_mark} Trying a pause of {names}{basis}." }]
   if state.outlook.diagnosis.statuses[state.selected].is_running
       and not state.watches[state.selected].is_tried_paused {
     lines.push(tried_finish(state, played))
@@ -136,9 +138,18 @@ fn tried_lines(state: App, played: Forecast) -> List<Run> {
 fn tried_finish(state: App, played: Forecast) -> Run {
   ready = played.finishes[state.selected] else return bad_news("It would take over a year.")
 
-  // A download at its limit can still be held up less by the allowance, which isn't more speed.
-  is_source_bound = state.outlook.diagnosis.statuses[state.selected].is_source_bound
-  cause = if is_source_bound { " (more allowance is left for it)" } else { "" }
+  // A download at its limit can still be held up less by its own pause or by the allowance, which
+  // isn't more speed.
+  transfer = state.outlook.kept_transfers[state.selected]
+  cause = if not transfer.keeps_speed {
+    ""
+  } else if transfer.waits_for is some(other)
+      and played.finishes[other] != state.outlook.forecast.finishes[other] {
+    " (its own pause ends sooner)"
+  } else {
+    " (more allowance is left for it)"
+  }
+
   gain = match state.outlook.forecast.finishes[state.selected] {
     some(before) if before <= ready => ", which is no sooner"
     some(before) => ", {time_text.length_text(before - ready)} sooner{cause}"

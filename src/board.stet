@@ -4,7 +4,7 @@ import json { Json }
 import time
 import zone { Zone }
 import ./calendar { Calendar, FreeHours, MovieNight }
-import ./kept_plan { KeptPlan }
+import ./kept_plan { KeptPlan, Role }
 import ./progress { Progress, Sighting }
 import ./units { Amount, Capacity }
 
@@ -43,6 +43,17 @@ pub Board is Json { is_saved = true }
 
 pub fn Board.allowance_left(self) -> Amount? {
   @settings.allowance.map(monthly => max(monthly - @used, 0))
+}
+
+// Where the kept plan's download is in the list.
+pub fn Board.aimed_at(self) -> Size? {
+  file = try @kept?.aim.file
+  @downloads.find_where(download => download.listing.file == file)
+}
+
+pub fn Board.role_of(self, index: Size) -> Role? {
+  kept = try @kept
+  try kept.roles.get(@downloads[index].listing.file)
 }
 
 // The count, unless it was for a month that has ended.

@@ -1,7 +1,12 @@
 // A plan that the family has agreed to follow. It's saved with the board, so its times are dates.
 
 // What the plan is for. `file` is its download's.
-pub data Aim { file: Text, movie_night: Moment }
+pub data Aim {
+  file: Text,
+  movie_night: Moment,
+  // When its download was done.
+  done_at: Moment? = none,
+}
 
 // One download's part in the plan.
 pub data Role {

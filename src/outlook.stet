@@ -2,7 +2,7 @@
 import zone { Zone }
 import ./board { Board, Download }
 import ./calendar { Calendar }
-import ./diagnosis { Diagnosis, Reading }
+import ./diagnosis { Diagnosis, Reading, Status }
 import ./forecast { Allowance, Forecast, Line, Time, Transfer }
 import ./meter { Meter }
 import ./rewrites { Rewrites }
@@ -34,7 +34,10 @@ pub type Outlook {
   pub readonly line: Line,
   // The line that the forecast and tried pauses are played on.
   pub readonly forecast_line: Line,
+  // With no pauses, which is where a plan starts from.
   pub readonly transfers: List<Transfer>,
+  // With the pauses of any kept plan, which the forecast follows.
+  pub readonly kept_transfers: List<Transfer>,
   pub readonly forecast: Forecast,
 }
   claim @forecast_line.is_like(@line)
@@ -47,7 +50,7 @@ pub type Outlook {
     @transfers[i].keeps_speed == status.is_source_bound
       and if status is :being_filled { @transfers[i].remaining == 0 }
   }
-  claim @forecast.is_right_for(@forecast_line, @transfers, @line.periods.size)
+  claim @forecast.is_right_for(@forecast_line, @kept_transfers, @line.periods.size)
   claim @keeps_to_limits(@forecast)
 
   // A plan never goes beyond the allowance, and the forecast only until the renewal.
@@ -185,6 +188,7 @@ pub fn Outlook.new(state: Board, watches: [Watch], local: Zone, now: Moment) -> 
     }
   })
 
+  kept_transfers = with_kept_pauses(transfers, found.statuses, state, now)
   movie_night = state.settings.movie_night.next(local, now)
   prove every i, status in found.statuses {
     if status.is_source_bound {
@@ -200,11 +204,33 @@ pub fn Outlook.new(state: Board, watches: [Watch], local: Zone, now: Moment) -> 
     movie_night: movie_night.seconds() - now.seconds(),
     renewal_after_movie_night: days.next_renewal(movie_night).seconds() - now.seconds(),
     diagnosis: found,
-    forecast: forecast.play(forecast_line, transfers),
+    forecast: forecast.play(forecast_line, kept_transfers),
     line,
     forecast_line,
     transfers,
+    kept_transfers,
   }
+}
+
+fn with_kept_pauses(
+  transfers: [Transfer],
+  statuses: [Status],
+  state: Board,
+  now: Moment,
+) -> List<Transfer> {
+  chosen = state.aimed_at() else return transfers
+  is_done = state.kept?.aim.done_at is not none
+  List.filled_by(transfers.size, i => {
+    role = state.role_of(i) else return transfers[i]
+    makes_way = role.makes_way and not is_done
+    Transfer {
+      ..transfers[i],
+      // A download that's left out has no finishing time, so a pause for it has no end in sight.
+      limit: if makes_way and not statuses[chosen].is_running { 0 } else { transfers[i].limit },
+      waits_for: if makes_way { some(chosen) } else { none },
+      saves_data_until: max((role.saves_data_until else now).seconds() - now.seconds(), 0),
+    }
+  })
 }
 
 pub fn Outlook.moment_of(self, time: Time) -> Moment { Moment.from_seconds(@now.seconds() + time) }

@@ -5,5 +5,10 @@ import ./app { App }
 pub fn sentences(state: App) -> List<Run> {
   kept = state.board.kept else return []
   night = state.when(state.outlook.seconds_until(kept.aim.movie_night))
-  [Run { text: "The kept plan is for movie night at {night}.", style: Style { dim: true } }]
+  [
+    Run {
+      text: "The times follow the kept plan, for movie night at {night}.",
+      style: Style { dim: true },
+    },
+  ]
 }

@@ -41,13 +41,15 @@ pub spec fn Preview.is_honest(self, ahead: Outlook, chosen: Size) -> Bool {
   }
 }
 
+// These pauses are added to the kept plan's.
 pub fn with_paused(ahead: Outlook, take paused: List<Bool>) -> Preview {
   require paused.size == ahead.transfers.size
 
   claim result is :tried(_, _) and every chosen: Size { result.is_honest(ahead, chosen) }
 
   transfers = List.filled_by(paused.size, i => {
-    if paused[i] { Transfer { ..ahead.transfers[i], limit: 0 } } else { ahead.transfers[i] }
+    kept = ahead.kept_transfers[i]
+    if paused[i] { Transfer { ..kept, limit: 0 } } else { kept }
   })
 
   played = forecast.play(ahead.forecast_line, transfers)

@@ -45,16 +45,17 @@ fn allowance_gauge(state: App) {
     else return gauge("Allowance", 0, 1, :green, "no limit, {amount_text(used)} used this month")
 
   ahead = state.outlook
+  free = if ahead.is_free_now { ", free now" } else { "" }
   (color, verdict) = if used >= monthly {
-    (Color.red, "none left until {state.when(ahead.renewal)}")
+    (Color.red, "none left until {state.when(ahead.renewal)}{free}")
   } else if ahead.forecast.runs_out is some(at) and at < ahead.renewal {
-    (Color.red, "runs out {state.when(at)}")
+    basis = if state.board.kept is none { "" } else { " (kept plan)" }
+    (Color.red, "runs out {state.when(at)}{free}{basis}")
   } else {
-    (Color.green, "renews {state.when(ahead.renewal)}")
+    (Color.green, "renews {state.when(ahead.renewal)}{free}")
   }
 
-  free = if ahead.is_free_now { ", free now" } else { "" }
-  text = "{amount_text(used)} of {amount_text(monthly)}, {verdict}{free}"
+  text = "{amount_text(used)} of {amount_text(monthly)}, {verdict}"
   gauge("Allowance", min(used, monthly), monthly, color, text)
 }
 

@@ -16,6 +16,8 @@ pub fn show(state: App) {
   ui.canvas(height: :fixed(height(state)), (edit frame) => {
     if state.charts_preview and state.preview.forecast() is some(played) {
       draw(edit frame, state, played, "Predicted speeds in the preview")
+    } else if state.board.kept is not none {
+      draw(edit frame, state, state.outlook.forecast, "Predicted speeds with the kept plan")
     } else {
       draw(edit frame, state, state.outlook.forecast, "Predicted speeds with no pauses")
     }

@@ -622,3 +622,37 @@ test "with no plan on show, k changes nothing, and says why until the next key" 
   expect says(family.press("k"), reason) and family.board() == before
   expect not says(family.press("p"), reason)
 }
+
+test "Finishes, the chart and the panel follow the kept plan, and previews start afresh" {
+  var family = watched_until("17:30", ann_and_ben)
+  expect row(family.press(), "Ann").ends_with("20:30 19:00")
+  expect row(family.press(), "Ben").ends_with("21:00 ‖ 21:00")
+  shown = family.press("k")
+  expect row(shown, "Ann").ends_with("19:00 19:00") and row(shown, "Ben").ends_with("21:00 ‖ 21:00")
+  expect says(shown, "The times follow the kept plan") and says(shown, "speeds with the kept plan")
+  expect chart(shown, "Ann") == "█" and chart(shown, "Ben") == "█"
+  expect panel(family.press(down))
+    .contains("With the kept plan: waits until 19:00, then 10 MB/s until 21:00. Ready by 19:30")
+}
+
+test "the gauge says when the allowance runs out with the kept plan" {
+  var family = keeping(used: 150 * gb)
+  expect family.press("s\t\t260 GB\r").contains("runs out 18:37 (kept plan)")
+  var saving = keeping(used: 200 * gb)
+  expect saving.press().contains("renews 1 Feb") and saving.press("x").contains("runs out 20:17")
+}
+
+test "tried pauses are added to the kept ones" {
+  slow = Running { left: 18, speed: 2 }
+  var family = keeping([Running { left: 54, speed: 7 }, slow, Running { left: 9, speed: 1 }])
+  expect row(family.press(), "Ann").contains("full line 19:10")
+  expect row(family.press(), "Ben").contains("slow source 21:40")
+
+  // Cat's is paused too. Ben's comes no faster, but its pause is shorter.
+  shown = family.press("{down}{down} {home}{down}")
+  expect row(shown, "Ann").ends_with("19:10 19:00")
+  expect panel(shown).contains(
+    "Trying a pause of Cat's songs.zip, on top of the kept plan. "
+      + "Ready by 21:30, 10 min sooner (its own pause ends sooner)."
+  )
+}
