@@ -19,16 +19,18 @@ pub fn sentences(state: App) -> List<Run> {
 }
 
 table explain(status: Status) -> Str {
-  :finished     => "It's done."
-  :being_filled => "It was made full size and is still being written, so it can't be measured."
-  :past_size    => "It's still growing, so its size needs editing."
-  :missing      => "Its file isn't there."
-  :stopped      => "Its file isn't growing."
-  :measuring    => "Its speed is being measured."
-  :out_of_data  => "The allowance is used up."
-  :at_limit     => "It's at its limit, so no pause speeds it up."
-  :slow_source  => "Its source is slow, so no pause speeds it up."
-  :full_line    => "It's held back by the full line."
+  :finished                     => "It's done."
+  :being_filled                 => "It was made full size and is still being written, so it can't be measured."
+  :past_size                    => "It's still growing, so its size needs editing."
+  :missing or :waiting_for_file => "Its file isn't there."
+  :stopped or :waiting          => "Its file isn't growing."
+  :measuring                    => "Its speed is being measured."
+  :out_of_data                  => "The allowance is used up."
+  :at_limit                     => "It's at its limit, so no pause speeds it up."
+  :slow_source                  => "Its source is slow, so no pause speeds it up."
+  :full_line                    => "It's held back by the full line."
+  :paused                       => "It's paused for the kept plan."
+  :running                      => "Its source is believed to be as fast as when the plan was kept."
 }
 
 fn state_text(state: App) -> Text {
@@ -136,6 +138,7 @@ fn tried_lines(state: App, played: Forecast) -> List<Run> {
 }
 
 fn tried_finish(state: App, played: Forecast) -> Run {
+  if state.outlook.has_open_pause(state.selected) { return bad_news("Its time isn't known.") }
   ready = played.finishes[state.selected] else return bad_news("It would take over a year.")
 
   // A download at its limit can still be held up less by its own pause or by the allowance, which

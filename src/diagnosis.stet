@@ -9,6 +9,15 @@ const reached_percent = 90
 // gets less than this much of the fastest one's is held back by its source.
 const even_share_percent = 75
 
+// What a source supplied when a plan was kept. It stands in for the measurements of a download that
+// the plan has paused, or that's waiting to resume.
+pub data Belief {
+  limit: Speed,
+  keeps_speed: Bool = false,
+  // It wasn't running then, so nobody has seen how the line is shared with it.
+  is_guess: Bool = false,
+}
+
 pub data Reading {
   // This is 0 for a file that has its full size.
   remaining: Amount,
@@ -20,19 +29,26 @@ pub data Reading {
   // This is none until it has been measured.
   speed: Size?,
   listed_limit: Capacity? = none,
+  belief: Belief? = none,
+  is_paused: Bool = false,
 }
 
-pub table Status | label: Str      | is_running: Bool | is_source_bound: Bool {
-  finished       | "done"          | false            | false
-  being_filled   | "can't measure" | false            | false
-  past_size      | "over size"     | false            | false
-  missing        | "no file"       | false            | false
-  stopped        | "stopped"       | false            | false
-  measuring      | "measuring"     | true             | false
-  out_of_data    | "no allowance"  | true             | false
-  at_limit       | "at its limit"  | true             | true
-  slow_source    | "slow source"   | true             | true
-  full_line      | "full line"     | true             | false
+pub table Status   | label: Str      | is_running: Bool | is_source_bound: Bool {
+  finished         | "done"          | false            | false
+  being_filled     | "can't measure" | false            | false
+  past_size        | "over size"     | false            | false
+  missing          | "no file"       | false            | false
+  stopped          | "stopped"       | false            | false
+  measuring        | "measuring"     | true             | false
+  out_of_data      | "no allowance"  | true             | false
+  at_limit         | "at its limit"  | true             | true
+  slow_source      | "slow source"   | true             | true
+  full_line        | "full line"     | true             | false
+  // These are for a download whose source is believed, and not measured.
+  paused           | "paused"        | true             | false
+  waiting          | "stopped"       | true             | false
+  waiting_for_file | "no file"       | true             | false
+  running          | "running"       | true             | false
 }
 
 // The measured speeds, taken together.
@@ -47,6 +63,8 @@ pub data Diagnosis {
   limits: List<Speed>,
   // The same, but none that its source holds back has more than an even share.
   even_limits: List<Speed>,
+  // Which downloads get their limits before the others share the line.
+  keeps_speed: List<Bool>,
 }
 
 // `is_cut_off` means that the allowance is used up and these aren't free hours.
@@ -78,8 +96,9 @@ pub fn diagnose(capacity: Capacity, readings: [Reading], is_cut_off: Bool) -> Di
   }
 
   traffic = traffic_of(capacity, readings)
-  usable: Speed = if traffic.is_full { min(traffic.total, capacity) } else { capacity }
   statuses = readings.map(reading => status_of(reading, traffic, is_cut_off))
+  is_line_measured = traffic.is_full and shows_the_line(readings, statuses)
+  usable: Speed = if is_line_measured { min(traffic.total, capacity) } else { capacity }
   supplied = List.filled_by(readings.size, i => supply_of(readings[i], statuses[i], capacity))
 
   share = sharing.fair_share(usable, supplied)
@@ -87,14 +106,79 @@ pub fn diagnose(capacity: Capacity, readings: [Reading], is_cut_off: Bool) -> Di
     if statuses[i].is_source_bound { min(supplied[i], share) } else { supplied[i] }
   })
 
-  // A download that's being measured may yet slow the others, and speeds that add up to more than
-  // the line can't all be kept.
-  is_in_doubt = statuses.has(:measuring) or traffic.total > capacity
+  // A download that's being measured or has yet to start may slow the others, and speeds that add
+  // up to more than the line can't all be kept.
+  is_in_doubt = statuses.has(:measuring) or readings.any(is_starting) or traffic.total > capacity
   prove range_list(0, readings.size)
       .sum(i => if statuses[i].is_source_bound { supplied[i] } else { 0 })
     <= readings.sum(reading => reading.speed else 0)
   limits = if is_in_doubt { even_limits } else { supplied }
-  Diagnosis { traffic, capacity: usable, statuses, limits, even_limits }
+  keeps_speed = statuses.map(status => status.is_source_bound)
+  Diagnosis { traffic, capacity: usable, statuses, limits, even_limits, keeps_speed }
+}
+
+// Puts what's believed of a source in place of what was measured.
+pub fn Diagnosis.with_beliefs(self, readings: [Reading]) -> Diagnosis {
+  limits = List.filled_by(readings.size, i => believed_limit(readings[i]) else @limits[i])
+  wanted = List.filled_by(readings.size, i => readings[i].belief?.keeps_speed else @keeps_speed[i])
+
+  // The others may have sped up since the plan was kept, and what's measured comes first.
+  asked = List.filled_by(readings.size, i => if wanted[i] { limits[i] } else { 0 })
+  has_room = asked.sum() <= @capacity
+  keeps_speed =
+    List.filled_by(readings.size, i => { wanted[i] and (readings[i].belief is none or has_room) })
+
+  Diagnosis {
+    ..self,
+    statuses: List.filled_by(readings.size, i => {
+      believed_status(readings[i], @statuses[i], keeps_speed[i])
+    }),
+    limits,
+    even_limits: List.filled_by(
+      readings.size,
+      i => believed_limit(readings[i]) else @even_limits[i],
+    ),
+    keeps_speed,
+  }
+}
+
+fn believed_limit(reading: Reading) -> Speed? {
+  limit = try reading.belief?.limit
+  min(limit, reading.listed_limit else limit)
+}
+
+fn believed_status(reading: Reading, measured: Status, keeps_speed: Bool) -> Status {
+  if reading.belief is none { return measured }
+  if reading.is_paused and (reading.is_missing or reading.speed == 0) { return :paused }
+  match measured {
+    :stopped => :waiting
+    :missing => :waiting_for_file
+    // A pause may be credited with speeding it up, so it mustn't be shown as at its source's limit.
+    :at_limit | :slow_source if not keeps_speed => :running
+    else => measured
+  }
+}
+
+fn is_starting(reading: Reading) -> Bool { reading.belief?.is_guess else false }
+
+// As one download pauses or finishes, its falling speed passes for that of a slower line. That
+// would move the times of those that are paused or waiting.
+fn shows_the_line(readings: [Reading], statuses: [Status]) -> Bool {
+  for i, reading in readings {
+    if reading.belief is none and statuses[i] is :full_line { return true }
+  }
+
+  readings.all(reading => reading.belief is none)
+}
+
+// What to believe of a download's source if a plan is kept now.
+pub fn belief_in(reading: Reading, status: Status, capacity: Capacity) -> Belief {
+  if reading.belief is some(earlier) { return earlier }
+  if not status.is_running {
+    return Belief { limit: reading.listed_limit else capacity, is_guess: true }
+  }
+
+  Belief { limit: supply_of(reading, status, capacity), keeps_speed: status.is_source_bound }
 }
 
 fn traffic_of(capacity: Capacity, readings: [Reading]) -> Traffic {
@@ -128,7 +212,7 @@ fn status_of(reading: Reading, traffic: Traffic, is_cut_off: Bool) -> Status {
 
 fn supply_of(reading: Reading, status: Status, capacity: Capacity) -> Speed {
   most = reading.listed_limit else capacity
-  if not status.is_running { return 0 }
+  if not status.is_running and not is_starting(reading) { return 0 }
   if status.is_source_bound and reading.speed is some(speed) { min(speed, most) } else { most }
 }
 

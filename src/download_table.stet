@@ -108,14 +108,21 @@ fn cell(state: App, row: Size, column: Column) -> (Text, Color) {
     }
     :speed => {
       speed = state.watches[row].meter.speed() else return ("", :usual)
-      (if status is :finished | :missing { "" } else { units.speed_text(speed) }, :usual)
+      (
+        if status is :finished | :missing | :waiting_for_file {
+          ""
+        } else {
+          units.speed_text(speed)
+        },
+        :usual,
+      )
     }
     :status => {
       if state.watches[row].problem is not none { return ("can't look", :red) }
       (status.label, color_of(status))
     }
     :finishes => if status.is_running {
-      finish(state, state.outlook.forecast.finishes[row])
+      finish(state, state.outlook.forecast.finishes[row], state.outlook.has_open_pause(row))
     } else {
       ("", :usual)
     }
@@ -130,7 +137,7 @@ fn preview_cell(state: App, row: Size) -> (Text, Color) {
   if state.watches[row].is_tried_paused { return ("{making_way_mark} paused", :magenta) }
   if not is_running and (row != state.selected or state.is_trying_pauses()) { return ("", :usual) }
 
-  (text, color) = finish(state, played.finishes[row])
+  (text, color) = finish(state, played.finishes[row], state.outlook.has_open_pause(row))
   var marks = ""
   if state.preview is :planned(_, pauses) {
     if pauses[row].makes_way { marks.add(making_way_mark) }
@@ -144,15 +151,17 @@ fn preview_cell(state: App, row: Size) -> (Text, Color) {
 }
 
 // It's green if it's in time for movie night.
-fn finish(state: App, time: Size?) -> (Text, Color) {
-  at = time else return ("over a year", :red)
+fn finish(state: App, time: Size?, has_open_pause: Bool) -> (Text, Color) {
+  at = time else return (if has_open_pause { "not known" } else { "over a year" }, :red)
   (state.when(at), if at <= state.outlook.movie_night { :green } else { :usual })
 }
 
 table color_of(status: Status) -> Color {
-  :finished                                 => :green
-  :measuring or :past_size or :being_filled => :usual
-  :at_limit or :slow_source                 => :cyan
-  :full_line                                => :yellow
-  :missing or :stopped or :out_of_data      => :red
+  :finished                            => :green
+  :measuring or :running or :past_size or :being_filled => :usual
+  :at_limit or :slow_source            => :cyan
+  :full_line                           => :yellow
+  :paused                              => :magenta
+  :missing or :stopped or :out_of_data => :red
+  :waiting or :waiting_for_file        => :red
 }

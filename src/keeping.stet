@@ -33,6 +33,7 @@ pub fn App.keep_plan(edit self, now: Moment) {
   for i, pause in pauses {
     if pause == Pause {} and i != @selected { continue }
     roles[@board.downloads[i].listing.file] = Role {
+      source: @outlook.belief_in(i, @board.settings.capacity),
       makes_way: pause.makes_way,
       saves_data_until: if pause.saves_data_until > 0 {
         some(@outlook.moment_of(pause.saves_data_until))

@@ -2,10 +2,11 @@
 import zone { Zone }
 import ./board { Board, Download }
 import ./calendar { Calendar }
-import ./diagnosis { Diagnosis, Reading, Status }
+import ./diagnosis { Belief, Diagnosis, Reading, Status }
 import ./forecast { Allowance, Forecast, Line, Time, Transfer }
 import ./meter { Meter }
 import ./rewrites { Rewrites }
+import ./units { Capacity }
 
 // How far ahead the forecast looks.
 const horizon = 24h * 365
@@ -29,6 +30,7 @@ pub type Outlook {
   pub readonly renewal: Time,
   pub readonly movie_night: Time,
   pub readonly renewal_after_movie_night: Time,
+  pub readonly readings: List<Reading>,
   pub readonly diagnosis: Diagnosis,
   // The line that a plan has to keep to, which stops when the allowance is used up.
   pub readonly line: Line,
@@ -166,11 +168,19 @@ pub fn Outlook.new(state: Board, watches: [Watch], local: Zone, now: Moment) -> 
 
   days = state.settings.calendar(local)
   is_free_now = days.is_free(now)
-  readings = List.filled_by(watches.size, i => reading_of(state.downloads[i], watches[i], now))
+  readings = List.filled_by(watches.size, i => {
+    measured = reading_of(state.downloads[i], watches[i], now)
+    if watches[i].problem is none {
+      with_role(measured, state, i, now, is_free_now)
+    } else {
+      measured
+    }
+  })
+
   is_used_up = state.allowance_left() == 0 and not is_free_now
   is_beyond_allowance = is_used_up and has_metered_growth(readings, watches, days)
   is_cut_off = is_used_up and not is_beyond_allowance
-  found = diagnosis.diagnose(state.settings.capacity, readings, is_cut_off)
+  found = diagnosis.diagnose(state.settings.capacity, readings, is_cut_off).with_beliefs(readings)
 
   line = Line {
     capacity: found.capacity,
@@ -184,7 +194,7 @@ pub fn Outlook.new(state: Board, watches: [Watch], local: Zone, now: Moment) -> 
     Transfer {
       remaining: readings[i].remaining,
       limit: found.limits[i],
-      keeps_speed: found.statuses[i].is_source_bound,
+      keeps_speed: found.keeps_speed[i],
     }
   })
 
@@ -203,6 +213,7 @@ pub fn Outlook.new(state: Board, watches: [Watch], local: Zone, now: Moment) -> 
     renewal,
     movie_night: movie_night.seconds() - now.seconds(),
     renewal_after_movie_night: days.next_renewal(movie_night).seconds() - now.seconds(),
+    readings,
     diagnosis: found,
     forecast: forecast.play(forecast_line, kept_transfers),
     line,
@@ -219,10 +230,10 @@ fn with_kept_pauses(
   now: Moment,
 ) -> List<Transfer> {
   chosen = state.aimed_at() else return transfers
-  is_done = state.kept?.aim.done_at is not none
+  kept = state.kept else return transfers
   List.filled_by(transfers.size, i => {
     role = state.role_of(i) else return transfers[i]
-    makes_way = role.makes_way and not is_done
+    makes_way = kept.holds_back(role)
     Transfer {
       ..transfers[i],
       // A download that's left out has no finishing time, so a pause for it has no end in sight.
@@ -231,6 +242,15 @@ fn with_kept_pauses(
       saves_data_until: max((role.saves_data_until else now).seconds() - now.seconds(), 0),
     }
   })
+}
+
+// The download is paused until one that has no finishing time is done.
+pub fn Outlook.has_open_pause(self, index: Size) -> Bool {
+  @kept_transfers[index].waits_for is some(other) and not @diagnosis.statuses[other].is_running
+}
+
+pub fn Outlook.belief_in(self, index: Size, capacity: Capacity) -> Belief {
+  diagnosis.belief_in(@readings[index], @diagnosis.statuses[index], capacity)
 }
 
 pub fn Outlook.moment_of(self, time: Time) -> Moment { Moment.from_seconds(@now.seconds() + time) }
@@ -280,4 +300,19 @@ fn reading_of(download: Download, watch: Watch, now: Moment) -> Reading {
     },
     listed_limit: download.listing.limit,
   }
+}
+
+// A file that has its full size has nothing left to forecast, so nothing is believed of it.
+fn with_role(
+  measured: Reading,
+  state: Board,
+  index: Size,
+  now: Moment,
+  is_free_now: Bool,
+) -> Reading {
+  kept = state.kept else return measured
+  role = state.role_of(index) else return measured
+  is_paused = kept.pauses(role, now, is_free_now)
+  is_believed = is_paused and measured.remaining > 0
+  Reading { ..measured, is_paused, belief: if is_believed { some(role.source) } else { none } }
 }

@@ -1,4 +1,5 @@
 // A Session runs the view with no terminal.
+import json
 import ./board { Listing, Settings }
 import ./calendar { MovieNight }
 import ./helpers { at, clock }
@@ -655,4 +656,85 @@ test "tried pauses are added to the kept ones" {
     "Trying a pause of Cat's songs.zip, on top of the kept plan. "
       + "Ready by 21:30, 10 min sooner (its own pause ends sooner)."
   )
+}
+
+// The files grow by these MB each second while the board watches. Returns the screen.
+fn Family.fetch(edit self, speeds: [Int], seconds: Int) -> Text {
+  edit state = @screen.app else panic("the board is set up")
+  @world.fetch(edit state, speeds, seconds)
+  @press()
+}
+
+// The board is killed, and the files grow at these speeds until it's opened at `time`.
+fn Family.reopen(edit self, time: Str, speeds: [Int]) -> Text {
+  saved = json.decode_saved<Board>(json.encode(@board())) catch e { panic("{e}") }
+  opening = at("2027-01-{time}")
+  for i, listing in copy @world.listings {
+    if speeds[i] == 0 { continue }
+    left = listing.expected - @world.sizes[listing.file]
+    seconds = min((opening - @world.now).seconds(), left.ceil_div(speeds[i] * mb))
+    @world.sizes[listing.file] += min(left, seconds * speeds[i] * mb)
+    @world.modified[listing.file] = @world.now + 1s * seconds
+  }
+
+  @world.now = opening
+  opened = App.new(saved, Zone.new_utc(), opening, file => @world.look(file))
+  @screen = Screen.new(Zone.new_utc(), opened)
+  @press()
+}
+
+test "a paused download keeps its time while its speed falls, and isn't left out" {
+  var family = keeping()
+  for _ in 0..20 {
+    shown = family.fetch([10, 0], seconds: 1)
+    expect row(shown, "Ann").ends_with("19:00 19:00")
+      and row(shown, "Ben").ends_with("21:00 ‖ 21:00")
+    expect not shown.contains("slow source")
+  }
+
+  expect row(family.press(), "Ben") == "Ben game.iso 0% 0 B/s paused 21:00 ‖ 21:00"
+  expect not says(family.press(), "no more of")
+  expect row(family.press("x"), "Ben") == "Ben game.iso 0% 0 B/s stopped"
+  expect row(family.reopen("09 17:31", [10, 0]), "Ben").contains("measuring")
+  expect row(family.fetch([10, 0], seconds: 5), "Ben") == "Ben game.iso 0% 0 B/s stopped"
+}
+
+test "a download that's paused alone keeps its time too" {
+  var family = keeping(
+    [Running { left: 180, speed: 10 }],
+    Settings { ..with_free_hours(), movie_night: MovieNight { weekday: 7, at: clock(19, 30) } },
+    used: 200 * gb,
+  )
+
+  for _ in 0..20 {
+    expect row(family.fetch([0], seconds: 1), "Ann").ends_with("Sun 05:00 $ Sun 05:00")
+  }
+}
+
+test "a paused download's source is believed to be as slow as it was, also after reopening" {
+  var family = keeping([Running { left: 63, speed: 8 }, Running { left: 18, speed: 2 }])
+  for is_reopened in [false, true] {
+    if is_reopened { _ = family.reopen("09 17:40", [10, 0]) }
+    shown = family.fetch([10, 0], seconds: 20)
+    expect row(shown, "Ann").contains("full line 19:15")
+      and row(shown, "Ben").contains("paused 21:45")
+  }
+
+  // A listed limit still holds.
+  expect row(family.press("{down}e\t\t\t1 MB/s\r"), "Ben").contains("paused Sun 00:15")
+}
+
+test "a source that's measured to be slow keeps its speed beside one that's believed to be" {
+  var family = keeping([Running { left: 54, speed: 6 }, Running { left: 36, speed: 4 }])
+  shown = family.fetch([8, 0], seconds: 20)
+  expect row(shown, "Ann").ends_with("slow source 19:23 19:23")
+  expect row(shown, "Ben").contains("paused 21:53") and panel(shown).ends_with("with no pauses.")
+}
+
+test "a pause for a download that's left out has no end in sight" {
+  var family = keeping()
+  _ = family.press("e\t\t{clear}1 MB\r")
+  shown = family.fetch([10, 0], seconds: 20)
+  expect row(shown, "Ann").ends_with("over size")
+    and row(shown, "Ben").ends_with("paused not known")
 }
