@@ -83,8 +83,9 @@ pub fn App.measure(edit self, now: Moment, look: fn(Str) -> Finding) {
   claim any findings: List<Finding> { has_counted(old @board, @board, findings, @zone, now) }
 
   findings = files.look_at_all(@board.downloads.size, i => look(@board.downloads[i].listing.file))
+  last_look = @board.used_at
   @count(findings, now)
-  @predict(now)
+  @predict(last_look, now)
 }
 
 // There's a Finding for each download.
@@ -192,6 +193,7 @@ pub fn App.change_selected(edit self, listing: Listing, now: Moment, look: fn(St
   if listing.file != @board.downloads[@selected].listing.file {
     @board.downloads[@selected].progress = @first_look(listing.file, now, look)
     @watches[@selected] = Watch {}
+    @take_selected_out_of_plan()
   }
 
   @board.downloads[@selected].listing = listing
@@ -203,6 +205,7 @@ pub fn App.remove_selected(edit self, now: Moment) {
   claim @board.used == old @board.used
   claim @board.downloads == (old @board.downloads).without(old @selected)
 
+  @take_selected_out_of_plan()
   @board.downloads.remove(@selected)
   @watches.remove(@selected)
   if @selected > 0 and @selected == @watches.size { @selected -= 1 }
@@ -241,11 +244,22 @@ pub fn App.when(self, seconds: Int) -> Text { time_text.when(@zone, @outlook.now
 
 fn App.after_edit(edit self, now: Moment) {
   @edits += 1
-  @predict(now)
+  @predict(now, now)
 }
 
-fn App.predict(edit self, now: Moment) {
+fn App.predict(edit self, last_look: Moment, now: Moment) {
   @outlook = Outlook.new(@board, @watches, @zone, now)
+
+  // What the outlook shows of the downloads can move the plan on, which changes the forecast.
+  if @board.kept is some(before) {
+    after = follow(before, @board, @outlook, edit @watches, last_look, @zone)
+    if after != before {
+      @board.kept = after
+      @edits += 1
+      @outlook = Outlook.new(@board, @watches, @zone, now)
+    }
+  }
+
   @update_preview()
 }
 

@@ -47,8 +47,8 @@ pub fn Board.allowance_left(self) -> Amount? {
 
 // Where the kept plan's download is in the list.
 pub fn Board.aimed_at(self) -> Size? {
-  file = try @kept?.aim.file
-  @downloads.find_where(download => download.listing.file == file)
+  aim = try @kept?.aim
+  @downloads.find_where(download => download.listing.file == aim.file)
 }
 
 pub fn Board.role_of(self, index: Size) -> Role? {

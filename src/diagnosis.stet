@@ -173,7 +173,6 @@ fn shows_the_line(readings: [Reading], statuses: [Status]) -> Bool {
 
 // What to believe of a download's source if a plan is kept now.
 pub fn belief_in(reading: Reading, status: Status, capacity: Capacity) -> Belief {
-  if reading.belief is some(earlier) { return earlier }
   if not status.is_running {
     return Belief { limit: reading.listed_limit else capacity, is_guess: true }
   }

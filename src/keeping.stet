@@ -1,6 +1,9 @@
 // Keeping a plan, and seeing it through.
 part of app
 
+// How long a download has to run before it's no longer waiting.
+const time_to_resume = 15s
+
 // Why there's no plan to keep.
 pub table Refusal | text: Str {
   trying_pauses   | "Tried pauses can't be kept. Esc undoes them."
@@ -29,30 +32,104 @@ pub fn App.refusal_to_keep(self) -> Refusal? {
 pub fn App.keep_plan(edit self, now: Moment) {
   :planned(_, pauses) = @preview else return
 
-  var roles = Map<Text, Role>()
+  var kept = @board.kept else KeptPlan { aim: none, roles: Map() }
+  kept.end_pauses()
   for i, pause in pauses {
     if pause == Pause {} and i != @selected { continue }
-    roles[@board.downloads[i].listing.file] = Role {
+
+    // One that's still waiting has shown nothing new of its source.
+    edit role = kept.roles.get_or_insert(@board.downloads[i].listing.file, Role {
       source: @outlook.belief_in(i, @board.settings.capacity),
-      makes_way: pause.makes_way,
-      saves_data_until: if pause.saves_data_until > 0 {
-        some(@outlook.moment_of(pause.saves_data_until))
-      } else {
-        none
-      },
+    })
+
+    role.makes_way = pause.makes_way
+    if pause.saves_data_until > 0 {
+      role.saves_data_until = @outlook.moment_of(pause.saves_data_until)
     }
   }
 
-  aim = Aim {
+  kept.aim = Aim {
     file: @board.downloads[@selected].listing.file,
     movie_night: @outlook.moment_of(@outlook.movie_night),
   }
 
-  @board.kept = KeptPlan { aim, roles }
+  @board.kept = kept
   @after_edit(now)
 }
 
 pub fn App.forget_plan(edit self, now: Moment) {
   @board.kept = none
+  for edit watch in @watches { watch.running_since = none }
   @after_edit(now)
+}
+
+fn App.take_selected_out_of_plan(edit self) {
+  if edit @board.kept is some(kept) { kept.leave_out(@board.downloads[@selected].listing.file) }
+}
+
+// Returns the plan as it stands after the latest look, or none if it's over.
+fn follow(
+  before: KeptPlan,
+  state: Board,
+  ahead: Outlook,
+  edit watches: List<Watch>,
+  last_look: Moment,
+  local: Zone,
+) -> KeptPlan? {
+  now = ahead.now
+  own = state.aimed_at()
+  var kept = copy before
+  if own is some(index) and edit kept.aim is some(aim) {
+    if ahead.diagnosis.statuses[index] is not :finished {
+      aim.done_at = none
+    } else if aim.done_at is none and is_really_done(ahead, index) {
+      aim.done_at = watches[index].rewrites.last_write else now
+    }
+  }
+
+  days = state.settings.calendar(local)
+  var is_over = not kept.is_under_way()
+  for i, download in state.downloads {
+    var role = state.role_of(i) else continue
+    if is_really_done(ahead, i) {
+      role.must_resume = false
+    } else if kept.pauses(role, now, ahead.is_free_now) {
+      role.must_resume = true
+      watches[i].running_since = none
+    } else if not role.must_resume {
+      // A whole pause may have come and gone while the board was closed.
+      role.must_resume = role.saved_data_between(last_look, now, days)
+        or (i == own and ahead.diagnosis.statuses[i] is :stopped | :missing)
+    } else if has_resumed(edit watches[i], now) {
+      role.must_resume = false
+      role.makes_way = false
+    }
+
+    if role.must_resume or (role.saves_data_after(now) and not is_really_done(ahead, i)) {
+      is_over = false
+    }
+
+    kept.roles[download.listing.file] = role
+  }
+
+  if is_over { none } else { kept }
+}
+
+// A file that's past its expected size looks done until its speed has been measured.
+fn is_really_done(ahead: Outlook, index: Size) -> Bool {
+  reading = ahead.readings[index]
+  ahead.diagnosis.statuses[index] is :finished
+    and not (reading.is_past_size and reading.speed is none)
+}
+
+// This goes by its writes, since a speed lingers for as long after just one.
+fn has_resumed(edit watch: Watch, now: Moment) -> Bool {
+  growth = watch.meter.latest_growth()
+  if growth is none { watch.running_since = none }
+  if not watch.meter.has_just_grown() { return false }
+
+  since = watch.running_since else growth else now
+  is_long_enough = now - since >= time_to_resume
+  watch.running_since = if is_long_enough { none } else { some(since) }
+  is_long_enough
 }

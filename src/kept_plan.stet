@@ -1,4 +1,5 @@
 // A plan that the family has agreed to follow. It's saved with the board, so its times are dates.
+import ./calendar { Calendar }
 import ./diagnosis { Belief }
 
 // What the plan is for. `file` is its download's.
@@ -16,18 +17,44 @@ pub data Role {
   makes_way: Bool = false,
   // Until this time, it runs only in the free hours.
   saves_data_until: Moment? = none,
+  // It hasn't been seen to run since it was last paused, so outside its pauses it's waiting.
+  must_resume: Bool = false,
 }
 
 pub data KeptPlan {
-  aim: Aim,
+  // This is none once the plan's download has been taken out of it.
+  aim: Aim?,
   // These go by the downloads' files, and most downloads have none.
   roles: Map<Text, Role>,
 }
 
 // Should the download with this role stand still now?
 pub fn KeptPlan.pauses(self, role: Role, now: Moment, is_free_now: Bool) -> Bool {
-  @holds_back(role) or (now < (role.saves_data_until else now) and not is_free_now)
+  @holds_back(role) or (role.saves_data_after(now) and not is_free_now)
 }
 
 // The download has to make way for one that isn't done yet.
-pub fn KeptPlan.holds_back(self, role: Role) -> Bool { role.makes_way and @aim.done_at is none }
+pub fn KeptPlan.holds_back(self, role: Role) -> Bool { role.makes_way and @is_under_way() }
+
+pub fn KeptPlan.is_under_way(self) -> Bool { @aim is some(aim) and aim.done_at is none }
+
+pub fn Role.saves_data_after(self, now: Moment) -> Bool { now < (@saves_data_until else now) }
+
+// Was it paused to save data at any time between the two?
+pub fn Role.saved_data_between(self, start: Moment, end: Moment, days: Calendar) -> Bool {
+  until = min(end, @saves_data_until else start)
+  start < until and days.metered_seconds(start, until) > 0
+}
+
+// Takes a download out of the plan. If it's the plan's own, the pauses have no purpose left.
+pub fn KeptPlan.leave_out(edit self, file: Str) {
+  @roles.swap_remove(file)
+  if @aim is some(aim) and aim.file == file { @end_pauses() }
+}
+
+// Those that were paused or waiting are left waiting.
+pub fn KeptPlan.end_pauses(edit self) {
+  @aim = none
+  @roles.retain((_, role) => role.must_resume)
+  for _, edit role in @roles { role = Role { source: role.source, must_resume: true } }
+}

@@ -75,6 +75,10 @@ pub fn Meter.latest_growth(self) -> Moment? {
   if @speed() == 0 { none } else { @grew_after }
 }
 
+pub fn Meter.has_just_grown(self) -> Bool {
+  @samples.size > 1 and @samples[@samples.size - 1].bytes > 0
+}
+
 // Returns none unless the last three bursts were short, and came at steady gaps.
 fn Meter.burst_speed(self, latest: Sample) -> Size? {
   [first, second, third] = @bursts else return none

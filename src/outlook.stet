@@ -19,6 +19,8 @@ pub data Watch {
   problem: Text? = none,
   // Someone is trying what pausing it would do.
   is_tried_paused: Bool = false,
+  // When it began to run, while it's waiting to resume.
+  running_since: Moment? = none,
 }
 
 // Every time in here counts from `now`.
@@ -313,6 +315,6 @@ fn with_role(
   kept = state.kept else return measured
   role = state.role_of(index) else return measured
   is_paused = kept.pauses(role, now, is_free_now)
-  is_believed = is_paused and measured.remaining > 0
+  is_believed = (is_paused or role.must_resume) and measured.remaining > 0
   Reading { ..measured, is_paused, belief: if is_believed { some(role.source) } else { none } }
 }

@@ -4,11 +4,9 @@ import ./app { App }
 
 pub fn sentences(state: App) -> List<Run> {
   kept = state.board.kept else return []
-  night = state.when(state.outlook.seconds_until(kept.aim.movie_night))
-  [
-    Run {
-      text: "The times follow the kept plan, for movie night at {night}.",
-      style: Style { dim: true },
-    },
-  ]
+  aim = kept.aim else return [aside("The times follow what's left of the kept plan.")]
+  night = state.when(state.outlook.seconds_until(aim.movie_night))
+  [aside("The times follow the kept plan, for movie night at {night}.")]
 }
+
+fn aside(text: Str) -> Run { Run { text, style: Style { dim: true } } }

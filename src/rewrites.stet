@@ -10,6 +10,8 @@ pub type Rewrites {
   modified: Moment? = none,
   // When it was last written, if that didn't change its size.
   latest: Moment? = none,
+  // When it was last written at all, since the last look before the board was opened.
+  pub readonly last_write: Moment? = none,
 }
 
 pub fn Rewrites.new() -> Rewrites { Rewrites {} }
@@ -21,10 +23,13 @@ pub fn Rewrites.record(edit self, before: Progress, file: Sighting, modified: Mo
   // A date that goes back is the server's, which some downloaders give to a file that's complete.
   is_written =
     replace(edit @modified, modified).map(last => modified > last) else is_since_last_look
+  written_at = if is_since_last_look { modified } else { now }
   if before.size() != file.size or before.last_seen?.inode != file.inode {
     @latest = none
+    @last_write = written_at
   } else if is_written {
-    @latest = if is_since_last_look { modified } else { now }
+    @latest = written_at
+    @last_write = written_at
   }
 }
 

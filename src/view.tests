@@ -595,7 +595,7 @@ fn says(shown: Str, words: Str) -> Bool { shown.words().list().join(" ").contain
 test "k keeps the plan on show, in place of any other, and x forgets it" {
   var family = keeping()
   first = family.board().kept
-  expect first?.aim.file == "film.mkv" and first?.roles.get("game.iso")?.makes_way == true
+  expect first?.aim?.file == "film.mkv" and first?.roles.get("game.iso")?.makes_way == true
 
   // It stands whatever is selected or set.
   shown = family.press("{down}s\t\t\t\t\t{clear}22:00\r")
@@ -603,7 +603,7 @@ test "k keeps the plan on show, in place of any other, and x forgets it" {
 
   // Ben's needs no pauses now.
   expect says(family.press("k"), "movie night at 22:00.")
-  expect family.board().kept?.aim.file == "game.iso"
+  expect family.board().kept?.aim?.file == "game.iso"
   expect not says(family.press("x"), "kept plan") and family.board().kept is none
 }
 
@@ -737,4 +737,137 @@ test "a pause for a download that's left out has no end in sight" {
   shown = family.fetch([10, 0], seconds: 20)
   expect row(shown, "Ann").ends_with("over size")
     and row(shown, "Ben").ends_with("paused not known")
+}
+
+// The owners of the downloads that are waiting to resume.
+fn Family.waiting(self) -> List<Text> {
+  state = @state()
+  List
+    .filled_by(state.watches.size, i => i)
+    .filter(
+      i => state.board.role_of(i)?.must_resume == true and not state.outlook.readings[i].is_paused
+    )
+    .map(i => state.board.downloads[i].listing.owner)
+}
+
+// Ben's has been paused since the plan was kept, and at 19:00 Ann's is done.
+fn anns_is_done() -> Family {
+  var family = keeping()
+  _ = family.reopen("09 18:59", [10, 0])
+  _ = family.fetch([10, 0], seconds: 59)
+  expect row(family.press(), "Ben").contains("paused") and family.waiting() == []
+  _ = family.fetch([10, 0], seconds: 1)
+  family
+}
+
+test "when its pause ends, a download waits until it has run for 15 seconds" {
+  var family = anns_is_done()
+  for _ in 0..20 {
+    expect row(family.fetch([0, 0], seconds: 1), "Ben").ends_with("stopped 21:01")
+  }
+
+  _ = family.reopen("09 19:20", [0, 0])
+  expect row(family.fetch([0, 0], seconds: 5), "Ben").ends_with("stopped 21:21")
+
+  // A false start isn't enough, though its speed lingers.
+  _ = family.fetch([0, 10], seconds: 5)
+  _ = family.fetch([0, 0], seconds: 20)
+  _ = family.fetch([0, 10], seconds: 14)
+  expect family.waiting() == ["Ben"]
+  _ = family.fetch([0, 10], seconds: 1)
+  expect family.board().kept is none
+}
+
+test "a download that writes in bursts can resume too" {
+  var family = anns_is_done()
+  gap = each(5, 20, 60)
+  for _ in 0..4 {
+    _ = family.fetch([0, 50], seconds: 1)
+    _ = family.fetch([0, 0], seconds: gap - 1)
+  }
+
+  expect family.board().kept is none
+}
+
+test "a pause lasts until its download is really done" {
+  var family = keeping()
+  _ = family.fetch([10, 0], seconds: 20)
+  match each("is late", "grows past its size", "is being filled") {
+    "is late" => _ = family.reopen("09 20:00", [1, 0])
+    "grows past its size" => {
+      _ = family.press("e\t\t{clear}1 MB\r")
+      expect row(family.reopen("09 17:31", [0, 0]), "Ben").contains("measuring")
+      expect family.waiting() == []
+      _ = family.fetch([10, 0], seconds: 5)
+    }
+    else => {
+      family.world.sizes["film.mkv"] = family.world.listings[0].expected
+      _ = family.fetch([0, 0], seconds: 1)
+      family.world.write("film.mkv", 0)
+    }
+  }
+
+  expect row(family.fetch([0, 0], seconds: 5), "Ben").contains("paused")
+}
+
+test "the plan's own download waits once it's stopped or has no file" {
+  var family = keeping()
+  _ = family.fetch([10, 0], seconds: 20)
+  expect row(family.fetch([0, 0], seconds: 60), "Ann").ends_with("stopped 19:01 19:01")
+  expect family.waiting() == ["Ann"]
+  expect row(family.fetch([5, 0], seconds: 14), "Ann").contains("running 19:02")
+  expect row(family.fetch([5, 0], seconds: 1), "Ann").contains("slow source 20:31")
+  family.world.sizes = Map.of_pairs([("other", 0), ("game.iso", 100 * mb)])
+  expect row(family.fetch([0, 0], seconds: 1), "Ann").contains("no file 19:02")
+}
+
+test "a plan that starts a download gives it the time that its preview did" {
+  var family =
+    watched_until("17:25", above_an_even_share + [Running { left: 9, speed: 0 }], slower_line())
+  expect row(family.press("{down}{down}k"), "Cat").ends_with("stopped 18:15 18:15")
+  expect family.waiting() == ["Cat"]
+}
+
+test "keeping another plan leaves those that it releases waiting" {
+  var family = keeping()
+  _ = family.fetch([10, 0], seconds: 20)
+  shown = family.press("s\t\t\t\t\t{clear}22:00\rk")
+  expect family.waiting() == ["Ben"] and row(shown, "Ben").contains("stopped 21:00")
+  _ = family.fetch([5, 5], seconds: 15)
+  expect family.waiting() == [] and family.board().kept is not none
+}
+
+test "dropping the plan's download, or giving it another file, ends the pauses" {
+  var family = keeping(used: each(0, 200) * gb)
+  _ = family.fetch([10, 0], seconds: 20)
+  shown = family.press(each("dy", "e\t{clear}other.mkv\r"))
+  expect family.waiting() == ["Ben"] and row(shown, "Ben").contains("stopped 19:31")
+  expect family.board().aimed_at() is none
+}
+
+test "a download that's listed again, or given another file, has no pause" {
+  var family = keeping()
+  _ = family.press(down + each("dyaBen\tgame.iso\t72 GB\r", "e\t{clear}a\re\t{clear}game.iso\r"))
+  expect row(family.fetch([10, 0], seconds: 20), "Ben").contains("stopped")
+  expect family.board().role_of(1) is none and family.board().aimed_at() == 0
+
+  // With nobody to wait for, the plan is over when its download is done.
+  _ = family.reopen("09 19:10", [10, 0])
+  expect family.board().kept is none
+}
+
+// Ben's runs only in the free hours until 1 Feb.
+fn saving_data() -> Family {
+  keeping([ann_and_ben[0], Running { left: 252, speed: 5 }], with_free_hours(), used: 200 * gb)
+}
+
+test "a pause that comes and goes while the board is closed leaves its download waiting" {
+  var family = saving_data()
+  _ = family.reopen("10 00:10", [10, 0])
+  _ = family.fetch([0, 10], seconds: 20)
+  expect family.waiting() == []
+  _ = family.reopen("10 05:00", [0, 10])
+  expect family.waiting() == []
+  _ = family.reopen("11 00:10", [0, 0])
+  expect family.waiting() == ["Ben"]
 }
