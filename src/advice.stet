@@ -12,7 +12,7 @@ pub const making_way_mark = "‖"
 pub const saving_data_mark = "$"
 
 // Any more would push the list off the screen.
-const most_names = 4
+pub const most_names = 4
 
 pub fn sentences(state: App) -> List<Run> {
   [Run { text: state_text(state) }] + speed_lines(state) + preview_lines(state)

@@ -43,14 +43,15 @@ fn is_end_of_day(text: Str) -> Bool { text.trim() == "24:00" }
 
 fn clock_text(at: TimeOfDay) -> Text { "{at.hour.zero_pad(2)}:{at.minute.zero_pad(2)}" }
 
-// Says when something that's `seconds` away will have happened, with as much of the date as it
-// takes. It rounds up to a minute, so that a download is never shown as on time when it's late.
+// Says when something that's `seconds` away will have happened, or did, with as much of the
+// date as it takes. It rounds up to a minute, so that a download is never shown as on time when
+// it's late.
 pub fn when(local: Zone, now: Moment, seconds: Int) -> Text {
   moment = Moment.from_seconds((now.seconds() + seconds).round_up(60))
   pattern = match time.days_between(local.to_local(now).date, local.to_local(moment).date) {
     0 => "%H:%M"
     1..=6 => "%a %H:%M"
-    7..=300 => "%-d %b %H:%M"
+    -300..=-1 | 7..=300 => "%-d %b %H:%M"
     else => "%-d %b %Y"
   }
 
