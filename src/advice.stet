@@ -172,12 +172,12 @@ fn tried_finish(state: App, played: Forecast) -> Run {
 // it.
 fn left_out(state: App, is_exempt: fn(Size) -> Bool) -> List<Run> {
   statuses = state.outlook.diagnosis.statuses
-  names = titles(state, rest: "others", i => {
-    not statuses[i].is_running and statuses[i] is not :finished and not is_exempt(i)
-  }) else return []
-
-  [Run { text: "That's if no more of {names} is fetched." }]
+  names = titles(state, rest: "others", i => statuses[i].is_left_out() and not is_exempt(i))
+    else return []
+  [without(names)]
 }
+
+pub fn without(names: Str) -> Run { Run { text: "That's if no more of {names} is fetched." } }
 
 // A download that can't be measured is still using the line, so even bad news may be its doing.
 fn unmeasured(state: App) -> List<Run> {
@@ -199,6 +199,6 @@ fn titles(state: App, rest: Str = "more with this mark", matches: fn(Size) -> Bo
   if names.is_empty() { last } else { "{names.join(", ")} and {last}" }
 }
 
-fn good_news(text: Str) -> Run { Run { text, style: Style { color: :green, bold: true } } }
+pub fn good_news(text: Str) -> Run { Run { text, style: Style { color: :green, bold: true } } }
 
-fn bad_news(text: Str) -> Run { Run { text, style: Style { color: :red, bold: true } } }
+pub fn bad_news(text: Str) -> Run { Run { text, style: Style { color: :red, bold: true } } }

@@ -11,6 +11,7 @@ import ./preview { Preview }
 import ./progress { Progress }
 import ./rewrites { Rewrites }
 import ./time_text
+import ./verdict { Verdict }
 
 part charges, keeping
 
@@ -20,6 +21,8 @@ pub type App {
   // There's one for each download.
   pub readonly watches: List<Watch>,
   pub readonly outlook: Outlook,
+  // How the kept plan is going.
+  pub readonly verdict: Verdict? = none,
   // This is 0 if nothing is listed.
   pub readonly selected: Size = 0,
   pub readonly preview: Preview = :nothing,
@@ -260,6 +263,7 @@ fn App.predict(edit self, last_look: Moment, now: Moment) {
     }
   }
 
+  @verdict = verdict.judge(@board, @outlook, @zone)
   @update_preview()
 }
 

@@ -51,6 +51,9 @@ pub table Status   | label: Str      | is_running: Bool | is_source_bound: Bool 
   running          | "running"       | true             | false
 }
 
+// It's unfinished, and the forecast gives it nothing.
+pub fn Status.is_left_out(self) -> Bool { not @is_running and self is not :finished }
+
 // The measured speeds, taken together.
 pub data Traffic { total: Int, fastest: Size, is_full: Bool }
 

@@ -51,6 +51,11 @@ pub fn App.keep_plan(edit self, now: Moment) {
   kept.aim = Aim {
     file: @board.downloads[@selected].listing.file,
     movie_night: @outlook.moment_of(@outlook.movie_night),
+    used_up_until: if @board.allowance_left() == 0 {
+      some(@outlook.moment_of(@outlook.renewal))
+    } else {
+      none
+    },
   }
 
   @board.kept = kept

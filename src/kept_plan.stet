@@ -8,6 +8,8 @@ pub data Aim {
   movie_night: Moment,
   // When its download was done.
   done_at: Moment? = none,
+  // The allowance was already used up when the plan was kept, and this is when it renews.
+  used_up_until: Moment? = none,
 }
 
 // One download's part in the plan.

@@ -17,6 +17,7 @@ pub fn sentences(state: App) -> List<Run> {
   }
 
   (if due.is_empty() { next_lines(state) } else { due })
+    + verdict_lines(state)
     + [Run { text: "The times follow {basis}.", style: Style { dim: true } }]
 }
 
@@ -33,16 +34,72 @@ fn next_lines(state: App) -> List<Run> {
   names = titles(state, i => steps[i] == next) else panic("it's one of the steps")
   time = match next.at {
     some(at) => "at {state.when(at)}"
-    none =>
-      "once {titles(state, i => state.board.aimed_at() == i) else panic("it's awaited")} is done"
+    none => "once {own_title(state)} is done"
   }
 
   [Run { text: "Next: {next.action.name} {names} {time}" }]
 }
 
+fn verdict_lines(state: App) -> List<Run> {
+  verdict = state.verdict else return []
+  chosen = state.board.aimed_at() else panic("a verdict is about a download")
+  statuses = state.outlook.diagnosis.statuses
+  line = match verdict {
+    :on_track(ready) => advice.good_news("On track: {ready_text(state, ready)}{condition(state)}.")
+    :off_track(ready, runs_out) => advice.bad_news("Off track: {reasons(state, ready, runs_out)}.")
+  }
+
+  left_out = titles(state, i => i != chosen and statuses[i].is_left_out()) else return [line]
+  [line, advice.without(left_out)]
+}
+
+fn ready_text(state: App, ready: Int) -> Text {
+  verb = if state.board.kept?.aim?.done_at is none { "is ready by" } else { "was done at" }
+  "{own_title(state)} {verb} {state.when(ready)}"
+}
+
+fn condition(state: App) -> Text {
+  match positions(state, i => reminders.due(state, i) is not none) {
+    [] => ""
+    [only] => {
+      action = reminders.due(state, only) else panic("it's due")
+      ", if {state.board.downloads[only].listing.owner} {action.name}s now"
+    }
+    else => ", if the reminders are followed now"
+  }
+}
+
+fn reasons(state: App, ready: Int?, runs_out: Size?) -> Text {
+  aim = state.board.kept?.aim else panic("a verdict is about a download")
+  is_in_time = ready is some(at) and at <= state.outlook.seconds_until(aim.movie_night)
+  timing = match ready {
+    none => "{own_title(state)} has no finishing time"
+    some(at) if is_in_time => ready_text(state, at)
+    some(at) if aim.done_at is none => "{own_title(state)} isn't ready until {state.when(at)}"
+    some(at) => "{own_title(state)} wasn't done until {state.when(at)}"
+  }
+
+  out = runs_out else return timing
+  shortage = if out == 0 and state.board.allowance_left() == 0 {
+    "the allowance is used up"
+  } else {
+    "the allowance runs out at {state.when(out)}"
+  }
+
+  if is_in_time { "{shortage}, though {timing}" } else { "{timing}, and {shortage}" }
+}
+
+fn own_title(state: App) -> Text {
+  tui.truncate(state.title(state.board.aimed_at() else panic("the plan has one")), names_width)
+}
+
+fn positions(state: App, matches: fn(Size) -> Bool) -> List<Int> {
+  List.filled_by(state.watches.size, i => i).filter(matches)
+}
+
 // Lists the downloads that match, or returns none if there aren't any.
 fn titles(state: App, matches: fn(Size) -> Bool) -> Text? {
-  names = List.filled_by(state.watches.size, i => i).filter(matches).map(i => state.title(i))
+  names = positions(state, matches).map(i => state.title(i))
   first = try names.first()
   for shown in reverse 2..=min(names.size, advice.most_names) {
     text = if shown == names.size {

@@ -970,3 +970,119 @@ test "a download that can't be looked at or measured gets no reminder, and is le
   expect row(shown, "Ben").ends_with(if is_unreadable { "can't look" } else { "can't measure" })
   expect reminder(shown) == "" and panel(shown).contains("no more of Ben's game.iso")
 }
+
+// Returns the verdict, which may be wrapped, with any downloads that it leaves out.
+fn verdict(shown: Str) -> Text {
+  lines = shown.lines()
+  start = lines.find_where(line => line.starts_with("On track") or line.starts_with("Off track"))
+    else return ""
+  end = lines.find_where(line => line.starts_with("The times follow")) else panic("{shown}")
+  lines[start..end].join(" ").words().list().join(" ")
+}
+
+const ready_at_seven = "On track: Ann's film.mkv is ready by 19:00."
+
+test "a plan that's followed is on track, also after a kill" {
+  var family = keeping()
+  expect verdict(family.press()) == "On track: Ann's film.mkv is ready by 19:00, if Ben pauses now."
+  expect verdict(family.fetch([10, 0], seconds: 20)) == ready_at_seven
+  _ = family.reopen("09 18:00", [10, 0])
+  shown = family.fetch([10, 0], seconds: 5)
+  expect verdict(shown) == ready_at_seven and row(shown, "Ben").contains("paused 21:00")
+  expect verdict(family.press(each("x", "dy"))) == ""
+}
+
+test "a plan that's ignored goes off track" {
+  var family = keeping()
+  _ = family.reopen("09 17:59", [5, 5])
+  expect verdict(family.fetch([5, 5], seconds: 60))
+    == "On track: Ann's film.mkv is ready by 19:15, if Ben pauses now."
+
+  // Another second at half speed makes it late.
+  _ = family.reopen("09 18:29", [5, 5])
+  expect verdict(family.fetch([5, 5], seconds: 60)).starts_with("On track")
+  expect verdict(family.fetch([5, 5], seconds: 1)).starts_with("Off track")
+
+  _ = family.reopen("09 18:39", [5, 5])
+  expect verdict(family.fetch([5, 5], seconds: 60))
+    == "Off track: Ann's film.mkv isn't ready until 19:35."
+  expect family.board().used == 42 * gb
+  expect verdict(family.press("s\t\t250 GB\r"))
+    == "Off track: Ann's film.mkv isn't ready until 19:35, and the allowance runs out at 20:04."
+}
+
+test "a source that slows down puts the plan off track" {
+  var family = keeping()
+  shown = family.fetch([6, 0], seconds: 20)
+  expect row(shown, "Ann").ends_with("slow source 20:00")
+    and row(shown, "Ben").ends_with("paused 22:00")
+  expect verdict(shown) == "Off track: Ann's film.mkv isn't ready until 20:00."
+  expect panel(shown).contains("No pause gets it there in time.")
+  before = family.board()
+  expect says(family.press("k"), "no plan to keep") and family.board() == before
+}
+
+test "corrected usage puts the plan off track, and a new one gets it back" {
+  var family = keeping(used: 150 * gb)
+  _ = family.fetch([10, 0], seconds: 20)
+  var shown = family.press("s\t\t200 GB\r")
+  expect verdict(shown)
+    == "Off track: the allowance runs out at 20:17, though Ann's film.mkv is ready by 19:00."
+  expect panel(shown).contains("$ pause Ben's game.iso until 1 Feb 00:00")
+  shown = family.press("k")
+  expect verdict(shown) == ready_at_seven and row(shown, "Ben").contains("paused 1 Feb 02:00")
+  expect reminder(shown) == "Next: resume Ben's game.iso at 1 Feb 00:00"
+}
+
+test "a download that was done while the board was closed is judged by its last write" {
+  var prompt = keeping(), late = keeping()
+  expect verdict(prompt.reopen("10 12:00", [10, 0]))
+    == "On track: Ann's film.mkv was done at 9 Jan 19:00."
+  expect verdict(prompt.reopen("10 13:00", [0, 0]))
+    == "On track: Ann's film.mkv was done at 9 Jan 19:00."
+  expect verdict(late.reopen("09 21:00", [5, 0]))
+    == "Off track: Ann's film.mkv wasn't done until 20:30."
+}
+
+test "the plan goes by its own movie night" {
+  var family = keeping()
+  _ = family.reopen("09 19:31", [5, 0])
+  expect verdict(family.fetch([10, 0], seconds: 5)).starts_with("Off track")
+  expect verdict(family.press("s\t\t\t\t\t{clear}23:00\r")).starts_with("Off track")
+}
+
+test "a plan whose download can't be forecast is off track" {
+  var family = keeping()
+  is_unreadable = each(false, true)
+  _ = family.press("{down}k")
+  expect verdict(family.lose_sight_of_ben(is_unreadable))
+    == "Off track: Ben's game.iso has no finishing time."
+
+  var past_size = keeping()
+  expect verdict(past_size.press("e\t\t{clear}1 MB\r"))
+    == "Off track: Ann's film.mkv has no finishing time."
+}
+
+test "the verdict names the downloads that are left out" {
+  var family = keeping(ann_and_ben + [Running { left: 9, speed: 0 }])
+  expect verdict(family.fetch([10, 0, 0], seconds: 20))
+    == ready_at_seven + " That's if no more of Cat's songs.zip is fetched."
+}
+
+test "an allowance that's used up hasn't lasted, unless the plan was kept with none left" {
+  var family = saving_data()
+  _ = family.reopen("10 00:10", [10, 0])
+  _ = family.fetch([0, 10], seconds: 20)
+  expect verdict(family.press("s\t\t300 GB\r"))
+    .starts_with("Off track: the allowance is used up, though")
+
+  line = Settings { ..with_free_hours(), movie_night: MovieNight { weekday: 7, at: clock(19, 30) } }
+  var beyond = keeping([Running { left: 18, speed: 1 }], line, used: 300 * gb)
+  expect verdict(beyond.press())
+    == "On track: Ann's film.mkv is ready by Sun 05:00, if Ann pauses now."
+
+  // Nothing keeps a new download to the free hours.
+  beyond.world.sizes["maps.bin"] = 0
+  expect verdict(beyond.press("aDad\tmaps.bin\t1 GB\r"))
+    .starts_with("Off track: the allowance is used up")
+}
