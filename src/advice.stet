@@ -65,7 +65,7 @@ fn speed_lines(state: App) -> List<Run> {
   [Run { text: "With {basis}: {parts.join(", then ")}{if phases.size > 3 { "…" } else { "." }}" }]
 }
 
-fn preview_lines(state: App) -> List<Run> {
+pub fn preview_lines(state: App) -> List<Run> {
   match state.preview {
     :nothing => []
     :tried(played, _) =>

@@ -9,13 +9,11 @@ pub fn show(state: App) {
   allowance_gauge(state)
 
   // This has the row below them to itself, so that it fits on a narrow screen.
-  warning = if state.outlook.is_beyond_allowance {
-    "We're fetching beyond the allowance."
-  } else {
-    ""
+  if state.outlook.is_beyond_allowance {
+    ui.label("We're fetching beyond the allowance.", style: Style { color: :red, bold: true })
+  } else if state.board.kept is none {
+    ui.label("")
   }
-
-  ui.label(warning, style: Style { color: :red, bold: true })
 }
 
 fn line_gauge(state: App) {

@@ -15,6 +15,9 @@ import ./timeline
 
 const look_interval = 1s
 
+// The rows, and the columns, that a panel's border takes.
+const border = 2
+
 type Dialog = closed | settings(Form) | adding(Form) | editing(Form) | removing
 
 pub type Screen {
@@ -72,18 +75,17 @@ fn show_board(edit state: App, edit dialog: Dialog, edit is_refused: Bool, now: 
     ui.spacer()
   } else {
     ui.with_size((columns, rows) => {
-      table_rows = download_table.height(state)
-      spare = rows - table_rows - timeline.height(state)
-      ui.column(height: :fixed(if spare < 0 { rows } else { table_rows + min(spare, 1) }), () => {
-        download_table.show(edit state, columns)
-      })
+      table_and_chart(edit state)
 
-      if spare < 0 { return }
-      timeline.show(state)
-      if ui.is_pressed(:char('p'), help: "chart") { state.toggle_chart() }
+      // What's said of a kept plan mustn't push the list off a small screen.
+      for_table = if state.board.kept is none {
+        0
+      } else {
+        min(download_table.height(state), (rows + 1) / 2)
+      }
+
+      advice_panel(state, columns, most_rows: rows - for_table)
     })
-
-    advice_panel(state)
   }
 
   plan_keys(edit state, edit is_refused, now)
@@ -107,6 +109,20 @@ fn show_board(edit state: App, edit dialog: Dialog, edit is_refused: Bool, now: 
   ui.key_help()
 }
 
+fn table_and_chart(edit state: App) {
+  ui.with_size((columns, rows) => {
+    table_rows = download_table.height(state)
+    spare = rows - table_rows - timeline.height(state)
+    ui.column(height: :fixed(if spare < 0 { rows } else { table_rows + min(spare, 1) }), () => {
+      download_table.show(edit state, columns)
+    })
+
+    if spare < 0 { return }
+    timeline.show(state)
+    if ui.is_pressed(:char('p'), help: "chart") { state.toggle_chart() }
+  })
+}
+
 fn plan_keys(edit state: App, edit is_refused: Bool, now: Moment) {
   ui.intercept_keys(_ => {
     is_refused = false
@@ -127,11 +143,19 @@ fn plan_keys(edit state: App, edit is_refused: Bool, now: Moment) {
   }
 }
 
-fn advice_panel(state: App) {
+fn advice_panel(state: App, columns: Size, most_rows: Size) {
+  var sentences = advice.sentences(state)
+
+  // Beside a kept plan there's less room, and the preview is what k would replace it with.
+  if state.board.kept is not none and state.preview is not :nothing {
+    rows = sentences.sum(sentence => tui.wrap([sentence], max(columns - border, 1)).size)
+    if rows + border > most_rows { sentences = advice.preview_lines(state) }
+  }
+
   title =
     "{state.title(state.selected)}, for movie night at {state.when(state.outlook.movie_night)}"
-  ui.panel(title, height: :fit, () => {
-    for sentence in advice.sentences(state) { ui.text(sentence.text, style: sentence.style) }
+  ui.panel(title, height: :at_most(most_rows), () => {
+    for sentence in sentences { ui.text(sentence.text, style: sentence.style) }
   })
 }
 

@@ -253,8 +253,9 @@ test "the chart shows one download speeding up after another, with or without th
   expect panel(family.press(down)).contains("4 MB/s until 20:20, then 9 MB/s until 20:43.")
 }
 
-test "a screen of any size can be drawn" (columns: u8, rows: u8, has_dialog: Bool) {
+test "a screen of any size can be drawn" (columns: u8, rows: u8, has_dialog: Bool, is_kept: Bool) {
   var family = downloading([4, 4, 1], used: 250 * gb)
+  if is_kept { _ = family.press("k") }
   family.session.resize((Int(columns), Int(rows) / 4))
   _ = family.press(if has_dialog { "s" } else { "p" })
 }
@@ -1085,4 +1086,51 @@ test "an allowance that's used up hasn't lasted, unless the plan was kept with n
   beyond.world.sizes["maps.bin"] = 0
   expect verdict(beyond.press("aDad\tmaps.bin\t1 GB\r"))
     .starts_with("Off track: the allowance is used up")
+}
+
+test "from 40 columns up, the reminders and the verdict are whole, beside every download's row" {
+  var family =
+    keeping([ann_and_ben[0], ann_and_ben[1], Running { left: 9, speed: 0 }], used: 200 * gb)
+  _ = family.fetch([0, 10, 0], seconds: 20)
+  _ = family.press("s\t\t290 GB\r" + each("", down, " {down} "))
+  for columns in 40..=80 {
+    family.session.resize((columns, 24))
+    shown = family.press()
+    expect reminder(shown) == "Pause Ben's game.iso now; Resume Ann's film.mkv now"
+    expect verdict(shown)
+      == "Off track: Ann's film.mkv isn't ready until 1 Feb 02:27, and the allowance runs out at 17:47. "
+        + "That's if no more of Cat's songs.zip is fetched."
+    expect table_rows(shown).map(line => line[..3]) == ["Ann", "Ben", "Cat"]
+  }
+}
+
+test "long lists of names are cut short, and the rest of a reminder isn't" {
+  var family = watched_until("17:30", [ann_and_ben[0]])
+  (padding, names) = each(
+    ("", "Dad's 1, Dad's 2, Dad's 3, Dad's 4 and 5 more"),
+    (" long".repeat(40), "Dad's 1{" long".repeat(8)} … and 8 more"),
+  )
+
+  for number in 1..=9 {
+    file = "{number}{padding}"
+    family.world.listings.push(Listing { owner: "Dad", file, expected: 900 * gb })
+    family.world.sizes[file] = 0
+    _ = family.press("aDad\t{file}\t900 GB\r")
+  }
+
+  _ = family.fetch([1; 10], seconds: 20)
+  family.session.resize((40, 24))
+  shown = family.press("{home}k")
+  expect says(shown, "Pause {names} now")
+  expect verdict(shown)
+    == "On track: Ann's film.mkv is ready by 19:01, if the reminders are followed now."
+  expect row(shown, "Ann").contains("19:01")
+}
+
+test "a panel that's short of room beside a kept plan keeps its preview" {
+  var family = downloading([4, 4, 1], used: 250 * gb)
+  family.session.resize((40, 24))
+  expect panel(family.press("k"))
+    == "Ready by 18:29, within the allowance, if you: "
+      + "$ run Ben's game.iso and Cat's songs.zip only in the free hours until 1 Feb 00:00, to save data"
 }
