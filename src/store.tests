@@ -229,3 +229,37 @@ test "a board that was saved before plans could be kept still opens" with scenar
     expect not screen(process).contains("kept plan")
   })
 }
+
+test "a crash doesn't forget who's waiting to resume" with scenarios {
+  scenarios.run(main.main, autostart: false, () => {
+    first = set_up()
+    write_file("in/game.iso", "")
+
+    // Ben's is too large for the allowance, so the plan pauses it until the renewal.
+    first.type_text("aBen\tgame.iso\t5 MB\r\x1b[Hk")
+    expect shows(first, "kept plan")
+    wait(5s)
+    expect shows(first, "paused") and shows(first, "Resume Ann's film.mkv now")
+
+    first.type_text("dy")
+    expect shows(first, "Resume Ben's game.iso now")
+    wait(100ms)
+    if each(true, false) { first.signal(:kill) } else { scenarios.power_loss() }
+    expect first.wait_for_exit(5s) is not none
+
+    second = open_board()
+    wait(3s)
+    expect shows(second, "Resume Ben's game.iso now")
+
+    // The end of the wait is saved at once too.
+    var kilobytes = 0
+    while screen(second).contains("kept plan") {
+      kilobytes += 1
+      expect kilobytes < 200
+      write_file("in/game.iso", List.filled(kilobytes * 1_000, u8(0)))
+      wait(100ms)
+    }
+
+    expect not (scenarios.read_file("board/board.json") else "kept").contains("kept")
+  })
+}

@@ -107,5 +107,15 @@ fn main() {
       io.save("in/{number}.iso", "", durable: false)
       board.press("aBen\t{number}.iso\t{number}0 MB\r", "Ben's {number}.iso, for movie night")
     }
+
+    // It keeps a plan for one of them, on a line that's fast enough at any time of day.
+    board.press("s\x151 GB/s\t\x15\r", "no limit")
+    board.wait_for("start it now")
+    board.press("k", "Resume Ben's 100.iso now")
+  })
+
+  with_board((edit board) => {
+    board.wait_for("Resume Ben's 100.iso now")
+    board.press("x", "k keep plan  a add")
   })
 }
