@@ -3,6 +3,7 @@
 import zone { Zone }
 import ./board { Board, Download, Listing, Settings }
 import ./files { Finding }
+import ./forecast { Forecast }
 import ./kept_plan { Aim, KeptPlan, Role }
 import ./meter { Meter }
 import ./outlook { Outlook, Watch }
@@ -35,7 +36,8 @@ pub type App {
     @board.used == old @board.used and @board.used_at == old @board.used_at
   }
 
-  // The screen never shows a forecast or a preview that was made for an earlier list or selection.
+  // The screen never shows a forecast, a verdict or a preview that was made for an earlier list or
+  // selection.
   claim every pub method {
     if (old self).is_up_to_date() { @is_up_to_date() }
   }
@@ -46,6 +48,9 @@ spec fn App.is_up_to_date(self) -> Bool {
     and @outlook.describes(@board)
     and @preview.is_honest(@outlook, @selected)
     and @predicts_only_what_it_sees()
+    and if @verdict is some(:on_track(ready)) {
+      any played: Forecast { verdict.bears_out(played, ready, @board, @outlook, @zone) }
+    }
 }
 
 // A download that the board can't look at or can't measure isn't taken to be running, and

@@ -70,16 +70,31 @@ pub data Diagnosis {
   keeps_speed: List<Bool>,
 }
 
+pub spec fn Diagnosis.covers(self, count: Int) -> Bool {
+  @statuses.size == count
+    and @limits.size == count
+    and @even_limits.size == count
+    and @keeps_speed.size == count
+    and every i in 0..count { @even_limits[i] <= @limits[i] }
+}
+
+// What the downloads that keep their speed take of the line together.
+pub spec fn Diagnosis.reserved(self) -> Int {
+  require @keeps_speed.size == @limits.size
+
+  range_list(0, @limits.size).sum(i => if @keeps_speed[i] { @limits[i] } else { 0 })
+}
+
 // `is_cut_off` means that the allowance is used up and these aren't free hours.
 pub fn diagnose(capacity: Capacity, readings: [Reading], is_cut_off: Bool) -> Diagnosis {
   claim result.capacity <= capacity
-  claim result.statuses.size == readings.size and result.limits.size == readings.size
-  claim result.even_limits.size == readings.size
-  claim every i in 0..readings.size { result.even_limits[i] <= result.limits[i] }
+  claim result.covers(readings.size)
+  claim every i, status in result.statuses { result.keeps_speed[i] == status.is_source_bound }
 
   claim every i, reading in readings {
     (result.statuses[i] is :being_filled) == reading.is_being_filled
-      and if reading.is_missing { not result.statuses[i].is_running }
+      and (if reading.is_missing or reading.remaining == 0 { not result.statuses[i].is_running })
+      and (if result.statuses[i] is :finished { reading.remaining == 0 })
   }
 
   // The line has room for the whole limit of every download that's shown as held back by its
@@ -89,7 +104,9 @@ pub fn diagnose(capacity: Capacity, readings: [Reading], is_cut_off: Bool) -> Di
     <= result.capacity
 
   // That limit is its measured speed, up to the listed one, unless the measurements are in doubt.
-  claim if not result.statuses.has(:measuring) and result.traffic.total <= capacity {
+  claim if not result.statuses.has(:measuring)
+      and not readings.any(is_starting)
+      and result.traffic.total <= capacity {
     every i, reading in readings {
       if result.statuses[i].is_source_bound {
         reading.speed is some(speed)
@@ -122,6 +139,27 @@ pub fn diagnose(capacity: Capacity, readings: [Reading], is_cut_off: Bool) -> Di
 
 // Puts what's believed of a source in place of what was measured.
 pub fn Diagnosis.with_beliefs(self, readings: [Reading]) -> Diagnosis {
+  proved require @covers(readings.size) and @reserved() <= @capacity
+  proved require every i, status in @statuses { @keeps_speed[i] == status.is_source_bound }
+
+  claim result.covers(readings.size) and result.capacity == @capacity
+
+  // There's still room for the whole limit of every download that's shown as held back by its
+  // source.
+  claim result.reserved() <= @capacity
+  claim every i, status in result.statuses {
+    if status.is_source_bound { result.keeps_speed[i] }
+  }
+
+  claim every i, reading in readings {
+    match reading.belief {
+      none => result.statuses[i] == @statuses[i]
+        and result.limits[i] == @limits[i]
+        and result.keeps_speed[i] == @keeps_speed[i]
+      some(belief) => result.limits[i] == min(belief.limit, reading.listed_limit else belief.limit)
+    }
+  }
+
   limits = List.filled_by(readings.size, i => believed_limit(readings[i]) else @limits[i])
   wanted = List.filled_by(readings.size, i => readings[i].belief?.keeps_speed else @keeps_speed[i])
 

@@ -30,6 +30,8 @@ pub fn App.refusal_to_keep(self) -> Refusal? {
 
 // Keeps the plan on show, if there is one, in place of any other.
 pub fn App.keep_plan(edit self, now: Moment) {
+  claim if old @preview is not :planned(_, _) { @board == old @board }
+
   :planned(_, pauses) = @preview else return
 
   var kept = @board.kept else KeptPlan { aim: none, roles: Map() }
@@ -63,6 +65,8 @@ pub fn App.keep_plan(edit self, now: Moment) {
 }
 
 pub fn App.forget_plan(edit self, now: Moment) {
+  claim @board == Board { ..old @board, kept: none }
+
   @board.kept = none
   for edit watch in @watches { watch.running_since = none }
   @after_edit(now)

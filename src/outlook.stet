@@ -51,8 +51,18 @@ pub type Outlook {
     transfer.waits_for is none and transfer.saves_data_until == 0
   }
   claim every i, status in @diagnosis.statuses {
-    @transfers[i].keeps_speed == status.is_source_bound
-      and if status is :being_filled { @transfers[i].remaining == 0 }
+    (if status.is_source_bound { @transfers[i].keeps_speed })
+      and (if @transfers[i].keeps_speed { status.is_running })
+      and (if status is :being_filled | :finished { @transfers[i].remaining == 0 })
+      and (if status.is_running { @transfers[i].remaining > 0 })
+  }
+
+  // A kept plan only adds pauses.
+  claim @kept_transfers.size == @transfers.size
+  claim every i, kept in @kept_transfers {
+    kept.remaining == @transfers[i].remaining
+      and kept.keeps_speed == @transfers[i].keeps_speed
+      and kept.limit <= @transfers[i].limit
   }
   claim @forecast.is_right_for(@forecast_line, @kept_transfers, @line.periods.size)
   claim @keeps_to_limits(@forecast)
@@ -66,19 +76,25 @@ pub type Outlook {
 
   // With everything running, the line has room for all that a source which holds its download back
   // supplies. So by `keeps_pace`, the forecast gives it that until the allowance runs out.
-  claim every i, status in @diagnosis.statuses {
-    if status.is_source_bound {
-      forecast.has_room_for(@line.capacity, @transfers, i, @transfers[i].limit)
+  claim every i, transfer in @transfers {
+    if transfer.keeps_speed {
+      forecast.has_room_for(@line.capacity, @transfers, i, transfer.limit)
+    }
+  }
+  claim every i, kept in @kept_transfers {
+    if kept.keeps_speed {
+      forecast.has_room_for(@line.capacity, @kept_transfers, i, kept.limit)
     }
   }
 
-// A download that its source holds back finishes no sooner in `played` than with nothing paused,
-// unless it would have been held up by the allowance running out.
+// A download that its source holds back finishes no sooner in `played` than in the forecast,
+// unless it's held up there by the allowance running out, or by a kept pause of its own.
 pub spec fn Outlook.credits_no_pause(self, played: Forecast) -> Bool {
-  played.finishes.size == @transfers.size and every i, status in @diagnosis.statuses {
-    if status.is_source_bound and played.finishes[i] is some(at) {
+  played.finishes.size == @transfers.size and every i, transfer in @transfers {
+    if transfer.keeps_speed and played.finishes[i] is some(at) {
       (@forecast.finishes[i] is some(before) and before <= at)
         or (@forecast.runs_out is some(out) and out < at)
+        or (@kept_transfers[i] != transfer and transfer.remaining <= transfer.limit * at)
     }
   }
 }
@@ -90,8 +106,8 @@ pub proof fn no_forecast_beats_a_source(ahead: Outlook, transfers: [Transfer], p
       (finish else 0) <= forecast.end_of(ahead.forecast_line.periods, ahead.line.periods.size)
     }
 
-  require every i, status in ahead.diagnosis.statuses {
-    if status.is_source_bound {
+  require every i, transfer in ahead.transfers {
+    if transfer.keeps_speed {
       transfers[i].remaining == ahead.transfers[i].remaining
         and transfers[i].limit <= ahead.transfers[i].limit
     }
@@ -100,8 +116,8 @@ pub proof fn no_forecast_beats_a_source(ahead: Outlook, transfers: [Transfer], p
   claim ahead.credits_no_pause(played)
 
   // With nothing paused it keeps up with its source, and no other forecast outruns that.
-  prove every i, status in ahead.diagnosis.statuses {
-    if status.is_source_bound {
+  prove every i, transfer in ahead.transfers {
+    if transfer.keeps_speed and ahead.kept_transfers[i] == transfer {
       ahead.forecast.is_as_fast_as(
         ahead.transfers[i].limit,
         ahead.transfers[i],
@@ -125,7 +141,7 @@ pub spec fn Outlook.keeps_to_limits(self, played: Forecast) -> Bool {
   }
 }
 
-// It starts from the board's own line, allowance and sizes.
+// It starts from the board's own line, allowance, sizes and kept pauses.
 pub spec fn Outlook.describes(self, state: Board) -> Bool {
   @line.capacity <= state.settings.capacity
     and match state.settings.allowance {
@@ -136,6 +152,23 @@ pub spec fn Outlook.describes(self, state: Board) -> Bool {
     }
     and @transfers.size == state.downloads.size
     and every i, download in state.downloads { @transfers[i].remaining == still_to_fetch(download) }
+    and every i in 0..state.downloads.size { @has_kept_pauses(state, i) }
+}
+
+// The download has just the pauses that the kept plan has left for it. Its source supplies what it
+// would without them, unless it makes way for a download that's left out.
+spec fn Outlook.has_kept_pauses(self, state: Board, index: Int) -> Bool {
+  require 0 <= index < state.downloads.size == @transfers.size
+
+  kept = @kept_transfers[index]
+  chosen = state.aimed_at() else return kept == @transfers[index]
+  role = state.role_of(index) else return kept == @transfers[index]
+  makes_way = role.makes_way and state.kept?.aim?.done_at is none
+  kept.waits_for == (if makes_way { some(chosen) } else { none })
+    and kept.saves_data_until
+      == max((role.saves_data_until else @now).seconds() - @now.seconds(), 0)
+    and (kept.limit == @transfers[index].limit
+      or (makes_way and not @diagnosis.statuses[chosen].is_running))
 }
 
 // A file that's deleted before it's complete has to be fetched from its start.
@@ -159,6 +192,18 @@ pub fn Outlook.new(state: Board, watches: [Watch], local: Zone, now: Moment) -> 
   claim result.describes(state)
   claim every i, watch in watches {
     if watch.problem is not none { not result.diagnosis.statuses[i].is_running }
+  }
+
+  // A download that's paused or waiting, and that the board can see, is never left out.
+  claim every i, download in state.downloads {
+    if state.role_of(i) is some(role)
+        and role.must_resume
+        and watches[i].problem is none
+        and still_to_fetch(download) > 0 {
+      result.diagnosis.statuses[i].is_running
+        and result.transfers[i].limit
+          == min(role.source.limit, download.listing.limit else role.source.limit)
+    }
   }
 
   // What `diagnose` claims about downloads that their sources hold back is true of these transfers.
@@ -202,11 +247,8 @@ pub fn Outlook.new(state: Board, watches: [Watch], local: Zone, now: Moment) -> 
 
   kept_transfers = with_kept_pauses(transfers, found.statuses, state, now)
   movie_night = state.settings.movie_night.next(local, now)
-  prove every i, status in found.statuses {
-    if status.is_source_bound {
-      forecast.has_room_for(line.capacity, transfers, i, transfers[i].limit)
-    }
-  }
+  proof reserved_speeds_have_room(found, transfers)
+  proof reserved_speeds_have_room(found, kept_transfers)
 
   Outlook {
     now,
@@ -222,6 +264,19 @@ pub fn Outlook.new(state: Board, watches: [Watch], local: Zone, now: Moment) -> 
     forecast_line,
     transfers,
     kept_transfers,
+  }
+}
+
+proof fn reserved_speeds_have_room(found: Diagnosis, transfers: [Transfer]) {
+  require found.covers(transfers.size) and found.reserved() <= found.capacity
+  require every i, transfer in transfers {
+    transfer.keeps_speed == found.keeps_speed[i] and transfer.limit <= found.limits[i]
+  }
+
+  claim every i, transfer in transfers {
+    if transfer.keeps_speed {
+      forecast.has_room_for(found.capacity, transfers, i, transfer.limit)
+    }
   }
 }
 

@@ -10,6 +10,10 @@ pub type Verdict = on_track(ready: Int) | off_track(ready: Int?, runs_out: Time?
 
 // Returns none if no plan is kept, or its download has been taken out of it.
 pub fn judge(state: Board, ahead: Outlook, local: Zone) -> Verdict? {
+  claim if result is some(:on_track(ready)) {
+    any played: Forecast { bears_out(played, ready, state, ahead, local) }
+  }
+
   aim = try state.kept?.aim
   chosen = try state.aimed_at()
   deadline = ahead.seconds_until(aim.movie_night)
@@ -25,10 +29,53 @@ pub fn judge(state: Board, ahead: Outlook, local: Zone) -> Verdict? {
   }
 
   if runs_out is none and ready_in(trial, ahead, aim, chosen) is some(ready) and ready <= deadline {
+    prove bears_out(trial, ready, state, ahead, local) by {
+      forecast.later_periods_spend_nothing_earlier(
+        trial,
+        trial,
+        ahead.line,
+        count,
+        max(month_end, 0),
+      )
+    }
+
     return :on_track(ready)
   }
 
   :off_track(ready_in(ahead.forecast, ahead, aim, chosen), runs_out)
+}
+
+// `played` follows the kept pauses from today's sizes and usage, on a line that the allowance
+// stops. Its speeds bring all of the plan's download in time, unless that was done in time, and
+// they leave some of the allowance in each period until the first renewal after the plan's movie
+// night.
+pub spec fn bears_out(
+  played: Forecast,
+  ready: Int,
+  state: Board,
+  ahead: Outlook,
+  local: Zone,
+) -> Bool {
+  aim = state.kept?.aim else return false
+  chosen = state.aimed_at() else return false
+  if chosen >= ahead.transfers.size { return false }
+  start = ahead.now.seconds()
+  month_end = state.settings.calendar(local).next_renewal(aim.movie_night).seconds() - start
+  remaining = ahead.transfers[chosen].remaining
+  periods = ahead.line.periods
+  start + ready <= aim.movie_night.seconds()
+    and (if remaining == 0 {
+      ahead.diagnosis.statuses[chosen] is :finished
+        and aim.done_at is some(done)
+        and done.seconds() == start + ready
+    } else {
+      forecast.received_by(played.stretches, chosen, ready) >= remaining
+    })
+    and played.lasts_until(ahead.line, month_end)
+    and any count in 0..=periods.size {
+      (count == periods.size or forecast.end_of(periods, count) >= month_end)
+        and played.is_right_for(ahead.line, ahead.kept_transfers, count)
+    }
 }
 
 // A file that's over its size or can't be measured has nothing left to forecast, but isn't ready.
