@@ -115,7 +115,7 @@ pub proof fn no_forecast_beats_a_source(ahead: Outlook, transfers: [Transfer], p
 
   claim ahead.credits_no_pause(played)
 
-  // With nothing paused it keeps up with its source, and no other forecast outruns that.
+  // With no pause of its own it keeps up with its source, and no other forecast outruns that.
   prove every i, transfer in ahead.transfers {
     if transfer.keeps_speed and ahead.kept_transfers[i] == transfer {
       ahead.forecast.is_as_fast_as(
@@ -211,6 +211,11 @@ pub fn Outlook.new(state: Board, watches: [Watch], local: Zone, now: Moment) -> 
   claim result.transfers.size == result.diagnosis.limits.size
   claim every i in 0..result.transfers.size {
     result.transfers[i].limit == result.diagnosis.limits[i]
+  }
+
+  // Outside the kept plan, just those downloads are served first.
+  claim every i, status in result.diagnosis.statuses {
+    if state.role_of(i) is none { result.transfers[i].keeps_speed == status.is_source_bound }
   }
 
   days = state.settings.calendar(local)
