@@ -72,6 +72,7 @@
 
 **The screen**
 - From 40 columns up, each row shows its owner, up to six characters, and its Finishes and Preview. Below 80, Speed, then Done, then Status are dropped as needed to leave 8 columns for the file, which then gets what is left. At exactly 40, six double-width characters and two full dates are a column too many, and the name gives way.
+- A kept plan's lines are above the list, and the panel gives way to both. If it's short of room, it shows only the preview. A list of names there is cut to four, and to 60 columns.
 
 **Saving**
 - Edits, restarts, missing files and every change to the kept plan are saved at once, and progress every 10 seconds and on leaving. An idle board saves every quarter of an hour. Only one board can be open on a folder, and a damaged board.json is reported and left alone.

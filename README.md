@@ -1,6 +1,6 @@
 # Whose download finishes when
 
-A family download board for the terminal. It watches files grow, tells a slow source from a full line, and predicts when each download finishes as they share the line, speed up after one another and run into the monthly allowance. For the selected download, it previews the pauses that get it ready by movie night without using the allowance up. It only looks at the files, so people pause their own downloads.
+A family download board for the terminal. It watches files grow, tells a slow source from a full line, and predicts when each download finishes as they share the line, speed up after one another and run into the monthly allowance. For the selected download, it previews the pauses that get it ready by movie night without using the allowance up. Keep that plan, and the board reminds people when to pause and resume, and says whether it's on track. It only looks at the files, so people pause their own downloads.
 
     Line      ███████████ 9 MB/s of 9 MB/s, full
     Allowance ███░░░░░░░░ 100 GB of 300 GB, renews 1 Feb 00:00
@@ -29,11 +29,18 @@ The first folder is where the downloads arrive, and the second is where the boar
 | Up, Down | Choose the download to get ready |
 | a, e, d | Add, edit or drop a download: its owner, file, expected size and speed limit |
 | Space, Esc | Try pausing the selected download, and undo those pauses |
-| p | Chart the preview's speeds, or go back to the ones with no pauses |
+| k, x | Keep the plan on show, and forget the kept plan |
+| p | Chart the preview's speeds, or go back to the forecast's |
 | s | Change the settings, or correct the month's usage |
 | q | Quit |
 
 A green time is before movie night. In the preview, `‖` marks a pause that frees the line, and `$` one that saves data.
+
+While a plan is kept, Finishes, the chart and "runs out" follow it, and its paused downloads keep their times. The preview starts afresh, so `k` can replace a plan that has gone off track. The plan ends by itself once its download is done and everyone has resumed.
+
+    Pause Ben's game.iso now
+    On track: Ann's film.mkv is ready by 18:41, if Ben pauses now.
+    The times follow the kept plan, for movie night at 19:30.
 
 The board sees only the listed files' sizes and dates. Streaming looks like a slow source and isn't counted, so correct the usage from your provider's meter now and then. A large restart that's fetched under another name and moved into place counts only beyond its old size.
 
@@ -42,12 +49,12 @@ A downloader that makes its file full size at the start shows "can't measure" wh
 ## What's proved
 The proofs are about the board's forecast, given what it believes each source can supply, and the dates of the free hours, the renewals and movie night. They cover the year ahead and the calls that return, and end at the values that the screen is drawn from.
 
-That belief can be wrong. A download that's "at its limit" or has a "slow source" is believed to keep its measured speed, up to its listed limit. That's proved while no download is being measured and the line isn't measured above its listed speed. Otherwise, and in the preview of starting a download, it gets no more than an even share, which is only tested. One that's stopped, is over its size or can't be measured is believed to fetch nothing.
+That belief can be wrong. A download that's "at its limit" or has a "slow source" is believed to keep its measured speed, up to its listed limit. That's proved while no download is being measured, no kept plan's download has yet to start, and the line isn't measured above its listed speed. Otherwise, and in the preview of starting a download, it gets no more than an even share, which is only tested. One that's stopped, is over its size or can't be measured is believed to fetch nothing. But while a kept plan has a download paused or waiting, its source is believed to supply what it did when the plan was kept, whatever is measured.
 
 **Speeds and times**
 - At no moment do the speeds in the forecast, or in any preview, add up to more than the line's capacity.
 - A finishing time is the second in which the predicted speeds have brought the last byte. It's never sooner than the download's source allows. Unless the allowance runs out first, it's never later than an even share allows, of what the downloads that keep their speed leave of the line, counting from the end of any pause.
-- So a download that's shown as "at its limit" or "slow source" is forecast to finish just when its source can have sent it, unless the allowance runs out first. No preview gives it more speed than its source's, and none finishes it sooner unless the allowance would have run out first. No plan has others pause to free the line for it.
+- So a download that's shown as "at its limit" or "slow source" is forecast to finish just when its source can have sent it, unless the allowance runs out first or the kept plan pauses it. No preview gives it more speed than its source's, and none finishes it sooner except in those two cases. No plan has others pause to free the line for it.
 
 **The allowance**
 - A look at a file counts exactly the bytes that NOTES.md says, so all of them again after a restart that the board can see. Those of all the files are charged in full if they arrived in this month's metered hours, not at all if they arrived in the free hours, and never more than once. That holds on opening a saved board too.
@@ -62,11 +69,17 @@ That belief can be wrong. A download that's "at its limit" or has a "slow source
 - After every key and every look, a plan that's shown keeps its promise for the current list and selection.
 - A download that says "can't look" or "can't measure" is never taken to be running, and selecting it brings no plan.
 
+**A kept plan**
+- After every key and every look, "On track" has a forecast behind it, from the current sizes and usage, with the plan's pauses and the resuming after them. Its speeds bring the whole download by the plan's movie night, unless that was done by then, and don't use the allowance up before the first renewal after that night. A download that's over its size or can't be measured doesn't count as done.
+- The forecast has just the pauses that the saved plan has left. A download that the plan has down as paused or waiting is in it with the source that was saved, up to its listed limit, if it has bytes left to fetch and the board can look at it. The exception is a pause for a download that's left out, which gives it nothing.
+- With no plan on show, `k` changes nothing on the board, and `x` changes nothing but the plan.
+
 ## What's only tested
+- That the saved plan is the one that was on show, and the times at which its download was done, a pause or a wait begins or ends, and the plan is over. So are the reminders, the reasons for "Off track", and that a plan which would work is "On track". A model that goes a second at a time checks the verdict.
 - That a paused download stands still, the exact finishing times of downloads that speed up after one another, and the exact second at which the allowance runs out. A model that goes a second at a time checks those.
 - That a plan is found when a simple one exists, so "no pauses were found" can be wrong. The search gives each download at most one pause of each kind, starting now.
 - That the screen's plan has no needless pause, and its "no pause gets it there" is still true, after later keys and looks.
 - The dates of the free hours, the renewals and movie night, against the clock on the wall. So is the split of bytes that arrived partly in the free hours or partly last month.
 - Finding the files, their sizes and their dates, choosing between a file's names, measuring speeds, noticing that a full-size file is still being written, judging what holds a download back, and telling whether a file is still growing beyond the allowance.
 - The forms, and the screen's words and chart.
-- Saving, on a simulated machine with kills, power cuts and disk faults, also in the middle of a save, and with two copies at once. All that's proved there is that a changed list, setting or count is never taken to be saved already.
+- Saving, on a simulated machine with kills, power cuts and disk faults, also in the middle of a save, and with two copies at once. All that's proved there is that a changed list, setting, count or kept plan is never taken to be saved already.
