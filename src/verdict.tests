@@ -18,7 +18,12 @@ type Hundreds = Int where 1 <= it <= 25
 type Event = fetch([Rate; 3]) | keep(Child) | leave(Hundreds) | reopen
 
 // What the family agreed, as they read it off the screen.
-data Agreement { chosen: Size, makes_way: List<Bool>, saves_data_until: List<Moment> }
+data Agreement {
+  chosen: Size,
+  makes_way: List<Bool>,
+  saves_data_until: List<Moment>,
+  was_used_up: Bool,
+}
 
 // Follows the agreement a second at a time, with the sources that the board believes in. Returns
 // true if its download is in time and the allowance lasts.
@@ -45,7 +50,8 @@ fn works_out(agreed: Agreement, state: App, world: World) -> Bool {
     now += 1s
   }
 
-  used < allowance
+  // A plan that began with none left can only keep to the free hours.
+  used < allowance or (agreed.was_used_up and used == state.board.used)
 }
 
 test "whatever the family does, a plan is on track just if following it from now would work" (
@@ -85,6 +91,7 @@ test "whatever the family does, a plan is on track just if following it from now
           chosen,
           makes_way: pauses.map(pause => pause.makes_way),
           saves_data_until: pauses.map(pause => world.now + 1s * pause.saves_data_until),
+          was_used_up: state.board.used >= allowance,
         }
 
         state.keep_plan(world.now)
