@@ -1,7 +1,7 @@
 // A Session runs the view with no terminal.
 import json
 import ./board { Listing, Settings }
-import ./calendar { MovieNight }
+import ./calendar { FreeHours, MovieNight }
 import ./helpers { at, clock }
 import ./household { World, gb, mb, plain_settings }
 
@@ -1133,4 +1133,59 @@ test "a panel that's short of room beside a kept plan keeps its preview" {
   expect panel(family.press("k"))
     == "Ready by 18:29, within the allowance, if you: "
       + "$ run Ben's game.iso and Cat's songs.zip only in the free hours until 1 Feb 00:00, to save data"
+}
+
+fn expect_ann_to_need_bens_pause(shown: Str) {
+  expect row(shown, "Ann").ends_with("8 MB/s running 19:23 19:23")
+  expect row(shown, "Ben").ends_with("paused 21:23 ‖ 21:23")
+  expect verdict(shown) == "On track: Ann's film.mkv is ready by 19:23."
+  expect reminder(shown) == "Next: resume Ben's game.iso at 19:23"
+  expect not panel(shown).contains("no pause")
+    and panel(shown).ends_with(
+      "Ready by 19:23, within the allowance, if you: ‖ pause Ben's game.iso until it's ready"
+    )
+}
+
+test "a speed that a pause made possible isn't promised without the pause" {
+  limit: Int? = each(none, some(8))
+  var family = keeping([Running { ..ann_and_ben[0], limit }, ann_and_ben[1]])
+  expect_ann_to_need_bens_pause(family.fetch([8, 0], seconds: 20))
+  expect_ann_to_need_bens_pause(family.press("k"))
+  _ = family.reopen("09 17:40", [8, 0])
+  expect_ann_to_need_bens_pause(family.fetch([8, 0], seconds: 5))
+}
+
+// With 200 GB used, the plan has Ben's run only in the free hours, which start at 18:00.
+fn before_a_free_evening(downloads: [Running]) -> Family {
+  line = Settings {
+    ..plain_settings(),
+    free_hours: FreeHours { from: clock(18), until: clock(22) },
+    movie_night: MovieNight { at: clock(20, 5) },
+  }
+
+  var family = keeping(downloads, line, used: 200 * gb)
+  expect panel(family.press()).ends_with(
+    "if you: $ run Ben's game.iso only in the free hours until 1 Feb 00:00, to save data"
+  )
+  family
+}
+
+test "the verdict doesn't count on a pause's speed once the pause is over" {
+  var family = before_a_free_evening([ann_and_ben[0], Running { left: 252, speed: 5 }])
+  expect verdict(family.press()).starts_with("On track: Ann's film.mkv is ready by 20:00")
+  shown = family.fetch([8, 0], seconds: 20)
+  expect verdict(shown) == "Off track: Ann's film.mkv isn't ready until 20:12."
+  expect chart(shown, "Ann") == "▇▄"
+  expect panel(shown).contains(
+    "Ready by 19:23, within the allowance, if you: ‖ pause Ben's game.iso until it's ready"
+  )
+  expect verdict(family.press("k")) == "On track: Ann's film.mkv is ready by 19:23."
+}
+
+test "with the plan forgotten, the speed that its pause made possible is a slow source's" {
+  var family = keeping()
+  _ = family.fetch([8, 0], seconds: 20)
+  shown = family.press("x")
+  expect row(shown, "Ann").ends_with("slow source 19:23 19:23")
+  expect row(shown, "Ben").ends_with("stopped")
 }
