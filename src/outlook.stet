@@ -6,6 +6,7 @@ import ./diagnosis { Belief, Diagnosis, Reading, Status }
 import ./forecast { Allowance, Forecast, Line, Time, Transfer }
 import ./meter { Meter }
 import ./rewrites { Rewrites }
+import ./sharing
 import ./units { Capacity }
 
 // How far ahead the forecast looks.
@@ -216,6 +217,16 @@ pub fn Outlook.new(state: Board, watches: [Watch], local: Zone, now: Moment) -> 
   // Outside the kept plan, just those downloads are served first.
   claim every i, status in result.diagnosis.statuses {
     if state.role_of(i) is none { result.transfers[i].keeps_speed == status.is_source_bound }
+  }
+
+  // While a download is paused or waiting, none is served first at more than an even share with
+  // nothing paused, unless its source already held it back when the plan was kept.
+  claim if any i in 0..watches.size { state.role_of(i)?.must_resume == true } {
+    every i, transfer in result.transfers {
+      if transfer.keeps_speed and state.role_of(i)?.source.keeps_speed != true {
+        sharing.demand(result.diagnosis.limits, transfer.limit) <= result.line.capacity
+      }
+    }
   }
 
   days = state.settings.calendar(local)
