@@ -2,16 +2,18 @@
 
 ## Open questions
 - What time should a download have while it's paused for one that has none ("can't look", "can't measure" or "over size")? The ticket says both that it stands still until that one is really done, and that it has a finishing time. For now it stands still, and its time is "not known".
+- What about a download that was a "slow source" at 3 MB/s when the plan was kept, and gets 8 of the line's 10 once Ben pauses? The ticket's exception has it keep its measured speed and its status, but rule 9 forbids that. For now rule 9 wins: the exception needs the speed that it had then to be above an even share too, and otherwise it's "running".
 
 ## Rules that must always hold
 1. The predicted speeds never add up to more than our connection can carry.
-2. I'm never told that pausing the others will speed up a download that's already at its source's limit.
+2. I'm never told that pausing the others will speed up a download that's shown as "at its limit" or "slow source".
 3. Bytes that are fetched again after a restart count against the allowance again, and a restart gives nothing back.
 4. If the board says that some pauses get my download ready for movie night, then in its forecast it's ready in time and the allowance doesn't run out.
 5. No plan is offered that asks anybody to pause for nothing. Once it's kept, its pauses stand as agreed.
 6. Closing the board, or a crash, doesn't lose the list, the month's usage, the kept plan or who's waiting to resume, and doesn't count anything twice.
 7. Nothing is promised "within the allowance" unless its forecast keeps within it.
 8. A kept plan is never "On track" unless, from the current sizes and usage, and with the paused downloads resuming as planned, its download is in time and the allowance lasts.
+9. A download that reached more than an even share only once the kept plan had paused others is never predicted to keep it beside them.
 
 ## Other rules that a user would notice
 **Measuring**
@@ -61,7 +63,10 @@
 - Finishes, the chart, the panel's speeds and "runs out" follow the plan. In them a download stands still during its pause, even if it's growing, and one that's waiting resumes at once. Previews start afresh, and count both as running.
 - Through its pause and its wait, a source is believed to supply what it did when the plan was kept, up to its listed limit. A new plan takes that belief over. One that says "can't look", "can't measure" or "over size" is still left out.
 - Meanwhile it shows "paused" if it isn't growing during its pause, and "running" where its measured speed would say that its source holds it back and the belief doesn't.
-- Downloads that are measured to be held back by their sources keep their speed first, so a preview never asks for a pause to give one more of the line. Those that are only believed to be keep theirs if the line has room for them all, and otherwise share the rest.
+- While the plan has a download paused or waiting, another that would say "at its limit" or "slow source" says "running" if its speed, up to its listed limit, is above an even share with nothing paused. That speed is then the most that it's predicted to get, and it shares the line evenly with whoever runs beside it. A plan may ask for pauses so that it keeps that speed, and believes no more of its source.
+- The exception is one that said "at its limit" or "slow source" when the plan was kept, at a speed that's above that share too. One that's paused or waiting when a new plan is kept goes by what it said for the earlier one. A plan that an earlier version saved knows this only of its own download and those that it paused.
+- That even share counts each paused or waiting download at what its source is believed to supply, even while it's left out. What a slower source can't use of its share goes to the others.
+- The other downloads that are measured to be held back by their sources keep their speed first, so a preview never asks for a pause to give one more of the line. Those that are only believed to be keep theirs if the line has room for them all, and otherwise share the rest.
 - While a source is believed, a full line's measured speed counts only if the line holds back a download that's judged by its own measurements. A download that wasn't running when its plan was kept counts as "previewed as starting" through its pause and its wait.
 - The reminders are "Pause … now" while a download grows during its pause, and "Resume … now" while it's waiting and isn't growing. With none due, the next step is shown, if there is one. A download that says "measuring", "can't look" or "can't measure" is in none of them.
 - The plan is "On track" if its download is ready by the plan's movie night, or was done by then, and the allowance lasts until the first renewal after that night. While a reminder is due, it says that it depends on that. "Off track" gives each reason. Both name the downloads that are left out.

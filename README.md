@@ -42,6 +42,8 @@ While a plan is kept, Finishes, the chart and "runs out" follow it, and its paus
     On track: Ann's film.mkv is ready by 18:41, if Ben pauses now.
     The times follow the kept plan, for movie night at 19:30.
 
+The board can't know how the line will be shared once the paused downloads resume. So while the plan has one paused or waiting, another that would be "at its limit" or a "slow source" at more than an even share says "running". That speed is the most that it's predicted to get, and beside the others it gets an even share. If it already said so above an even share when the plan was kept, it keeps its status and whatever speed is measured. This is one rule, and it can be wrong either way: a download may hold on to more than an even share and be early, or lose a speed that it's taken to keep and be late. The times are put right once the others have resumed and it has been measured beside them.
+
 The board sees only the listed files' sizes and dates. Streaming looks like a slow source and isn't counted, so correct the usage from your provider's meter now and then. A large restart that's fetched under another name and moved into place counts only beyond its old size.
 
 A downloader that makes its file full size at the start shows "can't measure" while it's writing. Such a download looks done when it's paused, once a minute has passed with no write.
@@ -72,10 +74,12 @@ That belief can be wrong. A download that's "at its limit" or has a "slow source
 **A kept plan**
 - After every key and every look, "On track" has a forecast behind it, from the current sizes and usage, with the plan's pauses and the resuming after them. Its speeds bring the whole download by the plan's movie night, unless that was done by then, and don't use the allowance up before the first renewal after that night. A download that's over its size or can't be measured doesn't count as done.
 - The forecast has just the pauses that the saved plan has left. A download that the plan has down as paused or waiting is in it with the source that was saved, up to its listed limit, if it has bytes left to fetch and the board can look at it. The exception is a pause for a download that's left out, which gives it nothing.
+- While the plan has a download paused or waiting, no download is served ahead of the others, or shown as "at its limit" or "slow source", with a predicted speed above an even share with nothing paused. The exception is one that the saved plan has down as held back by its source. One that says "running" because it's above that share is never predicted to beat its measured speed or its listed limit.
 - With no plan on show, `k` changes nothing on the board, and `x` changes nothing but the plan.
 
 ## What's only tested
 - That the saved plan is the one that was on show, and the times at which its download was done, a pause or a wait begins or ends, and the plan is over. So are the reminders, the reasons for "Off track", and that a plan which would work is "On track". A model that goes a second at a time checks the verdict.
+- That a download whose source held it back when the plan was kept keeps its speed just if that was above an even share, and that one with no more than an even share keeps its status. So is that a "running" one gets no more than those beside it. Drawn speeds check those in the forecast, every preview and every tried pause.
 - That a paused download stands still, the exact finishing times of downloads that speed up after one another, and the exact second at which the allowance runs out. A model that goes a second at a time checks those.
 - That a plan is found when a simple one exists, so "no pauses were found" can be wrong. The search gives each download at most one pause of each kind, starting now.
 - That the screen's plan has no needless pause, and its "no pause gets it there" is still true, after later keys and looks.

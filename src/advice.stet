@@ -29,6 +29,7 @@ table explain(status: Status) -> Str {
   :at_limit                     => "It's at its limit, so no pause speeds it up."
   :slow_source                  => "Its source is slow, so no pause speeds it up."
   :full_line                    => "It's held back by the full line."
+  :sped_up                      => "With nothing paused, it may not keep this speed."
   :paused                       => "It's paused for the kept plan."
   :running                      => "Its source is believed to be as fast as when the plan was kept."
 }

@@ -31,6 +31,11 @@ pub data Reading {
   listed_limit: Capacity? = none,
   belief: Belief? = none,
   is_paused: Bool = false,
+  // What it's to resume with, if the kept plan has it paused or waiting. Unlike `belief`, this
+  // lasts while the download is left out.
+  resumes_with: Belief? = none,
+  // Its speed when the plan was kept, if its source held it back then.
+  source_speed_when_kept: Speed = 0,
 }
 
 pub table Status   | label: Str      | is_running: Bool | is_source_bound: Bool {
@@ -44,6 +49,8 @@ pub table Status   | label: Str      | is_running: Bool | is_source_bound: Bool 
   at_limit         | "at its limit"  | true             | true
   slow_source      | "slow source"   | true             | true
   full_line        | "full line"     | true             | false
+  // It has all that its source supplies, but perhaps only because the kept plan has others paused.
+  sped_up          | "running"       | true             | false
   // These are for a download whose source is believed, and not measured.
   paused           | "paused"        | true             | false
   waiting          | "stopped"       | true             | false
@@ -85,6 +92,14 @@ pub spec fn Diagnosis.reserved(self) -> Int {
   range_list(0, @limits.size).sum(i => if @keeps_speed[i] { @limits[i] } else { 0 })
 }
 
+// What the downloads would take with nothing paused, if none might go faster than `speed`.
+pub spec fn Diagnosis.resumed_demand(self, readings: [Reading], speed: Int) -> Int {
+  require @limits.size == readings.size
+
+  range_list(0, readings.size)
+    .sum(i => min(readings[i].limit_by(readings[i].resumes_with) else @limits[i], speed))
+}
+
 // `is_cut_off` means that the allowance is used up and these aren't free hours.
 pub fn diagnose(capacity: Capacity, readings: [Reading], is_cut_off: Bool) -> Diagnosis {
   claim result.capacity <= capacity
@@ -95,6 +110,9 @@ pub fn diagnose(capacity: Capacity, readings: [Reading], is_cut_off: Bool) -> Di
     (result.statuses[i] is :being_filled) == reading.is_being_filled
       and (if reading.is_missing or reading.remaining == 0 { not result.statuses[i].is_running })
       and (if result.statuses[i] is :finished { reading.remaining == 0 })
+      and (if not result.statuses[i].is_running and reading.belief is none {
+        result.limits[i] == 0
+      })
   }
 
   // The line has room for the whole limit of every download that's shown as held back by its
@@ -115,11 +133,41 @@ pub fn diagnose(capacity: Capacity, readings: [Reading], is_cut_off: Bool) -> Di
     }
   }
 
+  // A speed is put down to the kept plan only while that has a download paused or waiting. It's
+  // then the most that the download gets.
+  claim every i, reading in readings {
+    if result.statuses[i] is :sped_up {
+      readings.any(other => other.resumes_with is not none)
+        and reading.belief is none
+        and reading.speed is some(speed)
+        and result.limits[i] == min(speed, reading.listed_limit else capacity)
+    }
+  }
+
+  // Meanwhile, one that's shown as held back by its source has no more than an even share with
+  // nothing paused, or was already held back when the plan was kept.
+  claim if readings.any(other => other.resumes_with is not none) {
+    every i, reading in readings {
+      if result.statuses[i].is_source_bound and reading.belief is none {
+        result.resumed_demand(readings, result.limits[i]) <= result.capacity
+          or reading.source_speed_when_kept > 0
+      }
+    }
+  }
+
   traffic = traffic_of(capacity, readings)
-  statuses = readings.map(reading => status_of(reading, traffic, is_cut_off))
-  is_line_measured = traffic.is_full and shows_the_line(readings, statuses)
+  measured = readings.map(reading => status_of(reading, traffic, is_cut_off))
+  is_line_measured = traffic.is_full and shows_the_line(readings, measured)
   usable: Speed = if is_line_measured { min(traffic.total, capacity) } else { capacity }
-  supplied = List.filled_by(readings.size, i => supply_of(readings[i], statuses[i], capacity))
+  supplied = List.filled_by(readings.size, i => supply_of(readings[i], measured[i], capacity))
+  resumed_share = share_once_resumed(usable, readings, supplied)
+  statuses: List<Status> = List.filled_by(readings.size, i => {
+    is_sped_up = measured[i].is_source_bound
+      and readings[i].belief is none
+      and resumed_share is some(even)
+      and readings[i].source_speed_when_kept <= even < supplied[i]
+    if is_sped_up { :sped_up } else { measured[i] }
+  })
 
   share = sharing.fair_share(usable, supplied)
   even_limits: List<Speed> = List.filled_by(readings.size, i => {
@@ -135,6 +183,16 @@ pub fn diagnose(capacity: Capacity, readings: [Reading], is_cut_off: Bool) -> Di
   limits = if is_in_doubt { even_limits } else { supplied }
   keeps_speed = statuses.map(status => status.is_source_bound)
   Diagnosis { traffic, capacity: usable, statuses, limits, even_limits, keeps_speed }
+}
+
+// Returns an even share with nothing paused, or none if the kept plan has nobody paused or waiting.
+fn share_once_resumed(capacity: Speed, readings: [Reading], supplied: [Speed]) -> Speed? {
+  if readings.all(reading => reading.resumes_with is none) { return none }
+  limits: List<Speed> = List.filled_by(readings.size, i => {
+    readings[i].limit_by(readings[i].resumes_with) else supplied[i]
+  })
+
+  sharing.fair_share(capacity, limits)
 }
 
 // Puts what's believed of a source in place of what was measured.
@@ -157,6 +215,7 @@ pub fn Diagnosis.with_beliefs(self, readings: [Reading]) -> Diagnosis {
         and result.limits[i] == @limits[i]
         and result.keeps_speed[i] == @keeps_speed[i]
       some(belief) => result.limits[i] == min(belief.limit, reading.listed_limit else belief.limit)
+        and (belief.keeps_speed or not result.keeps_speed[i])
     }
   }
 
@@ -183,9 +242,11 @@ pub fn Diagnosis.with_beliefs(self, readings: [Reading]) -> Diagnosis {
   }
 }
 
-fn believed_limit(reading: Reading) -> Speed? {
-  limit = try reading.belief?.limit
-  min(limit, reading.listed_limit else limit)
+fn believed_limit(reading: Reading) -> Speed? { reading.limit_by(reading.belief) }
+
+fn Reading.limit_by(self, belief: Belief?) -> Speed? {
+  limit = try belief?.limit
+  min(limit, @listed_limit else limit)
 }
 
 fn believed_status(reading: Reading, measured: Status, keeps_speed: Bool) -> Status {
@@ -253,7 +314,8 @@ fn status_of(reading: Reading, traffic: Traffic, is_cut_off: Bool) -> Status {
 fn supply_of(reading: Reading, status: Status, capacity: Capacity) -> Speed {
   most = reading.listed_limit else capacity
   if not status.is_running and not is_starting(reading) { return 0 }
-  if status.is_source_bound and reading.speed is some(speed) { min(speed, most) } else { most }
+  shows_its_source = status.is_source_bound or status is :sped_up
+  if shows_its_source and reading.speed is some(speed) { min(speed, most) } else { most }
 }
 
 fn reaches(speed: Int, percent: Int, whole: Int) -> Bool {

@@ -36,8 +36,10 @@ pub fn App.keep_plan(edit self, now: Moment) {
 
   var kept = @board.kept else KeptPlan { aim: none, roles: Map() }
   kept.end_pauses()
+  kept.roles.retain((_, role) => role.must_resume)
   for i, pause in pauses {
-    if pause == Pause {} and i != @selected { continue }
+    is_source_bound = @outlook.diagnosis.statuses[i].is_source_bound
+    if pause == Pause {} and i != @selected and not is_source_bound { continue }
 
     // One that's still waiting has shown nothing new of its source.
     edit role = kept.roles.get_or_insert(@board.downloads[i].listing.file, Role {

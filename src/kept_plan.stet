@@ -26,7 +26,8 @@ pub data Role {
 pub data KeptPlan {
   // This is none once the plan's download has been taken out of it.
   aim: Aim?,
-  // These go by the downloads' files, and most downloads have none.
+  // These go by the downloads' files. The plan's own has one, as does each that was to pause, was
+  // waiting or was held back by its source when the plan was kept.
   roles: Map<Text, Role>,
 }
 
@@ -57,6 +58,7 @@ pub fn KeptPlan.leave_out(edit self, file: Str) {
 // Those that were paused or waiting are left waiting.
 pub fn KeptPlan.end_pauses(edit self) {
   @aim = none
-  @roles.retain((_, role) => role.must_resume)
-  for _, edit role in @roles { role = Role { source: role.source, must_resume: true } }
+  for _, edit role in @roles {
+    role = Role { source: role.source, must_resume: role.must_resume }
+  }
 }

@@ -7,7 +7,7 @@ import ./forecast { Allowance, Forecast, Line, Time, Transfer }
 import ./meter { Meter }
 import ./rewrites { Rewrites }
 import ./sharing
-import ./units { Capacity }
+import ./units { Capacity, Speed }
 
 // How far ahead the forecast looks.
 const horizon = 24h * 365
@@ -214,9 +214,11 @@ pub fn Outlook.new(state: Board, watches: [Watch], local: Zone, now: Moment) -> 
     result.transfers[i].limit == result.diagnosis.limits[i]
   }
 
-  // Outside the kept plan, just those downloads are served first.
+  // Of the downloads that the kept plan asks nothing of, just those are served first.
   claim every i, status in result.diagnosis.statuses {
-    if state.role_of(i) is none { result.transfers[i].keeps_speed == status.is_source_bound }
+    result.transfers[i].keeps_speed == status.is_source_bound
+      or (state.role_of(i) is some(role)
+        and (role.makes_way or role.saves_data_until is not none or role.must_resume))
   }
 
   // While a download is paused or waiting, none is served first at more than an even share with
@@ -233,17 +235,21 @@ pub fn Outlook.new(state: Board, watches: [Watch], local: Zone, now: Moment) -> 
   is_free_now = days.is_free(now)
   readings = List.filled_by(watches.size, i => {
     measured = reading_of(state.downloads[i], watches[i], now)
-    if watches[i].problem is none {
-      with_role(measured, state, i, now, is_free_now)
-    } else {
-      measured
-    }
+    with_role(measured, state, i, now, is_free_now, can_look: watches[i].problem is none)
   })
 
   is_used_up = state.allowance_left() == 0 and not is_free_now
   is_beyond_allowance = is_used_up and has_metered_growth(readings, watches, days)
   is_cut_off = is_used_up and not is_beyond_allowance
-  found = diagnosis.diagnose(state.settings.capacity, readings, is_cut_off).with_beliefs(readings)
+  as_measured = diagnosis.diagnose(state.settings.capacity, readings, is_cut_off)
+  found = as_measured.with_beliefs(readings)
+  prove every speed: Speed {
+    sharing.demand(found.limits, speed) <= as_measured.resumed_demand(readings, speed)
+  }
+
+  prove every i in 0..watches.size {
+    if state.role_of(i)?.must_resume == true { readings[i].resumes_with is not none }
+  }
 
   line = Line {
     capacity: found.capacity,
@@ -375,17 +381,25 @@ fn reading_of(download: Download, watch: Watch, now: Moment) -> Reading {
   }
 }
 
-// A file that has its full size has nothing left to forecast, so nothing is believed of it.
+// Nothing is believed of a file that the board can't look at, or of one that has its full size, and
+// so has nothing left to forecast.
 fn with_role(
   measured: Reading,
   state: Board,
   index: Size,
   now: Moment,
   is_free_now: Bool,
+  can_look: Bool,
 ) -> Reading {
   kept = state.kept else return measured
   role = state.role_of(index) else return measured
-  is_paused = kept.pauses(role, now, is_free_now)
-  is_believed = (is_paused or role.must_resume) and measured.remaining > 0
-  Reading { ..measured, is_paused, belief: if is_believed { some(role.source) } else { none } }
+  is_paused = can_look and kept.pauses(role, now, is_free_now)
+  is_believed = can_look and (is_paused or role.must_resume) and measured.remaining > 0
+  Reading {
+    ..measured,
+    is_paused,
+    belief: if is_believed { some(role.source) } else { none },
+    resumes_with: if is_believed or role.must_resume { some(role.source) } else { none },
+    source_speed_when_kept: if role.source.keeps_speed { role.source.limit } else { 0 },
+  }
 }

@@ -726,10 +726,18 @@ test "a paused download's source is believed to be as slow as it was, also after
 }
 
 test "a source that's measured to be slow keeps its speed beside one that's believed to be" {
+  downloads = [Running { left: 45, speed: 6 }, Running { left: 72, speed: 8, limit: 8 }]
+  var family = keeping(downloads, Settings { ..plain_settings(), capacity: 14 * mb })
+  shown = family.fetch([7, 0], seconds: 20)
+  expect row(shown, "Ann").ends_with("slow source 19:18 19:18")
+  expect row(shown, "Ben").contains("paused 21:48") and panel(shown).ends_with("with no pauses.")
+}
+
+test "a source that's believed to be slow has its speed back from one that its pause sped up" {
   var family = keeping([Running { left: 54, speed: 6 }, Running { left: 36, speed: 4 }])
   shown = family.fetch([8, 0], seconds: 20)
-  expect row(shown, "Ann").ends_with("slow source 19:23 19:23")
-  expect row(shown, "Ben").contains("paused 21:53") and panel(shown).ends_with("with no pauses.")
+  expect row(shown, "Ann").ends_with("running 19:23 19:23")
+  expect row(shown, "Ben").contains("paused 21:53") and panel(shown).ends_with("until it's ready")
 }
 
 test "a pause for a download that's left out has no end in sight" {
@@ -1014,10 +1022,12 @@ test "a plan that's ignored goes off track" {
 
 test "a source that slows down puts the plan off track" {
   var family = keeping()
-  shown = family.fetch([6, 0], seconds: 20)
-  expect row(shown, "Ann").ends_with("slow source 20:00")
-    and row(shown, "Ben").ends_with("paused 22:00")
-  expect verdict(shown) == "Off track: Ann's film.mkv isn't ready until 20:00."
+  (speed, status, anns, bens) =
+    each((6, "running", "20:00", "22:00"), (4, "slow source", "21:15", "23:15"))
+  shown = family.fetch([speed, 0], seconds: 20)
+  expect row(shown, "Ann").ends_with("{status} {anns}")
+    and row(shown, "Ben").ends_with("paused {bens}")
+  expect verdict(shown) == "Off track: Ann's film.mkv isn't ready until {anns}."
   expect panel(shown).contains("No pause gets it there in time.")
   before = family.board()
   expect says(family.press("k"), "no plan to keep") and family.board() == before
@@ -1155,23 +1165,23 @@ test "a speed that a pause made possible isn't promised without the pause" {
   expect_ann_to_need_bens_pause(family.fetch([8, 0], seconds: 5))
 }
 
-// With 200 GB used, the plan has Ben's run only in the free hours, which start at 18:00.
-fn before_a_free_evening(downloads: [Running]) -> Family {
-  line = Settings {
+fn free_evening() -> Settings {
+  Settings {
     ..plain_settings(),
     free_hours: FreeHours { from: clock(18), until: clock(22) },
     movie_night: MovieNight { at: clock(20, 5) },
   }
+}
 
-  var family = keeping(downloads, line, used: 200 * gb)
-  expect panel(family.press()).ends_with(
+fn Family.expect_ben_to_save_data(edit self) {
+  expect panel(@press()).ends_with(
     "if you: $ run Ben's game.iso only in the free hours until 1 Feb 00:00, to save data"
   )
-  family
 }
 
 test "the verdict doesn't count on a pause's speed once the pause is over" {
-  var family = before_a_free_evening([ann_and_ben[0], Running { left: 252, speed: 5 }])
+  var family = keeping([ann_and_ben[0], Running { left: 252, speed: 5 }], free_evening(), 200 * gb)
+  family.expect_ben_to_save_data()
   expect verdict(family.press()).starts_with("On track: Ann's film.mkv is ready by 20:00")
   shown = family.fetch([8, 0], seconds: 20)
   expect verdict(shown) == "Off track: Ann's film.mkv isn't ready until 20:12."
@@ -1188,4 +1198,113 @@ test "with the plan forgotten, the speed that its pause made possible is a slow 
   shown = family.press("x")
   expect row(shown, "Ann").ends_with("slow source 19:23 19:23")
   expect row(shown, "Ben").ends_with("stopped")
+}
+
+// Ann's file grows by 5.5 MB each second, and Ben's by these bytes. Returns Ann's row.
+fn Family.fetch_at_anns_limit(edit self, bens: Int, seconds: Int) -> Text {
+  edit state = @screen.app else panic("the board is set up")
+  for _ in 0..seconds {
+    @world.now += 1s
+    @world.write("film.mkv", 5_500_000)
+    if bens > 0 { @world.write("game.iso", bens) }
+    state.measure(@world.now, file => @world.look(file))
+  }
+
+  row(@press(), "Ann")
+}
+
+test "a download that was at its limit when the plan was kept goes on keeping its speed" {
+  downloads = [Running { left: 33, speed: 0 }, Running { left: 252, speed: 0 }]
+  var family = watched_until("17:29", downloads, free_evening(), used: 200 * gb)
+  _ = family.press("e\t\t\t5.5 MB/s\r")
+  as_before = "5.5 MB/s at its limit 19:09 19:09"
+  expect family.fetch_at_anns_limit(4_400_000, seconds: 60).ends_with(as_before)
+  _ = family.press("k")
+  family.expect_ben_to_save_data()
+  expect family.fetch_at_anns_limit(0, seconds: 20).ends_with(as_before)
+  _ = family.press(each("", "k"))
+  _ = family.reopen("09 17:31", [5, 0])
+  expect family.fetch_at_anns_limit(0, seconds: 5).ends_with("at its limit 19:10 19:10")
+}
+
+test "one that the plan neither pauses nor is for keeps it too, while anyone is paused or waiting" {
+  cat = Running { left: 36, speed: 4, limit: 4 }
+  downloads = [Running { left: 18, speed: 3 }, Running { left: 252, speed: 3 }, cat]
+  var family = keeping(downloads, free_evening(), used: 200 * gb)
+  family.expect_ben_to_save_data()
+  _ = family.fetch([6, 0, 4], seconds: 20)
+  _ = family.reopen("09 17:31", [6, 0, 4])
+  _ = family.fetch([6, 0, 4], seconds: 5)
+  shown = family.press(each("", "k", "dy"))
+  expect family.board().kept is not none and row(shown, "Cat").contains("at its limit")
+}
+
+test "a source that was slow when the plan was kept doesn't keep what the pause gained it" {
+  var family = keeping(
+    [Running { left: 18, speed: 3 }, Running { left: 252, speed: 7 }],
+    free_evening(),
+    used: 200 * gb,
+  )
+
+  family.expect_ben_to_save_data()
+  expect row(family.press(), "Ann").contains("slow source 19:10")
+
+  // It has 8 MB/s until 18:00, and then 5.
+  expect row(family.fetch([8, 0], seconds: 20), "Ann").contains("running 18:12")
+}
+
+test "a tried pause can keep up a speed that a kept pause made possible" {
+  var family = keeping([ann_and_ben[0], Running { left: 252, speed: 5 }], free_evening(), 200 * gb)
+  _ = family.fetch([8, 0], seconds: 20)
+  expect panel(family.press("{down} {home}")).contains("Ready by 19:23, 49 min sooner.")
+}
+
+test "a download that's waiting is believed to have at most the speed that a pause gave it" {
+  var family = keeping()
+  _ = family.fetch([8, 0], seconds: 20)
+  _ = family.press("k")
+  expect row(family.fetch([0, 0], seconds: 20), "Ann").ends_with("stopped 19:23 19:23")
+  expect panel(family.press()).ends_with("‖ pause Ben's game.iso until it's ready")
+}
+
+test "a speed is the pause's doing even while the paused download is left out" {
+  var family = keeping([Running { ..ann_and_ben[0], limit: 10 }, ann_and_ben[1]])
+  _ = family.fetch([10, 0], seconds: 20)
+  expect row(family.lose_sight_of_ben(each(false, true)), "Ann").contains("running 19:00")
+}
+
+test "a download is judged by its speed again once nobody is paused or waiting" {
+  var family = keeping()
+  _ = family.fetch([8, 0], seconds: 20)
+  expect row(family.press("s\t\t\t\t\t{clear}22:00\rk"), "Ann").contains("running 20:30")
+  expect row(family.fetch([7, 1], seconds: 14), "Ann").contains("running")
+  expect row(family.fetch([7, 1], seconds: 1), "Ann").contains("slow source 19:39")
+}
+
+const saved_with_a_plan = """
+  \{"settings": \{"capacity": 10000000, "allowance": 300000000000, "renewal_day": 1,
+    "movie_night": \{"at": "19:30:00"}},
+  "downloads": [
+    \{"listing": \{"owner": "Ann", "file": "film.mkv", "expected": 54100000000},
+      "progress": \{"looked_at": "2027-01-09T17:30:00Z", "is_missing": false,
+        "last_seen": \{"size": 100000000, "inode": 0, "is_partial": false},
+        "is_renamed": false, "discarded": 0}},
+    \{"listing": \{"owner": "Ben", "file": "game.iso", "expected": 72100000000},
+      "progress": \{"looked_at": "2027-01-09T17:30:00Z", "is_missing": false,
+        "last_seen": \{"size": 100000000, "inode": 1, "is_partial": false},
+        "is_renamed": false, "discarded": 0}}],
+  "used": 0, "used_at": "2027-01-09T17:30:00Z",
+  "kept": \{"aim": \{"file": "film.mkv", "movie_night": "2027-01-09T19:30:00Z"}, "roles": \{
+    "film.mkv": \{"source": \{"limit": 10000000, "keeps_speed": false, "is_guess": false},
+      "makes_way": false, "must_resume": false},
+    "game.iso": \{"source": \{"limit": 10000000, "keeps_speed": false, "is_guess": false},
+      "makes_way": true, "must_resume": true}}}}
+  """
+
+test "a plan that an earlier version saved still opens, and is followed" {
+  var family = watched_until("17:30", ann_and_ben)
+  saved = json.decode_saved<Board>(saved_with_a_plan)
+  family.screen.app =
+    App.new(saved, Zone.new_utc(), family.world.now, file => family.world.look(file))
+  expect_ann_to_need_bens_pause(family.fetch([8, 0], seconds: 20))
 }
