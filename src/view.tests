@@ -1308,3 +1308,19 @@ test "a plan that an earlier version saved still opens, and is followed" {
     App.new(saved, Zone.new_utc(), family.world.now, file => family.world.look(file))
   expect_ann_to_need_bens_pause(family.fetch([8, 0], seconds: 20))
 }
+
+test "a download that's done doesn't depend on a reminder to resume" {
+  var family = anns_is_done()
+  shown = family.press()
+  expect reminder(shown) == "Resume Ben's game.iso now"
+  expect verdict(shown) == "On track: Ann's film.mkv was done at 19:00."
+}
+
+test "once the plan's download is done, only the allowance depends on a reminder to pause" {
+  var family = saving_data()
+  _ = family.reopen("09 19:01", [10, 0])
+  shown = family.fetch([0, 10], seconds: 20)
+  expect reminder(shown) == "Pause Ben's game.iso now"
+  expect verdict(shown)
+    == "On track: Ann's film.mkv was done at 19:00, and the allowance lasts if Ben pauses now."
+}
