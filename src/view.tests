@@ -1324,3 +1324,29 @@ test "once the plan's download is done, only the allowance depends on a reminder
   expect verdict(shown)
     == "On track: Ann's film.mkv was done at 19:00, and the allowance lasts if Ben pauses now."
 }
+
+test "whichever reminders are due, a verdict depends on just those that can still change it" {
+  // Ben's saves data. Cat's does too if it's large, and otherwise only makes way.
+  cat = Running { left: each(30, 252), speed: 3 }
+  downloads = [Running { left: 54, speed: 3 }, Running { left: 252, speed: 3 }, cat]
+  var family = keeping(downloads, with_free_hours(), used: 200 * gb)
+  has_allowance = each(true, false)
+  if not has_allowance { _ = family.press("s\t{clear}\r") }
+  (time, is_done) = each(("09 18:00", false), ("09 19:01", true), ("10 00:10", true))
+  _ = family.reopen(time, [10, 0, 0])
+  shown = family.fetch([0, each(0, 5), each(0, 5)], seconds: 5)
+
+  pausing = ["Ben", "Cat"].filter(owner => row(shown, "Pause ").contains(owner))
+  condition = match pausing {
+    [] if not is_done => ", if Ann resumes now"
+    _ if not is_done => ", if the reminders are followed now"
+    [only] if has_allowance => ", and the allowance lasts if {only} pauses now"
+    [_, _] if has_allowance =>
+      ", and the allowance lasts if the reminders to pause are followed now"
+    else => ""
+  }
+
+  expect verdict(shown)
+    .starts_with("On track: Ann's film.mkv {if is_done { "was done" } else { "is" }}")
+  expect verdict(shown).ends_with("{if is_done { "19:00" } else { "19:01" }}{condition}.")
+}
