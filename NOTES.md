@@ -69,7 +69,8 @@
 - The other downloads that are measured to be held back by their sources keep their speed first, so a preview never asks for a pause to give one more of the line. Those that are only believed to be keep theirs if the line has room for them all, and otherwise share the rest.
 - While a source is believed, a full line's measured speed counts only if the line holds back a download that's judged by its own measurements. A download that wasn't running when its plan was kept counts as "previewed as starting" through its pause and its wait.
 - The reminders are "Pause … now" while a download grows during its pause, and "Resume … now" while it's waiting and isn't growing. With none due, the next step is shown, if there is one. A download that says "measuring", "can't look" or "can't measure" is in none of them.
-- The plan is "On track" if its download is ready by the plan's movie night, or was done by then, and the allowance lasts until the first renewal after that night. While a reminder is due, it says that it depends on that. "Off track" gives each reason. Both name the downloads that are left out.
+- The plan is "On track" if its download is ready by the plan's movie night, or was done by then, and the allowance lasts until the first renewal after that night. "Off track" gives each reason. Both name the downloads that are left out.
+- Until the plan's download is done, "On track" says that it depends on any reminder that's due. After that, a reminder to resume is no condition, and one to pause is a condition on the allowance alone, if there is one.
 - A download that finished while the board was closed was done at its file's last write, or on opening if the file's date isn't from that time.
 - An allowance that's used up hasn't lasted, unless it already was when the plan was kept.
 - A newly listed download has no pause. Dropping one, or giving it another file, takes it out of the plan. For the plan's own, that ends the pauses and the verdict.

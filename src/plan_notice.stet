@@ -59,6 +59,7 @@ fn ready_text(state: App, ready: Int) -> Text {
 }
 
 fn condition(state: App) -> Text {
+  if state.board.kept?.aim?.done_at is not none { return allowance_condition(state) }
   match positions(state, i => reminders.due(state, i) is not none) {
     [] => ""
     [only] => {
@@ -66,6 +67,16 @@ fn condition(state: App) -> Text {
       ", if {state.board.downloads[only].listing.owner} {action.name}s now"
     }
     else => ", if the reminders are followed now"
+  }
+}
+
+// Once the plan's download is done, all that can still go wrong is that the allowance runs out.
+fn allowance_condition(state: App) -> Text {
+  if state.board.settings.allowance is none { return "" }
+  match positions(state, i => reminders.due(state, i) is some(:pause)) {
+    [] => ""
+    [only] => ", and the allowance lasts if {state.board.downloads[only].listing.owner} pauses now"
+    else => ", and the allowance lasts if the reminders to pause are followed now"
   }
 }
 
