@@ -1,7 +1,6 @@
 # Notes
 
 ## Open questions
-- What time should a download have while it's paused for one that has none ("can't look", "can't measure" or "over size")? The ticket says both that it stands still until that one is really done, and that it has a finishing time. For now it stands still, and its time is "not known".
 - What about a download that was a "slow source" at 3 MB/s when the plan was kept, and gets 8 of the line's 10 once Ben pauses? The ticket's exception has it keep its measured speed and its status, but rule 9 forbids that. For now rule 9 wins: the exception needs the speed that it had then to be above an even share too, and otherwise it's "running".
 
 ## Rules that must always hold
@@ -58,7 +57,8 @@
 **A kept plan**
 - `k` keeps the plan on show in place of any kept one. With no plan on show, or while pauses are being tried, it changes nothing, and says why until the next key. `x` forgets the plan, and who's waiting.
 - Its download, its movie night and its pauses stand, whatever is later selected, measured or set. A `‖` pause lasts until that download is really done. A `$` pause covers the hours that the settings now call metered, until its stated time.
-- If that download turns out not to be done after all, the `‖` pauses are back for those who are still waiting.
+- A download that's paused for one with no finishing time ("can't look", "can't measure" or "over size") stands still, and its time is "not known".
+- If the plan's download turns out not to be done after all, the `‖` pauses are back for those who are still waiting.
 - When a pause ends, also at the start of the free hours, while the board is closed or because another plan is kept, its download is waiting to resume. So is the plan's own, once it's stopped or has no file. The wait lasts until it's done, or the board has seen it write over 15 seconds without being "stopped".
 - Finishes, the chart, the panel's speeds and "runs out" follow the plan. In them a download stands still during its pause, even if it's growing, and one that's waiting resumes at once. Previews start afresh, and count both as running.
 - Through its pause and its wait, a source is believed to supply what it did when the plan was kept, up to its listed limit. A new plan takes that belief over. One that says "can't look", "can't measure" or "over size" is still left out.
