@@ -182,7 +182,12 @@ pub fn diagnose(capacity: Capacity, readings: [Reading], is_cut_off: Bool) -> Di
     <= readings.sum(reading => reading.speed else 0)
   limits = if is_in_doubt { even_limits } else { supplied }
   keeps_speed = statuses.map(status => status.is_source_bound)
-  Diagnosis { traffic, capacity: usable, statuses, limits, even_limits, keeps_speed }
+  found = Diagnosis { traffic, capacity: usable, statuses, limits, even_limits, keeps_speed }
+  prove if resumed_share is some(even) {
+    every speed in 0..=even { found.resumed_demand(readings, speed) <= usable }
+  }
+
+  found
 }
 
 // Returns an even share with nothing paused, or none if the kept plan has nobody paused or waiting.
