@@ -1,7 +1,7 @@
 # Notes
 
 ## Open questions
-- What about a download that was a "slow source" at 3 MB/s when the plan was kept, and gets 8 of the line's 10 once Ben pauses? The ticket's exception has it keep its measured speed and its status, but rule 9 forbids that. For now rule 9 wins: the exception needs the speed that it had then to be above an even share too, and otherwise it's "running".
+- Should `c` end the kept plan's pauses when it clears the plan's own download, as `d` does? The ticket doesn't say. For now rule 5 wins, since `c` asks no question: the verdict goes with the row, but the `$` pauses stand. For the same reason, `c` leaves that download while it says "done" and a `‖` pause still waits for it, which is for the 3 seconds that it takes to measure a file that's past its size.
 
 ## Rules that must always hold
 1. The predicted speeds never add up to more than our connection can carry.
@@ -13,6 +13,8 @@
 7. Nothing is promised "within the allowance" unless its forecast keeps within it.
 8. A kept plan is never "On track" unless, from the current sizes and usage, and with the paused downloads resuming as planned, its download is in time and the allowance lasts.
 9. A download that reached more than an even share only once the kept plan had paused others is never predicted to keep it beside them.
+10. `c` never takes a download off the list unless it says "done".
+11. Clearing never changes the month's usage, or touches a file.
 
 ## Other rules that a user would notice
 **Measuring**
@@ -74,11 +76,18 @@
 - A download that finished while the board was closed was done at its file's last write, or on opening if the file's date isn't from that time.
 - An allowance that's used up hasn't lasted, unless it already was when the plan was kept.
 - A newly listed download has no pause. Dropping one, or giving it another file, takes it out of the plan. For the plan's own, that ends the pauses and the verdict.
+- Clearing a download takes it out of the plan too, but ends nobody else's pause or wait. For the plan's own, it ends only the verdict. That one isn't cleared while a `‖` pause still waits for it.
 - The plan ends once its download is done or out of it, no unfinished download has a pause left, and nobody is waiting.
+
+**Clearing**
+- `c` takes every download that says "done" off the list, with no question. A complete one that says "can't look" stays. A cleared file can be listed again, like any other.
+- Every other row stays, in its order, with its measured speed and any pause that's being tried on it. The selection stays on its download, or moves to the next one that's left, or to the last if none follows.
+- Until the next key, the board says "Cleared Cat's songs.zip." for one, or "Cleared 2 downloads." for several.
+- The key help shows "c clear done" only while there's a row to clear. At other times `c` changes nothing.
 
 **The screen**
 - From 40 columns up, each row shows its owner, up to six characters, and its Finishes and Preview. Below 80, Speed, then Done, then Status are dropped as needed to leave 8 columns for the file, which then gets what is left. At exactly 40, six double-width characters and two full dates are a column too many, and the name gives way.
 - A kept plan's lines are above the list, and the panel gives way to both. If it's short of room, it shows only the preview. A list of names there is cut to four, and to 60 columns.
 
 **Saving**
-- Edits, restarts, missing files and every change to the kept plan are saved at once, and progress every 10 seconds and on leaving. An idle board saves every quarter of an hour. Only one board can be open on a folder, and a damaged board.json is reported and left alone.
+- Edits, clearing, restarts, missing files and every change to the kept plan are saved at once, and progress every 10 seconds and on leaving. An idle board saves every quarter of an hour. Only one board can be open on a folder, and a damaged board.json is reported and left alone.
