@@ -28,6 +28,7 @@ The first folder is where the downloads arrive, and the second is where the boar
 |-|-|
 | Up, Down | Choose the download to get ready |
 | a, e, d | Add, edit or drop a download: its owner, file, expected size and speed limit |
+| c | Clear every download that says "done" off the list. The files and the month's usage stay |
 | Space, Esc | Try pausing the selected download, and undo those pauses |
 | k, x | Keep the plan on show, and forget the kept plan |
 | p | Chart the preview's speeds, or go back to the forecast's |

@@ -14,7 +14,7 @@ import ./rewrites { Rewrites }
 import ./time_text
 import ./verdict { Verdict }
 
-part charges, keeping
+part charges, clearing, keeping
 
 pub type App {
   pub readonly zone: Zone,

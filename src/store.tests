@@ -263,3 +263,34 @@ test "a crash doesn't forget who's waiting to resume" with scenarios {
     expect not (scenarios.read_file("board/board.json") else "kept").contains("kept")
   })
 }
+
+test "clearing is saved at once, and leaves the files and the usage alone" with scenarios {
+  scenarios.run(main.main, autostart: false, () => {
+    first = set_up()
+    write_file("in/songs.zip", "")
+    first.type_text("aCat\tsongs.zip\t5 B\r")
+    expect shows(first, "0 B of 5 B")
+    write_file("in/songs.zip", "la la")
+    film_has(20)
+    expect shows(first, "120 kB of 900 kB") and shows(first, "c clear done")
+    first.type_text("c")
+    wait(100ms)
+    used = saved_board().used
+    expect used == 120_005
+    if each(true, false) { first.signal(:kill) } else { scenarios.power_loss() }
+    expect first.wait_for_exit(5s) is not none
+
+    second = open_board()
+    expect shows(second, "film.mkv") and not screen(second).contains("songs.zip")
+    expect scenarios.read_file("in/songs.zip") == "la la"
+    second.type_text("aCat\tsongs.zip\t5 B\r")
+    expect shows(second, "5 B of 5 B. It's done.")
+    wait(15s)
+    expect saved_board().downloads.size == 2 and saved_board().used == used
+  })
+}
+
+fn saved_board() -> Board {
+  text = scenarios.read_file("board/board.json") else panic("the board has been saved")
+  json.decode_saved<Board>(text) catch e { panic("{e}") }
+}

@@ -96,6 +96,10 @@ fn show_board(edit state: App, edit dialog: Dialog, edit is_refused: Bool, now: 
     }
 
     if ui.is_pressed(:char('d'), help: "drop") { dialog = :removing }
+    if state.has_any_to_clear() and ui.is_pressed(:char('c'), help: "clear done") {
+      state.clear_done(now)
+    }
+
     if ui.is_pressed(:char(' '), help: "try pause") { state.toggle_pause() }
   }
 

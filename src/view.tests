@@ -1350,3 +1350,119 @@ test "whichever reminders are due, a verdict depends on just those that can stil
     .starts_with("On track: Ann's film.mkv {if is_done { "was done" } else { "is" }}")
   expect verdict(shown).ends_with("{if is_done { "19:00" } else { "19:01" }}{condition}.")
 }
+
+// These are complete before the board is opened.
+const maps = Listing { owner: "Ann", file: "maps.zip", expected: 2 * gb }
+const songs = Listing { owner: "Cat", file: "songs.zip", expected: 1 * gb }
+
+// These have 36 and 18 GB left after 20 seconds at 5 MB/s.
+const game = Listing { owner: "Ben", file: "game.iso", expected: 36_100 * mb }
+const film = Listing { owner: "Ann", file: "film.mkv", expected: 18_100 * mb }
+
+// It's 17:30, 100 GB is used, and the unfinished downloads have been measured at 5 MB/s.
+fn end_of_week(listed: [Listing] = [maps, game, songs, film]) -> Family {
+  var world = World.of(at("2027-01-09 17:30") - 20s, plain_settings(), listed)
+  speeds = listed.map(listing => if listing == maps or listing == songs { 0 } else { 5 })
+  for i, listing in listed {
+    if speeds[i] == 0 { world.sizes[listing.file] = listing.expected }
+  }
+
+  var opened = world.open()
+  world.fetch(edit opened, speeds, seconds: 20)
+  opened.change_settings(plain_settings(), 100 * gb, world.now)
+  Family { world, screen: Screen.new(Zone.new_utc(), opened), session: ui.Session.new((80, 24)) }
+}
+
+fn Family.files(self) -> List<Text> { @board().downloads.map(download => download.listing.file) }
+
+fn Family.selected_file(self) -> Text { @files()[@state().selected] }
+
+test "c clears the downloads that are done, and the others carry on" {
+  var family = end_of_week()
+  expect family.press(down).contains("c clear done")
+  shown = family.press("c")
+  expect family.files() == ["game.iso", "film.mkv"] and family.selected_file() == "game.iso"
+  expect row(shown, "Ben").starts_with("Ben game.iso 0% 5 MB/s full line 19:00")
+  expect row(shown, "Ann").starts_with("Ann film.mkv 0% 5 MB/s full line 18:30")
+  expect family.board().used == 100 * gb and not says(shown, "c clear done")
+}
+
+test "a selection that's cleared moves to the next download that's left, or to the last" {
+  (listed, index, file) = each(
+    ([maps, game, songs, film], 2, "film.mkv"),
+    ([maps, game, songs, film], 0, "game.iso"),
+    ([maps, game, film, songs], 3, "film.mkv"),
+  )
+
+  var family = end_of_week(listed)
+  shown = family.press(down.repeat(index) + "c")
+  expect family.selected_file() == file and shown.contains("{file}, for movie night")
+}
+
+test "c can clear the only row" {
+  var family = end_of_week([songs])
+  expect family.press("c").contains("Nothing is listed yet. Press a to add a download.")
+}
+
+// In the next second, big.bin grows, full.bin is written without growing, and locked.bin can't be
+// looked at.
+fn Family.watch_oddities(edit self) {
+  edit state = @screen.app else panic("the board is set up")
+  @world.now += 1s
+  @world.write("big.bin", 1 * mb)
+  @world.write("full.bin", 0)
+  state.measure(@world.now, file => {
+    if file == "locked.bin" { :unreadable("it's busy") } else { @world.look(file) }
+  })
+}
+
+test "c leaves every download that doesn't say it's done, however complete it is" {
+  rows = [
+    ("nearly.bin", some(990), "99% 0 B/s stopped"),
+    ("absent.bin", none, "no file"),
+    ("big.bin", some(1_000), "over size"),
+    ("full.bin", some(1_000), "can't measure"),
+    ("locked.bin", some(1_000), "100% can't look"),
+  ]
+
+  var family = end_of_week([])
+  for (file, size, _) in rows {
+    if size is some(megabytes) { family.world.sizes[file] = megabytes * mb }
+    _ = family.press("aDad\t{file}\t1 GB\r")
+  }
+
+  for _ in 0..5 { family.watch_oddities() }
+  before = family.press()
+  for (file, _, status) in rows { expect row(before, "Dad    {file}").contains(status) }
+  board = family.board()
+  expect not says(before, "c clear done")
+  expect family.press("c") == before and family.board() == board
+
+  family.world.sizes["songs.zip"] = 1 * gb
+  _ = family.press("aCat\tsongs.zip\t1 GB\r")
+  expect row(family.press("c"), "Cat") == "" and family.board() == board
+}
+
+test "a pause that's being tried outlasts c" {
+  var family = end_of_week()
+  expect row(family.press("{down} "), "Ann    film.mkv").ends_with("18:30 18:00")
+  shown = family.press("c")
+  expect row(shown, "Ben").ends_with("‖ paused") and row(shown, "Ann").ends_with("18:30 18:00")
+}
+
+test "a cleared file can be listed again, and nothing is counted twice" {
+  var family = end_of_week()
+  _ = family.press("{down}c")
+  _ = family.reopen("09 17:31", [0, 0, 0, 0])
+  expect family.files() == ["game.iso", "film.mkv"]
+  _ = family.press("aCat\tsongs.zip\t1 GB\r")
+  expect row(family.fetch([0, 0, 0, 0], seconds: 5), "Cat") == "Cat songs.zip 100% done"
+  expect family.board().used == 100 * gb
+}
+
+test "in a form, c is an ordinary letter" {
+  var family = end_of_week()
+  expect says(family.press("acc"), "Whose cc ")
+  _ = family.press(escape)
+  expect family.files() == ["maps.zip", "game.iso", "songs.zip", "film.mkv"]
+}
