@@ -3,10 +3,12 @@ part of app
 
 pub fn App.has_any_to_clear(self) -> Bool { @rows().any(i => @can_clear(i)) }
 
-// What they fetched still counts against the allowance.
-pub fn App.clear_done(edit self, now: Moment) {
+// Returns the titles of the downloads that went. What they fetched still counts against the
+// allowance.
+pub fn App.clear_done(edit self, now: Moment) -> List<Text> {
   cleared = @rows().filter(i => @can_clear(i))
   staying = @rows().filter(i => not @can_clear(i))
+  titles = cleared.map(i => @title(i))
   if edit @board.kept is some(kept) {
     for i in cleared { kept.leave_out(@board.downloads[i].listing.file) }
   }
@@ -15,6 +17,7 @@ pub fn App.clear_done(edit self, now: Moment) {
   @watches = staying.map(i => @watches[i])
   @selected = min(staying.count(i => i < @selected), max(staying.size - 1, 0))
   @after_edit(now)
+  titles
 }
 
 // A complete file that can't be looked at is finished too, but its row doesn't say "done".

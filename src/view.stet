@@ -20,14 +20,20 @@ const border = 2
 
 type Dialog = closed | settings(Form) | adding(Form) | editing(Form) | removing
 
+// What the board says of the last key, until the next one.
+type Reply =
+  | nothing
+  | no_plan_to_keep
+  // It has the titles of the downloads that went.
+  | cleared(List<Text>)
+
 pub type Screen {
   zone: Zone,
   // This is none until a parent has described the line.
   pub app: App?,
   pub warning: Text? = none,
   dialog: Dialog,
-  // The last key was k, and there was no plan to keep.
-  is_refused: Bool = false,
+  reply: Reply = :nothing,
 }
 
 pub fn Screen.new(take local: Zone, take opened: App?) -> Screen {
@@ -47,7 +53,7 @@ pub fn show(edit screen: Screen, now: Moment, look: fn(Str) -> Finding) {
   is_time_to_look = ui.every("look", look_interval)
   if edit screen.app is some(current) {
     if is_time_to_look { current.measure(now, look) }
-    show_board(edit current, edit screen.dialog, edit screen.is_refused, now)
+    show_board(edit current, edit screen.dialog, edit screen.reply, now)
     board_dialog(edit current, edit screen.dialog, now, look)
   } else {
     first_settings(edit screen, now, look)
@@ -67,7 +73,7 @@ fn first_settings(edit screen: Screen, now: Moment, look: fn(Str) -> Finding) {
   if is_finished and screen.app is none { ui.quit() }
 }
 
-fn show_board(edit state: App, edit dialog: Dialog, edit is_refused: Bool, now: Moment) {
+fn show_board(edit state: App, edit dialog: Dialog, edit reply: Reply, now: Moment) {
   summary.show(state)
   for sentence in plan_notice.sentences(state) { ui.text(sentence.text, style: sentence.style) }
   if state.watches.is_empty() {
@@ -88,7 +94,8 @@ fn show_board(edit state: App, edit dialog: Dialog, edit is_refused: Bool, now: 
     })
   }
 
-  plan_keys(edit state, edit is_refused, now)
+  show_reply(state, edit reply)
+  plan_keys(edit state, edit reply, now)
   if ui.is_pressed(:char('a'), help: "add") { dialog = :adding(forms.for_listing(none)) }
   if state.board.downloads.get(state.selected) is some(download) {
     if ui.is_pressed(:char('e'), help: "edit") {
@@ -97,7 +104,7 @@ fn show_board(edit state: App, edit dialog: Dialog, edit is_refused: Bool, now: 
 
     if ui.is_pressed(:char('d'), help: "drop") { dialog = :removing }
     if state.has_any_to_clear() and ui.is_pressed(:char('c'), help: "clear done") {
-      state.clear_done(now)
+      reply = :cleared(state.clear_done(now))
     }
 
     if ui.is_pressed(:char(' '), help: "try pause") { state.toggle_pause() }
@@ -127,23 +134,30 @@ fn table_and_chart(edit state: App) {
   })
 }
 
-fn plan_keys(edit state: App, edit is_refused: Bool, now: Moment) {
+fn show_reply(state: App, edit reply: Reply) {
   ui.intercept_keys(_ => {
-    is_refused = false
+    reply = :nothing
     false
   })
 
+  match reply {
+    :nothing => {}
+    :no_plan_to_keep => if state.refusal_to_keep() is some(refusal) {
+      ui.text(refusal.text, style: Style { color: :red, bold: true })
+    }
+    :cleared([title]) => ui.text("Cleared {title}.")
+    :cleared(titles) => ui.text("Cleared {titles.size} downloads.")
+  }
+}
+
+fn plan_keys(edit state: App, edit reply: Reply, now: Moment) {
   if ui.is_pressed(:char('k'), help: "keep plan") {
-    is_refused = state.refusal_to_keep() is not none
+    if state.refusal_to_keep() is not none { reply = :no_plan_to_keep }
     state.keep_plan(now)
   }
 
   if state.board.kept is not none and ui.is_pressed(:char('x'), help: "forget") {
     state.forget_plan(now)
-  }
-
-  if is_refused and state.refusal_to_keep() is some(refusal) {
-    ui.text(refusal.text, style: Style { color: :red, bold: true })
   }
 }
 

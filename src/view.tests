@@ -1401,7 +1401,28 @@ test "a selection that's cleared moves to the next download that's left, or to t
 
 test "c can clear the only row" {
   var family = end_of_week([songs])
-  expect family.press("c").contains("Nothing is listed yet. Press a to add a download.")
+  shown = family.press("c")
+  expect shown.contains("Cleared Cat's songs.zip.")
+    and shown.contains("Nothing is listed yet. Press a to add a download.")
+}
+
+test "the board says what was cleared until the next key" {
+  var family = end_of_week()
+  family.session.resize((each(40, 80), 24))
+  expect family.press("{down}c").contains("Cleared 2 downloads.")
+  for _ in 0..5 {
+    family.session.advance(1s)
+    expect family.fetch([0, 5, 0, 5], seconds: 1).contains("Cleared 2 downloads.")
+  }
+
+  expect not family.press(each(down, "c", "z", "a")).contains("Cleared")
+}
+
+test "what was cleared takes the place of a refusal to keep a plan" {
+  var family = end_of_week([songs])
+  expect says(family.press("k"), "no plan to keep")
+  shown = family.press("c")
+  expect says(shown, "Cleared") and not says(shown, "no plan to keep")
 }
 
 // In the next second, big.bin grows, full.bin is written without growing, and locked.bin can't be
