@@ -55,6 +55,12 @@ pub fn KeptPlan.leave_out(edit self, file: Str) {
   if @aim is some(aim) and aim.file == file { @end_pauses() }
 }
 
+// Takes a download that's done out of the plan. The others' pauses and waits go on without it.
+pub fn KeptPlan.leave_out_done(edit self, file: Str) {
+  @roles.swap_remove(file)
+  if @aim is some(aim) and aim.file == file { @aim = none }
+}
+
 // Those that were paused or waiting are left waiting.
 pub fn KeptPlan.end_pauses(edit self) {
   @aim = none

@@ -162,14 +162,13 @@ spec fn Outlook.has_kept_pauses(self, state: Board, index: Int) -> Bool {
   require 0 <= index < state.downloads.size == @transfers.size
 
   kept = @kept_transfers[index]
-  chosen = state.aimed_at() else return kept == @transfers[index]
   role = state.role_of(index) else return kept == @transfers[index]
   makes_way = role.makes_way and state.kept?.aim?.done_at is none
-  kept.waits_for == (if makes_way { some(chosen) } else { none })
+  kept.waits_for == (if makes_way { state.aimed_at() } else { none })
     and kept.saves_data_until
       == max((role.saves_data_until else @now).seconds() - @now.seconds(), 0)
     and (kept.limit == @transfers[index].limit
-      or (makes_way and not @diagnosis.statuses[chosen].is_running))
+      or (kept.waits_for is some(chosen) and not @diagnosis.statuses[chosen].is_running))
 }
 
 // A file that's deleted before it's complete has to be fetched from its start.
@@ -308,16 +307,17 @@ fn with_kept_pauses(
   state: Board,
   now: Moment,
 ) -> List<Transfer> {
-  chosen = state.aimed_at() else return transfers
+  chosen = state.aimed_at()
   kept = state.kept else return transfers
   List.filled_by(transfers.size, i => {
     role = state.role_of(i) else return transfers[i]
-    makes_way = kept.holds_back(role)
+    waits_for = if kept.holds_back(role) { chosen } else { none }
+    has_no_end = waits_for is some(other) and not statuses[other].is_running
     Transfer {
       ..transfers[i],
       // A download that's left out has no finishing time, so a pause for it has no end in sight.
-      limit: if makes_way and not statuses[chosen].is_running { 0 } else { transfers[i].limit },
-      waits_for: if makes_way { some(chosen) } else { none },
+      limit: if has_no_end { 0 } else { transfers[i].limit },
+      waits_for,
       saves_data_until: max((role.saves_data_until else now).seconds() - now.seconds(), 0),
     }
   })

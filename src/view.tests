@@ -1487,3 +1487,71 @@ test "in a form, c is an ordinary letter" {
   _ = family.press(escape)
   expect family.files() == ["maps.zip", "game.iso", "songs.zip", "film.mkv"]
 }
+
+test "clearing another download leaves the kept plan as it was" {
+  listed = [
+    songs,
+    Listing { ..film, expected: 54_100 * mb },
+    Listing { ..game, expected: 72_100 * mb },
+  ]
+
+  var family = end_of_week(listed)
+  _ = family.press("{down}k")
+  _ = family.fetch([0, 10, 0], seconds: 20)
+  kept = family.board().kept
+  shown = family.press("c")
+  expect family.files() == ["film.mkv", "game.iso"] and family.board().kept == kept
+  expect verdict(shown) == ready_at_seven and row(shown, "Ben").contains("paused 21:00")
+}
+
+test "clearing the plan's own download ends the verdict, and nobody's wait" {
+  var family = anns_is_done()
+  shown = family.press("c")
+  expect family.files() == ["game.iso"] and verdict(shown) == ""
+  expect reminder(shown) == "Resume Ben's game.iso now"
+  _ = family.fetch([0, 10], seconds: 16)
+  expect family.board().kept is none
+}
+
+test "a pause that saves data stands after the plan's own download is cleared" {
+  var family = saving_data()
+  _ = family.reopen("09 19:01", [10, 0])
+  _ = family.fetch([0, 0], seconds: 5)
+  _ = family.press("c")
+  expect family.files() == ["game.iso"]
+  if each(false, true) {
+    _ = family.reopen("09 19:02", [0, 0])
+    _ = family.fetch([0, 0], seconds: 5)
+  }
+
+  shown = family.press()
+  expect row(shown, "Ben").contains("paused Mon 01:00") and shown.contains("renews 1 Feb")
+  expect reminder(shown) == "Next: resume Ben's game.iso at Sun 00:00"
+  expect reminder(family.fetch([0, 10], seconds: 5)) == "Pause Ben's game.iso now"
+
+  // Listing the file again doesn't put it back in the plan.
+  relisted = family.press("aAnn\tfilm.mkv\t90 GB\r")
+  expect family.board().role_of(1) is none and verdict(relisted) == ""
+}
+
+test "c leaves the plan's own download while a pause still waits for it to be really done" {
+  var family = keeping()
+  _ = family.press("e\t\t{clear}1 MB\r")
+  shown = family.reopen("09 17:31", [0, 0])
+  expect row(shown, "Ann").ends_with("done") and not says(shown, "c clear done")
+  expect family.press("c") == shown
+
+  is_growing = each(true, false)
+  _ = family.fetch([if is_growing { 10 } else { 0 }, 0], seconds: 3)
+  later = family.press("c")
+  expect family.files().has("film.mkv") == is_growing
+  expect row(later, "Ben").contains(if is_growing { "paused" } else { "stopped" })
+}
+
+test "a cleared download has no pause when it's listed again" {
+  var family = keeping()
+  family.world.sizes["game.iso"] = family.world.listings[1].expected
+  _ = family.fetch([0, 0], seconds: 1)
+  _ = family.press("caBen\tgame.iso\t90 GB\r")
+  expect family.board().role_of(1) is none and family.board().aimed_at() == 0
+}
