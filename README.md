@@ -61,7 +61,7 @@ That belief can be wrong. A download that's "at its limit" or has a "slow source
 
 **The allowance**
 - A look at a file counts exactly the bytes that NOTES.md says, so all of them again after a restart that the board can see. Those of all the files are charged in full if they arrived in this month's metered hours, not at all if they arrived in the free hours, and never more than once. That holds on opening a saved board too.
-- Only a renewal or a typed figure lowers the month's usage. Adding, editing or dropping a download, trying pauses and changing the settings otherwise leave it alone.
+- Only a renewal or a typed figure lowers the month's usage. Adding, editing, dropping or clearing downloads, trying pauses and changing the settings otherwise leave it alone.
 - The forecast starts from the board's own usage and sizes, and never fetches more in metered hours than a month allows. It leaves some of the allowance in every metered period that ends before the time it gives for running out. If it gives one, that period does leave less than the line carries in a second.
 - The one exception is while the board says that we're fetching beyond the allowance, which it says only if none is left. The rest of this month is then left out of that count, for the forecast and tried pauses, but never for a plan.
 
@@ -78,7 +78,12 @@ That belief can be wrong. A download that's "at its limit" or has a "slow source
 - While the plan has a download paused or waiting, no download is served ahead of the others, or shown as "at its limit" or "slow source", with a predicted speed above an even share with nothing paused. The exception is one that the saved plan has down as held back by its source. One that says "running" because it's above that share is never predicted to beat its measured speed or its listed limit.
 - With no plan on show, `k` changes nothing on the board, and `x` changes nothing but the plan.
 
+**Clearing**
+- `c` takes off just the downloads that the board has judged to be done and can look at, apart from one that a kept pause still waits for. The others stay in their order, with their measurements and their tried pauses.
+- Clearing uses no files, so it can't touch one.
+
 ## What's only tested
+- That the rows which `c` clears are those that say "done", where the selection goes, and that the others' kept pauses and waits stand.
 - That the saved plan is the one that was on show, and the times at which its download was done, a pause or a wait begins or ends, and the plan is over. So are the reminders, the reasons for "Off track", and that a plan which would work is "On track". A model that goes a second at a time checks the verdict.
 - That a download whose source held it back when the plan was kept keeps its speed just if that was above an even share, and that one with no more than an even share keeps its status. So is that a "running" one gets no more than those beside it. Drawn speeds check those in the forecast, every preview and every tried pause.
 - That a paused download stands still, the exact finishing times of downloads that speed up after one another, and the exact second at which the allowance runs out. A model that goes a second at a time checks those.

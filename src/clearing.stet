@@ -5,9 +5,27 @@ pub fn App.has_any_to_clear(self) -> Bool { @rows().any(i => @can_clear(i)) }
 
 // Returns the titles of the downloads that went. What they fetched still counts against the
 // allowance.
-pub fn App.clear_done(edit self, now: Moment) -> List<Text> {
+pub fn App.clear_done(edit self, now: Moment) -> List<Text> uses nothing {
+  require @watches.size == @board.downloads.size == @outlook.diagnosis.statuses.size
+
+  claim @board.used == old @board.used
+
+  // No download is lost that doesn't say "done".
+  claim every i, download in old @board.downloads {
+    if not (old self).says_done(i) { @board.downloads.has(download) }
+  }
+
+  // Just the others stay, and they keep their order, their measurements and their tried pauses.
+  spec left = (old self).rows_left_by_clearing()
+  claim @board.downloads == left.map(i => (old @board.downloads)[i])
+  claim every at, i in left {
+    @watches[at].meter == (old @watches)[i].meter
+      and @watches[at].is_tried_paused == (old @watches)[i].is_tried_paused
+  }
+
   cleared = @rows().filter(i => @can_clear(i))
   staying = @rows().filter(i => not @can_clear(i))
+  prove staying == left
   titles = cleared.map(i => @title(i))
   if edit @board.kept is some(kept) {
     for i in cleared { kept.leave_out_done(@board.downloads[i].listing.file) }
@@ -16,7 +34,14 @@ pub fn App.clear_done(edit self, now: Moment) -> List<Text> {
   @board.downloads = staying.map(i => @board.downloads[i])
   @watches = staying.map(i => @watches[i])
   @selected = min(staying.count(i => i < @selected), max(staying.size - 1, 0))
+  spec before_edit = self
+  prove @board.downloads == left.map(i => (old @board.downloads)[i])
   @after_edit(now)
+  prove @board.downloads == before_edit.board.downloads
+  prove every i, watch in before_edit.watches {
+    @watches[i].meter == watch.meter and @watches[i].is_tried_paused == watch.is_tried_paused
+  }
+
   titles
 }
 
@@ -28,4 +53,18 @@ fn App.can_clear(self, index: Size) -> Bool {
     and not @outlook.kept_transfers.any(transfer => transfer.waits_for == index)
 }
 
-fn App.rows(self) -> List<Size> { List.filled_by(@watches.size, i => i) }
+spec fn App.says_done(self, index: Int) -> Bool {
+  @outlook.diagnosis.statuses[index] is :finished and @watches[index].problem is none
+}
+
+spec fn App.rows_left_by_clearing(self) -> [Int] {
+  range_list(0, @watches.size).filter(i => {
+    not @says_done(i) or any transfer in @outlook.kept_transfers { transfer.waits_for == i }
+  })
+}
+
+fn App.rows(self) -> List<Size> {
+  claim result == range_list(0, @watches.size)
+
+  List.filled_by(@watches.size, i => i)
+}

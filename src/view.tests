@@ -1555,3 +1555,50 @@ test "a cleared download has no pause when it's listed again" {
   _ = family.press("caBen\tgame.iso\t90 GB\r")
   expect family.board().role_of(1) is none and family.board().aimed_at() == 0
 }
+
+type Child = Int where 0 <= it <= 2
+
+// Each download that doesn't say "done", with its speed, status and finishing time.
+fn unfinished_rows(shown: Str) -> List<Text> {
+  lines = shown.lines()
+  header = lines.find_where(line => line.starts_with("Who ")) else return []
+  before_preview = lines[header].cut_text("  Preview").0.size
+  rows = lines[header + 1..].first_items(3).filter(line => line.contains("% "))
+  rows
+    .filter(line => not line.contains(" done"))
+    .map(line => line.first_bytes(before_preview).trim_end())
+}
+
+test "whatever plan is kept, c changes nothing for the downloads that stay" (
+  speeds: [Rate; 3],
+  is_done: [Bool; 3],
+  chosen: Child,
+  selected: Child,
+  is_short_of_data: Bool,
+) {
+  downloads = [
+    Running { left: 18, speed: 3 },
+    Running { left: 54, speed: 3 },
+    Running { left: 90, speed: 3 },
+  ]
+
+  used = if is_short_of_data { 200 * gb } else { 0 }
+  var family = watched_until("16:30", downloads, with_free_hours(), used)
+  _ = family.press(down.repeat(chosen) + "k" + home + down.repeat(selected))
+  for i, listing in copy family.world.listings {
+    if is_done[i] { family.world.sizes[listing.file] = listing.expected }
+  }
+
+  before = family.fetch(List.filled_by(3, i => if is_done[i] { 0 } else { speeds[i] }), seconds: 20)
+  files = family.files()
+  usage = family.board().used
+  after = family.press("c")
+
+  staying = [0, 1, 2].filter(i => not is_done[i])
+  expect family.files() == staying.map(i => files[i]) and family.board().used == usage
+  expect unfinished_rows(before).size == staying.size
+  expect unfinished_rows(after) == unfinished_rows(before) and reminder(after) == reminder(before)
+  if (staying.first_where(i => i >= selected) else staying.last()) is some(next) {
+    expect family.selected_file() == files[next]
+  }
+}
