@@ -104,7 +104,7 @@ fn main() {
   // It still answers with far more downloads than a family has.
   with_board((edit board) => {
     for number in 1..=100 {
-      io.save("in/{number}.iso", "", durable: false)
+      io.save("in/{number}.iso.part", "", durable: false)
       board.press("aBen\t{number}.iso\t{number}0 MB\r", "Ben's {number}.iso, for movie night")
     }
 
@@ -118,4 +118,19 @@ fn main() {
     board.wait_for("Resume Ben's 100.iso now")
     board.press("x", "k keep plan  a add")
   })
+
+  // One key clears all but the last of them, with the film and the torrent, and the files stay.
+  for number in 1..100 {
+    io.rename("in/{number}.iso.part", "in/{number}.iso", durable: false)
+  }
+
+  with_board((edit board) => {
+    board.wait_for("c clear done")
+    board.press("c", "Cleared 101 downloads.")
+    board.wait_for("100.iso")
+  })
+
+  for number in 1..100 {
+    if not io.exists("in/{number}.iso") { panic("{number}.iso is gone") }
+  }
 }
