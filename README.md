@@ -50,33 +50,45 @@ The board sees only the listed files' sizes and dates. Streaming looks like a sl
 A downloader that makes its file full size at the start shows "can't measure" while it's writing. Such a download looks done when it's paused, once a minute has passed with no write.
 
 ## What's proved
-The proofs are about the board's forecast, given what it believes each source can supply, and the dates of the free hours, the renewals and movie night. They cover the year ahead and the calls that return, and end at the values that the screen is drawn from.
+The proofs are about the board's count and its forecast for the year ahead. They don't cover drawing the screen, or rule out a crash. REVIEWS.md lists the known bugs.
 
-That belief can be wrong. A download that's "at its limit" or has a "slow source" is believed to keep its measured speed, up to its listed limit. That's proved while no download is being measured, no kept plan's download has yet to start, and the line isn't measured above its listed speed. Otherwise, and in the preview of starting a download, it gets no more than an even share, which is only tested. One that's stopped, is over its size or can't be measured is believed to fetch nothing. But while a kept plan has a download paused or waiting, its source is believed to supply what it did when the plan was kept, whatever is measured.
+They take what the board believes as given, and it can be wrong:
+- **What's left to fetch** is the expected size less the file's size. So a file that's made full size at the start looks nearly done if its size was typed too high. One that has reached its expected size says "done" once it stands still, even if it's only paused.
+- **The line** carries its listed speed, or what it's measured to carry when it's full. It's proved only that the forecast never assumes more than the listed speed.
+- **A download that's "at its limit" or has a "slow source"** keeps its measured speed, up to its listed limit. That's proved unless a download is being measured or has yet to start, or the line is measured above its listed speed. It then gets no more than an even share, which is only tested.
+- **One that says "stopped", "no file", "over size" or "can't measure"** fetches nothing.
+- **One that says "no allowance"** will run as fast as the line and its listed limit allow, even if it was slow or stopped before.
+- **One that a kept plan has paused or waiting** has the source that it had when the plan was kept. That overrides what's measured, and the even share above.
 
 **Speeds and times**
 - At no moment do the speeds in the forecast, or in any preview, add up to more than the line's capacity.
-- A finishing time is the second in which the predicted speeds have brought the last byte. It's never sooner than the download's source allows. Unless the allowance runs out first, it's never later than an even share allows, of what the downloads that keep their speed leave of the line, counting from the end of any pause.
-- So a download that's shown as "at its limit" or "slow source" is forecast to finish just when its source can have sent it, unless the allowance runs out first or the kept plan pauses it. No preview gives it more speed than its source's, and none finishes it sooner except in those two cases. No plan has others pause to free the line for it.
+- A finishing time is the second in which the predicted speeds have brought the last byte. It's never sooner than the download's source allows.
+- Downloads that keep their speed are served first. Once its pauses are over, any other finishes at least as soon as an even share of the rest would bring it, unless its source is slower or the allowance runs out first.
+- A download that's shown as "at its limit" or "slow source" is forecast to finish just when its source can have sent it, unless the allowance runs out first or the kept plan pauses it. No preview gives it more speed than its source's, and none finishes it sooner except in those two cases. No plan has others pause to free the line for it.
 
 **The allowance**
-- A look at a file counts exactly the bytes that NOTES.md says, so all of them again after a restart that the board can see. Those of all the files are charged in full if they arrived in this month's metered hours, not at all if they arrived in the free hours, and never more than once. That holds on opening a saved board too.
+- Each look at a file counts what it has grown, or all of it if it's new or has restarted. That holds on opening a saved board too. A restart means that the file shrank or was replaced, and that the line could have carried its new size in the time since the last look plus 10 seconds. So the restart of a large file that's made full size at once isn't counted.
+- Those bytes are taken to have arrived between the last look and the file's last write, or up to now if the file's date isn't from that time. They're charged in full if all that time was in this month's metered hours, and not at all if it was all free.
+- No look charges a byte twice, even for a file with two names. Over several looks that isn't proved, and a file that's counted under one listed name can be charged again under another.
 - Only a renewal or a typed figure lowers the month's usage. Adding, editing, dropping or clearing downloads, trying pauses and changing the settings otherwise leave it alone.
-- The forecast starts from the board's own usage and sizes, and never fetches more in metered hours than a month allows. It leaves some of the allowance in every metered period that ends before the time it gives for running out. If it gives one, that period does leave less than the line carries in a second.
-- The one exception is while the board says that we're fetching beyond the allowance, which it says only if none is left. The rest of this month is then left out of that count, for the forecast and tried pauses, but never for a plan.
+- The forecast starts from the board's own usage and sizes, and never fetches more in metered hours than a month allows.
+- If it would use the allowance up, it says that it runs out. When it says so, less than a second's worth is left by the end of those metered hours.
+- While the board says that we're fetching beyond the allowance, the forecast and tried pauses ignore the allowance until it renews. A plan never does. The board says that only if none is left.
 
 **Plans**
-- The search tries each plan on a forecast of the time up to the first renewal after movie night, and offers only one that passed. It's proved that in the year's forecast that's then shown, the speeds bring the whole download by movie night, and don't use the allowance up before that renewal.
-- With any one of a plan's pauses lifted, or cut short at the next renewal, it would fail that trial.
+- In the preview of any plan that's offered, the whole download arrives by movie night, and the allowance isn't used up before the first renewal after that night.
+- When a plan is found, each of its pauses is needed. With any one lifted, or cut short at the next renewal, the download would be late or the allowance would run out.
 - "No pause gets it there in time" is said only if its source, or the whole line, couldn't carry it by then.
 - After every key and every look, a plan that's shown keeps its promise for the current list and selection.
 - A download that says "can't look" or "can't measure" is never taken to be running, and selecting it brings no plan.
 
 **A kept plan**
-- After every key and every look, "On track" has a forecast behind it, from the current sizes and usage, with the plan's pauses and the resuming after them. Its speeds bring the whole download by the plan's movie night, unless that was done by then, and don't use the allowance up before the first renewal after that night. A download that's over its size or can't be measured doesn't count as done.
-- The forecast has just the pauses that the saved plan has left. A download that the plan has down as paused or waiting is in it with the source that was saved, up to its listed limit, if it has bytes left to fetch and the board can look at it. The exception is a pause for a download that's left out, which gives it nothing.
+- After every key and every look, "On track" has a forecast behind it, from the current sizes and usage, with the plan's pauses and the resuming after them. Its speeds bring the whole download by the plan's movie night, unless that was done by then, and don't use the allowance up before the first renewal after that night. A download that says "over size" or "can't measure" doesn't count as done.
+- It isn't proved that a plan is "On track" when it has just been kept, and one that starts a download may not be.
+- The forecast has just the pauses that are left in the kept plan.
+- A download that's paused or waiting stays in the forecast, with its saved source up to its listed limit, as long as it has bytes left to fetch and the board can look at it. But it gets nothing while it's paused for one that has no finishing time.
 - While the plan has a download paused or waiting, no download is served ahead of the others, or shown as "at its limit" or "slow source", with a predicted speed above an even share with nothing paused. The exception is one that the saved plan has down as held back by its source. One that says "running" because it's above that share is never predicted to beat its measured speed or its listed limit.
-- With no plan on show, `k` changes nothing on the board, and `x` changes nothing but the plan.
+- `k` changes nothing unless a plan is on show. `x` changes nothing but the kept plan.
 
 **Clearing**
 - `c` takes off just the downloads that the board has judged to be done and can look at, apart from one that a kept pause still waits for. The others stay in their order, with their measurements and their tried pauses.
@@ -86,7 +98,7 @@ That belief can be wrong. A download that's "at its limit" or has a "slow source
 - That the rows which `c` clears are those that say "done", where the selection goes, and that the others' kept pauses and waits stand.
 - That the saved plan is the one that was on show, and the times at which its download was done, a pause or a wait begins or ends, and the plan is over. So are the reminders, the reasons for "Off track", and that a plan which would work is "On track". A model that goes a second at a time checks the verdict.
 - That a download whose source held it back when the plan was kept keeps its speed just if that was above an even share, and that one with no more than an even share keeps its status. So is that a "running" one gets no more than those beside it. Drawn speeds check those in the forecast, every preview and every tried pause.
-- That a paused download stands still, the exact finishing times of downloads that speed up after one another, and the exact second at which the allowance runs out. A model that goes a second at a time checks those.
+- That Space previews the pauses that were tried, that a paused download stands still, the exact finishing times of downloads that speed up after one another, and the exact second at which the allowance runs out. A model that goes a second at a time checks the last three.
 - That a plan is found when a simple one exists, so "no pauses were found" can be wrong. The search gives each download at most one pause of each kind, starting now.
 - That the screen's plan has no needless pause, and its "no pause gets it there" is still true, after later keys and looks.
 - The dates of the free hours, the renewals and movie night, against the clock on the wall. So is the split of bytes that arrived partly in the free hours or partly last month.
