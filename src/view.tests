@@ -1602,3 +1602,32 @@ test "whatever plan is kept, c changes nothing for the downloads that stay" (
     expect family.selected_file() == files[next]
   }
 }
+
+// In the next second, Ann's file is written, and gains these bytes. Returns the screen.
+fn Family.write_bytes(edit self, bytes: Int) -> Text {
+  edit state = @screen.app else panic("the board is set up")
+  @world.now += 1s
+  @world.write("film.mkv", bytes)
+  state.measure(@world.now, file => @world.look(file))
+  @press()
+}
+
+test "a file that's made nearly as large as it's listed, and then filled in, can't be measured" {
+  line = Settings { ..plain_settings(), movie_night: MovieNight { at: clock(18) } }
+  var family = watched_until("17:30", [Running { left: 47, speed: 0 }], line, used: 100 * gb)
+  _ = family.write_bytes(46_980 * mb)
+  for _ in 0..20 { _ = family.write_bytes(0) }
+  expect row(family.press(), "Ann") == "Ann film.mkv can't measure"
+  expect not panel(family.press()).contains("Ready by")
+  expect says(family.press("k"), "no plan to keep") and family.board().kept is none
+  expect family.board().used == 100 * gb + 46_980 * mb
+}
+
+test "a file that grows in steady steps is measured, though it's written every second" {
+  var family = watched_until("17:30", [Running { left: 3, speed: 0 }])
+  _ = family.press("e\t\t{clear}2.88 GB\r")
+  for second in 0..=100 {
+    shown = family.write_bytes(if second % 20 == 0 { 16 * mb } else { 0 })
+    if second >= 40 { expect row(shown, "Ann").contains("800 kB/s slow source") }
+  }
+}
