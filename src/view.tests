@@ -1631,3 +1631,28 @@ test "a file that grows in steady steps is measured, though it's written every s
     if second >= 40 { expect row(shown, "Ann").contains("800 kB/s slow source") }
   }
 }
+
+type WriteGap = Int where 1 <= it <= 30
+
+test "whatever its size, a file that's written without growing gets no time and no promise" (
+  size: Gigabytes,
+  speed: Rate,
+  gap: WriteGap,
+  is_kept: Bool,
+) {
+  // It's made that large at once, unless it had been growing at that speed.
+  var family = watched_until("17:30", [Running { left: 47, speed }], plain_settings())
+  if is_kept { _ = family.press("k") }
+  if speed == 0 { _ = family.write_bytes(size * gb) }
+  used = family.board().used
+  for second in 0..35 {
+    shown = if second % gap == 0 { family.write_bytes(0) } else { family.fetch([0], seconds: 1) }
+
+    // One that was growing keeps its speed until it has stopped for 15 seconds.
+    if speed > 0 and second < 14 { continue }
+    expect row(shown, "Ann") == "Ann film.mkv can't measure" and shown.contains(" 0 B/s of 10 MB/s")
+    expect not says(shown, "Ready by") and not says(shown, "On track")
+  }
+
+  expect family.board().used == used
+}
