@@ -28,8 +28,8 @@
 - One that says "can't look" gets the reason, and no promise or preview time.
 - A file is also found under its name with .part, .crdownload or .partial added. It's done when it loses that ending or reaches its expected size, and stays done if it's moved away.
 - If it's there under two of those names, the temporary one counts, unless the other has bytes and was created over 10 seconds after it was last written. An old one that's left behind is found again if the new one is moved away, and counts as a restart.
-- One that has at least its expected size, and is written again without growing, shows "can't measure" until a minute passes with no write, or its size changes. Meanwhile it has no percentage, speed, finishing time or promise, and other previews name it as left out. Its size is charged once, when it appears.
-- A write is a later date on the file. The board doesn't remember those from before it was closed, so on opening, such a file looks done unless it has been written since.
+- One that's written again without growing shows "can't measure" until a minute passes with no write, or its size changes. That starts at once if it looks complete, or has just been made larger than the line could have made it. Otherwise it starts when the file would be "stopped", so steady bursts are still measured. Meanwhile it has no percentage, speed, finishing time or promise, and other previews name it as left out. Its size is charged once, when it appears.
+- A write is a later date on the file. The board doesn't remember those from before it was closed, so on opening, such a file looks done or stopped unless it has been written since.
 - One that keeps growing past its expected size is "over size", and is left out of the forecast until its size is edited.
 
 **Counting**

@@ -47,13 +47,13 @@ The board can't know how the line will be shared once the paused downloads resum
 
 The board sees only the listed files' sizes and dates. Streaming looks like a slow source and isn't counted, so correct the usage from your provider's meter now and then. A large restart that's fetched under another name and moved into place counts only beyond its old size.
 
-A downloader that makes its file full size at the start shows "can't measure" while it's writing. Such a download looks done when it's paused, once a minute has passed with no write.
+A downloader that makes its file full size at the start shows "can't measure" while it's writing, whatever size was typed for it. Once it's paused and a minute has passed with no write, such a download looks done, or nearly done if its size was typed too high.
 
 ## What's proved
 The proofs are about the board's count and its forecast for the year ahead. They don't cover drawing the screen, or rule out a crash. REVIEWS.md lists the known bugs.
 
 They take what the board believes as given, and it can be wrong:
-- **What's left to fetch** is the expected size less the file's size. So a file that's made full size at the start looks nearly done if its size was typed too high. One that has reached its expected size says "done" once it stands still, even if it's only paused.
+- **What's left to fetch** is the expected size less the file's size. So a file that's made full size at the start looks done or nearly done while it isn't being written. One that has reached its expected size says "done" once it stands still, even if it's only paused.
 - **The line** carries its listed speed, or what it's measured to carry when it's full. It's proved only that the forecast never assumes more than the listed speed.
 - **A download that's "at its limit" or has a "slow source"** keeps its measured speed, up to its listed limit. That's proved unless a download is being measured or has yet to start, or the line is measured above its listed speed. It then gets no more than an even share, which is only tested.
 - **One that says "stopped", "no file", "over size" or "can't measure"** fetches nothing.
@@ -86,7 +86,7 @@ They take what the board believes as given, and it can be wrong:
 - After every key and every look, "On track" has a forecast behind it, from the current sizes and usage, with the plan's pauses and the resuming after them. Its speeds bring the whole download by the plan's movie night, unless that was done by then, and don't use the allowance up before the first renewal after that night. A download that says "over size" or "can't measure" doesn't count as done.
 - It isn't proved that a plan is "On track" when it has just been kept, and one that starts a download may not be.
 - The forecast has just the pauses that are left in the kept plan.
-- A download that's paused or waiting stays in the forecast, with its saved source up to its listed limit, as long as it has bytes left to fetch and the board can look at it. But it gets nothing while it's paused for one that has no finishing time.
+- A download that's paused or waiting stays in the forecast, with its saved source up to its listed limit, as long as it has bytes left to fetch and the board can look at it and measure it. But it gets nothing while it's paused for one that has no finishing time.
 - While the plan has a download paused or waiting, no download is served ahead of the others, or shown as "at its limit" or "slow source", with a predicted speed above an even share with nothing paused. The exception is one that the saved plan has down as held back by its source. One that says "running" because it's above that share is never predicted to beat its measured speed or its listed limit.
 - `k` changes nothing unless a plan is on show. `x` changes nothing but the kept plan.
 
@@ -102,6 +102,6 @@ They take what the board believes as given, and it can be wrong:
 - That a plan is found when a simple one exists, so "no pauses were found" can be wrong. The search gives each download at most one pause of each kind, starting now.
 - That the screen's plan has no needless pause, and its "no pause gets it there" is still true, after later keys and looks.
 - The dates of the free hours, the renewals and movie night, against the clock on the wall. So is the split of bytes that arrived partly in the free hours or partly last month.
-- Finding the files, their sizes and their dates, choosing between a file's names, measuring speeds, noticing that a full-size file is still being written, judging what holds a download back, and telling whether a file is still growing beyond the allowance.
+- Finding the files, their sizes and their dates, choosing between a file's names, measuring speeds, noticing that a file is written without growing, judging what holds a download back, and telling whether a file is still growing beyond the allowance.
 - The forms, and the screen's words and chart.
 - Saving, on a simulated machine with kills, power cuts and disk faults, also in the middle of a save, and with two copies at once. All that's proved there is that a changed list, setting, count or kept plan is never taken to be saved already.

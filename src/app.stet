@@ -276,7 +276,8 @@ fn App.update_preview(edit self) {
   @preview = if @is_trying_pauses() {
     preview.with_paused(@outlook, @watches.map(watch => watch.is_tried_paused))
   } else if @board.downloads.get(@selected) is some(chosen)
-      and @watches[@selected].problem is none {
+      and @watches[@selected].problem is none
+      and @outlook.diagnosis.statuses[@selected] is not :being_filled {
     preview.for_movie_night(@outlook, @selected, chosen.listing.limit else @board.settings.capacity)
   } else {
     :nothing

@@ -21,7 +21,7 @@ pub data Belief {
 pub data Reading {
   // This is 0 for a file that has its full size.
   remaining: Amount,
-  // It has its full size, but is still being written.
+  // It's still being written, but its size doesn't show that.
   is_being_filled: Bool = false,
   // It's larger than expected, and its downloader hasn't said that it's complete.
   is_past_size: Bool = false,

@@ -1,5 +1,7 @@
 // Measures a download's speed over the last few seconds, or over its last few writes if it makes
 // them in bursts.
+import ./progress
+import ./units { Capacity }
 
 const window = 15s
 const shortest_measurement = 3s
@@ -68,6 +70,14 @@ pub fn Meter.speed(self) -> Size? {
 // The speed of a file that's complete or gone, so that no next burst is waited for.
 pub fn Meter.final_speed(self) -> Size? {
   @speed().map(speed => if @recent_bytes() == 0 { 0 } else { speed })
+}
+
+// Does the file's growth show how fast it's being fetched? It doesn't if the file has stopped, or
+// has just been made larger than the line could have made it.
+pub fn Meter.shows_fetching(self, capacity: Capacity) -> Bool {
+  latest = @samples.last() else return false
+  if @burst_speed(latest) is some(speed) { return speed > 0 }
+  @recent_bytes() > 0 and progress.could_be_fetched(@recent_bytes(), window, capacity)
 }
 
 // Returns when the latest bytes began to arrive, or none if the file isn't growing.

@@ -54,7 +54,7 @@ pub type Outlook {
   claim every i, status in @diagnosis.statuses {
     (if status.is_source_bound { @transfers[i].keeps_speed })
       and (if @transfers[i].keeps_speed { status.is_running })
-      and (if status is :being_filled | :finished { @transfers[i].remaining == 0 })
+      and (if status is :finished { @transfers[i].remaining == 0 })
       and (if status.is_running { @transfers[i].remaining > 0 })
   }
 
@@ -194,11 +194,12 @@ pub fn Outlook.new(state: Board, watches: [Watch], local: Zone, now: Moment) -> 
     if watch.problem is not none { not result.diagnosis.statuses[i].is_running }
   }
 
-  // A download that's paused or waiting, and that the board can see, is never left out.
+  // A download that's paused or waiting, and that the board can see and measure, is never left out.
   claim every i, download in state.downloads {
     if state.role_of(i) is some(role)
         and role.must_resume
         and watches[i].problem is none
+        and result.diagnosis.statuses[i] is not :being_filled
         and still_to_fetch(download) > 0 {
       result.diagnosis.statuses[i].is_running
         and result.transfers[i].limit
@@ -233,7 +234,7 @@ pub fn Outlook.new(state: Board, watches: [Watch], local: Zone, now: Moment) -> 
   days = state.settings.calendar(local)
   is_free_now = days.is_free(now)
   readings = List.filled_by(watches.size, i => {
-    measured = reading_of(state.downloads[i], watches[i], now)
+    measured = reading_of(state.downloads[i], watches[i], state.settings.capacity, now)
     with_role(measured, state, i, now, is_free_now, can_look: watches[i].problem is none)
   })
 
@@ -341,7 +342,8 @@ pub fn Outlook.seconds_until(self, moment: Moment) -> Int { moment.seconds() - @
 // those shows that the line still works.
 fn has_metered_growth(readings: [Reading], watches: [Watch], days: Calendar) -> Bool {
   for i, reading in readings {
-    if reading.is_missing or (reading.remaining == 0 and not reading.is_past_size) { continue }
+    if reading.is_missing or reading.is_being_filled { continue }
+    if reading.remaining == 0 and not reading.is_past_size { continue }
     if watches[i].meter.latest_growth() is some(since) and not days.is_free(since) { return true }
   }
 
@@ -352,11 +354,12 @@ fn allowance_of(state: Board) -> Allowance? {
   Allowance { left: try state.allowance_left(), monthly: try state.settings.allowance }
 }
 
-fn reading_of(download: Download, watch: Watch, now: Moment) -> Reading {
+fn reading_of(download: Download, watch: Watch, capacity: Capacity, now: Moment) -> Reading {
   file = download.progress
   expected = download.listing.expected
   is_complete = file.is_renamed or file.size() >= expected
-  is_being_filled = file.size() >= expected and watch.rewrites.is_recent(now)
+  is_being_filled = watch.rewrites.is_recent(now)
+    and (is_complete or not (file.is_missing or watch.meter.shows_fetching(capacity)))
   is_past_size = not file.is_renamed and not is_being_filled and file.size() > expected
   has_ended = file.is_missing or (is_complete and not is_past_size)
   Reading {
@@ -381,8 +384,8 @@ fn reading_of(download: Download, watch: Watch, now: Moment) -> Reading {
   }
 }
 
-// Nothing is believed of a file that the board can't look at, or of one that has its full size, and
-// so has nothing left to forecast.
+// Nothing is believed of a file that the board can't look at or can't measure, or of one that has
+// its full size, and so has nothing left to forecast.
 fn with_role(
   measured: Reading,
   state: Board,
@@ -394,7 +397,8 @@ fn with_role(
   kept = state.kept else return measured
   role = state.role_of(index) else return measured
   is_paused = can_look and kept.pauses(role, now, is_free_now)
-  is_believed = can_look and (is_paused or role.must_resume) and measured.remaining > 0
+  can_forecast = can_look and not measured.is_being_filled and measured.remaining > 0
+  is_believed = can_forecast and (is_paused or role.must_resume)
   Reading {
     ..measured,
     is_paused,

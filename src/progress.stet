@@ -138,7 +138,7 @@ pub fn Sighting.begun_between(self, since: Moment, until: Moment, capacity: Capa
 }
 
 // `elapsed` is negative if the computer's clock has been set back.
-fn could_be_fetched(bytes: Amount, elapsed: Duration, capacity: Capacity) -> Bool {
+pub fn could_be_fetched(bytes: Size, elapsed: Duration, capacity: Capacity) -> Bool {
   claim result == (bytes <= capacity * (max(elapsed.seconds(), 0) + 10))
 
   bytes.ceil_div(capacity) <= max(elapsed.seconds(), 0) + burst.seconds()

@@ -78,7 +78,7 @@ pub spec fn bears_out(
     }
 }
 
-// A file that's over its size or can't be measured has nothing left to forecast, but isn't ready.
+// A file that's over its size or can't be measured may have nothing left to fetch, but isn't ready.
 fn ready_in(played: Forecast, ahead: Outlook, aim: Aim, chosen: Size) -> Int? {
   status = ahead.diagnosis.statuses[chosen]
   if status is :finished { return ahead.seconds_until(try aim.done_at) }
