@@ -1656,3 +1656,47 @@ test "whatever its size, a file that's written without growing gets no time and 
 
   expect family.board().used == used
 }
+
+// It's 19:00, Ann's is done, and 254 GB is used. The others run only in the free hours, and have
+// been going at these speeds.
+fn at_bedtime(speeds: [Int]) -> Family {
+  large = List.filled(speeds.size, Running { left: 252, speed: 10 / (speeds.size + 1) })
+  ann = Running { left: 54, speed: large[0].speed }
+  var family = keeping([ann] + large, with_free_hours(), used: 200 * gb)
+  _ = family.reopen("09 18:59", [10] + large.map(_ => 0))
+  _ = family.fetch([10] + large.map(_ => 0), seconds: 40)
+  _ = family.fetch([10] + speeds, seconds: 20)
+  _ = family.press("s\t\t254 GB\r")
+  family
+}
+
+// While the board is closed, the file gains these GB, and is last written at `time`.
+fn Family.arrive(edit self, file: Str, gigabytes: Int, time: Moment) {
+  @world.sizes[file] += gigabytes * gb
+  @world.modified[file] = time
+}
+
+test "a download that was paused to save data is trusted to have used the free hours" {
+  var family = at_bedtime([0])
+  expect row(family.press(), "Ben").contains("paused")
+  (gigabytes, time, used) = each((215, "05:59", 254), (240, "06:40", 278))
+  family.arrive("game.iso", gigabytes, at("2027-01-10 {time}"))
+  shown = family.reopen("10 08:00", [0, 0])
+  expect family.board().used == used * gb and verdict(shown).starts_with("On track")
+}
+
+test "two downloads that were paused to save data share the free hours" {
+  var family = at_bedtime([0, 0])
+  for file in ["game.iso", "songs.zip"] { family.arrive(file, 120, at("2027-01-10 06:40")) }
+  _ = family.reopen("10 08:00", [0, 0, 0])
+  expect family.board().used == 278 * gb
+}
+
+test "a download that was still growing at closing, or had no kept pause, isn't trusted" {
+  (speed, keys) = each((1, ""), (0, "x"))
+  var family = at_bedtime([speed])
+  _ = family.press(keys)
+  family.arrive("game.iso", 215, at("2027-01-10 05:59"))
+  _ = family.reopen("10 08:00", [0, 0])
+  expect family.board().used / gb == 254 + 97
+}
