@@ -1700,3 +1700,29 @@ test "a download that was still growing at closing, or had no kept pause, isn't 
   _ = family.reopen("10 08:00", [0, 0])
   expect family.board().used / gb == 254 + 97
 }
+
+type Load = Int where 0 <= it <= 250
+type HoursClosed = Int where 1 <= it <= 40
+
+test "paused downloads are charged just what the free hours before their last writes can't hold" (
+  arrivals: [(Load, HoursClosed); 2],
+) {
+  var family = at_bedtime([0, 0])
+  for i, (gigabytes, hours) in arrivals {
+    family.arrive(["game.iso", "songs.zip"][i], gigabytes, family.world.now + 1h * hours - 1s)
+  }
+
+  // Each free hour carries 36 GB, which go first to the download that stopped first.
+  var left = arrivals.map(((gigabytes, hours)) => (hours, gigabytes)).sorted()
+  for hour in 0..40 {
+    var room = if (19 + hour) % 24 < 6 { 36 } else { 0 }
+    for edit arrival in left {
+      carried = if hour < arrival.0 { min(arrival.1, room) } else { 0 }
+      arrival.1 -= carried
+      room -= carried
+    }
+  }
+
+  _ = family.reopen("11 12:00", [0, 0, 0])
+  expect family.board().used == (254 + left.sum(arrival => arrival.1)) * gb
+}
