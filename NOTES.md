@@ -15,6 +15,7 @@
 9. A download that reached more than an even share only once the kept plan had paused others is never predicted to keep it beside them.
 10. `c` never takes a download off the list unless it says "done".
 11. Clearing never changes the month's usage, or touches a file.
+12. No more is taken to have arrived in the free hours, on trust in a `$` pause, than the line could carry in them.
 
 ## Other rules that a user would notice
 **Measuring**
@@ -38,6 +39,7 @@
 - A file has restarted if it shrinks or is replaced, and the line could have carried its new size in the time since the last look plus 10 seconds. If it couldn't have, the beginning was kept, and only what grows from there counts. So a large file that suddenly replaces a download, which may be a copy, counts only beyond the old size.
 - A file that was only away, as on an unplugged drive, isn't replaced. Telling that takes the date on which it was created. Where the disk keeps none, or the board may not open the file, one that comes back is taken to be new.
 - What arrived while the board was closed is spread evenly from the last look to the file's last write, to split it between free and metered hours. A file that was created in that time starts then, unless it filled faster than the line, as a copy does. A restart in that time is missed if the same file was emptied and has grown back to its old size, or if it was replaced and there's no date to show it.
+- But if a download said "paused" at the last look, with a `$` pause that ends after its last write, what arrived fills the free hours before that write first, at the line's listed speed. Such downloads share that room, and the rest is spread over the metered hours. A file that was created in that time still starts then, and one whose whole time was free costs nothing. A download still counts as having said "paused" while it's measured on opening, unless it grows.
 - The allowance renews at local midnight, on the month's last day if it's too short for the renewal day.
 - It renews once for each month, so setting the clock back and putting it right loses no usage. A clock that jumps ahead is believed without asking. If that takes it past the renewal by mistake, the count starts again early, and doesn't renew until that date has passed or the usage is typed in.
 - A GB is 1,000 MB. "mb/s" is refused, since it could mean bits or bytes. Sizes stop at 1,000 TB.

@@ -47,6 +47,8 @@ The board can't know how the line will be shared once the paused downloads resum
 
 The board sees only the listed files' sizes and dates. Streaming looks like a slow source and isn't counted, so correct the usage from your provider's meter now and then. A large restart that's fetched under another name and moved into place counts only beyond its old size.
 
+If a download says "paused" under a `$` pause when the board is closed, and its last write is before that pause ends, what it fetches meanwhile is taken to have come in the free hours, as far as the line could carry it in them. This trusts the pause: if someone ran it in metered hours anyway, the usage is too low until it's corrected. Anything else that arrives while the board is closed is spread evenly up to its last write.
+
 A downloader that makes its file full size at the start shows "can't measure" while it's writing, whatever size was typed for it. Once it's paused and a minute has passed with no write, such a download looks done, or nearly done if its size was typed too high.
 
 ## What's proved
@@ -69,6 +71,7 @@ They take what the board believes as given, and it can be wrong:
 **The allowance**
 - Each look at a file counts what it has grown, or all of it if it's new or has restarted. That holds on opening a saved board too. A restart means that the file shrank or was replaced, and that the line could have carried its new size in the time since the last look plus 10 seconds. So the restart of a large file that's made full size at once isn't counted.
 - Those bytes are taken to have arrived between the last look and the file's last write, or up to now if the file's date isn't from that time. They're charged in full if all that time was in this month's metered hours, and not at all if it was all free.
+- The downloads whose `$` pause is trusted are never given more of the free hours' room, by any one's last write, than there is. Working out that room from the calendar and the line's speed is only tested.
 - No look charges a byte twice, even for a file with two names. Over several looks that isn't proved, and a file that's counted under one listed name can be charged again under another.
 - Only a renewal or a typed figure lowers the month's usage. Adding, editing, dropping or clearing downloads, trying pauses and changing the settings otherwise leave it alone.
 - The forecast starts from the board's own usage and sizes, and never fetches more in metered hours than a month allows.
@@ -101,7 +104,7 @@ They take what the board believes as given, and it can be wrong:
 - That Space previews the pauses that were tried, that a paused download stands still, the exact finishing times of downloads that speed up after one another, and the exact second at which the allowance runs out. A model that goes a second at a time checks the last three.
 - That a plan is found when a simple one exists, so "no pauses were found" can be wrong. The search gives each download at most one pause of each kind, starting now.
 - That the screen's plan has no needless pause, and its "no pause gets it there" is still true, after later keys and looks.
-- The dates of the free hours, the renewals and movie night, against the clock on the wall. So is the split of bytes that arrived partly in the free hours or partly last month.
+- The dates of the free hours, the renewals and movie night, against the clock on the wall. So is the split of bytes that arrived partly in the free hours or partly last month, and which pauses are trusted. A model that goes an hour at a time checks the charge for those.
 - Finding the files, their sizes and their dates, choosing between a file's names, measuring speeds, noticing that a file is written without growing, judging what holds a download back, and telling whether a file is still growing beyond the allowance.
 - The forms, and the screen's words and chart.
 - Saving, on a simulated machine with kills, power cuts and disk faults, also in the middle of a save, and with two copies at once. All that's proved there is that a changed list, setting, count or kept plan is never taken to be saved already.

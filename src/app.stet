@@ -4,6 +4,7 @@ import zone { Zone }
 import ./board { Board, Download, Listing, Settings }
 import ./files { Finding }
 import ./forecast { Forecast }
+import ./free_room { FreeRoom }
 import ./kept_plan { Aim, KeptPlan, Role }
 import ./meter { Meter }
 import ./outlook { Outlook, Watch }
@@ -105,6 +106,7 @@ fn App.count(edit self, findings: [Finding], now: Moment) {
   claim @watches.size == old @watches.size and @selected == old @selected
 
   @board.advance(@zone, now)
+  var room = FreeRoom.new()
   for index, finding in findings {
     invariant has_counted_first(index, old @board, @board, findings, @zone, now)
 
@@ -114,9 +116,9 @@ fn App.count(edit self, findings: [Finding], now: Moment) {
     (fetched, written) = match finding {
       :found(file, modified) => {
         @watches[index].rewrites.record(@board.downloads[index].progress, file, modified, now)
-        (@board.observe(index, file, modified, @zone, now), modified)
+        (@board.observe(index, file, modified, edit room, @zone, now), modified)
       }
-      :missing => (@board.observe(index, none, now, @zone, now), now)
+      :missing => (@board.observe(index, none, now, edit room, @zone, now), now)
       :unreadable(reason) => {
         // The file may well be unchanged, so this mustn't look like a restart.
         @watches[index].meter = Meter.new()

@@ -4,6 +4,7 @@ import json { Json }
 import time
 import zone { Zone }
 import ./calendar { Calendar, FreeHours, MovieNight }
+import ./free_room { FreeRoom }
 import ./kept_plan { KeptPlan, Role }
 import ./progress { Progress, Sighting }
 import ./units { Amount, Capacity }
@@ -76,12 +77,13 @@ pub fn Board.advance(edit self, local: Zone, now: Moment) {
 }
 
 // Takes in a look at a download's file, which was last written at `modified`. Returns the bytes
-// that were fetched since the look before.
+// that were fetched since the look before. All the downloads of one look share `room`.
 pub fn Board.observe(
   edit self,
   index: Size,
   found: Sighting?,
   modified: Moment,
+  edit room: FreeRoom,
   local: Zone,
   now: Moment,
 ) -> Amount {
@@ -108,7 +110,9 @@ pub fn Board.observe(
   // Some downloaders give a file the server's date, which says nothing about when it arrived.
   until = if looked_at <= modified <= now { modified } else { now }
   begun = found.map(file => file.begun_between(looked_at, until, @settings.capacity)) else looked_at
-  @count(index, found, now, span_of(@settings.calendar(local), begun, until, now))
+  fetched = @downloads[index].progress.update(found, now, @settings.capacity)
+  @charge(index, fetched, Span { looked_at, begun, written: until }, edit room, local, now)
+  fetched
 }
 
 // Bytes arrive between the last look and the end of the second in which the file was last written.
@@ -141,29 +145,49 @@ pub spec fn arrived_free(days: Calendar, arrived: (Moment, Moment), now: Moment)
   days.is_always_free(max(start, days.last_renewal(now)), end)
 }
 
-// The seconds in which some bytes arrived, and how many of them count against this month.
-data Span { seconds: Size, metered: Size } where seconds >= 1 and metered <= seconds
+// The time in which some bytes arrived. They began no sooner than the last look.
+data Span { looked_at: Moment, begun: Moment, written: Moment }
 
-fn span_of(days: Calendar, since: Moment, until: Moment, now: Moment) -> Span {
-  end = Moment.from_seconds(until.seconds() + 1)
-  Span {
-    seconds: end.seconds() - since.seconds(),
-    metered: days.metered_seconds(max(since, days.last_renewal(now)), end),
+// Adds what the bytes cost to the month's usage. Nobody saw when they arrived within the span, so
+// they're spread evenly over it. But a download that's trusted to have waited for the free hours
+// fills those first, and only the rest is spread, over the metered hours.
+fn Board.charge(
+  edit self,
+  index: Size,
+  bytes: Amount,
+  span: Span,
+  edit room: FreeRoom,
+  local: Zone,
+  now: Moment,
+) {
+  spec calendar = (old @settings).calendar(local)
+  spec arrived =
+    (span.begun, Moment.checked_from_seconds(span.written.seconds() + 1) else span.written)
+  claim self == Board { ..old self, used: @used }
+  claim old @used <= @used <= old @used + bytes
+  claim if span.begun <= span.written and arrived_metered(calendar, arrived, now) {
+    @used == old @used + bytes
+  }
+
+  claim if arrived_free(calendar, arrived, now) { @used == old @used }
+
+  days = @settings.calendar(local)
+  end = Moment.from_seconds(span.written.seconds() + 1)
+  var spread = bytes, seconds = end.seconds() - span.begun.seconds()
+  if @role_of(index) is some(role) and role.is_trusted(span.written) {
+    own = min(i128(bytes), @free_room(days, span.begun, end))
+    spread -= room.fit(Size(own), @free_room(days, span.looked_at, end))
+    seconds = days.metered_seconds(span.begun, end)
+  }
+
+  this_month = days.metered_seconds(max(span.begun, days.last_renewal(now)), end)
+  if this_month > seconds { panic("this month's metered seconds are among them") }
+  if this_month > 0 {
+    @used += spread.mul_div(this_month, seconds, :ceiling) else never
   }
 }
 
-// Nobody saw when the bytes arrived within the span, so they're spread evenly over it.
-fn Board.count(edit self, index: Size, found: Sighting?, now: Moment, span: Span) -> Amount {
-  require index < @downloads.size
-
-  claim @downloads.size == old @downloads.size
-  claim result
-    == @downloads[index].progress.received() - (old @downloads)[index].progress.received()
-  claim old @used <= @used <= old @used + result
-  claim if span.metered == span.seconds { @used == old @used + result }
-  claim if span.metered == 0 { @used == old @used }
-
-  fetched = @downloads[index].progress.update(found, now, @settings.capacity)
-  @used += fetched.mul_div(span.metered, span.seconds, :ceiling) else never
-  fetched
+// What the line could carry in the free hours between the two times.
+fn Board.free_room(self, days: Calendar, start: Moment, end: Moment) -> i128 {
+  i128(@settings.capacity) * (end.seconds() - start.seconds() - days.metered_seconds(start, end))
 }

@@ -1,3 +1,4 @@
+import ./diagnosis { Belief }
 import ./helpers { at, clock }
 
 // Has one empty file, free hours from midnight until 06:00, and 1,000 bytes used.
@@ -19,7 +20,12 @@ fn board_at(start: Str) -> Board {
 
 fn Board.see(edit self, size: Amount, now: Str, modified: Str? = none) {
   @advance(Zone.new_utc(), at(now))
-  _ = @observe(0, Sighting { size, inode: 1 }, at(modified else now), Zone.new_utc(), at(now))
+  @see_file(Sighting { size, inode: 1 }, at(modified else now), at(now))
+}
+
+fn Board.see_file(edit self, file: Sighting, modified: Moment, now: Moment) {
+  var room = FreeRoom.new()
+  _ = @observe(0, file, modified, edit room, Zone.new_utc(), now)
 }
 
 test "bytes that are fetched again count against the allowance again" {
@@ -53,7 +59,7 @@ test "a file that was begun after the free hours gets none of them" {
   var board = board_at("2027-01-09 22:00")
   file = Sighting { size: 990, inode: 2, created: at("2027-01-10 07:00") }
   now = at("2027-01-10 08:00")
-  _ = board.observe(0, file, now, Zone.new_utc(), now)
+  board.see_file(file, now, now)
   expect board.used == 1_990
 }
 
@@ -61,7 +67,7 @@ test "a file that was copied into place in the free hours didn't all arrive then
   var board = board_at("2027-01-09 22:00")
   copied = at("2027-01-10 02:00")
   file = Sighting { size: 90_000, inode: 2, created: copied }
-  _ = board.observe(0, file, copied, Zone.new_utc(), at("2027-01-10 08:00"))
+  board.see_file(file, copied, at("2027-01-10 08:00"))
   expect board.used == 1_000 + 44_997  // Two hours, out of four hours and a second.
 }
 
@@ -98,4 +104,34 @@ test "going over the allowance leaves none, and not less than none" {
   var board = board_at("2027-01-09 12:00")
   board.see(9_000, "2027-01-09 12:01")
   expect board.used == 10_000 and board.allowance_left() == 0
+}
+
+// At the last look, its download said "paused" under a pause that saves data until `end`.
+fn trusting(start: Str, end: Str) -> Board {
+  role = Role { source: Belief { limit: 1_000 }, saves_data_until: at(end), is_saving_data: true }
+  Board {
+    ..board_at(start),
+    kept: KeptPlan { aim: none, roles: Map.of_pairs([("film.mkv", role)]) },
+  }
+}
+
+test "a pause isn't trusted for a file that was written once it had ended" {
+  var board = trusting("2027-01-09 22:00", end: "2027-01-10 08:00")
+  (modified, charged) = each(("2027-01-10 07:59", 0), ("2027-01-10 08:00", 397))
+  board.see(990, "2027-01-10 09:00", modified)
+  expect board.used == 1_000 + charged
+}
+
+test "a trusted file has only the free hours since it was created" {
+  var board = trusting("2027-01-09 22:00", end: "2027-02-01 00:00")
+  (created, charged) = each(("05:00", 0), ("05:50", 300_000), ("06:30", 900_000))
+  file = Sighting { size: 900_000, inode: 2, created: at("2027-01-10 {created}") }
+  board.see_file(file, at("2027-01-10 07:00"), at("2027-01-10 08:00"))
+  expect board.used == 1_000 + charged
+}
+
+test "what a trusted file can't have fetched in the free hours is split at the renewal" {
+  var board = trusting("2027-01-31 22:00", end: "2027-03-01 00:00")
+  board.see(21_600_000 + 990, "2027-02-01 08:00")
+  expect board.used == 496  // Two hours and a second, out of four hours and a second.
 }

@@ -116,6 +116,9 @@ fn follow(
       role.makes_way = false
     }
 
+    role.is_saving_data = role.saves_data_after(now)
+      and stands_still(ahead, watches[i], i, did_before: role.is_saving_data)
+
     if role.must_resume or (role.saves_data_after(now) and not is_really_done(ahead, i)) {
       is_over = false
     }
@@ -131,6 +134,15 @@ fn is_really_done(ahead: Outlook, index: Size) -> Bool {
   reading = ahead.readings[index]
   ahead.diagnosis.statuses[index] is :finished
     and not (reading.is_past_size and reading.speed is none)
+}
+
+// It says "paused". On opening it takes a few seconds to say so again, and the board may be closed
+// by then.
+fn stands_still(ahead: Outlook, watch: Watch, index: Size, did_before: Bool) -> Bool {
+  reading = ahead.readings[index]
+  shows_nothing_new = reading.speed is none and watch.meter.latest_growth() is none
+  ahead.diagnosis.statuses[index] is :paused
+    or (did_before and reading.is_paused and reading.belief is not none and shows_nothing_new)
 }
 
 // This goes by its writes, since a speed lingers for as long after just one.

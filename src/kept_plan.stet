@@ -21,6 +21,8 @@ pub data Role {
   saves_data_until: Moment? = none,
   // It hasn't been seen to run since it was last paused, so outside its pauses it's waiting.
   must_resume: Bool = false,
+  // At the last look it said "paused", with a pause that saves data.
+  is_saving_data: Bool = false,
 }
 
 pub data KeptPlan {
@@ -42,6 +44,11 @@ pub fn KeptPlan.holds_back(self, role: Role) -> Bool { role.makes_way and @is_un
 pub fn KeptPlan.is_under_way(self) -> Bool { @aim is some(aim) and aim.done_at is none }
 
 pub fn Role.saves_data_after(self, now: Moment) -> Bool { now < (@saves_data_until else now) }
+
+// Is a download that was last written at `written` taken to have waited for the free hours?
+pub fn Role.is_trusted(self, written: Moment) -> Bool {
+  @is_saving_data and @saves_data_after(written)
+}
 
 // Was it paused to save data at any time between the two?
 pub fn Role.saved_data_between(self, start: Moment, end: Moment, days: Calendar) -> Bool {
@@ -65,6 +72,6 @@ pub fn KeptPlan.leave_out_done(edit self, file: Str) {
 pub fn KeptPlan.end_pauses(edit self) {
   @aim = none
   for _, edit role in @roles {
-    role = Role { source: role.source, must_resume: role.must_resume }
+    role = Role { source: role.source, must_resume: role.must_resume, is_saving_data: false }
   }
 }

@@ -1726,3 +1726,13 @@ test "paused downloads are charged just what the free hours before their last wr
   _ = family.reopen("11 12:00", [0, 0, 0])
   expect family.board().used == (254 + left.sum(arrival => arrival.1)) * gb
 }
+
+test "a glance at the board doesn't lose the trust in a pause, unless it finds the file growing" {
+  var family = at_bedtime([0])
+  _ = family.reopen("09 19:01", [0, 0])
+  speed = each(0, 1)
+  expect row(family.fetch([0, speed], seconds: 1), "Ben").contains("measuring")
+  family.arrive("game.iso", 215, at("2027-01-10 05:59"))
+  _ = family.reopen("10 08:00", [0, 0])
+  expect family.board().used / gb == 254 + speed * 97
+}
