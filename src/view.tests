@@ -1736,3 +1736,25 @@ test "a glance at the board doesn't lose the trust in a pause, unless it finds t
   _ = family.reopen("10 08:00", [0, 0])
   expect family.board().used / gb == 254 + speed * 97
 }
+
+// The board has just been opened on Ann's file, which is listed as 1 GB and holds these MB.
+fn opened_on(megabytes: Int) -> Family {
+  var family = end_of_week([Listing { ..film, expected: 1 * gb }])
+  family.world.sizes["film.mkv"] = megabytes * mb
+  _ = family.reopen("09 17:31", [0])
+  family
+}
+
+test "on opening, a file that's past its size isn't done until it has been measured" {
+  var family = opened_on(2_000)
+  used = family.board().used
+  expect row(family.press("c"), "Ann") == "Ann film.mkv 100% measuring"
+  (speed, status) = each((5, "5 MB/s over size"), (0, "done"))
+  expect row(family.fetch([speed], seconds: 3), "Ann") == "Ann film.mkv 100% {status}"
+  expect family.board().used == used + 3 * speed * mb
+}
+
+test "on opening, a file of just its expected size is done at once" {
+  var family = opened_on(1_000)
+  expect row(family.press(), "Ann") == "Ann film.mkv 100% done"
+}
