@@ -1758,3 +1758,32 @@ test "on opening, a file of just its expected size is done at once" {
   var family = opened_on(1_000)
   expect row(family.press(), "Ann") == "Ann film.mkv 100% done"
 }
+
+type Interruption = reopened | listed_again | slept | lost_sight | stood_still
+type GrowthRate = Int where 1 <= it <= 6
+
+test "whatever interrupts its measuring, a growing file is never done, and all of it is counted" (
+  interruptions: [Interruption; 3],
+  speed: GrowthRate,
+) {
+  var family = opened_on(2_000), used = family.board().used
+  for interruption in interruptions {
+    match interruption {
+      :reopened => family.screen.app =
+        App.new(family.board(), Zone.new_utc(), family.world.now, file => family.world.look(file))
+      :listed_again => _ = family.press("dyaAnn\tfilm.mkv\t1 GB\r")
+      :slept => family.world.now += 1h
+      :lost_sight => if edit family.screen.app is some(state) {
+        state.measure(family.world.now, _ => :unreadable("it's busy"))
+      }
+      :stood_still => _ = family.fetch([0], seconds: 16)
+    }
+
+    for _ in 0..4 {
+      expect not row(family.fetch([speed], seconds: 1), "Ann").ends_with("done")
+      _ = family.press("c")
+      used += speed * mb
+      expect family.files() == ["film.mkv"] and family.board().used == used
+    }
+  }
+}
