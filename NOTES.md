@@ -1,7 +1,7 @@
 # Notes
 
 ## Open questions
-- Should `c` end the kept plan's pauses when it clears the plan's own download, as `d` does? The ticket doesn't say. For now rule 5 wins, since `c` asks no question: the verdict goes with the row, but the `$` pauses stand. For the same reason, `c` leaves that download while it says "done" and a `‖` pause still waits for it, which is for the 3 seconds that it takes to measure a file that's past its size.
+None.
 
 ## Rules that must always hold
 1. The predicted speeds never add up to more than our connection can carry.
@@ -31,7 +31,7 @@
 - If it's there under two of those names, the temporary one counts, unless the other has bytes and was created over 10 seconds after it was last written. An old one that's left behind is found again if the new one is moved away, and counts as a restart.
 - One that's written again without growing shows "can't measure" until a minute passes with no write, or its size changes. That starts at once if it looks complete, or has just been made larger than the line could have made it. Otherwise it starts when the file would be "stopped", so steady bursts are still measured. Meanwhile it has no percentage, speed, finishing time or promise, and other previews name it as left out. Its size is charged once, when it appears.
 - A write is a later date on the file. The board doesn't remember those from before it was closed, so on opening, such a file looks done or stopped unless it has been written since.
-- One that keeps growing past its expected size is "over size", and is left out of the forecast until its size is edited.
+- One that keeps growing past its expected size is "over size", and is left out of the forecast until its size is edited. Until its speed is known, it says "measuring" and is left out too, unless it's known to have lost its temporary ending. If it's the kept plan's download and was done, the verdict stands meanwhile.
 
 **Counting**
 - A file can be listed only once, even under another name. If two names that were listed turn out to be one file, only the first is measured and counted, and the other says so.
@@ -78,7 +78,7 @@
 - A download that finished while the board was closed was done at its file's last write, or on opening if the file's date isn't from that time.
 - An allowance that's used up hasn't lasted, unless it already was when the plan was kept.
 - A newly listed download has no pause. Dropping one, or giving it another file, takes it out of the plan. For the plan's own, that ends the pauses and the verdict.
-- Clearing a download takes it out of the plan too, but ends nobody else's pause or wait. For the plan's own, it ends only the verdict. That one isn't cleared while a `‖` pause still waits for it.
+- Clearing a download takes it out of the plan too, but ends nobody else's pause or wait. For the plan's own, it ends only the verdict, and the `$` pauses stand.
 - The plan ends once its download is done or out of it, no unfinished download has a pause left, and nobody is waiting.
 
 **Clearing**

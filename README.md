@@ -94,7 +94,7 @@ They take what the board believes as given, and it can be wrong:
 - `k` changes nothing unless a plan is on show. `x` changes nothing but the kept plan.
 
 **Clearing**
-- `c` takes off just the downloads that the board has judged to be done and can look at, apart from one that a kept pause still waits for. The others stay in their order, with their measurements and their tried pauses.
+- `c` takes off just the downloads that the board has judged to be done and can look at. A file that's past its size, and isn't known to have lost its temporary ending, is judged so only once it has been measured to stand still. The others stay in their order, with their measurements and their tried pauses.
 - Clearing uses no files, so it can't touch one.
 
 ## What's only tested

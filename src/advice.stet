@@ -24,7 +24,7 @@ table explain(status: Status) -> Str {
   :past_size                    => "It's still growing, so its size needs editing."
   :missing or :waiting_for_file => "Its file isn't there."
   :stopped or :waiting          => "Its file isn't growing."
-  :measuring                    => "Its speed is being measured."
+  :measuring or :maybe_finished => "Its speed is being measured."
   :out_of_data                  => "The allowance is used up."
   :at_limit                     => "It's at its limit, so no pause speeds it up."
   :slow_source                  => "Its source is slow, so no pause speeds it up."

@@ -45,12 +45,9 @@ pub fn App.clear_done(edit self, now: Moment) -> List<Text> uses nothing {
   titles
 }
 
-// A complete file that can't be looked at is finished too, but its row doesn't say "done". One
-// that's past its size says so until it's measured, and meanwhile a kept pause still waits for it.
+// A complete file that can't be looked at is finished too, but its row doesn't say "done".
 fn App.can_clear(self, index: Size) -> Bool {
-  @outlook.diagnosis.statuses[index] is :finished
-    and @watches[index].problem is none
-    and not @outlook.kept_transfers.any(transfer => transfer.waits_for == index)
+  @outlook.diagnosis.statuses[index] is :finished and @watches[index].problem is none
 }
 
 spec fn App.says_done(self, index: Int) -> Bool {
@@ -58,9 +55,7 @@ spec fn App.says_done(self, index: Int) -> Bool {
 }
 
 spec fn App.rows_left_by_clearing(self) -> [Int] {
-  range_list(0, @watches.size).filter(i => {
-    not @says_done(i) or any transfer in @outlook.kept_transfers { transfer.waits_for == i }
-  })
+  range_list(0, @watches.size).filter(i => not @says_done(i))
 }
 
 fn App.rows(self) -> List<Size> {

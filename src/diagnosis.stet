@@ -42,6 +42,8 @@ pub table Status   | label: Str      | is_running: Bool | is_source_bound: Bool 
   finished         | "done"          | false            | false
   being_filled     | "can't measure" | false            | false
   past_size        | "over size"     | false            | false
+  // It's past its size, and it's too soon to tell whether it's still growing.
+  maybe_finished   | "measuring"     | false            | false
   missing          | "no file"       | false            | false
   stopped          | "stopped"       | false            | false
   measuring        | "measuring"     | true             | false
@@ -110,6 +112,7 @@ pub fn diagnose(capacity: Capacity, readings: [Reading], is_cut_off: Bool) -> Di
     (result.statuses[i] is :being_filled) == reading.is_being_filled
       and (if reading.is_missing or reading.remaining == 0 { not result.statuses[i].is_running })
       and (if result.statuses[i] is :finished { reading.remaining == 0 })
+      and (if result.statuses[i] is :finished and reading.is_past_size { reading.speed == 0 })
       and (if not result.statuses[i].is_running and reading.belief is none {
         result.limits[i] == 0
       })
@@ -301,6 +304,7 @@ fn traffic_of(capacity: Capacity, readings: [Reading]) -> Traffic {
 
 fn status_of(reading: Reading, traffic: Traffic, is_cut_off: Bool) -> Status {
   if reading.is_being_filled { return :being_filled }
+  if reading.is_past_size and reading.speed is none { return :maybe_finished }
   if reading.is_past_size and reading.speed is some(1..) { return :past_size }
   if reading.remaining == 0 { return :finished }
   if reading.is_missing { return :missing }

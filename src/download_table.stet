@@ -158,7 +158,9 @@ fn finish(state: App, time: Size?, has_open_pause: Bool) -> (Text, Color) {
 
 table color_of(status: Status) -> Color {
   :finished                            => :green
-  :measuring or :running or :sped_up or :past_size or :being_filled => :usual
+  :measuring or :maybe_finished        => :usual
+  :past_size or :being_filled          => :usual
+  :running or :sped_up                 => :usual
   :at_limit or :slow_source            => :cyan
   :full_line                           => :yellow
   :paused                              => :magenta

@@ -91,10 +91,10 @@ fn follow(
   own = state.aimed_at()
   var kept = copy before
   if own is some(index) and edit kept.aim is some(aim) {
-    if ahead.diagnosis.statuses[index] is not :finished {
-      aim.done_at = none
-    } else if aim.done_at is none and is_really_done(ahead, index) {
-      aim.done_at = watches[index].rewrites.last_write else now
+    aim.done_at = match ahead.diagnosis.statuses[index] {
+      :finished => aim.done_at else watches[index].rewrites.last_write else now
+      :maybe_finished => aim.done_at
+      else => none
     }
   }
 
@@ -102,7 +102,8 @@ fn follow(
   var is_over = not kept.is_under_way()
   for i, download in state.downloads {
     var role = state.role_of(i) else continue
-    if is_really_done(ahead, i) {
+    is_done = ahead.diagnosis.statuses[i] is :finished
+    if is_done {
       role.must_resume = false
     } else if kept.pauses(role, now, ahead.is_free_now) {
       role.must_resume = true
@@ -119,21 +120,12 @@ fn follow(
     role.is_saving_data = role.saves_data_after(now)
       and stands_still(ahead, watches[i], i, did_before: role.is_saving_data)
 
-    if role.must_resume or (role.saves_data_after(now) and not is_really_done(ahead, i)) {
-      is_over = false
-    }
+    if role.must_resume or (role.saves_data_after(now) and not is_done) { is_over = false }
 
     kept.roles[download.listing.file] = role
   }
 
   if is_over { none } else { kept }
-}
-
-// A file that's past its expected size looks done until its speed has been measured.
-fn is_really_done(ahead: Outlook, index: Size) -> Bool {
-  reading = ahead.readings[index]
-  ahead.diagnosis.statuses[index] is :finished
-    and not (reading.is_past_size and reading.speed is none)
 }
 
 // It says "paused". On opening it takes a few seconds to say so again, and the board may be closed

@@ -54,7 +54,7 @@ pub type Outlook {
   claim every i, status in @diagnosis.statuses {
     (if status.is_source_bound { @transfers[i].keeps_speed })
       and (if @transfers[i].keeps_speed { status.is_running })
-      and (if status is :finished { @transfers[i].remaining == 0 })
+      and (if status is :finished | :maybe_finished { @transfers[i].remaining == 0 })
       and (if status.is_running { @transfers[i].remaining > 0 })
   }
 

@@ -40,6 +40,7 @@ pub fn next_step(state: App, index: Size) -> Step? {
 fn can_be_reminded(state: App, index: Size) -> Bool {
   state.watches[index].problem is none
     and state.outlook.diagnosis.statuses[index] is not :finished | :being_filled | :measuring
+      | :maybe_finished
 }
 
 fn pause_end(ahead: Outlook, index: Size) -> Time? {

@@ -65,7 +65,7 @@ pub spec fn bears_out(
   periods = ahead.line.periods
   start + ready <= aim.movie_night.seconds()
     and (if remaining == 0 {
-      ahead.diagnosis.statuses[chosen] is :finished
+      ahead.diagnosis.statuses[chosen] is :finished | :maybe_finished
         and aim.done_at is some(done)
         and done.seconds() == start + ready
     } else {
@@ -81,7 +81,9 @@ pub spec fn bears_out(
 // A file that's over its size or can't be measured may have nothing left to fetch, but isn't ready.
 fn ready_in(played: Forecast, ahead: Outlook, aim: Aim, chosen: Size) -> Int? {
   status = ahead.diagnosis.statuses[chosen]
-  if status is :finished { return ahead.seconds_until(try aim.done_at) }
+
+  // One that was done stays so while it's measured again, as on opening.
+  if status is :finished | :maybe_finished { return ahead.seconds_until(try aim.done_at) }
   if status.is_running { played.finishes[chosen] } else { none }
 }
 

@@ -1538,7 +1538,7 @@ test "c leaves the plan's own download while a pause still waits for it to be re
   var family = keeping()
   _ = family.press("e\t\t{clear}1 MB\r")
   shown = family.reopen("09 17:31", [0, 0])
-  expect row(shown, "Ann").ends_with("done") and not says(shown, "c clear done")
+  expect row(shown, "Ann").ends_with("measuring") and not says(shown, "c clear done")
   expect family.press("c") == shown
 
   is_growing = each(true, false)
@@ -1786,4 +1786,13 @@ test "whatever interrupts its measuring, a growing file is never done, and all o
       expect family.files() == ["film.mkv"] and family.board().used == used
     }
   }
+}
+
+test "a plan's download that was done past its size keeps its time while it's measured again" {
+  var family = anns_is_done()
+  _ = family.press("e\t\t{clear}50 GB\r")
+  done = verdict(family.fetch([0, 0], seconds: 20))
+  expect row(family.reopen("09 20:00", [0, 0]), "Ann").ends_with("measuring")
+  for _ in 0..5 { expect verdict(family.fetch([0, 0], seconds: 1)) == done }
+  expect done == "On track: Ann's film.mkv was done at 19:00."
 }
