@@ -1796,3 +1796,42 @@ test "a plan's download that was done past its size keeps its time while it's me
   for _ in 0..5 { expect verdict(family.fetch([0, 0], seconds: 1)) == done }
   expect done == "On track: Ann's film.mkv was done at 19:00."
 }
+
+// The files grow by these kB in the next second. Returns the screen.
+fn Family.fetch_kilobytes(edit self, speeds: [Int]) -> Text {
+  edit state = @screen.app else panic("the board is set up")
+  @world.now += 1s
+  for i, listing in copy @world.listings {
+    if speeds[i] > 0 { @world.write(listing.file, speeds[i] * 1_000) }
+  }
+
+  state.measure(@world.now, file => @world.look(file))
+  @press()
+}
+
+// The line's gauge, and Ann's and Ben's rows.
+fn line_and_rows(shown: Str) -> List<Text> {
+  ["Line", "Ann", "Ben"].map(start => row(shown, start))
+}
+
+test "clearing or dropping a download that has just finished doesn't make the others slow" {
+  listed = [film, game, Listing { ..songs, expected: 66 * mb }]
+  var world = World.of(at("2027-01-09 17:30"), plain_settings(), listed)
+  screen = Screen.new(Zone.new_utc(), world.open())
+  var family = Family { world, screen, session: ui.Session.new((80, 24)) }
+  for _ in 0..20 { _ = family.fetch_kilobytes([3_300, 3_300, 3_300]) }
+  for _ in 0..2 { _ = family.fetch_kilobytes([4_950, 4_950, 0]) }
+
+  var still_listed = Family {
+    world: family.world,
+    screen: family.screen,
+    session: ui.Session.new((80, 24)),
+  }
+
+  expect row(family.press(each("c", "{down}{down}dy{home}")), "Cat") == ""
+  for _ in 0..20 {
+    shown = family.fetch_kilobytes([4_950, 4_950, 0])
+    expect line_and_rows(shown) == line_and_rows(still_listed.fetch_kilobytes([4_950, 4_950, 0]))
+    expect shown.contains("9.9 MB/s of 10 MB/s") and not shown.contains("slow source")
+  }
+}
