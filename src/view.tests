@@ -1835,3 +1835,33 @@ test "clearing or dropping a download that has just finished doesn't make the ot
     expect shown.contains("9.9 MB/s of 10 MB/s") and not shown.contains("slow source")
   }
 }
+
+type Removal = cleared | dropped | given_another_file
+type Moments = Int where 0 <= it <= 16
+
+test "however soon a done download leaves the list, the line and the others are as if it hadn't" (
+  before: [GrowthRate; 3],
+  after: [Rate; 2],
+  seconds_done: Moments,
+  removal: Removal,
+) {
+  downloads = List.filled_by(3, i => Running { left: [18, 36, 0][i], speed: before[i] })
+  var family = watched_until("17:30", downloads), still_listed = watched_until("17:30", downloads)
+  speeds = [after[0], after[1], 0]
+  for second in 0..=17 {
+    if second == seconds_done {
+      _ = family.press(match removal {
+        :cleared => "c"
+        :dropped => "{down}{down}dy{home}"
+        :given_another_file => "{down}{down}e\t{clear}later.zip\r{home}"
+      })
+    }
+
+    (state, usual) = (family.state().outlook, still_listed.state().outlook)
+    expect state.diagnosis.traffic == usual.diagnosis.traffic
+    expect state.diagnosis.statuses[..2] == usual.diagnosis.statuses[..2]
+    expect state.forecast.finishes[..2] == usual.forecast.finishes[..2]
+    _ = family.fetch(speeds, seconds: 1)
+    _ = still_listed.fetch(speeds, seconds: 1)
+  }
+}
