@@ -1,7 +1,7 @@
 # Notes
 
 ## Open questions
-None.
+- Should `d` on the kept plan's own download still end the `$` pauses once that download is done? Dropping a done download isn't to change the others' statuses and times, but dropping the plan's own is to end all the pauses. For now it ends them, as it always has, and `c` is the way to take the row off and keep them.
 
 ## Rules that must always hold
 1. The predicted speeds never add up to more than our connection can carry.
@@ -84,6 +84,7 @@ None.
 **Clearing**
 - `c` takes every download that says "done" off the list, with no question. A complete one that says "can't look" stays. A cleared file can be listed again, like any other.
 - Every other row stays, in its order, with its measured speed and any pause that's being tried on it. The selection stays on its download, or moves to the next one that's left, or to the last if none follows.
+- A done download that's cleared, dropped or given another file still counts in the line's measured speed, for as long as it would have on the list.
 - Until the next key, the board says "Cleared Cat's songs.zip." for one, or "Cleared 2 downloads." for several.
 - The key help shows "c clear done" only while there's a row to clear. At other times `c` changes nothing.
 

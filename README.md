@@ -98,7 +98,7 @@ They take what the board believes as given, and it can be wrong:
 - Clearing uses no files, so it can't touch one.
 
 ## What's only tested
-- That the rows which `c` clears are those that say "done", where the selection goes, and that the others' kept pauses and waits stand.
+- That the rows which `c` clears are those that say "done", where the selection goes, that the others' kept pauses and waits stand, and that the line's speed and the others' statuses and times don't change when a done download leaves the list.
 - That the saved plan is the one that was on show, and the times at which its download was done, a pause or a wait begins or ends, and the plan is over. So are the reminders, the reasons for "Off track", and that a plan which would work is "On track". A model that goes a second at a time checks the verdict.
 - That a download whose source held it back when the plan was kept keeps its speed just if that was above an even share, and that one with no more than an even share keeps its status. So is that a "running" one gets no more than those beside it. Drawn speeds check those in the forecast, every preview and every tried pause.
 - That Space previews the pauses that were tried, that a paused download stands still, the exact finishing times of downloads that speed up after one another, and the exact second at which the allowance runs out. A model that goes a second at a time checks the last three.

@@ -22,6 +22,9 @@ pub type App {
   pub readonly board: Board,
   // There's one for each download.
   pub readonly watches: List<Watch>,
+  // The meters of done downloads that have left the list. The others' speeds are averages over the
+  // seconds in which these still ran, so the line's speed has to count them for as long.
+  departed: List<Meter> = [],
   pub readonly outlook: Outlook,
   // How the kept plan is going.
   pub readonly verdict: Verdict? = none,
@@ -77,7 +80,7 @@ pub fn App.new(take state: Board, take local: Zone, now: Moment, look: fn(Str) -
 
   watches = List.filled(state.downloads.size, Watch {})
   var app = App {
-    outlook: Outlook.new(state, watches, local, now),
+    outlook: Outlook.new(state, watches, [], local, now),
     zone: local,
     board: state,
     watches,
@@ -94,6 +97,8 @@ pub fn App.measure(edit self, now: Moment, look: fn(Str) -> Finding) {
   findings = files.look_at_all(@board.downloads.size, i => look(@board.downloads[i].listing.file))
   last_look = @board.used_at
   @count(findings, now)
+  for edit gone in @departed { gone.record(now, 0, now) }
+  @departed.retain(gone => gone.final_speed() != 0)
   @predict(last_look, now)
 }
 
@@ -202,6 +207,7 @@ pub fn App.change_selected(edit self, listing: Listing, now: Moment, look: fn(St
 
   if listing.file != @board.downloads[@selected].listing.file {
     @board.downloads[@selected].progress = @first_look(listing.file, now, look)
+    @keep_meter_if_done(@selected)
     @watches[@selected] = Watch {}
     @take_selected_out_of_plan()
   }
@@ -216,10 +222,16 @@ pub fn App.remove_selected(edit self, now: Moment) {
   claim @board.downloads == (old @board.downloads).without(old @selected)
 
   @take_selected_out_of_plan()
+  @keep_meter_if_done(@selected)
   @board.downloads.remove(@selected)
   @watches.remove(@selected)
   if @selected > 0 and @selected == @watches.size { @selected -= 1 }
   @after_edit(now)
+}
+
+// Call this as a download leaves the list.
+fn App.keep_meter_if_done(edit self, index: Size) {
+  if @is_done(index) { @departed.push(@watches[index].meter) }
 }
 
 // A file that was listed twice would be counted twice. It can have a second name through a link, or
@@ -258,7 +270,7 @@ fn App.after_edit(edit self, now: Moment) {
 }
 
 fn App.predict(edit self, last_look: Moment, now: Moment) {
-  @outlook = Outlook.new(@board, @watches, @zone, now)
+  @outlook = Outlook.new(@board, @watches, @departed, @zone, now)
 
   // What the outlook shows of the downloads can move the plan on, which changes the forecast.
   if @board.kept is some(before) {
@@ -266,7 +278,7 @@ fn App.predict(edit self, last_look: Moment, now: Moment) {
     if after != before {
       @board.kept = after
       @edits += 1
-      @outlook = Outlook.new(@board, @watches, @zone, now)
+      @outlook = Outlook.new(@board, @watches, @departed, @zone, now)
     }
   }
 

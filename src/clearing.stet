@@ -1,7 +1,7 @@
 // Taking the finished downloads off the list.
 part of app
 
-pub fn App.has_any_to_clear(self) -> Bool { @rows().any(i => @can_clear(i)) }
+pub fn App.has_any_to_clear(self) -> Bool { @rows().any(i => @is_done(i)) }
 
 // Returns the titles of the downloads that went. What they fetched still counts against the
 // allowance.
@@ -23,14 +23,15 @@ pub fn App.clear_done(edit self, now: Moment) -> List<Text> uses nothing {
       and @watches[at].is_tried_paused == (old @watches)[i].is_tried_paused
   }
 
-  cleared = @rows().filter(i => @can_clear(i))
-  staying = @rows().filter(i => not @can_clear(i))
+  cleared = @rows().filter(i => @is_done(i))
+  staying = @rows().filter(i => not @is_done(i))
   prove staying == left
   titles = cleared.map(i => @title(i))
   if edit @board.kept is some(kept) {
     for i in cleared { kept.leave_out_done(@board.downloads[i].listing.file) }
   }
 
+  for i in cleared { @keep_meter_if_done(i) }
   @board.downloads = staying.map(i => @board.downloads[i])
   @watches = staying.map(i => @watches[i])
   @selected = min(staying.count(i => i < @selected), max(staying.size - 1, 0))
@@ -46,7 +47,7 @@ pub fn App.clear_done(edit self, now: Moment) -> List<Text> uses nothing {
 }
 
 // A complete file that can't be looked at is finished too, but its row doesn't say "done".
-fn App.can_clear(self, index: Size) -> Bool {
+fn App.is_done(self, index: Size) -> Bool {
   @outlook.diagnosis.statuses[index] is :finished and @watches[index].problem is none
 }
 

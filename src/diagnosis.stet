@@ -102,8 +102,14 @@ pub spec fn Diagnosis.resumed_demand(self, readings: [Reading], speed: Int) -> I
     .sum(i => min(readings[i].limit_by(readings[i].resumes_with) else @limits[i], speed))
 }
 
-// `is_cut_off` means that the allowance is used up and these aren't free hours.
-pub fn diagnose(capacity: Capacity, readings: [Reading], is_cut_off: Bool) -> Diagnosis {
+// `is_cut_off` means that the allowance is used up and these aren't free hours. `rowless` has the
+// speeds that were measured on the line, but belong to no reading.
+pub fn diagnose(
+  capacity: Capacity,
+  readings: [Reading],
+  is_cut_off: Bool,
+  rowless: [Size] = [],
+) -> Diagnosis {
   claim result.capacity <= capacity
   claim result.covers(readings.size)
   claim every i, status in result.statuses { result.keeps_speed[i] == status.is_source_bound }
@@ -158,7 +164,7 @@ pub fn diagnose(capacity: Capacity, readings: [Reading], is_cut_off: Bool) -> Di
     }
   }
 
-  traffic = traffic_of(capacity, readings)
+  traffic = traffic_of(capacity, readings, rowless)
   measured = readings.map(reading => status_of(reading, traffic, is_cut_off))
   is_line_measured = traffic.is_full and shows_the_line(readings, measured)
   usable: Speed = if is_line_measured { min(traffic.total, capacity) } else { capacity }
@@ -290,14 +296,14 @@ pub fn belief_in(reading: Reading, status: Status, capacity: Capacity) -> Belief
   Belief { limit: supply_of(reading, status, capacity), keeps_speed: status.is_source_bound }
 }
 
-fn traffic_of(capacity: Capacity, readings: [Reading]) -> Traffic {
-  claim result.total == readings.sum(reading => reading.speed else 0)
+fn traffic_of(capacity: Capacity, readings: [Reading], rowless: [Size]) -> Traffic {
+  claim result.total == readings.sum(reading => reading.speed else 0) + rowless.sum()
 
   speeds: List<Size> = readings.map(reading => reading.speed else 0)
-  total = speeds.sum()
+  total = speeds.sum() + rowless.sum()
   Traffic {
     total,
-    fastest: speeds.max() else 0,
+    fastest: max(speeds.max() else 0, rowless.max() else 0),
     is_full: reaches(total, reached_percent, capacity),
   }
 }

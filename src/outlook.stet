@@ -184,8 +184,14 @@ spec fn still_to_fetch(download: Download) -> Int {
   }
 }
 
-// There's a Watch for each download.
-pub fn Outlook.new(state: Board, watches: [Watch], local: Zone, now: Moment) -> Outlook {
+// There's a Watch for each download. `departed` has the meters of files that no row shows any more.
+pub fn Outlook.new(
+  state: Board,
+  watches: [Watch],
+  departed: [Meter],
+  local: Zone,
+  now: Moment,
+) -> Outlook {
   require watches.size == state.downloads.size
 
   claim result.line.capacity <= state.settings.capacity
@@ -241,7 +247,8 @@ pub fn Outlook.new(state: Board, watches: [Watch], local: Zone, now: Moment) -> 
   is_used_up = state.allowance_left() == 0 and not is_free_now
   is_beyond_allowance = is_used_up and has_metered_growth(readings, watches, days)
   is_cut_off = is_used_up and not is_beyond_allowance
-  as_measured = diagnosis.diagnose(state.settings.capacity, readings, is_cut_off)
+  rowless = departed.filter_map(gone => gone.final_speed())
+  as_measured = diagnosis.diagnose(state.settings.capacity, readings, is_cut_off, rowless)
   found = as_measured.with_beliefs(readings)
   prove every speed: Speed {
     sharing.demand(found.limits, speed) <= as_measured.resumed_demand(readings, speed)
