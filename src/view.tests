@@ -1865,3 +1865,15 @@ test "however soon a done download leaves the list, the line and the others are 
     _ = still_listed.fetch(speeds, seconds: 1)
   }
 }
+
+test "on a line that runs right at its speed, a download at its limit keeps its time" {
+  line = Settings { ..slower_line(), movie_night: MovieNight { at: clock(19, 37) } }
+  var family = watched_until("17:30", above_an_even_share, line, used: 100 * gb)
+  _ = family.press("k")
+  bens = each(4_000, 4_300)
+  for second in 0..40 {
+    shown = family.fetch_kilobytes([5_000, bens + if second % 4 < 2 { 50 } else { -50 }])
+    expect verdict(shown) == "On track: Ann's film.mkv is ready by 19:30."
+    expect family.state().outlook.forecast.stretches.all(each => each.speeds.sum() <= 9 * mb)
+  }
+}
