@@ -64,3 +64,26 @@ test "with no allowance left, standing still isn't the source's fault" {
   found = diagnose(100, [moving(0, 20), moving(0)], true)
   expect found.statuses == [:out_of_data, :out_of_data] and found.limits == [20, 100]
 }
+
+type Percent = Int where 1 <= it <= 70
+
+test "up to 5% above the line's speed, held-back downloads keep their speeds if there's room" (
+  drawn: [(Percent, Bool); 2],
+  last: Bool,
+) {
+  first = drawn.map(((speed, is_limited)) => moving(speed, if is_limited { speed } else { none }))
+  for total in 95..=110 {
+    rest = total - drawn.sum(((speed, _)) => speed)
+    if rest < 1 { continue }
+    readings = first[..] + [moving(rest, if last { rest } else { none })]
+    found = on_line(readings)
+    held_back = [0, 1, 2].filter(i => found.statuses[i].is_source_bound)
+    wanted = held_back.map(i => readings[i].speed else 0)
+    expect held_back.sum(i => found.limits[i]) <= 100
+    if total <= 105 and wanted.sum() <= 100 {
+      for at, i in held_back { expect found.limits[i] == wanted[at] }
+    } else {
+      expect found.limits == found.even_limits
+    }
+  }
+}
