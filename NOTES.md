@@ -24,7 +24,7 @@
 - Gaps are steady if the longer is less than twice the shorter. The board looks once a second, and growth at up to three looks in a row is one write, so writes that are under 2 seconds apart may not be told apart.
 - The line is full from 90% of its speed, and the forecast then shares out what it's measured to carry.
 - A download is at its limit from 90% of the listed one. It has a slow source if the line isn't full, or if it gets under three quarters of the fastest download's speed. A slow source that happens to match an even share can't be seen, so list its limit.
-- Such a download keeps its measured speed, up to its listed limit, whenever it runs. But while any download is being measured or previewed as starting, or the line is measured above its listed speed, it gets no more than an even share with nothing paused.
+- Such a download keeps its measured speed, up to its listed limit, whenever it runs. But while any download is being measured or previewed as starting, or the line is measured over 5% above its listed speed, or has no room for all such downloads, it gets no more than an even share with nothing paused.
 - Unless the kept plan has it paused or waiting, a download that's stopped or has no file gets no finishing time and takes none of the line. Selecting it previews starting it now. A preview names each unfinished download that it leaves out.
 - One that says "can't look" gets the reason, and no promise or preview time.
 - A file is also found under its name with .part, .crdownload or .partial added. It's done when it loses that ending or reaches its expected size, and stays done if it's moved away.

@@ -57,7 +57,7 @@ The proofs are about the board's count and its forecast for the year ahead. They
 They take what the board believes as given, and it can be wrong:
 - **What's left to fetch** is the expected size less the file's size. So a file that's made full size at the start looks done or nearly done while it isn't being written. One that has reached its expected size says "done" once it stands still, even if it's only paused.
 - **The line** carries its listed speed, or what it's measured to carry when it's full. It's proved only that the forecast never assumes more than the listed speed.
-- **A download that's "at its limit" or has a "slow source"** keeps its measured speed, up to its listed limit. That's proved unless a download is being measured or has yet to start, or the line is measured above its listed speed. It then gets no more than an even share, which is only tested.
+- **A download that's "at its limit" or has a "slow source"** keeps its measured speed, up to its listed limit. That's proved unless a download is being measured or has yet to start, or the line is measured over 5% above its listed speed, or has no room for all such downloads. It then gets no more than an even share, which is only tested.
 - **One that says "stopped", "no file", "over size" or "can't measure"** fetches nothing.
 - **One that says "no allowance"** will run as fast as the line and its listed limit allow, even if it was slow or stopped before.
 - **One that a kept plan has paused or waiting** has the source that it had when the plan was kept. That overrides what's measured, and the even share above.

@@ -5,6 +5,9 @@ import ./units { Amount, Capacity, Speed }
 // A line or a listed limit counts as reached from here, since some of it goes on overhead.
 const reached_percent = 90
 
+// A line that runs right at its listed speed is measured at up to this much of it.
+const wander_percent = 105
+
 // Downloads that only the line holds back get about the same speed. So on a full line, one that
 // gets less than this much of the fastest one's is held back by its source.
 const even_share_percent = 75
@@ -102,6 +105,12 @@ pub spec fn Diagnosis.resumed_demand(self, readings: [Reading], speed: Int) -> I
     .sum(i => min(readings[i].limit_by(readings[i].resumes_with) else @limits[i], speed))
 }
 
+// Its measured speed, up to its listed limit.
+spec fn Reading.held_back_speed(self) -> Int {
+  speed = @speed else 0
+  min(speed, @listed_limit else speed)
+}
+
 // `is_cut_off` means that the allowance is used up and these aren't free hours. `rowless` has the
 // speeds that were measured on the line, but belong to no reading.
 pub fn diagnose(
@@ -131,9 +140,14 @@ pub fn diagnose(
     <= result.capacity
 
   // That limit is its measured speed, up to the listed one, unless the measurements are in doubt.
+  spec is_about_full = result.traffic.total * 100 <= capacity * 105
+    and range_list(0, readings.size).sum(i => {
+      if result.statuses[i].is_source_bound { readings[i].held_back_speed() } else { 0 }
+    }) <= capacity
+
   claim if not result.statuses.has(:measuring)
       and not readings.any(is_starting)
-      and result.traffic.total <= capacity {
+      and (result.traffic.total <= capacity or is_about_full) {
     every i, reading in readings {
       if result.statuses[i].is_source_bound {
         reading.speed is some(speed)
@@ -183,12 +197,17 @@ pub fn diagnose(
     if statuses[i].is_source_bound { min(supplied[i], share) } else { supplied[i] }
   })
 
+  reserved = List
+    .filled_by(readings.size, i => if statuses[i].is_source_bound { supplied[i] } else { 0 })
+    .sum()
+  prove reserved <= readings.sum(reading => reading.speed else 0)
+
   // A download that's being measured or has yet to start may slow the others, and speeds that add
   // up to more than the line can't all be kept.
-  is_in_doubt = statuses.has(:measuring) or readings.any(is_starting) or traffic.total > capacity
-  prove range_list(0, readings.size)
-      .sum(i => if statuses[i].is_source_bound { supplied[i] } else { 0 })
-    <= readings.sum(reading => reading.speed else 0)
+  is_in_doubt = statuses.has(:measuring)
+    or readings.any(is_starting)
+    or i128(traffic.total) * 100 > i128(capacity) * wander_percent
+    or reserved > usable
   limits = if is_in_doubt { even_limits } else { supplied }
   keeps_speed = statuses.map(status => status.is_source_bound)
   found = Diagnosis { traffic, capacity: usable, statuses, limits, even_limits, keeps_speed }

@@ -31,8 +31,8 @@ test "a download that's at its limit keeps more than an even share" {
   expect found.statuses == [:at_limit, :full_line] and found.limits == [55, 100]
 }
 
-test "shares are even while a download is being measured, or the line is above its speed" {
-  expect on_line([moving(55, 55), moving(46)]).limits == [50, 100]
+test "shares are even while a download is being measured, or the line is well above its speed" {
+  expect on_line([moving(55, 55), moving(51)]).limits == [50, 100]
   expect on_line([moving(55, 55), moving(45), Reading { ..moving(0), speed: none }]).limits
     == [33, 100, 100]
 }
