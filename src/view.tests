@@ -1877,3 +1877,40 @@ test "on a line that runs right at its speed, a download at its limit keeps its 
     expect family.state().outlook.forecast.stretches.all(each => each.speeds.sum() <= 9 * mb)
   }
 }
+
+fn sunday_night() -> Settings {
+  Settings { ..with_free_hours(), movie_night: MovieNight { weekday: 7, at: clock(19, 30) } }
+}
+
+test "a plan that starts a download beside a slow source is on track for the time it promised" {
+  downloads = [Running { left: 100, speed: 0 }, Running { left: 200, speed: 8 }]
+  var family = watched_until("17:30", downloads, sunday_night())
+  shown = family.press("s\t\t295 GB\re\t{clear}new/film.mkv\r")
+  expect row(shown, "Ann").contains("no file") and row(shown, "Ben").contains("slow source")
+  expect panel(shown).contains("Ready by Sun 05:34, within the allowance")
+
+  promise = "On track: Ann's film.mkv is ready by Sun 05:34"
+  expect verdict(family.press("k")) == "{promise}, if Ben pauses now."
+  for _ in 0..20 {
+    expect verdict(family.fetch([0, 0], seconds: 1)).starts_with(promise)
+  }
+
+  _ = family.reopen("09 17:40", [0, 0])
+  for _ in 0..5 {
+    expect verdict(family.fetch([0, 0], seconds: 1)) == "{promise}."
+  }
+}
+
+test "a plan that pauses all that fills the line still counts on what the line was seen to carry" {
+  var family = watched_until("17:30", [Running { left: 180, speed: 9 }], sunday_night(), 200 * gb)
+  expect panel(family.press()).contains("Ready by Sun 05:34")
+  expect verdict(family.press("k")).starts_with("On track: Ann's film.mkv is ready by Sun 05:34")
+  expect verdict(family.fetch([0], seconds: 20)).ends_with("ready by Sun 05:34.")
+}
+
+test "a plan with no second to spare is on track, though k comes after the look that made it" {
+  var family = watched_until("18:00", [Running { left: 54, speed: 10 }])
+  expect panel(family.press()).contains("Ready by 19:30")
+  family.world.now += 1s
+  expect verdict(family.press("k")) == "On track: Ann's film.mkv is ready by 19:30."
+}
