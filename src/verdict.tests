@@ -147,7 +147,54 @@ test "a plan that has just been kept is on track, with the times of its preview"
   :planned(played, _) = copy state.preview else return
   state.keep_plan(world.now)
   expect state.verdict is some(:on_track(_))
+  expect state.outlook.forecast == played
+}
 
-  // The others can be slower while a download has yet to start.
-  if speeds[chosen] > 0 { expect state.outlook.forecast == played }
+type Stint = Int where 1 <= it <= 17
+type Slack = Int where -2 <= it <= 3
+
+// The downloads run at these speeds for some seconds, and then the plan for one of them is kept.
+data Round { speeds: [Rate; 3], seconds: Stint, chosen: Child, is_reopened: Bool }
+
+test "whatever was measured or kept before, keeping a plan changes nothing that it promised" (
+  drawn: [(Hundreds, Bool); 3],
+  rounds: [Round; 3],
+  slack: Slack,
+  left: Hundreds,
+  is_tonight: Bool,
+) {
+  // The first speeds fill a little more or less than the line, and are any listed limits.
+  first = rounds[0].speeds
+  listings = List.filled_by(3, i => Listing {
+    ..household.listings()[i],
+    expected: drawn[i].0 * 4_000 * mb,
+    limit: if drawn[i].1 and first[i] > 0 { some(first[i] * mb) } else { none },
+  })
+
+  line = Settings {
+    ..household.settings(),
+    capacity: max(first.sum(), 2) * mb + slack * 400_000,
+    movie_night: MovieNight { weekday: if is_tonight { 6 } else { 7 }, at: clock(19, 30) },
+  }
+
+  var world = World.of(at("2027-01-09 17:00"), line, listings)
+  var state = world.open(used: (300 - left * 10) * 1_000 * mb)
+  for round in rounds {
+    if round.is_reopened {
+      state = App.new(state.board, Zone.new_utc(), world.now, file => world.look(file))
+    }
+
+    world.fetch(edit state, round.speeds.map(speed => speed), round.seconds)
+    for chosen in 0..3 {
+      var trial = copy state
+      trial.select(chosen)
+      :planned(played, _) = copy trial.preview else continue
+      trial.keep_plan(world.now)
+      expect trial.verdict == some(:on_track(played.finishes[chosen] else panic("it's promised")))
+      expect trial.outlook.is_beyond_allowance or trial.outlook.forecast == played
+    }
+
+    state.select(round.chosen)
+    state.keep_plan(world.now)
+  }
 }
