@@ -16,6 +16,7 @@
 10. `c` never takes a download off the list unless it says "done".
 11. Clearing never changes the month's usage, or touches a file.
 12. No more is taken to have arrived in the free hours, on trust in a `$` pause, than the line could carry in them.
+13. A plan that has just been kept is "On track", for the time that it promised.
 
 ## Other rules that a user would notice
 **Measuring**
@@ -24,7 +25,7 @@
 - Gaps are steady if the longer is less than twice the shorter. The board looks once a second, and growth at up to three looks in a row is one write, so writes that are under 2 seconds apart may not be told apart.
 - The line is full from 90% of its speed, and the forecast then shares out what it's measured to carry.
 - A download is at its limit from 90% of the listed one. It has a slow source if the line isn't full, or if it gets under three quarters of the fastest download's speed. A slow source that happens to match an even share can't be seen, so list its limit.
-- Such a download keeps its measured speed, up to its listed limit, whenever it runs. But while any download is being measured or previewed as starting, or the line is measured over 5% above its listed speed, or has no room for all such downloads, it gets no more than an even share with nothing paused.
+- Such a download keeps its measured speed, up to its listed limit, whenever it runs. But while any download is being measured, or the line is measured over 5% above its listed speed, or has no room for all such downloads, it gets no more than an even share with nothing paused. While a download is previewed as starting, it gets no more than an even share among those that are running, and shares the line evenly with the new one.
 - Unless the kept plan has it paused or waiting, a download that's stopped or has no file gets no finishing time and takes none of the line. Selecting it previews starting it now. A preview names each unfinished download that it leaves out.
 - One that says "can't look" gets the reason, and no promise or preview time.
 - A file is also found under its name with .part, .crdownload or .partial added. It's done when it loses that ending or reaches its expected size, and stays done if it's moved away.
@@ -65,13 +66,14 @@
 - If the plan's download turns out not to be done after all, the `‖` pauses are back for those who are still waiting.
 - When a pause ends, also at the start of the free hours, while the board is closed or because another plan is kept, its download is waiting to resume. So is the plan's own, once it's stopped or has no file. The wait lasts until it's done, or the board has seen it write over 15 seconds without being "stopped".
 - Finishes, the chart, the panel's speeds and "runs out" follow the plan. In them a download stands still during its pause, even if it's growing, and one that's waiting resumes at once. Previews start afresh, and count both as running.
-- Through its pause and its wait, a source is believed to supply what it did when the plan was kept, up to its listed limit. A new plan takes that belief over. One that says "can't look", "can't measure" or "over size" is still left out.
+- Through its pause and its wait, a source is believed to supply what it did when the plan was kept, up to its listed limit and to what the plan's preview allowed it. A new plan takes that belief over. One that says "can't look", "can't measure" or "over size" is still left out.
 - Meanwhile it shows "paused" if it isn't growing during its pause, and "running" where its measured speed would say that its source holds it back and the belief doesn't.
 - While the plan has a download paused or waiting, another that would say "at its limit" or "slow source" says "running" if its speed, up to its listed limit, is above an even share with nothing paused. That speed is then the most that it's predicted to get, and it shares the line evenly with whoever runs beside it. A plan may ask for pauses so that it keeps that speed, and believes no more of its source.
 - The exception is one that said "at its limit" or "slow source" when the plan was kept, at a speed that's above that share too. One that's paused or waiting when a new plan is kept goes by what it said for the earlier one. A plan that an earlier version saved knows this only of its own download and those that it paused.
 - That even share counts each paused or waiting download at what its source is believed to supply, even while it's left out. What a slower source can't use of its share goes to the others.
 - The other downloads that are measured to be held back by their sources keep their speed first, so a preview never asks for a pause to give one more of the line. Those that are only believed to be keep theirs if the line has room for them all, and otherwise share the rest.
-- While a source is believed, a full line's measured speed counts only if the line holds back a download that's judged by its own measurements. A download that wasn't running when its plan was kept counts as "previewed as starting" through its pause and its wait.
+- While a source is believed, a full line's measured speed counts only if the line holds back a download that's judged by its own measurements. Otherwise the line carries what the plan's preview took it to, or more if more is measured. That figure is dropped if it's under 90% of the listed speed, as when a faster one is typed.
+- A download that wasn't running when its plan was kept counts as "previewed as starting" through its pause and its wait. Meanwhile another that's above an even share says "running", whatever it said when the plan was kept.
 - The reminders are "Pause … now" while a download grows during its pause, and "Resume … now" while it's waiting and isn't growing. With none due, the next step is shown, if there is one. A download that says "measuring", "can't look" or "can't measure" is in none of them.
 - The plan is "On track" if its download is ready by the plan's movie night, or was done by then, and the allowance lasts until the first renewal after that night. "Off track" gives each reason. Both name the downloads that are left out.
 - Until the plan's download is done, "On track" says that it depends on any reminder that's due. After that, a reminder to resume is no condition, and one to pause is a condition on the allowance alone, if there is one.

@@ -43,7 +43,7 @@ While a plan is kept, Finishes, the chart and "runs out" follow it, and its paus
     On track: Ann's film.mkv is ready by 18:41, if Ben pauses now.
     The times follow the kept plan, for movie night at 19:30.
 
-The board can't know how the line will be shared once the paused downloads resume. So while the plan has one paused or waiting, another that would be "at its limit" or a "slow source" at more than an even share says "running". That speed is the most that it's predicted to get, and beside the others it gets an even share. If it already said so above an even share when the plan was kept, it keeps its status and whatever speed is measured. This is one rule, and it can be wrong either way: a download may hold on to more than an even share and be early, or lose a speed that it's taken to keep and be late. The times are put right once the others have resumed and it has been measured beside them.
+The board can't know how the line will be shared once the paused downloads resume. So while the plan has one paused or waiting, another that would be "at its limit" or a "slow source" at more than an even share says "running". That speed is the most that it's predicted to get, and beside the others it gets an even share. If it already said so above an even share when the plan was kept, it keeps its status and whatever speed is measured, except while the plan has a download that has yet to start. This is one rule, and it can be wrong either way: a download may hold on to more than an even share and be early, or lose a speed that it's taken to keep and be late. The times are put right once the others have resumed and it has been measured beside them.
 
 The board sees only the listed files' sizes and dates. Streaming looks like a slow source and isn't counted, so correct the usage from your provider's meter now and then. A large restart that's fetched under another name and moved into place counts only beyond its old size.
 
@@ -60,7 +60,7 @@ They take what the board believes as given, and it can be wrong:
 - **A download that's "at its limit" or has a "slow source"** keeps its measured speed, up to its listed limit. That's proved unless a download is being measured or has yet to start, or the line is measured over 5% above its listed speed, or has no room for all such downloads. It then gets no more than an even share, which is only tested.
 - **One that says "stopped", "no file", "over size" or "can't measure"** fetches nothing.
 - **One that says "no allowance"** will run as fast as the line and its listed limit allow, even if it was slow or stopped before.
-- **One that a kept plan has paused or waiting** has the source that it had when the plan was kept. That overrides what's measured, and the even share above.
+- **One that a kept plan has paused or waiting** has the source that it had in the plan's preview. That overrides what's measured, and the even share above.
 
 **Speeds and times**
 - At no moment do the speeds in the forecast, or in any preview, add up to more than the line's capacity.
@@ -87,9 +87,8 @@ They take what the board believes as given, and it can be wrong:
 
 **A kept plan**
 - After every key and every look, "On track" has a forecast behind it, from the current sizes and usage, with the plan's pauses and the resuming after them. Its speeds bring the whole download by the plan's movie night, unless that was done by then, and don't use the allowance up before the first renewal after that night. A download that says "over size" or "can't measure" doesn't count as done.
-- It isn't proved that a plan is "On track" when it has just been kept, and one that starts a download may not be.
 - The forecast has just the pauses that are left in the kept plan.
-- A download that's paused or waiting stays in the forecast, with its saved source up to its listed limit, as long as it has bytes left to fetch and the board can look at it and measure it. But it gets nothing while it's paused for one that has no finishing time.
+- A download that's paused or waiting stays in the forecast, with the speed that the plan saved for it up to its listed limit, as long as it has bytes left to fetch and the board can look at it and measure it. But it gets nothing while it's paused for one that has no finishing time.
 - While the plan has a download paused or waiting, no download is served ahead of the others, or shown as "at its limit" or "slow source", with a predicted speed above an even share with nothing paused. The exception is one that the saved plan has down as held back by its source. One that says "running" because it's above that share is never predicted to beat its measured speed or its listed limit.
 - `k` changes nothing unless a plan is on show. `x` changes nothing but the kept plan.
 
@@ -99,6 +98,7 @@ They take what the board believes as given, and it can be wrong:
 
 ## What's only tested
 - That the rows which `c` clears are those that say "done", where the selection goes, that the others' kept pauses and waits stand, and that the line's speed and the others' statuses and times don't change when a done download leaves the list.
+- That a plan which has just been kept is "On track", with the very forecast that its preview had. Drawn speeds, limits and earlier plans check it.
 - That the saved plan is the one that was on show, and the times at which its download was done, a pause or a wait begins or ends, and the plan is over. So are the reminders, the reasons for "Off track", and that a plan which would work is "On track". A model that goes a second at a time checks the verdict.
 - That a download whose source held it back when the plan was kept keeps its speed just if that was above an even share, and that one with no more than an even share keeps its status. So is that a "running" one gets no more than those beside it. Drawn speeds check those in the forecast, every preview and every tried pause.
 - That Space previews the pauses that were tried, that a paused download stands still, the exact finishing times of downloads that speed up after one another, and the exact second at which the allowance runs out. A model that goes a second at a time checks the last three.

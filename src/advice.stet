@@ -30,6 +30,7 @@ table explain(status: Status) -> Str {
   :slow_source                  => "Its source is slow, so no pause speeds it up."
   :full_line                    => "It's held back by the full line."
   :sped_up                      => "With nothing paused, it may not keep this speed."
+  :crowded                      => "It may not keep this speed beside one that has yet to start."
   :paused                       => "It's paused for the kept plan."
   :running                      => "Its source is believed to be as fast as when the plan was kept."
 }

@@ -12,7 +12,9 @@ import ./plan { Pause }
 import ./preview { Preview }
 import ./progress { Progress }
 import ./rewrites { Rewrites }
+import ./sharing { Source }
 import ./time_text
+import ./units { Speed }
 import ./verdict { Verdict }
 
 part charges, clearing, keeping
@@ -286,13 +288,17 @@ fn App.predict(edit self, last_look: Moment, now: Moment) {
   @update_preview()
 }
 
+fn App.speed_if_started(self) -> Speed {
+  @board.downloads[@selected].listing.limit else @board.settings.capacity
+}
+
 fn App.update_preview(edit self) {
   @preview = if @is_trying_pauses() {
     preview.with_paused(@outlook, @watches.map(watch => watch.is_tried_paused))
-  } else if @board.downloads.get(@selected) is some(chosen)
+  } else if @selected < @watches.size
       and @watches[@selected].problem is none
       and @outlook.diagnosis.statuses[@selected] is not :being_filled {
-    preview.for_movie_night(@outlook, @selected, chosen.listing.limit else @board.settings.capacity)
+    preview.for_movie_night(@outlook, @selected, @speed_if_started())
   } else {
     :nothing
   }

@@ -56,6 +56,8 @@ pub table Status   | label: Str      | is_running: Bool | is_source_bound: Bool 
   full_line        | "full line"     | true             | false
   // It has all that its source supplies, but perhaps only because the kept plan has others paused.
   sped_up          | "running"       | true             | false
+  // It has all that its source supplies, but more than an even share beside one that's to start.
+  crowded          | "running"       | true             | false
   // These are for a download whose source is believed, and not measured.
   paused           | "paused"        | true             | false
   waiting          | "stopped"       | true             | false
@@ -112,12 +114,14 @@ spec fn Reading.held_back_speed(self) -> Int {
 }
 
 // `is_cut_off` means that the allowance is used up and these aren't free hours. `rowless` has the
-// speeds that were measured on the line, but belong to no reading.
+// speeds that were measured on the line, but belong to no reading. `line_when_kept` is what the
+// kept plan took the line to carry, if that was less than its listed speed.
 pub fn diagnose(
   capacity: Capacity,
   readings: [Reading],
   is_cut_off: Bool,
   rowless: [Size] = [],
+  line_when_kept: Speed? = none,
 ) -> Diagnosis {
   claim result.capacity <= capacity
   claim result.covers(readings.size)
@@ -180,8 +184,7 @@ pub fn diagnose(
 
   traffic = traffic_of(capacity, readings, rowless)
   measured = readings.map(reading => status_of(reading, traffic, is_cut_off))
-  is_line_measured = traffic.is_full and shows_the_line(readings, measured)
-  usable: Speed = if is_line_measured { min(traffic.total, capacity) } else { capacity }
+  usable = usable_of(capacity, traffic, readings, measured, line_when_kept)
   supplied = List.filled_by(readings.size, i => supply_of(readings[i], measured[i], capacity))
   resumed_share = share_once_resumed(usable, readings, supplied)
   statuses: List<Status> = List.filled_by(readings.size, i => {
@@ -218,6 +221,29 @@ pub fn diagnose(
   found
 }
 
+// Returns what the line is taken to carry.
+fn usable_of(
+  capacity: Capacity,
+  traffic: Traffic,
+  readings: [Reading],
+  measured: [Status],
+  line_when_kept: Speed?,
+) -> Speed {
+  claim min(traffic.total, capacity) <= result <= capacity
+
+  if shows_the_line(readings, measured) {
+    return if traffic.is_full { min(traffic.total, capacity) } else { capacity }
+  }
+
+  // A speed that wouldn't fill the line was measured before a faster one was listed.
+  seen = line_when_kept else return capacity
+  if reaches(seen, reached_percent, capacity) {
+    min(max(seen, traffic.total), capacity)
+  } else {
+    capacity
+  }
+}
+
 // Returns an even share with nothing paused, or none if the kept plan has nobody paused or waiting.
 fn share_once_resumed(capacity: Speed, readings: [Reading], supplied: [Speed]) -> Speed? {
   if readings.all(reading => reading.resumes_with is none) { return none }
@@ -244,16 +270,28 @@ pub fn Diagnosis.with_beliefs(self, readings: [Reading]) -> Diagnosis {
 
   claim every i, reading in readings {
     match reading.belief {
-      none => result.statuses[i] == @statuses[i]
-        and result.limits[i] == @limits[i]
-        and result.keeps_speed[i] == @keeps_speed[i]
+      none => result.limits[i] == @limits[i]
+        and result.keeps_speed[i] == result.statuses[i].is_source_bound
+        and (result.statuses[i] == @statuses[i]
+          or (result.statuses[i] is :crowded and @keeps_speed[i] and readings.any(is_starting)))
       some(belief) => result.limits[i] == min(belief.limit, reading.listed_limit else belief.limit)
         and (belief.keeps_speed or not result.keeps_speed[i])
     }
   }
 
   limits = List.filled_by(readings.size, i => believed_limit(readings[i]) else @limits[i])
-  wanted = List.filled_by(readings.size, i => readings[i].belief?.keeps_speed else @keeps_speed[i])
+
+  // The preview of starting a download shares the line evenly, and so its kept plan has to.
+  most_kept: Speed? = if readings.any(is_starting) {
+    sharing.fair_share(@capacity, limits)
+  } else {
+    none
+  }
+
+  wanted = List.filled_by(readings.size, i => {
+    (readings[i].belief?.keeps_speed else @keeps_speed[i])
+      and limits[i] <= (most_kept else limits[i])
+  })
 
   // The others may have sped up since the plan was kept, and what's measured comes first.
   asked = List.filled_by(readings.size, i => if wanted[i] { limits[i] } else { 0 })
@@ -283,7 +321,10 @@ fn Reading.limit_by(self, belief: Belief?) -> Speed? {
 }
 
 fn believed_status(reading: Reading, measured: Status, keeps_speed: Bool) -> Status {
-  if reading.belief is none { return measured }
+  if reading.belief is none {
+    return if measured.is_source_bound and not keeps_speed { :crowded } else { measured }
+  }
+
   if reading.is_paused and (reading.is_missing or reading.speed == 0) { return :paused }
   match measured {
     :stopped => :waiting
@@ -312,7 +353,8 @@ pub fn belief_in(reading: Reading, status: Status, capacity: Capacity) -> Belief
     return Belief { limit: reading.listed_limit else capacity, is_guess: true }
   }
 
-  Belief { limit: supply_of(reading, status, capacity), keeps_speed: status.is_source_bound }
+  keeps_speed = status.is_source_bound or status is :crowded
+  Belief { limit: supply_of(reading, status, capacity), keeps_speed }
 }
 
 fn traffic_of(capacity: Capacity, readings: [Reading], rowless: [Size]) -> Traffic {
@@ -347,8 +389,8 @@ fn status_of(reading: Reading, traffic: Traffic, is_cut_off: Bool) -> Status {
 
 fn supply_of(reading: Reading, status: Status, capacity: Capacity) -> Speed {
   most = reading.listed_limit else capacity
-  if not status.is_running and not is_starting(reading) { return 0 }
-  shows_its_source = status.is_source_bound or status is :sped_up
+  if not status.is_running { return 0 }
+  shows_its_source = status.is_source_bound or status is :sped_up | :crowded
   if shows_its_source and reading.speed is some(speed) { min(speed, most) } else { most }
 }
 

@@ -160,7 +160,7 @@ table color_of(status: Status) -> Color {
   :finished                            => :green
   :measuring or :maybe_finished        => :usual
   :past_size or :being_filled          => :usual
-  :running or :sped_up                 => :usual
+  :running or :sped_up or :crowded     => :usual
   :at_limit or :slow_source            => :cyan
   :full_line                           => :yellow
   :paused                              => :magenta

@@ -28,8 +28,9 @@ pub fn App.refusal_to_keep(self) -> Refusal? {
   }
 }
 
-// Keeps the plan on show, if there is one, in place of any other.
-pub fn App.keep_plan(edit self, now: Moment) {
+// Keeps the plan on show, if there is one, in place of any other. It's kept as of the look that
+// made it, and with the speeds that its preview assumed, so that its times don't move.
+pub fn App.keep_plan(edit self) {
   claim if old @preview is not :planned(_, _) { @board == old @board }
 
   :planned(_, pauses) = @preview else return
@@ -37,14 +38,21 @@ pub fn App.keep_plan(edit self, now: Moment) {
   var kept = @board.kept else KeptPlan { aim: none, roles: Map() }
   kept.end_pauses()
   kept.roles.retain((_, role) => role.must_resume)
+  previewed = preview.starting(@outlook, @selected, @speed_if_started())
   for i, pause in pauses {
-    is_source_bound = @outlook.diagnosis.statuses[i].is_source_bound
-    if pause == Pause {} and i != @selected and not is_source_bound { continue }
+    file = @board.downloads[i].listing.file
+    source = @outlook.belief_in(i, @board.settings.capacity)
+    has_part = pause != Pause {} or i == @selected or source.keeps_speed or kept.roles.has(file)
+    if not has_part { continue }
 
     // One that's still waiting has shown nothing new of its source.
-    edit role = kept.roles.get_or_insert(@board.downloads[i].listing.file, Role {
-      source: @outlook.belief_in(i, @board.settings.capacity),
-    })
+    edit role = kept.roles.get_or_insert(file, Role { source })
+    if previewed[i].limit > 0 {
+      role.previewed = Source {
+        limit: previewed[i].limit,
+        keeps_speed: @outlook.transfers[i].keeps_speed,
+      }
+    }
 
     role.makes_way = pause.makes_way
     if pause.saves_data_until > 0 {
@@ -62,8 +70,10 @@ pub fn App.keep_plan(edit self, now: Moment) {
     },
   }
 
+  line_speed = @outlook.line.capacity
+  kept.line_speed = if line_speed < @board.settings.capacity { line_speed } else { none }
   @board.kept = kept
-  @after_edit(now)
+  @after_edit(@outlook.now)
 }
 
 pub fn App.forget_plan(edit self, now: Moment) {

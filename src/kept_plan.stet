@@ -1,6 +1,8 @@
 // A plan that the family has agreed to follow. It's saved with the board, so its times are dates.
 import ./calendar { Calendar }
 import ./diagnosis { Belief }
+import ./sharing { Source }
+import ./units { Speed }
 
 // What the plan is for. `file` is its download's.
 pub data Aim {
@@ -15,6 +17,9 @@ pub data Aim {
 // One download's part in the plan.
 pub data Role {
   source: Belief,
+  // How it shared the line in the plan's preview, which may have allowed it less than `source`
+  // does.
+  previewed: Source? = none,
   // It's paused until the plan's download is done.
   makes_way: Bool = false,
   // Until this time, it runs only in the free hours.
@@ -31,6 +36,18 @@ pub data KeptPlan {
   // These go by the downloads' files. The plan's own has one, as does each that was to pause, was
   // waiting or was held back by its source when the plan was kept.
   roles: Map<Text, Role>,
+  // What the plan's preview took the line to carry, if that was less than its listed speed.
+  line_speed: Speed? = none,
+}
+
+// What's forecast of its source while it's paused or waiting.
+pub fn Role.belief(self) -> Belief {
+  previewed = @previewed else return @source
+  Belief {
+    ..@source,
+    limit: min(@source.limit, previewed.limit),
+    keeps_speed: @source.keeps_speed and previewed.keeps_speed,
+  }
 }
 
 // Should the download with this role stand still now?
@@ -72,6 +89,6 @@ pub fn KeptPlan.leave_out_done(edit self, file: Str) {
 pub fn KeptPlan.end_pauses(edit self) {
   @aim = none
   for _, edit role in @roles {
-    role = Role { source: role.source, must_resume: role.must_resume, is_saving_data: false }
+    role = Role { ..role, makes_way: false, saves_data_until: none, is_saving_data: false }
   }
 }

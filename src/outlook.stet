@@ -209,7 +209,7 @@ pub fn Outlook.new(
         and still_to_fetch(download) > 0 {
       result.diagnosis.statuses[i].is_running
         and result.transfers[i].limit
-          == min(role.source.limit, download.listing.limit else role.source.limit)
+          == min(role.belief().limit, download.listing.limit else role.source.limit)
     }
   }
 
@@ -248,7 +248,13 @@ pub fn Outlook.new(
   is_beyond_allowance = is_used_up and has_metered_growth(readings, watches, days)
   is_cut_off = is_used_up and not is_beyond_allowance
   rowless = departed.filter_map(gone => gone.final_speed())
-  as_measured = diagnosis.diagnose(state.settings.capacity, readings, is_cut_off, rowless)
+  as_measured = diagnosis.diagnose(
+    state.settings.capacity,
+    readings,
+    is_cut_off,
+    rowless,
+    state.kept?.line_speed,
+  )
   found = as_measured.with_beliefs(readings)
   prove every speed: Speed {
     sharing.demand(found.limits, speed) <= as_measured.resumed_demand(readings, speed)
@@ -409,7 +415,7 @@ fn with_role(
   Reading {
     ..measured,
     is_paused,
-    belief: if is_believed { some(role.source) } else { none },
+    belief: if is_believed { some(role.belief()) } else { none },
     resumes_with: if is_believed or role.must_resume { some(role.source) } else { none },
     source_speed_when_kept: if role.source.keeps_speed { role.source.limit } else { 0 },
   }

@@ -60,7 +60,7 @@ test "a download keeps more than an even share just if it had that before the ot
   state.select(if large == 0 { 1 } else { 0 })
   :planned(_, pauses) = copy state.preview else return
   said = copy state.outlook.diagnosis.statuses
-  state.keep_plan(world.now)
+  state.keep_plan()
 
   is_paused = pauses.map(pause => pause.makes_way or pause.saves_data_until > 0)
   speeds = List.filled_by(3, i => if is_paused[i] { 0 } else { drawn[i].later_speed() })

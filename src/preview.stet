@@ -109,7 +109,7 @@ pub fn for_movie_night(ahead: Outlook, chosen: Size, if_started: Speed) -> Previ
 }
 
 // Nobody has seen how the line is shared once that download runs, so the shares are then even.
-fn starting(ahead: Outlook, chosen: Size, if_started: Speed) -> List<Transfer> {
+pub fn starting(ahead: Outlook, chosen: Size, if_started: Speed) -> List<Transfer> {
   if ahead.diagnosis.statuses[chosen].is_running { return ahead.transfers }
   List.filled_by(ahead.transfers.size, i => Transfer {
     remaining: ahead.transfers[i].remaining,

@@ -94,7 +94,7 @@ test "whatever the family does, a plan is on track just if following it from now
           was_used_up: state.board.used >= allowance,
         }
 
-        state.keep_plan(world.now)
+        state.keep_plan()
       }
       :reopen => {
         saved = json.decode_saved<Board>(json.encode(state.board))
@@ -145,7 +145,7 @@ test "a plan that has just been kept is on track, with the times of its preview"
   world.fetch(edit state, speeds, seconds: 3)
   state.select(chosen)
   :planned(played, _) = copy state.preview else return
-  state.keep_plan(world.now)
+  state.keep_plan()
   expect state.verdict is some(:on_track(_))
   expect state.outlook.forecast == played
 }
@@ -189,12 +189,12 @@ test "whatever was measured or kept before, keeping a plan changes nothing that 
       var trial = copy state
       trial.select(chosen)
       :planned(played, _) = copy trial.preview else continue
-      trial.keep_plan(world.now)
+      trial.keep_plan()
       expect trial.verdict == some(:on_track(played.finishes[chosen] else panic("it's promised")))
       expect trial.outlook.is_beyond_allowance or trial.outlook.forecast == played
     }
 
     state.select(round.chosen)
-    state.keep_plan(world.now)
+    state.keep_plan()
   }
 }

@@ -153,7 +153,7 @@ fn show_reply(state: App, edit reply: Reply) {
 fn plan_keys(edit state: App, edit reply: Reply, now: Moment) {
   if ui.is_pressed(:char('k'), help: "keep plan") {
     if state.refusal_to_keep() is not none { reply = :no_plan_to_keep }
-    state.keep_plan(now)
+    state.keep_plan()
   }
 
   if state.board.kept is not none and ui.is_pressed(:char('x'), help: "forget") {

@@ -1348,7 +1348,10 @@ test "whichever reminders are due, a verdict depends on just those that can stil
 
   expect verdict(shown)
     .starts_with("On track: Ann's film.mkv {if is_done { "was done" } else { "is" }}")
-  expect verdict(shown).ends_with("{if is_done { "19:00" } else { "19:01" }}{condition}.")
+
+  // The plan counts on the 9 MB/s that filled the line, unless more is measured.
+  ready = if is_done { "19:00" } else if pausing.size == 2 { "19:01" } else { "19:07" }
+  expect verdict(shown).ends_with("{ready}{condition}.")
 }
 
 // These are complete before the board is opened.
@@ -1913,4 +1916,17 @@ test "a plan with no second to spare is on track, though k comes after the look 
   expect panel(family.press()).contains("Ready by 19:30")
   family.world.now += 1s
   expect verdict(family.press("k")) == "On track: Ann's film.mkv is ready by 19:30."
+}
+
+test "beside a download that the plan starts, one above an even share has its preview's time" {
+  var family =
+    watched_until("17:25", above_an_even_share + [Running { left: 9, speed: 0 }], slower_line())
+  expect row(family.press("{down}{down}k"), "Ann").ends_with("5 MB/s running 19:55 19:55")
+  expect row(family.fetch([5, 3, 1], seconds: 20), "Ann").contains("at its limit")
+}
+
+test "a plan doesn't hold the line to its old speed once a faster one is listed" {
+  var family = watched_until("17:30", [Running { left: 180, speed: 9 }], sunday_night(), 200 * gb)
+  _ = family.press("ks{clear}20 MB/s\r")
+  expect family.state().outlook.line.capacity == 20 * mb
 }
