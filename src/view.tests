@@ -1930,3 +1930,19 @@ test "a plan doesn't hold the line to its old speed once a faster one is listed"
   _ = family.press("ks{clear}20 MB/s\r")
   expect family.state().outlook.line.capacity == 20 * mb
 }
+
+// Ann's was done at 19:00, Ben is waiting to resume, and Cat's is stopped.
+fn done_beside_a_stopped_one() -> Family {
+  var family = keeping(ann_and_ben + [Running { left: 9, speed: 0 }])
+  _ = family.reopen("09 19:01", [10, 0, 0])
+  _ = family.fetch([0, 0, 0], seconds: 5)
+  family
+}
+
+test "a download that's done doesn't depend on one that's left out" {
+  var family = done_beside_a_stopped_one()
+  done = "On track: Ann's film.mkv was done at 19:00."
+  expect verdict(family.press("s\t{clear}\r")) == done
+  expect verdict(family.press("s\t300 GB\r"))
+    == "{done} The allowance lasts if no more of Cat's songs.zip is fetched."
+}
