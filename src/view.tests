@@ -1946,3 +1946,29 @@ test "a download that's done doesn't depend on one that's left out" {
   expect verdict(family.press("s\t300 GB\r"))
     == "{done} The allowance lasts if no more of Cat's songs.zip is fetched."
 }
+
+test "whatever is left out, a verdict depends on it only for what can still change" {
+  var family = keeping(ann_and_ben + [Running { left: 9, speed: 0 }])
+  (time, speed, is_done) =
+    each(("09 18:00", 10, false), ("09 19:01", 10, true), ("09 21:00", 5, true))
+  _ = family.reopen(time, [speed, 0, 0])
+  (cats_keys, cats_speed) =
+    each(("", 0), ("e\t\t{clear}1 MB\r", 1), ("e\t{clear}new/songs.zip\r", 0))
+  _ = family.press("{down}{down}{cats_keys}")
+  _ = family.fetch([0, 0, cats_speed], seconds: 5)
+
+  (allowance, used, once_done) = each(
+    ("", 100, ""),
+    ("300 GB", 100, "The allowance lasts if"),
+    ("300 GB", 290, "The allowance lasts that long if"),
+    ("300 GB", 300, ""),
+  )
+
+  said = verdict(family.press("s\t{clear}{allowance}\t{used} GB\r"))
+
+  // One that only the allowance has stopped isn't left out.
+  if used == 300 and cats_keys == "" { return }
+  start = if is_done { once_done } else { "That's if" }
+  expect (said.cut_text(". ").1 else "")
+    == if start == "" { "" } else { "{start} no more of Cat's songs.zip is fetched." }
+}
