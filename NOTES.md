@@ -75,8 +75,8 @@
 - While a source is believed, a full line's measured speed counts only if the line holds back a download that's judged by its own measurements. Otherwise the line carries what the plan's preview took it to, or more if more is measured. That figure is dropped if it's under 90% of the listed speed, as when a faster one is typed.
 - A download that wasn't running when its plan was kept counts as "previewed as starting" through its pause and its wait. Meanwhile another that's above an even share says "running", whatever it said when the plan was kept.
 - The reminders are "Pause … now" while a download grows during its pause, and "Resume … now" while it's waiting and isn't growing. With none due, the next step is shown, if there is one. A download that says "measuring", "can't look" or "can't measure" is in none of them.
-- The plan is "On track" if its download is ready by the plan's movie night, or was done by then, and the allowance lasts until the first renewal after that night. "Off track" gives each reason. Both name the downloads that are left out.
-- Until the plan's download is done, "On track" says that it depends on any reminder that's due. After that, a reminder to resume is no condition, and one to pause is a condition on the allowance alone, if there is one.
+- The plan is "On track" if its download is ready by the plan's movie night, or was done by then, and the allowance lasts until the first renewal after that night. "Off track" gives each reason. Until that download is done, both name the downloads that are left out.
+- Until the plan's download is done, "On track" says that it depends on any reminder that's due. After that, a reminder to resume is no condition, and one to pause is a condition on the allowance alone, if there is one. So are the downloads that are left out, unless the allowance is used up already.
 - A download that finished while the board was closed was done at its file's last write, or on opening if the file's date isn't from that time.
 - An allowance that's used up hasn't lasted, unless it already was when the plan was kept.
 - A newly listed download has no pause. Dropping one, or giving it another file, takes it out of the plan. For the plan's own, that ends the pauses and the verdict.

@@ -3,6 +3,7 @@ import extra/tui { Run, Style }
 import ./advice
 import ./app { App }
 import ./reminders { Action }
+import ./verdict { Verdict }
 
 // A list of names is cut to this many columns, so that a narrow screen has room for the rest.
 const names_width = 60
@@ -50,7 +51,20 @@ fn verdict_lines(state: App) -> List<Run> {
   }
 
   left_out = titles(state, i => i != chosen and statuses[i].is_left_out()) else return [line]
-  [line, advice.without(left_out)]
+  [line] + left_out_lines(state, verdict, left_out)
+}
+
+// Once the plan's download is done, those that are left out can only use up the allowance sooner.
+fn left_out_lines(state: App, judged: Verdict, names: Str) -> List<Run> {
+  if state.board.kept?.aim?.done_at is none { return [advice.without(names)] }
+  if state.board.settings.allowance is none { return [] }
+  lasts = match judged {
+    :on_track(_) | :off_track(_, none) => "lasts"
+    :off_track(_, some(0)) => return []
+    :off_track(_, some(_)) => "lasts that long"
+  }
+
+  [Run { text: "The allowance {lasts} if no more of {names} is fetched." }]
 }
 
 fn ready_text(state: App, ready: Int) -> Text {
