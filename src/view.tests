@@ -1972,3 +1972,21 @@ test "whatever is left out, a verdict depends on it only for what can still chan
   expect (said.cut_text(". ").1 else "")
     == if start == "" { "" } else { "{start} no more of Cat's songs.zip is fetched." }
 }
+
+// The board was saved with the clock this far ahead, and is open again at the right time.
+fn after_clock_was_ahead(days: Int, used: Size) -> Family {
+  var family = watched_until("17:30", [ann_and_ben[0]])
+  family.world.now += 24h * days
+  _ = family.fetch([0], seconds: 1)
+  _ = family.press("s\t\t{used} B\r")
+  _ = family.reopen("09 17:31", [0])
+  family
+}
+
+const wont_renew = "won't renew: correct the usage with s"
+
+test "after the clock was far ahead, the gauge gives no renewal until the usage is typed in" {
+  var family = after_clock_was_ahead(400, used: 100 * gb)
+  expect row(family.press(), "Allowance").ends_with("100 GB of 300 GB, {wont_renew}")
+  expect row(family.press("s\t\t100 GB\r"), "Allowance").ends_with("renews 1 Feb 00:00")
+}
