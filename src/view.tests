@@ -1990,3 +1990,18 @@ test "after the clock was far ahead, the gauge gives no renewal until the usage 
   expect row(family.press(), "Allowance").ends_with("100 GB of 300 GB, {wont_renew}")
   expect row(family.press("s\t\t100 GB\r"), "Allowance").ends_with("renews 1 Feb 00:00")
 }
+
+test "the gauge says that the count won't renew just if it then doesn't" {
+  (used, usual) =
+    each((100, "renews 1 Feb"), (290, "runs out 17:48"), (300, "none left until 1 Feb"))
+  var family = after_clock_was_ahead(each(0, 22, 23, 31, 400), used * gb)
+  shown = family.press()
+  _ = family.reopen("31 23:59", [0])
+  _ = family.fetch([0], seconds: 61)
+  has_renewed = family.board().used == 0
+  expect row(shown, "Allowance").contains(if has_renewed { usual } else { wont_renew })
+  expect has_renewed or not row(shown, "Allowance").contains("1 Feb")
+
+  // That doesn't hide the warning that it runs out.
+  expect shown.contains("runs out 17:48") == (used == 290)
+}
