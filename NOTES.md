@@ -42,7 +42,7 @@
 - What arrived while the board was closed is spread evenly from the last look to the file's last write, to split it between free and metered hours. A file that was created in that time starts then, unless it filled faster than the line, as a copy does. A restart in that time is missed if the same file was emptied and has grown back to its old size, or if it was replaced and there's no date to show it.
 - But if a download said "paused" at the last look, with a `$` pause that ends after its last write, what arrived fills the free hours before that write first, at the line's listed speed. Such downloads share that room, and the rest is spread over the metered hours. A file that was created in that time still starts then, and one whose whole time was free costs nothing. A download still counts as having said "paused" while it's measured on opening, unless it grows.
 - The allowance renews at local midnight, on the month's last day if it's too short for the renewal day.
-- It renews once for each month, so setting the clock back and putting it right loses no usage. A clock that jumps ahead is believed without asking. If that takes it past the renewal by mistake, the count starts again early, and doesn't renew until that date has passed or the usage is typed in.
+- It renews once for each month, so setting the clock back and putting it right loses no usage. A clock that jumps ahead is believed without asking. If that takes it past the renewal by mistake, the count starts again early, and doesn't renew until that date has passed or the usage is typed in. Meanwhile the gauge says "won't renew" in place of its usual words, and any time at which the allowance runs out is on the row below.
 - A GB is 1,000 MB. "mb/s" is refused, since it could mean bits or bytes. Sizes stop at 1,000 TB.
 
 **Forecasts and plans**

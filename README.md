@@ -49,6 +49,8 @@ The board sees only the listed files' sizes and dates. Streaming looks like a sl
 
 If a download says "paused" under a `$` pause when the board is closed, and its last write is before that pause ends, what it fetches meanwhile is taken to have come in the free hours, as far as the line could carry it in them. This trusts the pause: if someone ran it in metered hours anyway, the usage is too low until it's corrected. Anything else that arrives while the board is closed is spread evenly up to its last write.
 
+If the computer's clock has been ahead of the next renewal day, the count won't start again on that day, and the gauge says "won't renew: correct the usage with s". Until that's done, forecasts and plans still assume that renewal.
+
 A downloader that makes its file full size at the start shows "can't measure" while it's writing, whatever size was typed for it. Once it's paused and a minute has passed with no write, such a download looks done, or nearly done if its size was typed too high.
 
 ## What's proved

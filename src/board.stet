@@ -76,6 +76,11 @@ pub fn Board.advance(edit self, local: Zone, now: Moment) {
   @used_at = max(@used_at, now)
 }
 
+// Will the count start again on the next renewal day? It won't if the clock has been past that day.
+pub fn Board.will_renew(self, local: Zone, now: Moment) -> Bool {
+  @used_at < @settings.calendar(local).next_renewal(now)
+}
+
 // Takes in a look at a download's file, which was last written at `modified`. Returns the bytes
 // that were fetched since the look before. All the downloads of one look share `room`.
 pub fn Board.observe(

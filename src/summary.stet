@@ -44,17 +44,28 @@ fn allowance_gauge(state: App) {
 
   ahead = state.outlook
   free = if ahead.is_free_now { ", free now" } else { "" }
-  (color, verdict) = if used >= monthly {
+  basis = if state.board.kept is none { "" } else { " (kept plan)" }
+  runs_out: Text? = match ahead.forecast.runs_out {
+    some(at) if at < ahead.renewal and used < monthly => "runs out {state.when(at)}{free}{basis}"
+    else => none
+  }
+
+  will_renew = state.board.will_renew(state.zone, ahead.now)
+  (color, verdict) = if not will_renew {
+    (Color.red, "won't renew: correct the usage with s")
+  } else if used >= monthly {
     (Color.red, "none left until {state.when(ahead.renewal)}{free}")
-  } else if ahead.forecast.runs_out is some(at) and at < ahead.renewal {
-    basis = if state.board.kept is none { "" } else { " (kept plan)" }
-    (Color.red, "runs out {state.when(at)}{free}{basis}")
+  } else if runs_out is some(warning) {
+    (Color.red, warning)
   } else {
     (Color.green, "renews {state.when(ahead.renewal)}{free}")
   }
 
   text = "{amount_text(used)} of {amount_text(monthly)}, {verdict}"
   gauge("Allowance", min(used, monthly), monthly, color, text)
+  if not will_renew and runs_out is some(warning) {
+    ui.label("It {warning}.", style: Style { color })
+  }
 }
 
 fn gauge(title: Str, done: Size, total: Size, color: Color, text: Str) {
