@@ -64,17 +64,21 @@ pub fn final_name(file: Str) -> Str {
   file
 }
 
+pub fn look(folder: Path, file: Str) -> Finding {
+  look_under_names(file, (name, is_partial) => look_at(folder, name, is_partial))
+}
+
 // The temporary names come first, since Firefox keeps an empty file at the final one. That order
 // also finds a file that's renamed in the middle of the look.
-pub fn look(folder: Path, file: Str) -> Finding {
+pub fn look_under_names(file: Str, look_at_name: fn(Str, Bool) -> Finding) -> Finding {
   name = file.cut_last('/').1 else file
   var findings = List<Finding>()
   for ending in partial_endings {
     if name.size + ending.size > longest_name { continue }
-    findings.push(look_at(folder, "{file}{ending}", is_partial: true))
+    findings.push(look_at_name("{file}{ending}", true))
   }
 
-  findings.push(look_at(folder, file, is_partial: false))
+  findings.push(look_at_name(file, false))
   choose(findings)
 }
 

@@ -1,0 +1,107 @@
+// Ann's film.mkv, in a folder that can hold a file under each of its names. The line is 10 MB/s.
+import json
+import zone { Zone }
+import extra/term_ui as ui
+import ./app { App }
+import ./board { Board, Listing }
+import ./files { Finding }
+import ./helpers { at }
+import ./household { gb, mb }
+import ./progress { Sighting }
+import ./view { Screen }
+
+const final_name = "film.mkv"
+const part_name = "film.mkv.part"
+const chrome_name = "film.mkv.crdownload"
+
+data DiskFile { size: Int, inode: Int, created: Moment, modified: Moment }
+
+data Folder { now: Moment, files: Map<Text, DiskFile> = Map(), last_inode: Int = 0 }
+
+fn Folder.new() -> Folder { Folder { now: at("2027-01-09 17:30") } }
+
+// Adds bytes to a file, which is created if it isn't there.
+fn Folder.write(edit self, name: Str, bytes: Int) {
+  if not @files.has(name) {
+    @last_inode += 1
+    @files[name] = DiskFile { size: 0, inode: @last_inode, created: @now, modified: @now }
+  }
+
+  @files[name].size += bytes
+  @files[name].modified = @now
+}
+
+fn Folder.remove(edit self, name: Str) -> DiskFile {
+  @files.swap_remove(name) else panic("the test's file is there")
+}
+
+fn Folder.rename(edit self, from: Str, to: Str) { @files[to] = @remove(from) }
+
+fn Folder.look(self, file: Str) -> Finding {
+  files.look_under_names(file, (name, is_partial) => {
+    found = @files.get(name) else return :missing
+    sighting = Sighting { size: found.size, inode: found.inode, is_partial, created: found.created }
+    :found(sighting, found.modified)
+  })
+}
+
+data Home { folder: Folder, state: App }
+
+// Lists film.mkv with what the folder holds, and with none of the allowance used.
+fn Home.new(folder: Folder, expected: Int) -> Home {
+  empty = Board { settings: household.plain_settings(), used_at: folder.now }
+  var state = App.new(empty, Zone.new_utc(), folder.now, file => folder.look(file))
+  listing = Listing { owner: "Ann", file: final_name, expected }
+  state.add(listing, folder.now, file => folder.look(file)) catch e { panic("{e.reason}") }
+  Home { folder, state }
+}
+
+// The board looks at the folder as it is, and a second passes.
+fn Home.look(edit self, times: Int = 1) {
+  for _ in 0..times {
+    @state.measure(@folder.now, file => @folder.look(file))
+    @folder.now += 1s
+  }
+}
+
+fn Home.grow(edit self, name: Str, speed: Int, seconds: Int) {
+  for _ in 0..seconds {
+    @folder.write(name, speed)
+    @look()
+  }
+}
+
+// The board is killed after its last look, and opened again now.
+fn Home.reopen(edit self) {
+  saved = json.decode_saved<Board>(json.encode(@state.board)) catch e { panic("{e}") }
+  @state = App.new(saved, Zone.new_utc(), @folder.now, file => @folder.look(file))
+  @folder.now += 1s
+}
+
+fn Home.used(self) -> Int { @state.board.used }
+
+// Does the screen have these words?
+fn Home.says(self, words: Str) -> Bool {
+  var screen = Screen.new(Zone.new_utc(), @state), session = ui.Session.new((80, 24))
+  frame = session.render((edit provider) => with ui.View = edit provider {
+    view.show(edit screen, @state.outlook.now, file => @folder.look(file))
+  })
+
+  frame.text().words().list().join(" ").contains(words)
+}
+
+test "a complete .part that's renamed over an empty file, or copied, is done and charged once" {
+  var home = Home.new(Folder.new(), expected: 600 * mb)
+  if each(true, false) { home.folder.write(final_name, 0) }
+  home.grow(part_name, 10 * mb, seconds: 60)
+  if each(true, false) {
+    home.folder.rename(part_name, final_name)
+  } else {
+    home.folder.write(final_name, 600 * mb)
+    home.look(times: each(0, 1))
+    _ = home.folder.remove(part_name)
+  }
+
+  home.look(times: 2)
+  expect home.says("100% done") and home.used() == 600 * mb
+}
