@@ -105,3 +105,20 @@ test "a complete .part that's renamed over an empty file, or copied, is done and
   home.look(times: 2)
   expect home.says("100% done") and home.used() == 600 * mb
 }
+
+test "canceling a second download of a finished file charges only what that fetched" {
+  var folder = Folder.new()
+  folder.write(final_name, 40 * gb)
+  var home = Home.new(folder, expected: each(40, 39) * gb)
+  home.look(times: 60)
+  for second in 0..24 {
+    if second < 4 { home.folder.write(chrome_name, 10 * mb) }
+    if second == 4 { _ = home.folder.remove(chrome_name) }
+    home.look()
+    expect home.state.outlook.diagnosis.traffic.total <= 10 * mb
+    if second == 3 { expect home.says("0% 10 MB/s") }
+    if second >= 7 { expect home.says("100% done") }
+  }
+
+  expect home.used() == 40 * mb and not home.says("threw away")
+}
