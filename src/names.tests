@@ -122,3 +122,18 @@ test "canceling a second download of a finished file charges only what that fetc
 
   expect home.used() == 40 * mb and not home.says("threw away")
 }
+
+test "a retry under the final name, beside a dead .part, is shown and charged" {
+  (has_empty_file, pause) = each((true, 20), (false, 6))
+  var home = Home.new(Folder.new(), expected: 200 * mb)
+  if has_empty_file { home.folder.write(final_name, 0) }
+  home.grow(part_name, 10 * mb, seconds: 5)
+  home.look(times: pause)
+  for second in 0..21 {
+    home.grow(final_name, 9_500_000, seconds: 1)
+    if second >= 3 { expect home.says("9.5 MB/s full line") }
+  }
+
+  home.grow(final_name, 500_000, seconds: 1)
+  expect home.says("100% done") and home.used() == 250 * mb
+}
