@@ -137,3 +137,82 @@ test "a retry under the final name, beside a dead .part, is shown and charged" {
   home.grow(final_name, 500_000, seconds: 1)
   expect home.says("100% done") and home.used() == 250 * mb
 }
+
+type Name = Int where 0 <= it <= 2
+type Rate = Int where 1 <= it <= 5
+type Seconds = Int where 1 <= it <= 30
+
+const all_names = [part_name, chrome_name, final_name]
+
+type Event =
+  | fetch(Name, Rate, Seconds)
+  | fetch_both(Rate, Rate)
+  | delete(Name)
+  | rename(Name, Name)
+  | copy_to(Name, Name)
+  | move_away_and_back(Name)
+  | stand_still
+  | reopen
+
+// A downloader fetches these MB into the file over the last second.
+fn Home.fetch(edit self, name: Str, megabytes: Int) {
+  is_new = not @folder.files.has(name)
+  @folder.write(name, megabytes * mb)
+  if is_new { @folder.files[name].created -= 1s }
+}
+
+test "whatever happens under a download's names, the usage is just what was fetched" (
+  events: [Event; 10],
+) {
+  var home = Home.new(Folder.new(), expected: 40 * gb), fetched = 0, grew_last: Text? = none
+  home.look()
+  for event in events {
+    match event {
+      :fetch(name, half_speed, seconds) => for _ in 0..seconds {
+        home.fetch(all_names[name], 2 * half_speed)
+        home.look()
+        fetched += 2 * half_speed * mb
+        grew_last = all_names[name]
+      }
+      :fetch_both(temporary, other) => {
+        home.fetch(part_name, temporary)
+        home.fetch(final_name, other)
+        home.look()
+        fetched += (temporary + other) * mb
+        grew_last = none
+        expect home.state.board.downloads[0].progress.last_seen?.is_partial == true
+      }
+      :delete(name) => _ = home.folder.files.swap_remove(all_names[name])
+      :rename(from, to) => if home.folder.files.has(all_names[from]) {
+        home.folder.rename(all_names[from], all_names[to])
+        grew_last = none
+      }
+      :copy_to(from, to) => if from != to and home.folder.files.has(all_names[from]) {
+        var left = home.folder.files[all_names[from]].size
+        _ = home.folder.files.swap_remove(all_names[to])
+        while left > 0 {
+          home.folder.write(all_names[to], min(left, 40 * mb))
+          home.look()
+          left -= 40 * mb
+        }
+
+        grew_last = none
+      }
+      :move_away_and_back(name) => if home.folder.files.has(all_names[name]) {
+        file = home.folder.remove(all_names[name])
+        home.look()
+        home.folder.files[all_names[name]] = file
+      }
+      :stand_still => {
+        home.look(times: 5)
+        if grew_last is some(name) and home.folder.files.get(name) is some(file) {
+          expect home.state.board.downloads[0].progress.last_seen?.inode == file.inode
+        }
+      }
+      :reopen => home.reopen()
+    }
+
+    home.look()
+    expect home.used() == fetched
+  }
+}
