@@ -17,6 +17,7 @@
 11. Clearing never changes the month's usage, or touches a file.
 12. No more is taken to have arrived in the free hours, on trust in a `$` pause, than the line could carry in them.
 13. A plan that has just been kept is "On track", for the time that it promised.
+14. Switching between a download's temporary and final names never charges one file's bytes twice, and never hides a retry that grows while the board is open.
 
 ## Other rules that a user would notice
 **Measuring**
@@ -29,7 +30,8 @@
 - Unless the kept plan has it paused or waiting, a download that's stopped or has no file gets no finishing time and takes none of the line. Selecting it previews starting it now. A preview names each unfinished download that it leaves out.
 - One that says "can't look" gets the reason, and no promise or preview time.
 - A file is also found under its name with .part, .crdownload or .partial added. It's done when it loses that ending or reaches its expected size, and stays done if it's moved away.
-- If it's there under two of those names, the temporary one counts, unless the other has bytes and was created over 10 seconds after it was last written. An old one that's left behind is found again if the new one is moved away, and counts as a restart.
+- If there's a file under more than one of those names, each is counted by itself, and all count in the line's speed. The row follows the one that grew last, or a temporary one that has grown in the last 5 seconds, and is measured afresh when it changes files. It doesn't turn to a copy that's still being made. Files that the board hasn't seen grow go by their dates.
+- If the row's file is moved away, the row returns to one that was left behind, which costs nothing and wasn't thrown away. A file that has gone is remembered until another takes its name, and was thrown away once another has grown after it.
 - One that's written again without growing shows "can't measure" until a minute passes with no write, or its size changes. That starts at once if it looks complete, or has just been made larger than the line could have made it. Otherwise it starts when the file would be "stopped", so steady bursts are still measured. Meanwhile it has no percentage, speed, finishing time or promise, and other previews name it as left out. Its size is charged once, when it appears.
 - A write is a later date on the file. The board doesn't remember those from before it was closed, so on opening, such a file looks done or stopped unless it has been written since.
 - One that keeps growing past its expected size is "over size", and is left out of the forecast until its size is edited. Until its speed is known, it says "measuring" and is left out too, unless it's known to have lost its temporary ending. If it's the kept plan's download and was done, the verdict stands meanwhile.
@@ -38,6 +40,7 @@
 - A file can be listed only once, even under another name. If two names that were listed turn out to be one file, only the first is measured and counted, and the other says so.
 - What a file holds when it's listed isn't counted. Dropping a download refunds nothing.
 - A file has restarted if it shrinks or is replaced, and the line could have carried its new size in the time since the last look plus 10 seconds. If it couldn't have, the beginning was kept, and only what grows from there counts. So a large file that suddenly replaces a download, which may be a copy, counts only beyond the old size.
+- Growth looks like a copy if the file is no larger than another of the download's, and has filled over 25% faster than the line's listed speed. Unless it's whole at once, it's allowed an extra second for that. Such growth is held back, and never charged once it has reached the other's size. It's charged after all if it slows to the line's speed, or if it stands still or passes the other's size and the line could have carried it with 10 seconds to spare.
 - A file that was only away, as on an unplugged drive, isn't replaced. Telling that takes the date on which it was created. Where the disk keeps none, or the board may not open the file, one that comes back is taken to be new.
 - What arrived while the board was closed is spread evenly from the last look to the file's last write, to split it between free and metered hours. A file that was created in that time starts then, unless it filled faster than the line, as a copy does. A restart in that time is missed if the same file was emptied and has grown back to its old size, or if it was replaced and there's no date to show it.
 - But if a download said "paused" at the last look, with a `$` pause that ends after its last write, what arrived fills the free hours before that write first, at the line's listed speed. Such downloads share that room, and the rest is spread over the metered hours. A file that was created in that time still starts then, and one whose whole time was free costs nothing. A download still counts as having said "paused" while it's measured on opening, unless it grows.
@@ -95,4 +98,4 @@
 - A kept plan's lines are above the list, and the panel gives way to both. If it's short of room, it shows only the preview. A list of names there is cut to four, and to 60 columns.
 
 **Saving**
-- Edits, clearing, restarts, missing files and every change to the kept plan are saved at once, and progress every 10 seconds and on leaving. An idle board saves every quarter of an hour. Only one board can be open on a folder, and a damaged board.json is reported and left alone.
+- Edits, clearing, restarts, new and missing files, and every change to the kept plan are saved at once, and progress every 10 seconds and on leaving. An idle board saves every quarter of an hour. Only one board can be open on a folder, and a damaged board.json is reported and left alone.

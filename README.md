@@ -47,6 +47,10 @@ The board can't know how the line will be shared once the paused downloads resum
 
 The board sees only the listed files' sizes and dates. Streaming looks like a slow source and isn't counted, so correct the usage from your provider's meter now and then. A large restart that's fetched under another name and moved into place counts only beyond its old size.
 
+Growth counts under a download's final name and its temporary ones alike, unless it's a copy of its other file. The board never reads them, so it takes a file that's no larger than the other, and fills faster than the line, for a copy. It can't tell the two apart in these cases:
+- **A copy is charged like a retry** while it's no faster than the line, which can include its first moment, or if it pauses within its first 10 seconds' worth of the line. So is one that's made while the board is closed, unless the file's dates show how quickly it filled.
+- **A retry is taken for a copy,** up to the other file's size, if it's made that large at once, or if the line is over a quarter faster than its listed speed.
+
 If a download says "paused" under a `$` pause when the board is closed, and its last write is before that pause ends, what it fetches meanwhile is taken to have come in the free hours, as far as the line could carry it in them. This trusts the pause: if someone ran it in metered hours anyway, the usage is too low until it's corrected. Anything else that arrives while the board is closed is spread evenly up to its last write.
 
 If the computer's clock has been ahead of the next renewal day, the count won't start again on that day, and the gauge says "won't renew: correct the usage with s". Until that's done, forecasts and plans still assume that renewal.
@@ -71,7 +75,8 @@ They take what the board believes as given, and it can be wrong:
 - A download that's shown as "at its limit" or "slow source" is forecast to finish just when its source can have sent it, unless the allowance runs out first or the kept plan pauses it. No preview gives it more speed than its source's, and none finishes it sooner except in those two cases. No plan has others pause to free the line for it.
 
 **The allowance**
-- Each look at a file counts what it has grown, or all of it if it's new or has restarted. That holds on opening a saved board too. A restart means that the file shrank or was replaced, and that the line could have carried its new size in the time since the last look plus 10 seconds. So the restart of a large file that's made full size at once isn't counted.
+- For a download with one file, each look counts what it has grown, or all of it if it's new or has restarted. That holds on opening a saved board too. A restart means that the file shrank or was replaced, and that the line could have carried its new size in the time since the last look plus 10 seconds. So the restart of a large file that's made full size at once isn't counted.
+- If it has several, each file that the board knows is counted from where it was, under whichever name it has now. So one that's unchanged costs nothing, and growth that the line could have carried counts in full. That leaves out a file with bytes held back as a copy's, each of which is later counted once or not at all. Which growth is a copy is only tested.
 - Those bytes are taken to have arrived between the last look and the file's last write, or up to now if the file's date isn't from that time. They're charged in full if all that time was in this month's metered hours, and not at all if it was all free.
 - The downloads whose `$` pause is trusted are never given more of the free hours' room, by any one's last write, than there is. Working out that room from the calendar and the line's speed is only tested.
 - No look charges a byte twice, even for a file with two names. Over several looks that isn't proved, and a file that's counted under one listed name can be charged again under another.
@@ -107,6 +112,7 @@ They take what the board believes as given, and it can be wrong:
 - That a plan is found when a simple one exists, so "no pauses were found" can be wrong. The search gives each download at most one pause of each kind, starting now.
 - That the screen's plan has no needless pause, and its "no pause gets it there" is still true, after later keys and looks.
 - The dates of the free hours, the renewals and movie night, against the clock on the wall. So is the split of bytes that arrived partly in the free hours or partly last month, and which pauses are trusted. A model that goes an hour at a time checks the charge for those.
-- Finding the files, their sizes and their dates, choosing between a file's names, measuring speeds, noticing that a file is written without growing, judging what holds a download back, and telling whether a file is still growing beyond the allowance.
+- Finding the files, their sizes and their dates, choosing which of a download's files its row follows, measuring speeds, noticing that a file is written without growing, judging what holds a download back, and telling whether a file is still growing beyond the allowance.
+- That the usage is just what was fetched over many looks, as files are retried, renamed, copied and deleted under a download's names. Drawn steps check it.
 - The forms, and the screen's words and chart.
 - Saving, on a simulated machine with kills, power cuts and disk faults, also in the middle of a save, and with two copies at once. All that's proved there is that a changed list, setting, count or kept plan is never taken to be saved already.

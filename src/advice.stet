@@ -3,6 +3,7 @@ import extra/tui { Run, Style }
 import ./app { App }
 import ./diagnosis { Status }
 import ./forecast { Forecast, Time }
+import ./names
 import ./plan { Pause }
 import ./time_text
 import ./units { amount_text, speed_text }
@@ -46,9 +47,8 @@ fn state_text(state: App) -> Text {
 
   var text = "{amount_text(download.progress.size())} of {amount_text(download.listing.expected)}. "
   text.add(explain(status))
-  if download.progress.discarded > 0 {
-    text.add(" Restarts threw away {amount_text(download.progress.discarded)}.")
-  }
+  thrown_away = names.thrown_away(download)
+  if thrown_away > 0 { text.add(" Restarts threw away {amount_text(thrown_away)}.") }
 
   text
 }

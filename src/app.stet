@@ -7,10 +7,11 @@ import ./forecast { Forecast }
 import ./free_room { FreeRoom }
 import ./kept_plan { Aim, KeptPlan, Role }
 import ./meter { Meter }
+import ./names { Tally }
 import ./outlook { Outlook, Watch }
 import ./plan { Pause }
 import ./preview { Preview }
-import ./progress { Progress }
+import ./progress { Progress, Seen }
 import ./rewrites { Rewrites }
 import ./sharing { Source }
 import ./time_text
@@ -24,8 +25,9 @@ pub type App {
   pub readonly board: Board,
   // There's one for each download.
   pub readonly watches: List<Watch>,
-  // The meters of done downloads that have left the list. The others' speeds are averages over the
-  // seconds in which these still ran, so the line's speed has to count them for as long.
+  // The meters of done downloads that have left the list, and of files that a row has left. The
+  // others' speeds are averages over the seconds in which these still ran, so the line's speed has
+  // to count them for as long.
   departed: List<Meter> = [],
   pub readonly outlook: Outlook,
   // How the kept plan is going.
@@ -38,7 +40,7 @@ pub type App {
   pub readonly edits: Size = 0,
 }
   // Listing, editing or dropping a download, or trying a pause, leaves the month's usage alone.
-  claim every method except [measure, count, change_settings] {
+  claim every method except [measure, change_settings] {
     @board.used == old @board.used and @board.used_at == old @board.used_at
   }
 
@@ -76,9 +78,7 @@ pub fn App.new(take state: Board, take local: Zone, now: Moment, look: fn(Str) -
   claim result.is_up_to_date()
 
   // Opening a saved board counts what arrived while it was closed, like any other look.
-  claim any findings: List<Finding> {
-    has_counted(old state, result.board, findings, result.zone, now)
-  }
+  claim has_looked(old state, result.board, result.zone, now)
 
   watches = List.filled(state.downloads.size, Watch {})
   var app = App {
@@ -94,60 +94,80 @@ pub fn App.new(take state: Board, take local: Zone, now: Moment, look: fn(Str) -
 
 // Looks at every file, and makes a new forecast.
 pub fn App.measure(edit self, now: Moment, look: fn(Str) -> Finding) {
-  claim any findings: List<Finding> { has_counted(old @board, @board, findings, @zone, now) }
+  claim has_looked(old @board, @board, @zone, now)
 
   findings = files.look_at_all(@board.downloads.size, i => look(@board.downloads[i].listing.file))
-  last_look = @board.used_at
-  @count(findings, now)
+  before = copy @board
+  tallies = count(edit @board, findings, @zone, now)
+  spec counted = @board
+  for i, finding in findings {
+    @watch(i, finding, tallies[i], before.downloads[i].progress, now)
+  }
+
   for edit gone in @departed { gone.record(now, 0, now) }
   @departed.retain(gone => gone.final_speed() != 0)
-  @predict(last_look, now)
+  @predict(before.used_at, now)
+  prove has_counted(old @board, @board, findings, tallies, @zone, now)
 }
 
-// There's a Finding for each download.
-fn App.count(edit self, findings: [Finding], now: Moment) {
-  require findings.size == @board.downloads.size
+// There's a Finding for each download. Returns a Tally for each one that could be counted.
+fn count(edit state: Board, findings: [Finding], local: Zone, now: Moment) -> List<Tally?> {
+  require findings.size == state.downloads.size
   proved require files.are_different_files(findings)
 
-  claim has_counted(old @board, @board, findings, @zone, now)
-  claim @watches.size == old @watches.size and @selected == old @selected
+  claim has_counted(old state, state, findings, result, local, now)
 
-  @board.advance(@zone, now)
-  var room = FreeRoom.new()
+  state.advance(local, now)
+  var room = FreeRoom.new(), tallies = List<Tally?>()
   for index, finding in findings {
-    invariant has_counted_first(index, old @board, @board, findings, @zone, now)
+    invariant tallies.size == index
+      and has_counted_first(old state, state, findings, tallies, local, now)
 
-    spec used = @board.used
-    spec file_before = (old @board).downloads[index].progress
-    prove @board.downloads[index].progress == file_before
-    (fetched, written) = match finding {
-      :found(file, modified) => {
-        @watches[index].rewrites.record(@board.downloads[index].progress, file, modified, now)
-        (@board.observe(index, file, modified, edit room, @zone, now), modified)
-      }
-      :missing => (@board.observe(index, none, now, edit room, @zone, now), now)
-      :unreadable(reason) => {
-        // The file may well be unchanged, so this mustn't look like a restart.
-        @watches[index].meter = Meter.new()
-        @watches[index].problem = reason
-        continue
-      }
-      :repeated(file, first) => {
+    tallies.push(match finding {
+      :found(found) => state.observe(index, found, edit room, local, now)
+      :missing => state.observe(index, [], edit room, local, now)
+      // The file may well be unchanged, so this mustn't look like a restart.
+      :unreadable(_) => none
+      :repeated(found, _) => {
         // It keeps up with the file, so that nothing is counted again if the other is dropped.
-        @board.downloads[index].progress = Progress.new(file, now)
-        @watches[index].meter = Meter.new()
-        @watches[index].rewrites = Rewrites.new()
-        @watches[index].problem = @already_listed(first)
-        continue
+        state.downloads[index] = names.first_look(state.downloads[index].listing, found, now)
+        none
       }
-    }
-
-    prove @board.used - used
-      >= least_charge(file_before, finding, (old @board).settings, @zone, now)
-    prove @board.used - used <= most_charge(file_before, finding, (old @board).settings, @zone, now)
-    @watches[index].meter.record(now, fetched, written)
-    @watches[index].problem = none
+    })
   }
+
+  tallies
+}
+
+// Measures a download by what a look counted. `before` is the file that its row followed until
+// then.
+fn App.watch(
+  edit self,
+  index: Size,
+  finding: Finding,
+  counted: Tally?,
+  before: Progress,
+  now: Moment,
+) {
+  problem: Text? = match finding {
+    :found(_) | :missing => none
+    :unreadable(reason) => reason
+    :repeated(_, first) => @already_listed(first)
+  }
+
+  edit watch = @watches[index]
+  watch.problem = problem
+  if finding is :repeated(_, _) { watch.rewrites = Rewrites.new() }
+  tally = counted else return watch.measure_afresh()
+  if tally.is_switched {
+    // Unless the new file has taken over the old one's part of the line, that still has to count.
+    if tally.own == 0 { @departed.push(watch.meter) }
+    watch.measure_afresh()
+  }
+
+  if tally.followed is some(seen) { watch.rewrites.record(before, seen.file, seen.modified, now) }
+  watch.meter.record(now, tally.own, tally.followed?.modified else now)
+  watch.beside.record(now, tally.beside, now)
 }
 
 // `used` replaces the board's own count, which misses whatever else the family does online.
@@ -192,7 +212,7 @@ pub fn App.clear_pauses(edit self) {
 pub fn App.add(edit self, listing: Listing, now: Moment, look: fn(Str) -> Finding) {
   claim (old @board.downloads).is_prefix_of(@board.downloads)
 
-  @board.downloads.push(Download { listing, progress: @first_look(listing.file, now, look) })
+  @board.downloads.push(@first_look(listing, now, look))
   @watches.push(Watch {})
   @selected = @watches.size - 1
   @after_edit(now)
@@ -204,14 +224,16 @@ pub fn App.change_selected(edit self, listing: Listing, now: Moment, look: fn(St
   claim every i, before in old @board.downloads {
     if i != @selected or before.listing.file == listing.file {
       @board.downloads[i].progress == before.progress
+        and @board.downloads[i].others == before.others
     }
   }
 
   if listing.file != @board.downloads[@selected].listing.file {
-    @board.downloads[@selected].progress = @first_look(listing.file, now, look)
-    @keep_meter_if_done(@selected)
-    @watches[@selected] = Watch {}
+    download = @first_look(listing, now, look)
     @take_selected_out_of_plan()
+    @keep_meter_if_done(@selected)
+    @board.downloads[@selected] = download
+    @watches[@selected] = Watch {}
   }
 
   @board.downloads[@selected].listing = listing
@@ -238,17 +260,17 @@ fn App.keep_meter_if_done(edit self, index: Size) {
 
 // A file that was listed twice would be counted twice. It can have a second name through a link, or
 // on a disk that ignores case. Inodes are reused, so the other files are looked at afresh.
-fn App.first_look(self, file: Str, now: Moment, look: fn(Str) -> Finding) -> Progress {
-  finding = look(file)
+fn App.first_look(self, listing: Listing, now: Moment, look: fn(Str) -> Finding) -> Download {
+  finding = look(listing.file)
   for index, other in @board.downloads {
-    if other.listing.file == file or files.is_same_file(finding, look(other.listing.file)) {
+    if other.listing.file == listing.file or files.is_same_file(finding, look(other.listing.file)) {
       fail Unlistable { reason: @already_listed(index) }
     }
   }
 
   match finding {
-    :found(sighting, _) | :repeated(sighting, _) => Progress.new(sighting, now)
-    :missing => Progress.new(none, now)
+    :found(found) | :repeated(found, _) => names.first_look(listing, found, now)
+    :missing => names.first_look(listing, [], now)
     :unreadable(reason) => fail Unlistable { reason }
   }
 }

@@ -6,7 +6,8 @@ import zone { Zone }
 import ./calendar { Calendar, FreeHours, MovieNight }
 import ./free_room { FreeRoom }
 import ./kept_plan { KeptPlan, Role }
-import ./progress { Progress, Sighting }
+import ./names { Tally }
+import ./progress { Progress, Seen }
 import ./units { Amount, Capacity }
 
 pub data Settings {
@@ -29,7 +30,24 @@ pub data Listing { owner: Text, file: Text, expected: FileSize, limit: Capacity?
 
 pub fn Listing.file_name(self) -> Str { @file.cut_last('/').1 else @file }
 
-pub data Download { listing: Listing, progress: Progress }
+pub data Download {
+  listing: Listing,
+  // The file that the row follows.
+  progress: Progress,
+  // The files under its other names. This is none if an earlier version saved it.
+  others: List<Progress>? = none,
+}
+
+// Has a record for each file, the row's first.
+pub fn Download.records(self) -> List<Progress> {
+  claim result == @every_record()
+
+  [@progress] + (@others else [])
+}
+
+pub spec fn Download.every_record(self) -> [Progress] {
+  if @others is some(others) { [@progress] + others } else { [@progress] }
+}
 
 pub data Board {
   settings: Settings,
@@ -81,71 +99,101 @@ pub fn Board.will_renew(self, local: Zone, now: Moment) -> Bool {
   @used_at < @settings.calendar(local).next_renewal(now)
 }
 
-// Takes in a look at a download's file, which was last written at `modified`. Returns the bytes
-// that were fetched since the look before. All the downloads of one look share `room`.
+// Takes in a look at a download's files. All the downloads of one look share `room`.
 pub fn Board.observe(
   edit self,
   index: Size,
-  found: Sighting?,
-  modified: Moment,
+  found: [Seen],
   edit room: FreeRoom,
   local: Zone,
   now: Moment,
-) -> Amount {
+) -> Tally {
   require index < @downloads.size
 
   spec before = (old @downloads)[index]
-  spec days = (old @settings).calendar(local)
-  spec arrived = arrival(before.progress, found, modified, now, old @settings.capacity)
-  claim result == before.progress.newly_fetched(found, now, @settings.capacity)
-  claim @downloads[index].progress.follows(before.progress, found, now, @settings.capacity)
-  claim old @used <= @used <= old @used + result
-  claim if arrived_metered(days, arrived, now) { @used == old @used + result }
-  claim if arrived_free(days, arrived, now) { @used == old @used }
+  claim names.has_taken_in(before, @downloads[index], found, result, now, @settings.capacity)
+  claim @used - old @used
+    >= least_charge(before.progress, found, result.counted, @settings, local, now)
+  claim @used - old @used
+    <= most_charge(before.progress, found, result.counted, @settings, local, now) + result.released
+  claim @used >= old @used
 
   // Nothing else changes.
   claim @settings == old @settings and @used_at == old @used_at
-  claim @downloads == (old @downloads).with_item_at(index, Download {
-    ..before,
-    progress: @downloads[index].progress,
-  })
+  claim @downloads == (old @downloads).with_item_at(index, @downloads[index])
 
   looked_at = min(@downloads[index].progress.looked_at, now)
+  tally = names.take_in(edit @downloads[index], found, now, @settings.capacity)
+  for i, seen in found {
+    // A file that filled faster than the line is a copy of what had arrived before, so the date on
+    // which it was created says nothing about when that was.
+    (started, written) = seen.times_since(looked_at, now)
+    is_fetched = progress.could_be_fetched(seen.file.size, written - started, @settings.capacity)
+    span = Span { looked_at, begun: if is_fetched { started } else { looked_at }, written }
+    @charge(index, tally.counted[i], span, edit room, local, now)
+  }
 
-  // Some downloaders give a file the server's date, which says nothing about when it arrived.
-  until = if looked_at <= modified <= now { modified } else { now }
-  begun = found.map(file => file.begun_between(looked_at, until, @settings.capacity)) else looked_at
-  fetched = @downloads[index].progress.update(found, now, @settings.capacity)
-  @charge(index, fetched, Span { looked_at, begun, written: until }, edit room, local, now)
-  fetched
+  @charge(
+    index,
+    tally.released,
+    Span { looked_at, begun: looked_at, written: now },
+    edit room,
+    local,
+    now,
+  )
+  tally
+}
+
+// Bytes that arrived in metered hours are all charged. Each file has its bytes in `counted`.
+pub spec fn least_charge(
+  before: Progress,
+  found: [Seen],
+  counted: [Size],
+  settings: Settings,
+  local: Zone,
+  now: Moment,
+) -> Int {
+  range_list(0, min(found.size, counted.size)).sum(i => {
+    arrived = arrival(before, found[i], now, settings.capacity)
+    if arrived_metered(settings.calendar(local), arrived, now) { counted[i] } else { 0 }
+  })
+}
+
+// No byte is charged twice, and none that arrived in the free hours is charged.
+pub spec fn most_charge(
+  before: Progress,
+  found: [Seen],
+  counted: [Size],
+  settings: Settings,
+  local: Zone,
+  now: Moment,
+) -> Int {
+  range_list(0, min(found.size, counted.size)).sum(i => {
+    arrived = arrival(before, found[i], now, settings.capacity)
+    if arrived_free(settings.calendar(local), arrived, now) { 0 } else { counted[i] }
+  })
 }
 
 // Bytes arrive between the last look and the end of the second in which the file was last written.
 // They don't arrive before it was created, unless it filled faster than the line, as a copy does.
-pub spec fn arrival(
-  before: Progress,
-  found: Sighting?,
-  modified: Moment,
-  now: Moment,
-  capacity: Int,
-) -> (Moment, Moment) {
-  last = if before.looked_at <= modified <= now { modified } else { now }
+spec fn arrival(before: Progress, seen: Seen, now: Moment, capacity: Int) -> (Moment, Moment) {
+  last = if before.looked_at <= seen.modified <= now { seen.modified } else { now }
   end = Moment.checked_from_seconds(last.seconds() + 1) else last
-  if found is some(file) and file.created is some(made) and before.looked_at <= made <= last {
-    if file.size <= capacity * ((last - made).seconds() + 10) { return (made, end) }
+  if seen.file.created is some(made) and before.looked_at <= made <= last {
+    if seen.file.size <= capacity * ((last - made).seconds() + 10) { return (made, end) }
   }
 
   (min(before.looked_at, now), end)
 }
 
 // All of that time was in this month, and outside the free hours.
-pub spec fn arrived_metered(days: Calendar, arrived: (Moment, Moment), now: Moment) -> Bool {
+spec fn arrived_metered(days: Calendar, arrived: (Moment, Moment), now: Moment) -> Bool {
   (start, end) = arrived
   start >= days.last_renewal(now) and days.is_never_free(start, end)
 }
 
 // As much of that time as was in this month was free.
-pub spec fn arrived_free(days: Calendar, arrived: (Moment, Moment), now: Moment) -> Bool {
+spec fn arrived_free(days: Calendar, arrived: (Moment, Moment), now: Moment) -> Bool {
   (start, end) = arrived
   days.is_always_free(max(start, days.last_renewal(now)), end)
 }
@@ -159,7 +207,7 @@ data Span { looked_at: Moment, begun: Moment, written: Moment }
 fn Board.charge(
   edit self,
   index: Size,
-  bytes: Amount,
+  bytes: Size,
   span: Span,
   edit room: FreeRoom,
   local: Zone,
@@ -175,6 +223,8 @@ fn Board.charge(
   }
 
   claim if arrived_free(calendar, arrived, now) { @used == old @used }
+
+  if bytes == 0 { return }
 
   days = @settings.calendar(local)
   end = Moment.from_seconds(span.written.seconds() + 1)

@@ -1,5 +1,6 @@
 import ./diagnosis { Belief }
 import ./helpers { at, clock }
+import ./progress { Sighting }
 
 // Has one empty file, free hours from midnight until 06:00, and 1,000 bytes used.
 fn board_at(start: Str) -> Board {
@@ -25,7 +26,7 @@ fn Board.see(edit self, size: Amount, now: Str, modified: Str? = none) {
 
 fn Board.see_file(edit self, file: Sighting, modified: Moment, now: Moment) {
   var room = FreeRoom.new()
-  _ = @observe(0, file, modified, edit room, Zone.new_utc(), now)
+  _ = @observe(0, [Seen { file, modified }], edit room, Zone.new_utc(), now)
 }
 
 test "bytes that are fetched again count against the allowance again" {

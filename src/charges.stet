@@ -1,83 +1,114 @@
 // What a look at all the files has to do to the month's usage. Only claims use this.
 part of app
 
+spec fn has_looked(before: Board, after: Board, local: Zone, now: Moment) -> Bool {
+  any findings: List<Finding> {
+    any tallies: List<Tally?> { has_counted(before, after, findings, tallies, local, now) }
+  }
+}
+
 spec fn has_counted(
   before: Board,
   after: Board,
   findings: [Finding],
+  tallies: [Tally?],
   local: Zone,
   now: Moment,
 ) -> Bool {
-  findings.size == before.downloads.size
+  tallies.size == findings.size == before.downloads.size
     and files.are_different_files(findings)
-    and has_counted_first(findings.size, before, after, findings, local, now)
+    and has_counted_first(before, after, findings, tallies, local, now)
 }
 
-// The first `count` downloads have each been counted once, and the rest haven't been touched.
+// The downloads that have tallies have each been counted once, and the rest haven't been touched.
 spec fn has_counted_first(
-  count: Int,
   before: Board,
   after: Board,
   findings: [Finding],
+  tallies: [Tally?],
   local: Zone,
   now: Moment,
 ) -> Bool {
-  require 0 <= count <= findings.size and findings.size == before.downloads.size
+  require tallies.size <= findings.size and findings.size == before.downloads.size
 
   charged = after.used - before.used_this_month(local, now)
   after.settings == before.settings
     and after.used_at == max(before.used_at, now)
     and after.downloads.size == before.downloads.size
-    and (every i in 0..count {
-      has_seen(before.downloads[i], after.downloads[i], findings[i], before.settings, now)
+    and (every i in 0..tallies.size {
+      has_seen(
+        before.downloads[i],
+        after.downloads[i],
+        findings[i],
+        tallies[i],
+        before.settings,
+        now,
+      )
     })
-    and (every i in count..findings.size { after.downloads[i] == before.downloads[i] })
-    and charged >= range_list(0, count).sum(
-      i => least_charge(before.downloads[i].progress, findings[i], before.settings, local, now)
-    )
-    and charged <= range_list(0, count)
-      .sum(i => most_charge(before.downloads[i].progress, findings[i], before.settings, local, now))
+    and (every i in tallies.size..findings.size { after.downloads[i] == before.downloads[i] })
+    and charged >= range_list(0, tallies.size).sum(i => {
+      least_charge(
+        before.downloads[i].progress,
+        findings[i],
+        tallies[i],
+        before.settings,
+        local,
+        now,
+      )
+    })
+    and charged <= range_list(0, tallies.size).sum(i => {
+      most_charge(
+        before.downloads[i].progress,
+        findings[i],
+        tallies[i],
+        before.settings,
+        local,
+        now,
+      )
+    })
 }
 
 spec fn has_seen(
   before: Download,
   after: Download,
   finding: Finding,
+  counted: Tally?,
   settings: Settings,
   now: Moment,
 ) -> Bool {
-  after.listing == before.listing and match finding {
-    :found(file, _) => after.progress.follows(before.progress, file, now, settings.capacity)
-    :missing => after.progress.follows(before.progress, none, now, settings.capacity)
-    :unreadable(_) => after.progress == before.progress
-    :repeated(file, _) => after.progress == Progress.new(file, now)
+  match finding {
+    :found(_) | :missing => counted is some(tally)
+      and names.has_taken_in(before, after, files_of(finding), tally, now, settings.capacity)
+    :unreadable(_) => counted is none and after == before
+    :repeated(found, _) =>
+      counted is none and after.listing == before.listing and names.starts_from(after, found, now)
   }
 }
 
-// Bytes that arrived in metered hours are all charged.
 spec fn least_charge(
-  file: Progress,
+  before: Progress,
   finding: Finding,
+  counted: Tally?,
   settings: Settings,
   local: Zone,
   now: Moment,
 ) -> Int {
-  :found(sighting, modified) = finding else return 0
-  arrived = board.arrival(file, sighting, modified, now, settings.capacity)
-  if not board.arrived_metered(settings.calendar(local), arrived, now) { return 0 }
-  file.newly_fetched(sighting, now, settings.capacity)
+  tally = counted else return 0
+  board.least_charge(before, files_of(finding), tally.counted, settings, local, now)
 }
 
-// No byte is charged twice, and none that arrived in the free hours is charged.
 spec fn most_charge(
-  file: Progress,
+  before: Progress,
   finding: Finding,
+  counted: Tally?,
   settings: Settings,
   local: Zone,
   now: Moment,
 ) -> Int {
-  :found(sighting, modified) = finding else return 0
-  arrived = board.arrival(file, sighting, modified, now, settings.capacity)
-  if board.arrived_free(settings.calendar(local), arrived, now) { return 0 }
-  file.newly_fetched(sighting, now, settings.capacity)
+  tally = counted else return 0
+  board.most_charge(before, files_of(finding), tally.counted, settings, local, now) + tally.released
+}
+
+spec fn files_of(finding: Finding) -> [Seen] {
+  if finding is :found(found) { found } else { [] }
 }

@@ -2,7 +2,7 @@
 import io
 import system { FileTime }
 import unix { FileInfo }
-import ./progress { Sighting }
+import ./progress { Seen, Sighting }
 import ./units
 
 // Browsers add one of these to a file's name until it's complete.
@@ -11,23 +11,22 @@ const partial_endings = [".part", ".crdownload", ".partial"]
 // No file can have a longer name, and asking about one is an error.
 const longest_name = 255
 
-// A file that appears sooner than this after another's last write is a copy of it, not a new start.
-const abandoned_after = 10s
-
 pub type Finding =
-  | found(Sighting, modified: Moment)
+  // It has what's under each of the download's names, the temporary ones first.
+  | found(List<Seen>)
   | missing
   | unreadable(Text)
   // An earlier download in the list, at `first`, is the same file under another name.
-  | repeated(Sighting, first: Size)
+  | repeated(List<Seen>, first: Size)
 
 // The sizes may differ, since the file can grow between the two looks. The inode alone won't do,
 // since each drive numbers its own.
 pub fn is_same_file(first: Finding, second: Finding) -> Bool {
-  first is :found(one, _)
-    and second is :found(other, _)
-    and one.inode == other.inode
-    and one.created == other.created
+  first is :found(some_files) and second is :found(other_files) and some_files.any(one => {
+    other_files.any(
+      other => one.file.inode == other.file.inode and one.file.created == other.file.created
+    )
+  })
 }
 
 // Looks at each download in turn.
@@ -37,9 +36,9 @@ pub fn look_at_all(count: Size, look_at_one: fn(Size) -> Finding) -> List<Findin
   var findings = List<Finding>()
   for index in 0..count {
     finding = look_at_one(index)
-    if finding is :found(file, _)
+    if finding is :found(found)
         and findings.find_where(earlier => is_same_file(earlier, finding)) is some(first) {
-      findings.push(:repeated(file, first))
+      findings.push(:repeated(found, first))
     } else {
       findings.push(finding)
     }
@@ -68,8 +67,7 @@ pub fn look(folder: Path, file: Str) -> Finding {
   look_under_names(file, (name, is_partial) => look_at(folder, name, is_partial))
 }
 
-// The temporary names come first, since Firefox keeps an empty file at the final one. That order
-// also finds a file that's renamed in the middle of the look.
+// The temporary names come first, which finds a file that's renamed in the middle of the look.
 pub fn look_under_names(file: Str, look_at_name: fn(Str, Bool) -> Finding) -> Finding {
   name = file.cut_last('/').1 else file
   var findings = List<Finding>()
@@ -79,22 +77,22 @@ pub fn look_under_names(file: Str, look_at_name: fn(Str, Bool) -> Finding) -> Fi
   }
 
   findings.push(look_at_name(file, false))
-  choose(findings)
+  together(findings)
 }
 
-// Picks the download from what's under each of its names.
-fn choose(findings: [Finding]) -> Finding {
-  findings.first_where(finding => {
-    finding is not :missing and not findings.any(other => has_taken_over(other, finding))
-  }) else :missing
-}
+// A file that's under two of the names, through a link or a rename, is found once.
+fn together(findings: [Finding]) -> Finding {
+  first = findings.first_where(finding => finding is not :missing) else return :missing
+  if first is not :found(_) { return first }
 
-// One file was begun after the other had stopped. Going by the last write alone would swap back and
-// forth between two that are both growing, and each swap would count as a restart.
-fn has_taken_over(later: Finding, earlier: Finding) -> Bool {
-  :found(Sighting { size, created: some(begun), .. }, _) = later else return false
-  :found(Sighting { created: some(made), .. }, modified) = earlier else return false
-  size > 0 and begun > max(made, modified) + abandoned_after
+  var all = List<Seen>()
+  for finding in findings {
+    if finding is :found([seen]) and not all.any(earlier => earlier.file.inode == seen.file.inode) {
+      all.push(seen)
+    }
+  }
+
+  :found(all)
 }
 
 fn look_at(folder: Path, name: Str, is_partial: Bool) -> Finding {
@@ -104,7 +102,7 @@ fn look_at(folder: Path, name: Str, is_partial: Bool) -> Finding {
   if stat.kind is not :file { return :unreadable("it isn't an ordinary file") }
   size = units.Amount.of(stat.size) else return :unreadable("it's larger than 1,000 TB")
   sighting = Sighting { size, inode: stat.inode, is_partial, created: creation_time(path, stat) }
-  :found(sighting, stat.modified.moment())
+  :found([Seen { file: sighting, modified: stat.modified.moment() }])
 }
 
 // Only an open file has one. A file that can't be opened can still be measured, as on a disk that

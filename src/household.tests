@@ -5,7 +5,7 @@ import ./board { Board, Download, Listing, Settings }
 import ./calendar { FreeHours, MovieNight }
 import ./files { Finding }
 import ./helpers { at, clock }
-import ./progress { Progress, Sighting }
+import ./progress { Progress, Seen, Sighting }
 
 pub const mb = 1_000_000
 pub const gb = 1_000_000_000
@@ -54,10 +54,12 @@ pub fn World.of(now: Moment, line: Settings, take listed: List<Listing>) -> Worl
   }
 }
 
+pub fn one_file(file: Sighting, modified: Moment) -> Finding { :found([Seen { file, modified }]) }
+
 pub fn World.look(self, file: Str) -> Finding {
   size = @sizes.get(file) else return :missing
   inode = @sizes.keys().find_where(name => name == file) else panic("it has a size")
-  :found(Sighting { size, inode }, @modified.get(file) else Moment.epoch())
+  one_file(Sighting { size, inode }, @modified.get(file) else Moment.epoch())
 }
 
 // A write of no bytes fills in a part of the file that's already there.

@@ -51,7 +51,10 @@ fn autosave(edit state: State) {
 }
 
 fn urgent_changes(current: App) -> Text {
-  losses = current.board.downloads.map(each => (each.progress.discarded, each.progress.is_missing))
+  losses = current.board.downloads.map(download => {
+    download.records().map(each => (each.discarded, each.is_missing))
+  })
+
   "{current.edits} {losses}"
 }
 

@@ -41,7 +41,7 @@ fn Folder.look(self, file: Str) -> Finding {
   files.look_under_names(file, (name, is_partial) => {
     found = @files.get(name) else return :missing
     sighting = Sighting { size: found.size, inode: found.inode, is_partial, created: found.created }
-    :found(sighting, found.modified)
+    household.one_file(sighting, found.modified)
   })
 }
 
@@ -79,6 +79,9 @@ fn Home.reopen(edit self) {
 }
 
 fn Home.used(self) -> Int { @state.board.used }
+
+// The inode of the file that the row follows.
+fn Home.followed(self) -> Int? { @state.board.downloads[0].progress.last_seen?.inode }
 
 // Does the screen have these words?
 fn Home.says(self, words: Str) -> Bool {
@@ -206,7 +209,7 @@ test "whatever happens under a download's names, the usage is just what was fetc
       :stand_still => {
         home.look(times: 5)
         if grew_last is some(name) and home.folder.files.get(name) is some(file) {
-          expect home.state.board.downloads[0].progress.last_seen?.inode == file.inode
+          expect home.followed() == file.inode
         }
       }
       :reopen => home.reopen()
@@ -215,4 +218,118 @@ test "whatever happens under a download's names, the usage is just what was fetc
     home.look()
     expect home.used() == fetched
   }
+}
+
+// Each attempt uses one of the names, and leaves its file behind.
+data Attempt { name: Name, has_server_date: Bool, keeps_empty_final: Bool }
+
+test "whatever earlier attempts left behind, the latest is the download" (attempts: List<Attempt>) {
+  var folder = Folder.new()
+  for attempt in attempts {
+    name = all_names[attempt.name]
+    _ = folder.files.swap_remove(name)
+    folder.write(name, 5)
+    folder.files[name].modified = if attempt.has_server_date {
+      Moment.epoch()
+    } else {
+      folder.now + 5m
+    }
+
+    if attempt.keeps_empty_final and name != final_name {
+      folder.now += 1m
+      _ = folder.files.swap_remove(final_name)
+      folder.write(final_name, 0)
+    }
+
+    folder.now += 1h
+    expect Home.new(folder, expected: 1 * gb).followed() == folder.files[name].inode
+  }
+}
+
+test "a temporary file isn't given up while it grows, or while it's copied to its final name" {
+  var home = Home.new(Folder.new(), expected: 1 * gb)
+  home.grow(part_name, 10 * mb, seconds: 60)
+  is_copied = each(true, false)
+  for second in 0..10 {
+    if not is_copied and second % 3 == 0 { home.folder.write(part_name, 6 * mb) }
+    home.grow(final_name, if is_copied { 50 * mb } else { 5 * mb }, seconds: 1)
+    expect home.followed() == home.folder.files[part_name].inode
+  }
+}
+
+test "while two files grow, the row has the temporary one's speed, and the line has both" {
+  var home = Home.new(Folder.new(), expected: 1 * gb)
+  for _ in 0..20 {
+    home.folder.write(part_name, 2 * mb)
+    home.grow(final_name, 3 * mb, seconds: 1)
+  }
+
+  expect home.says("4% 2 MB/s slow source") and home.says("5 MB/s of 10 MB/s")
+}
+
+test "a deleted attempt was thrown away once another has followed it, unless that's its copy" {
+  var home = Home.new(Folder.new(), expected: 1 * gb)
+  home.grow(part_name, 10 * mb, seconds: 5)
+  is_copied = each(true, false)
+  if is_copied { home.folder.write(final_name, 50 * mb) }
+  _ = home.folder.remove(part_name)
+  home.look()
+  home.grow(final_name, 10 * mb, seconds: 2)
+  expect home.used() == 70 * mb and home.says("threw away 50 MB") == not is_copied
+}
+
+test "a file that was done below its expected size is done again after a canceled download" {
+  var home = Home.new(Folder.new(), expected: 1 * gb)
+  home.grow(part_name, 10 * mb, seconds: 5)
+  home.folder.rename(part_name, final_name)
+  home.look(times: 20)
+  home.grow(part_name, 10 * mb, seconds: 4)
+  _ = home.folder.remove(part_name)
+  home.reopen()
+  expect home.says("100% done") and home.used() == 90 * mb
+}
+
+test "a .part that's completed and copied while the board is closed is charged once" {
+  var home = Home.new(Folder.new(), expected: 600 * mb)
+  home.grow(part_name, 10 * mb, seconds: 30)
+  home.folder.now += 1h
+  home.folder.write(part_name, 300 * mb)
+  home.folder.write(final_name, 600 * mb)
+  if each(true, false) { _ = home.folder.remove(part_name) }
+  home.folder.now += 1h
+  home.reopen()
+  expect home.says("100% done") and home.used() == 600 * mb
+}
+
+test "a retry that's fetched while the board is closed is charged" {
+  var home = Home.new(Folder.new(), expected: 200 * mb)
+  home.grow(part_name, 10 * mb, seconds: 5)
+  home.folder.write(final_name, 0)
+  home.folder.now += 1m
+  home.folder.write(final_name, 200 * mb)
+  home.folder.now += 1h
+  home.reopen()
+  expect home.says("100% done") and home.used() == 250 * mb
+}
+
+test "a retry is followed after the clock has been set back" {
+  var home = Home.new(Folder.new(), expected: 1 * gb)
+  home.grow(part_name, 10 * mb, seconds: 5)
+  home.look(times: 10)
+  home.folder.now -= 1h
+  home.grow(final_name, 10 * mb, seconds: 2)
+  expect home.followed() == home.folder.files[final_name].inode and home.used() == 70 * mb
+}
+
+test "a board that an earlier version saved doesn't take a leftover file for a new one" {
+  var folder = Folder.new()
+  folder.write(final_name, 40 * gb)
+  folder.now += 1h
+  folder.write(part_name, 50 * mb)
+  var home = Home.new(folder, expected: 40 * gb), saved = home.state.board
+  saved.downloads[0].others = none
+  saved.downloads[0].progress.grew_at = none
+  home.folder.now += 1h
+  home.state = App.new(saved, Zone.new_utc(), home.folder.now, file => home.folder.look(file))
+  expect home.used() == 0 and home.says("50 MB of 40 GB")
 }

@@ -15,6 +15,8 @@ const horizon = 24h * 365
 // What's known about a download only while the board is open.
 pub data Watch {
   meter: Meter = Meter.new(),
+  // Measures the files under its other names, which use the line too.
+  beside: Meter = Meter.new(),
   rewrites: Rewrites = Rewrites.new(),
   // Why its file can't be looked at.
   problem: Text? = none,
@@ -22,6 +24,11 @@ pub data Watch {
   is_tried_paused: Bool = false,
   // When it began to run, while it's waiting to resume.
   running_since: Moment? = none,
+}
+
+pub fn Watch.measure_afresh(edit self) {
+  @meter = Meter.new()
+  @beside = Meter.new()
 }
 
 // Every time in here counts from `now`.
@@ -248,6 +255,7 @@ pub fn Outlook.new(
   is_beyond_allowance = is_used_up and has_metered_growth(readings, watches, days)
   is_cut_off = is_used_up and not is_beyond_allowance
   rowless = departed.filter_map(gone => gone.final_speed())
+    + watches.filter_map(watch => watch.beside.final_speed())
   as_measured = diagnosis.diagnose(
     state.settings.capacity,
     readings,

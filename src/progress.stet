@@ -1,4 +1,5 @@
 // Works out how many bytes were fetched from how a file changes between two looks.
+import ./copies { Filling, Growth }
 import ./units { Amount, Capacity }
 
 // Downloaders write in bursts, so a look can find more than the line carried since the last one.
@@ -13,6 +14,10 @@ pub data Sighting {
   created: Moment? = none,
 }
 
+// A file that a look found, and the date of its last write.
+pub data Seen { file: Sighting, modified: Moment }
+
+// What's remembered of one of a download's files.
 pub data Progress {
   looked_at: Moment,
   // This is kept while the file is missing, and is none if it has never been there.
@@ -22,6 +27,9 @@ pub data Progress {
   is_renamed: Bool = false,
   // Bytes that had arrived, and were thrown away by restarts.
   discarded: Size = 0,
+  // This is none if it has never had any bytes.
+  grew_at: Moment? = none,
+  filling: Filling = Filling {},
 }
 
 // What's there at the first look was fetched before the board knew of it, and isn't counted.
@@ -99,12 +107,11 @@ pub fn Progress.update(edit self, found: Sighting?, now: Moment, capacity: Capac
     }
   }
 
+  is_continued = found is some(latest) and @is_continued_by(latest)
   elapsed = now - replace(edit @looked_at, now)
-  was_missing = replace(edit @is_missing, found is none)
+  @is_missing = found is none
   file = found else return 0
   before = replace(edit @last_seen, file) else return file.size
-
-  is_continued = file.is_still(before, was_missing) and file.size >= before.size
 
   // If the line can't have carried the whole file, then its beginning was kept, as when a
   // downloader drops a damaged tail and resumes, or a drive is plugged in again.
@@ -117,6 +124,87 @@ pub fn Progress.update(edit self, found: Sighting?, now: Moment, capacity: Capac
   file.size - kept
 }
 
+// A file that has never grown comes first.
+pub fn Progress.growth_order(self) -> Int { @grew_at.map(at => at.micros()) else Int.min_value() }
+
+pub fn Progress.is_of(self, seen: Seen) -> Bool { @last_seen?.inode == seen.file.inode }
+
+// Both names are final or both are temporary, or else there has never been a file.
+pub fn Progress.had_name_like(self, seen: Seen) -> Bool {
+  (@last_seen?.is_partial else seen.file.is_partial) == seen.file.is_partial
+}
+
+// Unless some of its bytes were held as a copy's, a file costs no more than what's new in it. It
+// costs all of that if the line could have carried it.
+pub spec fn Progress.is_fair_count(
+  self,
+  seen: Seen,
+  counted: Int,
+  now: Moment,
+  capacity: Int,
+) -> Bool {
+  new = @newly_fetched(seen.file, now, capacity)
+  (started, written) = seen.times_since(@looked_at, now)
+  @filling.held > 0
+    or (counted <= new and if new * 1_000 <= capacity * (written - started).ms() { counted == new })
+}
+
+// Takes in a look that found the file. `others` are the download's other files. Returns the bytes
+// that count as fetched, and how many of those arrived since the last look.
+pub fn Progress.take_in(
+  edit self,
+  seen: Seen,
+  others: [Progress],
+  now: Moment,
+  capacity: Capacity,
+) -> (Size, Size) {
+  claim @follows(old self, seen.file, now, capacity)
+  claim (old self).is_fair_count(seen, result.0, now, capacity)
+  claim if others.is_empty() and old @filling.held == 0 {
+    result.0 == (old self).newly_fetched(seen.file, now, capacity)
+  }
+
+  (started, written) = seen.times_since(@looked_at, now)
+  @follow_clock(now)
+  var released = 0
+  if not @is_continued_by(seen.file) {
+    released = @filling.stand_still(capacity)
+    @filling = Filling {}
+  }
+
+  bytes = @update(seen.file, now, capacity)
+  @grew_at = if bytes > 0 { written } else { @grew_at else seen.date(now) }
+
+  // A file that had already gone can be a copy's original only if no line could explain the bytes.
+  is_sudden = @filling.held > 0 or not could_be_fetched(bytes, written - started, capacity)
+  originals = others.filter(other => is_sudden or not other.is_missing).map(other => other.size())
+  growth = Growth { bytes, size: seen.file.size, started, written }
+  counted = @filling.count(growth, originals, capacity)
+  (released + counted, min(counted, bytes))
+}
+
+// Takes in a look that didn't find the file. Returns the bytes that count after all.
+pub fn Progress.miss(edit self, now: Moment, capacity: Capacity) -> Size {
+  claim @follows(old self, none, now, capacity) and result <= old @filling.held
+
+  @follow_clock(now)
+  _ = @update(none, now, capacity)
+  @filling.stand_still(capacity)
+}
+
+// If the clock has been set back, the times go back with it, so that they stay in the past.
+fn Progress.follow_clock(edit self, now: Moment) {
+  if now >= @looked_at { return }
+  change = now - @looked_at
+  @grew_at = @grew_at.map(at => at + change)
+  @filling.since = @filling.since.map(at => at + change)
+}
+
+// It's the file that was last seen, and has lost nothing.
+pub fn Progress.is_continued_by(self, file: Sighting) -> Bool {
+  @last_seen is some(before) and file.is_still(before, @is_missing) and file.size >= before.size
+}
+
 // A new file often gets a deleted one's inode, and only its date tells them apart. Some systems
 // move that date back when a downloader gives the file the server's, so only a later one counts.
 fn Sighting.is_still(self, before: Sighting, was_missing: Bool) -> Bool {
@@ -126,15 +214,24 @@ fn Sighting.is_still(self, before: Sighting, was_missing: Bool) -> Bool {
   }
 }
 
-// Returns when the bytes that arrived between the two times began to. A file that filled faster
-// than the line is a copy of what had arrived before, so its date says nothing about that.
-pub fn Sighting.begun_between(self, since: Moment, until: Moment, capacity: Capacity) -> Moment {
-  made = @created else return since
-  if since <= made <= until and could_be_fetched(@size, until - made, capacity) {
-    made
+// Returns the times between which the file was written since the last look.
+pub fn Seen.times_since(self, last_look: Moment, now: Moment) -> (Moment, Moment) {
+  since = min(last_look, now)
+
+  // Some downloaders give a file the server's date, which says nothing about when it arrived.
+  until = if since <= @modified <= now { @modified } else { now }
+  if @file.created is some(made) and since <= made <= until {
+    (made, until)
   } else {
-    since
+    (since, until)
   }
+}
+
+pub fn Seen.last_change(self) -> Moment { max(@modified, @file.created else @modified) }
+
+// When a file that the board hasn't seen growing last did, or none if it's empty.
+pub fn Seen.date(self, now: Moment) -> Moment? {
+  if @file.size == 0 { none } else { min(@last_change(), now) }
 }
 
 // `elapsed` is negative if the computer's clock has been set back.

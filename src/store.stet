@@ -44,19 +44,32 @@ spec fn has_same_counts(saved: Board, current: Board) -> Bool {
     and saved.downloads.size == current.downloads.size
     and every i, download in current.downloads {
       saved.downloads[i].listing == download.listing
-        and download.progress
-          == Progress { ..saved.downloads[i].progress, looked_at: download.progress.looked_at }
+        and has_same_count(saved.downloads[i].progress, download.progress)
+        and have_same_counts(saved.downloads[i].others, download.others)
     }
+}
+
+spec fn has_same_count(saved: Progress, current: Progress) -> Bool {
+  current == Progress { ..saved, looked_at: current.looked_at }
+}
+
+spec fn have_same_counts(saved: List<Progress>?, current: List<Progress>?) -> Bool {
+  records = current else return saved is none
+  saved is some(earlier)
+    and earlier.size == records.size
+    and every i, record in records { has_same_count(earlier[i], record) }
 }
 
 fn with_rough_times(state: Board) -> Board {
   downloads = state.downloads.map(download => Download {
     ..download,
-    progress: Progress {
-      ..download.progress,
-      looked_at: download.progress.looked_at.round_down(idle_interval),
-    },
+    progress: with_rough_time(download.progress),
+    others: download.others.map(records => records.map(with_rough_time)),
   })
 
   Board { ..state, downloads, used_at: state.used_at.round_down(idle_interval) }
+}
+
+fn with_rough_time(record: Progress) -> Progress {
+  Progress { ..record, looked_at: record.looked_at.round_down(idle_interval) }
 }

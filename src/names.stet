@@ -1,0 +1,199 @@
+// A download can have a file under each of its names, as when a retry leaves a .part behind. Each
+// file is counted by itself, whatever it's renamed to, and the row follows one of them.
+import ./board { Download, Listing }
+import ./progress { Progress, Seen }
+import ./units { Capacity }
+
+// A file is taken to be growing for this long after it last did.
+const growing_for = 5s
+
+// What a look at a download's files counted.
+pub data Tally {
+  // The bytes that were fetched into each file that was found.
+  counted: List<Size>,
+  // Bytes of files that have gone, which turned out not to be copies.
+  released: Size,
+  // The file that the row follows, if there's any.
+  followed: Seen?,
+  // It isn't the one that the row followed before.
+  is_switched: Bool,
+  // What has just arrived in that file, and in the others. These leave out bytes that were held.
+  own: Size,
+  beside: Size,
+}
+
+// What's there at the first look was fetched before the board knew of it, and isn't counted.
+pub fn first_look(take listing: Listing, found: [Seen], now: Moment) -> Download {
+  claim result.listing == listing and starts_from(result, found, now)
+
+  var records =
+    found.map(seen => Progress { ..Progress.new(seen.file, now), grew_at: seen.date(now) })
+  at = to_follow(records, none, now)
+    else return Download { listing, progress: Progress.new(none, now), others: [] }
+  Download { listing, progress: records.remove(at), others: records }
+}
+
+// Takes in a look that found these files, each of them once.
+pub fn take_in(edit download: Download, found: [Seen], now: Moment, capacity: Capacity) -> Tally {
+  claim has_taken_in(old download, download, found, result, now, capacity)
+
+  known = download.records()
+  places = found.map(seen => place_of(seen, known, found))
+  var records = List<Progress>(), counted = List<Size>(), fresh = List<Size>()
+  for i, seen in found {
+    var record = if places[i] is some(at) { known[at] } else { new_record(download, seen) }
+    others = positions(known).filter(at => at != places[i]).map(at => known[at]) + records[..]
+    (bytes, arrived) = record.take_in(seen, others, now, capacity)
+    records.push(record)
+    counted.push(bytes)
+    fresh.push(arrived)
+  }
+
+  current = places.find(some(0))
+  followed = to_follow(records, current, now)
+  var released = 0, superseded = 0
+  for at, before in known {
+    if places.has(some(at)) { continue }
+    var record = copy before
+    released += record.miss(now, capacity)
+    if has_lost_its_name(before, known, places, found) {
+      superseded += before.discarded + lost_bytes(before, records)
+    } else {
+      records.push(record)
+    }
+  }
+
+  // With no file there, the first record is still the row's.
+  download.progress = records.remove(followed else 0)
+  download.progress.discarded += superseded
+  download.others = records
+  own = followed.map(at => fresh[at]) else 0
+  Tally {
+    counted,
+    released,
+    followed: followed.map(at => found[at]),
+    is_switched: followed != current,
+    own,
+    beside: fresh.sum() - own,
+  }
+}
+
+// The bytes that restarts threw away, with those of earlier attempts that have been deleted.
+pub fn thrown_away(download: Download) -> Int {
+  records = download.records()
+  abandoned = records[1..].filter(
+    record => record.is_missing and record.growth_order() <= download.progress.growth_order()
+  )
+
+  records.sum(record => record.discarded) + abandoned.sum(record => lost_bytes(record, records))
+}
+
+// What went with a file, apart from what a copy has of it.
+fn lost_bytes(gone: Progress, records: [Progress]) -> Size {
+  max(gone.size() - records.sum(record => record.filling.held + record.filling.copied), 0)
+}
+
+// Returns which record the file carries on: its own, or else that of the file it has replaced.
+fn place_of(seen: Seen, known: [Progress], found: [Seen]) -> Size? {
+  known.find_where(record => record.is_of(seen)) else known.find_where(record => {
+    record.had_name_like(seen) and not found.any(other => record.is_of(other))
+  })
+}
+
+// A file that has gone is remembered, in case it comes back, until another takes its name.
+fn has_lost_its_name(gone: Progress, known: [Progress], places: [Size?], found: [Seen]) -> Bool {
+  for i, seen in found {
+    was_there = places[i] is some(at) and known[at].is_of(seen) and known[at].had_name_like(seen)
+    if gone.had_name_like(seen) and not was_there { return true }
+  }
+
+  false
+}
+
+// An earlier version saved only the file that the row followed. One beside it that hasn't changed
+// since then isn't new.
+fn new_record(download: Download, seen: Seen) -> Progress {
+  looked_at = download.progress.looked_at
+  was_there = download.others is none and seen.last_change() <= looked_at
+  Progress.new(if was_there { some(seen.file) } else { none }, looked_at)
+}
+
+// Picks the file that grew last, or a temporary one while that's growing. It doesn't turn to a copy
+// that's still being made.
+fn to_follow(records: [Progress], current: Size?, now: Moment) -> Size? {
+  positions(records).find_max_by(at => {
+    record = records[at]
+    is_growing = record.grew_at is some(last) and now - last < growing_for
+    is_being_copied = is_growing and record.filling.held > 0 and at != current
+    has_priority = is_growing and record.last_seen?.is_partial == true
+    (
+      not is_being_copied,
+      has_priority,
+      has_priority and at == current,
+      record.growth_order(),
+      at == current,
+    )
+  })
+}
+
+fn positions(records: [Progress]) -> List<Size> { List.filled_by(records.size, at => at) }
+
+// The next look starts from what this one found.
+pub spec fn starts_from(download: Download, found: [Seen], now: Moment) -> Bool {
+  every seen in found {
+    any record in download.every_record() {
+      record.last_seen == seen.file and record.looked_at == now and not record.is_missing
+    }
+  }
+}
+
+// What a look at a download's files has to count, as NOTES.md says under "Counting".
+pub spec fn has_taken_in(
+  before: Download,
+  after: Download,
+  found: [Seen],
+  tally: Tally,
+  now: Moment,
+  capacity: Int,
+) -> Bool {
+  after.listing == before.listing
+    and starts_from(after, found, now)
+    and tally.counted.size == found.size
+    and (every i, seen in found { is_fair_count(before, seen, tally.counted[i], now, capacity) })
+    and (tally.released == 0 or any record in before.every_record() { record.filling.held > 0 })
+    and if has_one_file(before, found) {
+      file = found.first()?.file
+      after.progress.follows(before.progress, file, now, capacity)
+        and (found.is_empty()
+          or tally.counted[0] == before.progress.newly_fetched(file, now, capacity))
+    }
+}
+
+// A file that the board knows is counted from where it was, under whichever name it has now. Any
+// other is new, or has replaced one. But an earlier version didn't save them all.
+spec fn is_fair_count(
+  before: Download,
+  seen: Seen,
+  counted: Int,
+  now: Moment,
+  capacity: Int,
+) -> Bool {
+  records = before.every_record()
+  if records.first_where(record => record.is_of(seen)) is some(own) {
+    return own.is_fair_count(seen, counted, now, capacity)
+  }
+
+  before.others is none
+    or Progress.new(none, before.progress.looked_at).is_fair_count(seen, counted, now, capacity)
+    or any record in records { record.is_fair_count(seen, counted, now, capacity) }
+}
+
+// There's no other file, then or now, that the row's could be a copy of.
+spec fn has_one_file(before: Download, found: [Seen]) -> Bool {
+  before.every_record().size == 1
+    and before.progress.filling.held == 0
+    and found.size <= 1
+    and every seen in found {
+      before.progress.is_of(seen) or before.progress.had_name_like(seen)
+    }
+}
