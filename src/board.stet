@@ -124,23 +124,19 @@ pub fn Board.observe(
 
   looked_at = min(@downloads[index].progress.looked_at, now)
   tally = names.take_in(edit @downloads[index], found, now, @settings.capacity)
+  role = @role_of(index)
   for i, seen in found {
-    // A file that filled faster than the line is a copy of what had arrived before, so the date on
-    // which it was created says nothing about when that was.
-    (started, written) = seen.times_since(looked_at, now)
-    is_fetched = progress.could_be_fetched(seen.file.size, written - started, @settings.capacity)
-    span = Span { looked_at, begun: if is_fetched { started } else { looked_at }, written }
-    @charge(index, tally.counted[i], span, edit room, local, now)
+    invariant @used - old @used
+      >= least_charge(before.progress, found[..i], tally.counted, @settings, local, now)
+    invariant @used - old @used
+      <= most_charge(before.progress, found[..i], tally.counted, @settings, local, now)
+
+    span = span_of(seen, looked_at, now, @settings.capacity)
+    @used += cost(tally.counted[i], span, role, edit room, @settings, local, now)
   }
 
-  @charge(
-    index,
-    tally.released,
-    Span { looked_at, begun: looked_at, written: now },
-    edit room,
-    local,
-    now,
-  )
+  since_last_look = Span { looked_at, begun: looked_at, written: now }
+  @used += cost(tally.released, since_last_look, role, edit room, @settings, local, now)
   tally
 }
 
@@ -201,48 +197,53 @@ spec fn arrived_free(days: Calendar, arrived: (Moment, Moment), now: Moment) -> 
 // The time in which some bytes arrived. They began no sooner than the last look.
 data Span { looked_at: Moment, begun: Moment, written: Moment }
 
-// Adds what the bytes cost to the month's usage. Nobody saw when they arrived within the span, so
+// A file that filled faster than the line is a copy of what had arrived before, so the date on
+// which it was created says nothing about when that was.
+fn span_of(seen: Seen, looked_at: Moment, now: Moment, capacity: Capacity) -> Span {
+  (started, written) = seen.times_since(looked_at, now)
+  is_fetched = progress.could_be_fetched(seen.file.size, written - started, capacity)
+  Span { looked_at, begun: if is_fetched { started } else { looked_at }, written }
+}
+
+// Returns what the bytes add to the month's usage. Nobody saw when they arrived within the span, so
 // they're spread evenly over it. But a download that's trusted to have waited for the free hours
 // fills those first, and only the rest is spread, over the metered hours.
-fn Board.charge(
-  edit self,
-  index: Size,
+fn cost(
   bytes: Size,
   span: Span,
+  role: Role?,
   edit room: FreeRoom,
+  settings: Settings,
   local: Zone,
   now: Moment,
-) {
-  spec calendar = (old @settings).calendar(local)
+) -> Size {
   spec arrived =
     (span.begun, Moment.checked_from_seconds(span.written.seconds() + 1) else span.written)
-  claim self == Board { ..old self, used: @used }
-  claim old @used <= @used <= old @used + bytes
-  claim if span.begun <= span.written and arrived_metered(calendar, arrived, now) {
-    @used == old @used + bytes
+  claim result <= bytes
+  claim if span.begun <= span.written and arrived_metered(settings.calendar(local), arrived, now) {
+    result == bytes
   }
 
-  claim if arrived_free(calendar, arrived, now) { @used == old @used }
+  claim if arrived_free(settings.calendar(local), arrived, now) { result == 0 }
 
-  if bytes == 0 { return }
+  if bytes == 0 { return 0 }
 
-  days = @settings.calendar(local)
+  days = settings.calendar(local)
   end = Moment.from_seconds(span.written.seconds() + 1)
   var spread = bytes, seconds = end.seconds() - span.begun.seconds()
-  if @role_of(index) is some(role) and role.is_trusted(span.written) {
-    own = min(i128(bytes), @free_room(days, span.begun, end))
-    spread -= room.fit(Size(own), @free_room(days, span.looked_at, end))
+  if role is some(kept) and kept.is_trusted(span.written) {
+    own = min(i128(bytes), room_between(span.begun, end, days, settings.capacity))
+    spread -= room.fit(Size(own), room_between(span.looked_at, end, days, settings.capacity))
     seconds = days.metered_seconds(span.begun, end)
   }
 
-  this_month = days.metered_seconds(max(span.begun, days.last_renewal(now)), end)
+  this_month: Size = days.metered_seconds(max(span.begun, days.last_renewal(now)), end)
   if this_month > seconds { panic("this month's metered seconds are among them") }
-  if this_month > 0 {
-    @used += spread.mul_div(this_month, seconds, :ceiling) else never
-  }
+  if this_month == 0 { return 0 }
+  spread.mul_div(this_month, seconds, :ceiling) else never
 }
 
 // What the line could carry in the free hours between the two times.
-fn Board.free_room(self, days: Calendar, start: Moment, end: Moment) -> i128 {
-  i128(@settings.capacity) * (end.seconds() - start.seconds() - days.metered_seconds(start, end))
+fn room_between(start: Moment, end: Moment, days: Calendar, capacity: Capacity) -> i128 {
+  i128(capacity) * (end.seconds() - start.seconds() - days.metered_seconds(start, end))
 }

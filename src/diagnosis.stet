@@ -132,6 +132,7 @@ pub fn diagnose(
       and (if reading.is_missing or reading.remaining == 0 { not result.statuses[i].is_running })
       and (if result.statuses[i] is :finished { reading.remaining == 0 })
       and (if result.statuses[i] is :finished and reading.is_past_size { reading.speed == 0 })
+      and (if result.statuses[i] is :past_size | :maybe_finished { reading.is_past_size })
       and (if not result.statuses[i].is_running and reading.belief is none {
         result.limits[i] == 0
       })
@@ -195,15 +196,12 @@ pub fn diagnose(
     if is_sped_up { :sped_up } else { measured[i] }
   })
 
-  share = sharing.fair_share(usable, supplied)
-  even_limits: List<Speed> = List.filled_by(readings.size, i => {
-    if statuses[i].is_source_bound { min(supplied[i], share) } else { supplied[i] }
-  })
-
-  reserved = List
-    .filled_by(readings.size, i => if statuses[i].is_source_bound { supplied[i] } else { 0 })
-    .sum()
+  even_limits = cut_to_even_share(usable, statuses, supplied)
+  reserved = held_back_total(statuses, supplied)
   prove reserved <= readings.sum(reading => reading.speed else 0)
+  prove every i in 0..readings.size {
+    if statuses[i].is_source_bound { supplied[i] <= readings[i].held_back_speed() }
+  }
 
   // A download that's being measured or has yet to start may slow the others, and speeds that add
   // up to more than the line can't all be kept.
@@ -219,6 +217,32 @@ pub fn diagnose(
   }
 
   found
+}
+
+// Returns the limits, with no more than an even share for a download that its source holds back.
+fn cut_to_even_share(capacity: Speed, statuses: [Status], limits: [Speed]) -> List<Speed> {
+  require statuses.size == limits.size
+
+  claim result.size == limits.size
+  claim every i, limit in limits {
+    if statuses[i].is_source_bound { result[i] <= limit } else { result[i] == limit }
+  }
+
+  claim range_list(0, limits.size).sum(i => if statuses[i].is_source_bound { result[i] } else { 0 })
+    <= capacity
+
+  share = sharing.fair_share(capacity, limits)
+  List.filled_by(limits.size, i => {
+    if statuses[i].is_source_bound { min(limits[i], share) } else { limits[i] }
+  })
+}
+
+// Adds up the limits of the downloads that their sources hold back.
+fn held_back_total(statuses: [Status], limits: [Speed]) -> Int {
+  claim result
+    == range_list(0, limits.size).sum(i => if statuses[i].is_source_bound { limits[i] } else { 0 })
+
+  List.filled_by(limits.size, i => if statuses[i].is_source_bound { limits[i] } else { 0 }).sum()
 }
 
 // Returns what the line is taken to carry.
@@ -276,6 +300,8 @@ pub fn Diagnosis.with_beliefs(self, readings: [Reading]) -> Diagnosis {
           or (result.statuses[i] is :crowded and @keeps_speed[i] and readings.any(is_starting)))
       some(belief) => result.limits[i] == min(belief.limit, reading.listed_limit else belief.limit)
         and (belief.keeps_speed or not result.keeps_speed[i])
+        and (result.statuses[i].is_running
+          or (result.statuses[i] == @statuses[i] and @statuses[i] is not :stopped | :missing))
     }
   }
 

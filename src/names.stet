@@ -26,56 +26,109 @@ pub data Tally {
 pub fn first_look(take listing: Listing, found: [Seen], now: Moment) -> Download {
   claim result.listing == listing and starts_from(result, found, now)
 
-  var records =
-    found.map(seen => Progress { ..Progress.new(seen.file, now), grew_at: seen.date(now) })
+  records = found.map(seen => Progress { ..Progress.new(seen.file, now), grew_at: seen.date(now) })
   at = to_follow(records, none, now)
     else return Download { listing, progress: Progress.new(none, now), others: [] }
-  Download { listing, progress: records.remove(at), others: records }
+  following(listing, records, at)
 }
 
 // Takes in a look that found these files, each of them once.
 pub fn take_in(edit download: Download, found: [Seen], now: Moment, capacity: Capacity) -> Tally {
   claim has_taken_in(old download, download, found, result, now, capacity)
 
-  known = download.records()
-  places = found.map(seen => place_of(seen, known, found))
-  var records = List<Progress>(), counted = List<Size>(), fresh = List<Size>()
+  var intakes = List<Intake>()
   for i, seen in found {
-    var record = if places[i] is some(at) { known[at] } else { new_record(download, seen) }
-    others = positions(known).filter(at => at != places[i]).map(at => known[at]) + records[..]
-    (bytes, arrived) = record.take_in(seen, others, now, capacity)
-    records.push(record)
-    counted.push(bytes)
-    fresh.push(arrived)
+    invariant intakes.size == i
+    invariant every at in 0..i {
+      is_intake_of(intakes[at], download, found[at], found, now, capacity)
+    }
+
+    intakes.push(intake_of(download, seen, found, intakes, now, capacity))
   }
 
+  places = intakes.map(intake => intake.place)
+  var records = intakes.map(intake => intake.record)
   current = places.find(some(0))
   followed = to_follow(records, current, now)
-  var released = 0, superseded = 0
+  (released, thrown) = add_missing(edit records, download.records(), places, found, now, capacity)
+
+  // With no file there, the first record is still the row's.
+  records[followed else 0].discarded += thrown
+  prove every i, seen in found { is_record_of(records[i], seen, now) }
+  download = following(download.listing, records, followed else 0)
+  own = followed.map(at => intakes[at].fresh) else 0
+  Tally {
+    counted: intakes.map(intake => intake.counted),
+    released,
+    followed: followed.map(at => found[at]),
+    is_switched: followed != current,
+    own,
+    beside: intakes.sum(intake => intake.fresh) - own,
+  }
+}
+
+// What a look made of one file. `place` is where the record that it carries on was.
+data Intake { place: Size?, record: Progress, counted: Size, fresh: Size }
+
+// `earlier` are those of the files before it in `found`.
+fn intake_of(
+  download: Download,
+  seen: Seen,
+  found: [Seen],
+  earlier: [Intake],
+  now: Moment,
+  capacity: Capacity,
+) -> Intake {
+  claim if found.size > 1 or (found == [seen] and earlier.is_empty()) {
+    is_intake_of(result, download, seen, found, now, capacity)
+  }
+
+  var others = download.records()
+  place = place_of(seen, others, found)
+  var record = if place is some(at) { others.remove(at) } else { new_record(download, seen) }
+  others.extend(earlier.map(intake => intake.record))
+  (counted, fresh) = record.take_in(seen, others, now, capacity)
+  Intake { place, record, counted, fresh }
+}
+
+// Adds the known files that weren't found, unless another has taken their name. Returns the bytes
+// that they had held and that count after all, and what went with those that are forgotten.
+fn add_missing(
+  edit records: List<Progress>,
+  known: [Progress],
+  places: [Size?],
+  found: [Seen],
+  now: Moment,
+  capacity: Capacity,
+) -> (Size, Size) {
+  claim (old records).is_prefix_of(records)
+  claim result.0 == 0 or any record in known { record.filling.held > 0 }
+  claim if known.size == 1 and (found.is_empty() or places.has(some(0))) { result.1 == 0 }
+  claim if known.size == 1 and found.is_empty() and places.is_empty() {
+    records.size == old records.size + 1
+      and records[records.size - 1].follows(known[0], none, now, capacity)
+  }
+
+  var released = 0, thrown = 0
   for at, before in known {
     if places.has(some(at)) { continue }
     var record = copy before
     released += record.miss(now, capacity)
     if has_lost_its_name(before, known, places, found) {
-      superseded += before.discarded + lost_bytes(before, records)
+      thrown += before.discarded + lost_bytes(before, records)
     } else {
       records.push(record)
     }
   }
 
-  // With no file there, the first record is still the row's.
-  download.progress = records.remove(followed else 0)
-  download.progress.discarded += superseded
-  download.others = records
-  own = followed.map(at => fresh[at]) else 0
-  Tally {
-    counted,
-    released,
-    followed: followed.map(at => found[at]),
-    is_switched: followed != current,
-    own,
-    beside: fresh.sum() - own,
-  }
+  (released, thrown)
+}
+
+fn following(take listing: Listing, take records: List<Progress>, at: Size) -> Download {
+  claim result.listing == listing and result.progress == (old records)[at]
+  claim every record in old records { result.every_record().has(record) }
+
+  Download { listing, progress: records.remove(at), others: records }
 }
 
 // The bytes that restarts threw away, with those of earlier attempts that have been deleted.
@@ -141,10 +194,12 @@ fn positions(records: [Progress]) -> List<Size> { List.filled_by(records.size, a
 // The next look starts from what this one found.
 pub spec fn starts_from(download: Download, found: [Seen], now: Moment) -> Bool {
   every seen in found {
-    any record in download.every_record() {
-      record.last_seen == seen.file and record.looked_at == now and not record.is_missing
-    }
+    any record in download.every_record() { is_record_of(record, seen, now) }
   }
+}
+
+spec fn is_record_of(record: Progress, seen: Seen, now: Moment) -> Bool {
+  record.last_seen == seen.file and record.looked_at == now and not record.is_missing
 }
 
 // What a look at a download's files has to count, as NOTES.md says under "Counting".
@@ -166,6 +221,23 @@ pub spec fn has_taken_in(
       after.progress.follows(before.progress, file, now, capacity)
         and (found.is_empty()
           or tally.counted[0] == before.progress.newly_fetched(file, now, capacity))
+    }
+}
+
+spec fn is_intake_of(
+  intake: Intake,
+  before: Download,
+  seen: Seen,
+  found: [Seen],
+  now: Moment,
+  capacity: Int,
+) -> Bool {
+  is_record_of(intake.record, seen, now)
+    and is_fair_count(before, seen, intake.counted, now, capacity)
+    and if has_one_file(before, found) {
+      intake.place == 0
+        and intake.record.follows(before.progress, seen.file, now, capacity)
+        and intake.counted == before.progress.newly_fetched(seen.file, now, capacity)
     }
 }
 
