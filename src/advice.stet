@@ -21,7 +21,7 @@ pub fn sentences(state: App) -> List<Run> {
 
 table explain(status: Status) -> Str {
   :finished                     => "It's done."
-  :being_filled                 => "It was made full size and is still being written, so it can't be measured."
+  :being_filled                 => "It's still being written without growing, so it can't be measured."
   :past_size                    => "It's still growing, so its size needs editing."
   :missing or :waiting_for_file => "Its file isn't there."
   :stopped or :waiting          => "Its file isn't growing."
