@@ -101,6 +101,18 @@ fn main() {
     board.wait_for("12.9 MB of 9 GB")
   })
 
+  // A second download of the film is canceled, and then the atlas's old .part grows again.
+  with_board((edit board) => {
+    io.save("in/film.mkv.crdownload", List.filled(500_000, u8(0)))
+    board.wait_for("500 kB of 5 MB")
+    io.remove("in/film.mkv.crdownload")
+    board.wait_for("It's done. Restarts threw away 3 MB.")
+    board.wait_for("13.4 MB of 9 GB")
+    io.open_to_write("in/atlas.bin.part").resize(1_500_000)
+    board.press("\x1b[B\x1b[B", "1.5 MB of 8 MB")
+    board.wait_for("13.9 MB of 9 GB")
+  })
+
   // It still answers with far more downloads than a family has.
   with_board((edit board) => {
     for number in 1..=100 {
