@@ -1,4 +1,5 @@
 # Reviews
+Bugs 1 and 2 of each review have since been fixed, and the others stand. Also settled are the questions about a `$` plan with the board closed, about "done" on opening, and about the charge for an older .part that's left behind.
 
 ## 9 January 2027, of 0bfc27c
 I ran the built program on a terminal, with real files: growing, restarted, linked, moved and full-size ones, replaced folders, odd names, a second board, a kill with a plan kept, a board.json cut short, screens down to 1 by 1, and 100 downloads. I cleared a scrolled list, an only row, and a row beside a kept plan. In tests that aren't committed, I kept 1,828 drawn plans, and had a family follow the reminders of 300 more, a second at a time. All 300 ended in time and within the allowance. Nothing panicked or was slow, and `c` did what its ticket says.
