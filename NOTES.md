@@ -43,7 +43,7 @@
 - Growth looks like a copy if the file is no larger than another of the download's, and has filled over 25% faster than the line's listed speed. Unless it's whole at once, it's allowed an extra second for that. Such growth is held back, and never charged once it has reached the other's size. It's charged after all if it slows to the line's speed, or if it stands still or passes the other's size and the line could have carried it with 10 seconds to spare.
 - A file that was only away, as on an unplugged drive, isn't replaced. Telling that takes the date on which it was created. Where the disk keeps none, or the board may not open the file, one that comes back is taken to be new.
 - What arrived while the board was closed is spread evenly from the last look to the file's last write, to split it between free and metered hours. A file that was created in that time starts then, unless it filled faster than the line, as a copy does. A restart in that time is missed if the same file was emptied and has grown back to its old size, or if it was replaced and there's no date to show it.
-- But if a download said "paused" at the last look, with a `$` pause that ends after its last write, what arrived fills the free hours before that write first, at the line's listed speed. Such downloads share that room, and the rest is spread over the metered hours. A file that was created in that time still starts then, and one whose whole time was free costs nothing. A download still counts as having said "paused" while it's measured on opening, unless it grows.
+- But if a download said "paused" at the last look, with a `$` pause that ends after its last write, what arrived fills the free hours before that write first, at the line's listed speed. Such downloads share that room, and the rest is spread over the metered hours. A file that was created in that time still starts then, and one whose whole time was free costs nothing. A download still counts as having said "paused" while it's measured on opening, unless it grows. A board that an earlier version saved doesn't know who said so.
 - The allowance renews at local midnight, on the month's last day if it's too short for the renewal day.
 - It renews once for each month, so setting the clock back and putting it right loses no usage. A clock that jumps ahead is believed without asking. If that takes it past the renewal by mistake, the count starts again early, and doesn't renew until that date has passed or the usage is typed in. Meanwhile the gauge says "won't renew" in place of its usual words, and any time at which the allowance runs out is on the row below.
 - A GB is 1,000 MB. "mb/s" is refused, since it could mean bits or bytes. Sizes stop at 1,000 TB.

@@ -75,10 +75,10 @@ They take what the board believes as given, and it can be wrong:
 - A download that's shown as "at its limit" or "slow source" is forecast to finish just when its source can have sent it, unless the allowance runs out first or the kept plan pauses it. No preview gives it more speed than its source's, and none finishes it sooner except in those two cases. No plan has others pause to free the line for it.
 
 **The allowance**
-- For a download with one file, each look counts what it has grown, or all of it if it's new or has restarted. That holds on opening a saved board too. A restart means that the file shrank or was replaced, and that the line could have carried its new size in the time since the last look plus 10 seconds. So the restart of a large file that's made full size at once isn't counted.
-- If it has several, each file that the board knows is counted from where it was, under whichever name it has now. So one that's unchanged costs nothing, and growth that the line could have carried counts in full. That leaves out a file with bytes held back as a copy's, each of which is later counted once or not at all. Which growth is a copy is only tested.
+- Unless a download has had a second file, each look counts what its file has grown, or all of it if it's new or has restarted. That holds on opening a saved board too. A restart means that the file shrank or was replaced, and that the line could have carried its new size in the time since the last look plus 10 seconds. So the restart of a large file that's made full size at once isn't counted.
+- If it has, each file that the board knows is counted from where it was, under whichever name it has now. So one that's unchanged costs nothing, and growth that the line could have carried counts in full. That leaves out a file with bytes held back as a copy's, each of which is later counted once or not at all. Which growth is a copy is only tested.
 - Those bytes are taken to have arrived between the last look and the file's last write, or up to now if the file's date isn't from that time. They're charged in full if all that time was in this month's metered hours, and not at all if it was all free.
-- The downloads whose `$` pause is trusted are never given more of the free hours' room, by any one's last write, than there is. Working out that room from the calendar and the line's speed is only tested.
+- The downloads whose `$` pause is trusted are never given more of the free hours' room, by any one's last write, than there is. Working out that room from the calendar and the line's speed, and charging the rest, are only tested.
 - No look charges a byte twice, even for a file with two names. Over several looks that isn't proved, and a file that's counted under one listed name can be charged again under another.
 - Only a renewal or a typed figure lowers the month's usage. Adding, editing, dropping or clearing downloads, trying pauses and changing the settings otherwise leave it alone.
 - The forecast starts from the board's own usage and sizes, and never fetches more in metered hours than a month allows.
@@ -100,7 +100,7 @@ They take what the board believes as given, and it can be wrong:
 - `k` changes nothing unless a plan is on show. `x` changes nothing but the kept plan.
 
 **Clearing**
-- `c` takes off just the downloads that the board has judged to be done and can look at. A file that's past its size, and isn't known to have lost its temporary ending, is judged so only once it has been measured to stand still. The others stay in their order, with their measurements and their tried pauses.
+- `c` takes off just the downloads that the board has judged to be done and can look at. A file that it takes to be past its size is judged so only once it has been measured to stand still. The others stay in their order, with their measurements and their tried pauses.
 - Clearing uses no files, so it can't touch one.
 
 ## What's only tested

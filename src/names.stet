@@ -102,11 +102,13 @@ fn add_missing(
   capacity: Capacity,
 ) -> (Size, Size) {
   claim (old records).is_prefix_of(records)
+  claim if known.size == 1 and places.has(some(0)) { records == old records }
   claim result.0 == 0 or any record in known { record.filling.held > 0 }
   claim if known.size == 1 and (found.is_empty() or places.has(some(0))) { result.1 == 0 }
   claim if known.size == 1 and found.is_empty() and places.is_empty() {
     records.size == old records.size + 1
       and records[records.size - 1].follows(known[0], none, now, capacity)
+      and records[records.size - 1].filling.held <= known[0].filling.held
   }
 
   var released = 0, thrown = 0
@@ -126,6 +128,7 @@ fn add_missing(
 
 fn following(take listing: Listing, take records: List<Progress>, at: Size) -> Download {
   claim result.listing == listing and result.progress == (old records)[at]
+  claim result.every_record().size == old records.size
   claim every record in old records { result.every_record().has(record) }
 
   Download { listing, progress: records.remove(at), others: records }
@@ -219,6 +222,7 @@ pub spec fn has_taken_in(
     and if has_one_file(before, found) {
       file = found.first()?.file
       after.progress.follows(before.progress, file, now, capacity)
+        and has_one_file(after, [])
         and (found.is_empty()
           or tally.counted[0] == before.progress.newly_fetched(file, now, capacity))
     }
@@ -236,6 +240,7 @@ spec fn is_intake_of(
     and is_fair_count(before, seen, intake.counted, now, capacity)
     and if has_one_file(before, found) {
       intake.place == 0
+        and intake.record.filling.held == 0
         and intake.record.follows(before.progress, seen.file, now, capacity)
         and intake.counted == before.progress.newly_fetched(seen.file, now, capacity)
     }

@@ -161,7 +161,7 @@ pub fn Progress.take_in(
   claim @follows(old self, seen.file, now, capacity)
   claim (old self).is_fair_count(seen, result.0, now, capacity)
   claim if others.is_empty() and old @filling.held == 0 {
-    result.0 == (old self).newly_fetched(seen.file, now, capacity)
+    result.0 == (old self).newly_fetched(seen.file, now, capacity) and @filling.held == 0
   }
 
   (started, written) = seen.times_since(@looked_at, now)
@@ -185,7 +185,7 @@ pub fn Progress.take_in(
 
 // Takes in a look that didn't find the file. Returns the bytes that count after all.
 pub fn Progress.miss(edit self, now: Moment, capacity: Capacity) -> Size {
-  claim @follows(old self, none, now, capacity) and result <= old @filling.held
+  claim @follows(old self, none, now, capacity) and result + @filling.held == old @filling.held
 
   @follow_clock(now)
   _ = @update(none, now, capacity)
