@@ -38,22 +38,31 @@ pub fn Filling.count(edit self, growth: Growth, originals: [Amount], capacity: C
     result == growth.bytes and @held == 0
   }
 
+  // If it had a smaller file's size, it's a whole copy of that, unless it goes on like a copy.
+  is_fast = outruns(growth.bytes, growth.written - growth.started, capacity)
+  goes_on = growth.bytes > 0 and (is_fast or originals.has(growth.size))
+  if @held > 0 and originals.has(growth.size - growth.bytes) and not goes_on { @complete() }
   if growth.bytes == 0 { return @stand_still(capacity) }
 
   since = @since else growth.started
   @since = since
   @bytes += growth.bytes
-  original = originals.filter(size => size >= growth.size).min() else originals.max() else 0
-  repeated = max(min(growth.size, original) - (growth.size - growth.bytes), 0)
-  may_be_copy =
-    @held > 0 or (repeated > 0 and outruns(growth.bytes, growth.written - growth.started, capacity))
-  if not may_be_copy or not @fills_like_a_copy(growth, growth.written - since, original, capacity) {
+  largest = originals.max() else 0
+  repeated = max(min(growth.size, largest) - (growth.size - growth.bytes), 0)
+  may_be_copy = @held > 0 or (repeated > 0 and is_fast)
+  if not may_be_copy
+      or not @fills_like_a_copy(growth, growth.written - since, originals, capacity) {
     return growth.bytes + replace(edit @held, 0)
   }
 
   @held += repeated
-  if growth.size >= original { self = Filling { copied: @copied + @held } }
+  if growth.size >= largest { @complete() }
   growth.bytes - repeated
+}
+
+// What was held is a whole copy, and whatever follows is judged afresh.
+fn Filling.complete(edit self) {
+  self = Filling { since: none, bytes: 0, held: 0, copied: @copied + @held }
 }
 
 pub spec fn Growth.fits_in(self, capacity: Int) -> Bool {
@@ -75,13 +84,15 @@ fn Filling.fills_like_a_copy(
   self,
   growth: Growth,
   elapsed: Duration,
-  original: Amount,
+  originals: [Amount],
   capacity: Capacity,
 ) -> Bool {
   // Only a copy that's then resumed gets larger than its original, so that takes more to believe.
-  if growth.size > original { return not could_be_fetched(@bytes, elapsed, capacity) }
+  if originals.all(size => size < growth.size) {
+    return not could_be_fetched(@bytes, elapsed, capacity)
+  }
 
-  is_whole = growth.size == original and @bytes <= @held + growth.bytes
+  is_whole = originals.has(growth.size) and @bytes <= @held + growth.bytes
   outruns(@bytes, if is_whole { elapsed } else { elapsed + head_start }, capacity)
 }
 

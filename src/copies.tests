@@ -48,3 +48,8 @@ test "a fast file that soon outgrows the other wasn't a copy of it" {
 test "the start of a copy counts if it's seen before it's ahead of the line" {
   expect counted([20, 4_980], beside: [5_000]) == [20, 0]
 }
+
+test "a copy isn't over because a look catches it at the size of a smaller file" {
+  expect counted([400, 10, 0], beside: [400, 410]) == [0, 0, 0]
+  expect counted([400, 10, 0], beside: [400, 900]) == [0, 10, 0]
+}
