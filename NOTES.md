@@ -1,8 +1,5 @@
 # Notes
 
-## Open questions
-- Should `d` on the kept plan's own download still end the `$` pauses once that download is done? Dropping a done download isn't to change the others' statuses and times, but dropping the plan's own is to end all the pauses. For now it ends them, as it always has, and `c` is the way to take the row off and keep them.
-
 ## Rules that must always hold
 1. The predicted speeds never add up to more than our connection can carry.
 2. I'm never told that pausing the others will speed up a download that's shown as "at its limit" or "slow source".

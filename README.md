@@ -37,7 +37,7 @@ The first folder is where the downloads arrive, and the second is where the boar
 
 A green time is before movie night. In the preview, `‖` marks a pause that frees the line, and `$` one that saves data.
 
-While a plan is kept, Finishes, the chart and "runs out" follow it, and its paused downloads keep their times. The preview starts afresh, so `k` can replace a plan that has gone off track. The plan ends by itself once its download is done and everyone has resumed. Clearing that download with `c` ends the verdict, but any `$` pauses stand.
+While a plan is kept, Finishes, the chart and "runs out" follow it, and its paused downloads keep their times. The preview starts afresh, so `k` can replace a plan that has gone off track. The plan ends by itself once its download is done and everyone has resumed. Dropping the plan's own download with `d` ends all the pauses, even once it's done. Clearing it with `c` ends the verdict, but keeps the `$` pauses.
 
     Pause Ben's game.iso now
     On track: Ann's film.mkv is ready by 18:41, if Ben pauses now.
