@@ -1,9 +1,8 @@
-import json
 import time
 import ./calendar { MovieNight }
 import ./diagnosis { Status }
 import ./helpers { at, clock }
-import ./household { World, gb, mb, one_file }
+import ./household { Child, World, gb, mb, one_file }
 import ./progress { Sighting }
 
 test "finishing times come from the measured speeds" {
@@ -86,10 +85,11 @@ test "a file that was filled in while the board was closed can't be measured for
   world.now += 1h
   world.write("film.mkv", 0)
   seconds = each(0, 59, 60)
-  reopened = App.new(app.board, Zone.new_utc(), world.now + 1s * seconds, file => world.look(file))
-  expect reopened.outlook.diagnosis.statuses[0]
+  world.now += 1s * seconds
+  world.reopen(edit app)
+  expect app.outlook.diagnosis.statuses[0]
     == if seconds < 60 { Status.being_filled } else { :finished }
-  expect reopened.board.used == 148 * gb
+  expect app.board.used == 148 * gb
 }
 
 test "a complete file that's copied to its final name is done" {
@@ -273,7 +273,6 @@ test "files on two drives aren't taken for one because they have the same inode"
   expect app.board.downloads.size == 4
 }
 
-type Child = Int where 0 <= it <= 2
 type Hours = Int where 1 <= it <= 30
 
 type Event =
@@ -324,11 +323,7 @@ test "the month's usage matches the provider's meter, whatever the family does" 
         world.now += 1h * hours
         app.measure(world.now, file => world.look(file))
       }
-      :reopen => {
-        saved = json.decode_saved<Board>(json.encode(app.board))
-        expect saved == app.board
-        app = App.new(saved, Zone.new_utc(), world.now, file => world.look(file))
-      }
+      :reopen => world.reopen(edit app)
     }
 
     expect app.board.used == meter

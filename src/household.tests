@@ -1,4 +1,5 @@
 // A family for the tests: three children on a line of 9 MB/s, on a Saturday at 17:00.
+import json
 import zone { Zone }
 import ./app { App }
 import ./board { Board, Download, Listing, Settings }
@@ -9,6 +10,9 @@ import ./progress { Progress, Seen, Sighting }
 
 pub const mb = 1_000_000
 pub const gb = 1_000_000_000
+
+// Ann, Ben or Cat, by their place in `listings`.
+pub type Child = Int where 0 <= it <= 2
 
 pub fn settings() -> Settings {
   Settings {
@@ -40,6 +44,8 @@ pub data World {
   sizes: Map<Text, Int>,
   // When each was last written, unless that was long ago.
   modified: Map<Text, Moment> = Map(),
+  // The files that can't be looked at, each with the reason.
+  unreadable: Map<Text, Text> = Map(),
 }
 
 pub fn World.new() -> World { World.of(at("2027-01-09 17:00"), settings(), listings()) }
@@ -57,6 +63,7 @@ pub fn World.of(now: Moment, line: Settings, take listed: List<Listing>) -> Worl
 pub fn one_file(file: Sighting, modified: Moment) -> Finding { :found([Seen { file, modified }]) }
 
 pub fn World.look(self, file: Str) -> Finding {
+  if @unreadable.get(file) is some(reason) { return :unreadable(reason) }
   size = @sizes.get(file) else return :missing
   inode = @sizes.keys().find_where(name => name == file) else panic("it has a size")
   one_file(Sighting { size, inode }, @modified.get(file) else Moment.epoch())
@@ -80,14 +87,31 @@ pub fn World.open(self, used: Size = 100 * gb) -> App {
   App.new(state, Zone.new_utc(), @now, file => @look(file))
 }
 
-// Grows the files by these numbers of MB each second, while the board watches.
-pub fn World.fetch(edit self, edit watching: App, speeds: [Int], seconds: Int = 5) {
+// Each second, these files are written and gain these bytes, and then the board looks.
+pub fn World.watch(edit self, edit watching: App, writes: [(Str, Int)], seconds: Int) {
   for _ in 0..seconds {
     @now += 1s
-    for i, listing in copy @listings {
-      if speeds[i] > 0 { @write(listing.file, speeds[i] * mb) }
-    }
-
+    for (file, bytes) in writes { @write(file, bytes) }
     watching.measure(@now, file => @look(file))
   }
 }
+
+// The same for the listed files, with speeds in MB/s. One with a speed of 0 isn't written.
+pub fn World.fetch(edit self, edit watching: App, speeds: [Int], seconds: Int = 5) {
+  listed = copy @listings
+  var writes = List<(Str, Int)>()
+  for i, listing in listed {
+    if speeds[i] > 0 { writes.push((listing.file, speeds[i] * mb)) }
+  }
+
+  @watch(edit watching, writes, seconds)
+}
+
+// Saves the board as JSON, and opens what that reads back as.
+pub fn reopened(state: App, now: Moment, look: fn(Str) -> Finding) -> App {
+  saved = json.decode_saved<Board>(json.encode(state.board)) catch e { panic("{e}") }
+  expect saved == state.board
+  App.new(saved, Zone.new_utc(), now, look)
+}
+
+pub fn World.reopen(self, edit state: App) { state = reopened(state, @now, file => @look(file)) }

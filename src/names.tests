@@ -1,5 +1,4 @@
 // Ann's film.mkv, in a folder that can hold a file under each of its names. The line is 10 MB/s.
-import json
 import zone { Zone }
 import extra/term_ui as ui
 import ./app { App }
@@ -73,8 +72,7 @@ fn Home.grow(edit self, name: Str, speed: Int, seconds: Int) {
 
 // The board is killed after its last look, and opened again now.
 fn Home.reopen(edit self) {
-  saved = json.decode_saved<Board>(json.encode(@state.board)) catch e { panic("{e}") }
-  @state = App.new(saved, Zone.new_utc(), @folder.now, file => @folder.look(file))
+  @state = household.reopened(@state, @folder.now, file => @folder.look(file))
   @folder.now += 1s
 }
 

@@ -1,14 +1,12 @@
 // What's predicted from speeds that are measured while the kept plan has others paused.
-import json
 import ./app { App }
 import ./board { Listing, Settings }
 import ./calendar { FreeHours, MovieNight }
 import ./helpers { at, clock }
-import ./household { World, gb, mb }
+import ./household { Child, World, gb, mb }
 
 type Rate = Int where 1 <= it <= 6
 type Gain = Int where -1 <= it <= 4
-type Child = Int where 0 <= it <= 2
 
 // Its speed before the plan is kept, and what it gains if the plan lets it run, in MB/s. Any listed
 // limit is the higher of its two speeds.
@@ -64,11 +62,7 @@ test "a download keeps more than an even share just if it had that before the ot
 
   is_paused = pauses.map(pause => pause.makes_way or pause.saves_data_until > 0)
   speeds = List.filled_by(3, i => if is_paused[i] { 0 } else { drawn[i].later_speed() })
-  if is_reopened {
-    saved = json.decode_saved<Board>(json.encode(state.board))
-    state = App.new(saved, Zone.new_utc(), world.now, file => world.look(file))
-  }
-
+  if is_reopened { world.reopen(edit state) }
   world.fetch(edit state, speeds, seconds: 16)
   var forgotten = copy state
   forgotten.forget_plan(world.now)

@@ -1,10 +1,9 @@
 // The last minutes of a month, with a minute of free hours and then movie night.
-import json
 import ./app { App }
 import ./board { Listing, Settings }
 import ./calendar { FreeHours, MovieNight }
 import ./helpers { at, clock }
-import ./household { World, mb }
+import ./household { Child, World, mb }
 import ./sharing { Source }
 
 const capacity = 12 * mb
@@ -12,7 +11,6 @@ const allowance = 4_000 * mb
 
 fn is_free(now: Moment) -> Bool { at("2027-01-31 23:56") <= now < at("2027-01-31 23:57") }
 
-type Child = Int where 0 <= it <= 2
 type Rate = Int where 0 <= it <= 8
 type Hundreds = Int where 1 <= it <= 25
 type Event = fetch([Rate; 3]) | keep(Child) | leave(Hundreds) | reopen
@@ -97,10 +95,9 @@ test "whatever the family does, a plan is on track just if following it from now
         state.keep_plan()
       }
       :reopen => {
-        saved = json.decode_saved<Board>(json.encode(state.board))
-        expect saved == state.board
-        state = App.new(saved, Zone.new_utc(), world.now, file => world.look(file))
-        expect state.board.kept == saved.kept
+        kept = copy state.board.kept
+        world.reopen(edit state)
+        expect state.board.kept == kept
       }
     }
 
@@ -180,10 +177,7 @@ test "whatever was measured or kept before, keeping a plan changes nothing that 
   var world = World.of(at("2027-01-09 17:00"), line, listings)
   var state = world.open(used: (300 - left * 10) * 1_000 * mb)
   for round in rounds {
-    if round.is_reopened {
-      state = App.new(state.board, Zone.new_utc(), world.now, file => world.look(file))
-    }
-
+    if round.is_reopened { world.reopen(edit state) }
     world.fetch(edit state, round.speeds.map(speed => speed), round.seconds)
     for chosen in 0..3 {
       var trial = copy state

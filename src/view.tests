@@ -3,7 +3,7 @@ import json
 import ./board { Listing, Settings }
 import ./calendar { FreeHours, MovieNight }
 import ./helpers { at, clock }
-import ./household { World, gb, mb, plain_settings }
+import ./household { Child, World, gb, mb, plain_settings }
 
 const escape = "\x1b"
 const down = "\x1b[B"
@@ -668,7 +668,6 @@ fn Family.fetch(edit self, speeds: [Int], seconds: Int) -> Text {
 
 // The board is killed, and the files grow at these speeds until it's opened at `time`.
 fn Family.reopen(edit self, time: Str, speeds: [Int]) -> Text {
-  saved = json.decode_saved<Board>(json.encode(@board())) catch e { panic("{e}") }
   opening = at("2027-01-{time}")
   for i, listing in copy @world.listings {
     if speeds[i] == 0 { continue }
@@ -679,7 +678,7 @@ fn Family.reopen(edit self, time: Str, speeds: [Int]) -> Text {
   }
 
   @world.now = opening
-  opened = App.new(saved, Zone.new_utc(), opening, file => @world.look(file))
+  opened = household.reopened(@state(), opening, file => @world.look(file))
   @screen = Screen.new(Zone.new_utc(), opened)
   @press()
 }
@@ -1559,8 +1558,6 @@ test "a cleared download has no pause when it's listed again" {
   expect family.board().role_of(1) is none and family.board().aimed_at() == 0
 }
 
-type Child = Int where 0 <= it <= 2
-
 // Each download that doesn't say "done", with its speed, status and finishing time.
 fn unfinished_rows(shown: Str) -> List<Text> {
   lines = shown.lines()
@@ -1772,8 +1769,7 @@ test "whatever interrupts its measuring, a growing file is never done, and all o
   var family = opened_on(2_000), used = family.board().used
   for interruption in interruptions {
     match interruption {
-      :reopened => family.screen.app =
-        App.new(family.board(), Zone.new_utc(), family.world.now, file => family.world.look(file))
+      :reopened => if edit family.screen.app is some(state) { family.world.reopen(edit state) }
       :listed_again => _ = family.press("dyaAnn\tfilm.mkv\t1 GB\r")
       :slept => family.world.now += 1h
       :lost_sight => if edit family.screen.app is some(state) {
