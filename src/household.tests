@@ -87,8 +87,11 @@ pub fn World.open(self, used: Size = 100 * gb) -> App {
   App.new(state, Zone.new_utc(), @now, file => @look(file))
 }
 
+// A file, and the bytes that a write adds to it.
+pub type Write = (Text, Int)
+
 // Each second, these files are written and gain these bytes, and then the board looks.
-pub fn World.watch(edit self, edit watching: App, writes: [(Str, Int)], seconds: Int) {
+pub fn World.watch(edit self, edit watching: App, writes: [Write], seconds: Int) {
   for _ in 0..seconds {
     @now += 1s
     for (file, bytes) in writes { @write(file, bytes) }
@@ -96,15 +99,14 @@ pub fn World.watch(edit self, edit watching: App, writes: [(Str, Int)], seconds:
   }
 }
 
-// The same for the listed files, with speeds in MB/s. One with a speed of 0 isn't written.
-pub fn World.fetch(edit self, edit watching: App, speeds: [Int], seconds: Int = 5) {
-  listed = copy @listings
-  var writes = List<(Str, Int)>()
-  for i, listing in listed {
-    if speeds[i] > 0 { writes.push((listing.file, speeds[i] * mb)) }
-  }
+// A second's writes to the listed files at these MB/s. One with a speed of 0 isn't written.
+pub fn World.writes_at(self, speeds: [Int]) -> List<Write> {
+  writes: List<Write> = List.filled_by(@listings.size, i => (@listings[i].file, speeds[i] * mb))
+  writes.filter(((_, bytes)) => bytes > 0)
+}
 
-  @watch(edit watching, writes, seconds)
+pub fn World.fetch(edit self, edit watching: App, speeds: [Int], seconds: Int = 5) {
+  @watch(edit watching, @writes_at(speeds), seconds)
 }
 
 // Saves the board as JSON, and opens what that reads back as.

@@ -3,7 +3,7 @@ import json
 import ./board { Listing, Settings }
 import ./calendar { FreeHours, MovieNight }
 import ./helpers { at, clock }
-import ./household { Child, World, gb, mb, plain_settings }
+import ./household { Child, World, Write, gb, mb, plain_settings }
 
 const escape = "\x1b"
 const down = "\x1b[B"
@@ -12,19 +12,18 @@ const clear = "\x15"  // Ctrl-U empties a field.
 
 type Family { world: World, screen: Screen, session: ui.Session }
 
-fn first_run() -> Family {
-  Family {
-    world: World.new(),
-    screen: Screen.new(Zone.new_utc(), none),
-    session: ui.Session.new((80, 24)),
-  }
+// With no board, it's the first run.
+fn Family.new(take world: World, take opened: App?) -> Family {
+  Family { world, screen: Screen.new(Zone.new_utc(), opened), session: ui.Session.new((80, 24)) }
 }
+
+fn first_run() -> Family { Family.new(World.new(), none) }
 
 // The household's three downloads have been running at these speeds, in MB/s.
 fn downloading(speeds: [Int; 3], used: Size = 100 * gb) -> Family {
   var world = World.new(), opened = world.open(used)
   world.fetch(edit opened, speeds)
-  Family { world, screen: Screen.new(Zone.new_utc(), opened), session: ui.Session.new((80, 24)) }
+  Family.new(world, opened)
 }
 
 // Returns the text on the screen after these keys.
@@ -324,7 +323,7 @@ fn watched_until(
   var world = World.of(at("2027-01-09 {time}") - 1s * seconds, line, listings)
   var opened = world.open(used)
   world.fetch(edit opened, downloads.map(download => download.speed), seconds)
-  Family { world, screen: Screen.new(Zone.new_utc(), opened), session: ui.Session.new((80, 24)) }
+  Family.new(world, opened)
 }
 
 const above_an_even_share = [
@@ -426,42 +425,27 @@ test "while a file grows beyond the allowance, the times are those of a line wit
   }
 }
 
-// Ann's file gains these MB in the next second. Returns her row.
-fn Family.write(edit self, megabytes: Int) -> Text {
-  edit state = @screen.app else panic("the board is set up")
-  @world.fetch(edit state, [megabytes], seconds: 1)
-  row(@press(), "Ann")
-}
-
 test "a download that writes in bursts has a steady speed, until they cease" {
   var family = watched_until("12:00", [Running { left: 3, speed: 0 }])
   for second in 0..=100 {
-    shown = family.write(if second % 20 == 0 { 16 } else { 0 })
-    if second >= 40 { expect shown.contains("800 kB/s slow source 13:03") }
+    shown = family.fetch([if second % 20 == 0 { 16 } else { 0 }], seconds: 1)
+    if second >= 40 {
+      expect row(shown, "Ann").contains("800 kB/s slow source 13:03")
+    }
   }
 
-  for _ in 1..45 { _ = family.write(0) }
-  expect family.write(0).contains("0 B/s stopped")
-}
-
-// In the next second, Ben's file grows by 5 MB, and any write to Ann's adds these bytes.
-fn Family.write_beside_ben(edit self, bytes: Int?) -> Text {
-  edit state = @screen.app else panic("the board is set up")
-  @world.now += 1s
-  @world.write("game.iso", 5 * mb)
-  if bytes is some(added) { @world.write("film.mkv", added) }
-  state.measure(@world.now, file => @world.look(file))
-  @press()
+  expect row(family.fetch([0], seconds: 45), "Ann").contains("0 B/s stopped")
 }
 
 const ann_about_to_start = [Running { left: 48, speed: 0 }, Running { left: 9, speed: 5 }]
+const bens_write: Write = ("game.iso", 5 * mb)
 
 test "a file that's made full size and then filled in can't be measured, until the writes cease" {
   var family = watched_until("12:00", ann_about_to_start)
   used = family.board().used
-  _ = family.write_beside_ben(48 * gb)
+  _ = family.write([("film.mkv", 48 * gb), bens_write])
   for _ in 0..70 {
-    shown = family.write_beside_ben(0)
+    shown = family.write([("film.mkv", 0), bens_write])
     expect row(shown, "Ann") == "Ann film.mkv can't measure"
     expect shown.contains("5 MB/s of 10 MB/s")
     expect not panel(shown).contains("done") and not panel(shown).contains("Ready by")
@@ -469,22 +453,22 @@ test "a file that's made full size and then filled in can't be measured, until t
 
   expect panel(family.press(down)).ends_with("That's if no more of Ann's film.mkv is fetched.")
   for _ in 1..60 {
-    expect row(family.write_beside_ben(none), "Ann").ends_with("can't measure")
+    expect row(family.write([bens_write]), "Ann").ends_with("can't measure")
   }
 
-  expect row(family.write_beside_ben(none), "Ann") == "Ann film.mkv 100% done"
+  expect row(family.write([bens_write]), "Ann") == "Ann film.mkv 100% done"
   expect family.board().used == used + 48 * gb + 131 * 5 * mb
 }
 
 test "a file that grows to its size, and isn't written again, is done at once" {
   var family = watched_until("12:00", ann_about_to_start)
-  _ = family.write_beside_ben(48 * gb - 1)
-  _ = family.write_beside_ben(0)
-  expect row(family.write_beside_ben(1), "Ann") == "Ann film.mkv 100% done"
+  _ = family.write([("film.mkv", 48 * gb - 1), bens_write])
+  _ = family.write([("film.mkv", 0), bens_write])
+  expect row(family.write([("film.mkv", 1), bens_write]), "Ann") == "Ann film.mkv 100% done"
 
   // Some downloaders then give it the server's date.
   family.world.modified["film.mkv"] = at("2020-01-01 00:00")
-  expect row(family.write_beside_ben(none), "Ann") == "Ann film.mkv 100% done"
+  expect row(family.write([bens_write]), "Ann") == "Ann film.mkv 100% done"
 }
 
 type PreviewKind = in_time | too_slow | short_of_data | tried
@@ -506,10 +490,10 @@ test "a full-size file is done just when it hasn't been written for a minute" (
     }
   )
 
-  _ = family.write_beside_ben((48 + extra_gb) * gb)
+  _ = family.write([("film.mkv", (48 + extra_gb) * gb), bens_write])
   for pause in pauses {
     for second in 0..pause {
-      shown = family.write_beside_ben(if second == 0 { some(0) } else { none })
+      shown = family.write(if second == 0 { [("film.mkv", 0), bens_write] } else { [bens_write] })
       expect row(shown, "Ann")
         == if second < 60 { "Ann film.mkv can't measure" } else { "Ann film.mkv 100% done" }
       expect panel(shown).contains("no more of Ann's film.mkv") == (second < 60)
@@ -659,11 +643,17 @@ test "tried pauses are added to the kept ones" {
   )
 }
 
-// The files grow by these MB each second while the board watches. Returns the screen.
-fn Family.fetch(edit self, speeds: [Int], seconds: Int) -> Text {
+// Each second, these files are written and gain these bytes, and then the board looks. Returns the
+// screen.
+fn Family.write(edit self, writes: [Write], seconds: Int = 1) -> Text {
   edit state = @screen.app else panic("the board is set up")
-  @world.fetch(edit state, speeds, seconds)
+  @world.watch(edit state, writes, seconds)
   @press()
+}
+
+// The same for the listed files, with speeds in MB/s.
+fn Family.fetch(edit self, speeds: [Int], seconds: Int) -> Text {
+  @write(@world.writes_at(speeds), seconds)
 }
 
 // The board is killed, and the files grow at these speeds until it's opened at `time`.
@@ -947,24 +937,15 @@ test "after x there's no reminder, and after the plan's download is dropped ther
   expect reminder(dropped.press("dy")) == "Resume Ben's game.iso now"
 }
 
-// Ben's file can't be looked at or can't be measured.
+// Ben's file can't be looked at or can't be measured, while Ann's has the whole line.
 fn Family.lose_sight_of_ben(edit self, is_unreadable: Bool) -> Text {
-  edit state = @screen.app else panic("the board is set up")
-  if not is_unreadable { @world.sizes["game.iso"] = @world.listings[1].expected }
-  for _ in 0..2 {
-    @world.now += 1s
-    @world.write("film.mkv", 10 * mb)
-    @world.write("game.iso", 0)
-    state.measure(@world.now, file => {
-      if is_unreadable and file == "game.iso" {
-        :unreadable("it's busy")
-      } else {
-        @world.look(file)
-      }
-    })
+  if is_unreadable {
+    @world.unreadable["game.iso"] = "it's busy"
+  } else {
+    @world.sizes["game.iso"] = @world.listings[1].expected
   }
 
-  @press()
+  @write([("film.mkv", 10 * mb), ("game.iso", 0)], seconds: 2)
 }
 
 test "a download that can't be looked at or measured gets no reminder, and is left out" {
@@ -1199,31 +1180,19 @@ test "with the plan forgotten, the speed that its pause made possible is a slow 
   expect row(shown, "Ben").ends_with("stopped")
 }
 
-// Ann's file grows by 5.5 MB each second, and Ben's by these bytes. Returns Ann's row.
-fn Family.fetch_at_anns_limit(edit self, bens: Int, seconds: Int) -> Text {
-  edit state = @screen.app else panic("the board is set up")
-  for _ in 0..seconds {
-    @world.now += 1s
-    @world.write("film.mkv", 5_500_000)
-    if bens > 0 { @world.write("game.iso", bens) }
-    state.measure(@world.now, file => @world.look(file))
-  }
-
-  row(@press(), "Ann")
-}
-
 test "a download that was at its limit when the plan was kept goes on keeping its speed" {
   downloads = [Running { left: 33, speed: 0 }, Running { left: 252, speed: 0 }]
   var family = watched_until("17:29", downloads, free_evening(), used: 200 * gb)
   _ = family.press("e\t\t\t5.5 MB/s\r")
+  anns: Write = ("film.mkv", 5_500_000)
   as_before = "5.5 MB/s at its limit 19:09 19:09"
-  expect family.fetch_at_anns_limit(4_400_000, seconds: 60).ends_with(as_before)
+  expect row(family.write([anns, ("game.iso", 4_400_000)], seconds: 60), "Ann").ends_with(as_before)
   _ = family.press("k")
   family.expect_ben_to_save_data()
-  expect family.fetch_at_anns_limit(0, seconds: 20).ends_with(as_before)
+  expect row(family.write([anns], seconds: 20), "Ann").ends_with(as_before)
   _ = family.press(each("", "k"))
   _ = family.reopen("09 17:31", [5, 0])
-  expect family.fetch_at_anns_limit(0, seconds: 5).ends_with("at its limit 19:10 19:10")
+  expect row(family.write([anns], seconds: 5), "Ann").ends_with("at its limit 19:10 19:10")
 }
 
 test "one that the plan neither pauses nor is for keeps it too, while anyone is paused or waiting" {
@@ -1372,7 +1341,7 @@ fn end_of_week(listed: [Listing] = [maps, game, songs, film]) -> Family {
   var opened = world.open()
   world.fetch(edit opened, speeds, seconds: 20)
   opened.change_settings(plain_settings(), 100 * gb, world.now)
-  Family { world, screen: Screen.new(Zone.new_utc(), opened), session: ui.Session.new((80, 24)) }
+  Family.new(world, opened)
 }
 
 fn Family.files(self) -> List<Text> { @board().downloads.map(download => download.listing.file) }
@@ -1427,18 +1396,6 @@ test "what was cleared takes the place of a refusal to keep a plan" {
   expect says(shown, "Cleared") and not says(shown, "no plan to keep")
 }
 
-// In the next second, big.bin grows, full.bin is written without growing, and locked.bin can't be
-// looked at.
-fn Family.watch_oddities(edit self) {
-  edit state = @screen.app else panic("the board is set up")
-  @world.now += 1s
-  @world.write("big.bin", 1 * mb)
-  @world.write("full.bin", 0)
-  state.measure(@world.now, file => {
-    if file == "locked.bin" { :unreadable("it's busy") } else { @world.look(file) }
-  })
-}
-
 test "c leaves every download that doesn't say it's done, however complete it is" {
   rows = [
     ("nearly.bin", some(990), "99% 0 B/s stopped"),
@@ -1454,8 +1411,9 @@ test "c leaves every download that doesn't say it's done, however complete it is
     _ = family.press("aDad\t{file}\t1 GB\r")
   }
 
-  for _ in 0..5 { family.watch_oddities() }
-  before = family.press()
+  // One file grows past its size, and another is written without growing.
+  family.world.unreadable["locked.bin"] = "it's busy"
+  before = family.write([("big.bin", 1 * mb), ("full.bin", 0)], seconds: 5)
   for (file, _, status) in rows { expect row(before, "Dad    {file}").contains(status) }
   board = family.board()
   expect not says(before, "c clear done")
@@ -1603,20 +1561,11 @@ test "whatever plan is kept, c changes nothing for the downloads that stay" (
   }
 }
 
-// In the next second, Ann's file is written, and gains these bytes. Returns the screen.
-fn Family.write_bytes(edit self, bytes: Int) -> Text {
-  edit state = @screen.app else panic("the board is set up")
-  @world.now += 1s
-  @world.write("film.mkv", bytes)
-  state.measure(@world.now, file => @world.look(file))
-  @press()
-}
-
 test "a file that's made nearly as large as it's listed, and then filled in, can't be measured" {
   line = Settings { ..plain_settings(), movie_night: MovieNight { at: clock(18) } }
   var family = watched_until("17:30", [Running { left: 47, speed: 0 }], line, used: 100 * gb)
-  _ = family.write_bytes(46_980 * mb)
-  for _ in 0..20 { _ = family.write_bytes(0) }
+  _ = family.write([("film.mkv", 46_980 * mb)])
+  _ = family.write([("film.mkv", 0)], seconds: 20)
   expect row(family.press(), "Ann") == "Ann film.mkv can't measure"
   expect not panel(family.press()).contains("Ready by")
   expect says(family.press("k"), "no plan to keep") and family.board().kept is none
@@ -1627,7 +1576,7 @@ test "a file that grows in steady steps is measured, though it's written every s
   var family = watched_until("17:30", [Running { left: 3, speed: 0 }])
   _ = family.press("e\t\t{clear}2.88 GB\r")
   for second in 0..=100 {
-    shown = family.write_bytes(if second % 20 == 0 { 16 * mb } else { 0 })
+    shown = family.write([("film.mkv", if second % 20 == 0 { 16 * mb } else { 0 })])
     if second >= 40 { expect row(shown, "Ann").contains("800 kB/s slow source") }
   }
 }
@@ -1643,10 +1592,14 @@ test "whatever its size, a file that's written without growing gets no time and 
   // It's made that large at once, unless it had been growing at that speed.
   var family = watched_until("17:30", [Running { left: 47, speed }], plain_settings())
   if is_kept { _ = family.press("k") }
-  if speed == 0 { _ = family.write_bytes(size * gb) }
+  if speed == 0 { _ = family.write([("film.mkv", size * gb)]) }
   used = family.board().used
   for second in 0..35 {
-    shown = if second % gap == 0 { family.write_bytes(0) } else { family.fetch([0], seconds: 1) }
+    shown = if second % gap == 0 {
+      family.write([("film.mkv", 0)])
+    } else {
+      family.fetch([0], seconds: 1)
+    }
 
     // One that was growing keeps its speed until it has stopped for 15 seconds.
     if speed > 0 and second < 14 { continue }
@@ -1796,18 +1749,6 @@ test "a plan's download that was done past its size keeps its time while it's me
   expect done == "On track: Ann's film.mkv was done at 19:00."
 }
 
-// The files grow by these kB in the next second. Returns the screen.
-fn Family.fetch_kilobytes(edit self, speeds: [Int]) -> Text {
-  edit state = @screen.app else panic("the board is set up")
-  @world.now += 1s
-  for i, listing in copy @world.listings {
-    if speeds[i] > 0 { @world.write(listing.file, speeds[i] * 1_000) }
-  }
-
-  state.measure(@world.now, file => @world.look(file))
-  @press()
-}
-
 // The line's gauge, and Ann's and Ben's rows.
 fn line_and_rows(shown: Str) -> List<Text> {
   ["Line", "Ann", "Ben"].map(start => row(shown, start))
@@ -1815,22 +1756,17 @@ fn line_and_rows(shown: Str) -> List<Text> {
 
 test "clearing or dropping a download that has just finished doesn't make the others slow" {
   listed = [film, game, Listing { ..songs, expected: 66 * mb }]
-  var world = World.of(at("2027-01-09 17:30"), plain_settings(), listed)
-  screen = Screen.new(Zone.new_utc(), world.open())
-  var family = Family { world, screen, session: ui.Session.new((80, 24)) }
-  for _ in 0..20 { _ = family.fetch_kilobytes([3_300, 3_300, 3_300]) }
-  for _ in 0..2 { _ = family.fetch_kilobytes([4_950, 4_950, 0]) }
+  world = World.of(at("2027-01-09 17:30"), plain_settings(), listed)
+  var family = Family.new(world, world.open())
+  _ = family.write(listed.map(listing => (listing.file, 3_300_000)), seconds: 20)
+  halves: List<Write> = [("film.mkv", 4_950_000), ("game.iso", 4_950_000)]
+  _ = family.write(halves, seconds: 2)
 
-  var still_listed = Family {
-    world: family.world,
-    screen: family.screen,
-    session: ui.Session.new((80, 24)),
-  }
-
+  var still_listed = Family.new(family.world, family.state())
   expect row(family.press(each("c", "{down}{down}dy{home}")), "Cat") == ""
   for _ in 0..20 {
-    shown = family.fetch_kilobytes([4_950, 4_950, 0])
-    expect line_and_rows(shown) == line_and_rows(still_listed.fetch_kilobytes([4_950, 4_950, 0]))
+    shown = family.write(halves)
+    expect line_and_rows(shown) == line_and_rows(still_listed.write(halves))
     expect shown.contains("9.9 MB/s of 10 MB/s") and not shown.contains("slow source")
   }
 }
@@ -1869,9 +1805,10 @@ test "on a line that runs right at its speed, a download at its limit keeps its 
   line = Settings { ..slower_line(), movie_night: MovieNight { at: clock(19, 37) } }
   var family = watched_until("17:30", above_an_even_share, line, used: 100 * gb)
   _ = family.press("k")
-  bens = each(4_000, 4_300)
+  bens = each(4_000_000, 4_300_000)
   for second in 0..40 {
-    shown = family.fetch_kilobytes([5_000, bens + if second % 4 < 2 { 50 } else { -50 }])
+    wander = if second % 4 < 2 { 50_000 } else { -50_000 }
+    shown = family.write([("film.mkv", 5 * mb), ("game.iso", bens + wander)])
     expect verdict(shown) == "On track: Ann's film.mkv is ready by 19:30."
     expect family.state().outlook.forecast.stretches.all(each => each.speeds.sum() <= 9 * mb)
   }
