@@ -1,44 +1,17 @@
-// A Session runs the view with no terminal.
+// What the screen shows, and what each key does.
 import json
 import ./board { Listing, Settings }
 import ./calendar { FreeHours, MovieNight }
 import ./helpers { at, clock }
 import ./household { Child, World, Write, gb, mb, plain_settings }
-
-const escape = "\x1b"
-const down = "\x1b[B"
-const home = "\x1b[H"
-const clear = "\x15"  // Ctrl-U empties a field.
-
-type Family { world: World, screen: Screen, session: ui.Session }
-
-// With no board, it's the first run.
-fn Family.new(take world: World, take opened: App?) -> Family {
-  Family { world, screen: Screen.new(Zone.new_utc(), opened), session: ui.Session.new((80, 24)) }
+import ./view_tests/family { Family, clear, down, escape, home }
+import ./view_tests/screen_text { chart, panel, reminder, row, says, table_rows, verdict }
+import ./view_tests/situations {
+  Gigabytes, GrowthRate, Rate, Running, ann_and_ben, anns_is_done, downloading, end_of_week, film,
+  game, keeping, maps, ready_at_seven, saving_data, songs, watched_until, with_free_hours,
 }
 
 fn first_run() -> Family { Family.new(World.new(), none) }
-
-// The household's three downloads have been running at these speeds, in MB/s.
-fn downloading(speeds: [Int; 3], used: Size = 100 * gb) -> Family {
-  var world = World.new(), opened = world.open(used)
-  world.fetch(edit opened, speeds)
-  Family.new(world, opened)
-}
-
-// Returns the text on the screen after these keys.
-fn Family.press(edit self, keys: Str = "") -> Text {
-  @session.send_keys(keys)
-  frame = @session.render((edit provider) => with ui.View = edit provider {
-    show(edit @screen, @world.now, file => @world.look(file))
-  })
-
-  frame.text()
-}
-
-fn Family.state(self) -> App { @screen.app else panic("the board is set up") }
-
-fn Family.board(self) -> Board { @state().board }
 
 test "the first run asks about the connection" {
   var family = first_run()
@@ -73,12 +46,6 @@ test "the gauges say when the line is full and when the allowance runs out" {
   var busy = downloading([4, 4, 1], used: 291 * gb), quiet = downloading([1, 1, 1])
   expect busy.press().contains("9 MB/s of 9 MB/s, full") and busy.press().contains("runs out 17:17")
   expect quiet.press().contains("3 MB/s of 9 MB/s, room to spare")
-}
-
-// Returns the first line that starts with `start`, with single spaces between its words.
-fn row(shown: Str, start: Str) -> Text {
-  line = shown.lines().first_where(each => each.trim().starts_with(start)) else return ""
-  line.words().list().join(" ")
 }
 
 test "each download shows its speed, what holds it back and when it finishes" {
@@ -124,12 +91,6 @@ test "a download is dropped only after y, and what it used still counts" {
   expect row(family.press("dy"), "Ben") == ""
   expect family.press("dydy").contains("Nothing is listed")
   expect family.board().used == 100 * gb + 45 * mb
-}
-
-// Returns what the panel says, as one line.
-fn panel(shown: Str) -> Text {
-  inside = shown.lines().filter_map(line => line.strip_prefix("│")).join(" ")
-  inside.replace("│", "").words().list().join(" ")
 }
 
 test "the preview names the pauses that get the selected download ready" {
@@ -236,14 +197,6 @@ test "if a pause only saves allowance for a download at its limit, it says so" {
     .contains("The allowance would run out by 17:38.")
 }
 
-// Returns a download's row of the chart, with each run of one bar shortened to a single one.
-fn chart(shown: Str, owner: Str) -> Text {
-  line = shown.lines().last_where(each => each.starts_with(owner)) else return ""
-  var shape = line[owner.size..].trim().char_list()
-  shape.dedup()
-  shape.map(bar => "{bar}").join("")
-}
-
 test "the chart shows one download speeding up after another, with or without the pauses" {
   var family = downloading([4, 4, 1])
   expect chart(family.press(), "Ann") == "▄" and chart(family.press(), "Ben") == "▄█"
@@ -303,29 +256,6 @@ test "a pause that's tried is judged by the allowance of movie night's month, an
     .contains("The allowance would run out by Sun")
 }
 
-// It has `left` GB to fetch, and its speed and its listed limit are in MB/s.
-data Running { left: Int, speed: Int, limit: Int? = none }
-
-// At this time on Saturday, the board has been watching Ann's download, and any of Ben's and Cat's.
-fn watched_until(
-  time: Str,
-  downloads: [Running],
-  line: Settings = plain_settings(),
-  used: Size = 0,
-) -> Family {
-  seconds = 20
-  listings = List.filled_by(downloads.size, i => Listing {
-    ..household.listings()[i],
-    expected: downloads[i].left * gb + downloads[i].speed * mb * seconds,
-    limit: downloads[i].limit.map(limit => limit * mb),
-  })
-
-  var world = World.of(at("2027-01-09 {time}") - 1s * seconds, line, listings)
-  var opened = world.open(used)
-  world.fetch(edit opened, downloads.map(download => download.speed), seconds)
-  Family.new(world, opened)
-}
-
 const above_an_even_share = [
   Running { left: 36, speed: 5, limit: 5 },
   Running { left: 60, speed: 4 },
@@ -359,8 +289,6 @@ test "the preview of starting a download has even shares" {
   expect row(shown, "Cat").ends_with("stopped 18:15") and row(shown, "Ann").ends_with("19:25 19:55")
 }
 
-fn with_free_hours() -> Settings { Settings { ..household.settings(), capacity: 10 * mb } }
-
 test "downloads that still move with the allowance used up finish by their measured speeds" {
   downloads = [Running { left: 36, speed: 5 }, Running { left: 54, speed: 5 }]
   var family = watched_until("12:00", downloads, used: 300 * gb)
@@ -389,9 +317,6 @@ test "beyond the allowance, a plan waits for the free hours, and has the source'
   expect row(family.press(), "Ann").ends_with("slow source 17:00 $ Sun 05:00")
   expect panel(family.press()).contains("Ready by Sun 05:00, within the allowance, if you: $ run")
 }
-
-type Gigabytes = Int where 1 <= it <= 90
-type Rate = Int where 0 <= it <= 6
 
 test "while a file grows beyond the allowance, the times are those of a line with no allowance" (
   drawn: [(Gigabytes, Rate); 3],
@@ -510,12 +435,6 @@ test "a narrow screen shows whose download finishes when" {
   expect row(family.press("e{clear}山田太郎次郎\r"), "山田太郎次郎").ends_with("14:40 14:40")
 }
 
-// Returns the table's rows for the first three downloads, with single spaces between their words.
-fn table_rows(shown: Str) -> List<Text> {
-  heading = shown.lines().find_where(line => line.contains("Finishes")) else return []
-  shown.lines()[heading + 1..heading + 4].map(line => line.words().list().join(" "))
-}
-
 test "from 40 columns up, each row has its owner and the same times as on a wide screen" {
   var family = downloading([4, 4, 1], used: 250 * gb)
   _ = family.press("s\t\t\t{clear}28\t{clear}\r")
@@ -559,23 +478,6 @@ test "a download that can't be looked at gets the reason, and no promise" {
   expect row(family.press("{down} {home}"), "Ann") == "Ann film.mkv 0% can't look"
   expect not panel(family.press()).contains("Ready by")
 }
-
-const ann_and_ben = [Running { left: 54, speed: 5 }, Running { left: 72, speed: 5 }]
-
-// The plan for Ann's download is kept at 17:30.
-fn keeping(
-  downloads: [Running] = ann_and_ben,
-  line: Settings = plain_settings(),
-  used: Size = 0,
-) -> Family {
-  var family = watched_until("17:30", downloads, line, 0)
-  _ = family.press("s\t\t{used} B\rk")
-  expect family.board().kept is not none
-  family
-}
-
-// Does the screen have these words, on one line or wrapped?
-fn says(shown: Str, words: Str) -> Bool { shown.words().list().join(" ").contains(words) }
 
 test "k keeps the plan on show, in place of any other, and x forgets it" {
   var family = keeping()
@@ -643,36 +545,6 @@ test "tried pauses are added to the kept ones" {
   )
 }
 
-// Each second, these files are written and gain these bytes, and then the board looks. Returns the
-// screen.
-fn Family.write(edit self, writes: [Write], seconds: Int = 1) -> Text {
-  edit state = @screen.app else panic("the board is set up")
-  @world.watch(edit state, writes, seconds)
-  @press()
-}
-
-// The same for the listed files, with speeds in MB/s.
-fn Family.fetch(edit self, speeds: [Int], seconds: Int) -> Text {
-  @write(@world.writes_at(speeds), seconds)
-}
-
-// The board is killed, and the files grow at these speeds until it's opened at `time`.
-fn Family.reopen(edit self, time: Str, speeds: [Int]) -> Text {
-  opening = at("2027-01-{time}")
-  for i, listing in copy @world.listings {
-    if speeds[i] == 0 { continue }
-    left = listing.expected - @world.sizes[listing.file]
-    seconds = min((opening - @world.now).seconds(), left.ceil_div(speeds[i] * mb))
-    @world.sizes[listing.file] += min(left, seconds * speeds[i] * mb)
-    @world.modified[listing.file] = @world.now + 1s * seconds
-  }
-
-  @world.now = opening
-  opened = household.reopened(@state(), opening, file => @world.look(file))
-  @screen = Screen.new(Zone.new_utc(), opened)
-  @press()
-}
-
 test "a paused download keeps its time while its speed falls, and isn't left out" {
   var family = keeping()
   for _ in 0..20 {
@@ -735,27 +607,6 @@ test "a pause for a download that's left out has no end in sight" {
   shown = family.fetch([10, 0], seconds: 20)
   expect row(shown, "Ann").ends_with("over size")
     and row(shown, "Ben").ends_with("paused not known")
-}
-
-// The owners of the downloads that are waiting to resume.
-fn Family.waiting(self) -> List<Text> {
-  state = @state()
-  List
-    .filled_by(state.watches.size, i => i)
-    .filter(
-      i => state.board.role_of(i)?.must_resume == true and not state.outlook.readings[i].is_paused
-    )
-    .map(i => state.board.downloads[i].listing.owner)
-}
-
-// Ben's has been paused since the plan was kept, and at 19:00 Ann's is done.
-fn anns_is_done() -> Family {
-  var family = keeping()
-  _ = family.reopen("09 18:59", [10, 0])
-  _ = family.fetch([10, 0], seconds: 59)
-  expect row(family.press(), "Ben").contains("paused") and family.waiting() == []
-  _ = family.fetch([10, 0], seconds: 1)
-  family
 }
 
 test "when its pause ends, a download waits until it has run for 15 seconds" {
@@ -854,11 +705,6 @@ test "a download that's listed again, or given another file, has no pause" {
   expect family.board().kept is none
 }
 
-// Ben's runs only in the free hours until 1 Feb.
-fn saving_data() -> Family {
-  keeping([ann_and_ben[0], Running { left: 252, speed: 5 }], with_free_hours(), used: 200 * gb)
-}
-
 test "a pause that comes and goes while the board is closed leaves its download waiting" {
   var family = saving_data()
   _ = family.reopen("10 00:10", [10, 0])
@@ -868,14 +714,6 @@ test "a pause that comes and goes while the board is closed leaves its download 
   expect family.waiting() == []
   _ = family.reopen("11 00:10", [0, 0])
   expect family.waiting() == ["Ben"]
-}
-
-// Returns the screen's reminders, or else its next step.
-fn reminder(shown: Str) -> Text {
-  ["Pause ", "Resume ", "Next: "]
-    .map(start => row(shown, start))
-    .filter(line => line != "")
-    .join("; ")
 }
 
 test "the board says when to pause and when to resume, whatever is selected" {
@@ -937,17 +775,6 @@ test "after x there's no reminder, and after the plan's download is dropped ther
   expect reminder(dropped.press("dy")) == "Resume Ben's game.iso now"
 }
 
-// Ben's file can't be looked at or can't be measured, while Ann's has the whole line.
-fn Family.lose_sight_of_ben(edit self, is_unreadable: Bool) -> Text {
-  if is_unreadable {
-    @world.unreadable["game.iso"] = "it's busy"
-  } else {
-    @world.sizes["game.iso"] = @world.listings[1].expected
-  }
-
-  @write([("film.mkv", 10 * mb), ("game.iso", 0)], seconds: 2)
-}
-
 test "a download that can't be looked at or measured gets no reminder, and is left out" {
   var family = keeping()
   _ = family.fetch([10, 0], seconds: 20)
@@ -959,17 +786,6 @@ test "a download that can't be looked at or measured gets no reminder, and is le
   expect row(shown, "Ben").ends_with(if is_unreadable { "can't look" } else { "can't measure" })
   expect reminder(shown) == "" and panel(shown).contains("no more of Ben's game.iso")
 }
-
-// Returns the verdict, which may be wrapped, with any downloads that it leaves out.
-fn verdict(shown: Str) -> Text {
-  lines = shown.lines()
-  start = lines.find_where(line => line.starts_with("On track") or line.starts_with("Off track"))
-    else return ""
-  end = lines.find_where(line => line.starts_with("The times follow")) else panic("{shown}")
-  lines[start..end].join(" ").words().list().join(" ")
-}
-
-const ready_at_seven = "On track: Ann's film.mkv is ready by 19:00."
 
 test "a plan that's followed is on track, also after a kill" {
   var family = keeping()
@@ -1321,30 +1137,6 @@ test "whichever reminders are due, a verdict depends on just those that can stil
   ready = if is_done { "19:00" } else if pausing.size == 2 { "19:01" } else { "19:07" }
   expect verdict(shown).ends_with("{ready}{condition}.")
 }
-
-// These are complete before the board is opened.
-const maps = Listing { owner: "Ann", file: "maps.zip", expected: 2 * gb }
-const songs = Listing { owner: "Cat", file: "songs.zip", expected: 1 * gb }
-
-// These have 36 and 18 GB left after 20 seconds at 5 MB/s.
-const game = Listing { owner: "Ben", file: "game.iso", expected: 36_100 * mb }
-const film = Listing { owner: "Ann", file: "film.mkv", expected: 18_100 * mb }
-
-// It's 17:30, 100 GB is used, and the unfinished downloads have been measured at 5 MB/s.
-fn end_of_week(listed: [Listing] = [maps, game, songs, film]) -> Family {
-  var world = World.of(at("2027-01-09 17:30") - 20s, plain_settings(), listed)
-  speeds = listed.map(listing => if listing == maps or listing == songs { 0 } else { 5 })
-  for i, listing in listed {
-    if speeds[i] == 0 { world.sizes[listing.file] = listing.expected }
-  }
-
-  var opened = world.open()
-  world.fetch(edit opened, speeds, seconds: 20)
-  opened.change_settings(plain_settings(), 100 * gb, world.now)
-  Family.new(world, opened)
-}
-
-fn Family.files(self) -> List<Text> { @board().downloads.map(download => download.listing.file) }
 
 fn Family.selected_file(self) -> Text { @files()[@state().selected] }
 
@@ -1713,7 +1505,6 @@ test "on opening, a file of just its expected size is done at once" {
 }
 
 type Interruption = reopened | listed_again | slept | lost_sight | stood_still
-type GrowthRate = Int where 1 <= it <= 6
 
 test "whatever interrupts its measuring, a growing file is never done, and all of it is counted" (
   interruptions: [Interruption; 3],
