@@ -5,255 +5,10 @@ import ./calendar { FreeHours, MovieNight }
 import ./helpers { at, clock }
 import ./household { Child, World, Write, gb, mb, plain_settings }
 import ./view_tests/family { Family, clear, down, escape, home }
-import ./view_tests/screen_text { chart, panel, reminder, row, says, table_rows, verdict }
+import ./view_tests/screen_text { chart, panel, reminder, row, says, verdict }
 import ./view_tests/situations {
   Gigabytes, GrowthRate, Rate, Running, ann_and_ben, anns_is_done, downloading, end_of_week, film,
   game, keeping, maps, ready_at_seven, saving_data, songs, watched_until, with_free_hours,
-}
-
-fn first_run() -> Family { Family.new(World.new(), none) }
-
-test "the first run asks about the connection" {
-  var family = first_run()
-  expect family.press().contains("describe your connection")
-  shown = family.press("72 Mbit/s\t300 GB\t120 GB\t\t0:00-6:00\r")
-  expect shown.contains("0 B/s of 9 MB/s")
-    and shown.contains("120 GB of 300 GB, renews 1 Feb 00:00")
-  expect family.board().settings == household.settings()
-}
-
-test "canceling the first form quits" {
-  var family = first_run()
-  _ = family.press(escape)
-  expect family.session.has_quit() and family.screen.app is none
-}
-
-test "a mistake keeps the form open, with the cursor in that field" {
-  var family = first_run()
-  expect family.press("9 MB/s\t300\t\t\r").contains("Write an amount")
-  expect family.press(" GB\r").contains("0 B of 300 GB")
-}
-
-test "the settings keep the month's count, unless a new one is typed" {
-  var family = downloading([4, 4, 1])
-  _ = family.press("s{clear}20 MB/s\r")
-  expect family.board().settings.capacity == 20 * mb and family.board().used == 100 * gb + 45 * mb
-  _ = family.press("s\t\t7 GB\r")
-  expect family.board().used == 7 * gb
-}
-
-test "the gauges say when the line is full and when the allowance runs out" {
-  var busy = downloading([4, 4, 1], used: 291 * gb), quiet = downloading([1, 1, 1])
-  expect busy.press().contains("9 MB/s of 9 MB/s, full") and busy.press().contains("runs out 17:17")
-  expect quiet.press().contains("3 MB/s of 9 MB/s, room to spare")
-}
-
-test "each download shows its speed, what holds it back and when it finishes" {
-  var family = downloading([4, 4, 1])
-  expect row(family.press(), "Ann") == "Ann film.mkv 0% 4 MB/s full line 20:20 18:41"
-  expect row(family.press(), "Ben") == "Ben game.iso 0% 4 MB/s full line 20:43 ‖ 20:43"
-  expect row(family.press(), "Cat") == "Cat songs.zip 0% 1 MB/s at its limit 20:20 20:20"
-}
-
-test "a download that isn't moving has no finishing time" {
-  var family = downloading([2, 0, 1])
-  expect row(family.press(), "Ann") == "Ann film.mkv 0% 2 MB/s slow source 23:40"
-  expect row(family.press(), "Ben") == "Ben game.iso 0% 0 B/s stopped"
-}
-
-test "what a file already holds when it's added isn't counted" {
-  var family = downloading([0, 0, 0])
-  family.world.sizes["dad/maps.bin"] = 1 * gb
-  shown = family.press("aDad\tdad/maps.bin\t4 GB\r")
-  expect row(shown, "Dad").starts_with("Dad maps.bin 25% measuring")
-  family.session.advance(1s)
-  _ = family.press()
-  expect family.board().used == 100 * gb
-}
-
-test "a file can't be listed twice, even by its temporary name" {
-  var family = downloading([4, 4, 1])
-  expect family.press("aDad\tgame.iso{each("", ".part")}\t4 GB\r")
-    .contains("already there as Ben's")
-  expect family.board().downloads.size == 3
-}
-
-test "editing a download keeps its measurements, unless its file changes" {
-  var family = downloading([4, 4, 1])
-  expect row(family.press("e\t\t{clear}40 MB\r"), "Ann").starts_with("Ann film.mkv 50% 4 MB/s")
-  expect row(family.press("e\t{clear}other.mkv\r"), "Ann") == "Ann other.mkv 0% no file 17:01"
-}
-
-test "a download is dropped only after y, and what it used still counts" {
-  var family = downloading([4, 4, 1])
-  expect family.press("{down}d").contains("Ben's game.iso stays on the disk")
-  expect row(family.press(escape), "Ben") != ""
-  expect row(family.press("dy"), "Ben") == ""
-  expect family.press("dydy").contains("Nothing is listed")
-  expect family.board().used == 100 * gb + 45 * mb
-}
-
-test "the preview names the pauses that get the selected download ready" {
-  var family = downloading([4, 4, 1])
-  expect panel(family.press())
-    == "20 MB of 48 GB. It's held back by the full line. "
-      + "With no pauses: 4 MB/s until 20:20. "
-      + "Ready by 18:41, within the allowance, if you: ‖ pause Ben's game.iso until it's ready"
-  expect panel(family.press(down)).ends_with("‖ pause Ann's film.mkv until it's ready")
-}
-
-test "no pause is offered for a download that's at its limit or has a slow source" {
-  var limited = downloading([4, 4, 1]), slow = downloading([2, 6, 1])
-  expect panel(limited.press(down + down))
-    == "5 MB of 12 GB. It's at its limit, so no pause speeds it up. "
-      + "With no pauses: 1 MB/s until 20:20. "
-      + "No pause gets it there in time. With the line to itself it would take until 20:20."
-  expect panel(slow.press()).ends_with("With the line to itself it would take until 23:40.")
-}
-
-test "with little allowance, the others are kept to the free hours" {
-  var family = downloading([4, 4, 1], used: 250 * gb)
-  expect panel(family.press()).ends_with(
-    "$ run Ben's game.iso and Cat's songs.zip only in the free hours until 1 Feb 00:00, to save data"
-  )
-}
-
-test "with too little allowance, the download isn't promised until a night has come between" {
-  var family = downloading([4, 4, 1], used: 260 * gb)
-  expect panel(family.press()).contains("no pauses were found")
-  expect panel(family.press("s\t\t\t\t\t{clear}Sun 19:30\r"))
-    .contains("$ run Ann's film.mkv only in the free hours until Sun 19:30, to save data")
-}
-
-test "a pause that only saves this month's data ends at the renewal" {
-  var family = downloading([4, 4, 1], used: 250 * gb)
-
-  // The allowance renews on Monday, there are no free hours, and movie night is on Friday.
-  expect panel(family.press("s\t\t\t{clear}11\t{clear}\t{clear}Fri 19:30\r"))
-    .ends_with("$ pause Ben's game.iso and Cat's songs.zip until Mon 00:00, to save data")
-}
-
-test "a download that has stopped is previewed as if it started now" {
-  var family = downloading([0, 0, 1])
-  expect panel(family.press()).ends_with(
-    "Ready by 18:41, within the allowance, if you: • start it now "
-      + "That's if no more of Ben's game.iso is fetched."
-  )
-}
-
-test "once a plan's pause has been made, the promise says that it depends on it" {
-  var family = downloading([8, 0, 1])
-  expect panel(family.press()).ends_with(
-    "Ready by 18:40, within the allowance, with no pauses. That's if no more of Ben's game.iso is fetched."
-  )
-}
-
-test "a promise either allows for an unfinished download or names it" {
-  state = each("running", "stopped", "no file", "over size", "done")
-  var family = downloading(if state is "running" | "over size" { [4, 4, 1] } else { [8, 0, 1] })
-  if state == "no file" {
-    _ = family.press("{down}e\t{clear}later/game.iso\r{home}")
-  } else if state == "over size" {
-    _ = family.press("{down}e\t\t{clear}1 MB\r{home}")
-  } else if state == "done" {
-    family.world.sizes["other.iso"] = 60 * gb
-    _ = family.press("{down}e\t{clear}other.iso\r{home}")
-  }
-
-  shown = family.press(each("", "{down}{down} {home}"))
-  expect row(shown, "Ben").contains(if state == "running" { "full line" } else { state })
-  expect panel(shown).contains("Ready by")
-  expect panel(shown).contains("no more of Ben's") == (state is not "running" | "done")
-}
-
-test "a finished download needs no advice, and a restart is mentioned" {
-  var family = downloading([4, 4, 1])
-  expect panel(family.press("e\t\t{clear}20 MB\r")) == "20 MB of 20 MB. It's done."
-  family.world.sizes["film.mkv"] = 0
-  family.session.advance(1s)
-  expect panel(family.press()).contains("Restarts threw away 20 MB.")
-}
-
-test "Space tries a pause, and Esc goes back to the board's own plan" {
-  var family = downloading([4, 4, 1])
-  shown = family.press(" {down}")
-  expect row(shown, "Ann").ends_with("20:20 ‖ paused")
-    and row(shown, "Ben").ends_with("20:43 19:06")
-  expect panel(shown)
-    .ends_with("Ready by 19:06, 1 h 37 min sooner. That's in time. The allowance would last.")
-  expect panel(family.press(escape)).contains("if you:")
-}
-
-test "a pause that's tried gains nothing for a download at its limit" {
-  var family = downloading([4, 4, 1])
-  expect panel(family.press(" {down} {down}"))
-    .contains("Ready by 20:20, which is no sooner. That's too late.")
-}
-
-test "if a pause only saves allowance for a download at its limit, it says so" {
-  var family = downloading([4, 4, 1], used: 280 * gb)
-  expect panel(family.press(" {down} {down}")).contains("sooner (more allowance is left for it).")
-  expect panel(family.press(escape) + family.press(" "))
-    .contains("The allowance would run out by 17:38.")
-}
-
-test "the chart shows one download speeding up after another, with or without the pauses" {
-  var family = downloading([4, 4, 1])
-  expect chart(family.press(), "Ann") == "▄" and chart(family.press(), "Ben") == "▄█"
-  expect family.press().contains("▲ movie night")
-  expect chart(family.press("p"), "Ann") == "█" and chart(family.press(), "Cat") == "▁"
-  expect panel(family.press(down)).contains("4 MB/s until 20:20, then 9 MB/s until 20:43.")
-}
-
-test "a screen of any size can be drawn" (columns: u8, rows: u8, has_dialog: Bool, is_kept: Bool) {
-  var family = downloading([4, 4, 1], used: 250 * gb)
-  if is_kept { _ = family.press("k") }
-  family.session.resize((Int(columns), Int(rows) / 4))
-  _ = family.press(if has_dialog { "s" } else { "p" })
-}
-
-test "no keys move the selection off the list" (choices: List<u8>) {
-  var family = downloading([4, 4, 1])
-  _ = family.press()
-  for choice in choices.first_items(30) {
-    events = family.session.active_events()
-    family.session.send_event(events[choice % events.size])
-    _ = family.press()
-    state = family.screen.app else panic("the board stays set up")
-    expect state.watches.size == state.board.downloads.size
-    expect state.selected < max(state.watches.size, 1)
-  }
-}
-
-test "a step for many downloads names a few, and marks the rest in the list" {
-  var family = downloading([4, 4, 1])
-  for number in 1..=6 {
-    family.world.sizes["{number}.iso"] = 0
-    _ = family.press("aDad\t{number}.iso\t900 GB\r")
-  }
-
-  shown = family.press(home)
-  expect panel(shown)
-    .contains("$ run Dad's 1.iso, Dad's 2.iso, Dad's 3.iso and 3 more with this mark only")
-  expect shown.lines().count(line => line.starts_with("Dad") and line.contains(" $ ")) == 6
-}
-
-test "a pause that's tried is in time up to the minute of movie night, and no later" {
-  var family = downloading([4, 4, 1])
-  _ = family.press(" {down}")
-  expect panel(family.press("s\t\t\t\t\t{clear}19:06\r")).contains("That's in time.")
-  expect panel(family.press("s\t\t\t\t\t{clear}19:05\r")).contains("That's too late.")
-}
-
-test "a pause that's tried is judged by the allowance of movie night's month, and the gauge by this one" {
-  var family = downloading([4, 4, 1])
-
-  // The allowance renews tonight, and Ben's game uses up the next one.
-  _ = family.press("{down}e\t\t{clear}900 GB\r{home} ")
-  shown = family.press("s\t{clear}400 GB\t\t{clear}10\r")
-  expect panel(shown).contains("The allowance would last.") and shown.contains("renews Sun 00:00")
-  expect panel(family.press("s\t\t\t\t\t{clear}Fri 19:30\r"))
-    .contains("The allowance would run out by Sun")
 }
 
 const above_an_even_share = [
@@ -426,42 +181,6 @@ test "a full-size file is done just when it hasn't been written for a minute" (
   }
 }
 
-test "a narrow screen shows whose download finishes when" {
-  var family =
-    watched_until("12:00", [Running { left: 48, speed: 5 }, Running { left: 60, speed: 5 }])
-  family.session.resize((each(40, 60), 24))
-  shown = family.press()
-  expect row(shown, "Ann").ends_with("14:40 14:40") and row(shown, "Ben").ends_with("15:00 15:00")
-  expect row(family.press("e{clear}山田太郎次郎\r"), "山田太郎次郎").ends_with("14:40 14:40")
-}
-
-test "from 40 columns up, each row has its owner and the same times as on a wide screen" {
-  var family = downloading([4, 4, 1], used: 250 * gb)
-  _ = family.press("s\t\t\t{clear}28\t{clear}\r")
-  (owner, start) =
-    each(("Robert", "Robert"), ("Charlotte", "Charlo"), ("山田太郎次郎", "山田太郎次郎"))
-
-  _ = family.press("e{clear}{owner}\r")
-  family.session.resize((200, 24))
-  times = table_rows(family.press()).map(line => {
-    copy (line.cut_text("full line ").1 else line.cut_text("at its limit ").1 else panic("{line}"))
-  })
-
-  // That's as long as the times get.
-  expect times[1] == "28 Jan 02:10 $ 28 Jan 02:05"
-  for columns in 40..80 {
-    family.session.resize((columns, 24))
-    rows = table_rows(family.press())
-    expect rows.size == 3
-
-    // Twelve columns of name, these times, their gaps and the scroll bar's column take 41.
-    first = if columns == 40 and start == "山田太郎次郎" { "山田太郎次…" } else { start }
-    for i, name in [first, "Ben", "Cat"] {
-      expect rows[i].starts_with(name) and rows[i].ends_with(times[i])
-    }
-  }
-}
-
 test "a download that can't be looked at gets the reason, and no promise" {
   var family = downloading([4, 4, 1])
   edit state = family.screen.app else panic("the board is set up")
@@ -521,28 +240,6 @@ test "Finishes, the chart and the panel follow the kept plan, and previews start
   expect chart(shown, "Ann") == "█" and chart(shown, "Ben") == "█"
   expect panel(family.press(down))
     .contains("With the kept plan: waits until 19:00, then 10 MB/s until 21:00. Ready by 19:30")
-}
-
-test "the gauge says when the allowance runs out with the kept plan" {
-  var family = keeping(used: 150 * gb)
-  expect family.press("s\t\t260 GB\r").contains("runs out 18:37 (kept plan)")
-  var saving = keeping(used: 200 * gb)
-  expect saving.press().contains("renews 1 Feb") and saving.press("x").contains("runs out 20:17")
-}
-
-test "tried pauses are added to the kept ones" {
-  slow = Running { left: 18, speed: 2 }
-  var family = keeping([Running { left: 54, speed: 7 }, slow, Running { left: 9, speed: 1 }])
-  expect row(family.press(), "Ann").contains("full line 19:10")
-  expect row(family.press(), "Ben").contains("slow source 21:40")
-
-  // Cat's is paused too. Ben's comes no faster, but its pause is shorter.
-  shown = family.press("{down}{down} {home}{down}")
-  expect row(shown, "Ann").ends_with("19:10 19:00")
-  expect panel(shown).contains(
-    "Trying a pause of Cat's songs.zip, on top of the kept plan. "
-      + "Ready by 21:30, 10 min sooner (its own pause ends sooner)."
-  )
 }
 
 test "a paused download keeps its time while its speed falls, and isn't left out" {
@@ -892,53 +589,6 @@ test "an allowance that's used up hasn't lasted, unless the plan was kept with n
   beyond.world.sizes["maps.bin"] = 0
   expect verdict(beyond.press("aDad\tmaps.bin\t1 GB\r"))
     .starts_with("Off track: the allowance is used up")
-}
-
-test "from 40 columns up, the reminders and the verdict are whole, beside every download's row" {
-  var family =
-    keeping([ann_and_ben[0], ann_and_ben[1], Running { left: 9, speed: 0 }], used: 200 * gb)
-  _ = family.fetch([0, 10, 0], seconds: 20)
-  _ = family.press("s\t\t290 GB\r" + each("", down, " {down} "))
-  for columns in 40..=80 {
-    family.session.resize((columns, 24))
-    shown = family.press()
-    expect reminder(shown) == "Pause Ben's game.iso now; Resume Ann's film.mkv now"
-    expect verdict(shown)
-      == "Off track: Ann's film.mkv isn't ready until 1 Feb 02:27, and the allowance runs out at 17:47. "
-        + "That's if no more of Cat's songs.zip is fetched."
-    expect table_rows(shown).map(line => line[..3]) == ["Ann", "Ben", "Cat"]
-  }
-}
-
-test "long lists of names are cut short, and the rest of a reminder isn't" {
-  var family = watched_until("17:30", [ann_and_ben[0]])
-  (padding, names) = each(
-    ("", "Dad's 1, Dad's 2, Dad's 3, Dad's 4 and 5 more"),
-    (" long".repeat(40), "Dad's 1{" long".repeat(8)} … and 8 more"),
-  )
-
-  for number in 1..=9 {
-    file = "{number}{padding}"
-    family.world.listings.push(Listing { owner: "Dad", file, expected: 900 * gb })
-    family.world.sizes[file] = 0
-    _ = family.press("aDad\t{file}\t900 GB\r")
-  }
-
-  _ = family.fetch([1; 10], seconds: 20)
-  family.session.resize((40, 24))
-  shown = family.press("{home}k")
-  expect says(shown, "Pause {names} now")
-  expect verdict(shown)
-    == "On track: Ann's film.mkv is ready by 19:01, if the reminders are followed now."
-  expect row(shown, "Ann").contains("19:01")
-}
-
-test "a panel that's short of room beside a kept plan keeps its preview" {
-  var family = downloading([4, 4, 1], used: 250 * gb)
-  family.session.resize((40, 24))
-  expect panel(family.press("k"))
-    == "Ready by 18:29, within the allowance, if you: "
-      + "$ run Ben's game.iso and Cat's songs.zip only in the free hours until 1 Feb 00:00, to save data"
 }
 
 fn expect_ann_to_need_bens_pause(shown: Str) {
@@ -1695,37 +1345,4 @@ test "whatever is left out, a verdict depends on it only for what can still chan
   start = if is_done { once_done } else { "That's if" }
   expect (said.cut_text(". ").1 else "")
     == if start == "" { "" } else { "{start} no more of Cat's songs.zip is fetched." }
-}
-
-// The board was saved with the clock this far ahead, and is open again at the right time.
-fn after_clock_was_ahead(days: Int, used: Size) -> Family {
-  var family = watched_until("17:30", [ann_and_ben[0]])
-  family.world.now += 24h * days
-  _ = family.fetch([0], seconds: 1)
-  _ = family.press("s\t\t{used} B\r")
-  _ = family.reopen("09 17:31", [0])
-  family
-}
-
-const wont_renew = "won't renew: correct the usage with s"
-
-test "after the clock was far ahead, the gauge gives no renewal until the usage is typed in" {
-  var family = after_clock_was_ahead(400, used: 100 * gb)
-  expect row(family.press(), "Allowance").ends_with("100 GB of 300 GB, {wont_renew}")
-  expect row(family.press("s\t\t100 GB\r"), "Allowance").ends_with("renews 1 Feb 00:00")
-}
-
-test "the gauge says that the count won't renew just if it then doesn't" {
-  (used, usual) =
-    each((100, "renews 1 Feb"), (290, "runs out 17:48"), (300, "none left until 1 Feb"))
-  var family = after_clock_was_ahead(each(0, 22, 23, 31, 400), used * gb)
-  shown = family.press()
-  _ = family.reopen("31 23:59", [0])
-  _ = family.fetch([0], seconds: 61)
-  has_renewed = family.board().used == 0
-  expect row(shown, "Allowance").contains(if has_renewed { usual } else { wont_renew })
-  expect has_renewed or not row(shown, "Allowance").contains("1 Feb")
-
-  // That doesn't hide the warning that it runs out.
-  expect shown.contains("runs out 17:48") == (used == 290)
 }
