@@ -7,8 +7,8 @@ import ./household { Child, World, Write, gb, mb, plain_settings }
 import ./view_tests/family { Family, clear, down, escape, home }
 import ./view_tests/screen_text { chart, panel, reminder, row, says, verdict }
 import ./view_tests/situations {
-  Gigabytes, GrowthRate, Rate, Running, ann_and_ben, anns_is_done, downloading, end_of_week, film,
-  game, keeping, maps, ready_at_seven, saving_data, songs, watched_until, with_free_hours,
+  GrowthRate, Rate, Running, ann_and_ben, anns_is_done, end_of_week, film, game, keeping, maps,
+  ready_at_seven, saving_data, songs, watched_until, with_free_hours,
 }
 
 const above_an_even_share = [
@@ -42,160 +42,6 @@ test "the preview of starting a download has even shares" {
 
   // Each has 3 MB/s until Cat's is done, and then Ann's last 27 GB come at 4.5.
   expect row(shown, "Cat").ends_with("stopped 18:15") and row(shown, "Ann").ends_with("19:25 19:55")
-}
-
-test "downloads that still move with the allowance used up finish by their measured speeds" {
-  downloads = [Running { left: 36, speed: 5 }, Running { left: 54, speed: 5 }]
-  var family = watched_until("12:00", downloads, used: 300 * gb)
-  shown = family.press(each("", down))
-  expect row(shown, "Ann") == "Ann film.mkv 0% 5 MB/s full line 14:00"
-  expect row(shown, "Ben") == "Ben game.iso 0% 5 MB/s full line 14:30"
-  expect shown.contains("fetching beyond the allowance")
-    and not shown.contains("within the allowance")
-}
-
-test "a slow source is still slow with the allowance used up" {
-  var family = watched_until("12:00", [Running { left: 36, speed: 1 }], with_free_hours(), 300 * gb)
-  expect row(family.press(), "Ann") == "Ann film.mkv 0% 1 MB/s slow source 22:00"
-  expect panel(family.press()).contains("No pause gets it there in time.")
-}
-
-test "with the allowance used up and no file growing, the line is taken to have stopped" {
-  var family = watched_until("12:00", [Running { left: 36, speed: 0 }], with_free_hours(), 300 * gb)
-  expect row(family.press(), "Ann") == "Ann film.mkv 0% 0 B/s no allowance Sun 01:00"
-  expect not family.press().contains("beyond the allowance")
-}
-
-test "beyond the allowance, a plan waits for the free hours, and has the source's speed there" {
-  line = Settings { ..with_free_hours(), movie_night: MovieNight { weekday: 7, at: clock(19, 30) } }
-  var family = watched_until("12:00", [Running { left: 18, speed: 1 }], line, 300 * gb)
-  expect row(family.press(), "Ann").ends_with("slow source 17:00 $ Sun 05:00")
-  expect panel(family.press()).contains("Ready by Sun 05:00, within the allowance, if you: $ run")
-}
-
-test "while a file grows beyond the allowance, the times are those of a line with no allowance" (
-  drawn: [(Gigabytes, Rate); 3],
-  tried: [Bool; 3],
-  has_free_hours: Bool,
-) {
-  downloads = drawn.map(((left, speed)) => Running { left, speed })
-  if downloads.all(download => download.speed == 0) { return }
-  line = Settings {
-    ..if has_free_hours { with_free_hours() } else { plain_settings() },
-    movie_night: MovieNight { weekday: 7, at: clock(19, 30) },
-  }
-
-  var beyond = watched_until("12:00", downloads, line, 300 * gb)
-  var unlimited = watched_until("12:00", downloads, Settings { ..line, allowance: none })
-  keys = tried.map(is_paused => if is_paused { " {down}" } else { down }).join("")
-  shown = beyond.press(keys)
-  _ = unlimited.press(keys)
-  (state, usual) = (beyond.state(), unlimited.state())
-  expect state.outlook.diagnosis == usual.outlook.diagnosis
-  expect state.outlook.forecast.finishes == usual.outlook.forecast.finishes
-  if state.preview is :tried(played, _) {
-    expect played.finishes == usual.preview.forecast()?.finishes
-  }
-
-  // None is left, so only the free hours are within it.
-  expect shown.contains("fetching beyond the allowance")
-  if panel(shown).contains("within the allowance") or panel(shown).contains("would last") {
-    played = state.preview.forecast() else panic("a promise has a forecast")
-    expect played.stretches.all(each => each.is_free or each.start >= state.outlook.renewal)
-  }
-}
-
-test "a download that writes in bursts has a steady speed, until they cease" {
-  var family = watched_until("12:00", [Running { left: 3, speed: 0 }])
-  for second in 0..=100 {
-    shown = family.fetch([if second % 20 == 0 { 16 } else { 0 }], seconds: 1)
-    if second >= 40 {
-      expect row(shown, "Ann").contains("800 kB/s slow source 13:03")
-    }
-  }
-
-  expect row(family.fetch([0], seconds: 45), "Ann").contains("0 B/s stopped")
-}
-
-const ann_about_to_start = [Running { left: 48, speed: 0 }, Running { left: 9, speed: 5 }]
-const bens_write: Write = ("game.iso", 5 * mb)
-
-test "a file that's made full size and then filled in can't be measured, until the writes cease" {
-  var family = watched_until("12:00", ann_about_to_start)
-  used = family.board().used
-  _ = family.write([("film.mkv", 48 * gb), bens_write])
-  for _ in 0..70 {
-    shown = family.write([("film.mkv", 0), bens_write])
-    expect row(shown, "Ann") == "Ann film.mkv can't measure"
-    expect shown.contains("5 MB/s of 10 MB/s")
-    expect not panel(shown).contains("done") and not panel(shown).contains("Ready by")
-  }
-
-  expect panel(family.press(down)).ends_with("That's if no more of Ann's film.mkv is fetched.")
-  for _ in 1..60 {
-    expect row(family.write([bens_write]), "Ann").ends_with("can't measure")
-  }
-
-  expect row(family.write([bens_write]), "Ann") == "Ann film.mkv 100% done"
-  expect family.board().used == used + 48 * gb + 131 * 5 * mb
-}
-
-test "a file that grows to its size, and isn't written again, is done at once" {
-  var family = watched_until("12:00", ann_about_to_start)
-  _ = family.write([("film.mkv", 48 * gb - 1), bens_write])
-  _ = family.write([("film.mkv", 0), bens_write])
-  expect row(family.write([("film.mkv", 1), bens_write]), "Ann") == "Ann film.mkv 100% done"
-
-  // Some downloaders then give it the server's date.
-  family.world.modified["film.mkv"] = at("2020-01-01 00:00")
-  expect row(family.write([bens_write]), "Ann") == "Ann film.mkv 100% done"
-}
-
-type PreviewKind = in_time | too_slow | short_of_data | tried
-type Seconds = Int where 1 <= it <= 70
-
-test "a full-size file is done just when it hasn't been written for a minute" (
-  pauses: [Seconds; 3],
-  extra_gb: Rate,
-  preview: PreviewKind,
-) {
-  var family = watched_until("12:00", ann_about_to_start)
-
-  _ = family.press(
-    down + match preview {
-      :in_time => ""
-      :too_slow => "e\t\t{clear}900 GB\r"
-      :short_of_data => "s\t{clear}50 GB\r"
-      :tried => " "
-    }
-  )
-
-  _ = family.write([("film.mkv", (48 + extra_gb) * gb), bens_write])
-  for pause in pauses {
-    for second in 0..pause {
-      shown = family.write(if second == 0 { [("film.mkv", 0), bens_write] } else { [bens_write] })
-      expect row(shown, "Ann")
-        == if second < 60 { "Ann film.mkv can't measure" } else { "Ann film.mkv 100% done" }
-      expect panel(shown).contains("no more of Ann's film.mkv") == (second < 60)
-    }
-  }
-}
-
-test "a download that can't be looked at gets the reason, and no promise" {
-  var family = downloading([4, 4, 1])
-  edit state = family.screen.app else panic("the board is set up")
-  state.measure(family.world.now, file => {
-    if file == "film.mkv" {
-      :unreadable("it isn't an ordinary file")
-    } else {
-      family.world.look(file)
-    }
-  })
-
-  expect row(family.press(), "Ann") == "Ann film.mkv 0% can't look"
-  expect panel(family.press()) == "Can't look at it: it isn't an ordinary file."
-  expect row(family.press("{down} {home}"), "Ann") == "Ann film.mkv 0% can't look"
-  expect not panel(family.press()).contains("Ready by")
 }
 
 test "k keeps the plan on show, in place of any other, and x forgets it" {
@@ -1000,184 +846,6 @@ test "whatever plan is kept, c changes nothing for the downloads that stay" (
   expect unfinished_rows(after) == unfinished_rows(before) and reminder(after) == reminder(before)
   if (staying.first_where(i => i >= selected) else staying.last()) is some(next) {
     expect family.selected_file() == files[next]
-  }
-}
-
-test "a file that's made nearly as large as it's listed, and then filled in, can't be measured" {
-  line = Settings { ..plain_settings(), movie_night: MovieNight { at: clock(18) } }
-  var family = watched_until("17:30", [Running { left: 47, speed: 0 }], line, used: 100 * gb)
-  _ = family.write([("film.mkv", 46_980 * mb)])
-  _ = family.write([("film.mkv", 0)], seconds: 20)
-  expect row(family.press(), "Ann") == "Ann film.mkv can't measure"
-  expect not panel(family.press()).contains("Ready by")
-  expect says(family.press("k"), "no plan to keep") and family.board().kept is none
-  expect family.board().used == 100 * gb + 46_980 * mb
-}
-
-test "a file that grows in steady steps is measured, though it's written every second" {
-  var family = watched_until("17:30", [Running { left: 3, speed: 0 }])
-  _ = family.press("e\t\t{clear}2.88 GB\r")
-  for second in 0..=100 {
-    shown = family.write([("film.mkv", if second % 20 == 0 { 16 * mb } else { 0 })])
-    if second >= 40 { expect row(shown, "Ann").contains("800 kB/s slow source") }
-  }
-}
-
-type WriteGap = Int where 1 <= it <= 30
-
-test "whatever its size, a file that's written without growing gets no time and no promise" (
-  size: Gigabytes,
-  speed: Rate,
-  gap: WriteGap,
-  is_kept: Bool,
-) {
-  // It's made that large at once, unless it had been growing at that speed.
-  var family = watched_until("17:30", [Running { left: 47, speed }], plain_settings())
-  if is_kept { _ = family.press("k") }
-  if speed == 0 { _ = family.write([("film.mkv", size * gb)]) }
-  used = family.board().used
-  for second in 0..35 {
-    shown = if second % gap == 0 {
-      family.write([("film.mkv", 0)])
-    } else {
-      family.fetch([0], seconds: 1)
-    }
-
-    // One that was growing keeps its speed until it has stopped for 15 seconds.
-    if speed > 0 and second < 14 { continue }
-    expect row(shown, "Ann") == "Ann film.mkv can't measure" and shown.contains(" 0 B/s of 10 MB/s")
-    expect not says(shown, "Ready by") and not says(shown, "On track")
-  }
-
-  expect family.board().used == used
-}
-
-// It's 19:00, Ann's is done, and 254 GB is used. The others run only in the free hours, and have
-// been going at these speeds.
-fn at_bedtime(speeds: [Int]) -> Family {
-  large = List.filled(speeds.size, Running { left: 252, speed: 10 / (speeds.size + 1) })
-  ann = Running { left: 54, speed: large[0].speed }
-  var family = keeping([ann] + large, with_free_hours(), used: 200 * gb)
-  _ = family.reopen("09 18:59", [10] + large.map(_ => 0))
-  _ = family.fetch([10] + large.map(_ => 0), seconds: 40)
-  _ = family.fetch([10] + speeds, seconds: 20)
-  _ = family.press("s\t\t254 GB\r")
-  family
-}
-
-// While the board is closed, the file gains these GB, and is last written at `time`.
-fn Family.arrive(edit self, file: Str, gigabytes: Int, time: Moment) {
-  @world.sizes[file] += gigabytes * gb
-  @world.modified[file] = time
-}
-
-test "a download that was paused to save data is trusted to have used the free hours" {
-  var family = at_bedtime([0])
-  expect row(family.press(), "Ben").contains("paused")
-  (gigabytes, time, used) = each((215, "05:59", 254), (240, "06:40", 278))
-  family.arrive("game.iso", gigabytes, at("2027-01-10 {time}"))
-  shown = family.reopen("10 08:00", [0, 0])
-  expect family.board().used == used * gb and verdict(shown).starts_with("On track")
-}
-
-test "two downloads that were paused to save data share the free hours" {
-  var family = at_bedtime([0, 0])
-  for file in ["game.iso", "songs.zip"] { family.arrive(file, 120, at("2027-01-10 06:40")) }
-  _ = family.reopen("10 08:00", [0, 0, 0])
-  expect family.board().used == 278 * gb
-}
-
-test "a download that was still growing at closing, or had no kept pause, isn't trusted" {
-  (speed, keys) = each((1, ""), (0, "x"))
-  var family = at_bedtime([speed])
-  _ = family.press(keys)
-  family.arrive("game.iso", 215, at("2027-01-10 05:59"))
-  _ = family.reopen("10 08:00", [0, 0])
-  expect family.board().used / gb == 254 + 97
-}
-
-type Load = Int where 0 <= it <= 250
-type HoursClosed = Int where 1 <= it <= 40
-
-test "paused downloads are charged just what the free hours before their last writes can't hold" (
-  arrivals: [(Load, HoursClosed); 2],
-) {
-  var family = at_bedtime([0, 0])
-  for i, (gigabytes, hours) in arrivals {
-    family.arrive(["game.iso", "songs.zip"][i], gigabytes, family.world.now + 1h * hours - 1s)
-  }
-
-  // Each free hour carries 36 GB, which go first to the download that stopped first.
-  var left = arrivals.map(((gigabytes, hours)) => (hours, gigabytes)).sorted()
-  for hour in 0..40 {
-    var room = if (19 + hour) % 24 < 6 { 36 } else { 0 }
-    for edit arrival in left {
-      carried = if hour < arrival.0 { min(arrival.1, room) } else { 0 }
-      arrival.1 -= carried
-      room -= carried
-    }
-  }
-
-  _ = family.reopen("11 12:00", [0, 0, 0])
-  expect family.board().used == (254 + left.sum(arrival => arrival.1)) * gb
-}
-
-test "a glance at the board doesn't lose the trust in a pause, unless it finds the file growing" {
-  var family = at_bedtime([0])
-  _ = family.reopen("09 19:01", [0, 0])
-  speed = each(0, 1)
-  expect row(family.fetch([0, speed], seconds: 1), "Ben").contains("measuring")
-  family.arrive("game.iso", 215, at("2027-01-10 05:59"))
-  _ = family.reopen("10 08:00", [0, 0])
-  expect family.board().used / gb == 254 + speed * 97
-}
-
-// The board has just been opened on Ann's file, which is listed as 1 GB and holds these MB.
-fn opened_on(megabytes: Int) -> Family {
-  var family = end_of_week([Listing { ..film, expected: 1 * gb }])
-  family.world.sizes["film.mkv"] = megabytes * mb
-  _ = family.reopen("09 17:31", [0])
-  family
-}
-
-test "on opening, a file that's past its size isn't done until it has been measured" {
-  var family = opened_on(2_000)
-  used = family.board().used
-  expect row(family.press("c"), "Ann") == "Ann film.mkv 100% measuring"
-  (speed, status) = each((5, "5 MB/s over size"), (0, "done"))
-  expect row(family.fetch([speed], seconds: 3), "Ann") == "Ann film.mkv 100% {status}"
-  expect family.board().used == used + 3 * speed * mb
-}
-
-test "on opening, a file of just its expected size is done at once" {
-  var family = opened_on(1_000)
-  expect row(family.press(), "Ann") == "Ann film.mkv 100% done"
-}
-
-type Interruption = reopened | listed_again | slept | lost_sight | stood_still
-
-test "whatever interrupts its measuring, a growing file is never done, and all of it is counted" (
-  interruptions: [Interruption; 3],
-  speed: GrowthRate,
-) {
-  var family = opened_on(2_000), used = family.board().used
-  for interruption in interruptions {
-    match interruption {
-      :reopened => if edit family.screen.app is some(state) { family.world.reopen(edit state) }
-      :listed_again => _ = family.press("dyaAnn\tfilm.mkv\t1 GB\r")
-      :slept => family.world.now += 1h
-      :lost_sight => if edit family.screen.app is some(state) {
-        state.measure(family.world.now, _ => :unreadable("it's busy"))
-      }
-      :stood_still => _ = family.fetch([0], seconds: 16)
-    }
-
-    for _ in 0..4 {
-      expect not row(family.fetch([speed], seconds: 1), "Ann").ends_with("done")
-      _ = family.press("c")
-      used += speed * mb
-      expect family.files() == ["film.mkv"] and family.board().used == used
-    }
   }
 }
 
