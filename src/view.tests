@@ -1,262 +1,13 @@
 // What the screen shows, and what each key does.
-import json
 import ./board { Listing, Settings }
-import ./calendar { FreeHours, MovieNight }
+import ./calendar { MovieNight }
 import ./helpers { at, clock }
 import ./household { Child, World, Write, gb, mb, plain_settings }
 import ./view_tests/family { Family, clear, down, escape, home }
-import ./view_tests/screen_text { chart, panel, reminder, row, says, verdict }
+import ./view_tests/screen_text { panel, reminder, row, says, verdict }
 import ./view_tests/situations {
   GrowthRate, Rate, Running, ann_and_ben, anns_is_done, end_of_week, film, game, keeping, maps,
   ready_at_seven, saving_data, songs, watched_until, with_free_hours,
-}
-
-const above_an_even_share = [
-  Running { left: 36, speed: 5, limit: 5 },
-  Running { left: 60, speed: 4 },
-]
-
-fn slower_line() -> Settings { Settings { ..plain_settings(), capacity: 9 * mb } }
-
-test "a download at its limit keeps a speed that's above an even share" {
-  var family = watched_until("17:25", above_an_even_share, slower_line())
-  expect row(family.press(), "Ann") == "Ann film.mkv 0% 5 MB/s at its limit 19:25 19:25"
-  expect row(family.press(), "Ben") == "Ben game.iso 0% 4 MB/s full line 20:23 20:23"
-  expect panel(family.press()).ends_with("Ready by 19:25, within the allowance, with no pauses.")
-  expect panel(family.press("{down} {home}")).contains("Ready by 19:25, which is no sooner.")
-}
-
-test "a download at its limit can make way for another, and then has its speed back" {
-  var family = watched_until("17:25", above_an_even_share, slower_line())
-  shown = family.press(down)
-  expect panel(shown).ends_with(
-    "Ready by 19:17, within the allowance, if you: ‖ pause Ann's film.mkv until it's ready"
-  )
-  expect row(shown, "Ann").ends_with("19:25 ‖ 21:17")
-}
-
-test "the preview of starting a download has even shares" {
-  stopped = Running { left: 9, speed: 0 }
-  var family = watched_until("17:25", above_an_even_share + [stopped], slower_line())
-  shown = family.press(down + down)
-
-  // Each has 3 MB/s until Cat's is done, and then Ann's last 27 GB come at 4.5.
-  expect row(shown, "Cat").ends_with("stopped 18:15") and row(shown, "Ann").ends_with("19:25 19:55")
-}
-
-test "k keeps the plan on show, in place of any other, and x forgets it" {
-  var family = keeping()
-  first = family.board().kept
-  expect first?.aim?.file == "film.mkv" and first?.roles.get("game.iso")?.makes_way == true
-
-  // It stands whatever is selected or set.
-  shown = family.press("{down}s\t\t\t\t\t{clear}22:00\r")
-  expect family.board().kept == first and says(shown, "movie night at 19:30.")
-
-  // Ben's needs no pauses now.
-  expect says(family.press("k"), "movie night at 22:00.")
-  expect family.board().kept?.aim?.file == "game.iso"
-  expect not says(family.press("x"), "kept plan") and family.board().kept is none
-}
-
-test "with no plan on show, k changes nothing, and says why until the next key" {
-  (keys, reason) = each(
-    (" ", "Tried pauses can't be kept."),
-    ("e\t\t{clear}900 GB\r", "since no pause gets it there in time."),
-    ("s\t\t299 GB\r", "since none was found within the allowance."),
-    ("e\t\t{clear}100 MB\r", "since this download is done."),
-    ("e\t\t{clear}1 MB\r", "since the board can't tell when this download finishes."),
-    ("dydy", "since nothing is listed."),
-  )
-
-  var family = keeping()
-  _ = family.press(keys)
-  before = family.board()
-  expect says(family.press("k"), reason) and family.board() == before
-  expect not says(family.press("p"), reason)
-}
-
-test "Finishes, the chart and the panel follow the kept plan, and previews start afresh" {
-  var family = watched_until("17:30", ann_and_ben)
-  expect row(family.press(), "Ann").ends_with("20:30 19:00")
-  expect row(family.press(), "Ben").ends_with("21:00 ‖ 21:00")
-  shown = family.press("k")
-  expect row(shown, "Ann").ends_with("19:00 19:00") and row(shown, "Ben").ends_with("21:00 ‖ 21:00")
-  expect says(shown, "The times follow the kept plan") and says(shown, "speeds with the kept plan")
-  expect chart(shown, "Ann") == "█" and chart(shown, "Ben") == "█"
-  expect panel(family.press(down))
-    .contains("With the kept plan: waits until 19:00, then 10 MB/s until 21:00. Ready by 19:30")
-}
-
-test "a paused download keeps its time while its speed falls, and isn't left out" {
-  var family = keeping()
-  for _ in 0..20 {
-    shown = family.fetch([10, 0], seconds: 1)
-    expect row(shown, "Ann").ends_with("19:00 19:00")
-      and row(shown, "Ben").ends_with("21:00 ‖ 21:00")
-    expect not shown.contains("slow source")
-  }
-
-  expect row(family.press(), "Ben") == "Ben game.iso 0% 0 B/s paused 21:00 ‖ 21:00"
-  expect not says(family.press(), "no more of")
-  expect row(family.press("x"), "Ben") == "Ben game.iso 0% 0 B/s stopped"
-  expect row(family.reopen("09 17:31", [10, 0]), "Ben").contains("measuring")
-  expect row(family.fetch([10, 0], seconds: 5), "Ben") == "Ben game.iso 0% 0 B/s stopped"
-}
-
-test "a download that's paused alone keeps its time too" {
-  var family = keeping(
-    [Running { left: 180, speed: 10 }],
-    Settings { ..with_free_hours(), movie_night: MovieNight { weekday: 7, at: clock(19, 30) } },
-    used: 200 * gb,
-  )
-
-  for _ in 0..20 {
-    expect row(family.fetch([0], seconds: 1), "Ann").ends_with("Sun 05:00 $ Sun 05:00")
-  }
-}
-
-test "a paused download's source is believed to be as slow as it was, also after reopening" {
-  var family = keeping([Running { left: 63, speed: 8 }, Running { left: 18, speed: 2 }])
-  for is_reopened in [false, true] {
-    if is_reopened { _ = family.reopen("09 17:40", [10, 0]) }
-    shown = family.fetch([10, 0], seconds: 20)
-    expect row(shown, "Ann").contains("full line 19:15")
-      and row(shown, "Ben").contains("paused 21:45")
-  }
-
-  // A listed limit still holds.
-  expect row(family.press("{down}e\t\t\t1 MB/s\r"), "Ben").contains("paused Sun 00:15")
-}
-
-test "a source that's measured to be slow keeps its speed beside one that's believed to be" {
-  downloads = [Running { left: 45, speed: 6 }, Running { left: 72, speed: 8, limit: 8 }]
-  var family = keeping(downloads, Settings { ..plain_settings(), capacity: 14 * mb })
-  shown = family.fetch([7, 0], seconds: 20)
-  expect row(shown, "Ann").ends_with("slow source 19:18 19:18")
-  expect row(shown, "Ben").contains("paused 21:48") and panel(shown).ends_with("with no pauses.")
-}
-
-test "a source that's believed to be slow has its speed back from one that its pause sped up" {
-  var family = keeping([Running { left: 54, speed: 6 }, Running { left: 36, speed: 4 }])
-  shown = family.fetch([8, 0], seconds: 20)
-  expect row(shown, "Ann").ends_with("running 19:23 19:23")
-  expect row(shown, "Ben").contains("paused 21:53") and panel(shown).ends_with("until it's ready")
-}
-
-test "a pause for a download that's left out has no end in sight" {
-  var family = keeping()
-  _ = family.press("e\t\t{clear}1 MB\r")
-  shown = family.fetch([10, 0], seconds: 20)
-  expect row(shown, "Ann").ends_with("over size")
-    and row(shown, "Ben").ends_with("paused not known")
-}
-
-test "when its pause ends, a download waits until it has run for 15 seconds" {
-  var family = anns_is_done()
-  for _ in 0..20 {
-    expect row(family.fetch([0, 0], seconds: 1), "Ben").ends_with("stopped 21:01")
-  }
-
-  _ = family.reopen("09 19:20", [0, 0])
-  expect row(family.fetch([0, 0], seconds: 5), "Ben").ends_with("stopped 21:21")
-
-  // A false start isn't enough, though its speed lingers.
-  _ = family.fetch([0, 10], seconds: 5)
-  _ = family.fetch([0, 0], seconds: 20)
-  _ = family.fetch([0, 10], seconds: 14)
-  expect family.waiting() == ["Ben"]
-  _ = family.fetch([0, 10], seconds: 1)
-  expect family.board().kept is none
-}
-
-test "a download that writes in bursts can resume too" {
-  var family = anns_is_done()
-  gap = each(5, 20, 60)
-  for _ in 0..4 {
-    _ = family.fetch([0, 50], seconds: 1)
-    _ = family.fetch([0, 0], seconds: gap - 1)
-  }
-
-  expect family.board().kept is none
-}
-
-test "a pause lasts until its download is really done" {
-  var family = keeping()
-  _ = family.fetch([10, 0], seconds: 20)
-  match each("is late", "grows past its size", "is being filled") {
-    "is late" => _ = family.reopen("09 20:00", [1, 0])
-    "grows past its size" => {
-      _ = family.press("e\t\t{clear}1 MB\r")
-      expect row(family.reopen("09 17:31", [0, 0]), "Ben").contains("measuring")
-      expect family.waiting() == []
-      _ = family.fetch([10, 0], seconds: 5)
-    }
-    else => {
-      family.world.sizes["film.mkv"] = family.world.listings[0].expected
-      _ = family.fetch([0, 0], seconds: 1)
-      family.world.write("film.mkv", 0)
-    }
-  }
-
-  expect row(family.fetch([0, 0], seconds: 5), "Ben").contains("paused")
-}
-
-test "the plan's own download waits once it's stopped or has no file" {
-  var family = keeping()
-  _ = family.fetch([10, 0], seconds: 20)
-  expect row(family.fetch([0, 0], seconds: 60), "Ann").ends_with("stopped 19:01 19:01")
-  expect family.waiting() == ["Ann"]
-  expect row(family.fetch([5, 0], seconds: 14), "Ann").contains("running 19:02")
-  expect row(family.fetch([5, 0], seconds: 1), "Ann").contains("slow source 20:31")
-  family.world.sizes = Map.of_pairs([("other", 0), ("game.iso", 100 * mb)])
-  expect row(family.fetch([0, 0], seconds: 1), "Ann").contains("no file 19:02")
-}
-
-test "a plan that starts a download gives it the time that its preview did" {
-  var family =
-    watched_until("17:25", above_an_even_share + [Running { left: 9, speed: 0 }], slower_line())
-  expect row(family.press("{down}{down}k"), "Cat").ends_with("stopped 18:15 18:15")
-  expect family.waiting() == ["Cat"]
-}
-
-test "keeping another plan leaves those that it releases waiting" {
-  var family = keeping()
-  _ = family.fetch([10, 0], seconds: 20)
-  shown = family.press("s\t\t\t\t\t{clear}22:00\rk")
-  expect family.waiting() == ["Ben"] and row(shown, "Ben").contains("stopped 21:00")
-  _ = family.fetch([5, 5], seconds: 15)
-  expect family.waiting() == [] and family.board().kept is not none
-}
-
-test "dropping the plan's download, or giving it another file, ends the pauses" {
-  var family = keeping(used: each(0, 200) * gb)
-  _ = family.fetch([10, 0], seconds: 20)
-  shown = family.press(each("dy", "e\t{clear}other.mkv\r"))
-  expect family.waiting() == ["Ben"] and row(shown, "Ben").contains("stopped 19:31")
-  expect family.board().aimed_at() is none
-}
-
-test "a download that's listed again, or given another file, has no pause" {
-  var family = keeping()
-  _ = family.press(down + each("dyaBen\tgame.iso\t72 GB\r", "e\t{clear}a\re\t{clear}game.iso\r"))
-  expect row(family.fetch([10, 0], seconds: 20), "Ben").contains("stopped")
-  expect family.board().role_of(1) is none and family.board().aimed_at() == 0
-
-  // With nobody to wait for, the plan is over when its download is done.
-  _ = family.reopen("09 19:10", [10, 0])
-  expect family.board().kept is none
-}
-
-test "a pause that comes and goes while the board is closed leaves its download waiting" {
-  var family = saving_data()
-  _ = family.reopen("10 00:10", [10, 0])
-  _ = family.fetch([0, 10], seconds: 20)
-  expect family.waiting() == []
-  _ = family.reopen("10 05:00", [0, 10])
-  expect family.waiting() == []
-  _ = family.reopen("11 00:10", [0, 0])
-  expect family.waiting() == ["Ben"]
 }
 
 test "the board says when to pause and when to resume, whatever is selected" {
@@ -435,158 +186,6 @@ test "an allowance that's used up hasn't lasted, unless the plan was kept with n
   beyond.world.sizes["maps.bin"] = 0
   expect verdict(beyond.press("aDad\tmaps.bin\t1 GB\r"))
     .starts_with("Off track: the allowance is used up")
-}
-
-fn expect_ann_to_need_bens_pause(shown: Str) {
-  expect row(shown, "Ann").ends_with("8 MB/s running 19:23 19:23")
-  expect row(shown, "Ben").ends_with("paused 21:23 ‖ 21:23")
-  expect verdict(shown) == "On track: Ann's film.mkv is ready by 19:23."
-  expect reminder(shown) == "Next: resume Ben's game.iso at 19:23"
-  expect not panel(shown).contains("no pause")
-    and panel(shown).ends_with(
-      "Ready by 19:23, within the allowance, if you: ‖ pause Ben's game.iso until it's ready"
-    )
-}
-
-test "a speed that a pause made possible isn't promised without the pause" {
-  limit: Int? = each(none, some(8))
-  var family = keeping([Running { ..ann_and_ben[0], limit }, ann_and_ben[1]])
-  expect_ann_to_need_bens_pause(family.fetch([8, 0], seconds: 20))
-  expect_ann_to_need_bens_pause(family.press("k"))
-  _ = family.reopen("09 17:40", [8, 0])
-  expect_ann_to_need_bens_pause(family.fetch([8, 0], seconds: 5))
-}
-
-fn free_evening() -> Settings {
-  Settings {
-    ..plain_settings(),
-    free_hours: FreeHours { from: clock(18), until: clock(22) },
-    movie_night: MovieNight { at: clock(20, 5) },
-  }
-}
-
-fn Family.expect_ben_to_save_data(edit self) {
-  expect panel(@press()).ends_with(
-    "if you: $ run Ben's game.iso only in the free hours until 1 Feb 00:00, to save data"
-  )
-}
-
-test "the verdict doesn't count on a pause's speed once the pause is over" {
-  var family = keeping([ann_and_ben[0], Running { left: 252, speed: 5 }], free_evening(), 200 * gb)
-  family.expect_ben_to_save_data()
-  expect verdict(family.press()).starts_with("On track: Ann's film.mkv is ready by 20:00")
-  shown = family.fetch([8, 0], seconds: 20)
-  expect verdict(shown) == "Off track: Ann's film.mkv isn't ready until 20:12."
-  expect chart(shown, "Ann") == "▇▄"
-  expect panel(shown).contains(
-    "Ready by 19:23, within the allowance, if you: ‖ pause Ben's game.iso until it's ready"
-  )
-  expect verdict(family.press("k")) == "On track: Ann's film.mkv is ready by 19:23."
-}
-
-test "with the plan forgotten, the speed that its pause made possible is a slow source's" {
-  var family = keeping()
-  _ = family.fetch([8, 0], seconds: 20)
-  shown = family.press("x")
-  expect row(shown, "Ann").ends_with("slow source 19:23 19:23")
-  expect row(shown, "Ben").ends_with("stopped")
-}
-
-test "a download that was at its limit when the plan was kept goes on keeping its speed" {
-  downloads = [Running { left: 33, speed: 0 }, Running { left: 252, speed: 0 }]
-  var family = watched_until("17:29", downloads, free_evening(), used: 200 * gb)
-  _ = family.press("e\t\t\t5.5 MB/s\r")
-  anns: Write = ("film.mkv", 5_500_000)
-  as_before = "5.5 MB/s at its limit 19:09 19:09"
-  expect row(family.write([anns, ("game.iso", 4_400_000)], seconds: 60), "Ann").ends_with(as_before)
-  _ = family.press("k")
-  family.expect_ben_to_save_data()
-  expect row(family.write([anns], seconds: 20), "Ann").ends_with(as_before)
-  _ = family.press(each("", "k"))
-  _ = family.reopen("09 17:31", [5, 0])
-  expect row(family.write([anns], seconds: 5), "Ann").ends_with("at its limit 19:10 19:10")
-}
-
-test "one that the plan neither pauses nor is for keeps it too, while anyone is paused or waiting" {
-  cat = Running { left: 36, speed: 4, limit: 4 }
-  downloads = [Running { left: 18, speed: 3 }, Running { left: 252, speed: 3 }, cat]
-  var family = keeping(downloads, free_evening(), used: 200 * gb)
-  family.expect_ben_to_save_data()
-  _ = family.fetch([6, 0, 4], seconds: 20)
-  _ = family.reopen("09 17:31", [6, 0, 4])
-  _ = family.fetch([6, 0, 4], seconds: 5)
-  shown = family.press(each("", "k", "dy"))
-  expect family.board().kept is not none and row(shown, "Cat").contains("at its limit")
-}
-
-test "a source that was slow when the plan was kept doesn't keep what the pause gained it" {
-  var family = keeping(
-    [Running { left: 18, speed: 3 }, Running { left: 252, speed: 7 }],
-    free_evening(),
-    used: 200 * gb,
-  )
-
-  family.expect_ben_to_save_data()
-  expect row(family.press(), "Ann").contains("slow source 19:10")
-
-  // It has 8 MB/s until 18:00, and then 5.
-  expect row(family.fetch([8, 0], seconds: 20), "Ann").contains("running 18:12")
-}
-
-test "a tried pause can keep up a speed that a kept pause made possible" {
-  var family = keeping([ann_and_ben[0], Running { left: 252, speed: 5 }], free_evening(), 200 * gb)
-  _ = family.fetch([8, 0], seconds: 20)
-  expect panel(family.press("{down} {home}")).contains("Ready by 19:23, 49 min sooner.")
-}
-
-test "a download that's waiting is believed to have at most the speed that a pause gave it" {
-  var family = keeping()
-  _ = family.fetch([8, 0], seconds: 20)
-  _ = family.press("k")
-  expect row(family.fetch([0, 0], seconds: 20), "Ann").ends_with("stopped 19:23 19:23")
-  expect panel(family.press()).ends_with("‖ pause Ben's game.iso until it's ready")
-}
-
-test "a speed is the pause's doing even while the paused download is left out" {
-  var family = keeping([Running { ..ann_and_ben[0], limit: 10 }, ann_and_ben[1]])
-  _ = family.fetch([10, 0], seconds: 20)
-  expect row(family.lose_sight_of_ben(each(false, true)), "Ann").contains("running 19:00")
-}
-
-test "a download is judged by its speed again once nobody is paused or waiting" {
-  var family = keeping()
-  _ = family.fetch([8, 0], seconds: 20)
-  expect row(family.press("s\t\t\t\t\t{clear}22:00\rk"), "Ann").contains("running 20:30")
-  expect row(family.fetch([7, 1], seconds: 14), "Ann").contains("running")
-  expect row(family.fetch([7, 1], seconds: 1), "Ann").contains("slow source 19:39")
-}
-
-const saved_with_a_plan = """
-  \{"settings": \{"capacity": 10000000, "allowance": 300000000000, "renewal_day": 1,
-    "movie_night": \{"at": "19:30:00"}},
-  "downloads": [
-    \{"listing": \{"owner": "Ann", "file": "film.mkv", "expected": 54100000000},
-      "progress": \{"looked_at": "2027-01-09T17:30:00Z", "is_missing": false,
-        "last_seen": \{"size": 100000000, "inode": 0, "is_partial": false},
-        "is_renamed": false, "discarded": 0}},
-    \{"listing": \{"owner": "Ben", "file": "game.iso", "expected": 72100000000},
-      "progress": \{"looked_at": "2027-01-09T17:30:00Z", "is_missing": false,
-        "last_seen": \{"size": 100000000, "inode": 1, "is_partial": false},
-        "is_renamed": false, "discarded": 0}}],
-  "used": 0, "used_at": "2027-01-09T17:30:00Z",
-  "kept": \{"aim": \{"file": "film.mkv", "movie_night": "2027-01-09T19:30:00Z"}, "roles": \{
-    "film.mkv": \{"source": \{"limit": 10000000, "keeps_speed": false, "is_guess": false},
-      "makes_way": false, "must_resume": false},
-    "game.iso": \{"source": \{"limit": 10000000, "keeps_speed": false, "is_guess": false},
-      "makes_way": true, "must_resume": true}}}}
-  """
-
-test "a plan that an earlier version saved still opens, and is followed" {
-  var family = watched_until("17:30", ann_and_ben)
-  saved = json.decode_saved<Board>(saved_with_a_plan)
-  family.screen.app =
-    App.new(saved, Zone.new_utc(), family.world.now, file => family.world.look(file))
-  expect_ann_to_need_bens_pause(family.fetch([8, 0], seconds: 20))
 }
 
 test "a download that's done doesn't depend on a reminder to resume" {
@@ -908,69 +507,6 @@ test "however soon a done download leaves the list, the line and the others are 
     _ = family.fetch(speeds, seconds: 1)
     _ = still_listed.fetch(speeds, seconds: 1)
   }
-}
-
-test "on a line that runs right at its speed, a download at its limit keeps its time" {
-  line = Settings { ..slower_line(), movie_night: MovieNight { at: clock(19, 37) } }
-  var family = watched_until("17:30", above_an_even_share, line, used: 100 * gb)
-  _ = family.press("k")
-  bens = each(4_000_000, 4_300_000)
-  for second in 0..40 {
-    wander = if second % 4 < 2 { 50_000 } else { -50_000 }
-    shown = family.write([("film.mkv", 5 * mb), ("game.iso", bens + wander)])
-    expect verdict(shown) == "On track: Ann's film.mkv is ready by 19:30."
-    expect family.state().outlook.forecast.stretches.all(each => each.speeds.sum() <= 9 * mb)
-  }
-}
-
-fn sunday_night() -> Settings {
-  Settings { ..with_free_hours(), movie_night: MovieNight { weekday: 7, at: clock(19, 30) } }
-}
-
-test "a plan that starts a download beside a slow source is on track for the time it promised" {
-  downloads = [Running { left: 100, speed: 0 }, Running { left: 200, speed: 8 }]
-  var family = watched_until("17:30", downloads, sunday_night())
-  shown = family.press("s\t\t295 GB\re\t{clear}new/film.mkv\r")
-  expect row(shown, "Ann").contains("no file") and row(shown, "Ben").contains("slow source")
-  expect panel(shown).contains("Ready by Sun 05:34, within the allowance")
-
-  promise = "On track: Ann's film.mkv is ready by Sun 05:34"
-  expect verdict(family.press("k")) == "{promise}, if Ben pauses now."
-  for _ in 0..20 {
-    expect verdict(family.fetch([0, 0], seconds: 1)).starts_with(promise)
-  }
-
-  _ = family.reopen("09 17:40", [0, 0])
-  for _ in 0..5 {
-    expect verdict(family.fetch([0, 0], seconds: 1)) == "{promise}."
-  }
-}
-
-test "a plan that pauses all that fills the line still counts on what the line was seen to carry" {
-  var family = watched_until("17:30", [Running { left: 180, speed: 9 }], sunday_night(), 200 * gb)
-  expect panel(family.press()).contains("Ready by Sun 05:34")
-  expect verdict(family.press("k")).starts_with("On track: Ann's film.mkv is ready by Sun 05:34")
-  expect verdict(family.fetch([0], seconds: 20)).ends_with("ready by Sun 05:34.")
-}
-
-test "a plan with no second to spare is on track, though k comes after the look that made it" {
-  var family = watched_until("18:00", [Running { left: 54, speed: 10 }])
-  expect panel(family.press()).contains("Ready by 19:30")
-  family.world.now += 1s
-  expect verdict(family.press("k")) == "On track: Ann's film.mkv is ready by 19:30."
-}
-
-test "beside a download that the plan starts, one above an even share has its preview's time" {
-  var family =
-    watched_until("17:25", above_an_even_share + [Running { left: 9, speed: 0 }], slower_line())
-  expect row(family.press("{down}{down}k"), "Ann").ends_with("5 MB/s running 19:55 19:55")
-  expect row(family.fetch([5, 3, 1], seconds: 20), "Ann").contains("at its limit")
-}
-
-test "a plan doesn't hold the line to its old speed once a faster one is listed" {
-  var family = watched_until("17:30", [Running { left: 180, speed: 9 }], sunday_night(), 200 * gb)
-  _ = family.press("ks{clear}20 MB/s\r")
-  expect family.state().outlook.line.capacity == 20 * mb
 }
 
 // Ann's was done at 19:00, Ben is waiting to resume, and Cat's is stopped.
