@@ -1,6 +1,6 @@
 // Types into the built program, PROGRAM, on a terminal of its own, while real files grow.
 //
-// Whole screens are tested in src/view.tests.
+// Whole screens are tested in src/view_tests/.
 import exec
 import io
 import net
