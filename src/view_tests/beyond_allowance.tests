@@ -3,7 +3,7 @@ import ../board { Settings }
 import ../calendar { MovieNight }
 import ../helpers { clock }
 import ../household { gb, plain_settings }
-import ./family { down }
+import ./family { down, home }
 import ./screen_text { panel, row }
 import ./situations { Gigabytes, Rate, Running, watched_until, with_free_hours }
 
@@ -21,6 +21,14 @@ test "a slow source is still slow with the allowance used up" {
   var family = watched_until("12:00", [Running { left: 36, speed: 1 }], with_free_hours(), 300 * gb)
   expect row(family.press(), "Ann") == "Ann film.mkv 0% 1 MB/s slow source 22:00"
   expect panel(family.press()).contains("No pause gets it there in time.")
+}
+
+test "beyond the allowance, a tried pause has its time, and says that none is left" {
+  downloads = [Running { left: 36, speed: 5 }, Running { left: 72, speed: 5 }]
+  var family = watched_until("17:30", downloads, used: 300 * gb)
+  expect panel(family.press("{down} {home}")).ends_with(
+    "Ready by 18:30, 1 h 0 min sooner. That's in time. The allowance is already used up."
+  )
 }
 
 test "with the allowance used up and no file growing, the line is taken to have stopped" {

@@ -176,6 +176,20 @@ test "a pause that saves data stands after the plan's own download is cleared" {
   expect family.board().role_of(1) is none and verdict(relisted) == ""
 }
 
+test "once the plan's own download is done, d ends a pause that saves data, and c doesn't" {
+  (keys, reminded, gauge) = each(
+    ("dy", "Resume Ben's game.iso now", "runs out 20:18 (kept plan)"),
+    ("c", "Next: resume Ben's game.iso at Sun 00:00", "renews 1 Feb 00:00"),
+  )
+
+  var family = saving_data()
+  _ = family.reopen("09 19:00", [10, 0])
+  expect row(family.fetch([0, 0], seconds: 60), "Ann").ends_with("done")
+  shown = family.press(keys)
+  expect reminder(shown) == reminded and row(shown, "Allowance").ends_with(gauge)
+  expect verdict(shown) == "" and says(shown, "The times follow what's left of the kept plan.")
+}
+
 test "c leaves the plan's own download while a pause still waits for it to be really done" {
   var family = keeping()
   _ = family.press("e\t\t{clear}1 MB\r")

@@ -236,3 +236,27 @@ test "a plan that an earlier version saved still opens, and is followed" {
     App.new(saved, Zone.new_utc(), family.world.now, file => family.world.look(file))
   expect_ann_to_need_bens_pause(family.fetch([8, 0], seconds: 20))
 }
+
+test "a download that's running at a speed that a pause gave it says that it may not keep it" {
+  var family = keeping(used: 100 * gb)
+  shown = family.fetch([8, 0], seconds: 20)
+  expect row(shown, "Ann").contains("running")
+  expect panel(shown).contains("With nothing paused, it may not keep this speed.")
+}
+
+test "a download that's running through its pause says what's believed of its source" {
+  var family = keeping(used: 100 * gb)
+  _ = family.fetch([8, 2], seconds: 20)
+  shown = family.press(down)
+  expect row(shown, "Ben").contains("running")
+  expect panel(shown).contains("Its source is believed to be as fast as when the plan was kept.")
+}
+
+test "a download that's running beside one that has yet to start says that it may slow down" {
+  downloads = [Running { left: 18, speed: 0 }, Running { left: 72, speed: 8 }]
+  var family = watched_until("17:30", downloads, used: 100 * gb)
+  expect row(family.press("e\t{clear}new/film.mkv\r"), "Ann").contains("no file")
+  shown = family.press("k{down}")
+  expect row(shown, "Ben").contains("running")
+  expect panel(shown).contains("It may not keep this speed beside one that has yet to start.")
+}

@@ -1,8 +1,9 @@
 // What the panel says of the plan for the selected download, and of tried pauses.
-import ../household { gb }
+import ../board { Settings }
+import ../household { gb, mb, plain_settings }
 import ./family { clear, down, escape, home }
 import ./screen_text { panel, row }
-import ./situations { Running, downloading, keeping }
+import ./situations { Running, downloading, keeping, watched_until }
 
 test "the preview names the pauses that get the selected download ready" {
   var family = downloading([4, 4, 1])
@@ -20,6 +21,16 @@ test "no pause is offered for a download that's at its limit or has a slow sourc
       + "With no pauses: 1 MB/s until 20:20. "
       + "No pause gets it there in time. With the line to itself it would take until 20:20."
   expect panel(slow.press()).ends_with("With the line to itself it would take until 23:40.")
+}
+
+test "a download that would take over a year says so, whatever is paused" {
+  downloads = [Running { left: 1_000, speed: 0 }, Running { left: 36, speed: 5 }]
+  var family = watched_until("17:29", downloads, Settings { ..plain_settings(), allowance: none })
+  shown = family.write([("film.mkv", 10_000), ("game.iso", 5 * mb)], seconds: 60)
+  expect row(shown, "Ann").ends_with("10 kB/s slow source over a year")
+  expect panel(shown)
+    .ends_with("No pause gets it there in time. With the line to itself it would take over a year.")
+  expect panel(family.press("{down} {home}")).ends_with("It would take over a year.")
 }
 
 test "with little allowance, the others are kept to the free hours" {

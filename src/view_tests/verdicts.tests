@@ -3,10 +3,11 @@ import ../board { Settings }
 import ../calendar { MovieNight }
 import ../helpers { clock }
 import ../household { gb }
-import ./family { Family, clear, down }
+import ./family { Family, clear, down, home }
 import ./screen_text { panel, reminder, row, says, verdict }
 import ./situations {
-  Running, ann_and_ben, anns_is_done, keeping, ready_at_seven, saving_data, with_free_hours,
+  Running, ann_and_ben, anns_is_done, keeping, ready_at_seven, saving_data, watched_until,
+  with_free_hours,
 }
 
 // Ann's was done at 19:00, Ben is waiting to resume, and Cat's is stopped.
@@ -104,6 +105,21 @@ test "the verdict names the downloads that are left out" {
   var family = keeping(ann_and_ben + [Running { left: 9, speed: 0 }])
   expect verdict(family.fetch([10, 0, 0], seconds: 20))
     == ready_at_seven + " That's if no more of Cat's songs.zip is fetched."
+}
+
+test "the verdict and the panel each have their own words for a long list that's left out" {
+  var family = watched_until("17:30", [Running { left: 36, speed: 10 }], used: 100 * gb)
+  family.session.resize((80, 34))
+  for number in 1..=5 {
+    family.world.sizes["{number}.iso"] = 0
+    _ = family.press("aBen\t{number}.iso\t1 GB\r")
+  }
+
+  _ = family.fetch([10], seconds: 5)
+  shown = family.press("{home}k")
+  first = "That's if no more of Ben's 1.iso, Ben's 2.iso, Ben's 3.iso"
+  expect verdict(shown).ends_with("{first} and 2 more is fetched.")
+  expect panel(shown).ends_with("{first} and 2 others is fetched.")
 }
 
 test "an allowance that's used up hasn't lasted, unless the plan was kept with none left" {
