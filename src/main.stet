@@ -24,38 +24,21 @@ Options is cli.Cli { downloads as "DOWNLOADS", board as "BOARD" }
 // How long the program has to finish after a signal such as SIGTERM.
 const time_to_stop = 5s
 
-// How often progress is saved. What a parent types is saved at once, and so is a restart or a
-// missing file, since the disk would no longer show what it had fetched.
-const save_interval = 10s
-
 type Failure { message: LogLine }
 
-// `urgent` is what `urgent_changes` last gave. It starts empty, so that what was found on opening
-// is saved at once too.
-type State { screen: Screen, store: Store, urgent: Text = "" }
+type State { screen: Screen, store: Store }
 
 // The board carries on after a failure, and the save is tried again.
 fn autosave(edit state: State) {
-  is_due = ui.every("save", save_interval)
+  is_regular_turn = ui.every("save", store.save_interval)
   current = state.screen.app else return
-  urgent = urgent_changes(current)
-  is_urgent = replace(edit state.urgent, urgent) != urgent
-  if (is_due or is_urgent) and state.store.is_behind(current.board) {
-    state.store.save(current.board) catch e {
-      state.screen.warning = "Not saved: {e}"
-      return
-    }
-
-    state.screen.warning = none
+  if not state.store.should_save(current.board, current.edits, is_regular_turn) { return }
+  state.store.save(current.board) catch e {
+    state.screen.warning = "Not saved: {e}"
+    return
   }
-}
 
-fn urgent_changes(current: App) -> Text {
-  losses = current.board.downloads.map(download => {
-    download.records().map(each => (each.discarded, each.is_missing))
-  })
-
-  "{current.edits} {losses}"
+  state.screen.warning = none
 }
 
 fn run_on_screen(edit state: State, downloads: Path) -> ui.Ending {

@@ -5,6 +5,9 @@ import json
 import ./board { Board, Download }
 import ./progress { Progress }
 
+// How often progress is saved.
+pub const save_interval = 10s
+
 // After a crash, new bytes are spread from the last look that was saved. If that were hours old,
 // they could be put in free hours in which the board saw nothing arrive.
 const idle_interval = 15m
@@ -13,7 +16,17 @@ pub type Store {
   folder: Path,
   // What the file holds.
   pub readonly saved: Board?,
+  // As `should_save` last found it. It starts as none, so that what was found on opening is saved
+  // at once too.
+  urgent: Urgent? = none,
 }
+
+// A change to any of this is saved at once: what a parent typed, the kept plan, and a restart or a
+// missing file, since the disk would no longer show what that had fetched.
+data Urgent { edits: Size, losses: List<List<Loss>> }
+
+// There's one for each file of each download.
+data Loss { discarded: Size, is_missing: Bool }
 
 // A damaged file is a failure, since starting afresh would save over it.
 pub fn Store.open(folder: Path) -> Store {
@@ -29,8 +42,21 @@ pub fn Store.save(edit self, current: Board) {
   @saved = current
 }
 
+// `edits` is App's count, and a regular turn comes every `save_interval`. Each urgent change is
+// reported once, so a save that fails waits for the next change or turn.
+pub fn Store.should_save(edit self, current: Board, edits: Size, is_regular_turn: Bool) -> Bool {
+  urgent = Urgent { edits, losses: current.downloads.map(losses_of) }
+  is_urgent = @urgent != urgent
+  @urgent = urgent
+  (is_urgent or is_regular_turn) and @is_behind(current)
+}
+
+fn losses_of(download: Download) -> List<Loss> {
+  download.records().map(file => Loss { discarded: file.discarded, is_missing: file.is_missing })
+}
+
 // Mostly ignores when the files were last looked at, so that an idle board seldom uses the disk.
-pub fn Store.is_behind(self, current: Board) -> Bool {
+fn Store.is_behind(self, current: Board) -> Bool {
   // Nothing that a parent typed or that was counted is ever taken to be saved when it isn't.
   claim result or (@saved is some(saved) and has_same_counts(saved, current))
 
