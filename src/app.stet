@@ -12,11 +12,11 @@ import ./outlook { Outlook, Watch }
 import ./plan { Pause }
 import ./preview { Preview }
 import ./progress { Progress, Seen }
-import ./rewrites { Rewrites }
 import ./sharing { Source }
 import ./time_text
 import ./units { Speed }
 import ./verdict { Verdict }
+import ./writes { Writes }
 
 part charges, clearing, keeping
 
@@ -157,7 +157,7 @@ fn App.watch(
 
   edit watch = @watches[index]
   watch.problem = problem
-  if finding is :repeated(_, _) { watch.rewrites = Rewrites.new() }
+  if finding is :repeated(_, _) { watch.writes = Writes.new() }
   tally = counted else return watch.measure_afresh()
   if tally.is_switched {
     // Unless the new file has taken over the old one's part of the line, that still has to count.
@@ -165,7 +165,7 @@ fn App.watch(
     watch.measure_afresh()
   }
 
-  if tally.followed is some(seen) { watch.rewrites.record(before, seen.file, seen.modified, now) }
+  if tally.followed is some(seen) { watch.writes.record(before, seen, now) }
   watch.meter.record(now, tally.own, tally.followed?.modified else now)
   watch.beside.record(now, tally.beside, now)
 }

@@ -181,13 +181,13 @@ test "a download that its source holds back has its measured speed whenever it r
 // These are in tenths of a second, so that the writes needn't fall on the looks.
 type Gap = Int where 20 <= it <= 600
 type Delay = Int where 1 <= it <= 300
-type Writes = Int where 3 <= it <= 5
+type WriteCount = Int where 3 <= it <= 5
 
 test "whatever it did before, a file that's written at steady gaps shows its speed until it stops" (
   before: [Share; 8],
   delay: Delay,
   gap: Gap,
-  writes: Writes,
+  writes: WriteCount,
 ) {
   listing = Listing { owner: "Ann", file: "film.mkv", expected: 48 * gb }
   var world = World.of(at("2027-01-09 12:00"), household.plain_settings(), [listing])

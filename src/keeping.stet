@@ -102,7 +102,7 @@ fn follow(
   var kept = copy before
   if own is some(index) and edit kept.aim is some(aim) {
     aim.done_at = match ahead.diagnosis.statuses[index] {
-      :finished => aim.done_at else watches[index].rewrites.last_write else now
+      :finished => aim.done_at else watches[index].writes.latest_time() else now
       :maybe_finished => aim.done_at
       else => none
     }

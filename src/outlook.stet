@@ -5,9 +5,9 @@ import ./calendar { Calendar }
 import ./diagnosis { Belief, Diagnosis, Reading, Status }
 import ./forecast { Allowance, Forecast, Line, Time, Transfer }
 import ./meter { Meter }
-import ./rewrites { Rewrites }
 import ./sharing
 import ./units { Capacity, Speed }
+import ./writes { Writes }
 
 // How far ahead the forecast looks.
 const horizon = 24h * 365
@@ -17,7 +17,7 @@ pub data Watch {
   meter: Meter = Meter.new(),
   // Measures the files under its other names, which use the line too.
   beside: Meter = Meter.new(),
-  rewrites: Rewrites = Rewrites.new(),
+  writes: Writes = Writes.new(),
   // Why its file can't be looked at.
   problem: Text? = none,
   // Someone is trying what pausing it would do.
@@ -379,7 +379,7 @@ fn reading_of(download: Download, watch: Watch, capacity: Capacity, now: Moment)
   file = download.progress
   expected = download.listing.expected
   is_complete = file.is_renamed or file.size() >= expected
-  is_being_filled = watch.rewrites.is_recent(now)
+  is_being_filled = watch.writes.is_filling_in(now)
     and (is_complete or not (file.is_missing or watch.meter.shows_fetching(capacity)))
   is_past_size = not file.is_renamed and not is_being_filled and file.size() > expected
   has_ended = file.is_missing or (is_complete and not is_past_size)
