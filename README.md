@@ -72,6 +72,7 @@ They take what the board believes as given, and it can be wrong:
 - At no moment do the speeds in the forecast, or in any preview, add up to more than the line's capacity.
 - A finishing time is the second in which the predicted speeds have brought the last byte. It's never sooner than the download's source allows.
 - Downloads that keep their speed are served first. Once its pauses are over, any other finishes at least as soon as an even share of the rest would bring it, unless its source is slower or the allowance runs out first.
+- When the line is shared out at any one moment, pausing some downloads never slows another.
 - A download that's shown as "at its limit" or "slow source" is forecast to finish just when its source can have sent it, unless the allowance runs out first or the kept plan pauses it. No preview gives it more speed than its source's, and none finishes it sooner except in those two cases. No plan has others pause to free the line for it.
 
 **The allowance**

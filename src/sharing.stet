@@ -124,6 +124,10 @@ proof fn room_is_a_demand(
 
 // Whichever other downloads are paused, one that was at its source's limit keeps the same speed,
 // and no download that's still running slows down.
+//
+// No other proof uses this. It stays since no other claim says the second part, and since it
+// doesn't use `taken_before`, so it would catch a mistake that `speeds` and its claims had in
+// common.
 pub proof fn pauses_never_speed_up_a_limited_download(
   capacity: Speed,
   sources: [Source],
