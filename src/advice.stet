@@ -6,14 +6,12 @@ import ./forecast { Forecast, Time }
 import ./names
 import ./plan { Pause }
 import ./time_text
+import ./titles
 import ./units { amount_text, speed_text }
 
 // These stand beside a plan's steps, and in the list beside the downloads that each step is for.
 pub const making_way_mark = "‖"
 pub const saving_data_mark = "$"
-
-// Any more would push the list off the screen.
-pub const most_names = 4
 
 pub fn sentences(state: App) -> List<Run> {
   [Run { text: state_text(state) }] + speed_lines(state) + preview_lines(state)
@@ -96,14 +94,15 @@ fn plan_lines(state: App, ready: Time, pauses: [Pause]) -> List<Run> {
     steps.push("• start it now")
   }
 
-  if titles(state, i => pauses[i].makes_way) is some(names) {
+  if titles.for_panel(state, i => pauses[i].makes_way) is some(names) {
     steps.push("{making_way_mark} pause {names} until it's ready")
   }
 
   var ends = pauses.map(pause => pause.saves_data_until).filter(until => until > 0).sorted()
   ends.dedup()
   for until in ends {
-    names = titles(state, i => pauses[i].saves_data_until == until) else panic("one ends then")
+    names =
+      titles.for_panel(state, i => pauses[i].saves_data_until == until) else panic("one ends then")
     action = if state.board.settings.free_hours is none {
       "pause {names}"
     } else {
@@ -120,7 +119,8 @@ fn plan_lines(state: App, ready: Time, pauses: [Pause]) -> List<Run> {
 }
 
 fn tried_lines(state: App, played: Forecast) -> List<Run> {
-  names = titles(state, i => state.watches[i].is_tried_paused) else panic("a pause is being tried")
+  names = titles.for_panel(state, i => state.watches[i].is_tried_paused)
+    else panic("a pause is being tried")
   basis = if state.board.kept is none { "" } else { ", on top of the kept plan" }
   var lines: List<Run> = [Run { text: "{making_way_mark} Trying a pause of {names}{basis}." }]
   if state.outlook.diagnosis.statuses[state.selected].is_running
@@ -174,8 +174,11 @@ fn tried_finish(state: App, played: Forecast) -> Run {
 // it.
 fn left_out(state: App, is_exempt: fn(Size) -> Bool) -> List<Run> {
   statuses = state.outlook.diagnosis.statuses
-  names = titles(state, rest: "others", i => statuses[i].is_left_out() and not is_exempt(i))
-    else return []
+  names = titles.for_panel(
+    state,
+    rest: "others",
+    i => statuses[i].is_left_out() and not is_exempt(i),
+  ) else return []
   [without(names)]
 }
 
@@ -184,21 +187,6 @@ pub fn without(names: Str) -> Run { Run { text: "That's if no more of {names} is
 // A download that can't be measured is still using the line, so even bad news may be its doing.
 fn unmeasured(state: App) -> List<Run> {
   left_out(state, i => state.outlook.diagnosis.statuses[i] is not :being_filled)
-}
-
-// Lists the downloads that match, or returns none if there aren't any.
-fn titles(state: App, rest: Str = "more with this mark", matches: fn(Size) -> Bool) -> Text? {
-  var names = List<Text>()
-  for i in 0..state.watches.size {
-    if matches(i) { names.push(state.title(i)) }
-  }
-
-  if names.size > most_names {
-    return "{names[..most_names - 1].join(", ")} and {names.size - most_names + 1} {rest}"
-  }
-
-  last = try names.pop()
-  if names.is_empty() { last } else { "{names.join(", ")} and {last}" }
 }
 
 pub fn good_news(text: Str) -> Run { Run { text, style: Style { color: :green, bold: true } } }

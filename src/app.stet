@@ -10,6 +10,7 @@ import ./meter { Meter }
 import ./names { Tally }
 import ./outlook { Outlook, Watch }
 import ./plan { Pause }
+import ./positions
 import ./preview { Preview }
 import ./progress { Progress, Seen }
 import ./sharing { Source }
@@ -277,6 +278,13 @@ fn App.first_look(self, listing: Listing, now: Moment, look: fn(Str) -> Finding)
 
 fn App.already_listed(self, index: Size) -> Text {
   "it's already there as {@board.downloads[index].listing.owner}'s"
+}
+
+// Each download's position in the list.
+pub fn App.rows(self) -> List<Size> {
+  claim result == range_list(0, @watches.size)
+
+  positions.below(@watches.size)
 }
 
 // Names a download, as in "Ann's film.mkv".

@@ -58,9 +58,3 @@ spec fn App.says_done(self, index: Int) -> Bool {
 spec fn App.rows_left_by_clearing(self) -> [Int] {
   range_list(0, @watches.size).filter(i => not @says_done(i))
 }
-
-fn App.rows(self) -> List<Size> {
-  claim result == range_list(0, @watches.size)
-
-  List.filled_by(@watches.size, i => i)
-}

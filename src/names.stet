@@ -1,6 +1,7 @@
 // A download can have a file under each of its names, as when a retry leaves a .part behind. Each
 // file is counted by itself, whatever it's renamed to, and the row follows one of them.
 import ./board { Download, Listing }
+import ./positions
 import ./progress { Progress, Seen }
 import ./units { Capacity }
 
@@ -177,7 +178,7 @@ fn new_record(download: Download, seen: Seen) -> Progress {
 // Picks the file that grew last, or a temporary one while that's growing. It doesn't turn to a copy
 // that's still being made.
 fn to_follow(records: [Progress], current: Size?, now: Moment) -> Size? {
-  positions(records).find_max_by(at => {
+  positions.below(records.size).find_max_by(at => {
     record = records[at]
     is_growing = record.grew_at is some(last) and now - last < growing_for
     is_being_copied = is_growing and record.filling.held > 0 and at != current
@@ -191,8 +192,6 @@ fn to_follow(records: [Progress], current: Size?, now: Moment) -> Size? {
     )
   })
 }
-
-fn positions(records: [Progress]) -> List<Size> { List.filled_by(records.size, at => at) }
 
 // The next look starts from what this one found.
 pub spec fn starts_from(download: Download, found: [Seen], now: Moment) -> Bool {

@@ -1,5 +1,6 @@
 // Finds pauses that get one download ready for movie night without using up the allowance.
 import ./forecast { Forecast, Line, Time, Transfer }
+import ./positions
 import ./sharing
 import ./units { Speed }
 
@@ -209,7 +210,7 @@ fn lift_needless(line: Line, transfers: [Transfer], goal: Goal, edit pauses: Lis
     every kind: PauseKind { is_needed(line, transfers, goal, pauses, i, kind) }
   }
 
-  order = List.filled_by(transfers.size, i => i).sorted_by(i => transfers[i].remaining)
+  order = positions.below(transfers.size).sorted_by(i => transfers[i].remaining)
   loop {
     lifted_saving = lift_each(:saving_data, order, line, transfers, goal, edit pauses)
     shortened = lift_each(:saving_past_renewal, order, line, transfers, goal, edit pauses)

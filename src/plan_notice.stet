@@ -3,10 +3,8 @@ import extra/tui { Run, Style }
 import ./advice
 import ./app { App }
 import ./reminders { Action }
+import ./titles
 import ./verdict { Verdict }
-
-// A list of names is cut to this many columns, so that a narrow screen has room for the rest.
-const names_width = 60
 
 pub fn sentences(state: App) -> List<Run> {
   kept = state.board.kept else return []
@@ -24,7 +22,7 @@ pub fn sentences(state: App) -> List<Run> {
 
 fn due_lines(state: App) -> List<Run> {
   [(Action.pause, "Pause"), (Action.resume, "Resume")].filter_map(((action, verb)) => {
-    names = try titles(state, i => reminders.due(state, i) == action)
+    names = try titles.for_notice(state, i => reminders.due(state, i) == action)
     Run { text: "{verb} {names} now", style: Style { color: :yellow, bold: true } }
   })
 }
@@ -32,7 +30,7 @@ fn due_lines(state: App) -> List<Run> {
 fn next_lines(state: App) -> List<Run> {
   steps = List.filled_by(state.watches.size, i => reminders.next_step(state, i))
   next = steps.filter_map(step => step).min_by(step => step.at else Size.largest()) else return []
-  names = titles(state, i => steps[i] == next) else panic("it's one of the steps")
+  names = titles.for_notice(state, i => steps[i] == next) else panic("it's one of the steps")
   time = match next.at {
     some(at) => "at {state.when(at)}"
     none => "once {own_title(state)} is done"
@@ -50,7 +48,8 @@ fn verdict_lines(state: App) -> List<Run> {
     :off_track(ready, runs_out) => advice.bad_news("Off track: {reasons(state, ready, runs_out)}.")
   }
 
-  left_out = titles(state, i => i != chosen and statuses[i].is_left_out()) else return [line]
+  left_out =
+    titles.for_notice(state, i => i != chosen and statuses[i].is_left_out()) else return [line]
   [line] + left_out_lines(state, verdict, left_out)
 }
 
@@ -74,7 +73,7 @@ fn ready_text(state: App, ready: Int) -> Text {
 
 fn condition(state: App) -> Text {
   if state.board.kept?.aim?.done_at is not none { return allowance_condition(state) }
-  match positions(state, i => reminders.due(state, i) is not none) {
+  match state.rows().filter(i => reminders.due(state, i) is not none) {
     [] => ""
     [only] => {
       action = reminders.due(state, only) else panic("it's due")
@@ -87,7 +86,7 @@ fn condition(state: App) -> Text {
 // Once the plan's download is done, all that can still go wrong is that the allowance runs out.
 fn allowance_condition(state: App) -> Text {
   if state.board.settings.allowance is none { return "" }
-  match positions(state, i => reminders.due(state, i) is some(:pause)) {
+  match state.rows().filter(i => reminders.due(state, i) is some(:pause)) {
     [] => ""
     [only] => ", and the allowance lasts if {state.board.downloads[only].listing.owner} pauses now"
     else => ", and the allowance lasts if the reminders to pause are followed now"
@@ -115,27 +114,5 @@ fn reasons(state: App, ready: Int?, runs_out: Size?) -> Text {
 }
 
 fn own_title(state: App) -> Text {
-  tui.truncate(state.title(state.board.aimed_at() else panic("the plan has one")), names_width)
-}
-
-fn positions(state: App, matches: fn(Size) -> Bool) -> List<Int> {
-  List.filled_by(state.watches.size, i => i).filter(matches)
-}
-
-// Lists the downloads that match, or returns none if there aren't any.
-fn titles(state: App, matches: fn(Size) -> Bool) -> Text? {
-  names = positions(state, matches).map(i => state.title(i))
-  first = try names.first()
-  for shown in reverse 2..=min(names.size, advice.most_names) {
-    text = if shown == names.size {
-      "{names[..shown - 1].join(", ")} and {names[shown - 1]}"
-    } else {
-      "{names[..shown].join(", ")} and {names.size - shown} more"
-    }
-
-    if tui.display_width(text) <= names_width { return text }
-  }
-
-  rest = if names.size > 1 { " and {names.size - 1} more" } else { "" }
-  tui.truncate(first, names_width - rest.size) + rest
+  titles.one_for_notice(state, state.board.aimed_at() else panic("the plan has one"))
 }

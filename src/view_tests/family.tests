@@ -70,8 +70,7 @@ pub fn Family.files(self) -> List<Text> {
 // The owners of the downloads that are waiting to resume.
 pub fn Family.waiting(self) -> List<Text> {
   state = @state()
-  List
-    .filled_by(state.watches.size, i => i)
+  state.rows()
     .filter(
       i => state.board.role_of(i)?.must_resume == true and not state.outlook.readings[i].is_paused
     )
