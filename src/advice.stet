@@ -28,10 +28,10 @@ table explain(status: Status) -> Str {
   :at_limit                     => "It's at its limit, so no pause speeds it up."
   :slow_source                  => "Its source is slow, so no pause speeds it up."
   :full_line                    => "It's held back by the full line."
-  :sped_up                      => "With nothing paused, it may not keep this speed."
-  :crowded                      => "It may not keep this speed beside one that has yet to start."
+  :running_on_a_pause           => "With nothing paused, it may not keep this speed."
+  :running_before_a_start       => "It may not keep this speed beside one that has yet to start."
   :paused                       => "It's paused for the kept plan."
-  :running                      => "Its source is believed to be as fast as when the plan was kept."
+  :running_on_belief            => "Its source is believed to be as fast as when the plan was kept."
 }
 
 fn state_text(state: App) -> Text {
@@ -89,7 +89,7 @@ pub fn preview_lines(state: App) -> List<Run> {
 
 fn plan_lines(state: App, ready: Time, pauses: [Pause]) -> List<Run> {
   var steps = List<Text>()
-  if not state.outlook.diagnosis.statuses[state.selected].is_running
+  if not state.outlook.diagnosis.statuses[state.selected].is_in_forecast
       and pauses[state.selected] == Pause {} {
     steps.push("• start it now")
   }
@@ -123,7 +123,7 @@ fn tried_lines(state: App, played: Forecast) -> List<Run> {
     else panic("a pause is being tried")
   basis = if state.board.kept is none { "" } else { ", on top of the kept plan" }
   var lines: List<Run> = [Run { text: "{making_way_mark} Trying a pause of {names}{basis}." }]
-  if state.outlook.diagnosis.statuses[state.selected].is_running
+  if state.outlook.diagnosis.statuses[state.selected].is_in_forecast
       and not state.watches[state.selected].is_tried_paused {
     lines.push(tried_finish(state, played))
   }

@@ -67,7 +67,7 @@ spec fn App.is_up_to_date(self) -> Bool {
 spec fn App.predicts_only_what_it_sees(self) -> Bool {
   @outlook.diagnosis.statuses.size == @watches.size and every i, watch in @watches {
     if watch.problem is not none or @outlook.diagnosis.statuses[i] is :being_filled {
-      not @outlook.diagnosis.statuses[i].is_running
+      not @outlook.diagnosis.statuses[i].is_in_forecast
         and (i != @selected or @preview is :nothing | :tried(_, _))
     }
   }

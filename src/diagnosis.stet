@@ -41,32 +41,32 @@ pub data Reading {
   source_speed_when_kept: Speed = 0,
 }
 
-pub table Status   | label: Str      | is_running: Bool | is_source_bound: Bool {
-  finished         | "done"          | false            | false
-  being_filled     | "can't measure" | false            | false
-  past_size        | "over size"     | false            | false
+pub table Status         | label: Str      | is_in_forecast: Bool | is_source_bound: Bool {
+  finished               | "done"          | false                | false
+  being_filled           | "can't measure" | false                | false
+  past_size              | "over size"     | false                | false
   // It's past its size, and it's too soon to tell whether it's still growing.
-  maybe_finished   | "measuring"     | false            | false
-  missing          | "no file"       | false            | false
-  stopped          | "stopped"       | false            | false
-  measuring        | "measuring"     | true             | false
-  out_of_data      | "no allowance"  | true             | false
-  at_limit         | "at its limit"  | true             | true
-  slow_source      | "slow source"   | true             | true
-  full_line        | "full line"     | true             | false
+  maybe_finished         | "measuring"     | false                | false
+  missing                | "no file"       | false                | false
+  stopped                | "stopped"       | false                | false
+  measuring              | "measuring"     | true                 | false
+  out_of_data            | "no allowance"  | true                 | false
+  at_limit               | "at its limit"  | true                 | true
+  slow_source            | "slow source"   | true                 | true
+  full_line              | "full line"     | true                 | false
   // It has all that its source supplies, but perhaps only because the kept plan has others paused.
-  sped_up          | "running"       | true             | false
+  running_on_a_pause     | "running"       | true                 | false
   // It has all that its source supplies, but more than an even share beside one that's to start.
-  crowded          | "running"       | true             | false
+  running_before_a_start | "running"       | true                 | false
   // These are for a download whose source is believed, and not measured.
-  paused           | "paused"        | true             | false
-  waiting          | "stopped"       | true             | false
-  waiting_for_file | "no file"       | true             | false
-  running          | "running"       | true             | false
+  paused                 | "paused"        | true                 | false
+  waiting                | "stopped"       | true                 | false
+  waiting_for_file       | "no file"       | true                 | false
+  running_on_belief      | "running"       | true                 | false
 }
 
 // It's unfinished, and the forecast gives it nothing.
-pub fn Status.is_left_out(self) -> Bool { not @is_running and self is not :finished }
+pub fn Status.is_left_out(self) -> Bool { not @is_in_forecast and self is not :finished }
 
 // The measured speeds, taken together.
 pub data Traffic { total: Int, fastest: Size, is_full: Bool }
@@ -129,11 +129,13 @@ pub fn diagnose(
 
   claim every i, reading in readings {
     (result.statuses[i] is :being_filled) == reading.is_being_filled
-      and (if reading.is_missing or reading.remaining == 0 { not result.statuses[i].is_running })
+      and (if reading.is_missing or reading.remaining == 0 {
+        not result.statuses[i].is_in_forecast
+      })
       and (if result.statuses[i] is :finished { reading.remaining == 0 })
       and (if result.statuses[i] is :finished and reading.is_past_size { reading.speed == 0 })
       and (if result.statuses[i] is :past_size | :maybe_finished { reading.is_past_size })
-      and (if not result.statuses[i].is_running and reading.belief is none {
+      and (if not result.statuses[i].is_in_forecast and reading.belief is none {
         result.limits[i] == 0
       })
   }
@@ -164,7 +166,7 @@ pub fn diagnose(
   // A speed is put down to the kept plan only while that has a download paused or waiting. It's
   // then the most that the download gets.
   claim every i, reading in readings {
-    if result.statuses[i] is :sped_up {
+    if result.statuses[i] is :running_on_a_pause {
       readings.any(other => other.resumes_with is not none)
         and reading.belief is none
         and reading.speed is some(speed)
@@ -193,7 +195,7 @@ pub fn diagnose(
       and readings[i].belief is none
       and resumed_share is some(even)
       and readings[i].source_speed_when_kept <= even < supplied[i]
-    if is_sped_up { :sped_up } else { measured[i] }
+    if is_sped_up { :running_on_a_pause } else { measured[i] }
   })
 
   even_limits = cut_to_even_share(usable, statuses, supplied)
@@ -297,10 +299,12 @@ pub fn Diagnosis.with_beliefs(self, readings: [Reading]) -> Diagnosis {
       none => result.limits[i] == @limits[i]
         and result.keeps_speed[i] == result.statuses[i].is_source_bound
         and (result.statuses[i] == @statuses[i]
-          or (result.statuses[i] is :crowded and @keeps_speed[i] and readings.any(is_starting)))
+          or (result.statuses[i] is :running_before_a_start
+            and @keeps_speed[i]
+            and readings.any(is_starting)))
       some(belief) => result.limits[i] == min(belief.limit, reading.listed_limit else belief.limit)
         and (belief.keeps_speed or not result.keeps_speed[i])
-        and (result.statuses[i].is_running
+        and (result.statuses[i].is_in_forecast
           or (result.statuses[i] == @statuses[i] and @statuses[i] is not :stopped | :missing))
     }
   }
@@ -348,7 +352,11 @@ fn Reading.limit_by(self, belief: Belief?) -> Speed? {
 
 fn believed_status(reading: Reading, measured: Status, keeps_speed: Bool) -> Status {
   if reading.belief is none {
-    return if measured.is_source_bound and not keeps_speed { :crowded } else { measured }
+    return if measured.is_source_bound and not keeps_speed {
+      :running_before_a_start
+    } else {
+      measured
+    }
   }
 
   if reading.is_paused and (reading.is_missing or reading.speed == 0) { return :paused }
@@ -356,7 +364,7 @@ fn believed_status(reading: Reading, measured: Status, keeps_speed: Bool) -> Sta
     :stopped => :waiting
     :missing => :waiting_for_file
     // A pause may be credited with speeding it up, so it mustn't be shown as at its source's limit.
-    :at_limit | :slow_source if not keeps_speed => :running
+    :at_limit | :slow_source if not keeps_speed => :running_on_belief
     else => measured
   }
 }
@@ -375,11 +383,11 @@ fn shows_the_line(readings: [Reading], statuses: [Status]) -> Bool {
 
 // What to believe of a download's source if a plan is kept now.
 pub fn belief_in(reading: Reading, status: Status, capacity: Capacity) -> Belief {
-  if not status.is_running {
+  if not status.is_in_forecast {
     return Belief { limit: reading.listed_limit else capacity, is_guess: true }
   }
 
-  keeps_speed = status.is_source_bound or status is :crowded
+  keeps_speed = status.is_source_bound or status is :running_before_a_start
   Belief { limit: supply_of(reading, status, capacity), keeps_speed }
 }
 
@@ -415,8 +423,9 @@ fn status_of(reading: Reading, traffic: Traffic, is_cut_off: Bool) -> Status {
 
 fn supply_of(reading: Reading, status: Status, capacity: Capacity) -> Speed {
   most = reading.listed_limit else capacity
-  if not status.is_running { return 0 }
-  shows_its_source = status.is_source_bound or status is :sped_up | :crowded
+  if not status.is_in_forecast { return 0 }
+  shows_its_source =
+    status.is_source_bound or status is :running_on_a_pause | :running_before_a_start
   if shows_its_source and reading.speed is some(speed) { min(speed, most) } else { most }
 }
 

@@ -121,7 +121,7 @@ fn cell(state: App, row: Size, column: Column) -> (Text, Color) {
       if state.watches[row].problem is not none { return ("can't look", :red) }
       (status.label, color_of(status))
     }
-    :finishes => if status.is_running {
+    :finishes => if status.is_in_forecast {
       finish(state, state.outlook.forecast.finishes[row], state.outlook.has_open_pause(row))
     } else {
       ("", :usual)
@@ -133,9 +133,11 @@ fn cell(state: App, row: Size, column: Column) -> (Text, Color) {
 // A download that the preview pauses has a mark.
 fn preview_cell(state: App, row: Size) -> (Text, Color) {
   played = state.preview.forecast() else return ("", :usual)
-  is_running = state.outlook.diagnosis.statuses[row].is_running
+  is_in_forecast = state.outlook.diagnosis.statuses[row].is_in_forecast
   if state.watches[row].is_tried_paused { return ("{making_way_mark} paused", :magenta) }
-  if not is_running and (row != state.selected or state.is_trying_pauses()) { return ("", :usual) }
+  if not is_in_forecast and (row != state.selected or state.is_trying_pauses()) {
+    return ("", :usual)
+  }
 
   (text, color) = finish(state, played.finishes[row], state.outlook.has_open_pause(row))
   var marks = ""
@@ -160,7 +162,9 @@ table color_of(status: Status) -> Color {
   :finished                            => :green
   :measuring or :maybe_finished        => :usual
   :past_size or :being_filled          => :usual
-  :running or :sped_up or :crowded     => :usual
+  :running_on_a_pause                  => :usual
+  :running_before_a_start              => :usual
+  :running_on_belief                   => :usual
   :at_limit or :slow_source            => :cyan
   :full_line                           => :yellow
   :paused                              => :magenta

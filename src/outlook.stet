@@ -60,9 +60,9 @@ pub type Outlook {
   }
   claim every i, status in @diagnosis.statuses {
     (if status.is_source_bound { @transfers[i].keeps_speed })
-      and (if @transfers[i].keeps_speed { status.is_running })
+      and (if @transfers[i].keeps_speed { status.is_in_forecast })
       and (if status is :finished | :maybe_finished { @transfers[i].remaining == 0 })
-      and (if status.is_running { @transfers[i].remaining > 0 })
+      and (if status.is_in_forecast { @transfers[i].remaining > 0 })
   }
 
   // A kept plan only adds pauses.
@@ -142,7 +142,7 @@ pub spec fn Outlook.keeps_to_limits(self, played: Forecast) -> Bool {
     stretch.speeds.sum() <= @line.capacity
       and stretch.speeds.size == @transfers.size
       and every i in 0..@transfers.size {
-        if @diagnosis.statuses.get(i) is some(status) and status.is_running {
+        if @diagnosis.statuses.get(i) is some(status) and status.is_in_forecast {
           stretch.speeds[i] <= @transfers[i].limit
         }
       }
@@ -175,7 +175,7 @@ spec fn Outlook.has_kept_pauses(self, state: Board, index: Int) -> Bool {
     and kept.saves_data_until
       == max((role.saves_data_until else @now).seconds() - @now.seconds(), 0)
     and (kept.limit == @transfers[index].limit
-      or (kept.waits_for is some(chosen) and not @diagnosis.statuses[chosen].is_running))
+      or (kept.waits_for is some(chosen) and not @diagnosis.statuses[chosen].is_in_forecast))
 }
 
 // A file that's deleted before it's complete has to be fetched from its start.
@@ -204,7 +204,7 @@ pub fn Outlook.new(
   claim result.line.capacity <= state.settings.capacity
   claim result.describes(state)
   claim every i, watch in watches {
-    if watch.problem is not none { not result.diagnosis.statuses[i].is_running }
+    if watch.problem is not none { not result.diagnosis.statuses[i].is_in_forecast }
   }
 
   // A download that's paused or waiting, and that the board can see and measure, is never left out.
@@ -214,7 +214,7 @@ pub fn Outlook.new(
         and watches[i].problem is none
         and result.diagnosis.statuses[i] is not :being_filled
         and still_to_fetch(download) > 0 {
-      result.diagnosis.statuses[i].is_running
+      result.diagnosis.statuses[i].is_in_forecast
         and result.transfers[i].limit
           == min(role.belief().limit, download.listing.limit else role.source.limit)
     }
@@ -334,7 +334,7 @@ fn with_kept_pauses(
   List.filled_by(transfers.size, i => {
     role = state.role_of(i) else return transfers[i]
     waits_for = if kept.holds_back(role) { chosen } else { none }
-    has_no_end = waits_for is some(other) and not statuses[other].is_running
+    has_no_end = waits_for is some(other) and not statuses[other].is_in_forecast
     Transfer {
       ..transfers[i],
       // A download that's left out has no finishing time, so a pause for it has no end in sight.
@@ -347,7 +347,7 @@ fn with_kept_pauses(
 
 // The download is paused until one that has no finishing time is done.
 pub fn Outlook.has_open_pause(self, index: Size) -> Bool {
-  @kept_transfers[index].waits_for is some(other) and not @diagnosis.statuses[other].is_running
+  @kept_transfers[index].waits_for is some(other) and not @diagnosis.statuses[other].is_in_forecast
 }
 
 pub fn Outlook.belief_in(self, index: Size, capacity: Capacity) -> Belief {

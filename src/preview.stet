@@ -110,7 +110,7 @@ pub fn for_movie_night(ahead: Outlook, chosen: Size, if_started: Speed) -> Previ
 
 // Nobody has seen how the line is shared once that download runs, so the shares are then even.
 pub fn starting(ahead: Outlook, chosen: Size, if_started: Speed) -> List<Transfer> {
-  if ahead.diagnosis.statuses[chosen].is_running { return ahead.transfers }
+  if ahead.diagnosis.statuses[chosen].is_in_forecast { return ahead.transfers }
   List.filled_by(ahead.transfers.size, i => Transfer {
     remaining: ahead.transfers[i].remaining,
     limit: if i == chosen { if_started } else { ahead.diagnosis.even_limits[i] },

@@ -84,7 +84,7 @@ fn ready_in(played: Forecast, ahead: Outlook, aim: Aim, chosen: Size) -> Int? {
 
   // One that was done stays so while it's measured again, as on opening.
   if status is :finished | :maybe_finished { return ahead.seconds_until(try aim.done_at) }
-  if status.is_running { played.finishes[chosen] } else { none }
+  if status.is_in_forecast { played.finishes[chosen] } else { none }
 }
 
 // The forecast can't show this if all the rest is fetched in the free hours.
