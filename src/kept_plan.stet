@@ -14,6 +14,8 @@ pub data Aim {
   used_up_until: Moment? = none,
 }
 
+pub fn Aim.is_done(self) -> Bool { @done_at is not none }
+
 // One download's part in the plan.
 pub data Role {
   source: Belief,
@@ -58,7 +60,7 @@ pub fn KeptPlan.pauses(self, role: Role, now: Moment, is_free_now: Bool) -> Bool
 // The download has to make way for one that isn't done yet.
 pub fn KeptPlan.holds_back(self, role: Role) -> Bool { role.makes_way and @is_under_way() }
 
-pub fn KeptPlan.is_under_way(self) -> Bool { @aim is some(aim) and aim.done_at is none }
+pub fn KeptPlan.is_under_way(self) -> Bool { @aim is some(aim) and not aim.is_done() }
 
 pub fn Role.saves_data_after(self, now: Moment) -> Bool { now < (@saves_data_until else now) }
 

@@ -2,6 +2,7 @@
 import extra/tui { Run, Style }
 import ./advice
 import ./app { App }
+import ./kept_plan { Aim }
 import ./reminders { Action }
 import ./titles
 import ./verdict { Verdict }
@@ -41,21 +42,26 @@ fn next_lines(state: App) -> List<Run> {
 
 fn verdict_lines(state: App) -> List<Run> {
   verdict = state.verdict else return []
-  chosen = state.board.aimed_at() else panic("a verdict is about a download")
+  aim = state.board.kept?.aim else panic("a verdict is about a download")
+  chosen = state.board.aimed_at()
   statuses = state.outlook.diagnosis.statuses
   line = match verdict {
-    :on_track(ready) => advice.good_news("On track: {ready_text(state, ready)}{condition(state)}.")
-    :off_track(ready, runs_out) => advice.bad_news("Off track: {reasons(state, ready, runs_out)}.")
+    :on_track(ready) => {
+      condition = if aim.is_done() { allowance_condition(state) } else { time_condition(state) }
+      advice.good_news("On track: {ready_text(state, aim, ready)}{condition}.")
+    }
+    :off_track(ready, runs_out) =>
+      advice.bad_news("Off track: {reasons(state, aim, ready, runs_out)}.")
   }
 
   left_out =
     titles.for_notice(state, i => i != chosen and statuses[i].is_left_out()) else return [line]
-  [line] + left_out_lines(state, verdict, left_out)
+  if not aim.is_done() { return [line, advice.without(left_out)] }
+  [line] + allowance_lines(state, verdict, left_out)
 }
 
 // Once the plan's download is done, those that are left out can only use up the allowance sooner.
-fn left_out_lines(state: App, judged: Verdict, names: Str) -> List<Run> {
-  if state.board.kept?.aim?.done_at is none { return [advice.without(names)] }
+fn allowance_lines(state: App, judged: Verdict, names: Str) -> List<Run> {
   if state.board.settings.allowance is none { return [] }
   lasts = match judged {
     :on_track(_) | :off_track(_, none) => "lasts"
@@ -66,13 +72,12 @@ fn left_out_lines(state: App, judged: Verdict, names: Str) -> List<Run> {
   [Run { text: "The allowance {lasts} if no more of {names} is fetched." }]
 }
 
-fn ready_text(state: App, ready: Int) -> Text {
-  verb = if state.board.kept?.aim?.done_at is none { "is ready by" } else { "was done at" }
+fn ready_text(state: App, aim: Aim, ready: Int) -> Text {
+  verb = if aim.is_done() { "was done at" } else { "is ready by" }
   "{own_title(state)} {verb} {state.when(ready)}"
 }
 
-fn condition(state: App) -> Text {
-  if state.board.kept?.aim?.done_at is not none { return allowance_condition(state) }
+fn time_condition(state: App) -> Text {
   match state.rows().filter(i => reminders.due(state, i) is not none) {
     [] => ""
     [only] => {
@@ -93,13 +98,12 @@ fn allowance_condition(state: App) -> Text {
   }
 }
 
-fn reasons(state: App, ready: Int?, runs_out: Size?) -> Text {
-  aim = state.board.kept?.aim else panic("a verdict is about a download")
+fn reasons(state: App, aim: Aim, ready: Int?, runs_out: Size?) -> Text {
   is_in_time = ready is some(at) and at <= state.outlook.seconds_until(aim.movie_night)
   timing = match ready {
     none => "{own_title(state)} has no finishing time"
-    some(at) if is_in_time => ready_text(state, at)
-    some(at) if aim.done_at is none => "{own_title(state)} isn't ready until {state.when(at)}"
+    some(at) if is_in_time => ready_text(state, aim, at)
+    some(at) if not aim.is_done() => "{own_title(state)} isn't ready until {state.when(at)}"
     some(at) => "{own_title(state)} wasn't done until {state.when(at)}"
   }
 
