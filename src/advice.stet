@@ -1,10 +1,10 @@
 // Puts the selected download's state, and the preview, into sentences.
 import extra/tui { Run, Style }
 import ./app { App }
-import ./diagnosis { Status }
 import ./forecast { Forecast, Time }
 import ./names
 import ./plan { Pause }
+import ./status { Status }
 import ./time_text
 import ./titles
 import ./units { amount_text, speed_text }
@@ -17,7 +17,8 @@ pub fn sentences(state: App) -> List<Run> {
   [Run { text: state_text(state) }] + speed_lines(state) + preview_lines(state)
 }
 
-table explain(status: Status) -> Str {
+table explain(status: Status) -> Text {
+  :cant_look(reason, _)         => "Can't look at it: {reason}."
   :finished                     => "It's done."
   :being_filled                 => "It's still being written without growing, so it can't be measured."
   :past_size                    => "It's still growing, so its size needs editing."
@@ -35,13 +36,9 @@ table explain(status: Status) -> Str {
 }
 
 fn state_text(state: App) -> Text {
-  if state.watches[state.selected].problem is some(problem) {
-    return "Can't look at it: {problem}."
-  }
-
   download = state.board.downloads[state.selected]
   status = state.outlook.diagnosis.statuses[state.selected]
-  if status is :being_filled { return explain(status) }
+  if status is :cant_look(_, _) | :being_filled { return explain(status) }
 
   var text = "{amount_text(download.progress.size())} of {amount_text(download.listing.expected)}. "
   text.add(explain(status))
@@ -89,7 +86,7 @@ pub fn preview_lines(state: App) -> List<Run> {
 
 fn plan_lines(state: App, ready: Time, pauses: [Pause]) -> List<Run> {
   var steps = List<Text>()
-  if not state.outlook.diagnosis.statuses[state.selected].is_in_forecast
+  if not state.outlook.diagnosis.statuses[state.selected].is_in_forecast()
       and pauses[state.selected] == Pause {} {
     steps.push("• start it now")
   }
@@ -123,7 +120,7 @@ fn tried_lines(state: App, played: Forecast) -> List<Run> {
     else panic("a pause is being tried")
   basis = if state.board.kept is none { "" } else { ", on top of the kept plan" }
   var lines: List<Run> = [Run { text: "{making_way_mark} Trying a pause of {names}{basis}." }]
-  if state.outlook.diagnosis.statuses[state.selected].is_in_forecast
+  if state.outlook.diagnosis.statuses[state.selected].is_in_forecast()
       and not state.watches[state.selected].is_tried_paused {
     lines.push(tried_finish(state, played))
   }
@@ -186,7 +183,7 @@ pub fn without(names: Str) -> Run { Run { text: "That's if no more of {names} is
 
 // A download that can't be measured is still using the line, so even bad news may be its doing.
 fn unmeasured(state: App) -> List<Run> {
-  left_out(state, i => state.outlook.diagnosis.statuses[i] is not :being_filled)
+  left_out(state, i => state.outlook.diagnosis.statuses[i].completion() is not :being_filled)
 }
 
 pub fn good_news(text: Str) -> Run { Run { text, style: Style { color: :green, bold: true } } }

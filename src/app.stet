@@ -62,14 +62,15 @@ spec fn App.is_up_to_date(self) -> Bool {
     }
 }
 
-// A download that the board can't look at or can't measure isn't taken to be running, and
-// selecting it brings no plan or verdict.
+// A download says "can't look" just if the board can't. One that it can't look at or can't measure
+// isn't in the forecast, and selecting it brings no plan or verdict.
 spec fn App.predicts_only_what_it_sees(self) -> Bool {
   @outlook.diagnosis.statuses.size == @watches.size and every i, watch in @watches {
-    if watch.problem is not none or @outlook.diagnosis.statuses[i] is :being_filled {
-      not @outlook.diagnosis.statuses[i].is_in_forecast
-        and (i != @selected or @preview is :nothing | :tried(_, _))
-    }
+    shown = @outlook.diagnosis.statuses[i]
+    (shown is :cant_look(_, _)) == (watch.problem is not none)
+      and if shown is :cant_look(_, _) | :being_filled {
+        not shown.is_in_forecast() and (i != @selected or @preview is :nothing | :tried(_, _))
+      }
   }
 }
 
@@ -326,8 +327,7 @@ fn App.update_preview(edit self) {
   @preview = if @is_trying_pauses() {
     preview.with_paused(@outlook, @watches.map(watch => watch.is_tried_paused))
   } else if @selected < @watches.size
-      and @watches[@selected].problem is none
-      and @outlook.diagnosis.statuses[@selected] is not :being_filled {
+      and @outlook.diagnosis.statuses[@selected] is not :cant_look(_, _) | :being_filled {
     preview.for_movie_night(@outlook, @selected, @speed_if_started())
   } else {
     :nothing

@@ -1,9 +1,9 @@
 import time
 import ./calendar { MovieNight }
-import ./diagnosis { Status }
 import ./helpers { at, clock }
 import ./household { Child, World, gb, mb, one_file }
 import ./progress { Sighting }
+import ./status { Status }
 
 test "finishing times come from the measured speeds" {
   var world = World.new(), app = world.open()
@@ -135,7 +135,7 @@ test "whatever is measured, no pause speeds up a download that's shown as held b
   played = app.preview.forecast() else return
   expect played.stretches.all(stretch => stretch.speeds.sum() <= 9 * mb)
   for i, status in app.outlook.diagnosis.statuses {
-    if not status.is_source_bound { continue }
+    if not status.is_source_bound() { continue }
     before = app.outlook.forecast.stretches[0].speeds[i]
     expect before <= speeds[i] * mb
     expect played.stretches.all(stretch => stretch.speeds[i] <= before)
@@ -172,7 +172,7 @@ test "a download that its source holds back has its measured speed whenever it r
   }
 
   for i, status in app.outlook.diagnosis.statuses {
-    if not status.is_source_bound { continue }
+    if not status.is_source_bound() { continue }
     expect stretches[0].speeds[i] == speeds[i] * mb
     expect stretches.all(stretch => stretch.speeds[i] == 0 or stretch.speeds[i] == speeds[i] * mb)
   }

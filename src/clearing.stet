@@ -46,13 +46,10 @@ pub fn App.clear_done(edit self, now: Moment) -> List<Text> uses nothing {
   titles
 }
 
-// A complete file that can't be looked at is finished too, but its row doesn't say "done".
-fn App.is_done(self, index: Size) -> Bool {
-  @outlook.diagnosis.statuses[index] is :finished and @watches[index].problem is none
-}
+fn App.is_done(self, index: Size) -> Bool { @outlook.diagnosis.statuses[index] is :finished }
 
 spec fn App.says_done(self, index: Int) -> Bool {
-  @outlook.diagnosis.statuses[index] is :finished and @watches[index].problem is none
+  @outlook.diagnosis.statuses[index].label() == "done"
 }
 
 spec fn App.rows_left_by_clearing(self) -> [Int] {

@@ -1,5 +1,6 @@
 // Says what holds each download back, and so how fast it could go if it had the line to itself.
 import ./sharing
+import ./status { Completion, Status }
 import ./units { Amount, Capacity, Speed }
 
 // A line or a listed limit counts as reached from here, since some of it goes on overhead.
@@ -29,6 +30,8 @@ pub data Reading {
   // It's larger than expected, and its downloader hasn't said that it's complete.
   is_past_size: Bool = false,
   is_missing: Bool = false,
+  // Why its file can't be looked at.
+  problem: Text? = none,
   // This is none until it has been measured.
   speed: Size?,
   listed_limit: Capacity? = none,
@@ -40,33 +43,6 @@ pub data Reading {
   // Its speed when the plan was kept, if its source held it back then.
   source_speed_when_kept: Speed = 0,
 }
-
-pub table Status         | label: Str      | is_in_forecast: Bool | is_source_bound: Bool {
-  finished               | "done"          | false                | false
-  being_filled           | "can't measure" | false                | false
-  past_size              | "over size"     | false                | false
-  // It's past its size, and it's too soon to tell whether it's still growing.
-  maybe_finished         | "measuring"     | false                | false
-  missing                | "no file"       | false                | false
-  stopped                | "stopped"       | false                | false
-  measuring              | "measuring"     | true                 | false
-  out_of_data            | "no allowance"  | true                 | false
-  at_limit               | "at its limit"  | true                 | true
-  slow_source            | "slow source"   | true                 | true
-  full_line              | "full line"     | true                 | false
-  // It has all that its source supplies, but perhaps only because the kept plan has others paused.
-  running_on_a_pause     | "running"       | true                 | false
-  // It has all that its source supplies, but more than an even share beside one that's to start.
-  running_before_a_start | "running"       | true                 | false
-  // These are for a download whose source is believed, and not measured.
-  paused                 | "paused"        | true                 | false
-  waiting                | "stopped"       | true                 | false
-  waiting_for_file       | "no file"       | true                 | false
-  running_on_belief      | "running"       | true                 | false
-}
-
-// It's unfinished, and the forecast gives it nothing.
-pub fn Status.is_left_out(self) -> Bool { not @is_in_forecast and self is not :finished }
 
 // The measured speeds, taken together.
 pub data Traffic { total: Int, fastest: Size, is_full: Bool }
@@ -125,17 +101,22 @@ pub fn diagnose(
 ) -> Diagnosis {
   claim result.capacity <= capacity
   claim result.covers(readings.size)
-  claim every i, status in result.statuses { result.keeps_speed[i] == status.is_source_bound }
+  claim every i, status in result.statuses { result.keeps_speed[i] == status.is_source_bound() }
 
   claim every i, reading in readings {
-    (result.statuses[i] is :being_filled) == reading.is_being_filled
+    (result.statuses[i] is :cant_look(_, _)) == (reading.problem is not none)
+      and (result.statuses[i].completion() is :being_filled) == reading.is_being_filled
       and (if reading.is_missing or reading.remaining == 0 {
-        not result.statuses[i].is_in_forecast
+        not result.statuses[i].is_in_forecast()
       })
-      and (if result.statuses[i] is :finished { reading.remaining == 0 })
-      and (if result.statuses[i] is :finished and reading.is_past_size { reading.speed == 0 })
-      and (if result.statuses[i] is :past_size | :maybe_finished { reading.is_past_size })
-      and (if not result.statuses[i].is_in_forecast and reading.belief is none {
+      and (if result.statuses[i].completion() is :finished { reading.remaining == 0 })
+      and (if result.statuses[i].completion() is :finished and reading.is_past_size {
+        reading.speed == 0
+      })
+      and (if result.statuses[i].completion() is :past_size | :maybe_finished {
+        reading.is_past_size
+      })
+      and (if not result.statuses[i].is_in_forecast() and reading.belief is none {
         result.limits[i] == 0
       })
   }
@@ -143,20 +124,20 @@ pub fn diagnose(
   // The line has room for the whole limit of every download that's shown as held back by its
   // source, so the forecast has nothing more to give one.
   claim range_list(0, readings.size)
-      .sum(i => if result.statuses[i].is_source_bound { result.limits[i] } else { 0 })
+      .sum(i => if result.statuses[i].is_source_bound() { result.limits[i] } else { 0 })
     <= result.capacity
 
   // That limit is its measured speed, up to the listed one, unless the measurements are in doubt.
   spec is_about_full = result.traffic.total * 100 <= capacity * 105
     and range_list(0, readings.size).sum(i => {
-      if result.statuses[i].is_source_bound { readings[i].held_back_speed() } else { 0 }
+      if result.statuses[i].is_source_bound() { readings[i].held_back_speed() } else { 0 }
     }) <= capacity
 
   claim if not result.statuses.has(:measuring)
       and not readings.any(is_starting)
       and (result.traffic.total <= capacity or is_about_full) {
     every i, reading in readings {
-      if result.statuses[i].is_source_bound {
+      if result.statuses[i].is_source_bound() {
         reading.speed is some(speed)
           and result.limits[i] == min(speed, reading.listed_limit else speed)
       }
@@ -178,7 +159,7 @@ pub fn diagnose(
   // nothing paused, or was already held back when the plan was kept.
   claim if readings.any(other => other.resumes_with is not none) {
     every i, reading in readings {
-      if result.statuses[i].is_source_bound and reading.belief is none {
+      if result.statuses[i].is_source_bound() and reading.belief is none {
         result.resumed_demand(readings, result.limits[i]) <= result.capacity
           or reading.source_speed_when_kept > 0
       }
@@ -191,7 +172,7 @@ pub fn diagnose(
   supplied = List.filled_by(readings.size, i => supply_of(readings[i], measured[i], capacity))
   resumed_share = share_once_resumed(usable, readings, supplied)
   statuses: List<Status> = List.filled_by(readings.size, i => {
-    is_sped_up = measured[i].is_source_bound
+    is_sped_up = measured[i].is_source_bound()
       and readings[i].belief is none
       and resumed_share is some(even)
       and readings[i].source_speed_when_kept <= even < supplied[i]
@@ -202,7 +183,7 @@ pub fn diagnose(
   reserved = held_back_total(statuses, supplied)
   prove reserved <= readings.sum(reading => reading.speed else 0)
   prove every i in 0..readings.size {
-    if statuses[i].is_source_bound { supplied[i] <= readings[i].held_back_speed() }
+    if statuses[i].is_source_bound() { supplied[i] <= readings[i].held_back_speed() }
   }
 
   // A download that's being measured or has yet to start may slow the others, and speeds that add
@@ -212,7 +193,7 @@ pub fn diagnose(
     or i128(traffic.total) * 100 > i128(capacity) * wander_percent
     or reserved > usable
   limits = if is_in_doubt { even_limits } else { supplied }
-  keeps_speed = statuses.map(status => status.is_source_bound)
+  keeps_speed = statuses.map(status => status.is_source_bound())
   found = Diagnosis { traffic, capacity: usable, statuses, limits, even_limits, keeps_speed }
   prove if resumed_share is some(even) {
     every speed in 0..=even { found.resumed_demand(readings, speed) <= usable }
@@ -227,24 +208,25 @@ fn cut_to_even_share(capacity: Speed, statuses: [Status], limits: [Speed]) -> Li
 
   claim result.size == limits.size
   claim every i, limit in limits {
-    if statuses[i].is_source_bound { result[i] <= limit } else { result[i] == limit }
+    if statuses[i].is_source_bound() { result[i] <= limit } else { result[i] == limit }
   }
 
-  claim range_list(0, limits.size).sum(i => if statuses[i].is_source_bound { result[i] } else { 0 })
+  claim range_list(0, limits.size)
+      .sum(i => if statuses[i].is_source_bound() { result[i] } else { 0 })
     <= capacity
 
   share = sharing.fair_share(capacity, limits)
   List.filled_by(limits.size, i => {
-    if statuses[i].is_source_bound { min(limits[i], share) } else { limits[i] }
+    if statuses[i].is_source_bound() { min(limits[i], share) } else { limits[i] }
   })
 }
 
 // Adds up the limits of the downloads that their sources hold back.
 fn held_back_total(statuses: [Status], limits: [Speed]) -> Int {
-  claim result
-    == range_list(0, limits.size).sum(i => if statuses[i].is_source_bound { limits[i] } else { 0 })
+  claim result == range_list(0, limits.size)
+    .sum(i => if statuses[i].is_source_bound() { limits[i] } else { 0 })
 
-  List.filled_by(limits.size, i => if statuses[i].is_source_bound { limits[i] } else { 0 }).sum()
+  List.filled_by(limits.size, i => if statuses[i].is_source_bound() { limits[i] } else { 0 }).sum()
 }
 
 // Returns what the line is taken to carry.
@@ -283,7 +265,7 @@ fn share_once_resumed(capacity: Speed, readings: [Reading], supplied: [Speed]) -
 // Puts what's believed of a source in place of what was measured.
 pub fn Diagnosis.with_beliefs(self, readings: [Reading]) -> Diagnosis {
   proved require @covers(readings.size) and @reserved() <= @capacity
-  proved require every i, status in @statuses { @keeps_speed[i] == status.is_source_bound }
+  proved require every i, status in @statuses { @keeps_speed[i] == status.is_source_bound() }
 
   claim result.covers(readings.size) and result.capacity == @capacity
 
@@ -291,20 +273,20 @@ pub fn Diagnosis.with_beliefs(self, readings: [Reading]) -> Diagnosis {
   // source.
   claim result.reserved() <= @capacity
   claim every i, status in result.statuses {
-    if status.is_source_bound { result.keeps_speed[i] }
+    if status.is_source_bound() { result.keeps_speed[i] }
   }
 
   claim every i, reading in readings {
     match reading.belief {
       none => result.limits[i] == @limits[i]
-        and result.keeps_speed[i] == result.statuses[i].is_source_bound
+        and result.keeps_speed[i] == result.statuses[i].is_source_bound()
         and (result.statuses[i] == @statuses[i]
           or (result.statuses[i] is :running_before_a_start
             and @keeps_speed[i]
             and readings.any(is_starting)))
       some(belief) => result.limits[i] == min(belief.limit, reading.listed_limit else belief.limit)
         and (belief.keeps_speed or not result.keeps_speed[i])
-        and (result.statuses[i].is_in_forecast
+        and (result.statuses[i].is_in_forecast()
           or (result.statuses[i] == @statuses[i] and @statuses[i] is not :stopped | :missing))
     }
   }
@@ -352,7 +334,7 @@ fn Reading.limit_by(self, belief: Belief?) -> Speed? {
 
 fn believed_status(reading: Reading, measured: Status, keeps_speed: Bool) -> Status {
   if reading.belief is none {
-    return if measured.is_source_bound and not keeps_speed {
+    return if measured.is_source_bound() and not keeps_speed {
       :running_before_a_start
     } else {
       measured
@@ -383,11 +365,11 @@ fn shows_the_line(readings: [Reading], statuses: [Status]) -> Bool {
 
 // What to believe of a download's source if a plan is kept now.
 pub fn belief_in(reading: Reading, status: Status, capacity: Capacity) -> Belief {
-  if not status.is_in_forecast {
+  if not status.is_in_forecast() {
     return Belief { limit: reading.listed_limit else capacity, is_guess: true }
   }
 
-  keeps_speed = status.is_source_bound or status is :running_before_a_start
+  keeps_speed = status.is_source_bound() or status is :running_before_a_start
   Belief { limit: supply_of(reading, status, capacity), keeps_speed }
 }
 
@@ -403,11 +385,24 @@ fn traffic_of(capacity: Capacity, readings: [Reading], rowless: [Size]) -> Traff
   }
 }
 
+fn Reading.completion(self) -> Completion {
+  if @is_being_filled { return :being_filled }
+  if @is_past_size and @speed is none { return :maybe_finished }
+  if @is_past_size and @speed is some(1..) { return :past_size }
+  if @remaining == 0 { :finished } else { :unfinished }
+}
+
 fn status_of(reading: Reading, traffic: Traffic, is_cut_off: Bool) -> Status {
-  if reading.is_being_filled { return :being_filled }
-  if reading.is_past_size and reading.speed is none { return :maybe_finished }
-  if reading.is_past_size and reading.speed is some(1..) { return :past_size }
-  if reading.remaining == 0 { return :finished }
+  completion = reading.completion()
+  if reading.problem is some(reason) { return :cant_look(reason, completion) }
+  match completion {
+    :being_filled => return :being_filled
+    :past_size => return :past_size
+    :maybe_finished => return :maybe_finished
+    :finished => return :finished
+    :unfinished => {}
+  }
+
   if reading.is_missing { return :missing }
   if is_cut_off { return :out_of_data }
 
@@ -423,9 +418,9 @@ fn status_of(reading: Reading, traffic: Traffic, is_cut_off: Bool) -> Status {
 
 fn supply_of(reading: Reading, status: Status, capacity: Capacity) -> Speed {
   most = reading.listed_limit else capacity
-  if not status.is_in_forecast { return 0 }
+  if not status.is_in_forecast() { return 0 }
   shows_its_source =
-    status.is_source_bound or status is :running_on_a_pause | :running_before_a_start
+    status.is_source_bound() or status is :running_on_a_pause | :running_before_a_start
   if shows_its_source and reading.speed is some(speed) { min(speed, most) } else { most }
 }
 

@@ -77,7 +77,7 @@ test "up to 5% above the line's speed, held-back downloads keep their speeds if 
     if rest < 1 { continue }
     readings = first[..] + [moving(rest, if last { rest } else { none })]
     found = on_line(readings)
-    held_back = [0, 1, 2].filter(i => found.statuses[i].is_source_bound)
+    held_back = [0, 1, 2].filter(i => found.statuses[i].is_source_bound())
     wanted = held_back.map(i => readings[i].speed else 0)
     expect held_back.sum(i => found.limits[i]) <= 100
     if total <= 105 and wanted.sum() <= 100 {

@@ -4,7 +4,7 @@ import extra/term_ui as ui
 import extra/tui { Color, Style }
 import ./advice { making_way_mark, saving_data_mark }
 import ./app { App }
-import ./diagnosis { Status }
+import ./status { Status }
 import ./units
 
 table Column | title: Str  | align: ui.Align {
@@ -82,11 +82,17 @@ fn least_width(state: App, column: Column) -> Size {
     :file => file_characters
     :done => 4
     :speed => 9
-    :status =>
-      max(state.outlook.diagnosis.statuses.map(status => status.label.size).max() else 0, 12)
+    :status => status_width(state.outlook.diagnosis.statuses)
     :finishes => 12
     :preview => 14
   }
+}
+
+// Only "can't measure" is longer than "at its limit". It keeps its room while the board can't look.
+fn status_width(statuses: [Status]) -> Size {
+  is_any_filled = statuses.any(status => status.completion() is :being_filled)
+  widest: Status = if is_any_filled { :being_filled } else { :at_limit }
+  widest.label().size
 }
 
 // A longer name needs one more for its "…".
@@ -101,7 +107,7 @@ fn cell(state: App, row: Size, column: Column) -> (Text, Color) {
   match column {
     :who => (download.listing.owner, :usual)
     :file => (download.listing.file_name(), :usual)
-    :done | :speed if status is :being_filled => ("", :usual)
+    :done | :speed if status.completion() is :being_filled => ("", :usual)
     :done => {
       expected = download.listing.expected
       ("{(expected - state.outlook.transfers[row].remaining) * 100 / expected}%", :usual)
@@ -117,11 +123,8 @@ fn cell(state: App, row: Size, column: Column) -> (Text, Color) {
         :usual,
       )
     }
-    :status => {
-      if state.watches[row].problem is not none { return ("can't look", :red) }
-      (status.label, color_of(status))
-    }
-    :finishes => if status.is_in_forecast {
+    :status => (status.label(), color_of(status))
+    :finishes => if status.is_in_forecast() {
       finish(state, state.outlook.forecast.finishes[row], state.outlook.has_open_pause(row))
     } else {
       ("", :usual)
@@ -133,7 +136,7 @@ fn cell(state: App, row: Size, column: Column) -> (Text, Color) {
 // A download that the preview pauses has a mark.
 fn preview_cell(state: App, row: Size) -> (Text, Color) {
   played = state.preview.forecast() else return ("", :usual)
-  is_in_forecast = state.outlook.diagnosis.statuses[row].is_in_forecast
+  is_in_forecast = state.outlook.diagnosis.statuses[row].is_in_forecast()
   if state.watches[row].is_tried_paused { return ("{making_way_mark} paused", :magenta) }
   if not is_in_forecast and (row != state.selected or state.is_trying_pauses()) {
     return ("", :usual)
@@ -170,4 +173,5 @@ table color_of(status: Status) -> Color {
   :paused                              => :magenta
   :missing or :stopped or :out_of_data => :red
   :waiting or :waiting_for_file        => :red
+  :cant_look(_, _)                     => :red
 }

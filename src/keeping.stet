@@ -20,7 +20,7 @@ pub fn App.refusal_to_keep(self) -> Refusal? {
     :tried(_, _) => :trying_pauses
     :too_slow(_) => :too_slow
     :short_of_data => :short_of_data
-    :nothing => match @outlook.diagnosis.statuses.get(@selected) {
+    :nothing => match (@outlook.diagnosis.statuses.get(@selected))?.completion() {
       none => :nothing_listed
       some(:finished) => :done
       some(_) => :unmeasured
@@ -101,7 +101,7 @@ fn follow(
   own = state.aimed_at()
   var kept = copy before
   if own is some(index) and edit kept.aim is some(aim) {
-    aim.done_at = match ahead.diagnosis.statuses[index] {
+    aim.done_at = match ahead.diagnosis.statuses[index].completion() {
       :finished => aim.done_at else watches[index].writes.latest_time() else now
       :maybe_finished => aim.done_at
       else => none
@@ -112,7 +112,8 @@ fn follow(
   var is_over = not kept.is_under_way()
   for i, download in state.downloads {
     var role = state.role_of(i) else continue
-    is_done = ahead.diagnosis.statuses[i] is :finished
+    status = ahead.diagnosis.statuses[i]
+    is_done = status.completion() is :finished
     if is_done {
       role.must_resume = false
     } else if kept.pauses(role, now, ahead.is_free_now) {
@@ -121,7 +122,7 @@ fn follow(
     } else if not role.must_resume {
       // A whole pause may have come and gone while the board was closed.
       role.must_resume = role.saved_data_between(last_look, now, days)
-        or (i == own and ahead.diagnosis.statuses[i] is :stopped | :missing)
+        or (i == own and status is :stopped | :missing | :cant_look(_, :unfinished))
     } else if has_resumed(edit watches[i], now) {
       role.must_resume = false
       role.makes_way = false

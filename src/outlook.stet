@@ -2,10 +2,11 @@
 import zone { Zone }
 import ./board { Board, Download }
 import ./calendar { Calendar }
-import ./diagnosis { Belief, Diagnosis, Reading, Status }
+import ./diagnosis { Belief, Diagnosis, Reading }
 import ./forecast { Allowance, Forecast, Line, Time, Transfer }
 import ./meter { Meter }
 import ./sharing
+import ./status { Status }
 import ./units { Capacity, Speed }
 import ./writes { Writes }
 
@@ -18,7 +19,8 @@ pub data Watch {
   // Measures the files under its other names, which use the line too.
   beside: Meter = Meter.new(),
   writes: Writes = Writes.new(),
-  // Why its file can't be looked at.
+  // Why its file couldn't be looked at. The rest of the program has this from the download's
+  // Status.
   problem: Text? = none,
   // Someone is trying what pausing it would do.
   is_tried_paused: Bool = false,
@@ -59,10 +61,10 @@ pub type Outlook {
     transfer.waits_for is none and transfer.saves_data_until == 0
   }
   claim every i, status in @diagnosis.statuses {
-    (if status.is_source_bound { @transfers[i].keeps_speed })
-      and (if @transfers[i].keeps_speed { status.is_in_forecast })
-      and (if status is :finished | :maybe_finished { @transfers[i].remaining == 0 })
-      and (if status.is_in_forecast { @transfers[i].remaining > 0 })
+    (if status.is_source_bound() { @transfers[i].keeps_speed })
+      and (if @transfers[i].keeps_speed { status.is_in_forecast() })
+      and (if status.completion() is :finished | :maybe_finished { @transfers[i].remaining == 0 })
+      and (if status.is_in_forecast() { @transfers[i].remaining > 0 })
   }
 
   // A kept plan only adds pauses.
@@ -142,7 +144,7 @@ pub spec fn Outlook.keeps_to_limits(self, played: Forecast) -> Bool {
     stretch.speeds.sum() <= @line.capacity
       and stretch.speeds.size == @transfers.size
       and every i in 0..@transfers.size {
-        if @diagnosis.statuses.get(i) is some(status) and status.is_in_forecast {
+        if @diagnosis.statuses.get(i) is some(status) and status.is_in_forecast() {
           stretch.speeds[i] <= @transfers[i].limit
         }
       }
@@ -175,7 +177,7 @@ spec fn Outlook.has_kept_pauses(self, state: Board, index: Int) -> Bool {
     and kept.saves_data_until
       == max((role.saves_data_until else @now).seconds() - @now.seconds(), 0)
     and (kept.limit == @transfers[index].limit
-      or (kept.waits_for is some(chosen) and not @diagnosis.statuses[chosen].is_in_forecast))
+      or (kept.waits_for is some(chosen) and not @diagnosis.statuses[chosen].is_in_forecast()))
 }
 
 // A file that's deleted before it's complete has to be fetched from its start.
@@ -204,7 +206,7 @@ pub fn Outlook.new(
   claim result.line.capacity <= state.settings.capacity
   claim result.describes(state)
   claim every i, watch in watches {
-    if watch.problem is not none { not result.diagnosis.statuses[i].is_in_forecast }
+    (result.diagnosis.statuses[i] is :cant_look(_, _)) == (watch.problem is not none)
   }
 
   // A download that's paused or waiting, and that the board can see and measure, is never left out.
@@ -214,7 +216,7 @@ pub fn Outlook.new(
         and watches[i].problem is none
         and result.diagnosis.statuses[i] is not :being_filled
         and still_to_fetch(download) > 0 {
-      result.diagnosis.statuses[i].is_in_forecast
+      result.diagnosis.statuses[i].is_in_forecast()
         and result.transfers[i].limit
           == min(role.belief().limit, download.listing.limit else role.source.limit)
     }
@@ -229,7 +231,7 @@ pub fn Outlook.new(
 
   // Of the downloads that the kept plan asks nothing of, just those are served first.
   claim every i, status in result.diagnosis.statuses {
-    result.transfers[i].keeps_speed == status.is_source_bound
+    result.transfers[i].keeps_speed == status.is_source_bound()
       or (state.role_of(i) is some(role)
         and (role.makes_way or role.saves_data_until is not none or role.must_resume))
   }
@@ -248,7 +250,7 @@ pub fn Outlook.new(
   is_free_now = days.is_free(now)
   readings = List.filled_by(watches.size, i => {
     measured = reading_of(state.downloads[i], watches[i], state.settings.capacity, now)
-    with_role(measured, state, i, now, is_free_now, can_look: watches[i].problem is none)
+    with_role(measured, state, i, now, is_free_now)
   })
 
   is_used_up = state.allowance_left() == 0 and not is_free_now
@@ -334,7 +336,7 @@ fn with_kept_pauses(
   List.filled_by(transfers.size, i => {
     role = state.role_of(i) else return transfers[i]
     waits_for = if kept.holds_back(role) { chosen } else { none }
-    has_no_end = waits_for is some(other) and not statuses[other].is_in_forecast
+    has_no_end = waits_for is some(other) and not statuses[other].is_in_forecast()
     Transfer {
       ..transfers[i],
       // A download that's left out has no finishing time, so a pause for it has no end in sight.
@@ -347,7 +349,8 @@ fn with_kept_pauses(
 
 // The download is paused until one that has no finishing time is done.
 pub fn Outlook.has_open_pause(self, index: Size) -> Bool {
-  @kept_transfers[index].waits_for is some(other) and not @diagnosis.statuses[other].is_in_forecast
+  @kept_transfers[index].waits_for is some(other)
+    and not @diagnosis.statuses[other].is_in_forecast()
 }
 
 pub fn Outlook.belief_in(self, index: Size, capacity: Capacity) -> Belief {
@@ -393,7 +396,8 @@ fn reading_of(download: Download, watch: Watch, capacity: Capacity, now: Moment)
     },
     is_being_filled,
     is_past_size,
-    is_missing: file.is_missing or watch.problem is not none,
+    is_missing: file.is_missing,
+    problem: watch.problem,
     speed: if is_being_filled {
       none
     } else if has_ended {
@@ -413,10 +417,10 @@ fn with_role(
   index: Size,
   now: Moment,
   is_free_now: Bool,
-  can_look: Bool,
 ) -> Reading {
   kept = state.kept else return measured
   role = state.role_of(index) else return measured
+  can_look = measured.problem is none
   is_paused = can_look and kept.pauses(role, now, is_free_now)
   can_forecast = can_look and not measured.is_being_filled and measured.remaining > 0
   is_believed = can_forecast and (is_paused or role.must_resume)

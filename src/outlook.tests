@@ -70,18 +70,18 @@ test "a download keeps more than an even share just if it had that before the ot
 
   // What each source would supply with nothing paused.
   wants = List.filled_by(3, i => {
-    if is_paused[i] and said[i].is_source_bound { return drawn[i].speed * mb }
-    if would_say[i].is_source_bound { speeds[i] * mb } else { drawn[i].limit() else capacity }
+    if is_paused[i] and said[i].is_source_bound() { return drawn[i].speed * mb }
+    if would_say[i].is_source_bound() { speeds[i] * mb } else { drawn[i].limit() else capacity }
   })
 
   forecasts = every_forecast(state)
   for i, status in state.outlook.diagnosis.statuses {
-    if not would_say[i].is_source_bound { continue }
+    if not would_say[i].is_source_bound() { continue }
     room = state.outlook.line.capacity
     is_above_share = wants.sum(want => min(want, speeds[i] * mb)) > room
     was_above_share = wants.sum(want => min(want, drawn[i].speed * mb)) > room
     transfer = state.outlook.transfers[i]
-    if not is_above_share or (said[i].is_source_bound and was_above_share) {
+    if not is_above_share or (said[i].is_source_bound() and was_above_share) {
       expect status == would_say[i] and transfer.keeps_speed
       continue
     }
@@ -95,6 +95,6 @@ test "a download keeps more than an even share just if it had that before the ot
       }
     }
 
-    expect status.label == "running" and transfer.limit == speeds[i] * mb
+    expect status.label() == "running" and transfer.limit == speeds[i] * mb
   }
 }

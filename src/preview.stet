@@ -31,7 +31,7 @@ pub spec fn Preview.is_honest(self, ahead: Outlook, chosen: Size) -> Bool {
         renewal: ahead.renewal,
         month_end: ahead.renewal_after_movie_night,
       })
-      and if ahead.diagnosis.statuses[chosen].is_source_bound {
+      and if ahead.diagnosis.statuses[chosen].is_source_bound() {
         every pause in pauses { not pause.makes_way }
       }
     :tried(played, _) => ahead.keeps_to_limits(played)
@@ -110,7 +110,7 @@ pub fn for_movie_night(ahead: Outlook, chosen: Size, if_started: Speed) -> Previ
 
 // Nobody has seen how the line is shared once that download runs, so the shares are then even.
 pub fn starting(ahead: Outlook, chosen: Size, if_started: Speed) -> List<Transfer> {
-  if ahead.diagnosis.statuses[chosen].is_in_forecast { return ahead.transfers }
+  if ahead.diagnosis.statuses[chosen].is_in_forecast() { return ahead.transfers }
   List.filled_by(ahead.transfers.size, i => Transfer {
     remaining: ahead.transfers[i].remaining,
     limit: if i == chosen { if_started } else { ahead.diagnosis.even_limits[i] },

@@ -31,16 +31,18 @@ pub fn next_step(state: App, index: Size) -> Step? {
 
   // It's running in the free hours, and has to stop with them unless it's done by then.
   until = ahead.kept_transfers[index].saves_data_until
-  if until == 0 or not ahead.diagnosis.statuses[index].is_in_forecast { return none }
+  if until == 0 or not ahead.diagnosis.statuses[index].is_in_forecast() { return none }
   at = try first_time(ahead.line, from: 0, is_free: false)
   is_done_by_then = ahead.forecast.finishes[index] is some(finish) and finish <= at
   if at >= until or is_done_by_then { none } else { Step { action: :pause, at } }
 }
 
 fn can_be_reminded(state: App, index: Size) -> Bool {
-  state.watches[index].problem is none
-    and state.outlook.diagnosis.statuses[index] is not :finished | :being_filled | :measuring
-      | :maybe_finished
+  state.outlook.diagnosis.statuses[index] is not :cant_look(_, _)
+    | :finished
+    | :being_filled
+    | :measuring
+    | :maybe_finished
 }
 
 fn pause_end(ahead: Outlook, index: Size) -> Time? {

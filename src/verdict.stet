@@ -65,7 +65,7 @@ pub spec fn bears_out(
   periods = ahead.line.periods
   start + ready <= aim.movie_night.seconds()
     and (if remaining == 0 {
-      ahead.diagnosis.statuses[chosen] is :finished | :maybe_finished
+      ahead.diagnosis.statuses[chosen].completion() is :finished | :maybe_finished
         and aim.done_at is some(done)
         and done.seconds() == start + ready
     } else {
@@ -83,8 +83,11 @@ fn ready_in(played: Forecast, ahead: Outlook, aim: Aim, chosen: Size) -> Int? {
   status = ahead.diagnosis.statuses[chosen]
 
   // One that was done stays so while it's measured again, as on opening.
-  if status is :finished | :maybe_finished { return ahead.seconds_until(try aim.done_at) }
-  if status.is_in_forecast { played.finishes[chosen] } else { none }
+  if status.completion() is :finished | :maybe_finished {
+    return ahead.seconds_until(try aim.done_at)
+  }
+
+  if status.is_in_forecast() { played.finishes[chosen] } else { none }
 }
 
 // The forecast can't show this if all the rest is fetched in the free hours.

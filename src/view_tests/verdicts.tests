@@ -149,6 +149,16 @@ test "a plan's download that was done past its size keeps its time while it's me
   expect done == "On track: Ann's film.mkv was done at 19:00."
 }
 
+test "a plan's download that was done stays so while the board can't look at it" {
+  var family = anns_is_done()
+  family.world.unreadable["film.mkv"] = "it's busy"
+  shown = family.fetch([0, 0], seconds: 20)
+  expect row(shown, "Ann") == "Ann film.mkv 100% can't look"
+  expect verdict(shown) == "On track: Ann's film.mkv was done at 19:00."
+  expect reminder(shown) == "Resume Ben's game.iso now"
+  expect says(family.press("k"), "since this download is done.")
+}
+
 test "a download that's done doesn't depend on a reminder to resume" {
   var family = anns_is_done()
   shown = family.press()
