@@ -8,7 +8,7 @@ import ./free_room { FreeRoom }
 import ./kept_plan { Aim, KeptPlan, Role }
 import ./meter { Meter }
 import ./names { Tally }
-import ./outlook { Outlook, Watch }
+import ./outlook { Outlook }
 import ./plan { Pause }
 import ./positions
 import ./preview { Preview }
@@ -17,6 +17,7 @@ import ./sharing { Source }
 import ./time_text
 import ./units { Speed }
 import ./verdict { Verdict }
+import ./watch { Watch }
 import ./writes { Writes }
 
 part charges, clearing, keeping

@@ -1,6 +1,7 @@
-import ./diagnosis { Belief }
+import ./belief { Belief }
 import ./helpers { at, clock }
 import ./progress { Sighting }
+import ./sharing { Source }
 
 // Has one empty file, free hours from midnight until 06:00, and 1,000 bytes used.
 fn board_at(start: Str) -> Board {
@@ -109,7 +110,12 @@ test "going over the allowance leaves none, and not less than none" {
 
 // At the last look, its download said "paused" under a pause that saves data until `end`.
 fn trusting(start: Str, end: Str) -> Board {
-  role = Role { source: Belief { limit: 1_000 }, saves_data_until: at(end), is_saving_data: true }
+  role = Role {
+    ..Role.new(Belief.measured(Source { limit: 1_000 })),
+    saves_data_until: at(end),
+    is_saving_data: true,
+  }
+
   Board {
     ..board_at(start),
     kept: KeptPlan { aim: none, roles: Map.of_pairs([("film.mkv", role)]) },

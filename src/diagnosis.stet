@@ -1,7 +1,9 @@
 // Says what holds each download back, and so how fast it could go if it had the line to itself.
-import ./sharing
-import ./status { Completion, Status }
-import ./units { Amount, Capacity, Speed }
+import ./belief { Belief }
+import ./reading { Reading }
+import ./sharing { Source }
+import ./status { Status }
+import ./units { Capacity, Speed }
 
 // A line or a listed limit counts as reached from here, since some of it goes on overhead.
 const reached_percent = 90
@@ -12,37 +14,6 @@ const wander_percent = 105
 // Downloads that only the line holds back get about the same speed. So on a full line, one that
 // gets less than this much of the fastest one's is held back by its source.
 const even_share_percent = 75
-
-// What a source supplied when a plan was kept. It stands in for the measurements of a download that
-// the plan has paused, or that's waiting to resume.
-pub data Belief {
-  limit: Speed,
-  keeps_speed: Bool = false,
-  // It wasn't running then, so nobody has seen how the line is shared with it.
-  is_guess: Bool = false,
-}
-
-pub data Reading {
-  // This is 0 for a file that has its full size.
-  remaining: Amount,
-  // It's still being written, but its size doesn't show that.
-  is_being_filled: Bool = false,
-  // It's larger than expected, and its downloader hasn't said that it's complete.
-  is_past_size: Bool = false,
-  is_missing: Bool = false,
-  // Why its file can't be looked at.
-  problem: Text? = none,
-  // This is none until it has been measured.
-  speed: Size?,
-  listed_limit: Capacity? = none,
-  belief: Belief? = none,
-  is_paused: Bool = false,
-  // What it's to resume with, if the kept plan has it paused or waiting. Unlike `belief`, this
-  // lasts while the download is left out.
-  resumes_with: Belief? = none,
-  // Its speed when the plan was kept, if its source held it back then.
-  source_speed_when_kept: Speed = 0,
-}
 
 // The measured speeds, taken together.
 pub data Traffic { total: Int, fastest: Size, is_full: Bool }
@@ -79,14 +50,13 @@ pub spec fn Diagnosis.reserved(self) -> Int {
 pub spec fn Diagnosis.resumed_demand(self, readings: [Reading], speed: Int) -> Int {
   require @limits.size == readings.size
 
-  range_list(0, readings.size)
-    .sum(i => min(readings[i].limit_by(readings[i].resumes_with) else @limits[i], speed))
+  range_list(0, readings.size).sum(i => min(readings[i].limit_on_resuming() else @limits[i], speed))
 }
 
 // Its measured speed, up to its listed limit.
-spec fn Reading.held_back_speed(self) -> Int {
-  speed = @speed else 0
-  min(speed, @listed_limit else speed)
+spec fn held_back_speed(reading: Reading) -> Int {
+  speed = reading.speed else 0
+  min(speed, reading.listed_limit else speed)
 }
 
 // `is_cut_off` means that the allowance is used up and these aren't free hours. `rowless` has the
@@ -116,7 +86,7 @@ pub fn diagnose(
       and (if result.statuses[i].completion() is :past_size | :maybe_finished {
         reading.is_past_size
       })
-      and (if not result.statuses[i].is_in_forecast() and reading.belief is none {
+      and (if not result.statuses[i].is_in_forecast() and reading.believed() is none {
         result.limits[i] == 0
       })
   }
@@ -130,11 +100,11 @@ pub fn diagnose(
   // That limit is its measured speed, up to the listed one, unless the measurements are in doubt.
   spec is_about_full = result.traffic.total * 100 <= capacity * 105
     and range_list(0, readings.size).sum(i => {
-      if result.statuses[i].is_source_bound() { readings[i].held_back_speed() } else { 0 }
+      if result.statuses[i].is_source_bound() { held_back_speed(readings[i]) } else { 0 }
     }) <= capacity
 
   claim if not result.statuses.has(:measuring)
-      and not readings.any(is_starting)
+      and not readings.any(other => other.is_starting())
       and (result.traffic.total <= capacity or is_about_full) {
     every i, reading in readings {
       if result.statuses[i].is_source_bound() {
@@ -148,8 +118,8 @@ pub fn diagnose(
   // then the most that the download gets.
   claim every i, reading in readings {
     if result.statuses[i] is :running_on_a_pause {
-      readings.any(other => other.resumes_with is not none)
-        and reading.belief is none
+      readings.any(other => other.is_away())
+        and reading.believed() is none
         and reading.speed is some(speed)
         and result.limits[i] == min(speed, reading.listed_limit else capacity)
     }
@@ -157,11 +127,11 @@ pub fn diagnose(
 
   // Meanwhile, one that's shown as held back by its source has no more than an even share with
   // nothing paused, or was already held back when the plan was kept.
-  claim if readings.any(other => other.resumes_with is not none) {
+  claim if readings.any(other => other.is_away()) {
     every i, reading in readings {
-      if result.statuses[i].is_source_bound() and reading.belief is none {
+      if result.statuses[i].is_source_bound() and reading.believed() is none {
         result.resumed_demand(readings, result.limits[i]) <= result.capacity
-          or reading.source_speed_when_kept > 0
+          or reading.was_held_back_above(0)
       }
     }
   }
@@ -173,9 +143,10 @@ pub fn diagnose(
   resumed_share = share_once_resumed(usable, readings, supplied)
   statuses: List<Status> = List.filled_by(readings.size, i => {
     is_sped_up = measured[i].is_source_bound()
-      and readings[i].belief is none
+      and readings[i].believed() is none
       and resumed_share is some(even)
-      and readings[i].source_speed_when_kept <= even < supplied[i]
+      and supplied[i] > even
+      and not readings[i].was_held_back_above(even)
     if is_sped_up { :running_on_a_pause } else { measured[i] }
   })
 
@@ -183,13 +154,13 @@ pub fn diagnose(
   reserved = held_back_total(statuses, supplied)
   prove reserved <= readings.sum(reading => reading.speed else 0)
   prove every i in 0..readings.size {
-    if statuses[i].is_source_bound() { supplied[i] <= readings[i].held_back_speed() }
+    if statuses[i].is_source_bound() { supplied[i] <= held_back_speed(readings[i]) }
   }
 
   // A download that's being measured or has yet to start may slow the others, and speeds that add
   // up to more than the line can't all be kept.
   is_in_doubt = statuses.has(:measuring)
-    or readings.any(is_starting)
+    or readings.any(other => other.is_starting())
     or i128(traffic.total) * 100 > i128(capacity) * wander_percent
     or reserved > usable
   limits = if is_in_doubt { even_limits } else { supplied }
@@ -254,10 +225,9 @@ fn usable_of(
 
 // Returns an even share with nothing paused, or none if the kept plan has nobody paused or waiting.
 fn share_once_resumed(capacity: Speed, readings: [Reading], supplied: [Speed]) -> Speed? {
-  if readings.all(reading => reading.resumes_with is none) { return none }
-  limits: List<Speed> = List.filled_by(readings.size, i => {
-    readings[i].limit_by(readings[i].resumes_with) else supplied[i]
-  })
+  if not readings.any(reading => reading.is_away()) { return none }
+  limits: List<Speed> =
+    List.filled_by(readings.size, i => { readings[i].limit_on_resuming() else supplied[i] })
 
   sharing.fair_share(capacity, limits)
 }
@@ -277,39 +247,40 @@ pub fn Diagnosis.with_beliefs(self, readings: [Reading]) -> Diagnosis {
   }
 
   claim every i, reading in readings {
-    match reading.belief {
+    match reading.believed() {
       none => result.limits[i] == @limits[i]
         and result.keeps_speed[i] == result.statuses[i].is_source_bound()
         and (result.statuses[i] == @statuses[i]
           or (result.statuses[i] is :running_before_a_start
             and @keeps_speed[i]
-            and readings.any(is_starting)))
-      some(belief) => result.limits[i] == min(belief.limit, reading.listed_limit else belief.limit)
+            and readings.any(other => other.is_starting())))
+      some(belief) => result.limits[i] == belief.limit
         and (belief.keeps_speed or not result.keeps_speed[i])
         and (result.statuses[i].is_in_forecast()
           or (result.statuses[i] == @statuses[i] and @statuses[i] is not :stopped | :missing))
     }
   }
 
-  limits = List.filled_by(readings.size, i => believed_limit(readings[i]) else @limits[i])
+  limits = List.filled_by(readings.size, i => readings[i].believed()?.limit else @limits[i])
 
   // The preview of starting a download shares the line evenly, and so its kept plan has to.
-  most_kept: Speed? = if readings.any(is_starting) {
+  most_kept: Speed? = if readings.any(other => other.is_starting()) {
     sharing.fair_share(@capacity, limits)
   } else {
     none
   }
 
   wanted = List.filled_by(readings.size, i => {
-    (readings[i].belief?.keeps_speed else @keeps_speed[i])
+    (readings[i].believed()?.keeps_speed else @keeps_speed[i])
       and limits[i] <= (most_kept else limits[i])
   })
 
   // The others may have sped up since the plan was kept, and what's measured comes first.
   asked = List.filled_by(readings.size, i => if wanted[i] { limits[i] } else { 0 })
   has_room = asked.sum() <= @capacity
-  keeps_speed =
-    List.filled_by(readings.size, i => { wanted[i] and (readings[i].belief is none or has_room) })
+  keeps_speed = List.filled_by(readings.size, i => {
+    wanted[i] and (readings[i].believed() is none or has_room)
+  })
 
   Diagnosis {
     ..self,
@@ -319,21 +290,14 @@ pub fn Diagnosis.with_beliefs(self, readings: [Reading]) -> Diagnosis {
     limits,
     even_limits: List.filled_by(
       readings.size,
-      i => believed_limit(readings[i]) else @even_limits[i],
+      i => readings[i].believed()?.limit else @even_limits[i],
     ),
     keeps_speed,
   }
 }
 
-fn believed_limit(reading: Reading) -> Speed? { reading.limit_by(reading.belief) }
-
-fn Reading.limit_by(self, belief: Belief?) -> Speed? {
-  limit = try belief?.limit
-  min(limit, @listed_limit else limit)
-}
-
 fn believed_status(reading: Reading, measured: Status, keeps_speed: Bool) -> Status {
-  if reading.belief is none {
+  if reading.believed() is none {
     return if measured.is_source_bound() and not keeps_speed {
       :running_before_a_start
     } else {
@@ -351,26 +315,21 @@ fn believed_status(reading: Reading, measured: Status, keeps_speed: Bool) -> Sta
   }
 }
 
-fn is_starting(reading: Reading) -> Bool { reading.belief?.is_guess else false }
-
 // As one download pauses or finishes, its falling speed passes for that of a slower line. That
 // would move the times of those that are paused or waiting.
 fn shows_the_line(readings: [Reading], statuses: [Status]) -> Bool {
   for i, reading in readings {
-    if reading.belief is none and statuses[i] is :full_line { return true }
+    if reading.believed() is none and statuses[i] is :full_line { return true }
   }
 
-  readings.all(reading => reading.belief is none)
+  readings.all(reading => reading.believed() is none)
 }
 
 // What to believe of a download's source if a plan is kept now.
 pub fn belief_in(reading: Reading, status: Status, capacity: Capacity) -> Belief {
-  if not status.is_in_forecast() {
-    return Belief { limit: reading.listed_limit else capacity, is_guess: true }
-  }
-
+  if not status.is_in_forecast() { return Belief.guessed(reading.listed_limit else capacity) }
   keeps_speed = status.is_source_bound() or status is :running_before_a_start
-  Belief { limit: supply_of(reading, status, capacity), keeps_speed }
+  Belief.measured(Source { limit: supply_of(reading, status, capacity), keeps_speed })
 }
 
 fn traffic_of(capacity: Capacity, readings: [Reading], rowless: [Size]) -> Traffic {
@@ -383,13 +342,6 @@ fn traffic_of(capacity: Capacity, readings: [Reading], rowless: [Size]) -> Traff
     fastest: max(speeds.max() else 0, rowless.max() else 0),
     is_full: reaches(total, reached_percent, capacity),
   }
-}
-
-fn Reading.completion(self) -> Completion {
-  if @is_being_filled { return :being_filled }
-  if @is_past_size and @speed is none { return :maybe_finished }
-  if @is_past_size and @speed is some(1..) { return :past_size }
-  if @remaining == 0 { :finished } else { :unfinished }
 }
 
 fn status_of(reading: Reading, traffic: Traffic, is_cut_off: Bool) -> Status {

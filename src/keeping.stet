@@ -41,19 +41,15 @@ pub fn App.keep_plan(edit self) {
   previewed = preview.starting(@outlook, @selected, @speed_if_started())
   for i, pause in pauses {
     file = @board.downloads[i].listing.file
-    source = @outlook.belief_in(i, @board.settings.capacity)
-    has_part = pause != Pause {} or i == @selected or source.keeps_speed or kept.roles.has(file)
+    belief = @outlook.belief_in(i, @board.settings.capacity)
+    has_part =
+      pause != Pause {} or i == @selected or belief.when_kept().keeps_speed or kept.roles.has(file)
     if not has_part { continue }
 
     // One that's still waiting has shown nothing new of its source.
-    edit role = kept.roles.get_or_insert(file, Role { source })
-    if previewed[i].limit > 0 {
-      role.previewed = Source {
-        limit: previewed[i].limit,
-        keeps_speed: @outlook.transfers[i].keeps_speed,
-      }
-    }
-
+    edit role = kept.roles.get_or_insert(file, Role.new(belief))
+    keeps_speed = @outlook.transfers[i].keeps_speed
+    role.belief.value.note_preview(Source { limit: previewed[i].limit, keeps_speed })
     role.makes_way = pause.makes_way
     if pause.saves_data_until > 0 {
       role.saves_data_until = @outlook.moment_of(pause.saves_data_until)
@@ -145,7 +141,7 @@ fn stands_still(ahead: Outlook, watch: Watch, index: Size, did_before: Bool) -> 
   reading = ahead.readings[index]
   shows_nothing_new = reading.speed is none and watch.meter.latest_growth() is none
   ahead.diagnosis.statuses[index] is :paused
-    or (did_before and reading.is_paused and reading.belief is not none and shows_nothing_new)
+    or (did_before and reading.is_paused and reading.believed() is not none and shows_nothing_new)
 }
 
 // This goes by its writes, since a speed lingers for as long after just one.

@@ -1,7 +1,7 @@
 // A plan that the family has agreed to follow. It's saved with the board, so its times are dates.
+import format { Flat }
+import ./belief { Belief }
 import ./calendar { Calendar }
-import ./diagnosis { Belief }
-import ./sharing { Source }
 import ./units { Speed }
 
 // What the plan is for. `file` is its download's.
@@ -18,10 +18,8 @@ pub fn Aim.is_done(self) -> Bool { @done_at is not none }
 
 // One download's part in the plan.
 pub data Role {
-  source: Belief,
-  // How it shared the line in the plan's preview, which may have allowed it less than `source`
-  // does.
-  previewed: Source? = none,
+  // In board.json, its fields are beside the others.
+  belief: Flat<Belief>,
   // It's paused until the plan's download is done.
   makes_way: Bool = false,
   // Until this time, it runs only in the free hours.
@@ -32,6 +30,8 @@ pub data Role {
   is_saving_data: Bool = false,
 }
 
+pub fn Role.new(belief: Belief) -> Role { Role { belief: Flat(belief) } }
+
 pub data KeptPlan {
   // This is none once the plan's download has been taken out of it.
   aim: Aim?,
@@ -40,16 +40,6 @@ pub data KeptPlan {
   roles: Map<Text, Role>,
   // What the plan's preview took the line to carry, if that was less than its listed speed.
   line_speed: Speed? = none,
-}
-
-// What's forecast of its source while it's paused or waiting.
-pub fn Role.belief(self) -> Belief {
-  previewed = @previewed else return @source
-  Belief {
-    ..@source,
-    limit: min(@source.limit, previewed.limit),
-    keeps_speed: @source.keeps_speed and previewed.keeps_speed,
-  }
 }
 
 // Should the download with this role stand still now?

@@ -1,37 +1,19 @@
 // Puts the measurements and the calendar together, and plays them forward.
 import zone { Zone }
+import ./belief { Belief }
 import ./board { Board, Download }
 import ./calendar { Calendar }
-import ./diagnosis { Belief, Diagnosis, Reading }
+import ./diagnosis { Diagnosis }
 import ./forecast { Allowance, Forecast, Line, Time, Transfer }
 import ./meter { Meter }
+import ./reading { Reading }
 import ./sharing
 import ./status { Status }
 import ./units { Capacity, Speed }
-import ./writes { Writes }
+import ./watch { Watch }
 
 // How far ahead the forecast looks.
 const horizon = 24h * 365
-
-// What's known about a download only while the board is open.
-pub data Watch {
-  meter: Meter = Meter.new(),
-  // Measures the files under its other names, which use the line too.
-  beside: Meter = Meter.new(),
-  writes: Writes = Writes.new(),
-  // Why its file couldn't be looked at. The rest of the program has this from the download's
-  // Status.
-  problem: Text? = none,
-  // Someone is trying what pausing it would do.
-  is_tried_paused: Bool = false,
-  // When it began to run, while it's waiting to resume.
-  running_since: Moment? = none,
-}
-
-pub fn Watch.measure_afresh(edit self) {
-  @meter = Meter.new()
-  @beside = Meter.new()
-}
 
 // Every time in here counts from `now`.
 pub type Outlook {
@@ -218,7 +200,7 @@ pub fn Outlook.new(
         and still_to_fetch(download) > 0 {
       result.diagnosis.statuses[i].is_in_forecast()
         and result.transfers[i].limit
-          == min(role.belief().limit, download.listing.limit else role.source.limit)
+          == min(role.belief.value.in_forecast().limit, download.listing.limit else Size.largest())
     }
   }
 
@@ -240,7 +222,7 @@ pub fn Outlook.new(
   // nothing paused, unless its source already held it back when the plan was kept.
   claim if any i in 0..watches.size { state.role_of(i)?.must_resume == true } {
     every i, transfer in result.transfers {
-      if transfer.keeps_speed and state.role_of(i)?.source.keeps_speed != true {
+      if transfer.keeps_speed and state.role_of(i)?.belief.value.when_kept().keeps_speed != true {
         sharing.demand(result.diagnosis.limits, transfer.limit) <= result.line.capacity
       }
     }
@@ -248,11 +230,7 @@ pub fn Outlook.new(
 
   days = state.settings.calendar(local)
   is_free_now = days.is_free(now)
-  readings = List.filled_by(watches.size, i => {
-    measured = reading_of(state.downloads[i], watches[i], state.settings.capacity, now)
-    with_role(measured, state, i, now, is_free_now)
-  })
-
+  readings = List.filled_by(watches.size, i => Reading.new(state, i, watches[i], now, is_free_now))
   is_used_up = state.allowance_left() == 0 and not is_free_now
   is_beyond_allowance = is_used_up and has_metered_growth(readings, watches, days)
   is_cut_off = is_used_up and not is_beyond_allowance
@@ -271,7 +249,7 @@ pub fn Outlook.new(
   }
 
   prove every i in 0..watches.size {
-    if state.role_of(i)?.must_resume == true { readings[i].resumes_with is not none }
+    if state.role_of(i)?.must_resume == true { readings[i].is_away() }
   }
 
   line = Line {
@@ -376,59 +354,4 @@ fn has_metered_growth(readings: [Reading], watches: [Watch], days: Calendar) -> 
 
 fn allowance_of(state: Board) -> Allowance? {
   Allowance { left: try state.allowance_left(), monthly: try state.settings.allowance }
-}
-
-fn reading_of(download: Download, watch: Watch, capacity: Capacity, now: Moment) -> Reading {
-  file = download.progress
-  expected = download.listing.expected
-  is_complete = file.is_renamed or file.size() >= expected
-  is_being_filled = watch.writes.is_filling_in(now)
-    and (is_complete or not (file.is_missing or watch.meter.shows_fetching(capacity)))
-  is_past_size = not file.is_renamed and not is_being_filled and file.size() > expected
-  has_ended = file.is_missing or (is_complete and not is_past_size)
-  Reading {
-    remaining: if is_complete {
-      0
-    } else if file.is_missing {
-      expected
-    } else {
-      expected - file.size()
-    },
-    is_being_filled,
-    is_past_size,
-    is_missing: file.is_missing,
-    problem: watch.problem,
-    speed: if is_being_filled {
-      none
-    } else if has_ended {
-      watch.meter.final_speed()
-    } else {
-      watch.meter.speed()
-    },
-    listed_limit: download.listing.limit,
-  }
-}
-
-// Nothing is believed of a file that the board can't look at or can't measure, or of one that has
-// its full size, and so has nothing left to forecast.
-fn with_role(
-  measured: Reading,
-  state: Board,
-  index: Size,
-  now: Moment,
-  is_free_now: Bool,
-) -> Reading {
-  kept = state.kept else return measured
-  role = state.role_of(index) else return measured
-  can_look = measured.problem is none
-  is_paused = can_look and kept.pauses(role, now, is_free_now)
-  can_forecast = can_look and not measured.is_being_filled and measured.remaining > 0
-  is_believed = can_forecast and (is_paused or role.must_resume)
-  Reading {
-    ..measured,
-    is_paused,
-    belief: if is_believed { some(role.belief()) } else { none },
-    resumes_with: if is_believed or role.must_resume { some(role.source) } else { none },
-    source_speed_when_kept: if role.source.keeps_speed { role.source.limit } else { 0 },
-  }
 }
