@@ -3,20 +3,12 @@ import ./belief { Belief }
 import ./reading { Reading }
 import ./sharing { Source }
 import ./status { Status }
+import ./traffic { Traffic, reached_percent, reaches }
 import ./units { Capacity, Speed }
-
-// A line or a listed limit counts as reached from here, since some of it goes on overhead.
-const reached_percent = 90
-
-// A line that runs right at its listed speed is measured at up to this much of it.
-const wander_percent = 105
 
 // Downloads that only the line holds back get about the same speed. So on a full line, one that
 // gets less than this much of the fastest one's is held back by its source.
 const even_share_percent = 75
-
-// The measured speeds, taken together.
-pub data Traffic { total: Int, fastest: Size, is_full: Bool }
 
 pub data Diagnosis {
   traffic: Traffic,
@@ -136,9 +128,9 @@ pub fn diagnose(
     }
   }
 
-  traffic = traffic_of(capacity, readings, rowless)
+  traffic = Traffic.new(capacity, readings, rowless)
   measured = readings.map(reading => status_of(reading, traffic, is_cut_off))
-  usable = usable_of(capacity, traffic, readings, measured, line_when_kept)
+  usable = traffic.usable_speed(capacity, readings, measured, line_when_kept)
   supplied = List.filled_by(readings.size, i => supply_of(readings[i], measured[i], capacity))
   resumed_share = share_once_resumed(usable, readings, supplied)
   statuses: List<Status> = List.filled_by(readings.size, i => {
@@ -161,7 +153,7 @@ pub fn diagnose(
   // up to more than the line can't all be kept.
   is_in_doubt = statuses.has(:measuring)
     or readings.any(other => other.is_starting())
-    or i128(traffic.total) * 100 > i128(capacity) * wander_percent
+    or traffic.is_overfull
     or reserved > usable
   limits = if is_in_doubt { even_limits } else { supplied }
   keeps_speed = statuses.map(status => status.is_source_bound())
@@ -198,29 +190,6 @@ fn held_back_total(statuses: [Status], limits: [Speed]) -> Int {
     .sum(i => if statuses[i].is_source_bound() { limits[i] } else { 0 })
 
   List.filled_by(limits.size, i => if statuses[i].is_source_bound() { limits[i] } else { 0 }).sum()
-}
-
-// Returns what the line is taken to carry.
-fn usable_of(
-  capacity: Capacity,
-  traffic: Traffic,
-  readings: [Reading],
-  measured: [Status],
-  line_when_kept: Speed?,
-) -> Speed {
-  claim min(traffic.total, capacity) <= result <= capacity
-
-  if shows_the_line(readings, measured) {
-    return if traffic.is_full { min(traffic.total, capacity) } else { capacity }
-  }
-
-  // A speed that wouldn't fill the line was measured before a faster one was listed.
-  seen = line_when_kept else return capacity
-  if reaches(seen, reached_percent, capacity) {
-    min(max(seen, traffic.total), capacity)
-  } else {
-    capacity
-  }
 }
 
 // Returns an even share with nothing paused, or none if the kept plan has nobody paused or waiting.
@@ -315,33 +284,11 @@ fn believed_status(reading: Reading, measured: Status, keeps_speed: Bool) -> Sta
   }
 }
 
-// As one download pauses or finishes, its falling speed passes for that of a slower line. That
-// would move the times of those that are paused or waiting.
-fn shows_the_line(readings: [Reading], statuses: [Status]) -> Bool {
-  for i, reading in readings {
-    if reading.believed() is none and statuses[i] is :full_line { return true }
-  }
-
-  readings.all(reading => reading.believed() is none)
-}
-
 // What to believe of a download's source if a plan is kept now.
 pub fn belief_in(reading: Reading, status: Status, capacity: Capacity) -> Belief {
   if not status.is_in_forecast() { return Belief.guessed(reading.listed_limit else capacity) }
   keeps_speed = status.is_source_bound() or status is :running_before_a_start
   Belief.measured(Source { limit: supply_of(reading, status, capacity), keeps_speed })
-}
-
-fn traffic_of(capacity: Capacity, readings: [Reading], rowless: [Size]) -> Traffic {
-  claim result.total == readings.sum(reading => reading.speed else 0) + rowless.sum()
-
-  speeds: List<Size> = readings.map(reading => reading.speed else 0)
-  total = speeds.sum() + rowless.sum()
-  Traffic {
-    total,
-    fastest: max(speeds.max() else 0, rowless.max() else 0),
-    is_full: reaches(total, reached_percent, capacity),
-  }
 }
 
 fn status_of(reading: Reading, traffic: Traffic, is_cut_off: Bool) -> Status {
@@ -374,8 +321,4 @@ fn supply_of(reading: Reading, status: Status, capacity: Capacity) -> Speed {
   shows_its_source =
     status.is_source_bound() or status is :running_on_a_pause | :running_before_a_start
   if shows_its_source and reading.speed is some(speed) { min(speed, most) } else { most }
-}
-
-fn reaches(speed: Int, percent: Int, whole: Int) -> Bool {
-  i128(speed) * 100 >= i128(whole) * percent
 }
