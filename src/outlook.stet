@@ -236,16 +236,15 @@ pub fn Outlook.new(
   is_cut_off = is_used_up and not is_beyond_allowance
   rowless = departed.filter_map(gone => gone.final_speed())
     + watches.filter_map(watch => watch.beside.final_speed())
-  as_measured = diagnosis.diagnose(
+  found = diagnosis.diagnose(
     state.settings.capacity,
     readings,
     is_cut_off,
     rowless,
     state.kept?.line_speed,
   )
-  found = as_measured.with_beliefs(readings)
   prove every speed: Speed {
-    sharing.demand(found.limits, speed) <= as_measured.resumed_demand(readings, speed)
+    sharing.demand(found.limits, speed) <= found.resumed_demand(readings, speed)
   }
 
   prove every i in 0..watches.size {

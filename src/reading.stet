@@ -35,6 +35,11 @@ pub type Standing =
   // It can't be forecast. The belief says only what it will take of the line on resuming.
   | away_and_left_out(Belief)
 
+// Only a download that can be forecast has a belief in place of its measurements.
+pub spec fn Reading.has_fit_standing(self) -> Bool {
+  if @standing is :away(_) { @problem is none and not @is_being_filled and @remaining > 0 }
+}
+
 pub fn Reading.new(
   state: Board,
   index: Size,
