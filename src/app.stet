@@ -66,12 +66,10 @@ spec fn App.is_up_to_date(self) -> Bool {
 // A download says "can't look" just if the board can't. One that it can't look at or can't measure
 // isn't in the forecast, and selecting it brings no plan or verdict.
 spec fn App.predicts_only_what_it_sees(self) -> Bool {
-  @outlook.diagnosis.statuses.size == @watches.size and every i, watch in @watches {
-    shown = @outlook.diagnosis.statuses[i]
-    (shown is :cant_look(_, _)) == (watch.problem is not none)
-      and if shown is :cant_look(_, _) | :being_filled {
-        not shown.is_in_forecast() and (i != @selected or @preview is :nothing | :tried(_, _))
-      }
+  @outlook.says_where_it_cant_look(@watches) and every i, status in @outlook.diagnosis.statuses {
+    if status is :cant_look(_, _) | :being_filled {
+      not status.is_in_forecast() and (i != @selected or @preview is :nothing | :tried(_, _))
+    }
   }
 }
 

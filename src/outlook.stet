@@ -12,6 +12,8 @@ import ./status { Status }
 import ./units { Capacity, Speed }
 import ./watch { Watch }
 
+part outlook_rules
+
 // How far ahead the forecast looks.
 const horizon = 24h * 365
 
@@ -79,102 +81,6 @@ pub type Outlook {
     }
   }
 
-// A download that its source holds back finishes no sooner in `played` than in the forecast,
-// unless it's held up there by the allowance running out, or by a kept pause of its own.
-pub spec fn Outlook.credits_no_pause(self, played: Forecast) -> Bool {
-  played.finishes.size == @transfers.size and every i, transfer in @transfers {
-    if transfer.keeps_speed and played.finishes[i] is some(at) {
-      (@forecast.finishes[i] is some(before) and before <= at)
-        or (@forecast.runs_out is some(out) and out < at)
-        or (@kept_transfers[i] != transfer and transfer.remaining <= transfer.limit * at)
-    }
-  }
-}
-
-pub proof fn no_forecast_beats_a_source(ahead: Outlook, transfers: [Transfer], played: Forecast) {
-  require transfers.size == ahead.transfers.size
-    and played.never_outruns_a_source(transfers)
-    and every finish in played.finishes {
-      (finish else 0) <= forecast.end_of(ahead.forecast_line.periods, ahead.line.periods.size)
-    }
-
-  require every i, transfer in ahead.transfers {
-    if transfer.keeps_speed {
-      transfers[i].remaining == ahead.transfers[i].remaining
-        and transfers[i].limit <= ahead.transfers[i].limit
-    }
-  }
-
-  claim ahead.credits_no_pause(played)
-
-  // With no pause of its own it keeps up with its source, and no other forecast outruns that.
-  prove every i, transfer in ahead.transfers {
-    if transfer.keeps_speed and ahead.kept_transfers[i] == transfer {
-      ahead.forecast.is_as_fast_as(
-        ahead.transfers[i].limit,
-        ahead.transfers[i],
-        ahead.forecast.finishes[i],
-        forecast.end_of(ahead.forecast_line.periods, ahead.line.periods.size),
-      )
-    }
-  }
-}
-
-// The speeds fit in the line together, and no running download outruns its source.
-pub spec fn Outlook.keeps_to_limits(self, played: Forecast) -> Bool {
-  played.is_in_order() and every stretch in played.stretches {
-    stretch.speeds.sum() <= @line.capacity
-      and stretch.speeds.size == @transfers.size
-      and every i in 0..@transfers.size {
-        if @diagnosis.statuses.get(i) is some(status) and status.is_in_forecast() {
-          stretch.speeds[i] <= @transfers[i].limit
-        }
-      }
-  }
-}
-
-// It starts from the board's own line, allowance, sizes and kept pauses.
-pub spec fn Outlook.describes(self, state: Board) -> Bool {
-  @line.capacity <= state.settings.capacity
-    and match state.settings.allowance {
-      some(monthly) => @line.allowance is some(allowance)
-        and allowance.monthly == monthly
-        and allowance.left == max(monthly - state.used, 0)
-      none => @line.allowance is none
-    }
-    and @transfers.size == state.downloads.size
-    and every i, download in state.downloads { @transfers[i].remaining == still_to_fetch(download) }
-    and every i in 0..state.downloads.size { @has_kept_pauses(state, i) }
-}
-
-// The download has just the pauses that the kept plan has left for it. Its source supplies what it
-// would without them, unless it makes way for a download that's left out.
-spec fn Outlook.has_kept_pauses(self, state: Board, index: Int) -> Bool {
-  require 0 <= index < state.downloads.size == @transfers.size
-
-  kept = @kept_transfers[index]
-  role = state.role_of(index) else return kept == @transfers[index]
-  makes_way = role.makes_way and state.kept?.aim?.done_at is none
-  kept.waits_for == (if makes_way { state.aimed_at() } else { none })
-    and kept.saves_data_until
-      == max((role.saves_data_until else @now).seconds() - @now.seconds(), 0)
-    and (kept.limit == @transfers[index].limit
-      or (kept.waits_for is some(chosen) and not @diagnosis.statuses[chosen].is_in_forecast()))
-}
-
-// A file that's deleted before it's complete has to be fetched from its start.
-spec fn still_to_fetch(download: Download) -> Int {
-  file = download.progress
-  lacks = download.listing.expected - file.size()
-  if file.is_renamed or lacks <= 0 {
-    0
-  } else if file.is_missing {
-    download.listing.expected
-  } else {
-    lacks
-  }
-}
-
 // There's a Watch for each download. `departed` has the meters of files that no row shows any more.
 pub fn Outlook.new(
   state: Board,
@@ -185,64 +91,25 @@ pub fn Outlook.new(
 ) -> Outlook {
   require watches.size == state.downloads.size
 
-  claim result.line.capacity <= state.settings.capacity
-  claim result.describes(state)
-  claim every i, watch in watches {
-    (result.diagnosis.statuses[i] is :cant_look(_, _)) == (watch.problem is not none)
-  }
-
-  // A download that's paused or waiting, and that the board can see and measure, is never left out.
-  claim every i, download in state.downloads {
-    if state.role_of(i) is some(role)
-        and role.must_resume
-        and watches[i].problem is none
-        and result.diagnosis.statuses[i] is not :being_filled
-        and still_to_fetch(download) > 0 {
-      result.diagnosis.statuses[i].is_in_forecast()
-        and result.transfers[i].limit
-          == min(role.belief.value.in_forecast().limit, download.listing.limit else Size.largest())
-    }
-  }
-
-  // What `diagnose` claims about downloads that their sources hold back is true of these transfers.
-  claim result.line.capacity == result.diagnosis.capacity
-  claim result.transfers.size == result.diagnosis.limits.size
-  claim every i in 0..result.transfers.size {
-    result.transfers[i].limit == result.diagnosis.limits[i]
-  }
-
-  // Of the downloads that the kept plan asks nothing of, just those are served first.
-  claim every i, status in result.diagnosis.statuses {
-    result.transfers[i].keeps_speed == status.is_source_bound()
-      or (state.role_of(i) is some(role)
-        and (role.makes_way or role.saves_data_until is not none or role.must_resume))
-  }
-
-  // While a download is paused or waiting, none is served first at more than an even share with
-  // nothing paused, unless its source already held it back when the plan was kept.
-  claim if any i in 0..watches.size { state.role_of(i)?.must_resume == true } {
-    every i, transfer in result.transfers {
-      if transfer.keeps_speed and state.role_of(i)?.belief.value.when_kept().keeps_speed != true {
-        sharing.demand(result.diagnosis.limits, transfer.limit) <= result.line.capacity
-      }
-    }
-  }
+  claim result.describes(state) and result.follows_its_diagnosis()
+  claim result.says_where_it_cant_look(watches)
+  claim result.leaves_out_nobody_who_is_away(state, watches)
+  claim result.serves_just_the_held_back_first(state)
+  claim result.counts_on_no_pause(state)
 
   days = state.settings.calendar(local)
   is_free_now = days.is_free(now)
   readings = List.filled_by(watches.size, i => Reading.new(state, i, watches[i], now, is_free_now))
   is_used_up = state.allowance_left() == 0 and not is_free_now
   is_beyond_allowance = is_used_up and has_metered_growth(readings, watches, days)
-  is_cut_off = is_used_up and not is_beyond_allowance
-  rowless = departed.filter_map(gone => gone.final_speed())
-    + watches.filter_map(watch => watch.beside.final_speed())
   found = diagnosis.diagnose(
     state.settings.capacity,
     readings,
-    is_cut_off,
-    rowless,
-    state.kept?.line_speed,
+    is_cut_off: is_used_up and not is_beyond_allowance,
+    rowless: rowless_speeds(watches, departed),
+    line_when_kept: state.kept?.line_speed,
   )
+
   prove every speed: Speed {
     sharing.demand(found.limits, speed) <= found.resumed_demand(readings, speed)
   }
@@ -251,22 +118,10 @@ pub fn Outlook.new(
     if state.role_of(i)?.must_resume == true { readings[i].is_away() }
   }
 
-  line = Line {
-    capacity: found.capacity,
-    allowance: allowance_of(state),
-    periods: days.periods(now, now + horizon),
-  }
-
+  line = line_of(state, found.capacity, days, now)
   renewal = days.next_renewal(now).seconds() - now.seconds()
   forecast_line = if is_beyond_allowance { line.overrun_until(renewal) } else { line }
-  transfers = List.filled_by(readings.size, i => {
-    Transfer {
-      remaining: readings[i].remaining,
-      limit: found.limits[i],
-      keeps_speed: found.keeps_speed[i],
-    }
-  })
-
+  transfers = transfers_of(readings, found)
   kept_transfers = with_kept_pauses(transfers, found.statuses, state, now)
   movie_night = state.settings.movie_night.next(local, now)
   proof reserved_speeds_have_room(found, transfers)
@@ -289,17 +144,26 @@ pub fn Outlook.new(
   }
 }
 
-proof fn reserved_speeds_have_room(found: Diagnosis, transfers: [Transfer]) {
-  require found.covers(transfers.size) and found.reserved() <= found.capacity
-  require every i, transfer in transfers {
-    transfer.keeps_speed == found.keeps_speed[i] and transfer.limit <= found.limits[i]
-  }
+// The speeds of the files that use the line, but that no row shows.
+fn rowless_speeds(watches: [Watch], departed: [Meter]) -> List<Size> {
+  departed.filter_map(gone => gone.final_speed())
+    + watches.filter_map(watch => watch.beside.final_speed())
+}
 
-  claim every i, transfer in transfers {
-    if transfer.keeps_speed {
-      forecast.has_room_for(found.capacity, transfers, i, transfer.limit)
-    }
-  }
+fn line_of(state: Board, capacity: Speed, days: Calendar, now: Moment) -> Line {
+  Line { capacity, allowance: allowance_of(state), periods: days.periods(now, now + horizon) }
+}
+
+fn allowance_of(state: Board) -> Allowance? {
+  Allowance { left: try state.allowance_left(), monthly: try state.settings.allowance }
+}
+
+fn transfers_of(readings: [Reading], found: Diagnosis) -> List<Transfer> {
+  List.filled_by(readings.size, i => Transfer {
+    remaining: readings[i].remaining,
+    limit: found.limits[i],
+    keeps_speed: found.keeps_speed[i],
+  })
 }
 
 fn with_kept_pauses(
@@ -349,8 +213,4 @@ fn has_metered_growth(readings: [Reading], watches: [Watch], days: Calendar) -> 
   }
 
   false
-}
-
-fn allowance_of(state: Board) -> Allowance? {
-  Allowance { left: try state.allowance_left(), monthly: try state.settings.allowance }
 }
