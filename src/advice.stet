@@ -1,8 +1,8 @@
 // Puts the selected download's state, and the preview, into sentences.
 import extra/tui { Run, Style }
 import ./app { App }
+import ./counting
 import ./forecast { Forecast, Time }
-import ./names
 import ./plan { Pause }
 import ./status { Status }
 import ./time_text
@@ -40,9 +40,9 @@ fn state_text(state: App) -> Text {
   status = state.outlook.diagnosis.statuses[state.selected]
   if status is :cant_look(_, _) | :being_filled { return explain(status) }
 
-  var text = "{amount_text(download.progress.size())} of {amount_text(download.listing.expected)}. "
+  var text = "{amount_text(download.followed.size())} of {amount_text(download.listing.expected)}. "
   text.add(explain(status))
-  thrown_away = names.thrown_away(download)
+  thrown_away = counting.thrown_away(download)
   if thrown_away > 0 { text.add(" Restarts threw away {amount_text(thrown_away)}.") }
 
   text

@@ -2,17 +2,17 @@
 // time it is and how to look at a file.
 import zone { Zone }
 import ./board { Board, Download, Listing, Settings }
+import ./counting { Tally }
+import ./file_record { FileRecord, FoundFile }
 import ./files { Finding }
 import ./forecast { Forecast }
 import ./free_room { FreeRoom }
 import ./kept_plan { Aim, KeptPlan, Role }
 import ./meter { Meter }
-import ./names { Tally }
 import ./outlook { Outlook }
 import ./plan { Pause }
 import ./positions
 import ./preview { Preview }
-import ./progress { Progress, Seen }
 import ./sharing { Source }
 import ./time_text
 import ./units { Speed }
@@ -102,7 +102,7 @@ pub fn App.measure(edit self, now: Moment, look: fn(Str) -> Finding) {
   tallies = count(edit @board, findings, @zone, now)
   spec counted = @board
   for i, finding in findings {
-    @watch(i, finding, tallies[i], before.downloads[i].progress, now)
+    @watch(i, finding, tallies[i], before.downloads[i].followed, now)
   }
 
   for edit gone in @departed { gone.record(now, 0, now) }
@@ -131,7 +131,7 @@ fn count(edit state: Board, findings: [Finding], local: Zone, now: Moment) -> Li
       :unreadable(_) => none
       :repeated(found, _) => {
         // It keeps up with the file, so that nothing is counted again if the other is dropped.
-        state.downloads[index] = names.first_look(state.downloads[index].listing, found, now)
+        state.downloads[index] = counting.first_look(state.downloads[index].listing, found, now)
         none
       }
     })
@@ -147,7 +147,7 @@ fn App.watch(
   index: Size,
   finding: Finding,
   counted: Tally?,
-  before: Progress,
+  before: FileRecord,
   now: Moment,
 ) {
   problem: Text? = match finding {
@@ -224,7 +224,7 @@ pub fn App.change_selected(edit self, listing: Listing, now: Moment, look: fn(St
   claim @board.downloads.size == old @board.downloads.size
   claim every i, before in old @board.downloads {
     if i != @selected or before.listing.file == listing.file {
-      @board.downloads[i].progress == before.progress
+      @board.downloads[i].followed == before.followed
         and @board.downloads[i].others == before.others
     }
   }
@@ -270,8 +270,8 @@ fn App.first_look(self, listing: Listing, now: Moment, look: fn(Str) -> Finding)
   }
 
   match finding {
-    :found(found) | :repeated(found, _) => names.first_look(listing, found, now)
-    :missing => names.first_look(listing, [], now)
+    :found(found) | :repeated(found, _) => counting.first_look(listing, found, now)
+    :missing => counting.first_look(listing, [], now)
     :unreadable(reason) => fail Unlistable { reason }
   }
 }

@@ -1,8 +1,8 @@
 import time
 import ./calendar { MovieNight }
+import ./file_record { FileState }
 import ./helpers { at, clock }
 import ./household { Child, World, gb, mb, one_file }
-import ./progress { Sighting }
 import ./status { Status }
 
 test "finishing times come from the measured speeds" {
@@ -99,7 +99,7 @@ test "a complete file that's copied to its final name is done" {
     modified = at("2027-01-09 17:00") + if inode == 7 { 1s } else { 3s }
     app.measure(world.now, file => {
       if file == "film.mkv" {
-        one_file(Sighting { size: 48 * gb, inode }, modified)
+        one_file(FileState { size: 48 * gb, inode }, modified)
       } else {
         :missing
       }
@@ -208,7 +208,7 @@ test "whatever it did before, a file that's written at steady gaps shows its spe
       written += 1
     }
 
-    app.measure(now, _ => one_file(Sighting { size, inode: 0 }, modified))
+    app.measure(now, _ => one_file(FileState { size, inode: 0 }, modified))
     if written < 3 { continue }
     expect app.outlook.diagnosis.statuses[0]
       == if now < stop { Status.slow_source } else { :stopped }
@@ -267,7 +267,7 @@ test "files on two drives aren't taken for one because they have the same inode"
   new = Listing { owner: "Dad", file: "drive/maps.bin", expected: 1 * gb }
   app.add(new, world.now, file => {
     created = world.now - if file == new.file { 1h } else { 2h }
-    one_file(Sighting { size: 0, inode: 12, created }, world.now)
+    one_file(FileState { size: 0, inode: 12, created }, world.now)
   })
 
   expect app.board.downloads.size == 4
@@ -355,7 +355,7 @@ fn expect_kept_promise(app: App, weekday: Int) {
 
   download = app.board.downloads[app.selected]
   monthly = app.board.settings.allowance else panic("the household has one")
-  expect download.progress.size() + arrived >= download.listing.expected
+  expect download.followed.size() + arrived >= download.listing.expected
 
   // A line that's cut off leaves less than a second's worth.
   most = monthly - app.board.settings.capacity

@@ -4,10 +4,10 @@ import json { Json }
 import time
 import zone { Zone }
 import ./calendar { Calendar, FreeHours, MovieNight }
+import ./counting { Tally }
+import ./file_record { FileRecord, FoundFile }
 import ./free_room { FreeRoom }
 import ./kept_plan { KeptPlan, Role }
-import ./names { Tally }
-import ./progress { Progress, Seen }
 import ./units { Amount, Capacity }
 
 pub data Settings {
@@ -33,20 +33,22 @@ pub fn Listing.file_name(self) -> Str { @file.cut_last('/').1 else @file }
 pub data Download {
   listing: Listing,
   // The file that the row follows.
-  progress: Progress,
+  followed: FileRecord,
   // The files under its other names. This is none if an earlier version saved it.
-  others: List<Progress>? = none,
+  others: List<FileRecord>? = none,
 }
+
+pub Download is Json { followed as "progress" }
 
 // Has a record for each file, the row's first.
-pub fn Download.records(self) -> List<Progress> {
+pub fn Download.records(self) -> List<FileRecord> {
   claim result == @every_record()
 
-  [@progress] + (@others else [])
+  [@followed] + (@others else [])
 }
 
-pub spec fn Download.every_record(self) -> [Progress] {
-  if @others is some(others) { [@progress] + others } else { [@progress] }
+pub spec fn Download.every_record(self) -> [FileRecord] {
+  if @others is some(others) { [@followed] + others } else { [@followed] }
 }
 
 pub data Board {
@@ -103,7 +105,7 @@ pub fn Board.will_renew(self, local: Zone, now: Moment) -> Bool {
 pub fn Board.observe(
   edit self,
   index: Size,
-  found: [Seen],
+  found: [FoundFile],
   edit room: FreeRoom,
   local: Zone,
   now: Moment,
@@ -111,25 +113,32 @@ pub fn Board.observe(
   require index < @downloads.size
 
   spec before = (old @downloads)[index]
-  claim names.has_taken_in(before, @downloads[index], found, result, now, @settings.capacity)
+  claim counting.has_counted_files(
+    before,
+    @downloads[index],
+    found,
+    result,
+    now,
+    @settings.capacity,
+  )
   claim @used - old @used
-    >= least_charge(before.progress, found, result.counted, @settings, local, now)
+    >= least_charge(before.followed, found, result.counted, @settings, local, now)
   claim @used - old @used
-    <= most_charge(before.progress, found, result.counted, @settings, local, now) + result.released
+    <= most_charge(before.followed, found, result.counted, @settings, local, now) + result.released
   claim @used >= old @used
 
   // Nothing else changes.
   claim @settings == old @settings and @used_at == old @used_at
   claim @downloads == (old @downloads).with_item_at(index, @downloads[index])
 
-  looked_at = min(@downloads[index].progress.looked_at, now)
-  tally = names.take_in(edit @downloads[index], found, now, @settings.capacity)
+  looked_at = min(@downloads[index].followed.looked_at, now)
+  tally = counting.count_files(edit @downloads[index], found, now, @settings.capacity)
   role = @role_of(index)
   for i, seen in found {
     invariant @used - old @used
-      >= least_charge(before.progress, found[..i], tally.counted, @settings, local, now)
+      >= least_charge(before.followed, found[..i], tally.counted, @settings, local, now)
     invariant @used - old @used
-      <= most_charge(before.progress, found[..i], tally.counted, @settings, local, now)
+      <= most_charge(before.followed, found[..i], tally.counted, @settings, local, now)
 
     span = span_of(seen, looked_at, now, @settings.capacity)
     @used += cost(tally.counted[i], span, role, edit room, @settings, local, now)
@@ -142,8 +151,8 @@ pub fn Board.observe(
 
 // Bytes that arrived in metered hours are all charged. Each file has its bytes in `counted`.
 pub spec fn least_charge(
-  before: Progress,
-  found: [Seen],
+  before: FileRecord,
+  found: [FoundFile],
   counted: [Size],
   settings: Settings,
   local: Zone,
@@ -157,8 +166,8 @@ pub spec fn least_charge(
 
 // No byte is charged twice, and none that arrived in the free hours is charged.
 pub spec fn most_charge(
-  before: Progress,
-  found: [Seen],
+  before: FileRecord,
+  found: [FoundFile],
   counted: [Size],
   settings: Settings,
   local: Zone,
@@ -172,11 +181,16 @@ pub spec fn most_charge(
 
 // Bytes arrive between the last look and the end of the second in which the file was last written.
 // They don't arrive before it was created, unless it filled faster than the line, as a copy does.
-spec fn arrival(before: Progress, seen: Seen, now: Moment, capacity: Int) -> (Moment, Moment) {
+spec fn arrival(
+  before: FileRecord,
+  seen: FoundFile,
+  now: Moment,
+  capacity: Int,
+) -> (Moment, Moment) {
   last = if before.looked_at <= seen.modified <= now { seen.modified } else { now }
   end = Moment.checked_from_seconds(last.seconds() + 1) else last
-  if seen.file.created is some(made) and before.looked_at <= made <= last {
-    if seen.file.size <= capacity * ((last - made).seconds() + 10) { return (made, end) }
+  if seen.state.created is some(made) and before.looked_at <= made <= last {
+    if seen.state.size <= capacity * ((last - made).seconds() + 10) { return (made, end) }
   }
 
   (min(before.looked_at, now), end)
@@ -199,9 +213,9 @@ data Span { looked_at: Moment, begun: Moment, written: Moment }
 
 // A file that filled faster than the line is a copy of what had arrived before, so the date on
 // which it was created says nothing about when that was.
-fn span_of(seen: Seen, looked_at: Moment, now: Moment, capacity: Capacity) -> Span {
+fn span_of(seen: FoundFile, looked_at: Moment, now: Moment, capacity: Capacity) -> Span {
   (started, written) = seen.times_since(looked_at, now)
-  is_fetched = progress.could_be_fetched(seen.file.size, written - started, capacity)
+  is_fetched = file_record.could_be_fetched(seen.state.size, written - started, capacity)
   Span { looked_at, begun: if is_fetched { started } else { looked_at }, written }
 }
 

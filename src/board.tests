@@ -1,6 +1,6 @@
 import ./belief { Belief }
+import ./file_record { FileState }
 import ./helpers { at, clock }
-import ./progress { Sighting }
 import ./sharing { Source }
 
 // Has one empty file, free hours from midnight until 06:00, and 1,000 bytes used.
@@ -14,7 +14,7 @@ fn board_at(start: Str) -> Board {
 
   download = Download {
     listing: Listing { owner: "Ann", file: "film.mkv", expected: 9_000 },
-    progress: Progress.new(Sighting { size: 0, inode: 1 }, at(start)),
+    followed: FileRecord.new(FileState { size: 0, inode: 1 }, at(start)),
   }
 
   Board { settings, downloads: [download], used: 1_000, used_at: at(start) }
@@ -22,12 +22,12 @@ fn board_at(start: Str) -> Board {
 
 fn Board.see(edit self, size: Amount, now: Str, modified: Str? = none) {
   @advance(Zone.new_utc(), at(now))
-  @see_file(Sighting { size, inode: 1 }, at(modified else now), at(now))
+  @see_file(FileState { size, inode: 1 }, at(modified else now), at(now))
 }
 
-fn Board.see_file(edit self, file: Sighting, modified: Moment, now: Moment) {
+fn Board.see_file(edit self, file: FileState, modified: Moment, now: Moment) {
   var room = FreeRoom.new()
-  _ = @observe(0, [Seen { file, modified }], edit room, Zone.new_utc(), now)
+  _ = @observe(0, [FoundFile { state: file, modified }], edit room, Zone.new_utc(), now)
 }
 
 test "bytes that are fetched again count against the allowance again" {
@@ -59,7 +59,7 @@ test "a file that stopped growing before the free hours gets none of them" {
 
 test "a file that was begun after the free hours gets none of them" {
   var board = board_at("2027-01-09 22:00")
-  file = Sighting { size: 990, inode: 2, created: at("2027-01-10 07:00") }
+  file = FileState { size: 990, inode: 2, created: at("2027-01-10 07:00") }
   now = at("2027-01-10 08:00")
   board.see_file(file, now, now)
   expect board.used == 1_990
@@ -68,7 +68,7 @@ test "a file that was begun after the free hours gets none of them" {
 test "a file that was copied into place in the free hours didn't all arrive then" {
   var board = board_at("2027-01-09 22:00")
   copied = at("2027-01-10 02:00")
-  file = Sighting { size: 90_000, inode: 2, created: copied }
+  file = FileState { size: 90_000, inode: 2, created: copied }
   board.see_file(file, copied, at("2027-01-10 08:00"))
   expect board.used == 1_000 + 44_997  // Two hours, out of four hours and a second.
 }
@@ -132,7 +132,7 @@ test "a pause isn't trusted for a file that was written once it had ended" {
 test "a trusted file has only the free hours since it was created" {
   var board = trusting("2027-01-09 22:00", end: "2027-02-01 00:00")
   (created, charged) = each(("05:00", 0), ("05:50", 300_000), ("06:30", 900_000))
-  file = Sighting { size: 900_000, inode: 2, created: at("2027-01-10 {created}") }
+  file = FileState { size: 900_000, inode: 2, created: at("2027-01-10 {created}") }
   board.see_file(file, at("2027-01-10 07:00"), at("2027-01-10 08:00"))
   expect board.used == 1_000 + charged
 }

@@ -48,7 +48,7 @@ spec fn has_counted_first(
     and (every i in tallies.size..findings.size { after.downloads[i] == before.downloads[i] })
     and charged >= range_list(0, tallies.size).sum(i => {
       least_charge(
-        before.downloads[i].progress,
+        before.downloads[i].followed,
         findings[i],
         tallies[i],
         before.settings,
@@ -58,7 +58,7 @@ spec fn has_counted_first(
     })
     and charged <= range_list(0, tallies.size).sum(i => {
       most_charge(
-        before.downloads[i].progress,
+        before.downloads[i].followed,
         findings[i],
         tallies[i],
         before.settings,
@@ -78,15 +78,23 @@ spec fn has_seen(
 ) -> Bool {
   match finding {
     :found(_) | :missing => counted is some(tally)
-      and names.has_taken_in(before, after, files_of(finding), tally, now, settings.capacity)
+      and counting.has_counted_files(
+        before,
+        after,
+        files_of(finding),
+        tally,
+        now,
+        settings.capacity,
+      )
     :unreadable(_) => counted is none and after == before
-    :repeated(found, _) =>
-      counted is none and after.listing == before.listing and names.starts_from(after, found, now)
+    :repeated(found, _) => counted is none
+      and after.listing == before.listing
+      and counting.starts_from(after, found, now)
   }
 }
 
 spec fn least_charge(
-  before: Progress,
+  before: FileRecord,
   finding: Finding,
   counted: Tally?,
   settings: Settings,
@@ -98,7 +106,7 @@ spec fn least_charge(
 }
 
 spec fn most_charge(
-  before: Progress,
+  before: FileRecord,
   finding: Finding,
   counted: Tally?,
   settings: Settings,
@@ -109,6 +117,6 @@ spec fn most_charge(
   board.most_charge(before, files_of(finding), tally.counted, settings, local, now) + tally.released
 }
 
-spec fn files_of(finding: Finding) -> [Seen] {
+spec fn files_of(finding: Finding) -> [FoundFile] {
   if finding is :found(found) { found } else { [] }
 }

@@ -1,6 +1,6 @@
 // Tells a file that's being fetched from one that's being copied from another of its download's
 // files. A copy fills faster than the line, and ends at its original's size.
-import ./progress { could_be_fetched }
+import ./file_record { could_be_fetched }
 import ./units { Amount, Capacity }
 
 // A real line can be a little faster than it's listed, and a downloader can write a second's worth

@@ -2,7 +2,7 @@
 import io
 import system { FileTime }
 import unix { FileInfo }
-import ./progress { Seen, Sighting }
+import ./file_record { FileState, FoundFile }
 import ./units
 
 // Browsers add one of these to a file's name until it's complete.
@@ -13,18 +13,18 @@ const longest_name = 255
 
 pub type Finding =
   // It has what's under each of the download's names, the temporary ones first.
-  | found(List<Seen>)
+  | found(List<FoundFile>)
   | missing
   | unreadable(Text)
   // An earlier download in the list, at `first`, is the same file under another name.
-  | repeated(List<Seen>, first: Size)
+  | repeated(List<FoundFile>, first: Size)
 
 // The sizes may differ, since the file can grow between the two looks. The inode alone won't do,
 // since each drive numbers its own.
 pub fn is_same_file(first: Finding, second: Finding) -> Bool {
   first is :found(some_files) and second is :found(other_files) and some_files.any(one => {
     other_files.any(
-      other => one.file.inode == other.file.inode and one.file.created == other.file.created
+      other => one.state.inode == other.state.inode and one.state.created == other.state.created
     )
   })
 }
@@ -85,9 +85,10 @@ fn together(findings: [Finding]) -> Finding {
   first = findings.first_where(finding => finding is not :missing) else return :missing
   if first is not :found(_) { return first }
 
-  var all = List<Seen>()
+  var all = List<FoundFile>()
   for finding in findings {
-    if finding is :found([seen]) and not all.any(earlier => earlier.file.inode == seen.file.inode) {
+    if finding is :found([seen])
+        and not all.any(earlier => earlier.state.inode == seen.state.inode) {
       all.push(seen)
     }
   }
@@ -101,8 +102,8 @@ fn look_at(folder: Path, name: Str, is_partial: Bool) -> Finding {
   stat = found else return :missing
   if stat.kind is not :file { return :unreadable("it isn't an ordinary file") }
   size = units.Amount.of(stat.size) else return :unreadable("it's larger than 1,000 TB")
-  sighting = Sighting { size, inode: stat.inode, is_partial, created: creation_time(path, stat) }
-  :found([Seen { file: sighting, modified: stat.modified.moment() }])
+  state = FileState { size, inode: stat.inode, is_partial, created: creation_time(path, stat) }
+  :found([FoundFile { state, modified: stat.modified.moment() }])
 }
 
 // Only an open file has one. A file that can't be opened can still be measured, as on a disk that

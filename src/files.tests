@@ -5,10 +5,10 @@ with Fs, Disk, FileInfo, FileControl = FakeDisk.new()
 test "a file is found under its own name or a temporary one" {
   Fs.files["in/ann/film.mkv"] = []
   expect look("in", "ann/film.mkv")
-    is :found([Seen { file: Sighting { size: 0, is_partial: false, .. }, .. }])
+    is :found([FoundFile { state: FileState { size: 0, is_partial: false, .. }, .. }])
   Fs.files["in/ann/film.mkv{each(".part", ".crdownload", ".partial")}"] = [1, 2, 3]
   :found(both) = look("in", "ann/film.mkv") else panic("they're there")
-  expect both.map(seen => (seen.file.size, seen.file.is_partial)) == [(3, true), (0, false)]
+  expect both.map(seen => (seen.state.size, seen.state.is_partial)) == [(3, true), (0, false)]
   expect look("in", "ann/other.mkv") is :missing
 }
 
@@ -35,6 +35,6 @@ test "a temporary name is listed as the final one" {
 }
 
 test "a file that's under two of its names is found once" {
-  seen = Seen { file: Sighting { size: 5, inode: 1 }, modified: Moment.epoch() }
+  seen = FoundFile { state: FileState { size: 5, inode: 1 }, modified: Moment.epoch() }
   expect look_under_names("film.mkv", (_, _) => :found([seen])) == :found([seen])
 }

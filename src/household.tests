@@ -4,9 +4,9 @@ import zone { Zone }
 import ./app { App }
 import ./board { Board, Download, Listing, Settings }
 import ./calendar { FreeHours, MovieNight }
+import ./file_record { FileRecord, FileState, FoundFile }
 import ./files { Finding }
 import ./helpers { at, clock }
-import ./progress { Progress, Seen, Sighting }
 
 pub const mb = 1_000_000
 pub const gb = 1_000_000_000
@@ -60,13 +60,15 @@ pub fn World.of(now: Moment, line: Settings, take listed: List<Listing>) -> Worl
   }
 }
 
-pub fn one_file(file: Sighting, modified: Moment) -> Finding { :found([Seen { file, modified }]) }
+pub fn one_file(file: FileState, modified: Moment) -> Finding {
+  :found([FoundFile { state: file, modified }])
+}
 
 pub fn World.look(self, file: Str) -> Finding {
   if @unreadable.get(file) is some(reason) { return :unreadable(reason) }
   size = @sizes.get(file) else return :missing
   inode = @sizes.keys().find_where(name => name == file) else panic("it has a size")
-  one_file(Sighting { size, inode }, @modified.get(file) else Moment.epoch())
+  one_file(FileState { size, inode }, @modified.get(file) else Moment.epoch())
 }
 
 // A write of no bytes fills in a part of the file that's already there.
@@ -79,7 +81,7 @@ pub fn World.open(self, used: Size = 100 * gb) -> App {
   downloads = List.filled_by(@listings.size, inode => {
     Download {
       listing: @listings[inode],
-      progress: Progress.new(Sighting { size: 0, inode }, @now),
+      followed: FileRecord.new(FileState { size: 0, inode }, @now),
     }
   })
 

@@ -1,6 +1,6 @@
 // Measures a download's speed over the last few seconds, or over its last few writes if it makes
 // them in bursts.
-import ./progress
+import ./file_record
 import ./units { Capacity }
 
 const window = 15s
@@ -77,7 +77,7 @@ pub fn Meter.final_speed(self) -> Size? {
 pub fn Meter.shows_fetching(self, capacity: Capacity) -> Bool {
   latest = @samples.last() else return false
   if @burst_speed(latest) is some(speed) { return speed > 0 }
-  @recent_bytes() > 0 and progress.could_be_fetched(@recent_bytes(), window, capacity)
+  @recent_bytes() > 0 and file_record.could_be_fetched(@recent_bytes(), window, capacity)
 }
 
 // Returns when the latest bytes began to arrive, or none if the file isn't growing.

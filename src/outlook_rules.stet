@@ -32,7 +32,7 @@ spec fn Outlook.has_kept_pauses(self, state: Board, index: Int) -> Bool {
 
 // A file that's deleted before it's complete has to be fetched from its start.
 spec fn still_to_fetch(download: Download) -> Int {
-  file = download.progress
+  file = download.followed
   lacks = download.listing.expected - file.size()
   if file.is_renamed or lacks <= 0 {
     0

@@ -68,7 +68,7 @@ pub fn Reading.new(
 }
 
 fn measure(download: Download, watch: Watch, capacity: Capacity, now: Moment) -> Reading {
-  file = download.progress
+  file = download.followed
   expected = download.listing.expected
   is_complete = file.is_renamed or file.size() >= expected
   is_being_filled = watch.writes.is_filling_in(now)

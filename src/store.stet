@@ -3,7 +3,7 @@
 import io
 import json
 import ./board { Board, Download }
-import ./progress { Progress }
+import ./file_record { FileRecord }
 
 // How often progress is saved.
 pub const save_interval = 10s
@@ -70,16 +70,16 @@ spec fn has_same_counts(saved: Board, current: Board) -> Bool {
     and saved.downloads.size == current.downloads.size
     and every i, download in current.downloads {
       saved.downloads[i].listing == download.listing
-        and has_same_count(saved.downloads[i].progress, download.progress)
+        and has_same_count(saved.downloads[i].followed, download.followed)
         and have_same_counts(saved.downloads[i].others, download.others)
     }
 }
 
-spec fn has_same_count(saved: Progress, current: Progress) -> Bool {
-  current == Progress { ..saved, looked_at: current.looked_at }
+spec fn has_same_count(saved: FileRecord, current: FileRecord) -> Bool {
+  current == FileRecord { ..saved, looked_at: current.looked_at }
 }
 
-spec fn have_same_counts(saved: List<Progress>?, current: List<Progress>?) -> Bool {
+spec fn have_same_counts(saved: List<FileRecord>?, current: List<FileRecord>?) -> Bool {
   records = current else return saved is none
   saved is some(earlier)
     and earlier.size == records.size
@@ -89,13 +89,13 @@ spec fn have_same_counts(saved: List<Progress>?, current: List<Progress>?) -> Bo
 fn with_rough_times(state: Board) -> Board {
   downloads = state.downloads.map(download => Download {
     ..download,
-    progress: with_rough_time(download.progress),
+    followed: with_rough_time(download.followed),
     others: download.others.map(records => records.map(with_rough_time)),
   })
 
   Board { ..state, downloads, used_at: state.used_at.round_down(idle_interval) }
 }
 
-fn with_rough_time(record: Progress) -> Progress {
-  Progress { ..record, looked_at: record.looked_at.round_down(idle_interval) }
+fn with_rough_time(record: FileRecord) -> FileRecord {
+  FileRecord { ..record, looked_at: record.looked_at.round_down(idle_interval) }
 }

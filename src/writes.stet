@@ -1,5 +1,5 @@
 // Notices when a file is written, whether or not that changes its size.
-import ./progress { Progress, Seen }
+import ./file_record { FileRecord, FoundFile }
 
 // How long a file that was filled in has to be left alone before its size is believed again.
 const settling_time = 1m
@@ -17,13 +17,13 @@ pub type Writes {
 pub fn Writes.new() -> Writes { Writes {} }
 
 // Takes in a look at the file. `before` is what the look before it left.
-pub fn Writes.record(edit self, before: Progress, seen: Seen, now: Moment) {
+pub fn Writes.record(edit self, before: FileRecord, seen: FoundFile, now: Moment) {
   is_since_last_look = before.looked_at < seen.modified <= now
 
   // A date that goes back is the server's, which some downloaders give to a file that's complete.
   is_written =
     replace(edit @modified, seen.modified).map(last => seen.modified > last) else is_since_last_look
-  is_in_place = before.size() == seen.file.size and before.last_seen?.inode == seen.file.inode
+  is_in_place = before.size() == seen.state.size and before.last_seen?.inode == seen.state.inode
   if is_written or not is_in_place {
     @latest = Write { at: if is_since_last_look { seen.modified } else { now }, is_in_place }
   }

@@ -1,8 +1,8 @@
 // A download can have a file under each of its names, as when a retry leaves a .part behind. Each
 // file is counted by itself, whatever it's renamed to, and the row follows one of them.
 import ./board { Download, Listing }
+import ./file_record { FileRecord, FoundFile }
 import ./positions
-import ./progress { Progress, Seen }
 import ./units { Capacity }
 
 // A file is taken to be growing for this long after it last did.
@@ -15,7 +15,7 @@ pub data Tally {
   // Bytes of files that have gone, which turned out not to be copies.
   released: Size,
   // The file that the row follows, if there's any.
-  followed: Seen?,
+  followed: FoundFile?,
   // It isn't the one that the row followed before.
   is_switched: Bool,
   // What has just arrived in that file, and in the others. These leave out bytes that were held.
@@ -24,18 +24,24 @@ pub data Tally {
 }
 
 // What's there at the first look was fetched before the board knew of it, and isn't counted.
-pub fn first_look(take listing: Listing, found: [Seen], now: Moment) -> Download {
+pub fn first_look(take listing: Listing, found: [FoundFile], now: Moment) -> Download {
   claim result.listing == listing and starts_from(result, found, now)
 
-  records = found.map(seen => Progress { ..Progress.new(seen.file, now), grew_at: seen.date(now) })
+  records =
+    found.map(seen => FileRecord { ..FileRecord.new(seen.state, now), grew_at: seen.date(now) })
   at = to_follow(records, none, now)
-    else return Download { listing, progress: Progress.new(none, now), others: [] }
+    else return Download { listing, followed: FileRecord.new(none, now), others: [] }
   following(listing, records, at)
 }
 
 // Takes in a look that found these files, each of them once.
-pub fn take_in(edit download: Download, found: [Seen], now: Moment, capacity: Capacity) -> Tally {
-  claim has_taken_in(old download, download, found, result, now, capacity)
+pub fn count_files(
+  edit download: Download,
+  found: [FoundFile],
+  now: Moment,
+  capacity: Capacity,
+) -> Tally {
+  claim has_counted_files(old download, download, found, result, now, capacity)
 
   var intakes = List<Intake>()
   for i, seen in found {
@@ -69,13 +75,13 @@ pub fn take_in(edit download: Download, found: [Seen], now: Moment, capacity: Ca
 }
 
 // What a look made of one file. `place` is where the record that it carries on was.
-data Intake { place: Size?, record: Progress, counted: Size, fresh: Size }
+data Intake { place: Size?, record: FileRecord, counted: Size, fresh: Size }
 
 // `earlier` are those of the files before it in `found`.
 fn intake_of(
   download: Download,
-  seen: Seen,
-  found: [Seen],
+  seen: FoundFile,
+  found: [FoundFile],
   earlier: [Intake],
   now: Moment,
   capacity: Capacity,
@@ -88,17 +94,17 @@ fn intake_of(
   place = place_of(seen, others, found)
   var record = if place is some(at) { others.remove(at) } else { new_record(download, seen) }
   others.extend(earlier.map(intake => intake.record))
-  (counted, fresh) = record.take_in(seen, others, now, capacity)
+  (counted, fresh) = record.count_found(seen, others, now, capacity)
   Intake { place, record, counted, fresh }
 }
 
 // Adds the known files that weren't found, unless another has taken their name. Returns the bytes
 // that they had held and that count after all, and what went with those that are forgotten.
 fn add_missing(
-  edit records: List<Progress>,
-  known: [Progress],
+  edit records: List<FileRecord>,
+  known: [FileRecord],
   places: [Size?],
-  found: [Seen],
+  found: [FoundFile],
   now: Moment,
   capacity: Capacity,
 ) -> (Size, Size) {
@@ -116,7 +122,7 @@ fn add_missing(
   for at, before in known {
     if places.has(some(at)) { continue }
     var record = copy before
-    released += record.miss(now, capacity)
+    released += record.count_missing(now, capacity)
     if has_lost_its_name(before, known, places, found) {
       thrown += before.discarded + lost_bytes(before, records)
     } else {
@@ -127,38 +133,43 @@ fn add_missing(
   (released, thrown)
 }
 
-fn following(take listing: Listing, take records: List<Progress>, at: Size) -> Download {
-  claim result.listing == listing and result.progress == (old records)[at]
+fn following(take listing: Listing, take records: List<FileRecord>, at: Size) -> Download {
+  claim result.listing == listing and result.followed == (old records)[at]
   claim result.every_record().size == old records.size
   claim every record in old records { result.every_record().has(record) }
 
-  Download { listing, progress: records.remove(at), others: records }
+  Download { listing, followed: records.remove(at), others: records }
 }
 
 // The bytes that restarts threw away, with those of earlier attempts that have been deleted.
 pub fn thrown_away(download: Download) -> Int {
   records = download.records()
   abandoned = records[1..].filter(
-    record => record.is_missing and record.growth_order() <= download.progress.growth_order()
+    record => record.is_missing and record.growth_order() <= download.followed.growth_order()
   )
 
   records.sum(record => record.discarded) + abandoned.sum(record => lost_bytes(record, records))
 }
 
 // What went with a file, apart from what a copy has of it.
-fn lost_bytes(gone: Progress, records: [Progress]) -> Size {
+fn lost_bytes(gone: FileRecord, records: [FileRecord]) -> Size {
   max(gone.size() - records.sum(record => record.filling.held + record.filling.copied), 0)
 }
 
 // Returns which record the file carries on: its own, or else that of the file it has replaced.
-fn place_of(seen: Seen, known: [Progress], found: [Seen]) -> Size? {
+fn place_of(seen: FoundFile, known: [FileRecord], found: [FoundFile]) -> Size? {
   known.find_where(record => record.is_of(seen)) else known.find_where(record => {
     record.had_name_like(seen) and not found.any(other => record.is_of(other))
   })
 }
 
 // A file that has gone is remembered, in case it comes back, until another takes its name.
-fn has_lost_its_name(gone: Progress, known: [Progress], places: [Size?], found: [Seen]) -> Bool {
+fn has_lost_its_name(
+  gone: FileRecord,
+  known: [FileRecord],
+  places: [Size?],
+  found: [FoundFile],
+) -> Bool {
   for i, seen in found {
     was_there = places[i] is some(at) and known[at].is_of(seen) and known[at].had_name_like(seen)
     if gone.had_name_like(seen) and not was_there { return true }
@@ -169,15 +180,15 @@ fn has_lost_its_name(gone: Progress, known: [Progress], places: [Size?], found: 
 
 // An earlier version saved only the file that the row followed. One beside it that hasn't changed
 // since then isn't new.
-fn new_record(download: Download, seen: Seen) -> Progress {
-  looked_at = download.progress.looked_at
+fn new_record(download: Download, seen: FoundFile) -> FileRecord {
+  looked_at = download.followed.looked_at
   was_there = download.others is none and seen.last_change() <= looked_at
-  Progress.new(if was_there { some(seen.file) } else { none }, looked_at)
+  FileRecord.new(if was_there { some(seen.state) } else { none }, looked_at)
 }
 
 // Picks the file that grew last, or a temporary one while that's growing. It doesn't turn to a copy
 // that's still being made.
-fn to_follow(records: [Progress], current: Size?, now: Moment) -> Size? {
+fn to_follow(records: [FileRecord], current: Size?, now: Moment) -> Size? {
   positions.below(records.size).find_max_by(at => {
     record = records[at]
     is_growing = record.grew_at is some(last) and now - last < growing_for
@@ -194,21 +205,21 @@ fn to_follow(records: [Progress], current: Size?, now: Moment) -> Size? {
 }
 
 // The next look starts from what this one found.
-pub spec fn starts_from(download: Download, found: [Seen], now: Moment) -> Bool {
+pub spec fn starts_from(download: Download, found: [FoundFile], now: Moment) -> Bool {
   every seen in found {
     any record in download.every_record() { is_record_of(record, seen, now) }
   }
 }
 
-spec fn is_record_of(record: Progress, seen: Seen, now: Moment) -> Bool {
-  record.last_seen == seen.file and record.looked_at == now and not record.is_missing
+spec fn is_record_of(record: FileRecord, seen: FoundFile, now: Moment) -> Bool {
+  record.last_seen == seen.state and record.looked_at == now and not record.is_missing
 }
 
 // What a look at a download's files has to count, as NOTES.md says under "Counting".
-pub spec fn has_taken_in(
+pub spec fn has_counted_files(
   before: Download,
   after: Download,
-  found: [Seen],
+  found: [FoundFile],
   tally: Tally,
   now: Moment,
   capacity: Int,
@@ -219,19 +230,19 @@ pub spec fn has_taken_in(
     and (every i, seen in found { is_fair_count(before, seen, tally.counted[i], now, capacity) })
     and (tally.released == 0 or any record in before.every_record() { record.filling.held > 0 })
     and if has_one_file(before, found) {
-      file = found.first()?.file
-      after.progress.follows(before.progress, file, now, capacity)
+      file = found.first()?.state
+      after.followed.follows(before.followed, file, now, capacity)
         and has_one_file(after, [])
         and (found.is_empty()
-          or tally.counted[0] == before.progress.newly_fetched(file, now, capacity))
+          or tally.counted[0] == before.followed.newly_fetched(file, now, capacity))
     }
 }
 
 spec fn is_intake_of(
   intake: Intake,
   before: Download,
-  seen: Seen,
-  found: [Seen],
+  seen: FoundFile,
+  found: [FoundFile],
   now: Moment,
   capacity: Int,
 ) -> Bool {
@@ -240,8 +251,8 @@ spec fn is_intake_of(
     and if has_one_file(before, found) {
       intake.place == 0
         and intake.record.filling.held == 0
-        and intake.record.follows(before.progress, seen.file, now, capacity)
-        and intake.counted == before.progress.newly_fetched(seen.file, now, capacity)
+        and intake.record.follows(before.followed, seen.state, now, capacity)
+        and intake.counted == before.followed.newly_fetched(seen.state, now, capacity)
     }
 }
 
@@ -249,7 +260,7 @@ spec fn is_intake_of(
 // other is new, or has replaced one. But an earlier version didn't save them all.
 spec fn is_fair_count(
   before: Download,
-  seen: Seen,
+  seen: FoundFile,
   counted: Int,
   now: Moment,
   capacity: Int,
@@ -260,16 +271,16 @@ spec fn is_fair_count(
   }
 
   before.others is none
-    or Progress.new(none, before.progress.looked_at).is_fair_count(seen, counted, now, capacity)
+    or FileRecord.new(none, before.followed.looked_at).is_fair_count(seen, counted, now, capacity)
     or any record in records { record.is_fair_count(seen, counted, now, capacity) }
 }
 
 // There's no other file, then or now, that the row's could be a copy of.
-spec fn has_one_file(before: Download, found: [Seen]) -> Bool {
+spec fn has_one_file(before: Download, found: [FoundFile]) -> Bool {
   before.every_record().size == 1
-    and before.progress.filling.held == 0
+    and before.followed.filling.held == 0
     and found.size <= 1
     and every seen in found {
-      before.progress.is_of(seen) or before.progress.had_name_like(seen)
+      before.followed.is_of(seen) or before.followed.had_name_like(seen)
     }
 }

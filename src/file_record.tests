@@ -1,12 +1,12 @@
 const start = Moment.epoch()
 
-fn file(size: Amount, inode: Int = 1) -> Sighting? { Sighting { size, inode } }
+fn file(size: Amount, inode: Int = 1) -> FileState? { FileState { size, inode } }
 
 // Looks once a second on a line of 100 bytes a second. Returns what each later look counts.
-fn counted(looks: [Sighting?]) -> List<Amount> {
-  var progress = Progress.new(looks[0], start), counts = List<Amount>()
+fn counted(looks: [FileState?]) -> List<Amount> {
+  var record = FileRecord.new(looks[0], start), counts = List<Amount>()
   for second in 1..looks.size {
-    counts.push(progress.update(looks[second], start + 1s * second, 100))
+    counts.push(record.update(looks[second], start + 1s * second, 100))
   }
 
   counts
@@ -41,28 +41,28 @@ test "a large file on a drive that was unplugged doesn't count again" {
 }
 
 test "a restart while the board was closed counts in full" {
-  var progress = Progress.new(file(50_000), start)
-  expect progress.update(file(49_000), start + 1h, 100) == 49_000
-  expect progress.discarded == 50_000
+  var record = FileRecord.new(file(50_000), start)
+  expect record.update(file(49_000), start + 1h, 100) == 49_000
+  expect record.discarded == 50_000
 }
 
 test "a restart counts when the clock has been set back" {
-  var progress = Progress.new(file(500), start)
-  expect progress.update(file(40), start - 1h, 100) == 40
+  var record = FileRecord.new(file(500), start)
+  expect record.update(file(40), start - 1h, 100) == 40
 }
 
 test "a file is complete once it loses its temporary name, until it changes again" {
-  var progress = Progress.new(Sighting { size: 90, inode: 1, is_partial: true }, start)
-  expect progress.update(file(95), start + 1s, 100) == 5 and progress.is_renamed
-  expect progress.update(none, start + 2s, 100) == 0 and progress.is_renamed
-  expect progress.update(file(10), start + 3s, 100) == 10 and not progress.is_renamed
+  var record = FileRecord.new(FileState { size: 90, inode: 1, is_partial: true }, start)
+  expect record.update(file(95), start + 1s, 100) == 5 and record.is_renamed
+  expect record.update(none, start + 2s, 100) == 0 and record.is_renamed
+  expect record.update(file(10), start + 3s, 100) == 10 and not record.is_renamed
 }
 
 type Burst = Int where 0 <= it <= 100
 type Step = fetch(Burst) | delete | replace_with(Burst)
 
 test "the count matches what a downloader really fetched" (steps: List<Step>) {
-  var on_disk: Sighting? = none, progress = Progress.new(none, start), fetched = 0, count = 0
+  var on_disk: FileState? = none, record = FileRecord.new(none, start), fetched = 0, count = 0
   for second, step in steps {
     match step {
       :fetch(bytes) => {
@@ -76,7 +76,7 @@ test "the count matches what a downloader really fetched" (steps: List<Step>) {
       }
     }
 
-    count += progress.update(on_disk, start + 1s * (second + 1), 100)
+    count += record.update(on_disk, start + 1s * (second + 1), 100)
   }
 
   expect count == fetched
@@ -87,8 +87,8 @@ type Change = grows(Burst) | is_away | starts_again(Burst, keeps_inode: Bool)
 test "on a disk that dates its files, the count is exact however long the board is closed" (
   changes: List<(Change, Bool)>,
 ) {
-  var on_disk = Sighting { size: 0, inode: 0, created: start }, now = start
-  var progress = Progress.new(on_disk, now), fetched = 0, count = 0
+  var on_disk = FileState { size: 0, inode: 0, created: start }, now = start
+  var record = FileRecord.new(on_disk, now), fetched = 0, count = 0
   for (change, was_closed) in changes {
     now += if was_closed { 1h } else { 1s }
     match change {
@@ -99,12 +99,12 @@ test "on a disk that dates its files, the count is exact however long the board 
       :is_away => {}
       :starts_again(bytes, keeps_inode) => {
         inode = on_disk.inode + if keeps_inode { 0 } else { 1 }
-        on_disk = Sighting { size: bytes, inode, created: now }
+        on_disk = FileState { size: bytes, inode, created: now }
         fetched += bytes
       }
     }
 
-    count += progress.update(if change is :is_away { none } else { on_disk }, now, 100)
+    count += record.update(if change is :is_away { none } else { on_disk }, now, 100)
     expect count == fetched
   }
 }

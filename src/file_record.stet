@@ -5,7 +5,8 @@ import ./units { Amount, Capacity }
 // Downloaders write in bursts, so a look can find more than the line carried since the last one.
 const burst = 10s
 
-pub data Sighting {
+// What tells a file from another, and how large it is. It's saved, to compare with the next look.
+pub data FileState {
   size: Amount,
   inode: Int,
   // The file still has a temporary name, such as film.mkv.part.
@@ -14,14 +15,14 @@ pub data Sighting {
   created: Moment? = none,
 }
 
-// A file that a look found, and the date of its last write.
-pub data Seen { file: Sighting, modified: Moment }
+// A file as the current look finds it. The date of its last write is used, but isn't saved.
+pub data FoundFile { state: FileState, modified: Moment }
 
 // What's remembered of one of a download's files.
-pub data Progress {
+pub data FileRecord {
   looked_at: Moment,
   // This is kept while the file is missing, and is none if it has never been there.
-  last_seen: Sighting?,
+  last_seen: FileState?,
   is_missing: Bool,
   // The downloader gave the file its final name, so it's complete whatever size was expected.
   is_renamed: Bool = false,
@@ -33,17 +34,17 @@ pub data Progress {
 }
 
 // What's there at the first look was fetched before the board knew of it, and isn't counted.
-pub fn Progress.new(found: Sighting?, now: Moment) -> Progress {
-  Progress { looked_at: now, last_seen: found, is_missing: found is none }
+pub fn FileRecord.new(found: FileState?, now: Moment) -> FileRecord {
+  FileRecord { looked_at: now, last_seen: found, is_missing: found is none }
 }
 
-pub fn Progress.size(self) -> Amount { @last_seen?.size else 0 }
+pub fn FileRecord.size(self) -> Amount { @last_seen?.size else 0 }
 
 // All that has arrived for the file, including what its restarts threw away.
-pub spec fn Progress.received(self) -> Int { @size() + @discarded }
+pub spec fn FileRecord.received(self) -> Int { @size() + @discarded }
 
 // The bytes that a look at the file has to count, as NOTES.md says under "Counting".
-pub spec fn Progress.newly_fetched(self, found: Sighting?, now: Moment, capacity: Int) -> Int {
+pub spec fn FileRecord.newly_fetched(self, found: FileState?, now: Moment, capacity: Int) -> Int {
   file = found else return 0
   before = @last_seen else return file.size
   is_changed = file.size < before.size or @is_replaced_by(file)
@@ -58,7 +59,7 @@ pub spec fn Progress.newly_fetched(self, found: Sighting?, now: Moment, capacity
 }
 
 // It isn't the file that was last seen. Without dates, one that went missing is taken not to be.
-spec fn Progress.is_replaced_by(self, file: Sighting) -> Bool {
+spec fn FileRecord.is_replaced_by(self, file: FileState) -> Bool {
   before = @last_seen else return false
   if file.inode != before.inode { return true }
   if file.created is some(made) and before.created is some(first) {
@@ -69,10 +70,10 @@ spec fn Progress.is_replaced_by(self, file: Sighting) -> Bool {
 }
 
 // This is what `earlier` becomes after a look, so the next one starts from what this one found.
-pub spec fn Progress.follows(
+pub spec fn FileRecord.follows(
   self,
-  earlier: Progress,
-  found: Sighting?,
+  earlier: FileRecord,
+  found: FileState?,
   now: Moment,
   capacity: Int,
 ) -> Bool {
@@ -83,7 +84,7 @@ pub spec fn Progress.follows(
 }
 
 // Returns the number of bytes that were fetched since the last look.
-pub fn Progress.update(edit self, found: Sighting?, now: Moment, capacity: Capacity) -> Amount {
+pub fn FileRecord.update(edit self, found: FileState?, now: Moment, capacity: Capacity) -> Amount {
   claim result == (old self).newly_fetched(found, now, capacity)
   claim @follows(old self, found, now, capacity)
   claim @size() == (found?.size else (old self).size())
@@ -125,25 +126,25 @@ pub fn Progress.update(edit self, found: Sighting?, now: Moment, capacity: Capac
 }
 
 // A file that has never grown comes first.
-pub fn Progress.growth_order(self) -> Int { @grew_at.map(at => at.micros()) else Int.min_value() }
+pub fn FileRecord.growth_order(self) -> Int { @grew_at.map(at => at.micros()) else Int.min_value() }
 
-pub fn Progress.is_of(self, seen: Seen) -> Bool { @last_seen?.inode == seen.file.inode }
+pub fn FileRecord.is_of(self, seen: FoundFile) -> Bool { @last_seen?.inode == seen.state.inode }
 
 // Both names are final or both are temporary, or else there has never been a file.
-pub fn Progress.had_name_like(self, seen: Seen) -> Bool {
-  (@last_seen?.is_partial else seen.file.is_partial) == seen.file.is_partial
+pub fn FileRecord.had_name_like(self, seen: FoundFile) -> Bool {
+  (@last_seen?.is_partial else seen.state.is_partial) == seen.state.is_partial
 }
 
 // Unless some of its bytes were held as a copy's, a file costs no more than what's new in it. It
 // costs all of that if the line could have carried it.
-pub spec fn Progress.is_fair_count(
+pub spec fn FileRecord.is_fair_count(
   self,
-  seen: Seen,
+  seen: FoundFile,
   counted: Int,
   now: Moment,
   capacity: Int,
 ) -> Bool {
-  new = @newly_fetched(seen.file, now, capacity)
+  new = @newly_fetched(seen.state, now, capacity)
   (started, written) = seen.times_since(@looked_at, now)
   @filling.held > 0
     or (counted <= new and if new * 1_000 <= capacity * (written - started).ms() { counted == new })
@@ -151,40 +152,40 @@ pub spec fn Progress.is_fair_count(
 
 // Takes in a look that found the file. `others` are the download's other files. Returns the bytes
 // that count as fetched, and how many of those arrived since the last look.
-pub fn Progress.take_in(
+pub fn FileRecord.count_found(
   edit self,
-  seen: Seen,
-  others: [Progress],
+  seen: FoundFile,
+  others: [FileRecord],
   now: Moment,
   capacity: Capacity,
 ) -> (Size, Size) {
-  claim @follows(old self, seen.file, now, capacity)
+  claim @follows(old self, seen.state, now, capacity)
   claim (old self).is_fair_count(seen, result.0, now, capacity)
   claim if others.is_empty() and old @filling.held == 0 {
-    result.0 == (old self).newly_fetched(seen.file, now, capacity) and @filling.held == 0
+    result.0 == (old self).newly_fetched(seen.state, now, capacity) and @filling.held == 0
   }
 
   (started, written) = seen.times_since(@looked_at, now)
   @follow_clock(now)
   var released = 0
-  if not @is_continued_by(seen.file) {
+  if not @is_continued_by(seen.state) {
     released = @filling.stand_still(capacity)
     @filling = Filling {}
   }
 
-  bytes = @update(seen.file, now, capacity)
+  bytes = @update(seen.state, now, capacity)
   @grew_at = if bytes > 0 { written } else { @grew_at else seen.date(now) }
 
   // A file that had already gone can be a copy's original only if no line could explain the bytes.
   is_sudden = @filling.held > 0 or not could_be_fetched(bytes, written - started, capacity)
   originals = others.filter(other => is_sudden or not other.is_missing).map(other => other.size())
-  growth = Growth { bytes, size: seen.file.size, started, written }
+  growth = Growth { bytes, size: seen.state.size, started, written }
   counted = @filling.count(growth, originals, capacity)
   (released + counted, min(counted, bytes))
 }
 
 // Takes in a look that didn't find the file. Returns the bytes that count after all.
-pub fn Progress.miss(edit self, now: Moment, capacity: Capacity) -> Size {
+pub fn FileRecord.count_missing(edit self, now: Moment, capacity: Capacity) -> Size {
   claim @follows(old self, none, now, capacity) and result + @filling.held == old @filling.held
 
   @follow_clock(now)
@@ -193,7 +194,7 @@ pub fn Progress.miss(edit self, now: Moment, capacity: Capacity) -> Size {
 }
 
 // If the clock has been set back, the times go back with it, so that they stay in the past.
-fn Progress.follow_clock(edit self, now: Moment) {
+fn FileRecord.follow_clock(edit self, now: Moment) {
   if now >= @looked_at { return }
   change = now - @looked_at
   @grew_at = @grew_at.map(at => at + change)
@@ -201,13 +202,13 @@ fn Progress.follow_clock(edit self, now: Moment) {
 }
 
 // It's the file that was last seen, and has lost nothing.
-pub fn Progress.is_continued_by(self, file: Sighting) -> Bool {
+pub fn FileRecord.is_continued_by(self, file: FileState) -> Bool {
   @last_seen is some(before) and file.is_still(before, @is_missing) and file.size >= before.size
 }
 
 // A new file often gets a deleted one's inode, and only its date tells them apart. Some systems
 // move that date back when a downloader gives the file the server's, so only a later one counts.
-fn Sighting.is_still(self, before: Sighting, was_missing: Bool) -> Bool {
+fn FileState.is_still(self, before: FileState, was_missing: Bool) -> Bool {
   @inode == before.inode and match (@created, before.created) {
     (some(latest), some(first)) => latest <= first
     else => not was_missing
@@ -215,23 +216,23 @@ fn Sighting.is_still(self, before: Sighting, was_missing: Bool) -> Bool {
 }
 
 // Returns the times between which the file was written since the last look.
-pub fn Seen.times_since(self, last_look: Moment, now: Moment) -> (Moment, Moment) {
+pub fn FoundFile.times_since(self, last_look: Moment, now: Moment) -> (Moment, Moment) {
   since = min(last_look, now)
 
   // Some downloaders give a file the server's date, which says nothing about when it arrived.
   until = if since <= @modified <= now { @modified } else { now }
-  if @file.created is some(made) and since <= made <= until {
+  if @state.created is some(made) and since <= made <= until {
     (made, until)
   } else {
     (since, until)
   }
 }
 
-pub fn Seen.last_change(self) -> Moment { max(@modified, @file.created else @modified) }
+pub fn FoundFile.last_change(self) -> Moment { max(@modified, @state.created else @modified) }
 
 // When a file that the board hasn't seen growing last did, or none if it's empty.
-pub fn Seen.date(self, now: Moment) -> Moment? {
-  if @file.size == 0 { none } else { min(@last_change(), now) }
+pub fn FoundFile.date(self, now: Moment) -> Moment? {
+  if @state.size == 0 { none } else { min(@last_change(), now) }
 }
 
 // `elapsed` is negative if the computer's clock has been set back.

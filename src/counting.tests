@@ -3,10 +3,10 @@ import zone { Zone }
 import extra/term_ui as ui
 import ./app { App }
 import ./board { Board, Listing }
+import ./file_record { FileState }
 import ./files { Finding }
 import ./helpers { at }
 import ./household { gb, mb }
-import ./progress { Sighting }
 import ./view { Screen }
 
 const final_name = "film.mkv"
@@ -39,8 +39,9 @@ fn Folder.rename(edit self, from: Str, to: Str) { @files[to] = @remove(from) }
 fn Folder.look(self, file: Str) -> Finding {
   files.look_under_names(file, (name, is_partial) => {
     found = @files.get(name) else return :missing
-    sighting = Sighting { size: found.size, inode: found.inode, is_partial, created: found.created }
-    household.one_file(sighting, found.modified)
+    state = FileState { size: found.size, inode: found.inode, is_partial, created: found.created }
+
+    household.one_file(state, found.modified)
   })
 }
 
@@ -79,7 +80,7 @@ fn Home.reopen(edit self) {
 fn Home.used(self) -> Int { @state.board.used }
 
 // The inode of the file that the row follows.
-fn Home.followed(self) -> Int? { @state.board.downloads[0].progress.last_seen?.inode }
+fn Home.followed(self) -> Int? { @state.board.downloads[0].followed.last_seen?.inode }
 
 // Does the screen have these words?
 fn Home.says(self, words: Str) -> Bool {
@@ -181,7 +182,7 @@ test "whatever happens under a download's names, the usage is just what was fetc
         home.look()
         fetched += (temporary + other) * mb
         grew_last = none
-        expect home.state.board.downloads[0].progress.last_seen?.is_partial == true
+        expect home.state.board.downloads[0].followed.last_seen?.is_partial == true
       }
       :delete(name) => _ = home.folder.files.swap_remove(all_names[name])
       :rename(from, to) => if home.folder.files.has(all_names[from]) {
@@ -326,7 +327,7 @@ test "a board that an earlier version saved doesn't take a leftover file for a n
   folder.write(part_name, 50 * mb)
   var home = Home.new(folder, expected: 40 * gb), saved = home.state.board
   saved.downloads[0].others = none
-  saved.downloads[0].progress.grew_at = none
+  saved.downloads[0].followed.grew_at = none
   home.folder.now += 1h
   home.state = App.new(saved, Zone.new_utc(), home.folder.now, file => home.folder.look(file))
   expect home.used() == 0 and home.says("50 MB of 40 GB")
