@@ -1,7 +1,7 @@
 // A download can have a file under each of its names, as when a retry leaves a .part behind. Each
 // file is counted by itself, whatever it's renamed to, and the row follows one of them.
 import ./board { Download, Listing }
-import ./file_record { FileRecord, FoundFile }
+import ./file_record { Fetched, FileRecord, FoundFile }
 import ./positions
 import ./units { Capacity }
 
@@ -34,7 +34,7 @@ pub fn first_look(take listing: Listing, found: [FoundFile], now: Moment) -> Dow
   following(listing, records, at)
 }
 
-// Takes in a look that found these files, each of them once.
+// Counts a look that found these files, each of them once.
 pub fn count_files(
   edit download: Download,
   found: [FoundFile],
@@ -57,25 +57,25 @@ pub fn count_files(
   var records = intakes.map(intake => intake.record)
   current = places.find(some(0))
   followed = to_follow(records, current, now)
-  (released, thrown) = add_missing(edit records, download.records(), places, found, now, capacity)
+  gone = add_missing(edit records, download.records(), places, found, now, capacity)
 
   // With no file there, the first record is still the row's.
-  records[followed else 0].discarded += thrown
+  records[followed else 0].discarded += gone.thrown_away
   prove every i, seen in found { is_record_of(records[i], seen, now) }
   download = following(download.listing, records, followed else 0)
-  own = followed.map(at => intakes[at].fresh) else 0
+  own = followed.map(at => intakes[at].fetched.fresh) else 0
   Tally {
-    counted: intakes.map(intake => intake.counted),
-    released,
+    counted: intakes.map(intake => intake.fetched.bytes),
+    released: gone.released,
     followed: followed.map(at => found[at]),
     is_switched: followed != current,
     own,
-    beside: intakes.sum(intake => intake.fresh) - own,
+    beside: intakes.sum(intake => intake.fetched.fresh) - own,
   }
 }
 
 // What a look made of one file. `place` is where the record that it carries on was.
-data Intake { place: Size?, record: FileRecord, counted: Size, fresh: Size }
+data Intake { place: Size?, record: FileRecord, fetched: Fetched }
 
 // `earlier` are those of the files before it in `found`.
 fn intake_of(
@@ -94,12 +94,19 @@ fn intake_of(
   place = place_of(seen, others, found)
   var record = if place is some(at) { others.remove(at) } else { new_record(download, seen) }
   others.extend(earlier.map(intake => intake.record))
-  (counted, fresh) = record.count_found(seen, others, now, capacity)
-  Intake { place, record, counted, fresh }
+  fetched = record.count_found(seen, others, now, capacity)
+  Intake { place, record, fetched }
 }
 
-// Adds the known files that weren't found, unless another has taken their name. Returns the bytes
-// that they had held and that count after all, and what went with those that are forgotten.
+// What became of the bytes of the files that a look didn't find.
+data Gone {
+  // They had been held as a copy's, and count after all.
+  released: Size = 0,
+  // They went with files that are now forgotten.
+  thrown_away: Size = 0,
+}
+
+// Adds the known files that weren't found, unless another has taken their name.
 fn add_missing(
   edit records: List<FileRecord>,
   known: [FileRecord],
@@ -107,30 +114,30 @@ fn add_missing(
   found: [FoundFile],
   now: Moment,
   capacity: Capacity,
-) -> (Size, Size) {
+) -> Gone {
   claim (old records).is_prefix_of(records)
   claim if known.size == 1 and places.has(some(0)) { records == old records }
-  claim result.0 == 0 or any record in known { record.filling.held > 0 }
-  claim if known.size == 1 and (found.is_empty() or places.has(some(0))) { result.1 == 0 }
+  claim result.released == 0 or any record in known { record.filling.held > 0 }
+  claim if known.size == 1 and (found.is_empty() or places.has(some(0))) { result.thrown_away == 0 }
   claim if known.size == 1 and found.is_empty() and places.is_empty() {
     records.size == old records.size + 1
       and records[records.size - 1].follows(known[0], none, now, capacity)
       and records[records.size - 1].filling.held <= known[0].filling.held
   }
 
-  var released = 0, thrown = 0
+  var gone = Gone {}
   for at, before in known {
     if places.has(some(at)) { continue }
     var record = copy before
-    released += record.count_missing(now, capacity)
+    gone.released += record.count_missing(now, capacity)
     if has_lost_its_name(before, known, places, found) {
-      thrown += before.discarded + lost_bytes(before, records)
+      gone.thrown_away += before.discarded + lost_bytes(before, records)
     } else {
       records.push(record)
     }
   }
 
-  (released, thrown)
+  gone
 }
 
 fn following(take listing: Listing, take records: List<FileRecord>, at: Size) -> Download {
@@ -186,22 +193,36 @@ fn new_record(download: Download, seen: FoundFile) -> FileRecord {
   FileRecord.new(if was_there { some(seen.state) } else { none }, looked_at)
 }
 
-// Picks the file that grew last, or a temporary one while that's growing. It doesn't turn to a copy
-// that's still being made.
+// Returns which of the files the row should follow. `current` is the one that it has been.
 fn to_follow(records: [FileRecord], current: Size?, now: Moment) -> Size? {
-  positions.below(records.size).find_max_by(at => {
-    record = records[at]
-    is_growing = record.grew_at is some(last) and now - last < growing_for
-    is_being_copied = is_growing and record.filling.held > 0 and at != current
-    has_priority = is_growing and record.last_seen?.is_partial == true
-    (
-      not is_being_copied,
-      has_priority,
-      has_priority and at == current,
-      record.growth_order(),
-      at == current,
-    )
-  })
+  positions.below(records.size).find_max_by(at => rank_of(records[at], at == current, now))
+}
+
+// The row follows the file that ranks highest, by the first field in which they differ.
+data Rank {
+  // It doesn't turn to a copy that's still being made.
+  is_no_new_copy: Bool,
+  // A temporary file comes first while it's growing, and the row doesn't go back and forth between
+  // two of those.
+  is_growing_temporary: Bool,
+  is_current_growing_temporary: Bool,
+  // Otherwise it's the one that grew last.
+  growth_order: Int,
+  is_current: Bool,
+}
+
+Rank is Ordered
+
+fn rank_of(record: FileRecord, is_current: Bool, now: Moment) -> Rank {
+  is_growing = record.grew_at is some(last) and now - last < growing_for
+  is_growing_temporary = is_growing and record.last_seen?.is_partial == true
+  Rank {
+    is_no_new_copy: is_current or not (is_growing and record.filling.held > 0),
+    is_growing_temporary,
+    is_current_growing_temporary: is_current and is_growing_temporary,
+    growth_order: record.growth_order(),
+    is_current,
+  }
 }
 
 // The next look starts from what this one found.
@@ -247,12 +268,12 @@ spec fn is_intake_of(
   capacity: Int,
 ) -> Bool {
   is_record_of(intake.record, seen, now)
-    and is_fair_count(before, seen, intake.counted, now, capacity)
+    and is_fair_count(before, seen, intake.fetched.bytes, now, capacity)
     and if has_one_file(before, found) {
       intake.place == 0
         and intake.record.filling.held == 0
         and intake.record.follows(before.followed, seen.state, now, capacity)
-        and intake.counted == before.followed.newly_fetched(seen.state, now, capacity)
+        and intake.fetched.bytes == before.followed.newly_fetched(seen.state, now, capacity)
     }
 }
 

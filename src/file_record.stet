@@ -150,19 +150,24 @@ pub spec fn FileRecord.is_fair_count(
     or (counted <= new and if new * 1_000 <= capacity * (written - started).ms() { counted == new })
 }
 
-// Takes in a look that found the file. `others` are the download's other files. Returns the bytes
-// that count as fetched, and how many of those arrived since the last look.
+pub data Fetched {
+  bytes: Size,
+  // The part of those that arrived since the last look. The rest had been held as a copy's.
+  fresh: Size,
+}
+
+// Counts a look that found the file. `others` are the download's other files.
 pub fn FileRecord.count_found(
   edit self,
   seen: FoundFile,
   others: [FileRecord],
   now: Moment,
   capacity: Capacity,
-) -> (Size, Size) {
+) -> Fetched {
   claim @follows(old self, seen.state, now, capacity)
-  claim (old self).is_fair_count(seen, result.0, now, capacity)
+  claim (old self).is_fair_count(seen, result.bytes, now, capacity)
   claim if others.is_empty() and old @filling.held == 0 {
-    result.0 == (old self).newly_fetched(seen.state, now, capacity) and @filling.held == 0
+    result.bytes == (old self).newly_fetched(seen.state, now, capacity) and @filling.held == 0
   }
 
   (started, written) = seen.times_since(@looked_at, now)
@@ -181,10 +186,10 @@ pub fn FileRecord.count_found(
   originals = others.filter(other => is_sudden or not other.is_missing).map(other => other.size())
   growth = Growth { bytes, size: seen.state.size, started, written }
   counted = @filling.count(growth, originals, capacity)
-  (released + counted, min(counted, bytes))
+  Fetched { bytes: released + counted, fresh: min(counted, bytes) }
 }
 
-// Takes in a look that didn't find the file. Returns the bytes that count after all.
+// Counts a look that didn't find the file. Returns the bytes that count after all.
 pub fn FileRecord.count_missing(edit self, now: Moment, capacity: Capacity) -> Size {
   claim @follows(old self, none, now, capacity) and result + @filling.held == old @filling.held
 
