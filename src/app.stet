@@ -224,8 +224,8 @@ pub fn App.change_selected(edit self, listing: Listing, now: Moment, look: fn(St
   claim @board.downloads.size == old @board.downloads.size
   claim every i, before in old @board.downloads {
     if i != @selected or before.listing.file == listing.file {
-      @board.downloads[i].followed == before.followed
-        and @board.downloads[i].others == before.others
+      @board.downloads[i].every_record() == before.every_record()
+        and @board.downloads[i].knows_all_its_files() == before.knows_all_its_files()
     }
   }
 

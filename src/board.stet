@@ -30,15 +30,28 @@ pub data Listing { owner: Text, file: Text, expected: FileSize, limit: Capacity?
 
 pub fn Listing.file_name(self) -> Str { @file.cut_last('/').1 else @file }
 
-pub data Download {
-  listing: Listing,
+pub type Download {
+  pub listing: Listing,
   // The file that the row follows.
-  followed: FileRecord,
-  // The files under its other names. This is none if an earlier version saved it.
+  pub followed: FileRecord,
+  // The files under its other names. It's optional only so that older boards open, so the rest of
+  // the program asks `records` and `knows_all_its_files`.
   others: List<FileRecord>? = none,
 }
 
 pub Download is Json { followed as "progress" }
+
+pub fn Download.new(
+  take listing: Listing,
+  followed: FileRecord,
+  take others: List<FileRecord> = [],
+) -> Download {
+  Download { listing, followed, others }
+}
+
+// An earlier version saved only the row's file, so this is false for one of its downloads until the
+// next look.
+pub fn Download.knows_all_its_files(self) -> Bool { @others is not none }
 
 // Has a record for each file, the row's first.
 pub fn Download.records(self) -> List<FileRecord> {
@@ -49,6 +62,19 @@ pub fn Download.records(self) -> List<FileRecord> {
 
 pub spec fn Download.every_record(self) -> [FileRecord] {
   if @others is some(others) { [@followed] + others } else { [@followed] }
+}
+
+// The same, with the times of its looks rounded down.
+pub fn Download.with_rough_times(self, step: Duration) -> Download {
+  Download {
+    listing: @listing,
+    followed: with_rough_time(@followed, step),
+    others: @others.map(records => records.map(record => with_rough_time(record, step))),
+  }
+}
+
+fn with_rough_time(record: FileRecord, step: Duration) -> FileRecord {
+  FileRecord { ..record, looked_at: record.looked_at.round_down(step) }
 }
 
 pub data Board {

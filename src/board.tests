@@ -3,6 +3,9 @@ import ./file_record { FileState }
 import ./helpers { at, clock }
 import ./sharing { Source }
 
+// Makes it what an earlier version would have saved.
+pub fn forget_other_files(edit download: Download) { download.others = none }
+
 // Has one empty file, free hours from midnight until 06:00, and 1,000 bytes used.
 fn board_at(start: Str) -> Board {
   settings = Settings {
@@ -12,10 +15,10 @@ fn board_at(start: Str) -> Board {
     movie_night: MovieNight { at: clock(19, 30) },
   }
 
-  download = Download {
-    listing: Listing { owner: "Ann", file: "film.mkv", expected: 9_000 },
-    followed: FileRecord.new(FileState { size: 0, inode: 1 }, at(start)),
-  }
+  download = Download.new(
+    Listing { owner: "Ann", file: "film.mkv", expected: 9_000 },
+    FileRecord.new(FileState { size: 0, inode: 1 }, at(start)),
+  )
 
   Board { settings, downloads: [download], used: 1_000, used_at: at(start) }
 }

@@ -29,8 +29,7 @@ pub fn first_look(take listing: Listing, found: [FoundFile], now: Moment) -> Dow
 
   records =
     found.map(seen => FileRecord { ..FileRecord.new(seen.state, now), grew_at: seen.date(now) })
-  at = to_follow(records, none, now)
-    else return Download { listing, followed: FileRecord.new(none, now), others: [] }
+  at = to_follow(records, none, now) else return Download.new(listing, FileRecord.new(none, now))
   following(listing, records, at)
 }
 
@@ -145,7 +144,8 @@ fn following(take listing: Listing, take records: List<FileRecord>, at: Size) ->
   claim result.every_record().size == old records.size
   claim every record in old records { result.every_record().has(record) }
 
-  Download { listing, followed: records.remove(at), others: records }
+  followed = records.remove(at)
+  Download.new(listing, followed, records)
 }
 
 // The bytes that restarts threw away, with those of earlier attempts that have been deleted.
@@ -185,11 +185,11 @@ fn has_lost_its_name(
   false
 }
 
-// An earlier version saved only the file that the row followed. One beside it that hasn't changed
-// since then isn't new.
+// If the board doesn't know all of the download's files, one that hasn't changed since the last
+// look isn't new.
 fn new_record(download: Download, seen: FoundFile) -> FileRecord {
   looked_at = download.followed.looked_at
-  was_there = download.others is none and seen.last_change() <= looked_at
+  was_there = not download.knows_all_its_files() and seen.last_change() <= looked_at
   FileRecord.new(if was_there { some(seen.state) } else { none }, looked_at)
 }
 
@@ -291,7 +291,7 @@ spec fn is_fair_count(
     return own.is_fair_count(seen, counted, now, capacity)
   }
 
-  before.others is none
+  not before.knows_all_its_files()
     or FileRecord.new(none, before.followed.looked_at).is_fair_count(seen, counted, now, capacity)
     or any record in records { record.is_fair_count(seen, counted, now, capacity) }
 }

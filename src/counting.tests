@@ -326,7 +326,7 @@ test "a board that an earlier version saved doesn't take a leftover file for a n
   folder.now += 1h
   folder.write(part_name, 50 * mb)
   var home = Home.new(folder, expected: 40 * gb), saved = home.state.board
-  saved.downloads[0].others = none
+  board.forget_other_files(edit saved.downloads[0])
   saved.downloads[0].followed.grew_at = none
   home.folder.now += 1h
   home.state = App.new(saved, Zone.new_utc(), home.folder.now, file => home.folder.look(file))

@@ -79,10 +79,7 @@ pub fn World.write(edit self, file: Str, bytes: Int) {
 
 pub fn World.open(self, used: Size = 100 * gb) -> App {
   downloads = List.filled_by(@listings.size, inode => {
-    Download {
-      listing: @listings[inode],
-      followed: FileRecord.new(FileState { size: 0, inode }, @now),
-    }
+    Download.new(@listings[inode], FileRecord.new(FileState { size: 0, inode }, @now))
   })
 
   state = Board { settings: @settings, downloads, used, used_at: @now }

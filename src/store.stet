@@ -68,34 +68,22 @@ spec fn has_same_counts(saved: Board, current: Board) -> Bool {
     and saved.used == current.used
     and saved.kept == current.kept
     and saved.downloads.size == current.downloads.size
-    and every i, download in current.downloads {
-      saved.downloads[i].listing == download.listing
-        and has_same_count(saved.downloads[i].followed, download.followed)
-        and have_same_counts(saved.downloads[i].others, download.others)
-    }
+    and every i, download in current.downloads { has_same_files(saved.downloads[i], download) }
+}
+
+spec fn has_same_files(saved: Download, current: Download) -> Bool {
+  earlier = saved.every_record()
+  saved.listing == current.listing
+    and saved.knows_all_its_files() == current.knows_all_its_files()
+    and earlier.size == current.every_record().size
+    and every i, record in current.every_record() { has_same_count(earlier[i], record) }
 }
 
 spec fn has_same_count(saved: FileRecord, current: FileRecord) -> Bool {
   current == FileRecord { ..saved, looked_at: current.looked_at }
 }
 
-spec fn have_same_counts(saved: List<FileRecord>?, current: List<FileRecord>?) -> Bool {
-  records = current else return saved is none
-  saved is some(earlier)
-    and earlier.size == records.size
-    and every i, record in records { has_same_count(earlier[i], record) }
-}
-
 fn with_rough_times(state: Board) -> Board {
-  downloads = state.downloads.map(download => Download {
-    ..download,
-    followed: with_rough_time(download.followed),
-    others: download.others.map(records => records.map(with_rough_time)),
-  })
-
+  downloads = state.downloads.map(download => download.with_rough_times(idle_interval))
   Board { ..state, downloads, used_at: state.used_at.round_down(idle_interval) }
-}
-
-fn with_rough_time(record: FileRecord) -> FileRecord {
-  FileRecord { ..record, looked_at: record.looked_at.round_down(idle_interval) }
 }
