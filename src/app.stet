@@ -2,11 +2,11 @@
 // time it is and how to look at a file.
 import zone { Zone }
 import ./board { Board, Download, Listing, Settings }
+import ./charging
 import ./counting { Tally }
-import ./file_record { FileRecord, FoundFile }
+import ./file_record { FileRecord }
 import ./files { Finding }
 import ./forecast { Forecast }
-import ./free_room { FreeRoom }
 import ./kept_plan { Aim, KeptPlan, Role }
 import ./meter { Meter }
 import ./outlook { Outlook }
@@ -20,7 +20,7 @@ import ./verdict { Verdict }
 import ./watch { Watch }
 import ./writes { Writes }
 
-part charges, clearing, keeping
+part clearing, keeping
 
 pub type App {
   pub readonly zone: Zone,
@@ -79,7 +79,7 @@ pub fn App.new(take state: Board, take local: Zone, now: Moment, look: fn(Str) -
   claim result.is_up_to_date()
 
   // Opening a saved board counts what arrived while it was closed, like any other look.
-  claim has_looked(old state, result.board, result.zone, now)
+  claim charging.has_looked(old state, result.board, result.zone, now)
 
   watches = List.filled(state.downloads.size, Watch {})
   var app = App {
@@ -95,11 +95,11 @@ pub fn App.new(take state: Board, take local: Zone, now: Moment, look: fn(Str) -
 
 // Looks at every file, and makes a new forecast.
 pub fn App.measure(edit self, now: Moment, look: fn(Str) -> Finding) {
-  claim has_looked(old @board, @board, @zone, now)
+  claim charging.has_looked(old @board, @board, @zone, now)
 
   findings = files.look_at_all(@board.downloads.size, i => look(@board.downloads[i].listing.file))
   before = copy @board
-  tallies = count(edit @board, findings, @zone, now)
+  tallies = charging.charge_look(edit @board, findings, @zone, now)
   spec counted = @board
   for i, finding in findings {
     @watch(i, finding, tallies[i], before.downloads[i].followed, now)
@@ -108,36 +108,7 @@ pub fn App.measure(edit self, now: Moment, look: fn(Str) -> Finding) {
   for edit gone in @departed { gone.record(now, 0, now) }
   @departed.retain(gone => gone.final_speed() != 0)
   @predict(before.used_at, now)
-  prove has_counted(old @board, @board, findings, tallies, @zone, now)
-}
-
-// There's a Finding for each download. Returns a Tally for each one that could be counted.
-fn count(edit state: Board, findings: [Finding], local: Zone, now: Moment) -> List<Tally?> {
-  require findings.size == state.downloads.size
-  proved require files.are_different_files(findings)
-
-  claim has_counted(old state, state, findings, result, local, now)
-
-  state.advance(local, now)
-  var room = FreeRoom.new(), tallies = List<Tally?>()
-  for index, finding in findings {
-    invariant tallies.size == index
-      and has_counted_first(old state, state, findings, tallies, local, now)
-
-    tallies.push(match finding {
-      :found(found) => state.observe(index, found, edit room, local, now)
-      :missing => state.observe(index, [], edit room, local, now)
-      // The file may well be unchanged, so this mustn't look like a restart.
-      :unreadable(_) => none
-      :repeated(found, _) => {
-        // It keeps up with the file, so that nothing is counted again if the other is dropped.
-        state.downloads[index] = counting.first_look(state.downloads[index].listing, found, now)
-        none
-      }
-    })
-  }
-
-  tallies
+  prove charging.has_counted(old @board, @board, findings, tallies, @zone, now)
 }
 
 // Measures a download by what a look counted. `before` is the file that its row followed until
@@ -173,13 +144,13 @@ fn App.watch(
 
 // `used` replaces the board's own count, which misses whatever else the family does online.
 pub fn App.change_settings(edit self, settings: Settings, used: Size?, now: Moment) {
-  claim @board.used == (used else (old @board).used_this_month(@zone, now))
+  claim @board.used == (used else charging.used_this_month(old @board, @zone, now))
   claim @board.settings == settings and @board.downloads == old @board.downloads
 
   // A new renewal day that has already passed this month doesn't clear the count at the next look.
   claim @board.used_at >= now
 
-  @board.advance(@zone, now)
+  charging.advance(edit @board, @zone, now)
   @board.settings = settings
   if used is some(bytes) {
     @board.used = bytes

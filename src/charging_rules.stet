@@ -1,13 +1,13 @@
 // What a look at all the files has to do to the month's usage. Only claims use this.
-part of app
+part of charging
 
-spec fn has_looked(before: Board, after: Board, local: Zone, now: Moment) -> Bool {
+pub spec fn has_looked(before: Board, after: Board, local: Zone, now: Moment) -> Bool {
   any findings: List<Finding> {
     any tallies: List<Tally?> { has_counted(before, after, findings, tallies, local, now) }
   }
 }
 
-spec fn has_counted(
+pub spec fn has_counted(
   before: Board,
   after: Board,
   findings: [Finding],
@@ -31,7 +31,7 @@ spec fn has_counted_first(
 ) -> Bool {
   require tallies.size <= findings.size and findings.size == before.downloads.size
 
-  charged = after.used - before.used_this_month(local, now)
+  charged = after.used - used_this_month(before, local, now)
   after.settings == before.settings
     and after.used_at == max(before.used_at, now)
     and after.downloads.size == before.downloads.size
@@ -49,7 +49,7 @@ spec fn has_counted_first(
     and charged >= range_list(0, tallies.size).sum(i => {
       least_charge(
         before.downloads[i].followed,
-        findings[i],
+        files_of(findings[i]),
         tallies[i],
         before.settings,
         local,
@@ -59,7 +59,7 @@ spec fn has_counted_first(
     and charged <= range_list(0, tallies.size).sum(i => {
       most_charge(
         before.downloads[i].followed,
-        findings[i],
+        files_of(findings[i]),
         tallies[i],
         before.settings,
         local,
@@ -93,28 +93,70 @@ spec fn has_seen(
   }
 }
 
-spec fn least_charge(
-  before: FileRecord,
-  finding: Finding,
-  counted: Tally?,
-  settings: Settings,
-  local: Zone,
-  now: Moment,
-) -> Int {
-  tally = counted else return 0
-  board.least_charge(before, files_of(finding), tally.counted, settings, local, now)
+// The count, unless it was for a month that has ended.
+pub spec fn used_this_month(state: Board, local: Zone, now: Moment) -> Int {
+  if state.used_at >= state.settings.calendar(local).last_renewal(now) { state.used } else { 0 }
 }
 
-spec fn most_charge(
+// Bytes that arrived in metered hours are all charged.
+spec fn least_charge(
   before: FileRecord,
-  finding: Finding,
+  found: [FoundFile],
   counted: Tally?,
   settings: Settings,
   local: Zone,
   now: Moment,
 ) -> Int {
   tally = counted else return 0
-  board.most_charge(before, files_of(finding), tally.counted, settings, local, now) + tally.released
+  range_list(0, min(found.size, tally.counted.size)).sum(i => {
+    arrived = arrival(before, found[i], now, settings.capacity)
+    if arrived_metered(settings.calendar(local), arrived, now) { tally.counted[i] } else { 0 }
+  })
+}
+
+// No byte is charged twice, and none that arrived in the free hours is charged.
+spec fn most_charge(
+  before: FileRecord,
+  found: [FoundFile],
+  counted: Tally?,
+  settings: Settings,
+  local: Zone,
+  now: Moment,
+) -> Int {
+  tally = counted else return 0
+  range_list(0, min(found.size, tally.counted.size)).sum(i => {
+    arrived = arrival(before, found[i], now, settings.capacity)
+    if arrived_free(settings.calendar(local), arrived, now) { 0 } else { tally.counted[i] }
+  }) + tally.released
+}
+
+// Bytes arrive between the last look and the end of the second in which the file was last written.
+// They don't arrive before it was created, unless it filled faster than the line, as a copy does.
+spec fn arrival(
+  before: FileRecord,
+  seen: FoundFile,
+  now: Moment,
+  capacity: Int,
+) -> (Moment, Moment) {
+  last = if before.looked_at <= seen.modified <= now { seen.modified } else { now }
+  end = Moment.checked_from_seconds(last.seconds() + 1) else last
+  if seen.state.created is some(made) and before.looked_at <= made <= last {
+    if seen.state.size <= capacity * ((last - made).seconds() + 10) { return (made, end) }
+  }
+
+  (min(before.looked_at, now), end)
+}
+
+// All of that time was in this month, and outside the free hours.
+spec fn arrived_metered(days: Calendar, arrived: (Moment, Moment), now: Moment) -> Bool {
+  (start, end) = arrived
+  start >= days.last_renewal(now) and days.is_never_free(start, end)
+}
+
+// As much of that time as was in this month was free.
+spec fn arrived_free(days: Calendar, arrived: (Moment, Moment), now: Moment) -> Bool {
+  (start, end) = arrived
+  days.is_always_free(max(start, days.last_renewal(now)), end)
 }
 
 spec fn files_of(finding: Finding) -> [FoundFile] {
