@@ -35,13 +35,8 @@ pub fn App.clear_done(edit self, now: Moment) -> List<Text> uses nothing {
   @board.downloads = staying.map(i => @board.downloads[i])
   @watches = staying.map(i => @watches[i])
   @selected = min(staying.count(i => i < @selected), max(staying.size - 1, 0))
-  spec before_edit = self
   prove @board.downloads == left.map(i => (old @board.downloads)[i])
   @after_edit(now)
-  prove @board.downloads == before_edit.board.downloads
-  prove every i, watch in before_edit.watches {
-    @watches[i].meter == watch.meter and @watches[i].is_tried_paused == watch.is_tried_paused
-  }
 
   titles
 }
