@@ -12,7 +12,7 @@ spec fn is_record_of(record: FileRecord, seen: FoundFile, now: Moment) -> Bool {
   record.last_seen == seen.state and record.looked_at == now and not record.is_missing
 }
 
-// What a look at a download's files has to count, as NOTES.md says under "Counting".
+// What a look at a download's files has to count, as README.md and NOTES.md say.
 pub spec fn has_counted_files(
   before: Download,
   after: Download,

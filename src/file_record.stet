@@ -43,7 +43,7 @@ pub fn FileRecord.size(self) -> Amount { @last_seen?.size else 0 }
 // All that has arrived for the file, including what its restarts threw away.
 pub spec fn FileRecord.received(self) -> Int { @size() + @discarded }
 
-// The bytes that a look at the file has to count, as NOTES.md says under "Counting".
+// The bytes that a look at the file has to count, as README.md and NOTES.md say.
 pub spec fn FileRecord.newly_fetched(self, found: FileState?, now: Moment, capacity: Int) -> Int {
   file = found else return 0
   before = @last_seen else return file.size
