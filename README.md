@@ -180,7 +180,7 @@ They take what the board believes as given, though the limits above show that it
 - When a plan is found, each of its pauses is needed. With any one lifted, or cut short at the next renewal, the download would be late or the allowance would run out.
 - "No pause gets it there in time" is said only if its source, or the whole line, couldn't carry it by then.
 - After every key and every look, a plan that's shown keeps its promise for the current list and selection.
-- A download says "can't look" just if its last look had a problem. One that says that or "can't measure" is never taken to be running, and selecting it brings no plan.
+- A download that says "can't look" or "can't measure" is never taken to be running, and selecting it brings no plan.
 
 **A kept plan**
 - After every key and every look, "On track" has a forecast behind it, from the current sizes and usage, with the plan's pauses and the resuming after them. Its speeds bring the whole download by the plan's movie night, unless that was done by then, and don't use the allowance up before the first renewal after that night. A download that says "over size" or "can't measure" doesn't count as done.

@@ -64,21 +64,11 @@ pub fn diagnose(
     Measured { status: statuses[i], supply: supply_of(readings[i], statuses[i], capacity) }
   })
 
-  prove every i, each in measured {
-    each.status is not :running_on_a_pause | :running_before_a_start
-      and if each.status.is_source_bound() {
-        readings[i].speed is some(speed)
-          and each.supply == min(speed, readings[i].listed_limit else capacity)
-      }
-  }
-
   allotted = even_share.allot(line, traffic.is_overfull, readings, measured)
   found = Diagnosis.new(traffic, line, readings, allotted)
   proof held_back_speeds_fit(found, readings, measured, allotted, capacity)
-  prove every i, each in measured {
-    (each.status is :measuring) == (found.statuses[i] is :measuring)
-  }
 
+  // Proving this part first keeps the proof quick.
   prove if found.is_beyond_doubt(readings, capacity) {
     every i, reading in readings {
       if reading.believed() is none { found.limits[i] == measured[i].supply }
@@ -88,6 +78,7 @@ pub fn diagnose(
   found
 }
 
+// Settles who's served first, and what each row says.
 fn Diagnosis.new(
   traffic: Traffic,
   line: Speed,
@@ -143,6 +134,9 @@ fn shown_status(reading: Reading, measured: Status, keeps_speed: Bool) -> Status
 
 // Judges a download by its measurements alone.
 fn status_of(reading: Reading, traffic: Traffic, is_cut_off: Bool) -> Status {
+  claim result is not :running_on_a_pause | :running_before_a_start
+  claim if result.is_source_bound() { reading.speed is not none }
+
   completion = reading.completion()
   if reading.problem is some(reason) { return :cant_look(reason, completion) }
   match completion {

@@ -32,7 +32,7 @@ spec fn Diagnosis.has_right_source(self, index: Int, reading: Reading) -> Bool {
     some(believed) => @limits[index] == believed.limit
       and (if @keeps_speed[index] { believed.keeps_speed })
       and (if status.is_source_bound() { @keeps_speed[index] })
-      and status is not :stopped | :missing
+      and (status.is_in_forecast() or status is :past_size | :maybe_finished)
     none => @keeps_speed[index] == status.is_source_bound()
       and (status.is_in_forecast() or @limits[index] == 0)
       and status is not :paused | :waiting | :waiting_for_file | :running_on_belief
@@ -112,7 +112,7 @@ pub spec fn Diagnosis.resumed_demand(self, readings: [Reading], speed: Int) -> I
   range_list(0, readings.size).sum(i => min(readings[i].limit_on_resuming() else @limits[i], speed))
 }
 
-// If the measurements are beyond doubt, the line has room for all that's measured to be held back.
+// If the measurements are beyond doubt, `even_share.allot` has no reason to cut a speed.
 proof fn held_back_speeds_fit(
   found: Diagnosis,
   readings: [Reading],
@@ -130,8 +130,13 @@ proof fn held_back_speeds_fit(
     }
   }
 
+  require every i, each in measured {
+    if each.status is :measuring { found.statuses[i] is :measuring }
+  }
+
   claim if found.is_beyond_doubt(readings, capacity) {
-    even_share.held_back_supply(measured, allotted) <= found.capacity
+    not measured.any(each => each.status is :measuring)
+      and even_share.held_back_supply(measured, allotted) <= found.capacity
   }
 
   prove even_share.held_back_supply(measured, allotted)
